@@ -1,0 +1,3 @@
+# First Weeks at Work
+
+An HTTP service for onboarding new hires, which SPEC.md describes.

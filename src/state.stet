@@ -1,0 +1,29 @@
+// The stored data, and the rules that every change to it has to follow.
+import server/saved_state { Tx }
+import server/store
+
+// The role of personnel staff. Everyone else has role 0.
+pub const personnel_role = 1
+
+pub data Person { name: Text }
+
+pub type State {
+  pub people: store.Table<Text, Person> = store.Table(),  // by account id
+}
+
+pub State is store.Tables
+
+pub const database = saved_state.Database<State>.new()
+
+pub State is saved_state.Stored {
+  keeps_members = true
+
+  fn rules(before: State, after: State, edit tx: Tx) {
+    // A new table won't compile until it's listed here.
+    State { people } = after
+    is_personnel = tx.role >= personnel_role
+
+    same_people = people.all_changes(before.people, (_, _, _) => false)
+    tx.guard_rule("only personnel change people", is_personnel or same_people)
+  }
+}
