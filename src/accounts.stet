@@ -1,27 +1,43 @@
 // The routes for one's own account.
 import error
 import json { Json }
+import server/account
 import server/http { Anyone, NoLimit, Request, Response, SignedIn }
 import server/members
+import server/password_reset
 import server/verbs { Verbs }
-import ./state { database, personnel_role }
+import ./people
+import ./state { database }
 
 pub fn add_routes(edit router: http.Router<Text>) {
   router.read("GET /me", show_me)
   router.write("POST /logout", log_out)
 
   // These hash a password, so they get a longer time limit.
-  router.with(members.slow, group => { group.write("POST /login", log_in) })
+  router.with(members.slow, group => {
+    group.write("POST /join", join)
+    group.write("POST /login", log_in)
+  })
 }
 
-data Me is Json { id: Text, name: Text, is_personnel: Bool }
-
-fn show_me(caller: SignedIn<Text>) -> Me {
-  person = error.found(database.state().people.get(caller.id))
-  Me { id: caller.id, name: person.name, is_personnel: caller.role >= personnel_role }
+fn show_me(caller: SignedIn<Text>) -> people.PersonReply {
+  member = error.found(database.members().get(caller.id))
+  people.reply_for(member, error.found(database.state().people.get(caller.id)))
 }
 
-// server/members limits the rate of this itself.
+data Joining is Json { code: Text, password: account.Password }
+
+// The library limits the rate of this and of `log_in`.
+fn join(_: Anyone<NoLimit>, request: Request, joining: Joining) -> Response {
+  password_reset.finish(
+    request,
+    joining.code,
+    joining.password,
+    database,
+    (_, _) => http.empty(204),
+  )
+}
+
 fn log_in(_: Anyone<NoLimit>, request: Request) -> Response {
   members.log_in_by_name(request, database)
 }

@@ -1,11 +1,15 @@
 // The stored data, and the rules that every change to it has to follow.
 import server/saved_state { Tx }
 import server/store
+import ./names { Name }
 
 // The role of personnel staff. Everyone else has role 0.
 pub const personnel_role = 1
 
-pub data Person { name: Text }
+pub type Teams = List<Name> where it.size <= 50
+
+// A technician is anyone on a team, and a manager is anyone whom a hire has as theirs.
+pub data Person { name: Text, teams: Teams = [] }
 
 pub type State {
   pub people: store.Table<Text, Person> = store.Table(),  // by account id

@@ -1,0 +1,112 @@
+// The routes by which personnel invite people, put them on teams and shut them out. Nobody joins
+// uninvited, so a stranger can't take a colleague's name and be given their work.
+import error
+import json { Json }
+import server/auth
+import server/http { Request, Response, Staff }
+import server/members { Member }
+import server/password_reset
+import server/verbs { Verbs }
+import ./paging { Wanted }
+import ./state { database, Person, personnel_role, Teams }
+
+pub fn add_routes(edit router: http.Router<Text>) {
+  router.read("GET /people", list)
+  router.write("POST /people", invite)
+  router.write("PATCH /people/:id", change)
+  router.write("POST /people/:id/invitation", invite_again)
+}
+
+pub data PersonReply is Json {
+  id: Text,
+  name: Text,
+  teams: Teams,
+  is_personnel: Bool,
+  is_disabled: Bool,
+  has_joined: Bool,
+}
+
+pub fn reply_for(member: Member, person: Person) -> PersonReply {
+  PersonReply {
+    id: member.id,
+    name: person.name,
+    teams: person.teams,
+    is_personnel: member.role >= personnel_role,
+    is_disabled: member.disabled,
+    has_joined: not member.invited,
+  }
+}
+
+data PeopleReply { people: List<PersonReply>, next: Text? }
+PeopleReply is Json { writes_null = true }
+
+fn list(_: Staff<Text>, request: Request, wanted: Wanted) -> PeopleReply {
+  accounts = database.members()
+  database.read(request, state => {
+    page = state.people.all()
+      .page(wanted.from, wanted.limit, (id, person) => { reply_for(try accounts.get(id), person) })
+
+    PeopleReply { people: page.items, next: page.next }
+  })
+}
+
+data Invitation is Json { name: Text, teams: Teams = [] }
+
+fn invite(staff: Staff<Text>, request: Request, new: Invitation) -> Response {
+  database.write(request, staff, (state, tx) => {
+    if tx.members.any_by_name(new.name) is not none {
+      fail error.conflict("someone already has that name", code: "taken")
+    }
+
+    code = auth.new_token()
+    member =
+      password_reset.invite_by_hand(edit tx, new.name, code, members.as_staff(staff), database)
+    person = Person { name: member.name, teams: new.teams }
+    state.people.insert(member.id, person)
+    tx.mark_response_secret()
+    http.json_of(201, reply_for(member, person)).with_token("code", code)
+  })
+}
+
+// For someone whose code has expired, or who has forgotten their password.
+fn invite_again(staff: Staff<Text>, request: Request, id: Str) -> Response {
+  database.write(request, staff, (_, tx) => {
+    member = error.found(tx.members.get(id))
+    code = auth.new_token()
+    members.set_password(edit tx, id, members.no_password(), members.as_staff(staff), database)
+    _ = password_reset.invite_by_hand(edit tx, member.name, code, members.as_staff(staff), database)
+    tx.mark_response_secret()
+    http.json_with_token(201, "code", code)
+  })
+}
+
+data Changes { teams: Teams?, is_personnel: Bool?, is_disabled: Bool? }
+Changes is Json { null_is_none = false }
+
+fn change(staff: Staff<Text>, request: Request, id: Str, changes: Changes) -> Response {
+  database.write(request, staff, (state, tx) => {
+    var person = error.found(state.people.get(id))
+    if changes.teams is some(teams) {
+      person.teams = teams
+      state.people.put(id, person)
+    }
+
+    // Personnel may remove one another. Whoever does so stays, so there's always one left.
+    if id == tx.user_id and (changes.is_personnel == false or changes.is_disabled == true) {
+      fail error.conflict("you can't take away your own access", code: "own_access")
+    }
+
+    if changes.is_personnel is some(is_personnel) {
+      role = if is_personnel { personnel_role } else { 0 }
+      members.set_role(edit tx, id, role, members.allowed_by_app(), database)
+    }
+
+    match changes.is_disabled {
+      some(true) => members.disable(edit tx, id, members.allowed_by_app(), database)
+      some(false) => members.enable(edit tx, id, members.allowed_by_app(), database)
+      none => {}
+    }
+
+    http.json_of(200, reply_for(error.found(tx.members.get(id)), person))
+  })
+}
