@@ -1,0 +1,89 @@
+// The onboarding tasks that personnel describe, and the order that their prerequisites put them in.
+import graph
+import json { Json }
+import ./names { Name }
+
+pub type Title = Text
+  where not it.is_blank() and it.char_count() <= 200, "must be 1 to 200 characters"
+
+pub type Details = Text where it.size <= 4_000
+pub type TaskMinutes = Int where 1 <= it <= 100_000
+pub type Prerequisites = List<Name> where it.size <= 50
+pub type Audience = List<Group> where it.size <= 50
+
+// Calendar days from a hire's start date, which is day 0. Work may be due before it.
+pub type DueDay = Int where -365 <= it <= 1_825
+
+pub type Responsible = hire | manager | team(Name)
+
+// What a hire's path is built from.
+pub data Position { job: Name, site: Name, contract: Name }
+
+// The hires who match every field that's given. With none given, that's everyone.
+pub data Group is Json { job: Name? = none, site: Name? = none, contract: Name? = none }
+
+pub fn Group.includes(self, position: Position) -> Bool {
+  (@job is none or @job == position.job)
+    and (@site is none or @site == position.site)
+    and (@contract is none or @contract == position.contract)
+}
+
+pub data Task is Json {
+  title: Title,
+  details: Details = "",
+  minutes: TaskMinutes,
+  prerequisites: Prerequisites = [],
+  audience: Audience,
+  responsible: Responsible,
+  due_day: DueDay?,
+}
+
+pub fn Task.is_for(self, position: Position) -> Bool {
+  @audience.any(group => group.includes(position))
+}
+
+// `needs` has the place in the catalog of each of the task's prerequisites.
+pub data Entry { id: Name, task: Task, needs: List<Size> }
+
+// Every task, each after its prerequisites. So none of them can wait on itself, even indirectly.
+pub type Catalog { pub readonly entries: List<Entry> = [], places: Map<Name, Size> = Map() }
+  claim every at, entry in @entries { @places.get(entry.id) == at }
+  claim every id, at in @places { at < @entries.size and @entries[at].id == id }
+  claim every at, entry in @entries {
+    entry.needs.size == entry.task.prerequisites.size and every k, need in entry.needs {
+      need < at and @entries[need].id == entry.task.prerequisites[k]
+    }
+  }
+
+pub type Flaw = unknown_prerequisite(task: Name, prerequisite: Name) | cycle(List<Name>)
+
+pub fn Catalog.of(tasks: Map<Name, Task>) -> Catalog {
+  var edges = List<(Name, Name)>()
+  for id, task in tasks {
+    for prerequisite in task.prerequisites {
+      if not tasks.has(prerequisite) { fail Flaw.unknown_prerequisite(id, prerequisite) }
+      edges.push((id, prerequisite))
+    }
+  }
+
+  order = match graph.dependency_order(tasks.keys(), edges) {
+    :sorted(ids) => ids
+    :cycle(ids) => fail Flaw.cycle(ids)
+  }
+
+  var catalog = Catalog {}
+  for id in order {
+    catalog.add(id, tasks.get(id) else panic("only these tasks were sorted"))
+  }
+
+  catalog
+}
+
+fn Catalog.add(edit self, id: Name, task: Task) {
+  if @places.has(id) { panic("a task is sorted only once") }
+  needs = task.prerequisites.map(name => @places.get(name) else panic("prerequisites come first"))
+  @places[id] = @entries.size
+  @entries.push(Entry { id, task, needs })
+}
+
+pub fn Catalog.place_of(self, id: Name) -> Size? { @places.get(id) }
