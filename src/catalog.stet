@@ -87,3 +87,8 @@ fn Catalog.add(edit self, id: Name, task: Task) {
 }
 
 pub fn Catalog.place_of(self, id: Name) -> Size? { @places.get(id) }
+
+// The tasks that have this one as a prerequisite.
+pub fn Catalog.dependents_of(self, id: Name) -> List<Name> {
+  @entries.filter_map(entry => if entry.task.prerequisites.has(id) { entry.id } else { none })
+}

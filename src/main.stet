@@ -10,11 +10,14 @@ import server/members
 import server/saved_state
 import ./accounts
 import ./people
+import ./refusals
+import ./task_routes
 import ./state { database, Person, personnel_role }
 
 fn add_routes(edit router: http.Router<Text>) {
   accounts.add_routes(edit router)
   people.add_routes(edit router)
+  task_routes.add_routes(edit router)
   router.health("/healthz", () => true)
 }
 
@@ -50,7 +53,7 @@ fn main() {
         port,
         http_config,
         sign_in,
-        http.coded_errors,
+        refusals.render,
         add_routes,
         store: database.upkeep(),
       )

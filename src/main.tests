@@ -1,6 +1,8 @@
 import tasks
 import server/scenarios { anonymous }
-import ./office { Colleague, join, log_in, new_colleague }
+import ./office { Colleague, join, log_in, new_colleague, save_task }
+import ./samples { task }
+import ./names
 
 with scenarios
 
@@ -68,5 +70,55 @@ test "when two of personnel demote each other at once, one of them stays" {
     }))
 
     expect both.count(person => person.client.get("/people").status() == 200) == 1
+  })
+}
+
+test "personnel describe, change and delete tasks" {
+  with_server(() => {
+    pat = log_in("pat")
+    laptop =
+      `{"title":"Laptop","minutes":60,"audience":[{"job":"dev"}],"responsible":{"team":"it"}}`
+    expect pat.put("/tasks/laptop", laptop).status() == 201
+    expect pat.put("/tasks/laptop", laptop.replace("60", "90")).status() == 200
+    expect pat.put("/tasks/laptop", laptop.replace("60", "0")).status() == 400
+    expect pat.put("/tasks/laptop", laptop.replace("dev", "Dev")).status() == 400
+    expect new_colleague(pat, "ann").client.put("/tasks/laptop", laptop).status() == 403
+
+    shown = pat.get("/tasks/laptop")
+    expect shown.int_at("minutes") == 90 and shown.text_at("responsible.team") == "it"
+    expect pat.get("/tasks").text_at("tasks.0.id") == "laptop"
+    expect pat.delete("/tasks/laptop").status() == 204
+    expect pat.get("/tasks/laptop").status() == 404
+  })
+}
+
+test "a change that would leave a task waiting forever is refused, and names the tasks" {
+  with_server(() => {
+    pat = log_in("pat")
+    missing = save_task(pat, "b", task(after: ["a"]))
+    expect missing.text_at("error") == "unknown_prerequisite"
+      and missing.json_at("tasks") == `["a"]`
+
+    _ = save_task(pat, "a", task())
+    expect save_task(pat, "b", task(after: ["a"])).status() == 201
+    cycle = save_task(pat, "a", task(after: ["b"]))
+    expect cycle.status() == 409 and cycle.text_at("error") == "cycle"
+    expect cycle.int_at("tasks.size") == 2 and pat.get("/tasks/a").json_at("prerequisites") == "[]"
+
+    needed = pat.delete("/tasks/a")
+    expect needed.status() == 409 and needed.json_at("tasks") == `["b"]`
+  })
+}
+
+test "two edits at once can't make a cycle between them" {
+  with_server(() => {
+    pat = log_in("pat")
+    ids: List<names.Name> = ["a", "b"]
+    for id in ids { _ = save_task(pat, id, task()) }
+    statuses = simulate(only: [], () => tasks.map_index(2, i => {
+      save_task(pat, ids[i], task(after: [ids[1 - i]])).status()
+    }))
+
+    expect statuses.sorted() == [200, 409]
   })
 }

@@ -2,6 +2,7 @@
 // those begins on Monday 2027-03-01, just after 09:00 UTC.
 import json
 import server/scenarios { Reply, TestClient, anonymous, as_user }
+import ./catalog { Task }
 
 // Pat is the first of personnel.
 pub const server_settings: List<Text> = ["ADMIN_NAME=pat", "ADMIN_PASSWORD=secret words of pat"]
@@ -23,4 +24,8 @@ pub fn new_colleague(personnel: TestClient, name: Str, teams: List<Text> = []) -
   invited = personnel.post("/people", json.object().put("name", name).put("teams", teams).finish())
   expect join(name, invited.text_at("code")).status() == 204
   Colleague { id: invited.text_at("id"), client: log_in(name) }
+}
+
+pub fn save_task(personnel: TestClient, id: Str, task: Task) -> Reply {
+  personnel.put("/tasks/{id}", json.encode(task))
 }

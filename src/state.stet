@@ -1,6 +1,7 @@
 // The stored data, and the rules that every change to it has to follow.
 import server/saved_state { Tx }
 import server/store
+import ./catalog { Catalog, Task }
 import ./names { Name }
 
 // The role of personnel staff. Everyone else has role 0.
@@ -13,21 +14,38 @@ pub data Person { name: Text, teams: Teams = [] }
 
 pub type State {
   pub people: store.Table<Text, Person> = store.Table(),  // by account id
+  pub tasks: store.Table<Name, Task> = store.Table(),
 }
 
 pub State is store.Tables
 
 pub const database = saved_state.Database<State>.new()
 
+pub fn State.catalog(self) -> Catalog {
+  Catalog.of(@tasks.all().to_map()) catch _ { panic("the rules refuse a flawed catalog") }
+}
+
+fn State.has_sound_catalog(self) -> Bool {
+  _ = Catalog.of(@tasks.all().to_map()) catch _ { return false }
+  true
+}
+
 pub State is saved_state.Stored {
   keeps_members = true
 
   fn rules(before: State, after: State, edit tx: Tx) {
     // A new table won't compile until it's listed here.
-    State { people } = after
+    State { people, tasks } = after
     is_personnel = tx.role >= personnel_role
 
     same_people = people.all_changes(before.people, (_, _, _) => false)
     tx.guard_rule("only personnel change people", is_personnel or same_people)
+
+    same_tasks = tasks.all_changes(before.tasks, (_, _, _) => false)
+    tx.guard_rule("only personnel change tasks", is_personnel or same_tasks)
+    tx.guard_rule(
+      "no task waits on itself or a missing task",
+      same_tasks or after.has_sound_catalog(),
+    )
   }
 }

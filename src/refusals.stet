@@ -1,0 +1,18 @@
+// Refusals that name the tasks at fault.
+import error
+import json { Json }
+import server/http { Request, Response }
+import ./names { Name }
+
+pub fn conflict(code: error.Sentence, message: Literal, tasks: [Name]) -> error.Error {
+  error.with_sentence(error.conflict(code: code), message, tasks.map(id => ("task", id)))
+}
+
+data RefusalReply is Json { error: Text, message: Text, tasks: List<Text> }
+
+// Makes the response for every failure.
+pub fn render(request: Request, failure: error.Error) -> Response {
+  (message, tasks) = failure.sentence() else return http.coded_errors(request, failure)
+  reply = RefusalReply { error: failure.client_code(), message, tasks: tasks.map(((_, id)) => id) }
+  http.json(failure.status, json.encode(reply))
+}
