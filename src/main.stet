@@ -9,6 +9,7 @@ import server/http
 import server/members
 import server/saved_state
 import ./accounts
+import ./hire_routes
 import ./people
 import ./refusals
 import ./task_routes
@@ -18,6 +19,7 @@ fn add_routes(edit router: http.Router<Text>) {
   accounts.add_routes(edit router)
   people.add_routes(edit router)
   task_routes.add_routes(edit router)
+  hire_routes.add_routes(edit router)
   router.health("/healthz", () => true)
 }
 

@@ -1,6 +1,6 @@
 import tasks
 import server/scenarios { anonymous }
-import ./office { Colleague, join, log_in, new_colleague, save_task }
+import ./office { Colleague, join, log_in, new_colleague, Office, hiring, open_office, save_task }
 import ./samples { task }
 import ./names
 
@@ -120,5 +120,54 @@ test "two edits at once can't make a cycle between them" {
     }))
 
     expect statuses.sorted() == [200, 409]
+  })
+}
+
+test "a hire is shown to themselves, their manager and personnel, until they're removed" {
+  with_server(() => {
+    Office { pat, ann, max, tess, hire } = open_office()
+    for client in [pat, ann.client, max.client] {
+      expect client.get(hire).text_at("site") == "leeds"
+      expect client.get("/hires").text_at("hires.0.name") == "ann"
+    }
+
+    expect tess.client.get(hire).status() == 404
+    expect tess.client.get("/hires").int_at("hires.size") == 0
+    expect max.client.delete(hire).status() == 403
+    expect pat.delete(hire).status() == 204
+    expect ann.client.get(hire).status() == 404
+  })
+}
+
+test "a hire needs a manager, some minutes, a real time zone and a sensible start" {
+  with_server(() => {
+    Office { pat, ann, max, tess, .. } = open_office()
+    expect pat.post("/hires", hiring(ann, max)).status() == 409
+
+    good = hiring(tess, max)
+    for (field, bad) in [
+      ("id", good.replace(tess.id, "nobody")),
+      ("manager", good.replace(max.id, "nobody")),
+      ("manager", hiring(tess, tess)),
+      ("week", good.replace(":120", ":0")),
+      ("start", good.replace("2027-03-01", "9999-12-31")),
+      ("time_zone", good.replace(`"job"`, `"time_zone":"Mars/Olympus","job"`)),
+    ] {
+      refused = pat.post("/hires", bad)
+      expect refused.status() == 400 and refused.text_at("field") == field
+    }
+
+    expect pat.post("/hires", good).status() == 201
+  })
+}
+
+test "special days are set and cleared by those who can see the hire" {
+  with_server(() => {
+    Office { ann, max, tess, hire, .. } = open_office()
+    expect tess.client.put("{hire}/days/2027-03-02", `{"minutes":0}`).status() == 404
+    expect max.client.put("{hire}/days/2027-03-02", `{"minutes":0}`).status() == 204
+    expect ann.client.put("{hire}/days/2027-03-03", `{"minutes":45}`).status() == 204
+    expect max.client.delete("{hire}/days/2027-03-02").status() == 204
+    expect ann.client.get(hire).json_at("special_days") == `{"2027-03-03":45}`
   })
 }

@@ -3,6 +3,7 @@
 import json
 import server/scenarios { Reply, TestClient, anonymous, as_user }
 import ./catalog { Task }
+import ./names { Name }
 
 // Pat is the first of personnel.
 pub const server_settings: List<Text> = ["ADMIN_NAME=pat", "ADMIN_PASSWORD=secret words of pat"]
@@ -28,4 +29,24 @@ pub fn new_colleague(personnel: TestClient, name: Str, teams: List<Text> = []) -
 
 pub fn save_task(personnel: TestClient, id: Str, task: Task) -> Reply {
   personnel.put("/tasks/{id}", json.encode(task))
+}
+
+// The terms of a nurse in Leeds who starts today, and has two hours on each weekday.
+pub fn hiring(hire: Colleague, manager: Colleague) -> Text {
+  """
+    \{"id":"{hire.id}","manager":"{manager.id}","job":"nurse","site":"leeds","contract":"temp",
+    "start":"2027-03-01","week":\{"mon":120,"tue":120,"wed":120,"thu":120,"fri":120\}\}
+    """
+}
+
+// Pat is personnel, Ann is the hire, Max is her manager and Tess is on the team "it". `hire` is the
+// path of Ann's onboarding.
+pub data Office { pat: TestClient, ann: Colleague, max: Colleague, tess: Colleague, hire: Text }
+
+pub fn open_office(tasks: [(Name, Task)] = []) -> Office {
+  pat = log_in("pat")
+  (ann, max) = (new_colleague(pat, "ann"), new_colleague(pat, "max"))
+  for (id, task) in tasks { expect save_task(pat, id, task).status() == 201 }
+  expect pat.post("/hires", hiring(ann, max)).status() == 201
+  Office { pat, ann, max, tess: new_colleague(pat, "tess", ["it"]), hire: "/hires/{ann.id}" }
 }

@@ -1,5 +1,7 @@
 // Short ways to write tasks and hires in tests.
+import time { Date }
 import ./catalog { Catalog, Group, Responsible, Task }
+import ./hires { Hire, Terms, Week }
 import ./names { Name }
 
 // A task that's for everyone, unless it's given an audience.
@@ -14,3 +16,14 @@ pub fn task(
 }
 
 pub fn catalog_of(tasks: [(Name, Task)]) -> Catalog { Catalog.of(Map.of_pairs(tasks)) }
+
+// The first of March 2027 is a Monday.
+pub fn march(day: Int) -> Date { Date.of(2027, 3, day) else panic("March has no such day") }
+
+// A nurse in Leeds who has `minutes` on each weekday.
+pub fn new_hire(start: hires.StartDate = march(1), minutes: hires.DayMinutes = 120) -> Hire {
+  week = Week { mon: minutes, tue: minutes, wed: minutes, thu: minutes, fri: minutes }
+  Hire {
+    terms: Terms { job: "nurse", site: "leeds", contract: "temp", start, manager: "max", week },
+  }
+}

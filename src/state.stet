@@ -2,6 +2,7 @@
 import server/saved_state { Tx }
 import server/store
 import ./catalog { Catalog, Task }
+import ./hires { Hire }
 import ./names { Name }
 
 // The role of personnel staff. Everyone else has role 0.
@@ -15,11 +16,16 @@ pub data Person { name: Text, teams: Teams = [] }
 pub type State {
   pub people: store.Table<Text, Person> = store.Table(),  // by account id
   pub tasks: store.Table<Name, Task> = store.Table(),
+  pub hires: store.Table<Text, Hire> = store.Table(),  // by account id
 }
 
 pub State is store.Tables
 
 pub const database = saved_state.Database<State>.new()
+
+pub fn State.name_of(self, id: Str) -> Text {
+  @people.get(id)?.name else panic("nobody is ever removed from people")
+}
 
 pub fn State.catalog(self) -> Catalog {
   Catalog.of(@tasks.all().to_map()) catch _ { panic("the rules refuse a flawed catalog") }
@@ -35,7 +41,7 @@ pub State is saved_state.Stored {
 
   fn rules(before: State, after: State, edit tx: Tx) {
     // A new table won't compile until it's listed here.
-    State { people, tasks } = after
+    State { people, tasks, hires } = after
     is_personnel = tx.role >= personnel_role
 
     same_people = people.all_changes(before.people, (_, _, _) => false)
@@ -47,5 +53,8 @@ pub State is saved_state.Stored {
       "no task waits on itself or a missing task",
       same_tasks or after.has_sound_catalog(),
     )
+
+    same_terms = hires.all_changes(before.hires, (_, was, hire) => was?.terms == hire?.terms)
+    tx.guard_rule("only personnel add, transfer or remove a hire", is_personnel or same_terms)
   }
 }

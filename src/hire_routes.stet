@@ -1,0 +1,136 @@
+// The routes that start, show and end a hire's onboarding, and set their special days.
+import error
+import format
+import json { Json }
+import time { Date }
+import tzdata
+import server/http { Created, Reply, Request, Response, SignedIn, Staff }
+import server/saved_state { Tx }
+import server/verbs { Verbs }
+import ./access
+import ./hires { DayMinutes, Hire, Terms }
+import ./paging { Wanted }
+import ./state { database, State }
+
+const max_hires = 10_000
+const max_special_days = 1_000
+
+pub fn add_routes(edit router: http.Router<Text>) {
+  router.read("GET /hires", list)
+  router.read("GET /hires/:id", show)
+  router.write("POST /hires", create)
+  router.write("DELETE /hires/:id", delete)
+  router.write("PUT /hires/:id/days/:day", set_day)
+  router.write("DELETE /hires/:id/days/:day", clear_day)
+}
+
+data HireReply is Json {
+  id: Text,
+  name: Text,
+  terms: format.Flat<Terms>,
+  special_days: Map<Date, DayMinutes>,
+}
+
+fn reply_for(state: State, id: Str, hire: Hire) -> HireReply {
+  HireReply {
+    id,
+    name: state.name_of(id),
+    terms: format.Flat(hire.terms),
+    special_days: hire.special_days,
+  }
+}
+
+data HiresReply { hires: List<HireReply>, next: Text? }
+HiresReply is Json { writes_null = true }
+
+fn list(caller: SignedIn<Text>, request: Request, wanted: Wanted) -> HiresReply {
+  database.read(request, state => {
+    viewer = access.viewer_for(caller)
+    page = state.hires.all().page(wanted.from, wanted.limit, (id, hire) => {
+      if viewer.may_see(id, hire) { reply_for(state, id, hire) } else { none }
+    })
+
+    HiresReply { hires: page.items, next: page.next }
+  })
+}
+
+fn show(caller: SignedIn<Text>, id: Str) -> HireReply {
+  state = database.state()
+  reply_for(state, id, access.hire(state, access.viewer_for(caller), id))
+}
+
+fn invalid(field: Str, reason: error.Sentence) -> error.Error {
+  error.with_field(error.bad_request(reason), field)
+}
+
+fn is_active(tx: Tx, id: Str) -> Bool { tx.members.get(id) is some(member) and not member.disabled }
+
+fn check_terms(tx: Tx, id: Str, terms: Terms) {
+  if terms.manager == id { fail invalid("manager", "can't be the hire") }
+  if not is_active(tx, terms.manager) { fail invalid("manager", "must be someone who has access") }
+  if terms.week.longest_day() == 0 { fail invalid("week", "must have some minutes") }
+  if tzdata.load(terms.time_zone) is none {
+    fail invalid("time_zone", "must be a zone's name, such as Europe/Berlin")
+  }
+}
+
+data NewHire is Json { id: Text, terms: format.Flat<Terms> }
+
+fn create(staff: Staff<Text>, request: Request, new: NewHire) -> Response {
+  database.write(request, staff, (state, tx) => {
+    hire = Hire { terms: new.terms.value }
+    if not is_active(tx, new.id) { fail invalid("id", "must be someone who has access") }
+    check_terms(tx, new.id, hire.terms)
+    if state.hires.has(new.id) {
+      fail error.conflict("they're already a hire", code: "already_hired")
+    }
+
+    if state.hires.size() >= max_hires {
+      fail error.conflict("there can be at most {max_hires} hires", code: "too_many_hires")
+    }
+
+    state.hires.insert(new.id, hire)
+    Created(reply_for(state, new.id, hire)).respond()
+  })
+}
+
+fn delete(staff: Staff<Text>, request: Request, id: Str) -> Response {
+  database.write(request, staff, (state, _) => {
+    if not state.hires.has(id) { fail error.not_found() }
+    state.hires.remove(id)
+    http.empty(204)
+  })
+}
+
+data SpecialDay is Json { minutes: DayMinutes }
+
+fn set_day(
+  caller: SignedIn<Text>,
+  request: Request,
+  id: Str,
+  day: Date,
+  special: SpecialDay,
+) -> Response {
+  database.write(request, caller, (state, tx) => {
+    var hire = access.hire(state, access.writer_for(tx), id)
+    hire.special_days[day] = special.minutes
+    if hire.special_days.size > max_special_days {
+      fail error.conflict(
+        "a hire has at most {max_special_days} special days",
+        code: "too_many_days",
+      )
+    }
+
+    state.hires.put(id, hire)
+    http.empty(204)
+  })
+}
+
+fn clear_day(caller: SignedIn<Text>, request: Request, id: Str, day: Date) -> Response {
+  database.write(request, caller, (state, tx) => {
+    var hire = access.hire(state, access.writer_for(tx), id)
+    hire.special_days.retain((special, _) => special != day)
+    state.hires.put(id, hire)
+    http.empty(204)
+  })
+}

@@ -1,0 +1,56 @@
+// A new hire: the terms of their job, and the time that they have for onboarding.
+import json { Json }
+import time { Date }
+import tzdata
+import ./catalog { Position }
+import ./names { Name }
+
+pub type DayMinutes = Int where 0 <= it <= 1_440
+
+// The range leaves room to count years of onboarding from any start.
+pub type StartDate = Date where 1900 <= it.year <= 2999, "must be in the years 1900 to 2999"
+
+// The minutes that a hire usually has on each day of the week.
+pub data Week is Json {
+  mon: DayMinutes = 0,
+  tue: DayMinutes = 0,
+  wed: DayMinutes = 0,
+  thu: DayMinutes = 0,
+  fri: DayMinutes = 0,
+  sat: DayMinutes = 0,
+  sun: DayMinutes = 0,
+}
+
+fn Week.days(self) -> [DayMinutes; 7] { [@mon, @tue, @wed, @thu, @fri, @sat, @sun] }
+
+pub fn Week.longest_day(self) -> DayMinutes { @days().max() else panic("a week has days") }
+
+// All that personnel set, and that a transfer may change.
+pub data Terms is Json {
+  job: Name,
+  site: Name,
+  contract: Name,
+  start: StartDate,
+  manager: Text,  // an account id
+  week: Week,
+  time_zone: Text = "UTC",
+}
+
+pub fn Terms.position(self) -> Position { Position { job: @job, site: @site, contract: @contract } }
+
+// The date where the hire works.
+pub fn Terms.date_at(self, now: Moment) -> Date {
+  zone = tzdata.load(@time_zone) else panic("a time zone is checked before it's saved")
+  zone.to_local(now).date
+}
+
+pub data Hire {
+  terms: Terms,
+  special_days: Map<Date, DayMinutes> = Map(),  // Holidays and short days, in place of the week's.
+}
+
+// The minutes that the hire has for onboarding on this day.
+pub fn Hire.minutes_on(self, day: Date) -> DayMinutes {
+  if day < @terms.start { return 0 }
+  @special_days.get(day) else @terms.week.days()[day.weekday() - 1]
+}
