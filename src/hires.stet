@@ -2,7 +2,7 @@
 import json { Json }
 import time { Date }
 import tzdata
-import ./catalog { Position }
+import ./catalog { DueDay, Position }
 import ./names { Name }
 
 pub type DayMinutes = Int where 0 <= it <= 1_440
@@ -37,6 +37,10 @@ pub data Terms is Json {
 }
 
 pub fn Terms.position(self) -> Position { Position { job: @job, site: @site, contract: @contract } }
+
+pub fn Terms.date_of(self, day: DueDay) -> Date {
+  @start.plus_days(day) else panic("a start date leaves room for any due day")
+}
 
 // The date where the hire works.
 pub fn Terms.date_at(self, now: Moment) -> Date {

@@ -10,6 +10,7 @@ import server/members
 import server/saved_state
 import ./accounts
 import ./hire_routes
+import ./path_routes
 import ./people
 import ./refusals
 import ./task_routes
@@ -20,6 +21,7 @@ fn add_routes(edit router: http.Router<Text>) {
   people.add_routes(edit router)
   task_routes.add_routes(edit router)
   hire_routes.add_routes(edit router)
+  path_routes.add_routes(edit router)
   router.health("/healthz", () => true)
 }
 

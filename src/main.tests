@@ -1,8 +1,9 @@
 import tasks
-import server/scenarios { anonymous }
+import server/scenarios { Reply, anonymous }
+import ./catalog { Group, Task }
+import ./names { Name }
 import ./office { Colleague, join, log_in, new_colleague, Office, hiring, open_office, save_task }
 import ./samples { task }
-import ./names
 
 with scenarios
 
@@ -113,7 +114,7 @@ test "a change that would leave a task waiting forever is refused, and names the
 test "two edits at once can't make a cycle between them" {
   with_server(() => {
     pat = log_in("pat")
-    ids: List<names.Name> = ["a", "b"]
+    ids: List<Name> = ["a", "b"]
     for id in ids { _ = save_task(pat, id, task()) }
     statuses = simulate(only: [], () => tasks.map_index(2, i => {
       save_task(pat, ids[i], task(after: [ids[1 - i]])).status()
@@ -169,5 +170,43 @@ test "special days are set and cleared by those who can see the hire" {
     expect ann.client.put("{hire}/days/2027-03-03", `{"minutes":45}`).status() == 204
     expect max.client.delete("{hire}/days/2027-03-02").status() == 204
     expect ann.client.get(hire).json_at("special_days") == `{"2027-03-03":45}`
+  })
+}
+
+fn hospital() -> List<(Name, Task)> {
+  [
+    ("laptop", task(60, audience: [], responsible: :team("it"))),
+    ("welcome", task(30, responsible: :manager)),
+    ("safety", task(45, audience: [Group { job: "nurse" }, Group { site: "leeds" }])),
+    ("handbook", task(60)),
+    ("leeds-tour", task(30, ["safety"], [Group { site: "leeds" }], due_day: 1)),
+    ("york-tour", task(30, audience: [Group { site: "york" }])),
+    ("records", task(90, ["laptop", "safety"], [Group { job: "nurse" }], due_day: 4)),
+  ]
+}
+
+// The ids of the tasks in one of a reply's lists.
+fn task_ids(reply: Reply, list: Str) -> List<Text> {
+  List.filled_by(reply.int_at("{list}.size"), i => reply.text_at("{list}.{i}.task"))
+}
+
+// One field, as JSON, of a task on the hire's path.
+fn Office.step(self, id: Str, field: Str) -> Text {
+  path = @ann.client.get("{@hire}/path")
+  at = task_ids(path, "steps").find(id) else panic("the task isn't on the path")
+  path.json_at("steps.{at}.{field}")
+}
+
+test "a path says why each task is on it, and when it's due" {
+  with_server(() => {
+    at = open_office(hospital())
+    expect task_ids(at.max.client.get("{at.hire}/path"), "steps").sorted()
+      == ["handbook", "laptop", "leeds-tour", "records", "safety", "welcome"]
+    expect at.step("safety", "audience") == `[{"job":"nurse"},{"site":"leeds"}]`
+    expect at.step("safety", "needed_for") == `["leeds-tour","records"]`
+    expect at.step("laptop", "audience") == "[]"
+      and at.step("laptop", "needed_for") == `["records"]`
+    expect at.step("records", "due") == `"2027-03-05"`
+    expect at.tess.client.get("{at.hire}/path").status() == 404
   })
 }

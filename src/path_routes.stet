@@ -1,0 +1,60 @@
+// The routes that show what a hire has ahead of them.
+import json { Json }
+import time { Date }
+import server/http { Request, SignedIn }
+import server/verbs { Verbs }
+import ./access
+import ./catalog { Entry, Group, Responsible }
+import ./hires { Hire }
+import ./names { Name }
+import ./paths
+import ./state { database }
+
+pub fn add_routes(edit router: http.Router<Text>) { router.read("GET /hires/:id/path", show_path) }
+
+// `audience` and `needed_for` are the reasons that the task is on the path.
+data StepReply is Json {
+  task: Name,
+  title: Text,
+  details: Text,
+  minutes: Int,
+  responsible: Responsible,
+  prerequisites: List<Name>,
+  due: Date?,
+  audience: List<Group>,
+  needed_for: List<Name>,
+}
+
+fn step_reply(hire: Hire, entry: Entry, take needed_for: List<Name>) -> StepReply {
+  task = entry.task
+  StepReply {
+    task: entry.id,
+    title: task.title,
+    details: task.details,
+    minutes: task.minutes,
+    responsible: task.responsible,
+    prerequisites: task.prerequisites,
+    due: task.due_day.map(day => hire.terms.date_of(day)),
+    audience: task.audience.filter(group => group.includes(hire.terms.position())),
+    needed_for,
+  }
+}
+
+data PathReply is Json { steps: List<StepReply> }
+
+fn show_path(caller: SignedIn<Text>, request: Request, id: Str) -> PathReply {
+  database.read(request, state => {
+    hire = access.hire(state, access.viewer_for(caller), id)
+    catalog = state.catalog()
+    path = paths.path_for(catalog, hire.terms.position())
+
+    var needed_for = List.filled(catalog.entries.size, List<Name>())
+    for at in path {
+      entry = catalog.entries[at]
+      for need in entry.needs { needed_for[need].push(entry.id) }
+    }
+
+    for edit ids in needed_for { ids.dedup() }
+    PathReply { steps: path.map(at => step_reply(hire, catalog.entries[at], needed_for[at])) }
+  })
+}
