@@ -3,7 +3,10 @@
 import error
 import server/http
 import server/saved_state { Tx }
+import ./catalog { Entry, Responsible, Task }
 import ./hires { Hire }
+import ./names { Name }
+import ./paths
 import ./state { personnel_role, State }
 
 // Who is asking. The fields are private, so that handlers can't test them.
@@ -30,5 +33,57 @@ pub fn hire(state: State, viewer: Viewer, id: Str) -> Hire {
 
   found = error.found(state.hires.get(id))
   if not viewer.may_see(id, found) { fail error.not_found() }
+  found
+}
+
+fn Viewer.is_responsible(self, state: State, hire_id: Str, hire: Hire, task: Task) -> Bool {
+  is_responsible(@id, state.teams_of(@id), hire_id, hire.terms.manager, task.responsible)
+}
+
+// A technician who is being onboarded doesn't do their own team's part for themselves.
+pub fn is_responsible(
+  person: Str,
+  teams: [Name],
+  hire_id: Str,
+  manager: Str,
+  responsible: Responsible,
+) -> Bool {
+  match responsible {
+    :hire => person == hire_id
+    :manager => person == manager
+    :team(team) => teams.has(team) and person != hire_id
+  }
+}
+
+// The refusal of a task that's someone else's. A stranger doesn't learn that there is one.
+fn Viewer.refusal(self, hire_id: Str, hire: Hire) -> error.Error {
+  if not @may_see(hire_id, hire) { return error.not_found() }
+  error.forbidden("someone else is responsible for that task", code: "not_responsible")
+}
+
+// Returns a hire and a task of their path, if the viewer is responsible for it.
+pub fn own_task(state: State, viewer: Viewer, hire_id: Str, task_id: Name) -> (Hire, Entry) {
+  found = error.found(state.hires.get(hire_id))
+  catalog = state.catalog()
+  at = error.found(catalog.place_of(task_id))
+  if not paths.path_for(catalog, found.terms.position()).has(at) { fail error.not_found() }
+
+  entry = catalog.entries[at]
+  if not viewer.is_responsible(state, hire_id, found, entry.task) {
+    fail viewer.refusal(hire_id, found)
+  }
+
+  (found, entry)
+}
+
+// Returns a hire who has finished this task, if the viewer is responsible for it or is personnel.
+pub fn hire_to_reopen(state: State, viewer: Viewer, hire_id: Str, task_id: Name) -> Hire {
+  found = error.found(state.hires.get(hire_id))
+  task = error.found(state.tasks.get(task_id))
+  if not found.work.is_finished(task_id) { fail error.not_found() }
+  if not viewer.is_personnel and not viewer.is_responsible(state, hire_id, found, task) {
+    fail viewer.refusal(hire_id, found)
+  }
+
   found
 }

@@ -4,6 +4,7 @@ import time { Date }
 import tzdata
 import ./catalog { DueDay, Position }
 import ./names { Name }
+import ./progress { Work }
 
 pub type DayMinutes = Int where 0 <= it <= 1_440
 
@@ -51,6 +52,7 @@ pub fn Terms.date_at(self, now: Moment) -> Date {
 pub data Hire {
   terms: Terms,
   special_days: Map<Date, DayMinutes> = Map(),  // Holidays and short days, in place of the week's.
+  work: Work = Work.new(),
 }
 
 // The minutes that the hire has for onboarding on this day.

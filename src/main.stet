@@ -14,6 +14,7 @@ import ./path_routes
 import ./people
 import ./refusals
 import ./task_routes
+import ./work_routes
 import ./state { database, Person, personnel_role }
 
 fn add_routes(edit router: http.Router<Text>) {
@@ -22,6 +23,7 @@ fn add_routes(edit router: http.Router<Text>) {
   task_routes.add_routes(edit router)
   hire_routes.add_routes(edit router)
   path_routes.add_routes(edit router)
+  work_routes.add_routes(edit router)
   router.health("/healthz", () => true)
 }
 

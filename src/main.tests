@@ -1,5 +1,5 @@
 import tasks
-import server/scenarios { Reply, anonymous }
+import server/scenarios { Reply, anonymous, day, wait }
 import ./catalog { Group, Task }
 import ./names { Name }
 import ./office { Colleague, join, log_in, new_colleague, Office, hiring, open_office, save_task }
@@ -208,5 +208,76 @@ test "a path says why each task is on it, and when it's due" {
       and at.step("laptop", "needed_for") == `["records"]`
     expect at.step("records", "due") == `"2027-03-05"`
     expect at.tess.client.get("{at.hire}/path").status() == 404
+  })
+}
+
+fn Office.finish(self, who: Colleague, id: Str) -> Reply {
+  who.client.put("{@hire}/tasks/{id}/done", "")
+}
+
+test "only whoever is responsible finishes a task" {
+  with_server(() => {
+    at = open_office(hospital())
+    stranger = new_colleague(at.pat, "sid", ["facilities"])
+    _ = at.pat.patch("/people/{at.ann.id}", `{"teams":["it"]}`)
+
+    for (id, responsible) in [("laptop", at.tess), ("welcome", at.max), ("safety", at.ann)] {
+      expect at.pat.put("{at.hire}/tasks/{id}/done", "").status() == 403
+      for (other, status) in [(at.ann, 403), (at.max, 403), (at.tess, 404), (stranger, 404)] {
+        if other.id != responsible.id { expect at.finish(other, id).status() == status }
+      }
+
+      expect at.step(id, "status") == `"open"`
+      expect at.finish(responsible, id).status() == 204
+      expect at.step(id, "status") == `"finished"`
+    }
+
+    expect at.finish(at.ann, "york-tour").status() == 404
+  })
+}
+
+test "a task can't be finished before its prerequisites, and a repeat changes nothing" {
+  with_server(() => {
+    at = open_office(hospital())
+    _ = at.finish(at.ann, "safety")
+    early = at.finish(at.ann, "records")
+    expect early.status() == 409 and early.json_at("tasks") == `["laptop"]`
+    expect at.step("records", "status") == `"blocked"`
+
+    _ = at.finish(at.tess, "laptop")
+    expect at.finish(at.ann, "records").status() == 204
+    wait(day)
+    expect at.finish(at.tess, "laptop").status() == 204
+    expect at.step("laptop", "finished") == `{"by":"tess","on":"2027-03-01"}`
+  })
+}
+
+test "a task that was finished by mistake is reopened, unless finished work rests on it" {
+  with_server(() => {
+    at = open_office(hospital())
+    for id in ["safety", "leeds-tour"] { _ = at.finish(at.ann, id) }
+    resting = at.ann.client.delete("{at.hire}/tasks/safety/done")
+    expect resting.status() == 409 and resting.json_at("tasks") == `["leeds-tour"]`
+
+    expect at.max.client.delete("{at.hire}/tasks/leeds-tour/done").status() == 403
+    expect at.pat.delete("{at.hire}/tasks/leeds-tour/done").status() == 204
+    expect at.ann.client.delete("{at.hire}/tasks/safety/done").status() == 204
+    expect at.step("leeds-tour", "status") == `"blocked"`
+  })
+}
+
+test "a task isn't finished while its prerequisite is being reopened" {
+  with_server(() => {
+    at = open_office(hospital())
+    _ = at.finish(at.ann, "safety")
+    statuses = simulate(only: [], () => tasks.map_index(2, i => {
+      if i == 0 {
+        at.finish(at.ann, "leeds-tour").status()
+      } else {
+        at.pat.delete("{at.hire}/tasks/safety/done").status()
+      }
+    }))
+
+    expect statuses.sorted() == [204, 409]
   })
 }

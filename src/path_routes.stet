@@ -8,14 +8,20 @@ import ./catalog { Entry, Group, Responsible }
 import ./hires { Hire }
 import ./names { Name }
 import ./paths
-import ./state { database }
+import ./progress { Work }
+import ./state { database, State }
 
 pub fn add_routes(edit router: http.Router<Text>) { router.read("GET /hires/:id/path", show_path) }
+
+type Status = finished | open | blocked
+data FinishReply is Json { by: Text, on: Date }
 
 // `audience` and `needed_for` are the reasons that the task is on the path.
 data StepReply is Json {
   task: Name,
   title: Text,
+  status: Status,
+  finished: FinishReply?,
   details: Text,
   minutes: Int,
   responsible: Responsible,
@@ -25,11 +31,24 @@ data StepReply is Json {
   needed_for: List<Name>,
 }
 
-fn step_reply(hire: Hire, entry: Entry, take needed_for: List<Name>) -> StepReply {
+fn status_of(work: Work, entry: Entry) -> Status {
+  if work.is_finished(entry.id) {
+    :finished
+  } else if work.is_open(entry) {
+    :open
+  } else {
+    :blocked
+  }
+}
+
+fn step_reply(state: State, hire: Hire, entry: Entry, take needed_for: List<Name>) -> StepReply {
   task = entry.task
   StepReply {
     task: entry.id,
     title: task.title,
+    status: status_of(hire.work, entry),
+    finished: hire.work.finished.get(entry.id)
+      .map(it => FinishReply { by: state.name_of(it.by), on: it.on }),
     details: task.details,
     minutes: task.minutes,
     responsible: task.responsible,
@@ -55,6 +74,8 @@ fn show_path(caller: SignedIn<Text>, request: Request, id: Str) -> PathReply {
     }
 
     for edit ids in needed_for { ids.dedup() }
-    PathReply { steps: path.map(at => step_reply(hire, catalog.entries[at], needed_for[at])) }
+    PathReply {
+      steps: path.map(at => step_reply(state, hire, catalog.entries[at], needed_for[at])),
+    }
   })
 }

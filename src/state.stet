@@ -1,6 +1,7 @@
 // The stored data, and the rules that every change to it has to follow.
 import server/saved_state { Tx }
 import server/store
+import ./access
 import ./catalog { Catalog, Task }
 import ./hires { Hire }
 import ./names { Name }
@@ -27,6 +28,8 @@ pub fn State.name_of(self, id: Str) -> Text {
   @people.get(id)?.name else panic("nobody is ever removed from people")
 }
 
+pub fn State.teams_of(self, id: Str) -> List<Name> { @people.get(id)?.teams else [] }
+
 pub fn State.catalog(self) -> Catalog {
   Catalog.of(@tasks.all().to_map()) catch _ { panic("the rules refuse a flawed catalog") }
 }
@@ -34,6 +37,13 @@ pub fn State.catalog(self) -> Catalog {
 fn State.has_sound_catalog(self) -> Bool {
   _ = Catalog.of(@tasks.all().to_map()) catch _ { return false }
   true
+}
+
+fn State.may_finish(self, person: Str, hire_id: Str, task_id: Name) -> Bool {
+  hire = @hires.get(hire_id) else return false
+  task = @tasks.get(task_id) else return false
+  access.is_responsible(person, @teams_of(person), hire_id, hire.terms.manager, task.responsible)
+    and task.prerequisites.all(id => hire.work.is_finished(id))
 }
 
 pub State is saved_state.Stored {
@@ -56,5 +66,17 @@ pub State is saved_state.Stored {
 
     same_terms = hires.all_changes(before.hires, (_, was, hire) => was?.terms == hire?.terms)
     tx.guard_rule("only personnel add, transfer or remove a hire", is_personnel or same_terms)
+
+    finished_rightly = hires.all_changes(before.hires, (id, was, now) => {
+      hire = now else return true
+      hire.work.finished.all((task, _) => {
+        was?.work.is_finished(task) == true or before.may_finish(tx.user_id, id, task)
+      })
+    })
+
+    tx.guard_rule(
+      "a task is finished by whoever is responsible, after its prerequisites",
+      finished_rightly,
+    )
   }
 }

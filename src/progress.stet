@@ -1,0 +1,47 @@
+// The work that has been done for a hire. It's kept by task, and not by path, so it outlasts any
+// change of the path.
+import time { Date }
+import server/store
+import ./catalog { Catalog, Entry }
+import ./names { Name }
+
+pub data Finish { by: Text, on: Date }
+
+pub type Work { pub readonly finished: Map<Name, Finish> = Map() }
+pub Work is store.Row, Equal
+
+// The tasks that stand in the way.
+pub data Blocked { by: List<Name> }
+
+pub fn Work.new() -> Work { Work {} }
+
+pub fn Work.is_finished(self, id: Name) -> Bool { @finished.has(id) }
+
+// Whether the task is still to do, and can be done now.
+pub fn Work.is_open(self, entry: Entry) -> Bool {
+  not @is_finished(entry.id) and entry.task.prerequisites.all(id => @is_finished(id))
+}
+
+// Finishing a task again changes nothing.
+pub fn Work.finish(edit self, entry: Entry, finish: Finish) {
+  claim fails
+    == (not (old @finished).has(entry.id)
+      and any id in entry.task.prerequisites { not (old @finished).has(id) })
+  claim if succeeds { @finished.has(entry.id) } else { identical(self, old self) }
+  claim every id, earlier in old @finished { @finished.get(id) == earlier }
+  claim every id, _ in @finished { id == entry.id or (old @finished).has(id) }
+
+  if @is_finished(entry.id) { return }
+  if not @is_open(entry) {
+    fail Blocked { by: entry.task.prerequisites.filter(id => not @is_finished(id)) }
+  }
+
+  @finished[entry.id] = finish
+}
+
+// Takes back a task that was finished by mistake, unless later work rests on it.
+pub fn Work.reopen(edit self, catalog: Catalog, id: Name) {
+  resting = catalog.dependents_of(id).filter(dependent => @is_finished(dependent))
+  if not resting.is_empty() { fail Blocked { by: resting } }
+  @finished.retain((other, _) => other != id)
+}
