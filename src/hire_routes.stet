@@ -1,4 +1,4 @@
-// The routes that start, show and end a hire's onboarding, and set their special days.
+// The routes that start, show, change and end a hire's onboarding, and set their special days.
 import error
 import format
 import json { Json }
@@ -9,7 +9,9 @@ import server/saved_state { Tx }
 import server/verbs { Verbs }
 import ./access
 import ./hires { DayMinutes, Hire, Terms }
+import ./names { Name }
 import ./paging { Wanted }
+import ./paths
 import ./state { database, State }
 
 const max_hires = 10_000
@@ -19,6 +21,7 @@ pub fn add_routes(edit router: http.Router<Text>) {
   router.read("GET /hires", list)
   router.read("GET /hires/:id", show)
   router.write("POST /hires", create)
+  router.write("PATCH /hires/:id", transfer)
   router.write("DELETE /hires/:id", delete)
   router.write("PUT /hires/:id/days/:day", set_day)
   router.write("DELETE /hires/:id/days/:day", clear_day)
@@ -91,6 +94,34 @@ fn create(staff: Staff<Text>, request: Request, new: NewHire) -> Response {
 
     state.hires.insert(new.id, hire)
     Created(reply_for(state, new.id, hire)).respond()
+  })
+}
+
+// `added` and `dropped` are the tasks that joined and left the path, and `kept` is the finished
+// work that's on the new one.
+data TransferReply is Json {
+  hire: format.Flat<HireReply>,
+  added: List<Name>,
+  dropped: List<Name>,
+  kept: List<Name>,
+}
+
+fn transfer(staff: Staff<Text>, request: Request, id: Str, patch: http.Patch<Terms>) -> Response {
+  database.write(request, staff, (state, tx) => {
+    var hire = access.hire(state, access.writer_for(tx), id)
+    catalog = state.catalog()
+    old_path = paths.ids_for(catalog, hire.terms.position())
+    hire.terms = patch.applied_to(hire.terms)
+    check_terms(tx, id, hire.terms)
+    state.hires.put(id, hire)
+
+    new_path = paths.ids_for(catalog, hire.terms.position())
+    http.json_of(200, TransferReply {
+      hire: format.Flat(reply_for(state, id, hire)),
+      added: new_path.difference(old_path).keys(),
+      dropped: old_path.difference(new_path).keys(),
+      kept: new_path.keys().filter(task => hire.work.is_finished(task)),
+    })
   })
 }
 

@@ -1,3 +1,4 @@
+import json
 import tasks
 import server/scenarios { Reply, anonymous, day, wait }
 import ./catalog { Group, Task }
@@ -279,5 +280,56 @@ test "a task isn't finished while its prerequisite is being reopened" {
     }))
 
     expect statuses.sorted() == [204, 409]
+  })
+}
+
+test "a transfer rebuilds the path, and keeps the finished work that still applies" {
+  with_server(() => {
+    at = open_office(hospital())
+    for id in ["safety", "leeds-tour", "handbook"] { _ = at.finish(at.ann, id) }
+    expect at.max.client.patch(at.hire, `{"site":"york"}`).status() == 403
+
+    moved = at.pat.patch(at.hire, `{"site":"york"}`)
+    expect moved.text_at("site") == "york" and moved.text_at("job") == "nurse"
+    expect moved.json_at("added") == `["york-tour"]`
+      and moved.json_at("dropped") == `["leeds-tour"]`
+    expect moved.json_at("kept") == `["handbook","safety"]`
+    expect at.step("safety", "status") == `"finished"`
+      and at.step("york-tour", "status") == `"open"`
+
+    // Work that left the path counts again if its task comes back.
+    _ = at.pat.patch(at.hire, `{"site":"leeds"}`)
+    expect at.step("leeds-tour", "status") == `"finished"`
+  })
+}
+
+test "a new start date moves the due dates, and a new manager takes over from the old" {
+  with_server(() => {
+    at = open_office(hospital())
+    _ = at.pat.patch(at.hire, `{"start":"2027-03-15"}`)
+    expect at.step("records", "due") == `"2027-03-19"`
+
+    expect at.pat.patch(at.hire, json.object().put("manager", at.ann.id).finish()).status() == 400
+    expect at.pat.patch(at.hire, json.object().put("manager", at.tess.id).finish()).status() == 200
+    expect at.max.client.get(at.hire).status() == 404
+      and at.finish(at.max, "welcome").status() == 404
+    expect at.finish(at.tess, "welcome").status() == 204
+  })
+}
+
+test "whatever fails during a transfer, work that was acknowledged is kept" {
+  with_server(() => {
+    at = open_office(hospital())
+    work = [(at.ann, "safety"), (at.tess, "laptop"), (at.max, "welcome")]
+    replies = simulate(() => tasks.map_index(4, i => {
+      if i == 3 { return at.pat.patch(at.hire, `{"site":"york"}`) }
+      at.finish(work[i].0, work[i].1)
+    }))
+
+    for i, (_, id) in work {
+      if replies[i].end is :status(204) { expect at.step(id, "status") == `"finished"` }
+    }
+
+    if replies[3].end is :status(200) { expect at.pat.get(at.hire).text_at("site") == "york" }
   })
 }

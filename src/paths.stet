@@ -1,6 +1,7 @@
 // A hire's path: the tasks that their position calls for, and all that those need first. It's never
 // saved, so it can't be out of date after a transfer or an edit of the catalog.
 import ./catalog { Catalog, Entry, Position }
+import ./names { Name }
 
 // Returns whether each entry of the catalog is on the path.
 fn mark_required(entries: [Entry], position: Position) -> List<Bool> {
@@ -77,4 +78,8 @@ pub fn path_for(catalog: Catalog, position: Position) -> List<Size> {
   }
 
   path
+}
+
+pub fn ids_for(catalog: Catalog, position: Position) -> Set<Name> {
+  Set.of(path_for(catalog, position).map(at => catalog.entries[at].id))
 }

@@ -67,6 +67,14 @@ pub State is saved_state.Stored {
     same_terms = hires.all_changes(before.hires, (_, was, hire) => was?.terms == hire?.terms)
     tx.guard_rule("only personnel add, transfer or remove a hire", is_personnel or same_terms)
 
+    work_outlasts_terms = hires.all_changes(before.hires, (_, was, now) => match (was, now) {
+      (some(earlier), some(later)) => earlier.terms == later.terms or earlier.work == later.work
+      else => true
+    })
+
+    kept_work = tx.keeps_rule("a transfer leaves a hire's work as it was", work_outlasts_terms)
+    proved require kept_work
+
     finished_rightly = hires.all_changes(before.hires, (id, was, now) => {
       hire = now else return true
       hire.work.finished.all((task, _) => {
