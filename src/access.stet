@@ -3,7 +3,7 @@
 import error
 import server/http
 import server/saved_state { Tx }
-import ./catalog { Entry, Responsible, Task }
+import ./catalog { Catalog, Entry, Responsible, Task }
 import ./hires { Hire }
 import ./names { Name }
 import ./paths
@@ -53,6 +53,23 @@ pub fn is_responsible(
     :manager => person == manager
     :team(team) => teams.has(team) and person != hire_id
   }
+}
+
+// Returns whether each entry of the catalog is one that the viewer could do for this hire now, as
+// their manager or a technician.
+pub fn open_parts(
+  state: State,
+  viewer: Viewer,
+  catalog: Catalog,
+  hire_id: Str,
+  hire: Hire,
+) -> List<Bool> {
+  teams = state.teams_of(viewer.id)
+  catalog.entries.map(entry => {
+    viewer.id != hire_id
+      and is_responsible(viewer.id, teams, hire_id, hire.terms.manager, entry.task.responsible)
+      and hire.work.is_open(entry)
+  })
 }
 
 // The refusal of a task that's someone else's. A stranger doesn't learn that there is one.

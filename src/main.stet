@@ -12,6 +12,7 @@ import ./accounts
 import ./hire_routes
 import ./path_routes
 import ./people
+import ./queue_routes
 import ./refusals
 import ./task_routes
 import ./work_routes
@@ -24,6 +25,7 @@ fn add_routes(edit router: http.Router<Text>) {
   hire_routes.add_routes(edit router)
   path_routes.add_routes(edit router)
   work_routes.add_routes(edit router)
+  queue_routes.add_routes(edit router)
   router.health("/healthz", () => true)
 }
 

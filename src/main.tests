@@ -333,3 +333,27 @@ test "whatever fails during a transfer, work that was acknowledged is kept" {
     if replies[3].end is :status(200) { expect at.pat.get(at.hire).text_at("site") == "york" }
   })
 }
+
+test "managers and technicians see their open parts, with the most urgent first" {
+  with_server(() => {
+    desk = task(after: ["welcome"], responsible: :team("it"))
+    at = open_office(hospital() + [("desk", desk)])
+    bo = new_colleague(at.pat, "bo")
+    _ = at.pat.post("/hires", hiring(bo, at.tess).replace("2027-03-01", "2027-02-22"))
+    expect task_ids(at.max.client.get("/work"), "work") == ["welcome"]
+    expect at.ann.client.get("/work").int_at("total") == 0
+
+    queue = at.tess.client.get("/work")
+    expect task_ids(queue, "work") == ["laptop", "laptop", "welcome"]
+    expect queue.text_at("work.0.name") == "bo"
+      and queue.text_at("work.0.needed_by") == "2027-02-26"
+    expect queue.text_at("work.1.name") == "ann"
+      and queue.text_at("work.1.needed_by") == "2027-03-05"
+    second = at.tess.client.get("/work?skip=1&limit=1")
+    expect second.json_at("work") == "[{queue.json_at("work.1")}]" and second.int_at("total") == 3
+
+    _ = at.finish(at.tess, "laptop")
+    _ = at.finish(at.max, "welcome")
+    expect task_ids(at.tess.client.get("/work"), "work") == ["laptop", "welcome", "desk"]
+  })
+}

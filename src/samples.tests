@@ -1,8 +1,9 @@
 // Short ways to write tasks and hires in tests.
 import time { Date }
-import ./catalog { Catalog, Group, Responsible, Task }
+import ./catalog { Catalog, Entry, Group, Responsible, Task }
 import ./hires { Hire, Terms, Week }
 import ./names { Name }
+import ./progress { Finish }
 
 // A task that's for everyone, unless it's given an audience.
 pub fn task(
@@ -26,4 +27,9 @@ pub fn new_hire(start: hires.StartDate = march(1), minutes: hires.DayMinutes = 1
   Hire {
     terms: Terms { job: "nurse", site: "leeds", contract: "temp", start, manager: "max", week },
   }
+}
+
+// Marks a task as finished, as if it had had no prerequisites at the time.
+pub fn finish(edit hire: Hire, id: Name, on: Date = march(1)) {
+  hire.work.finish(Entry { id, task: task(), needs: [] }, Finish { by: "someone", on })
 }

@@ -1,0 +1,83 @@
+// The route that shows managers and technicians what they can do now, for all of their hires.
+import json { Json }
+import time { Date }
+import server/http { Request, SignedIn }
+import server/verbs { Verbs }
+import ./access
+import ./agenda
+import ./catalog { Catalog }
+import ./hires { Terms }
+import ./names { Name }
+import ./paging { PageSize }
+import ./state { database, State }
+
+pub fn add_routes(edit router: http.Router<Text>) { router.read("GET /work", list) }
+
+// A technician sees only this much of a hire.
+data PartReply is Json {
+  hire: Text,
+  name: Text,
+  site: Name,
+  start: Date,
+  task: Name,
+  title: Text,
+  details: Text,
+  minutes: Int,
+  needed_by: Date?,
+}
+
+data QueueReply is Json { work: List<PartReply>, total: Int }
+
+type Skip = Int where 0 <= it <= 10_000
+data Window is http.Query { skip: Skip = 0, limit: PageSize = 50 }
+
+data Part { hire: Text, site: Name, start: Date, at: Size, needed_by: Date? }
+
+// Keeps the parts that are needed soonest. Those with no deadline follow, by the hire's start.
+fn keep_most_urgent(edit parts: List<Part>, count: Size) {
+  parts.sort_by(part => (part.needed_by is none, part.needed_by else part.start))
+  parts.truncate(count)
+}
+
+fn reply_for(state: State, catalog: Catalog, part: Part) -> PartReply {
+  entry = catalog.entries[part.at]
+  PartReply {
+    hire: part.hire,
+    name: state.name_of(part.hire),
+    site: part.site,
+    start: part.start,
+    task: entry.id,
+    title: entry.task.title,
+    details: entry.task.details,
+    minutes: entry.task.minutes,
+    needed_by: part.needed_by,
+  }
+}
+
+fn list(caller: SignedIn<Text>, request: Request, window: Window) -> QueueReply {
+  database.read(request, state => {
+    viewer = access.viewer_for(caller)
+    catalog = state.catalog()
+    wanted = window.skip + window.limit
+    var parts = List<Part>(), total = 0
+    for row in state.hires.all() {
+      (id, hire) = (row.key(), row.value())
+      is_theirs = access.open_parts(state, viewer, catalog, id, hire)
+      if not is_theirs.has(true) { continue }
+
+      Terms { site, start, .. } = hire.terms
+      for step in agenda.steps_left(catalog, hire) {
+        if not is_theirs[step.at] { continue }
+        needed_by = step.deadline.map(deadline => hire.terms.date_of(deadline.day))
+        parts.push(Part { hire: id, site, start, at: step.at, needed_by })
+        total += 1
+      }
+
+      if parts.size > 2 * wanted { keep_most_urgent(edit parts, wanted) }
+    }
+
+    keep_most_urgent(edit parts, wanted)
+    shown = parts[min(window.skip, parts.size)..]
+    QueueReply { work: shown.map(part => reply_for(state, catalog, part)), total }
+  })
+}
