@@ -60,3 +60,8 @@ pub fn Hire.minutes_on(self, day: Date) -> DayMinutes {
   if day < @terms.start { return 0 }
   @special_days.get(day) else @terms.week.days()[day.weekday() - 1]
 }
+
+// A hire may do more than was planned, and then has nothing left.
+pub fn Hire.minutes_free_on(self, day: Date) -> DayMinutes {
+  max(@minutes_on(day) - @work.minutes_spent_on(day), 0)
+}

@@ -5,7 +5,8 @@ import server/store
 import ./catalog { Catalog, Entry }
 import ./names { Name }
 
-pub data Finish { by: Text, on: Date }
+// `hire_minutes` is how much of the hire's day it took, which is 0 if someone else did it.
+pub data Finish { by: Text, on: Date, hire_minutes: u32 }
 
 pub type Work { pub readonly finished: Map<Name, Finish> = Map() }
 pub Work is store.Row, Equal
@@ -20,6 +21,12 @@ pub fn Work.is_finished(self, id: Name) -> Bool { @finished.has(id) }
 // Whether the task is still to do, and can be done now.
 pub fn Work.is_open(self, entry: Entry) -> Bool {
   not @is_finished(entry.id) and entry.task.prerequisites.all(id => @is_finished(id))
+}
+
+pub fn Work.minutes_spent_on(self, day: Date) -> Int {
+  claim result >= 0
+
+  @finished.values().sum(finish => if finish.on == day { Int(finish.hire_minutes) } else { 0 })
 }
 
 // Finishing a task again changes nothing.

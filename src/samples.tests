@@ -30,6 +30,9 @@ pub fn new_hire(start: hires.StartDate = march(1), minutes: hires.DayMinutes = 1
 }
 
 // Marks a task as finished, as if it had had no prerequisites at the time.
-pub fn finish(edit hire: Hire, id: Name, on: Date = march(1)) {
-  hire.work.finish(Entry { id, task: task(), needs: [] }, Finish { by: "someone", on })
+pub fn finish(edit hire: Hire, id: Name, on: Date = march(1), minutes: u32 = 0) {
+  hire.work.finish(
+    Entry { id, task: task(), needs: [] },
+    Finish { by: "someone", on, hire_minutes: minutes },
+  )
 }

@@ -15,10 +15,9 @@ pub fn add_routes(edit router: http.Router<Text>) {
 fn finish(caller: SignedIn<Text>, request: Request, id: Str, task: Name) -> Response {
   database.write(request, caller, (state, tx) => {
     var (hire, entry) = access.own_task(state, access.writer_for(tx), id, task)
-    hire.work.finish(entry, Finish {
-      by: tx.user_id,
-      on: hire.terms.date_at(tx.now),
-    }) catch blocked {
+    hire_minutes = if entry.task.responsible is :hire { u32(entry.task.minutes) } else { 0 }
+    record = Finish { by: tx.user_id, on: hire.terms.date_at(tx.now), hire_minutes }
+    hire.work.finish(entry, record) catch blocked {
       fail refusals.conflict("blocked", "these prerequisites aren't finished", blocked.by)
     }
 
