@@ -357,3 +357,36 @@ test "managers and technicians see their open parts, with the most urgent first"
     expect task_ids(at.tess.client.get("/work"), "work") == ["laptop", "welcome", "desk"]
   })
 }
+
+fn Office.plan(self) -> Reply { @ann.client.get("{@hire}/plan") }
+
+test "a hire gets a day's worth of tasks, and first those that unblock urgent work" {
+  with_server(() => {
+    at = open_office(hospital())
+    morning = at.plan()
+    expect morning.text_at("date") == "2027-03-01" and morning.int_at("minutes_available") == 120
+    expect task_ids(morning, "tasks") == ["safety", "handbook"]
+    expect morning.text_at("tasks.0.unblocks") == "leeds-tour"
+    expect morning.text_at("tasks.0.needed_by") == "2027-03-02"
+
+    // The technician's hour isn't the hire's.
+    _ = at.finish(at.tess, "laptop")
+    _ = at.finish(at.ann, "safety")
+    expect at.plan().int_at("minutes_spent") == 45
+      and task_ids(at.plan(), "tasks") == ["leeds-tour"]
+
+    wait(day)
+    expect task_ids(at.plan(), "tasks") == ["leeds-tour", "records"]
+    _ = at.max.client.put("{at.hire}/days/2027-03-02", `{"minutes":100}`)
+    expect task_ids(at.plan(), "tasks") == ["leeds-tour", "handbook"]
+  })
+}
+
+test "a transfer doesn't give back the minutes that were spent on a dropped task" {
+  with_server(() => {
+    at = open_office(hospital())
+    for id in ["safety", "leeds-tour"] { _ = at.finish(at.ann, id) }
+    _ = at.pat.patch(at.hire, `{"site":"york"}`)
+    expect at.plan().int_at("minutes_spent") == 75 and task_ids(at.plan(), "tasks") == ["york-tour"]
+  })
+}

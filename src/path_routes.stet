@@ -4,14 +4,18 @@ import time { Date }
 import server/http { Request, SignedIn }
 import server/verbs { Verbs }
 import ./access
-import ./catalog { Entry, Group, Responsible }
+import ./catalog { Catalog, Entry, Group, Responsible }
 import ./hires { Hire }
 import ./names { Name }
 import ./paths
+import ./plans { Slot }
 import ./progress { Work }
 import ./state { database, State }
 
-pub fn add_routes(edit router: http.Router<Text>) { router.read("GET /hires/:id/path", show_path) }
+pub fn add_routes(edit router: http.Router<Text>) {
+  router.read("GET /hires/:id/path", show_path)
+  router.read("GET /hires/:id/plan", show_plan)
+}
 
 type Status = finished | open | blocked
 data FinishReply is Json { by: Text, on: Date }
@@ -76,6 +80,55 @@ fn show_path(caller: SignedIn<Text>, request: Request, id: Str) -> PathReply {
     for edit ids in needed_for { ids.dedup() }
     PathReply {
       steps: path.map(at => step_reply(state, hire, catalog.entries[at], needed_for[at])),
+    }
+  })
+}
+
+// `needed_by` is the task's own due date, or that of the later task which it `unblocks`.
+data SlotReply is Json {
+  task: Name,
+  title: Text,
+  details: Text,
+  minutes: Int,
+  needed_by: Date?,
+  unblocks: Name?,
+}
+
+fn slot_reply(catalog: Catalog, hire: Hire, slot: Slot) -> SlotReply {
+  entry = catalog.entries[slot.step.at]
+  deadline = slot.step.deadline
+  SlotReply {
+    task: entry.id,
+    title: entry.task.title,
+    details: entry.task.details,
+    minutes: slot.minutes,
+    needed_by: deadline.map(it => hire.terms.date_of(it.day)),
+    unblocks: if deadline is some(it) and it.owner != slot.step.at {
+      catalog.entries[it.owner].id
+    } else {
+      none
+    },
+  }
+}
+
+data PlanReply is Json {
+  date: Date,
+  minutes_available: Int,
+  minutes_spent: Int,
+  tasks: List<SlotReply>,
+}
+
+fn show_plan(caller: SignedIn<Text>, request: Request, id: Str) -> PlanReply {
+  now = Clock.now()
+  database.read(request, state => {
+    hire = access.hire(state, access.viewer_for(caller), id)
+    catalog = state.catalog()
+    today = hire.terms.date_at(now)
+    PlanReply {
+      date: today,
+      minutes_available: hire.minutes_on(today),
+      minutes_spent: hire.work.minutes_spent_on(today),
+      tasks: plans.plan_for(catalog, hire, today).map(slot => slot_reply(catalog, hire, slot)),
     }
   })
 }
