@@ -390,3 +390,38 @@ test "a transfer doesn't give back the minutes that were spent on a dropped task
     expect at.plan().int_at("minutes_spent") == 75 and task_ids(at.plan(), "tasks") == ["york-tour"]
   })
 }
+
+fn Office.log_time(self, who: Colleague, id: Str, minutes: Int) -> Int {
+  body = json.object().put("minutes_today", minutes).finish()
+  who.client.put("{@hire}/tasks/{id}/time", body).status()
+}
+
+test "a long task is offered in parts, and logged time counts toward it and the day" {
+  with_server(() => {
+    at = open_office([("course", task(150))])
+    expect at.plan().int_at("tasks.0.minutes") == 120
+      and at.plan().json_at("tasks.0.is_part") == "true"
+
+    // The second number corrects the first.
+    for minutes in [10, 100] { expect at.log_time(at.ann, "course", minutes) == 204 }
+    expect at.plan().int_at("tasks.0.minutes") == 20
+
+    wait(day)
+    expect at.plan().int_at("tasks.0.minutes") == 50
+      and at.plan().json_at("tasks.0.is_part") == "false"
+    _ = at.log_time(at.ann, "course", 70)
+    expect at.plan().int_at("tasks.0.minutes") == 1
+
+    _ = at.finish(at.ann, "course")
+    expect at.plan().int_at("minutes_spent") == 71 and at.log_time(at.ann, "course", 5) == 409
+  })
+}
+
+test "time is logged only by the hire, on an open task of their own" {
+  with_server(() => {
+    at = open_office(hospital())
+    expect at.log_time(at.ann, "records", 5) == 409 and at.log_time(at.ann, "welcome", 5) == 403
+    expect at.log_time(at.max, "safety", 5) == 403 and at.log_time(at.max, "welcome", 5) == 409
+    expect at.plan().int_at("minutes_spent") == 0
+  })
+}

@@ -90,6 +90,7 @@ data SlotReply is Json {
   title: Text,
   details: Text,
   minutes: Int,
+  is_part: Bool,
   needed_by: Date?,
   unblocks: Name?,
 }
@@ -102,6 +103,7 @@ fn slot_reply(catalog: Catalog, hire: Hire, slot: Slot) -> SlotReply {
     title: entry.task.title,
     details: entry.task.details,
     minutes: slot.minutes,
+    is_part: slot.is_part,
     needed_by: deadline.map(it => hire.terms.date_of(it.day)),
     unblocks: if deadline is some(it) and it.owner != slot.step.at {
       catalog.entries[it.owner].id

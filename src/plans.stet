@@ -4,24 +4,45 @@ import ./agenda { Step }
 import ./catalog { Catalog, TaskMinutes }
 import ./hires { DayMinutes, Hire }
 
-// Some minutes of work on a task.
-pub data Slot { step: Step, minutes: TaskMinutes }
+// An open task, and the minutes that it still takes.
+pub data Candidate { step: Step, minutes: TaskMinutes, may_split: Bool }
 
-// Takes each of `wanted` that still fits, in order. So a smaller task may fill a gap that a more
+pub fn candidate_for(catalog: Catalog, hire: Hire, step: Step) -> Candidate {
+  entry = catalog.entries[step.at]
+
+  // A task that's longer than any of the hire's days would never be offered whole.
+  may_split = entry.task.minutes > hire.terms.week.longest_day()
+  Candidate { step, minutes: hire.work.minutes_left(entry), may_split }
+}
+
+// Some minutes of work on a task. If `is_part`, they aren't enough to finish it.
+pub data Slot { step: Step, minutes: TaskMinutes, is_part: Bool }
+
+// Takes each candidate that still fits, in order. So a smaller task may fill a gap that a more
 // urgent one is too long for.
-pub fn fill(wanted: [Slot], minutes: DayMinutes) -> List<Slot> {
+pub fn fill(candidates: [Candidate], minutes: DayMinutes) -> List<Slot> {
   claim result.sum(slot => slot.minutes) <= minutes
-  claim every slot in result { wanted.any(other => other.step == slot.step) }
-  claim every slot in wanted {
-    result.any(other => other.step == slot.step)
-      or result.sum(other => other.minutes) + slot.minutes > minutes
+  claim every slot in result {
+    any candidate in candidates {
+      candidate.step == slot.step
+        and if slot.is_part { candidate.may_split } else { slot.minutes == candidate.minutes }
+    }
+  }
+
+  // A candidate is left out only if there's no room for it.
+  claim every candidate in candidates {
+    result.any(slot => slot.step == candidate.step)
+      or result.sum(slot => slot.minutes) + candidate.minutes > minutes
   }
 
   var slots = List<Slot>(), free: Int = minutes
-  for slot in wanted {
-    if slot.minutes > free { continue }
-    slots.push(slot)
-    free -= slot.minutes
+  for candidate in candidates {
+    is_part = candidate.minutes > free
+    if free == 0 or (is_part and not candidate.may_split) { continue }
+
+    taken = min(candidate.minutes, free)
+    slots.push(Slot { step: candidate.step, minutes: taken, is_part })
+    free -= taken
   }
 
   slots
@@ -43,11 +64,11 @@ pub fn plan_for(catalog: Catalog, hire: Hire, day: Date) -> List<Slot> {
   // Nobody is asked to work before they start, or on a day off.
   claim if day < hire.terms.start or hire.special_days.get(day) == 0 { result.is_empty() }
 
-  wanted = agenda.steps_left(catalog, hire).filter_map(step => {
+  candidates = agenda.steps_left(catalog, hire).filter_map(step => {
     entry = catalog.entries[step.at]
     if entry.task.responsible is not :hire or not hire.work.is_open(entry) { return none }
-    Slot { step, minutes: entry.task.minutes }
+    candidate_for(catalog, hire, step)
   })
 
-  fill(wanted, hire.minutes_free_on(day))
+  fill(candidates, hire.minutes_free_on(day))
 }

@@ -48,3 +48,11 @@ test "there's no plan before the start, or on a day off" {
   sizes = march(1).through(march(8)).map(day => planned([("a", task())], hire, day).size)
   expect sizes == [0, 0, 1, 1, 1, 0, 0, 1]
 }
+
+test "only a task that's longer than the hire's longest day is split" {
+  var hire = new_hire(minutes: 60)
+  hire.terms.week.fri = 100
+  expect planned([("a", task(100))], hire).is_empty()
+  expect planned([("a", task(100))], hire, march(5)) == [("a", 100)]
+  expect planned([("a", task(20, due_day: 0)), ("b", task(101))], hire) == [("a", 20), ("b", 40)]
+}

@@ -2,13 +2,19 @@
 // change of the path.
 import time { Date }
 import server/store
-import ./catalog { Catalog, Entry }
+import ./catalog { Catalog, Entry, TaskMinutes }
+import ./hires { DayMinutes }
 import ./names { Name }
 
 // `hire_minutes` is how much of the hire's day it took, which is 0 if someone else did it.
 pub data Finish { by: Text, on: Date, hire_minutes: u32 }
 
-pub type Work { pub readonly finished: Map<Name, Finish> = Map() }
+pub type Work {
+  pub readonly finished: Map<Name, Finish> = Map(),
+  // The hire's time before a finish.
+  pub readonly logged: Map<Name, Map<Date, DayMinutes>> = Map(),
+}
+
 pub Work is store.Row, Equal
 
 // The tasks that stand in the way.
@@ -27,6 +33,25 @@ pub fn Work.minutes_spent_on(self, day: Date) -> Int {
   claim result >= 0
 
   @finished.values().sum(finish => if finish.on == day { Int(finish.hire_minutes) } else { 0 })
+    + @logged.values().sum(days => days.get(day) else 0)
+}
+
+// A task that has overrun its duration still takes a minute, so that it's offered until it's
+// finished.
+pub fn Work.minutes_left(self, entry: Entry) -> TaskMinutes {
+  days = @logged.get(entry.id) else return entry.task.minutes
+  max(entry.task.minutes - days.values().sum(), 1)
+}
+
+// Sets the minutes that the hire spent on an unfinished task that day.
+pub fn Work.log(edit self, entry: Entry, day: Date, minutes: DayMinutes) {
+  @check_prerequisites(entry)
+  @logged.get_or_insert(entry.id, Map()).put(day, minutes)
+}
+
+fn Work.check_prerequisites(self, entry: Entry) {
+  unfinished = entry.task.prerequisites.filter(id => not @is_finished(id))
+  if not unfinished.is_empty() { fail Blocked { by: unfinished } }
 }
 
 // Finishing a task again changes nothing.
@@ -39,10 +64,7 @@ pub fn Work.finish(edit self, entry: Entry, finish: Finish) {
   claim every id, _ in @finished { id == entry.id or (old @finished).has(id) }
 
   if @is_finished(entry.id) { return }
-  if not @is_open(entry) {
-    fail Blocked { by: entry.task.prerequisites.filter(id => not @is_finished(id)) }
-  }
-
+  @check_prerequisites(entry)
   @finished[entry.id] = finish
 }
 

@@ -1,25 +1,36 @@
 // The routes by which hires, managers and technicians do their parts.
+import error
+import json { Json }
 import server/http { Request, Response, SignedIn }
 import server/verbs { Verbs }
 import ./access
+import ./hires { DayMinutes }
 import ./names { Name }
-import ./progress { Finish }
+import ./progress { Blocked, Finish }
 import ./refusals
 import ./state { database }
 
 pub fn add_routes(edit router: http.Router<Text>) {
   router.write("PUT /hires/:id/tasks/:task/done", finish)
   router.write("DELETE /hires/:id/tasks/:task/done", reopen)
+  router.write("PUT /hires/:id/tasks/:task/time", log_time)
+}
+
+fn too_early(blocked: Blocked) -> error.Error {
+  refusals.conflict("blocked", "these prerequisites aren't finished", blocked.by)
 }
 
 fn finish(caller: SignedIn<Text>, request: Request, id: Str, task: Name) -> Response {
   database.write(request, caller, (state, tx) => {
     var (hire, entry) = access.own_task(state, access.writer_for(tx), id, task)
-    hire_minutes = if entry.task.responsible is :hire { u32(entry.task.minutes) } else { 0 }
-    record = Finish { by: tx.user_id, on: hire.terms.date_at(tx.now), hire_minutes }
-    hire.work.finish(entry, record) catch blocked {
-      fail refusals.conflict("blocked", "these prerequisites aren't finished", blocked.by)
+    hire_minutes = if entry.task.responsible is :hire {
+      u32(hire.work.minutes_left(entry))
+    } else {
+      0
     }
+
+    record = Finish { by: tx.user_id, on: hire.terms.date_at(tx.now), hire_minutes }
+    hire.work.finish(entry, record) catch blocked { fail too_early(blocked) }
 
     state.hires.put(id, hire)
     http.empty(204)
@@ -33,6 +44,32 @@ fn reopen(caller: SignedIn<Text>, request: Request, id: Str, task: Name) -> Resp
       fail refusals.conflict("still_needed", "these finished tasks rest on it", blocked.by)
     }
 
+    state.hires.put(id, hire)
+    http.empty(204)
+  })
+}
+
+data TimeSpent is Json { minutes_today: DayMinutes }
+
+fn log_time(
+  caller: SignedIn<Text>,
+  request: Request,
+  id: Str,
+  task: Name,
+  spent: TimeSpent,
+) -> Response {
+  database.write(request, caller, (state, tx) => {
+    var (hire, entry) = access.own_task(state, access.writer_for(tx), id, task)
+    if entry.task.responsible is not :hire {
+      fail error.conflict("time is logged only for a hire's own tasks", code: "not_hires_task")
+    }
+
+    if hire.work.is_finished(task) {
+      fail error.conflict("it's already finished", code: "finished")
+    }
+
+    today = hire.terms.date_at(tx.now)
+    hire.work.log(entry, today, spent.minutes_today) catch blocked { fail too_early(blocked) }
     state.hires.put(id, hire)
     http.empty(204)
   })
