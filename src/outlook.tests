@@ -1,0 +1,67 @@
+import ./catalog { Task }
+import ./names { Name }
+import ./samples { catalog_of, finish, march, new_hire, task }
+
+data Seen { ready_on: Date?, held_up_by: List<Name>, waits_for_start: Bool = false }
+
+fn seen(tasks: [(Name, Task)], hire: Hire = new_hire(), today: Date = march(1)) -> Seen {
+  all = catalog_of(tasks)
+  Outlook { ready_on, held_up_by, waits_for_start, .. } = outlook_for(all, hire, today)
+  Seen { ready_on, held_up_by: held_up_by.map(at => all.entries[at].id), waits_for_start }
+}
+
+test "the hire goes on to what they've unblocked on the same day" {
+  expect seen([("a", task(60)), ("b", task(60, ["a"]))])
+    == Seen { ready_on: march(1), held_up_by: ["a", "b"] }
+}
+
+test "weekends, days off and minutes already spent put the date back" {
+  course: List<(Name, Task)> = [("course", task(600))]
+  var hire = new_hire(minutes: 120)
+  expect seen(course, hire).ready_on == march(5)
+  finish(edit hire, "earlier", minutes: 1)
+  expect seen(course, hire).ready_on == march(8)
+  hire.special_days[march(8)] = 0
+  expect seen(course, hire).ready_on == march(9)
+}
+
+test "a technician holds up a hire who has run out of work" {
+  expect seen([
+    ("laptop", task(1_000, responsible: :team("it"))),
+    ("reading", task(100)),
+    ("records", task(60, ["laptop"])),
+    ("sign-off", task(5, ["records", "reading"], responsible: :manager)),
+  ]) == Seen { ready_on: march(5), held_up_by: ["laptop", "records", "sign-off"] }
+}
+
+test "a technician doesn't hold up a hire who is busy anyway" {
+  expect seen([
+    ("laptop", task(60, responsible: :team("it"))),
+    ("reading", task(400)),
+    ("records", task(60, ["laptop"], due_day: 2)),
+  ]) == Seen { ready_on: march(4), held_up_by: ["records", "reading"] }
+}
+
+test "others prepare before the start, and the hire waits for it" {
+  laptop: List<(Name, Task)> = [("laptop", task(60, responsible: :team("it")))]
+  hire = new_hire(start: march(15))
+  expect seen(laptop, hire) == Seen { ready_on: march(15), held_up_by: [], waits_for_start: true }
+  expect seen(laptop + [("records", task(60, ["laptop"]))], hire)
+    == Seen { ready_on: march(15), held_up_by: ["records"], waits_for_start: true }
+
+  far_off = Date.of(2999, 12, 31) else panic("that's a date")
+  expect seen([("a", task())], new_hire(start: far_off)).ready_on == far_off
+}
+
+test "a hire who has finished was ready on the day that they did" {
+  var hire = new_hire()
+  finish(edit hire, "a", on: march(3))
+  finish(edit hire, "dropped", on: march(4))
+  expect seen([("a", task())], hire, march(9)) == Seen { ready_on: march(3), held_up_by: [] }
+  expect seen([], hire, march(9)).ready_on == march(1)
+}
+
+test "there's no date beyond the horizon, but the task at fault is named" {
+  expect seen([("degree", task(100_000)), ("exam", task(1, ["degree"]))], new_hire(minutes: 1))
+    == Seen { ready_on: none, held_up_by: ["degree"] }
+}
