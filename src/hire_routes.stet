@@ -10,6 +10,7 @@ import server/verbs { Verbs }
 import ./access
 import ./hires { DayMinutes, Hire, Terms }
 import ./names { Name }
+import ./outlook
 import ./paging { Wanted }
 import ./paths
 import ./state { database, State }
@@ -43,14 +44,19 @@ fn reply_for(state: State, id: Str, hire: Hire) -> HireReply {
   }
 }
 
-data HiresReply { hires: List<HireReply>, next: Text? }
+data ListedHire is Json { hire: format.Flat<HireReply>, ready_on: Date? }
+data HiresReply { hires: List<ListedHire>, next: Text? }
 HiresReply is Json { writes_null = true }
 
 fn list(caller: SignedIn<Text>, request: Request, wanted: Wanted) -> HiresReply {
+  now = Clock.now()
   database.read(request, state => {
     viewer = access.viewer_for(caller)
+    catalog = state.catalog()
     page = state.hires.all().page(wanted.from, wanted.limit, (id, hire) => {
-      if viewer.may_see(id, hire) { reply_for(state, id, hire) } else { none }
+      if not viewer.may_see(id, hire) { return none }
+      ready_on = outlook.outlook_for(catalog, hire, hire.terms.date_at(now)).ready_on
+      ListedHire { hire: format.Flat(reply_for(state, id, hire)), ready_on }
     })
 
     HiresReply { hires: page.items, next: page.next }

@@ -425,3 +425,27 @@ test "time is logged only by the hire, on an open task of their own" {
     expect at.plan().int_at("minutes_spent") == 0
   })
 }
+
+test "the manager sees the ready date, what holds it up and what will be late" {
+  with_server(() => {
+    at = open_office(hospital())
+    url = "{at.hire}/outlook"
+    expect at.tess.client.get(url).status() == 404
+    expect at.max.client.get(url).text_at("ready_on") == "2027-03-02"
+    expect at.max.client.get(url).int_at("late.size") == 0
+
+    // A week later, only the technician's part and what waits for it are left.
+    for id in ["safety", "leeds-tour", "handbook"] { _ = at.finish(at.ann, id) }
+    _ = at.finish(at.max, "welcome")
+    wait(7 * day)
+    stuck = at.max.client.get(url)
+    expect stuck.text_at("ready_on") == "2027-03-09" and stuck.int_at("tasks_left") == 2
+    expect task_ids(stuck, "held_up_by") == ["laptop", "records"]
+    expect stuck.text_at("held_up_by.0.responsible.team") == "it"
+    expect task_ids(stuck, "late") == ["records"]
+
+    _ = at.pat.patch(at.hire, `{"start":"2027-03-22"}`)
+    expect at.max.client.get(url).json_at("waits_for_start") == "true"
+    expect at.max.client.get("/hires").text_at("hires.0.ready_on") == "2027-03-22"
+  })
+}

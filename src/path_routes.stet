@@ -4,9 +4,11 @@ import time { Date }
 import server/http { Request, SignedIn }
 import server/verbs { Verbs }
 import ./access
+import ./agenda
 import ./catalog { Catalog, Entry, Group, Responsible }
 import ./hires { Hire }
 import ./names { Name }
+import ./outlook { Outlook }
 import ./paths
 import ./plans { Slot }
 import ./progress { Work }
@@ -15,6 +17,7 @@ import ./state { database, State }
 pub fn add_routes(edit router: http.Router<Text>) {
   router.read("GET /hires/:id/path", show_path)
   router.read("GET /hires/:id/plan", show_plan)
+  router.read("GET /hires/:id/outlook", show_outlook)
 }
 
 type Status = finished | open | blocked
@@ -131,6 +134,60 @@ fn show_plan(caller: SignedIn<Text>, request: Request, id: Str) -> PlanReply {
       minutes_available: hire.minutes_on(today),
       minutes_spent: hire.work.minutes_spent_on(today),
       tasks: plans.plan_for(catalog, hire, today).map(slot => slot_reply(catalog, hire, slot)),
+    }
+  })
+}
+
+data ForecastReply is Json {
+  task: Name,
+  title: Text,
+  responsible: Responsible,
+  status: Status,
+  due: Date?,
+  projected: Date?,
+}
+
+fn forecast_reply(hire: Hire, entry: Entry, projected: Date?) -> ForecastReply {
+  ForecastReply {
+    task: entry.id,
+    title: entry.task.title,
+    responsible: entry.task.responsible,
+    status: status_of(hire.work, entry),
+    due: entry.task.due_day.map(day => hire.terms.date_of(day)),
+    projected,
+  }
+}
+
+fn ForecastReply.is_late(self) -> Bool {
+  due = @due else return false
+  projected = @projected else return true
+  projected > due
+}
+
+// `late` has the unfinished tasks that will miss their due dates, or already have.
+data OutlookReply is Json {
+  ready_on: Date?,
+  tasks_left: Int,
+  waits_for_start: Bool,
+  held_up_by: List<ForecastReply>,
+  late: List<ForecastReply>,
+}
+
+fn show_outlook(caller: SignedIn<Text>, request: Request, id: Str) -> OutlookReply {
+  now = Clock.now()
+  database.read(request, state => {
+    hire = access.hire(state, access.viewer_for(caller), id)
+    catalog = state.catalog()
+    Outlook { ready_on, finish_dates, held_up_by, waits_for_start } =
+      outlook.outlook_for(catalog, hire, hire.terms.date_at(now))
+    left = agenda.steps_left(catalog, hire)
+      .map(step => forecast_reply(hire, catalog.entries[step.at], finish_dates[step.at]))
+    OutlookReply {
+      ready_on,
+      tasks_left: left.size,
+      waits_for_start,
+      held_up_by: held_up_by.map(at => forecast_reply(hire, catalog.entries[at], finish_dates[at])),
+      late: left.filter(forecast => forecast.is_late()),
     }
   })
 }
