@@ -1,5 +1,7 @@
 import json
 import tasks
+import server/access_test { Customer }
+import server/request_search
 import server/scenarios { Reply, anonymous, day, wait }
 import ./catalog { Group, Task }
 import ./names { Name }
@@ -448,4 +450,66 @@ test "the manager sees the ready date, what holds it up and what will be late" {
     expect at.max.client.get(url).json_at("waits_for_start") == "true"
     expect at.max.client.get("/hires").text_at("hires.0.ready_on") == "2027-03-22"
   })
+}
+
+// Each hire and their manager are one customer. Personnel and the technician serve them all.
+fn set_up_customer(name: Str) -> Customer {
+  pat = log_in("pat")
+  (hire, manager) = (new_colleague(pat, name), new_colleague(pat, "{name}-manager"))
+  technician = new_colleague(pat, "{name}-technician", ["it"])
+  for (id, task) in hospital() { _ = save_task(pat, id, task) }
+  _ = save_task(pat, name, Task {
+    ..task(audience: [Group { contract: name }], due_day: -1),
+    title: name,
+  })
+
+  _ = pat.post(
+    "/hires",
+    hiring(hire, manager).replace(`"job"`, `"time_zone":"Europe/London","job"`),
+  )
+
+  url = "/hires/{hire.id}"
+  _ = pat.patch(url, json.object().put("contract", name).finish())
+  _ = manager.client.put("{url}/days/2027-03-02", `{"minutes":30}`)
+  _ = hire.client.put("{url}/tasks/handbook/time", `{"minutes_today":10}`)
+  _ = hire.client.put("{url}/tasks/safety/done", "")
+  _ = hire.client.delete("{url}/tasks/safety/done")
+  _ = hire.client.put("{url}/tasks/safety/done", "")
+
+  // These end a person's sessions, so they're shown on someone who isn't needed.
+  spare = new_colleague(pat, "{name}-spare")
+  _ = pat.post("/people/{spare.id}/invitation", "")
+  _ = pat.patch("/people/{spare.id}", `{"is_disabled":true}`)
+
+  // This manager loses their only hire to the other.
+  (second, former) = (new_colleague(pat, "{name}-second"), new_colleague(pat, "{name}-former"))
+  _ = pat.post("/hires", hiring(second, former))
+  handover = json.object().put("manager", manager.id).finish()
+  Customer {
+    people: [manager.client, hire.client],
+    staff: [pat, technician.client],
+    staff_only: ["/people/*", "/tasks/*", "POST /hires", "PATCH DELETE /hires/:id"],
+    leavers: [(former.client, pat.new_request("PATCH", "/hires/{second.id}", handover))],
+  }
+}
+
+test "each route keeps hires apart" {
+  set_time_limit(5m)
+  access_test.run(with_server, name => Customer { ..set_up_customer(name), leavers: [] }, [
+    :shared_input("POST /join", "code"),
+  ])
+}
+
+// This leaves out routes that the test above covers. A former manager keeps their account, and
+// personnel may rightly end their sessions, or give them another hire.
+test "a former manager keeps nothing of their hire" {
+  set_time_limit(5m)
+  left_out = ["/people/*", "/join", "/login", "/logout", "/me", "POST /hires", "PATCH /hires/:id"]
+  access_test.run(with_server, set_up_customer, left_out.map(route => :untested(route)))
+}
+
+// This sends thousands of generated requests, and fails if one breaks a rule in state.stet, causes
+// a panic or gets a 500.
+test "no sequence of requests breaks a rule" (seed: request_search.Seed) {
+  request_search.run(with_server, seed, set_up_customer)
 }
