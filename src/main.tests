@@ -1,9 +1,11 @@
 import json
+import random
 import tasks
 import server/access_test { Customer }
 import server/request_search
-import server/scenarios { Reply, anonymous, day, wait }
+import server/scenarios { Reply, anonymous, day, kill, start, wait }
 import ./catalog { Group, Task }
+import ./model { Model }
 import ./names { Name }
 import ./office { Colleague, join, log_in, new_colleague, Office, hiring, open_office, save_task }
 import ./samples { task }
@@ -512,4 +514,168 @@ test "a former manager keeps nothing of their hire" {
 // a panic or gets a 500.
 test "no sequence of requests breaks a rule" (seed: request_search.Seed) {
   request_search.run(with_server, seed, set_up_customer)
+}
+
+type StartDay = Int where 0 <= it <= 8
+
+type Action =
+  | describe(model.Id, model.Task)
+  | finish(model.Person, model.Id)
+  | finish_open(model.Person)
+  | reopen(model.Id)
+  | log(model.Id, model.Minutes)
+  | transfer(model.Job, model.Site, StartDay)
+  | next_day
+  | crash
+
+type Actions = List<Action> where it.size <= 16
+
+fn name_of(text: Str) -> Name { Name.of(text) else panic("that's not a name") }
+
+fn date_of(model_day: Int) -> Text {
+  "{samples.march(1).plus_days(model_day) else panic("that's too far off")}"
+}
+
+fn real_task(plain: model.Task) -> Task {
+  task(
+    plain.minutes,
+    plain.after.map(id => name_of(id.name)),
+    plain.audience.map(group => Group {
+      job: group.job.map(job => name_of(job.name)),
+      site: group.site.map(site => name_of(site.name)),
+    }),
+    match plain.responsible {
+      :ann => :hire
+      :max => :manager
+      :tess => :team("it")
+    },
+    plain.due,
+  )
+}
+
+fn Office.person(self, person: model.Person) -> Colleague {
+  match person {
+    :ann => @ann
+    :max => @max
+    :tess => @tess
+  }
+}
+
+// Takes a step on the server and in the model, which have to agree on whether it's allowed.
+fn Office.act(self, edit plain: Model, action: Action) {
+  match action {
+    :describe(id, task) =>
+      expect (save_task(@pat, id.name, real_task(task)).status() < 300) == plain.describe(id, task)
+    :finish(person, id) =>
+      expect (@finish(@person(person), id.name).status() == 204) == plain.finish(person, id)
+    :finish_open(person) => if plain.open_for(person).first() is some(id) {
+      @act(edit plain, :finish(person, id))
+    }
+    :reopen(id) =>
+      expect (@pat.delete("{@hire}/tasks/{id.name}/done").status() == 204) == plain.reopen(id)
+    :log(id, minutes) => expect (@log_time(@ann, id.name, minutes) == 204) == plain.log(id, minutes)
+    :transfer(job, site, start_day) => {
+      terms =
+        json.object().put("job", job.name).put("site", site.name).put("start", date_of(start_day))
+      expect @pat.patch(@hire, terms.finish()).status() == 200
+      plain.job = job
+      plain.site = site
+      plain.start = start_day
+    }
+    :next_day => {
+      wait(day)
+      plain.today += 1
+    }
+    :crash => {
+      kill()
+      start([])
+    }
+  }
+}
+
+fn Office.expect_same(self, plain: Model) {
+  path = @ann.client.get("{@hire}/path")
+  steps = task_ids(path, "steps")
+  expect steps.sorted() == plain.path().map(id => copy id.name)
+  for id in plain.path() {
+    at = steps.find(id.name) else panic("the paths are the same")
+    expect (path.text_at("steps.{at}.status") == "finished") == plain.is_finished(id)
+  }
+
+  plan = @plan()
+  expect task_ids(plan, "tasks") == plain.plan().map(((id, _)) => copy id.name)
+  for i, (_, minutes) in plain.plan() { expect plan.int_at("tasks.{i}.minutes") == minutes }
+
+  for person in [model.Person.max, :tess] {
+    queue = task_ids(@person(person).client.get("/work"), "work")
+    expect queue.sorted() == plain.open_for(person).map(id => copy id.name)
+  }
+
+  expect @max.client.get("{@hire}/outlook").text_at("ready_on") == date_of(plain.ready_day())
+}
+
+test "the server agrees with a plain model" (first_tasks: [model.Task; 5], actions: Actions) {
+  set_time_limit(120s)
+  with_server(() => {
+    at = open_office()
+    var plain = Model()
+
+    // These wait only for earlier ones, so that the actions have a full catalog to work on.
+    for i, id in model.Id.all {
+      after = first_tasks[i].after.filter(before => Int(before) < i)
+      at.act(edit plain, :describe(id, model.Task { ..first_tasks[i], after }))
+    }
+
+    at.expect_same(plain)
+    for action in actions {
+      at.act(edit plain, action)
+      at.expect_same(plain)
+    }
+  })
+}
+
+fn pick<T: Copy + Owned>(edit rng: random.Rng, choices: [T]) -> T {
+  choices[rng.below(choices.size)]
+}
+
+fn random_task(edit rng: random.Rng) -> model.Task {
+  group = model.Group {
+    job: pick<model.Job?>(edit rng, [none, none, some(:nurse), some(:porter)]),
+    site: pick<model.Site?>(edit rng, [none, none, none, some(:york)]),
+  }
+
+  model.Task {
+    minutes: pick<model.Minutes>(edit rng, [1, 30, 60, 61, 90, 120, 121, 150]),
+    after: List.filled_by(rng.below(3), _ => pick(edit rng, model.Id.all)),
+    audience: [group],
+    responsible: pick<model.Person>(edit rng, [:ann, :ann, :ann, :max, :tess]),
+    due: pick<model.Due?>(edit rng, [none, none, none, -1, 2]),
+  }
+}
+
+fn random_action(edit rng: random.Rng) -> Action {
+  (id, person) = (pick(edit rng, model.Id.all), pick(edit rng, model.Person.all))
+  match rng.below(20) {
+    0..=6 => :describe(id, random_task(edit rng))
+    7 => :finish(person, id)
+    8..=9 => :finish_open(person)
+    10..=14 => :reopen(id)
+    15..=17 => :log(id, 1 + rng.below(100))
+    18 => :transfer(pick(edit rng, model.Job.all), pick(edit rng, model.Site.all), rng.below(9))
+    else => :next_day
+  }
+}
+
+// Generated lists of actions are short and sparse, and seldom reach a tie or a part-done task.
+test "the server agrees with the model over long, busy runs" {
+  set_time_limit(120s)
+  var rng = random.new(u64(each(0..8)))
+  with_server(() => {
+    at = open_office()
+    var plain = Model()
+    for _ in 0..200 {
+      at.act(edit plain, random_action(edit rng))
+      at.expect_same(plain)
+    }
+  })
 }
