@@ -1,0 +1,121 @@
+#!/usr/bin/env python3
+"""Runs the built server on the largest catalog that it allows, and kills it to see what it kept.
+
+PROGRAM is the server, and PORT is a free port. HIRES sets how many hires there are, up to 10,000.
+"""
+import http.client
+import json
+import os
+import subprocess
+import time
+
+TASKS = 1000
+HIRES = int(os.environ.get("HIRES", 200))
+PASSWORD = "a long password for tests"
+slowest = {}
+
+
+def start():
+    settings = {**os.environ, "ADMIN_NAME": "pat", "ADMIN_PASSWORD": PASSWORD}
+    server = subprocess.Popen(
+        [os.environ["PROGRAM"]], env=settings, stdout=subprocess.PIPE, stderr=open("log", "a")
+    )
+    assert server.stdout.readline(), "the server didn't start"
+    return server
+
+
+def call(token, route, *values, body=None, status=200):
+    method, path = route.format(*values).split(" ")
+    headers = {"content-type": "application/json"}
+    if token:
+        headers["authorization"] = f"Bearer {token}"
+    began = time.monotonic()
+    connection = http.client.HTTPConnection("127.0.0.1", int(os.environ["PORT"]), timeout=60)
+    connection.request(method, path, None if body is None else json.dumps(body), headers)
+    reply = connection.getresponse()
+    text = reply.read()
+    connection.close()
+    slowest[route] = max(slowest.get(route, 0), time.monotonic() - began)
+    assert reply.status == status, (method, path, reply.status, text[:300])
+    return json.loads(text) if text else None
+
+
+def log_in(name):
+    return call(None, "POST /login", body={"name": name, "password": PASSWORD})["token"]
+
+
+def invite(pat, name, teams=()):
+    return call(pat, "POST /people", body={"name": name, "teams": teams}, status=201)
+
+
+def join(person):
+    call(None, "POST /join", body={"code": person["code"], "password": PASSWORD}, status=204)
+    return log_in(person["name"])
+
+
+def task_id(number):
+    return f"{number:064}"
+
+
+def largest_task(number):
+    """The first 100 are a technician's, and each of the rest waits for the 50 before it."""
+    others = [{"job": "j" * 64, "site": "s" * 64, "contract": task_id(n)} for n in range(49)]
+    is_technicians = number < 100
+    return {
+        "title": "t" * 200,
+        "details": "d" * 4000,
+        "minutes": 120,
+        "prerequisites": [] if is_technicians else [task_id(n) for n in range(number - 50, number)],
+        "audience": others + [{}],
+        "responsible": {"team": "it"} if is_technicians else "hire",
+        "due_day": number,
+    }
+
+
+def fill(pat, manager):
+    hires = [invite(pat, f"hire{n}") for n in range(HIRES)]
+    for hire in hires:
+        terms = {"job": "j" * 64, "site": "s" * 64, "contract": "temp", "start": "2020-01-06"}
+        week = dict.fromkeys(["mon", "tue", "wed", "thu", "fri", "sat", "sun"], 120)
+        body = {"id": hire["id"], "manager": manager["id"], "week": week, **terms}
+        call(pat, "POST /hires", body=body, status=201)
+
+    for number in range(TASKS):
+        call(pat, "PUT /tasks/{}", task_id(number), body=largest_task(number), status=201)
+    call(pat, "PUT /tasks/{}", "one-too-many", body=largest_task(0), status=409)
+    return hires[0]
+
+
+def main():
+    server = start()
+    try:
+        pat = log_in("pat")
+        tess = join(invite(pat, "tess", ["it"]))
+        hire = fill(pat, invite(pat, "max"))
+        ann, ann_id = join(hire), hire["id"]
+
+        assert call(tess, "GET /work?skip=10000&limit=200")["total"] == 100 * HIRES
+        assert len(call(pat, "GET /hires?limit=200")["hires"]) == min(HIRES, 200)
+        assert call(pat, "GET /tasks?limit=200")["tasks"]
+        assert call(ann, "GET /hires/{}/plan", ann_id)["tasks"] == []
+        for number in range(100):
+            call(tess, "PUT /hires/{}/tasks/{}/done", ann_id, task_id(number), status=204)
+        assert len(call(pat, "PATCH /hires/{}", ann_id, body={"site": "york"})["kept"]) == 100
+
+        server.kill()
+        server.wait()
+        server = start()
+        assert len(call(ann, "GET /hires/{}/path", ann_id)["steps"]) == TASKS
+        plan = call(ann, "GET /hires/{}/plan", ann_id)
+        assert [slot["task"] for slot in plan["tasks"]] == [task_id(100)]
+        assert len(call(ann, "GET /hires/{}/outlook", ann_id)["held_up_by"]) == TASKS - 100
+
+        server.terminate()
+        assert server.wait(30) == 0, "the server didn't stop cleanly"
+    finally:
+        server.kill()
+        for route, seconds in slowest.items():
+            print(f"{seconds:7.3f} s  {route}")
+
+
+main()
