@@ -43,7 +43,7 @@ pub fn Task.is_for(self, position: Position) -> Bool {
 }
 
 // `needs` has the place in the catalog of each of the task's prerequisites.
-pub data Entry { id: Name, task: Task, needs: List<Size> }
+pub data Entry { id: Name, task: Frozen<Task>, needs: List<Size> }
 
 // Every task, each after its prerequisites. So none of them can wait on itself, even indirectly.
 pub type Catalog { pub readonly entries: List<Entry> = [], places: Map<Name, Size> = Map() }
@@ -57,7 +57,7 @@ pub type Catalog { pub readonly entries: List<Entry> = [], places: Map<Name, Siz
 
 pub type Flaw = unknown_prerequisite(task: Name, prerequisite: Name) | cycle(List<Name>)
 
-pub fn Catalog.of(tasks: Map<Name, Task>) -> Catalog {
+pub fn Catalog.of(tasks: Map<Name, Frozen<Task>>) -> Catalog {
   var edges = List<(Name, Name)>()
   for id, task in tasks {
     for prerequisite in task.prerequisites {
@@ -79,7 +79,7 @@ pub fn Catalog.of(tasks: Map<Name, Task>) -> Catalog {
   catalog
 }
 
-fn Catalog.add(edit self, id: Name, task: Task) {
+fn Catalog.add(edit self, id: Name, task: Frozen<Task>) {
   if @places.has(id) { panic("a task is sorted only once") }
   needs = task.prerequisites.map(name => @places.get(name) else panic("prerequisites come first"))
   @places[id] = @entries.size

@@ -16,7 +16,9 @@ pub fn task(
   Task { title: "A task", minutes, prerequisites: after, audience, responsible, due_day }
 }
 
-pub fn catalog_of(tasks: [(Name, Task)]) -> Catalog { Catalog.of(Map.of_pairs(tasks)) }
+pub fn catalog_of(tasks: [(Name, Task)]) -> Catalog {
+  Catalog.of(Map.of(tasks, ((id, task)) => (id, Frozen.of(task))))
+}
 
 // The first of March 2027 is a Monday.
 pub fn march(day: Int) -> Date { Date.of(2027, 3, day) else panic("March has no such day") }
@@ -32,7 +34,7 @@ pub fn new_hire(start: hires.StartDate = march(1), minutes: hires.DayMinutes = 1
 // Marks a task as finished, as if it had had no prerequisites at the time.
 pub fn finish(edit hire: Hire, id: Name, on: Date = march(1), minutes: u32 = 0) {
   hire.work.finish(
-    Entry { id, task: task(), needs: [] },
+    Entry { id, task: Frozen.of(task()), needs: [] },
     Finish { by: "someone", on, hire_minutes: minutes },
   )
 }

@@ -15,9 +15,9 @@ pub type Teams = List<Name> where it.size <= 50
 pub data Person { name: Text, teams: Teams = [] }
 
 pub type State {
-  pub people: store.Table<Text, Person> = store.Table(),  // by account id
-  pub tasks: store.Table<Name, Task> = store.Table(),
-  pub hires: store.Table<Text, Hire> = store.Table(),  // by account id
+  pub people: store.Table<Text, Person> = store.Table(),       // by account id
+  pub tasks: store.Table<Name, Frozen<Task>> = store.Table(),  // shared with each Catalog
+  pub hires: store.Table<Text, Hire> = store.Table(),          // by account id
 }
 
 pub State is store.Tables

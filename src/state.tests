@@ -6,8 +6,8 @@ import ./samples { finish, new_hire, task }
 fn is_allowed(user_id: Str, make_edit: fn(edit State)) -> Bool {
   var before = State {}
   before.people.put("tess", Person { name: "tess", teams: ["it"] })
-  before.tasks.put("laptop", task(responsible: :team("it")))
-  before.tasks.put("records", task(after: ["laptop"]))
+  before.tasks.put("laptop", Frozen.of(task(responsible: :team("it"))))
+  before.tasks.put("records", Frozen.of(task(after: ["laptop"])))
   var ann = new_hire()
   finish(edit ann, "safety")
   before.hires.put("ann", ann)
@@ -35,7 +35,9 @@ test "only personnel change people, tasks and terms" {
 
 test "no task waits on itself or a missing task" {
   expect not is_allowed("pat", state => state.tasks.remove("laptop"))
-  expect not is_allowed("pat", state => state.tasks.put("laptop", task(after: ["records"])))
+  expect not is_allowed("pat", state => state.tasks.put("laptop", Frozen.of(task(after: [
+    "records",
+  ]))))
 }
 
 test "a transfer leaves a hire's work as it was" {

@@ -46,7 +46,7 @@ fn save(staff: Staff<Text>, request: Request, id: Name, task: Task) -> Response 
       fail error.conflict("there can be at most {max_tasks} tasks", code: "too_many_tasks")
     }
 
-    state.tasks.put(id, task)
+    state.tasks.put(id, Frozen.of(task))
     _ = Catalog.of(state.tasks.all().to_map()) catch flaw {
       fail match flaw {
         :unknown_prerequisite(_, missing) =>
