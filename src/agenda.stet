@@ -3,6 +3,7 @@
 import ./catalog { Catalog, DueDay }
 import ./hires { Hire }
 import ./paths
+import ./progress { Work }
 
 // The earliest due day of a task and all that waits for it. `owner` is the task that's due then.
 pub data Deadline { day: DueDay, owner: Size }
@@ -36,8 +37,12 @@ fn pass_urgency_down(catalog: Catalog, left: [Size]) -> List<Step> {
 
 // The earliest deadline comes first, and then whatever has the most work behind it.
 pub fn steps_left(catalog: Catalog, hire: Hire) -> List<Step> {
-  path = paths.path_for(catalog, hire.terms.position())
-  left = path.filter(at => not hire.work.is_finished(catalog.entries[at].id))
+  steps_left_of(catalog, paths.path_for(catalog, hire.terms.position()), hire.work)
+}
+
+// The same, for a caller that already has the path.
+pub fn steps_left_of(catalog: Catalog, path: [Size], work: Work) -> List<Step> {
+  left = path.filter(at => not work.is_finished(catalog.entries[at].id))
   urgency = pass_urgency_down(catalog, left)
   left
     .map(at => Step { ..urgency[at], at })

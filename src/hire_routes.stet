@@ -19,7 +19,9 @@ const max_hires = 10_000
 const max_special_days = 1_000
 
 pub fn add_routes(edit router: http.Router<Text>) {
-  router.read("GET /hires", list)
+  // This projects a page of hires, so it may run past the usual CPU limit, behind other requests.
+  router.with(http.Options { slow: :finish }, group => group.read("GET /hires", list))
+
   router.read("GET /hires/:id", show)
   router.write("POST /hires", create)
   router.write("PATCH /hires/:id", transfer)

@@ -5,13 +5,17 @@ import server/http { Request, SignedIn }
 import server/verbs { Verbs }
 import ./access
 import ./agenda
-import ./catalog { Catalog }
+import ./catalog { Catalog, Position }
 import ./hires { Terms }
 import ./names { Name }
 import ./paging { PageSize }
+import ./paths
 import ./state { database, State }
 
-pub fn add_routes(edit router: http.Router<Text>) { router.read("GET /work", list) }
+pub fn add_routes(edit router: http.Router<Text>) {
+  // This looks at every hire, so it may run past the usual CPU limit, behind other requests.
+  router.with(http.Options { slow: :finish }, group => group.read("GET /work", list))
+}
 
 // A technician sees only this much of a hire.
 data PartReply is Json {
@@ -60,13 +64,16 @@ fn list(caller: SignedIn<Text>, request: Request, window: Window) -> QueueReply 
     catalog = state.catalog()
     wanted = window.skip + window.limit
     var parts = List<Part>(), total = 0
+    var known_paths = Map<Position, List<Size>>()  // Most hires share a position with others.
     for row in state.hires.all() {
       (id, hire) = (row.key(), row.value())
       is_theirs = access.open_parts(state, viewer, catalog, id, hire)
       if not is_theirs.has(true) { continue }
 
       Terms { site, start, .. } = hire.terms
-      for step in agenda.steps_left(catalog, hire) {
+      position = hire.terms.position()
+      path = known_paths.get_or_insert_by(position, () => paths.path_for(catalog, position))
+      for step in agenda.steps_left_of(catalog, path, hire.work) {
         if not is_theirs[step.at] { continue }
         needed_by = step.deadline.map(deadline => hire.terms.date_of(deadline.day))
         parts.push(Part { hire: id, site, start, at: step.at, needed_by })
