@@ -49,6 +49,17 @@ test "an invitation works once, and a new one replaces a forgotten password" {
   })
 }
 
+test "a new password takes the old one, and ends the old sessions" {
+  with_server(() => {
+    pat = log_in("pat")
+    change = `{"old_password":"secret words of pat","new_password":"some other words"}`
+    expect pat.post("/me/password", change.replace("of pat", "of bo")).status() == 403
+    renewed = pat.post("/me/password", change)
+    expect pat.get("/me").status() == 401
+    expect anonymous().with_login(renewed).get("/me").status() == 200
+  })
+}
+
 test "personnel give and take away access, but not their own" {
   with_server(() => {
     pat = log_in("pat")
@@ -480,6 +491,11 @@ fn set_up_customer(name: Str) -> Customer {
 
   // These end a person's sessions, so they're shown on someone who isn't needed.
   spare = new_colleague(pat, "{name}-spare")
+  password = "secret words of {name}-spare"
+  _ = spare.client.post(
+    "/me/password",
+    json.object().put("old_password", password).put("new_password", "{password}!").finish(),
+  )
   _ = pat.post("/people/{spare.id}/invitation", "")
   _ = pat.patch("/people/{spare.id}", `{"is_disabled":true}`)
 
@@ -506,7 +522,7 @@ test "each route keeps hires apart" {
 // personnel may rightly end their sessions, or give them another hire.
 test "a former manager keeps nothing of their hire" {
   set_time_limit(5m)
-  left_out = ["/people/*", "/join", "/login", "/logout", "/me", "POST /hires", "PATCH /hires/:id"]
+  left_out = ["/people/*", "/join", "/login", "/logout", "/me/*", "POST /hires", "PATCH /hires/:id"]
   access_test.run(with_server, set_up_customer, left_out.map(route => :untested(route)))
 }
 
