@@ -80,6 +80,16 @@ fn Viewer.refusal(self, hire_id: Str, hire: Hire) -> error.Error {
 
 // Returns a hire and a task of their path, if the viewer is responsible for it.
 pub fn own_task(state: State, viewer: Viewer, hire_id: Str, task_id: Name) -> (Hire, Entry) {
+  claim if succeeds {
+    result.1.id == task_id and match result.1.task.responsible {
+      :hire => viewer.id == hire_id
+      :manager => viewer.id == result.0.terms.manager
+      :team(team) => viewer.id != hire_id
+        and state.people.row(viewer.id) is some(person)
+        and person.teams.has(team)
+    }
+  }
+
   found = error.found(state.hires.get(hire_id))
   catalog = state.catalog()
   at = error.found(catalog.place_of(task_id))

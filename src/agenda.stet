@@ -42,6 +42,9 @@ pub fn steps_left(catalog: Catalog, hire: Hire) -> List<Step> {
 
 // The same, for a caller that already has the path.
 pub fn steps_left_of(catalog: Catalog, path: [Size], work: Work) -> List<Step> {
+  claim every step in result { path.has(step.at) }
+  claim if path.all_distinct(at => at) { result.all_distinct(step => step.at) }
+
   left = path.filter(at => not work.is_finished(catalog.entries[at].id))
   urgency = pass_urgency_down(catalog, left)
   left

@@ -23,6 +23,12 @@ pub data Position { job: Name, site: Name, contract: Name }
 pub data Group is Json { job: Name? = none, site: Name? = none, contract: Name? = none }
 
 pub fn Group.includes(self, position: Position) -> Bool {
+  // A hire is left out just if the group asks for something that they aren't.
+  claim result
+    != ((@job is some(job) and job != position.job)
+      or (@site is some(site) and site != position.site)
+      or (@contract is some(contract) and contract != position.contract))
+
   (@job is none or @job == position.job)
     and (@site is none or @site == position.site)
     and (@contract is none or @contract == position.contract)

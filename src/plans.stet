@@ -3,6 +3,7 @@ import time { Date }
 import ./agenda { Step }
 import ./catalog { Catalog, TaskMinutes }
 import ./hires { DayMinutes, Hire }
+import ./paths
 
 // An open task, and the minutes that it still takes.
 pub data Candidate { step: Step, minutes: TaskMinutes, may_split: Bool }
@@ -28,6 +29,8 @@ pub fn fill(candidates: [Candidate], minutes: DayMinutes) -> List<Slot> {
         and if slot.is_part { candidate.may_split } else { slot.minutes == candidate.minutes }
     }
   }
+
+  claim if candidates.all_distinct(it => it.step.at) { result.all_distinct(it => it.step.at) }
 
   // A candidate is left out only if there's no room for it.
   claim every candidate in candidates {
@@ -56,6 +59,13 @@ pub fn plan_for(catalog: Catalog, hire: Hire, day: Date) -> List<Slot> {
       and not hire.work.finished.has(entry.id)
       and every id in entry.task.prerequisites { hire.work.finished.has(id) }
   }
+
+  // Each is on their path, and is offered once.
+  claim every slot in result {
+    paths.path_for(catalog, hire.terms.position()).has(slot.step.at)
+  }
+
+  claim result.all_distinct(slot => slot.step.at)
 
   // The plan fits in what's left of the day.
   claim result.is_empty()
