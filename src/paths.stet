@@ -16,7 +16,6 @@ fn mark_required(entries: [Entry], position: Position) -> List<Bool> {
 
   var is_required = entries.map(entry => entry.task.is_for(position))
   for at, entry in reverse entries {
-    invariant is_required.size == entries.size
     invariant every i in 0..entries.size {
       is_required[i] == (entries[i].task.is_for(position) or is_needed(entries, is_required, i, at))
     }
@@ -24,15 +23,12 @@ fn mark_required(entries: [Entry], position: Position) -> List<Bool> {
     if is_required[at] {
       spec before = is_required
       for k, need in entry.needs {
-        invariant is_required.size == entries.size
         invariant every i in 0..entries.size {
           is_required[i] == (before[i] or any j in 0..k { entry.needs[j] == i })
         }
 
         is_required[need] = true
       }
-
-      prove every i in at..entries.size { is_required[i] == before[i] }
     }
   }
 
