@@ -11,6 +11,10 @@ The brief leaves these open. Each says what the program does until the owner dec
    path. Work that has to be redone at each site needs a task for each site.
 4. **How soon do managers and technicians do their parts?** The projection supposes that they start
    on the first weekday that they can, and give each task eight hours a day, whatever else they have.
+5. **Does an edit of the tasks reach hires who have already begun, or finished?** Yes, at once, until
+   personnel erase their onboarding. What they've finished stays finished.
+6. **How does an invitation reach someone?** By hand, as the service sends no mail. So personnel could
+   use a code themselves, or issue a new one, and act as anyone who isn't personnel.
 
 ## Rules that must always hold
 1. I'm never offered a task, and nobody can finish one for me, before its prerequisites are finished.
@@ -20,3 +24,28 @@ The brief leaves these open. Each says what the program does until the owner dec
 5. Only the person who's responsible for a task can finish it.
 6. Only I, my manager and personnel can see my onboarding. A technician sees just their part of it.
 7. No task waits forever on itself, or on a task that doesn't exist.
+
+## Other rules
+- A task's deadline is the earliest due day of itself and the unfinished tasks that wait for it. The
+  earliest comes first, then the task with the longest chain of work behind it, and then by id.
+- A task that doesn't fit in what's left of the day is passed over for a smaller one.
+- Finishing one of the hire's tasks uses up its unlogged minutes that day, and taking it back returns
+  them. A task that has overrun still counts as one minute.
+- A plan is advice. The hire may finish any open task of theirs, even before they start.
+- Managers' and technicians' tasks are open before the start date, and use none of the hire's minutes.
+- A hire can't be their own manager, or do a team's task for themselves.
+- A task can't be taken back while a finished task has it as a prerequisite.
+- A task can't be deleted while another has it as a prerequisite. If its id is used again, those who
+  finished the old task have finished the new one.
+- Finished work that leaves the path is remembered, and counts again if its task comes back.
+- Nobody is ready before their start date. In the projection, a manager's or a technician's task
+  starts no sooner than the day after its prerequisites, and is handed over at the end of a day.
+- There's no `ready_on` if it's more than about five years of work away. `held_up_by` then has the
+  tasks that were still under way.
+- Task ids, jobs, sites, contracts and teams are lower-case letters, digits, hyphens and underscores.
+- Personnel can't take away their own access. One of them can be invited again only once another has
+  made them an ordinary member. An invitation lasts a week.
+- Disabling someone leaves their onboarding, and their hires, as they were. A hire whose manager is
+  disabled needs a new one before any other term can change.
+- There can be 1,000 tasks and 10,000 hires. A task has up to 50 prerequisites and 50 groups, and a
+  hire up to 1,000 special days.
