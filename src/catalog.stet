@@ -45,6 +45,13 @@ pub data Task is Json {
 }
 
 pub fn Task.is_for(self, position: Position) -> Bool {
+  // Any one group is enough, and an empty audience has nobody.
+  claim result == any group in @audience {
+    (group.job else position.job) == position.job
+      and (group.site else position.site) == position.site
+      and (group.contract else position.contract) == position.contract
+  }
+
   @audience.any(group => group.includes(position))
 }
 
@@ -64,6 +71,12 @@ pub type Catalog { pub readonly entries: List<Entry> = [], places: Map<Name, Siz
 pub type Flaw = unknown_prerequisite(task: Name, prerequisite: Name) | cycle(List<Name>)
 
 pub fn Catalog.of(tasks: Map<Name, Frozen<Task>>) -> Catalog {
+  // It has just the tasks that it was given, each under its own id.
+  claim if succeeds {
+    (every id, _ in tasks { result.places.has(id) })
+      and every entry in result.entries { identical(tasks.get(entry.id), some(entry.task)) }
+  }
+
   var edges = List<(Name, Name)>()
   for id, task in tasks {
     for prerequisite in task.prerequisites {
@@ -79,9 +92,13 @@ pub fn Catalog.of(tasks: Map<Name, Frozen<Task>>) -> Catalog {
 
   var catalog = Catalog {}
   for id in order {
+    invariant every entry in catalog.entries { identical(tasks.get(entry.id), some(entry.task)) }
+
     catalog.add(id, tasks.get(id) else panic("only these tasks were sorted"))
   }
 
+  // The library's sort has no claims, and a task that it lost would be on nobody's path.
+  if not tasks.all((id, _) => catalog.places.has(id)) { panic("every task is sorted") }
   catalog
 }
 

@@ -37,7 +37,11 @@ pub data Terms is Json {
   time_zone: Text = "UTC",
 }
 
-pub fn Terms.position(self) -> Position { Position { job: @job, site: @site, contract: @contract } }
+pub fn Terms.position(self) -> Position {
+  claim result.job == @job and result.site == @site and result.contract == @contract
+
+  Position { job: @job, site: @site, contract: @contract }
+}
 
 pub fn Terms.date_of(self, day: DueDay) -> Date {
   @start.plus_days(day) else panic("a start date leaves room for any due day")
