@@ -24,7 +24,11 @@ pub data Week is Json {
 
 fn Week.days(self) -> [DayMinutes; 7] { [@mon, @tue, @wed, @thu, @fri, @sat, @sun] }
 
-pub fn Week.longest_day(self) -> DayMinutes { @days().max() else panic("a week has days") }
+pub fn Week.longest_day(self) -> DayMinutes {
+  claim result == max(max(max(@mon, @tue), max(@wed, @thu)), max(max(@fri, @sat), @sun))
+
+  @days().max() else panic("a week has days")
+}
 
 // All that personnel set, and that a transfer may change.
 pub data Terms is Json {
@@ -59,13 +63,35 @@ pub data Hire {
   work: Work = Work.new(),
 }
 
+// The minutes that the hire was given for this day. The claims use this, so that they don't share a
+// slip in `minutes_on`.
+pub spec fn Hire.time_given(self, day: Date) -> Int {
+  if day.day_number() < @terms.start.day_number() { return 0 }
+  if @special_days.has(day) { return @special_days[day] }
+
+  week = @terms.week
+  match day.weekday() {
+    1 => week.mon
+    2 => week.tue
+    3 => week.wed
+    4 => week.thu
+    5 => week.fri
+    6 => week.sat
+    else => week.sun
+  }
+}
+
 // The minutes that the hire has for onboarding on this day.
 pub fn Hire.minutes_on(self, day: Date) -> DayMinutes {
+  claim result == @time_given(day)
+
   if day < @terms.start { return 0 }
   @special_days.get(day) else @terms.week.days()[day.weekday() - 1]
 }
 
 // A hire may do more than was planned, and then has nothing left.
 pub fn Hire.minutes_free_on(self, day: Date) -> DayMinutes {
+  claim result == max(@time_given(day) - @work.time_used(day), 0)
+
   max(@minutes_on(day) - @work.minutes_spent_on(day), 0)
 }

@@ -26,7 +26,11 @@ pub fn fill(candidates: [Candidate], minutes: DayMinutes) -> List<Slot> {
   claim every slot in result {
     any candidate in candidates {
       candidate.step == slot.step
-        and if slot.is_part { candidate.may_split } else { slot.minutes == candidate.minutes }
+        and if slot.is_part {
+          candidate.may_split and slot.minutes < candidate.minutes
+        } else {
+          slot.minutes == candidate.minutes
+        }
     }
   }
 
@@ -69,7 +73,18 @@ pub fn plan_for(catalog: Catalog, hire: Hire, day: Date) -> List<Slot> {
 
   // The plan fits in what's left of the day.
   claim result.is_empty()
-    or hire.work.minutes_spent_on(day) + result.sum(slot => slot.minutes) <= hire.minutes_on(day)
+    or hire.work.time_used(day) + result.sum(slot => slot.minutes) <= hire.time_given(day)
+
+  // It doesn't do that by understating a task. Only one that's longer than any day comes in parts.
+  claim every slot in result {
+    entry = catalog.entries[slot.step.at]
+    left = max(entry.task.minutes - hire.work.time_logged(entry.id), 1)
+    if slot.is_part {
+      slot.minutes < left and entry.task.minutes > hire.terms.week.longest_day()
+    } else {
+      slot.minutes == left
+    }
+  }
 
   // Nobody is asked to work before they start, or on a day off.
   claim if day < hire.terms.start or hire.special_days.get(day) == 0 { result.is_empty() }

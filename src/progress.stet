@@ -29,7 +29,24 @@ pub fn Work.is_open(self, entry: Entry) -> Bool {
   not @is_finished(entry.id) and entry.task.prerequisites.all(id => @is_finished(id))
 }
 
+// The time that the day's finishes took, and all that was logged for it, on any task. The claims
+// use this, so that they don't share a slip in `minutes_spent_on`.
+pub spec fn Work.time_used(self, day: Date) -> Int {
+  @finished.values().filter(finish => finish.on == day).sum(finish => finish.hire_minutes)
+    + @logged.values().sum(days => minutes_in(days, day))
+}
+
+spec fn minutes_in(days: Map<Date, DayMinutes>, day: Date) -> Int {
+  if days.has(day) { days[day] } else { 0 }
+}
+
+// All that was logged for one task, on any day.
+pub spec fn Work.time_logged(self, id: Name) -> Int {
+  if @logged.has(id) { @logged[id].values().sum() } else { 0 }
+}
+
 pub fn Work.minutes_spent_on(self, day: Date) -> Int {
+  claim result == @time_used(day)
   claim result >= 0
 
   @finished.values().sum(finish => if finish.on == day { Int(finish.hire_minutes) } else { 0 })
@@ -39,12 +56,27 @@ pub fn Work.minutes_spent_on(self, day: Date) -> Int {
 // A task that has overrun its duration still takes a minute, so that it's offered until it's
 // finished.
 pub fn Work.minutes_left(self, entry: Entry) -> TaskMinutes {
+  claim result == max(entry.task.minutes - @time_logged(entry.id), 1)
+
   days = @logged.get(entry.id) else return entry.task.minutes
   max(entry.task.minutes - days.values().sum(), 1)
 }
 
 // Sets the minutes that the hire spent on an unfinished task that day.
 pub fn Work.log(edit self, entry: Entry, day: Date, minutes: DayMinutes) {
+  claim fails == any id in entry.task.prerequisites { not @finished.has(id) }
+  claim identical(@finished, old @finished)
+  claim if fails { identical(self, old self) }
+
+  // They replace what was logged for this task that day, and no other day is touched.
+  spec earlier = if (old @logged).get(entry.id) is some(days) { minutes_in(days, day) } else { 0 }
+  claim if succeeds {
+    every date: Date {
+      @time_used(date)
+        == (old self).time_used(date) + if date == day { minutes - earlier } else { 0 }
+    }
+  }
+
   @check_prerequisites(entry)
   @logged.get_or_insert(entry.id, Map()).put(day, minutes)
 }
@@ -62,6 +94,15 @@ pub fn Work.finish(edit self, entry: Entry, finish: Finish) {
   claim if succeeds { @finished.has(entry.id) } else { identical(self, old self) }
   claim every id, earlier in old @finished { @finished.get(id) == earlier }
   claim every id, _ in @finished { id == entry.id or (old @finished).has(id) }
+  claim identical(@logged, old @logged)
+
+  // A new finish is recorded as it's given, and uses up its minutes on its own day alone.
+  claim if succeeds and not (old @finished).has(entry.id) {
+    @finished.get(entry.id) == finish and every date: Date {
+      @time_used(date)
+        == (old self).time_used(date) + if date == finish.on { finish.hire_minutes } else { 0 }
+    }
+  }
 
   if @is_finished(entry.id) { return }
   @check_prerequisites(entry)
