@@ -15,17 +15,56 @@ pub data Step { at: Size, deadline: Deadline?, minutes_behind: Int }
 // Sorts a task that has no deadline after every one that has.
 fn rank(deadline: Deadline?) -> Int { deadline?.day else Int.max_value() }
 
+// Whether `step` may go before `other`: its deadline is earlier, or it's the same and there's at
+// least as much work behind it.
+pub spec fn Step.is_as_urgent_as(self, other: Step) -> Bool {
+  if @deadline?.day == other.deadline?.day { return @minutes_behind >= other.minutes_behind }
+  is_due_by(@deadline?.day, other.deadline?.day)
+}
+
+spec fn is_due_by(day: DueDay?, limit: DueDay?) -> Bool {
+  last = limit else return true
+  day is some(due) and due <= last
+}
+
+spec fn waits_for(catalog: Catalog, later: Int, at: Int) -> Bool {
+  catalog.entries.get(later) is some(entry) and entry.needs.any(need => need == at)
+}
+
 // Returns a step for every place in the catalog, though only those in `left` mean anything.
 fn pass_urgency_down(catalog: Catalog, left: [Size]) -> List<Step> {
+  proved require every i, at in left {
+    at < catalog.entries.size and every j in 0..i { left[j] < at }
+  }
+
+  claim result.size == catalog.entries.size
+  claim every at in 0..result.size { has_urgency_of(catalog, result, at, left, 0) }
+
   var steps = List.filled_by(catalog.entries.size, at => {
     deadline = catalog.entries[at].task.due_day.map(day => Deadline { day, owner: at })
     Step { at, deadline, minutes_behind: 0 }
   })
 
-  for at in reverse left {
+  for i, at in reverse left {
+    invariant steps.size == catalog.entries.size
+    invariant every place in 0..steps.size { has_urgency_of(catalog, steps, place, left, i) }
+
+    spec before = steps
     Step { deadline, minutes_behind, .. } = steps[at]
     chain = minutes_behind + catalog.entries[at].task.minutes
-    for need in catalog.entries[at].needs {
+    for k, need in catalog.entries[at].needs {
+      invariant steps.size == before.size and every place, step in steps {
+        was = before[place]
+        if any j in 0..k { catalog.entries[at].needs[j] == place } {
+          step.at == was.at
+            and step.deadline
+              == (if rank(deadline) < rank(was.deadline) { deadline } else { was.deadline })
+            and step.minutes_behind == max(was.minutes_behind, chain)
+        } else {
+          step == was
+        }
+      }
+
       edit step = steps[need]
       if rank(deadline) < rank(step.deadline) { step.deadline = deadline }
       step.minutes_behind = max(step.minutes_behind, chain)
@@ -35,6 +74,47 @@ fn pass_urgency_down(catalog: Catalog, left: [Size]) -> List<Step> {
   steps
 }
 
+// Whether the step at `at` has taken in the urgency of the tasks in `left[from..]` that wait for
+// it.
+spec fn has_urgency_of(catalog: Catalog, steps: [Step], at: Int, left: [Size], from: Int) -> Bool {
+  step = steps.get(at) else return false
+  entry = catalog.entries.get(at) else return false
+  step.at == at
+    and step.minutes_behind >= 0
+    and is_due_by(step.deadline?.day, entry.task.due_day)
+    and (every i in max(from, 0)..left.size {
+      if waits_for(catalog, left[i], at) {
+        steps.get(left[i]) is some(later) and covers(catalog, step, later)
+      }
+    })
+    and (has_own_deadline(catalog, step) or any i in max(from, 0)..left.size {
+      waits_for(catalog, left[i], at)
+        and steps.get(left[i]) is some(later)
+        and step.deadline == later.deadline
+    })
+    and (step.minutes_behind == 0 or any i in max(from, 0)..left.size {
+      waits_for(catalog, left[i], at)
+        and steps.get(left[i]) is some(later)
+        and step.minutes_behind == chain_from(catalog, later)
+    })
+}
+
+spec fn covers(catalog: Catalog, step: Step, later: Step) -> Bool {
+  is_due_by(step.deadline?.day, later.deadline?.day)
+    and step.minutes_behind >= chain_from(catalog, later)
+}
+
+spec fn has_own_deadline(catalog: Catalog, step: Step) -> Bool {
+  catalog.entries.get(step.at) is some(entry)
+    and step.deadline?.day == entry.task.due_day
+    and if step.deadline is some(deadline) { deadline.owner == step.at }
+}
+
+// The minutes of a task, and of the longest chain behind it.
+spec fn chain_from(catalog: Catalog, step: Step) -> Int {
+  step.minutes_behind + (catalog.entries.get(step.at)?.task.minutes else 0)
+}
+
 // The earliest deadline comes first, and then whatever has the most work behind it.
 pub fn steps_left(catalog: Catalog, hire: Hire) -> List<Step> {
   steps_left_of(catalog, paths.path_for(catalog, hire.terms.position()), hire.work)
@@ -42,12 +122,54 @@ pub fn steps_left(catalog: Catalog, hire: Hire) -> List<Step> {
 
 // The same, for a caller that already has the path.
 pub fn steps_left_of(catalog: Catalog, path: [Size], work: Work) -> List<Step> {
-  claim every step in result { path.has(step.at) }
-  claim if path.all_distinct(at => at) { result.all_distinct(step => step.at) }
+  proved require every i, at in path {
+    at < catalog.entries.size and every j in 0..i { path[j] < at }
+  }
+
+  // It has just the path's unfinished tasks, each once.
+  claim every step in result {
+    path.has(step.at) and not work.finished.has(catalog.entries[step.at].id)
+  }
+
+  claim every at in path {
+    work.finished.has(catalog.entries[at].id) or result.any(step => step.at == at)
+  }
+
+  claim result.all_distinct(step => step.at)
+
+  // A step is at least as urgent as its own due day, and as whatever waits for it.
+  claim every step in result {
+    is_due_by(step.deadline?.day, catalog.entries[step.at].task.due_day) and every later in result {
+      if waits_for(catalog, later.at, step.at) { covers(catalog, step, later) }
+    }
+  }
+
+  // It's no more urgent than those make it.
+  claim every step in result {
+    has_own_deadline(catalog, step) or any later in result {
+      waits_for(catalog, later.at, step.at) and step.deadline == later.deadline
+    }
+  }
+
+  claim every step in result {
+    step.minutes_behind == 0 or any later in result {
+      waits_for(catalog, later.at, step.at) and step.minutes_behind == chain_from(catalog, later)
+    }
+  }
+
+  // The most urgent comes first, and a tie goes by id.
+  claim every i, step in result {
+    every j in 0..i {
+      result[j].is_as_urgent_as(step)
+        and if step.is_as_urgent_as(result[j]) {
+          catalog.entries[result[j].at].id <= catalog.entries[step.at].id
+        }
+    }
+  }
 
   left = path.filter(at => not work.is_finished(catalog.entries[at].id))
   urgency = pass_urgency_down(catalog, left)
   left
-    .map(at => Step { ..urgency[at], at })
+    .map(at => urgency[at])
     .sorted_by(step => (rank(step.deadline), -step.minutes_behind, catalog.entries[step.at].id[..]))
 }

@@ -43,7 +43,9 @@ spec fn is_needed(entries: [Entry], is_required: [Bool], at: Int, from: Int) -> 
 
 // Returns the places in the catalog of the path's tasks, each after its prerequisites.
 pub fn path_for(catalog: Catalog, position: Position) -> List<Size> {
-  claim every at in result { at < catalog.entries.size }
+  claim every i, at in result {
+    at < catalog.entries.size and every j in 0..i { result[j] < at }
+  }
 
   // A task is on the path just if it's meant for this position, or one that's on it needs it.
   claim every at, entry in catalog.entries {
