@@ -111,6 +111,27 @@ pub fn Work.finish(edit self, entry: Entry, finish: Finish) {
 
 // Takes back a task that was finished by mistake, unless later work rests on it.
 pub fn Work.reopen(edit self, catalog: Catalog, id: Name) {
+  claim fails == any entry in catalog.entries {
+    entry.task.prerequisites.has(id) and (old @finished).has(entry.id)
+  }
+
+  claim if succeeds { not @finished.has(id) } else { identical(self, old self) }
+
+  // No other work is lost or changed.
+  claim every other: Name {
+    other == id or @finished.get(other) == (old @finished).get(other)
+  }
+
+  claim identical(@logged, old @logged)
+
+  // It gives back just the minutes that the finish took, on the day that it took them.
+  claim if succeeds and (old @finished).get(id) is some(finish) {
+    every date: Date {
+      @time_used(date)
+        == (old self).time_used(date) - if date == finish.on { finish.hire_minutes } else { 0 }
+    }
+  }
+
   resting = catalog.dependents_of(id).filter(dependent => @is_finished(dependent))
   if not resting.is_empty() { fail Blocked { by: resting } }
   @finished.retain((other, _) => other != id)

@@ -5,6 +5,7 @@ import ./access
 import ./catalog { Catalog, Task }
 import ./hires { Hire }
 import ./names { Name }
+import ./progress { Work }
 
 // The role of personnel staff. Everyone else has role 0.
 pub const personnel_role = 1
@@ -31,6 +32,12 @@ pub fn State.name_of(self, id: Str) -> Text {
 pub fn State.teams_of(self, id: Str) -> List<Name> { @people.get(id)?.teams else [] }
 
 pub fn State.catalog(self) -> Catalog {
+  // It has every saved task as it was saved, and no others.
+  claim every entry in result.entries { identical(@tasks.row(entry.id), some(entry.task)) }
+  claim every id: Name {
+    if @tasks.row(id) is not none { result.place_of(id) is not none }
+  }
+
   Catalog.of(@tasks.all().to_map()) catch _ { panic("the rules refuse a flawed catalog") }
 }
 
@@ -39,11 +46,21 @@ fn State.has_sound_catalog(self) -> Bool {
   true
 }
 
+fn State.is_responsible(self, person: Str, hire_id: Str, hire: Hire, task_id: Name) -> Bool {
+  task = @tasks.get(task_id) else return false
+  access.is_responsible(person, @teams_of(person), hire_id, hire.terms.manager, task.responsible)
+}
+
 fn State.may_finish(self, person: Str, hire_id: Str, task_id: Name) -> Bool {
   hire = @hires.get(hire_id) else return false
   task = @tasks.get(task_id) else return false
-  access.is_responsible(person, @teams_of(person), hire_id, hire.terms.manager, task.responsible)
+  @is_responsible(person, hire_id, hire, task_id)
     and task.prerequisites.all(id => hire.work.is_finished(id))
+}
+
+// Whether any of the finished work has this task as a prerequisite.
+fn State.rests_on(self, work: Work, task_id: Name) -> Bool {
+  work.finished.any((id, _) => @tasks.get(id) is some(task) and task.prerequisites.has(task_id))
 }
 
 pub State is saved_state.Stored {
@@ -67,9 +84,8 @@ pub State is saved_state.Stored {
     same_terms = hires.all_changes(before.hires, (_, was, hire) => was?.terms == hire?.terms)
     tx.guard_rule("only personnel add, transfer or remove a hire", is_personnel or same_terms)
 
-    work_outlasts_terms = hires.all_changes(before.hires, (_, was, now) => match (was, now) {
-      (some(earlier), some(later)) => earlier.terms == later.terms or earlier.work == later.work
-      else => true
+    work_outlasts_terms = all_edits(before, after, (_, earlier, later) => {
+      earlier.terms == later.terms or earlier.work == later.work
     })
 
     kept_work = tx.keeps_rule("a transfer leaves a hire's work as it was", work_outlasts_terms)
@@ -82,9 +98,48 @@ pub State is saved_state.Stored {
       })
     })
 
-    tx.guard_rule(
+    kept_finished_rightly = tx.keeps_rule(
       "a task is finished by whoever is responsible, after its prerequisites",
       finished_rightly,
     )
+    proved require kept_finished_rightly
+
+    same_work = all_edits(before, after, (_, earlier, later) => earlier.work == later.work)
+    kept_same_work = tx.keeps_rule(
+      "an edit of people or tasks leaves all work as it was",
+      same_work or (same_people and same_tasks),
+    )
+    proved require kept_same_work
+
+    never_rewritten = all_edits(before, after, (_, earlier, later) => {
+      earlier.work.finished.all(
+        (task, finish) => (later.work.finished.get(task) else finish) == finish
+      )
+    })
+
+    kept_never_rewritten = tx.keeps_rule("a finish is never rewritten", never_rewritten)
+    proved require kept_never_rewritten
+
+    reopened_rightly = all_edits(before, after, (id, earlier, later) => {
+      earlier.work.finished.all((task, _) => {
+        later.work.is_finished(task)
+          or ((is_personnel or before.is_responsible(tx.user_id, id, earlier, task))
+            and not before.rests_on(earlier.work, task))
+      })
+    })
+
+    kept_reopened_rightly = tx.keeps_rule(
+      "a task is taken back by whoever is responsible or personnel, if no finished task rests on it",
+      reopened_rightly,
+    )
+    proved require kept_reopened_rightly
   }
+}
+
+// Whether `rule` holds of each hire who was edited, given their id and what they were and are.
+fn all_edits(before: State, after: State, rule: fn(Str, Hire, Hire) -> Bool) -> Bool {
+  after.hires.all_changes(before.hires, (id, was, now) => match (was, now) {
+    (some(earlier), some(later)) => rule(id, earlier, later)
+    else => true
+  })
 }

@@ -1,6 +1,6 @@
 // These tests break each rule in `State.rules` on purpose. The routes never do, so nothing else
 // would notice if a rule were weakened or removed.
-import ./samples { finish, new_hire, task }
+import ./samples { catalog_of, finish, march, new_hire, task }
 
 // Returns whether the rules let `user_id` make this edit. Pat is personnel, and Ann is the hire.
 fn is_allowed(user_id: Str, make_edit: fn(edit State)) -> Bool {
@@ -8,8 +8,13 @@ fn is_allowed(user_id: Str, make_edit: fn(edit State)) -> Bool {
   before.people.put("tess", Person { name: "tess", teams: ["it"] })
   before.tasks.put("laptop", Frozen.of(task(responsible: :team("it"))))
   before.tasks.put("records", Frozen.of(task(after: ["laptop"])))
+  before.tasks.put("safety", Frozen.of(task()))
+  before.tasks.put("tour", Frozen.of(task(after: ["safety"])))
+  before.tasks.put("welcome", Frozen.of(task(responsible: :manager)))
+  before.tasks.put("badge", Frozen.of(task(responsible: :team("it"))))
   var ann = new_hire()
-  finish(edit ann, "safety")
+  finished: List<Name> = ["safety", "tour", "welcome", "badge", "deleted"]
+  for id in finished { finish(edit ann, id) }
   before.hires.put("ann", ann)
 
   role = if user_id == "pat" { personnel_role } else { 0 }
@@ -22,6 +27,9 @@ fn is_allowed(user_id: Str, make_edit: fn(edit State)) -> Bool {
 fn State.change_ann(edit self, change: fn(edit Hire)) {
   expect @hires.update("ann", hire => change(edit hire))
 }
+
+// With no catalog, `reopen` finds nothing that rests on the task, so only the rules can refuse.
+fn State.take_back(edit self, id: Name) { @change_ann(ann => ann.work.reopen(catalog_of([]), id)) }
 
 test "only personnel change people, tasks and terms" {
   user = each("pat", "ann")
@@ -51,4 +59,37 @@ test "a task is finished by whoever is responsible, after its prerequisites" {
   expect is_allowed(user, state => state.change_ann(ann => finish(edit ann, "laptop")))
     == (user == "tess")
   expect not is_allowed(user, state => state.change_ann(ann => finish(edit ann, "records")))
+}
+
+test "a task is taken back only by whoever is responsible, or by personnel" {
+  user = each("pat", "ann", "max", "tess", "")
+  expect is_allowed(user, state => state.take_back("tour")) == (user == "pat" or user == "ann")
+  expect is_allowed(user, state => state.take_back("welcome")) == (user == "pat" or user == "max")
+  expect is_allowed(user, state => state.take_back("badge")) == (user == "pat" or user == "tess")
+  expect is_allowed(user, state => state.take_back("deleted")) == (user == "pat")
+}
+
+test "nobody takes back a task that finished work rests on, or wipes a hire's work" {
+  user = each("pat", "ann")
+  expect not is_allowed(user, state => state.take_back("safety"))
+  expect not is_allowed(user, state => state.change_ann(ann => ann.work = Work.new()))
+}
+
+test "a finish is never rewritten" {
+  expect not is_allowed(each("pat", "ann"), state => {
+    state.take_back("tour")
+    state.change_ann(ann => finish(edit ann, "tour", on: march(2)))
+  })
+}
+
+test "an edit of people or tasks leaves all work as it was" {
+  expect not is_allowed("pat", state => {
+    state.tasks.remove("tour")
+    state.take_back("tour")
+  })
+
+  expect not is_allowed("pat", state => {
+    state.people.put("tess", Person { name: "tess" })
+    state.take_back("badge")
+  })
 }
