@@ -58,6 +58,13 @@ fn State.may_finish(self, person: Str, hire_id: Str, task_id: Name) -> Bool {
     and task.prerequisites.all(id => hire.work.is_finished(id))
 }
 
+// Someone else's task takes none of the hire's time.
+fn State.minutes_to_finish(self, hire: Hire, task_id: Name) -> Int {
+  task = @tasks.get(task_id) else return 0
+  if task.responsible is not :hire { return 0 }
+  max(task.minutes - (hire.work.logged.get(task_id)?.values().sum() else 0), 1)
+}
+
 // Whether any of the finished work has this task as a prerequisite.
 fn State.rests_on(self, work: Work, task_id: Name) -> Bool {
   work.finished.any((id, _) => @tasks.get(id) is some(task) and task.prerequisites.has(task_id))
@@ -72,17 +79,22 @@ pub State is saved_state.Stored {
     is_personnel = tx.role >= personnel_role
 
     same_people = people.all_changes(before.people, (_, _, _) => false)
-    tx.guard_rule("only personnel change people", is_personnel or same_people)
+    kept_people = tx.keeps_rule("only personnel change people", is_personnel or same_people)
+    proved require kept_people
 
     same_tasks = tasks.all_changes(before.tasks, (_, _, _) => false)
-    tx.guard_rule("only personnel change tasks", is_personnel or same_tasks)
+    kept_tasks = tx.keeps_rule("only personnel change tasks", is_personnel or same_tasks)
+    proved require kept_tasks
+
     tx.guard_rule(
       "no task waits on itself or a missing task",
       same_tasks or after.has_sound_catalog(),
     )
 
     same_terms = hires.all_changes(before.hires, (_, was, hire) => was?.terms == hire?.terms)
-    tx.guard_rule("only personnel add, transfer or remove a hire", is_personnel or same_terms)
+    kept_terms =
+      tx.keeps_rule("only personnel add, transfer or remove a hire", is_personnel or same_terms)
+    proved require kept_terms
 
     work_outlasts_terms = all_edits(before, after, (_, earlier, later) => {
       earlier.terms == later.terms or earlier.work == later.work
@@ -133,6 +145,41 @@ pub State is saved_state.Stored {
       reopened_rightly,
     )
     proved require kept_reopened_rightly
+
+    // A plan is only as good as the next three, which guard the minutes that it's made to fit.
+    recorded_truly = all_edits(before, after, (_, earlier, later) => {
+      later.work.finished.all((task, finish) => {
+        earlier.work.is_finished(task)
+          or (finish.by == tx.user_id
+            and finish.on == earlier.terms.date_at(tx.now)
+            and Int(finish.hire_minutes) == before.minutes_to_finish(earlier, task))
+      })
+    })
+
+    kept_recorded_truly = tx.keeps_rule(
+      "a finish says who did it, when, and how much of the hire's day it took",
+      recorded_truly,
+    )
+    proved require kept_recorded_truly
+
+    logged_by_hire = all_edits(before, after, (id, earlier, later) => {
+      tx.user_id == id or earlier.work.logged == later.work.logged
+    })
+
+    kept_logged_by_hire =
+      tx.keeps_rule("only the hire changes the time that they've logged", logged_by_hire)
+    proved require kept_logged_by_hire
+
+    days_set_rightly = all_edits(before, after, (id, earlier, later) => {
+      is_personnel
+        or tx.user_id == id
+        or tx.user_id == earlier.terms.manager
+        or earlier.special_days == later.special_days
+    })
+
+    kept_days_set_rightly =
+      tx.keeps_rule("only the hire, their manager and personnel set special days", days_set_rightly)
+    proved require kept_days_set_rightly
   }
 }
 

@@ -1,5 +1,8 @@
 // These tests break each rule in `State.rules` on purpose. The routes never do, so nothing else
 // would notice if a rule were weakened or removed.
+import time
+import ./catalog { Entry }
+import ./progress { Finish }
 import ./samples { catalog_of, finish, march, new_hire, task }
 
 // Returns whether the rules let `user_id` make this edit. Pat is personnel, and Ann is the hire.
@@ -15,10 +18,12 @@ fn is_allowed(user_id: Str, make_edit: fn(edit State)) -> Bool {
   var ann = new_hire()
   finished: List<Name> = ["safety", "tour", "welcome", "badge", "deleted"]
   for id in finished { finish(edit ann, id) }
+  before.tasks.put("course", Frozen.of(task(100)))
+  ann.work.log(unblocked("course"), march(1), 40)
   before.hires.put("ann", ann)
 
   role = if user_id == "pat" { personnel_role } else { 0 }
-  var after = copy before, tx = saved_state.fake_tx(user_id, Moment.epoch(), role)
+  var after = copy before, tx = saved_state.fake_tx(user_id, march(1).start_of_day() + 9h, role)
   make_edit(edit after)
   saved_state.run_rules(before, after, edit tx)
   tx.broken_rule is none
@@ -26,6 +31,12 @@ fn is_allowed(user_id: Str, make_edit: fn(edit State)) -> Bool {
 
 fn State.change_ann(edit self, change: fn(edit Hire)) {
   expect @hires.update("ann", hire => change(edit hire))
+}
+
+fn unblocked(id: Name) -> Entry { Entry { id, task: Frozen.of(task()), needs: [] } }
+
+fn State.record(edit self, id: Name, by: Str, hire_minutes: u32, on: time.Date = march(1)) {
+  @change_ann(ann => ann.work.finish(unblocked(id), Finish { by, on, hire_minutes }))
 }
 
 // With no catalog, `reopen` finds nothing that rests on the task, so only the rules can refuse.
@@ -56,9 +67,8 @@ test "a transfer leaves a hire's work as it was" {
 
 test "a task is finished by whoever is responsible, after its prerequisites" {
   user = each("pat", "ann", "max", "tess")
-  expect is_allowed(user, state => state.change_ann(ann => finish(edit ann, "laptop")))
-    == (user == "tess")
-  expect not is_allowed(user, state => state.change_ann(ann => finish(edit ann, "records")))
+  expect is_allowed(user, state => state.record("laptop", user, 0)) == (user == "tess")
+  expect not is_allowed(user, state => state.record("records", user, 30))
 }
 
 test "a task is taken back only by whoever is responsible, or by personnel" {
@@ -92,4 +102,26 @@ test "an edit of people or tasks leaves all work as it was" {
     state.people.put("tess", Person { name: "tess" })
     state.take_back("badge")
   })
+}
+
+test "a finish says who did it, when, and how much of the hire's day it took" {
+  expect is_allowed("ann", state => state.record("course", "ann", 60))
+  expect not is_allowed("ann", state => state.record("course", "max", 60))
+  expect not is_allowed("ann", state => state.record("course", "ann", 60, march(2)))
+  expect not is_allowed("ann", state => state.record("course", "ann", each<u32>(0, 59, 100)))
+  expect not is_allowed("tess", state => state.record("laptop", "tess", 30))
+}
+
+test "only the hire changes the time that they've logged" {
+  user = each("pat", "ann", "max", "tess")
+  expect is_allowed(
+    user,
+    state => state.change_ann(ann => ann.work.log(unblocked("course"), march(1), 0)),
+  ) == (user == "ann")
+}
+
+test "only the hire, their manager and personnel set special days" {
+  user = each("pat", "ann", "max", "tess")
+  expect is_allowed(user, state => state.change_ann(ann => ann.special_days[march(2)] = 0))
+    == (user != "tess")
 }
