@@ -15,9 +15,14 @@ The brief leaves these open. Each says what the program does until the owner dec
    personnel erase their onboarding. What they've finished stays finished.
 6. **How does an invitation reach someone?** By hand, as the service sends no mail. So personnel could
    use a code themselves, or issue a new one, and act as anyone who isn't personnel.
+7. **Does a new prerequisite of a finished task block the tasks after that one?** No. The finished task
+   stays finished, so those that wait for it are still offered, and can be finished, ahead of the new
+   one. That joins the path, and the hire isn't ready without it, but it doesn't take their urgency.
+   To make them wait, personnel list it among their prerequisites too.
 
 ## Rules that must always hold
 1. I'm never offered a task, and nobody can finish one for me, before its prerequisites are finished.
+   Those are the ones that it lists (question 7).
 2. My path has every task that I need, and each only once, however many reasons there are for it.
 3. A transfer or a new start date never costs me work that I've finished.
 4. My plan for a day, with what I've already done that day, never takes more minutes than I have.

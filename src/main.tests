@@ -268,6 +268,30 @@ test "a task can't be finished before its prerequisites, and a repeat changes no
   })
 }
 
+test "a new prerequisite of a finished task is still to do, but doesn't block what follows that" {
+  with_server(() => {
+    at = open_office([("safety", task()), ("tour", task(after: ["safety"], due_day: 0))])
+    _ = at.finish(at.ann, "safety")
+    _ = save_task(at.pat, "badge", task(1_000, audience: [], responsible: :team("it")))
+    expect save_task(at.pat, "safety", task(after: ["badge"])).status() == 200
+
+    expect at.step("safety", "status") == `"finished"` and at.step("badge", "status") == `"open"`
+    expect task_ids(at.plan(), "tasks") == ["tour"] and at.finish(at.ann, "tour").status() == 204
+
+    // Ann isn't ready without it.
+    outlook = at.max.client.get("{at.hire}/outlook")
+    expect outlook.text_at("ready_on") == "2027-03-03"
+      and task_ids(outlook, "held_up_by") == ["badge"]
+
+    // Once the finished work is taken back, the new prerequisite binds it.
+    for id in ["tour", "safety"] {
+      expect at.pat.delete("{at.hire}/tasks/{id}/done").status() == 204
+    }
+
+    expect at.finish(at.ann, "safety").json_at("tasks") == `["badge"]`
+  })
+}
+
 test "a task that was finished by mistake is reopened, unless finished work rests on it" {
   with_server(() => {
     at = open_office(hospital())
