@@ -39,6 +39,8 @@ The brief leaves these open. Each says what the program does until the owner dec
 - A plan is advice. The hire may finish any open task of theirs, even before they start.
 - Managers' and technicians' tasks are open before the start date, and use none of the hire's minutes.
 - A hire can't be their own manager, or do a team's task for themselves.
+- A technician's part includes the hire's name, site and start date, and the day that it's needed by.
+  If they can't finish it or take it back, the refusal names the tasks that stand in the way.
 - A task can't be taken back while a finished task has it as a prerequisite.
 - A task can't be deleted while another has it as a prerequisite. If its id is used again, those who
   finished the old task have finished the new one.

@@ -27,9 +27,10 @@ pub fn Viewer.may_see(self, hire_id: Str, hire: Hire) -> Bool {
 
 // Anyone else's onboarding gets 404, as if there were none.
 pub fn hire(state: State, viewer: Viewer, id: Str) -> Hire {
-  claim if succeeds {
-    viewer.is_personnel or viewer.id == id or viewer.id == result.terms.manager
-  }
+  claim succeeds
+    == (state.hires.row(id) is some(saved)
+      and (viewer.is_personnel or viewer.id == id or viewer.id == saved.terms.manager))
+  claim if succeeds { identical(state.hires.row(id), some(result)) }
 
   found = error.found(state.hires.get(id))
   if not viewer.may_see(id, found) { fail error.not_found() }
@@ -64,6 +65,19 @@ pub fn open_parts(
   hire_id: Str,
   hire: Hire,
 ) -> List<Bool> {
+  claim result.size == catalog.entries.size
+  claim every at, entry in catalog.entries {
+    result[at]
+      == (viewer.id != hire_id
+        and not hire.work.finished.has(entry.id)
+        and entry.task.prerequisites.all(id => hire.work.finished.has(id))
+        and match entry.task.responsible {
+          :hire => false
+          :manager => viewer.id == hire.terms.manager
+          :team(team) => state.people.row(viewer.id) is some(person) and person.teams.has(team)
+        })
+  }
+
   teams = state.teams_of(viewer.id)
   catalog.entries.map(entry => {
     viewer.id != hire_id
@@ -113,4 +127,36 @@ pub fn hire_to_reopen(state: State, viewer: Viewer, hire_id: Str, task_id: Name)
   }
 
   found
+}
+
+fn refusal_of<T>(look_up: fn() -> T fails error.Error) -> error.Error? {
+  _ = look_up() catch failure { return failure }
+  none
+}
+
+// Nothing calls this. It proves that someone with no part in an onboarding is refused by each
+// lookup just as if there were no such hire, whatever task they name.
+pub fn hides_hire(edit state: State, viewer: Viewer, id: Str, task_id: Name) -> ProofOnly<Bool>
+    fails nothing {
+  claim result
+
+  hidden = state.hires.get(id) else return proof_only(true)
+  is_on_its_team = state.tasks.get(task_id)?.responsible is some(:team(team))
+    and state.teams_of(viewer.id).has(team)
+  if viewer.is_personnel or viewer.id == id or viewer.id == hidden.terms.manager or is_on_its_team {
+    return proof_only(true)
+  }
+
+  with_hire = refusals(state, viewer, id, task_id)
+  state.hires.remove(id)
+  without = refusals(state, viewer, id, task_id)
+  proof_only(identical(with_hire, without))
+}
+
+fn refusals(state: State, viewer: Viewer, id: Str, task_id: Name) -> [error.Error?; 3] {
+  [
+    refusal_of(() => hire(state, viewer, id)),
+    refusal_of(() => own_task(state, viewer, id, task_id)),
+    refusal_of(() => hire_to_reopen(state, viewer, id, task_id)),
+  ]
 }

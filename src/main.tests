@@ -4,6 +4,7 @@ import tasks
 import server/access_test { Customer }
 import server/request_search
 import server/scenarios { Reply, anonymous, day, kill, start, wait }
+import server/two_worlds
 import ./catalog { Group, Task }
 import ./model { Model }
 import ./names { Name }
@@ -548,6 +549,55 @@ test "a former manager keeps nothing of their hire" {
   set_time_limit(5m)
   left_out = ["/people/*", "/join", "/login", "/logout", "/me/*", "POST /hires", "PATCH /hires/:id"]
   access_test.run(with_server, set_up_customer, left_out.map(route => :untested(route)))
+}
+
+test "another hire, their manager and another team can't tell that someone is a hire" {
+  set_time_limit(5m)
+  two_worlds.run(with_server, worlds => {
+    at = open_office(hospital())
+    (bo, mel) = (new_colleague(at.pat, "bo"), new_colleague(at.pat, "mel"))
+    sid = new_colleague(at.pat, "sid", ["facilities"])
+    _ = worlds.secretly(
+      owner: bo.client,
+      outsiders: [at.ann.client, at.max.client, sid.client, anonymous()],
+      () => {
+        hired = at.pat.post("/hires", hiring(bo, mel))
+        _ = bo.client.put("/hires/{bo.id}/tasks/safety/done", "")
+        hired
+      },
+    )
+
+    for outsider in [at.ann, at.max, sid] {
+      for id in ["laptop", "welcome", "safety", "york-tour", "no-such-task"] {
+        url = "/hires/{bo.id}/tasks/{id}"
+        _ = outsider.client.put("{url}/time", `{"minutes_today":5}`)
+        _ = outsider.client.put("{url}/done", "")
+        _ = outsider.client.delete("{url}/done")
+      }
+    }
+
+    worlds.also_get(["/hires?limit=1", "/work?limit=1"])
+  })
+}
+
+test "a technician can't tell how the rest of an onboarding is going" {
+  set_time_limit(5m)
+  two_worlds.run(with_server, worlds => {
+    at = open_office(hospital())
+    _ = worlds.secretly(owner: at.ann.client, outsiders: [at.tess.client], () => {
+      _ = at.ann.client.put("{at.hire}/days/2027-03-02", `{"minutes":0}`)
+      _ = at.log_time(at.ann, "handbook", 10)
+      _ = at.finish(at.max, "welcome")
+      _ = at.pat.patch(at.hire, `{"contract":"permanent","week":{"mon":60}}`)
+      at.finish(at.ann, "safety")
+    })
+
+    for id in ["welcome", "safety", "handbook", "records", "laptop"] {
+      _ = at.log_time(at.tess, id, 5)
+      _ = at.finish(at.tess, id)
+      _ = at.tess.client.delete("{at.hire}/tasks/{id}/done")
+    }
+  })
 }
 
 // This sends thousands of generated requests, and fails if one breaks a rule in state.stet, causes
