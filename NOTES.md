@@ -43,10 +43,14 @@ The brief leaves these open. Each says what the program does until the owner dec
   If they can't finish it or take it back, the refusal names the tasks that stand in the way.
 - A task can't be taken back while a finished task has it as a prerequisite.
 - A task can't be deleted while another has it as a prerequisite. If its id is used again, those who
-  finished the old task have finished the new one.
+  finished the old task have finished the new one, and time that was logged counts toward it.
 - Finished work that leaves the path is remembered, and counts again if its task comes back.
-- Nobody is ready before their start date. In the projection, a manager's or a technician's task
-  starts no sooner than the day after its prerequisites, and is handed over at the end of a day.
+- Nobody is ready before their start date, or before the date on any finished task of their path. A
+  finish keeps its date when the hire moves to another time zone.
+- In the projection, a manager's or a technician's task starts today if it's open now, and otherwise no
+  sooner than the day after its prerequisites. It's handed over at the end of a day.
+- The work queue has what's needed soonest first, and then parts with no deadline, by start date. A tie
+  goes to the hire who was invited first, and then by urgency.
 - There's no `ready_on` if it's more than about five years of work away. `held_up_by` then has the
   tasks that were still under way.
 - Task ids, jobs, sites, contracts and teams are lower-case letters, digits, hyphens and underscores.

@@ -3,10 +3,11 @@ import random
 import tasks
 import server/access_test { Customer }
 import server/request_search
-import server/scenarios { Reply, anonymous, day, kill, start, wait }
+import server/scenarios { Reply, TestClient, anonymous, day, kill, start, wait }
 import server/two_worlds
 import ./catalog { Group, Task }
-import ./model { Model }
+import ./model { Model, Onboarding }
+import ./model_inputs { date_of, pick, random_task, random_terms, real_task, real_terms }
 import ./names { Name }
 import ./office { Colleague, join, log_in, new_colleague, Office, hiring, open_office, save_task }
 import ./samples { task }
@@ -606,75 +607,89 @@ test "no sequence of requests breaks a rule" (seed: request_search.Seed) {
   request_search.run(with_server, seed, set_up_customer)
 }
 
-type StartDay = Int where 0 <= it <= 8
+type Hire = ann | bo
+type Hours = Int where 1 <= it <= 40
+type Logged = Int where 0 <= it <= 150
+type DaysAhead = Int where 0 <= it <= 3
 
 type Action =
   | describe(model.Id, model.Task)
-  | finish(model.Person, model.Id)
-  | finish_open(model.Person)
-  | reopen(model.Id)
-  | log(model.Id, model.Minutes)
-  | transfer(model.Job, model.Site, StartDay)
-  | next_day
+  | delete(model.Id)
+  | finish(model.Person, Hire, model.Id)
+  | finish_open(Hire)
+  | reopen(model.Person?, Hire, model.Id)
+  | log(Hire, model.Id, Logged)
+  | set_day(model.Person, Hire, DaysAhead, model.Shift?)
+  | transfer(Hire, model.Terms)
+  | start_again(Hire)
+  | wait(Hours)
   | crash
 
 type Actions = List<Action> where it.size <= 16
 
-fn name_of(text: Str) -> Name { Name.of(text) else panic("that's not a name") }
+fn Hire.person(self) -> model.Person { model.hires[Int(self)] }
 
-fn date_of(model_day: Int) -> Text {
-  "{samples.march(1).plus_days(model_day) else panic("that's too far off")}"
+// The server and the model, side by side. `people` is in the order of `model.Person`.
+type Pair { pat: TestClient, people: List<Colleague>, plain: Model }
+
+fn Pair.new() -> Pair {
+  Office { pat, ann, max, tess, .. } = open_office()
+  bo = new_colleague(pat, "bo", ["it"])
+  expect pat.post("/hires", hiring(bo, max)).status() == 201
+  Pair { pat, people: [ann, bo, max, tess], plain: Model() }
 }
 
-fn real_task(plain: model.Task) -> Task {
-  task(
-    plain.minutes,
-    plain.after.map(id => name_of(id.name)),
-    plain.audience.map(group => Group {
-      job: group.job.map(job => name_of(job.name)),
-      site: group.site.map(site => name_of(site.name)),
-    }),
-    match plain.responsible {
-      :ann => :hire
-      :max => :manager
-      :tess => :team("it")
-    },
-    plain.due,
-  )
-}
-
-fn Office.person(self, person: model.Person) -> Colleague {
-  match person {
-    :ann => @ann
-    :max => @max
-    :tess => @tess
-  }
-}
+fn Pair.client(self, person: model.Person) -> TestClient { @people[Int(person)].client }
+fn Pair.url(self, hire: Hire) -> Text { "/hires/{@people[Int(hire.person())].id}" }
 
 // Takes a step on the server and in the model, which have to agree on whether it's allowed.
-fn Office.act(self, edit plain: Model, action: Action) {
+fn Pair.act(edit self, action: Action) {
   match action {
     :describe(id, task) =>
-      expect (save_task(@pat, id.name, real_task(task)).status() < 300) == plain.describe(id, task)
-    :finish(person, id) =>
-      expect (@finish(@person(person), id.name).status() == 204) == plain.finish(person, id)
-    :finish_open(person) => if plain.open_for(person).first() is some(id) {
-      @act(edit plain, :finish(person, id))
+      expect (save_task(@pat, id.name, real_task(task)).status() < 300) == @plain.describe(id, task)
+    :delete(id) => expect (@pat.delete("/tasks/{id.name}").status() == 204) == @plain.delete(id)
+    :finish(person, hire, id) => {
+      status = @client(person).put("{@url(hire)}/tasks/{id.name}/done", "").status()
+      expect status < 500 and (status == 204) == @plain.finish(person, hire.person(), id)
     }
-    :reopen(id) =>
-      expect (@pat.delete("{@hire}/tasks/{id.name}/done").status() == 204) == plain.reopen(id)
-    :log(id, minutes) => expect (@log_time(@ann, id.name, minutes) == 204) == plain.log(id, minutes)
-    :transfer(job, site, start_day) => {
-      terms =
-        json.object().put("job", job.name).put("site", site.name).put("start", date_of(start_day))
-      expect @pat.patch(@hire, terms.finish()).status() == 200
-      plain.job = job
-      plain.site = site
-      plain.start = start_day
+    :finish_open(hire) => {
+      it = @plain.of(hire.person())
+      id = it.agenda().first_where(id => it.is_open(id)) else return
+      person =
+        model.Person.all.first_where(person => @plain.is_responsible(person, hire.person(), id))
+      @act(:finish(person else panic("every task is someone's"), hire, id))
     }
-    :next_day => {
-      wait(day)
-      plain.today += 1
+    :reopen(person, hire, id) => {
+      client = if person is some(caller) { @client(caller) } else { @pat }
+      status = client.delete("{@url(hire)}/tasks/{id.name}/done").status()
+      expect status < 500 and (status == 204) == @plain.reopen(person, hire.person(), id)
+    }
+    :log(hire, id, minutes) => {
+      body = json.object().put("minutes_today", minutes).finish()
+      status = @client(hire.person()).put("{@url(hire)}/tasks/{id.name}/time", body).status()
+      expect status < 500 and (status == 204) == @plain.log(hire.person(), id, minutes)
+    }
+    :set_day(person, hire, ahead, shift) => {
+      special = @plain.of(hire.person()).today + ahead
+      url = "{@url(hire)}/days/{date_of(special)}"
+      reply = match shift {
+        some(it) => @client(person).put(url, json.object().put("minutes", it.minutes).finish())
+        none => @client(person).delete(url)
+      }
+
+      expect reply.status()
+        == if @plain.set_day(person, hire.person(), special, shift) { 204 } else { 404 }
+    }
+    :transfer(hire, terms) => @transfer(hire, terms)
+    :start_again(hire) => {
+      expect @pat.delete(@url(hire)).status() == 204
+      terms = hiring(@people[Int(hire.person())], @people[Int(model.Person.max)])
+      expect @pat.post("/hires", terms).status() == 201
+      @plain.start_again(hire.person())
+    }
+    :wait(hours) => {
+      wait(hours * 1h)
+      @plain.wait(hours)
     }
     :crash => {
       kill()
@@ -683,89 +698,156 @@ fn Office.act(self, edit plain: Model, action: Action) {
   }
 }
 
-fn Office.expect_same(self, plain: Model) {
-  path = @ann.client.get("{@hire}/path")
+fn names_of(ids: [model.Id]) -> List<Text> { ids.map(id => copy id.name) }
+
+fn Pair.transfer(edit self, hire: Hire, terms: model.Terms) {
+  old_path = @plain.of(hire.person()).path()
+  reply = @pat.patch(@url(hire), json.encode(real_terms(terms, @people[Int(terms.manager)].id)))
+  is_accepted = @plain.transfer(hire.person(), terms)
+  expect reply.status() == if is_accepted { 200 } else { 400 }
+  if not is_accepted { return }
+
+  it = @plain.of(hire.person())
+  for (field, ids) in [
+    ("added", it.path().filter(id => not old_path.has(id))),
+    ("dropped", old_path.filter(id => not it.path().has(id))),
+    ("kept", it.path().filter(id => it.is_finished(id))),
+  ] {
+    expect json.decode<List<Text>>(reply.json_at(field)).sorted() == names_of(ids)
+  }
+}
+
+fn expect_same_path(path: Reply, plain: Onboarding) {
   steps = task_ids(path, "steps")
-  expect steps.sorted() == plain.path().map(id => copy id.name)
+  expect steps.sorted() == names_of(plain.path())
   for id in plain.path() {
     at = steps.find(id.name) else panic("the paths are the same")
-    expect (path.text_at("steps.{at}.status") == "finished") == plain.is_finished(id)
+    status = if plain.is_finished(id) {
+      "finished"
+    } else if plain.is_open(id) {
+      "open"
+    } else {
+      "blocked"
+    }
+
+    expect path.text_at("steps.{at}.status") == status
+  }
+}
+
+// The date in a field that's left out when there's none.
+fn date_at(reply: Reply, item: Str, field: Str) -> Text? {
+  json.parse(reply.json_at(item)).at(field).opt_text().map(date => copy date)
+}
+
+fn expect_same_plan(plan: Reply, plain: Onboarding) {
+  expect plan.text_at("date") == "{date_of(plain.today)}"
+  expect plan.int_at("minutes_available") == plain.available()
+  expect plan.int_at("minutes_spent") == plain.spent()
+
+  slots = plain.plan()
+  expect task_ids(plan, "tasks") == names_of(slots.map(slot => slot.task))
+  for i, slot in slots {
+    expect plan.int_at("tasks.{i}.minutes") == slot.minutes
+    expect plan.json_at("tasks.{i}.is_part") == "{slot.is_part}"
+    expect date_at(plan, "tasks.{i}", "needed_by")
+      == plain.deadline(slot.task).map(due => "{date_of(plain.terms.start + due)}")
+  }
+}
+
+fn expect_same_outlook(outlook: Reply, listed_ready_on: Str, plain: Onboarding) {
+  model.Outlook { ready_day, finish_days, .. } = plain.outlook()
+  expect outlook.text_at("ready_on") == "{date_of(ready_day)}"
+  expect listed_ready_on == "{date_of(ready_day)}"
+  expect outlook.int_at("tasks_left") == plain.agenda().size
+
+  late = plain.agenda().filter(id => {
+    plain.task(id).due is some(due) and finish_days[id] > plain.terms.start + due
+  })
+
+  expect task_ids(outlook, "late") == names_of(late)
+  for i, id in late {
+    expect outlook.text_at("late.{i}.projected") == "{date_of(finish_days[id])}"
+  }
+}
+
+fn expect_same_queue(queue: Reply, parts: [model.Part]) {
+  expect task_ids(queue, "work") == names_of(parts.map(part => part.task))
+  for i, part in parts {
+    expect queue.text_at("work.{i}.name") == part.hire.name
+    expect date_at(queue, "work.{i}", "needed_by") == part.needed_by.map(due => "{date_of(due)}")
+  }
+}
+
+fn Pair.expect_same(self) {
+  listed = @pat.get("/hires")
+  for i, hire in Hire.all {
+    plain = @plain.of(hire.person())
+    expect_same_path(@client(hire.person()).get("{@url(hire)}/path"), plain)
+    expect_same_plan(@client(hire.person()).get("{@url(hire)}/plan"), plain)
+    outlook = @client(plain.terms.manager).get("{@url(hire)}/outlook")
+    expect_same_outlook(outlook, listed.text_at("hires.{i}.ready_on"), plain)
   }
 
-  plan = @plan()
-  expect task_ids(plan, "tasks") == plain.plan().map(((id, _)) => copy id.name)
-  for i, (_, minutes) in plain.plan() { expect plan.int_at("tasks.{i}.minutes") == minutes }
+  for person in model.Person.all {
+    parts = @plain.queue(person)
+    expect_same_queue(@client(person).get("/work"), parts)
+    if parts.size < 2 { continue }
 
-  for person in [model.Person.max, :tess] {
-    queue = task_ids(@person(person).client.get("/work"), "work")
-    expect queue.sorted() == plain.open_for(person).map(id => copy id.name)
+    // A short page makes the server drop parts as it goes.
+    second = @client(person).get("/work?skip=1&limit=1")
+    expect_same_queue(second, parts[1..2])
+    expect second.int_at("total") == parts.size
   }
-
-  expect @max.client.get("{@hire}/outlook").text_at("ready_on") == date_of(plain.ready_day())
 }
 
 test "the server agrees with a plain model" (first_tasks: [model.Task; 5], actions: Actions) {
-  set_time_limit(120s)
+  set_time_limit(5m)
   with_server(() => {
-    at = open_office()
-    var plain = Model()
+    var both = Pair()
 
     // These wait only for earlier ones, so that the actions have a full catalog to work on.
     for i, id in model.Id.all {
       after = first_tasks[i].after.filter(before => Int(before) < i)
-      at.act(edit plain, :describe(id, model.Task { ..first_tasks[i], after }))
+      both.act(:describe(id, model.Task { ..first_tasks[i], after }))
     }
 
-    at.expect_same(plain)
+    both.expect_same()
     for action in actions {
-      at.act(edit plain, action)
-      at.expect_same(plain)
+      both.act(action)
+      both.expect_same()
     }
   })
 }
 
-fn pick<T: Copy + Owned>(edit rng: random.Rng, choices: [T]) -> T {
-  choices[rng.below(choices.size)]
-}
-
-fn random_task(edit rng: random.Rng) -> model.Task {
-  group = model.Group {
-    job: pick<model.Job?>(edit rng, [none, none, some(:nurse), some(:porter)]),
-    site: pick<model.Site?>(edit rng, [none, none, none, some(:york)]),
-  }
-
-  model.Task {
-    minutes: pick<model.Minutes>(edit rng, [1, 30, 60, 61, 90, 120, 121, 150]),
-    after: List.filled_by(rng.below(3), _ => pick(edit rng, model.Id.all)),
-    audience: [group],
-    responsible: pick<model.Person>(edit rng, [:ann, :ann, :ann, :max, :tess]),
-    due: pick<model.Due?>(edit rng, [none, none, none, -1, 2]),
-  }
-}
-
 fn random_action(edit rng: random.Rng) -> Action {
   (id, person) = (pick(edit rng, model.Id.all), pick(edit rng, model.Person.all))
-  match rng.below(20) {
-    0..=6 => :describe(id, random_task(edit rng))
-    7 => :finish(person, id)
-    8..=9 => :finish_open(person)
-    10..=14 => :reopen(id)
-    15..=17 => :log(id, 1 + rng.below(100))
-    18 => :transfer(pick(edit rng, model.Job.all), pick(edit rng, model.Site.all), rng.below(9))
-    else => :next_day
+  hire = pick(edit rng, Hire.all)
+  shift = pick(edit rng, model.Shift.all)
+  match rng.below(40) {
+    0..=10 => :describe(id, random_task(edit rng))
+    11 => :delete(id)
+    12..=13 => :finish(person, hire, id)
+    14..=17 => :finish_open(hire)
+    18..=22 => :reopen(none, hire, id)
+    23..=24 => :reopen(person, hire, id)
+    25..=28 => :log(hire, id, rng.below(100))
+    29..=30 => :set_day(hire.person(), hire, rng.below(4), shift)
+    31 => :set_day(person, hire, rng.below(4), none)
+    32..=34 => :transfer(hire, random_terms(edit rng))
+    35 => :start_again(hire)
+    else => :wait(1 + rng.below(40))
   }
 }
 
 // Generated lists of actions are short and sparse, and seldom reach a tie or a part-done task.
 test "the server agrees with the model over long, busy runs" {
-  set_time_limit(120s)
+  set_time_limit(5m)
   var rng = random.new(u64(each(0..8)))
   with_server(() => {
-    at = open_office()
-    var plain = Model()
+    var both = Pair()
     for _ in 0..200 {
-      at.act(edit plain, random_action(edit rng))
-      at.expect_same(plain)
+      both.act(random_action(edit rng))
+      both.expect_same()
     }
   })
 }

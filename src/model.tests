@@ -1,113 +1,141 @@
-// A slow, plain version of the service for one hire, which calls none of the real code.
+// A slow, plain version of the service for two hires, which calls none of the real code. Days and
+// hours are counted from the start of Monday 2027-03-01.
 
 // With so few of each thing, generated steps often meet.
 pub type Id = a | b | c | d | e
 pub type Job = nurse | porter
 pub type Site = leeds | york
-pub type Person = ann | max | tess
-pub type Minutes = Int where 1 <= it <= 150
-pub type Due = Int where -1 <= it <= 2
+pub type Contract = temp | permanent
+pub type Role = hire | manager | technician
+pub type Minutes = Int where 1 <= it <= 1_000
+pub type Due = Int where -1 <= it <= 4
+pub type Day = Int where 0 <= it <= 8
 
-pub data Group { job: Job?, site: Site? }
+// Tess and Bo are technicians, so Bo has parts to do for Ann but none for himself.
+pub type Person = ann | bo | max | tess
+pub const hires: List<Person> = [:ann, :bo]
+
+pub table Shift | minutes: Int {
+  full          | 120
+  off           | 0
+  short         | 30
+  half          | 60
+}
+
+pub table Zone | real_name: Str       | offset: Int {
+  utc          | "UTC"                | 0
+  kiritimati   | "Pacific/Kiritimati" | 14
+  honolulu     | "Pacific/Honolulu"   | -10
+  new_york     | "America/New_York"   | -5
+}
+
+// New York's clocks go forward at 07:00 UTC on 14 March.
+fn Zone.day_at(self, hour: Int) -> Int {
+  daylight = if self == :new_york and hour >= 13 * 24 + 7 { 1 } else { 0 }
+  (hour + @offset + daylight).floor_div(24)
+}
+
+pub data Group { job: Job?, site: Site?, contract: Contract? }
 pub type Groups = List<Group> where it.size <= 2
 pub type Ids = List<Id> where it.size <= 2
-pub data Task { minutes: Minutes, after: Ids, audience: Groups, responsible: Person, due: Due? }
+pub data Task { minutes: Minutes, after: Ids, audience: Groups, responsible: Role, due: Due? }
+
+pub data Terms {
+  job: Job = :nurse,
+  site: Site = :leeds,
+  contract: Contract = :temp,
+  start: Day = 0,
+  manager: Person = :max,
+  week: [Shift; 7] = [:full, :full, :full, :full, :full, :off, :off],
+  zone: Zone = :utc,
+}
 
 data Effort { task: Id, day: Int, minutes: Int, is_finish: Bool }
 
-// Days are counted from a Monday, and the hire has 120 minutes on each weekday.
-pub type Model {
-  tasks: Map<Id, Task> = Map(),
-  efforts: List<Effort> = [],
-  pub job: Job = :nurse,
-  pub site: Site = :leeds,
-  pub start: Int = 0,
+// One hire, with the tasks and the date as they are for them.
+pub type Onboarding {
+  pub tasks: Map<Id, Task> = Map(),
+  pub terms: Terms = Terms {},
+  pub special_days: Map<Int, Shift> = Map(),
   pub today: Int = 0,
+  efforts: List<Effort> = [],
 }
 
-pub fn Model.new() -> Model { Model {} }
+pub fn Onboarding.new() -> Onboarding { Onboarding {} }
 
-fn Model.task(self, id: Id) -> Task { @tasks.get(id) else panic("there's no such task") }
+pub fn Onboarding.task(self, id: Id) -> Task { task_in(@tasks, id) }
 
-fn Model.waits_for(self, id: Id, other: Id) -> Bool {
-  id == other or @task(id).after.any(before => @waits_for(before, other))
+fn task_in(tasks: Map<Id, Task>, id: Id) -> Task {
+  tasks.get(id) else panic("there's no such task")
 }
 
-// Returns whether the task was accepted.
-pub fn Model.describe(edit self, id: Id, task: Task) -> Bool {
-  if task.after.any(before => not @tasks.has(before) or @waits_for(before, id)) { return false }
-  @tasks[id] = task
-  true
+pub fn waits_for(tasks: Map<Id, Task>, id: Id, other: Id) -> Bool {
+  id == other or task_in(tasks, id).after.any(before => waits_for(tasks, before, other))
 }
 
-pub fn Model.path(self) -> List<Id> {
+pub fn Onboarding.path(self) -> List<Id> {
+  Terms { job, site, contract, .. } = @terms
   meant = @tasks.keys().filter(id => @task(id).audience.any(group => {
-    (group.job else @job) == @job and (group.site else @site) == @site
+    (group.job else job, group.site else site, group.contract else contract)
+      == (job, site, contract)
   }))
 
-  Id.all.filter(id => meant.any(goal => @waits_for(goal, id)))
+  Id.all.filter(id => meant.any(goal => waits_for(@tasks, goal, id)))
 }
 
-pub fn Model.is_finished(self, id: Id) -> Bool {
+pub fn Onboarding.is_finished(self, id: Id) -> Bool {
   @efforts.any(it => it.task == id and it.is_finish)
 }
 
-fn Model.left(self) -> List<Id> { @path().filter(id => not @is_finished(id)) }
-
-pub fn Model.open_for(self, person: Person) -> List<Id> {
-  @left().filter(id => {
-    @task(id).responsible == person and @task(id).after.all(before => @is_finished(before))
-  })
+pub fn Onboarding.is_open(self, id: Id) -> Bool {
+  not @is_finished(id) and @task(id).after.all(before => @is_finished(before))
 }
 
-fn Model.minutes_left(self, id: Id) -> Int {
-  max(@task(id).minutes - @efforts.filter(it => it.task == id).sum(it => it.minutes), 1)
+fn Onboarding.left(self) -> List<Id> { @path().filter(id => not @is_finished(id)) }
+
+fn Onboarding.unblocks(self, id: Id) -> List<Id> {
+  @left().filter(other => @task(other).after.has(id))
 }
 
-// Returns whether the task is now finished by a request of this person's.
-pub fn Model.finish(edit self, person: Person, id: Id) -> Bool {
-  if not @path().has(id) or @task(id).responsible != person { return false }
-  if @is_finished(id) { return true }
-  if not @open_for(person).has(id) { return false }
-  minutes = if person == :ann { @minutes_left(id) } else { 0 }
-  @efforts.push(Effort { task: id, day: @today, minutes, is_finish: true })
-  true
+pub fn Onboarding.deadline(self, id: Id) -> Int? {
+  own: Int? = @task(id).due
+  ([own] + @unblocks(id).map(other => @deadline(other))).filter_map(day => day).min()
 }
 
-pub fn Model.reopen(edit self, id: Id) -> Bool {
-  if not @is_finished(id) { return false }
-  if @tasks.any((other, task) => task.after.has(id) and @is_finished(other)) { return false }
-  @efforts.retain(it => not (it.task == id and it.is_finish))
-  true
-}
-
-pub fn Model.log(edit self, id: Id, minutes: Int) -> Bool {
-  if not @open_for(:ann).has(id) { return false }
-  today = @today
-  @efforts.retain(it => not (it.task == id and it.day == today))
-  @efforts.push(Effort { task: id, day: today, minutes, is_finish: false })
-  true
-}
-
-fn Model.unblocks(self, id: Id) -> List<Id> { @left().filter(other => @task(other).after.has(id)) }
-
-fn Model.deadline(self, id: Id) -> Int {
-  own: Int = @task(id).due else 999
-  min(own, @unblocks(id).map(other => @deadline(other)).min() else 999)
-}
-
-fn Model.behind(self, id: Id) -> Int {
+fn Onboarding.behind(self, id: Id) -> Int {
   @unblocks(id).map(other => @task(other).minutes + @behind(other)).max() else 0
 }
 
-// Each task's id, and its minutes.
-pub fn Model.plan(self) -> List<(Id, Int)> {
-  var free = if @today >= @start and @today % 7 < 5 { 120 } else { 0 }, plan = List<(Id, Int)>()
-  free -= @efforts.filter(it => it.day == @today).sum(it => it.minutes)
-  for id in @open_for(:ann).sorted_by(id => (@deadline(id), -@behind(id), Int(id))) {
-    minutes = if @task(id).minutes > 120 { min(@minutes_left(id), free) } else { @minutes_left(id) }
+// The unfinished tasks, with the most urgent first.
+pub fn Onboarding.agenda(self) -> List<Id> {
+  @left().sorted_by(id => (@deadline(id) else 999, -@behind(id), Int(id)))
+}
+
+fn Onboarding.minutes_left(self, id: Id) -> Int {
+  max(@task(id).minutes - @efforts.filter(it => it.task == id).sum(it => it.minutes), 1)
+}
+
+pub fn Onboarding.available(self) -> Int {
+  if @today < @terms.start { return 0 }
+  (@special_days.get(@today) else @terms.week[@today.floor_mod(7)]).minutes
+}
+
+pub fn Onboarding.spent(self) -> Int {
+  @efforts.filter(it => it.day == @today).sum(it => it.minutes)
+}
+
+pub data Slot { task: Id, minutes: Int, is_part: Bool }
+
+pub fn Onboarding.plan(self) -> List<Slot> {
+  var free = @available() - @spent(), plan = List<Slot>()
+  if free <= 0 { return [] }
+
+  for id in @agenda() {
+    if @task(id).responsible != :hire or not @is_open(id) { continue }
+    is_long = @terms.week.all(shift => shift.minutes < @task(id).minutes)
+    minutes = if is_long { min(@minutes_left(id), free) } else { @minutes_left(id) }
     if 0 < minutes <= free {
-      plan.push((id, minutes))
+      plan.push(Slot { task: id, minutes, is_part: minutes < @minutes_left(id) })
       free -= minutes
     }
   }
@@ -115,28 +143,142 @@ pub fn Model.plan(self) -> List<(Id, Int)> {
   plan
 }
 
-// Lives through the days, with the hire following each plan, and others doing in the evening what
-// was open in the morning. Returns the day on which nothing is left.
-pub fn Model.ready_day(self) -> Int {
-  var it = copy self
+pub data Outlook { ready_day: Int, finish_days: Map<Id, Int> }
+
+// Lives through the days. The hire follows each plan, and on a weekday's evening the others give
+// eight hours to each task that was open in the morning.
+pub fn Onboarding.outlook(self) -> Outlook {
+  var it = copy self, given = Map<Id, Int>()
   while not it.left().is_empty() {
-    (for_max, for_tess) = (it.open_for(:max), it.open_for(:tess))
+    for_others = it.left().filter(id => it.task(id).responsible != :hire and it.is_open(id))
     while not it.plan().is_empty() {
-      for (id, minutes) in it.plan() {
-        is_finish = minutes == it.minutes_left(id)
-        it.efforts.push(Effort { task: id, day: it.today, minutes, is_finish })
+      for Slot { task, minutes, is_part } in it.plan() {
+        it.efforts.push(Effort { task, day: it.today, minutes, is_finish: not is_part })
       }
     }
 
-    if it.today % 7 < 5 {
-      for id in for_max { _ = it.finish(:max, id) }
-      for id in for_tess { _ = it.finish(:tess, id) }
+    for task in for_others {
+      if it.today.floor_mod(7) < 5 { given.get_or_insert(task, 0) += 480 }
+      if (given.get(task) else 0) >= it.minutes_left(task) {
+        it.efforts.push(Effort { task, day: it.today, minutes: 0, is_finish: true })
+      }
     }
 
     it.today += 1
   }
 
-  path = it.path()
-  finishes = it.efforts.filter(effort => effort.is_finish and path.has(effort.task))
-  max(@start, finishes.map(effort => effort.day).max() else @start)
+  finishes = it.efforts.filter(effort => effort.is_finish and @path().has(effort.task))
+  Outlook {
+    ready_day: max(@terms.start, finishes.map(effort => effort.day).max() else 0),
+    finish_days: Map.of(finishes, effort => (effort.task, effort.day)),
+  }
+}
+
+// Each method that changes this returns whether the service should accept the request.
+pub type Model {
+  tasks: Map<Id, Task> = Map(),
+  onboardings: Map<Person, Onboarding> = Map(),
+  hour: Int = 9,
+}
+
+pub fn Model.new() -> Model {
+  Model { onboardings: Map.of(hires, hire => (hire, Onboarding())) }
+}
+
+pub fn Model.of(self, hire: Person) -> Onboarding {
+  saved = @onboardings[hire]
+  Onboarding { ..saved, tasks: @tasks, today: saved.terms.zone.day_at(@hour) }
+}
+
+pub fn Model.wait(edit self, hours: Int) { @hour += hours }
+
+pub fn Model.describe(edit self, id: Id, task: Task) -> Bool {
+  if task.after.any(before => not @tasks.has(before) or waits_for(@tasks, before, id)) {
+    return false
+  }
+
+  @tasks[id] = task
+  true
+}
+
+pub fn Model.delete(edit self, id: Id) -> Bool {
+  if @tasks.any((_, task) => task.after.has(id)) { return false }
+  @tasks.swap_remove(id) is not none
+}
+
+pub fn Model.transfer(edit self, hire: Person, terms: Terms) -> Bool {
+  if terms.manager == hire or terms.week.all(shift => shift == :off) { return false }
+  @onboardings[hire].terms = terms
+  true
+}
+
+pub fn Model.start_again(edit self, hire: Person) { @onboardings[hire] = Onboarding() }
+
+pub fn Model.may_see(self, person: Person, hire: Person) -> Bool {
+  person == hire or person == @onboardings[hire].terms.manager
+}
+
+pub fn Model.set_day(edit self, person: Person, hire: Person, day: Int, shift: Shift?) -> Bool {
+  if not @may_see(person, hire) { return false }
+  edit days = @onboardings[hire].special_days
+  if shift is some(special) { days[day] = special } else { _ = days.swap_remove(day) }
+  true
+}
+
+pub fn Model.is_responsible(self, person: Person, hire: Person, id: Id) -> Bool {
+  match @tasks.get(id)?.responsible {
+    some(:hire) => person == hire
+    some(:manager) => person == @onboardings[hire].terms.manager
+    some(:technician) => person is :tess | :bo and person != hire
+    none => false
+  }
+}
+
+pub fn Model.finish(edit self, person: Person, hire: Person, id: Id) -> Bool {
+  it = @of(hire)
+  if not it.path().has(id) or not @is_responsible(person, hire, id) { return false }
+  if not it.is_open(id) { return it.is_finished(id) }
+  minutes = if person == hire { it.minutes_left(id) } else { 0 }
+  @onboardings[hire].efforts.push(Effort { task: id, day: it.today, minutes, is_finish: true })
+  true
+}
+
+// `person` is none for personnel.
+pub fn Model.reopen(edit self, person: Person?, hire: Person, id: Id) -> Bool {
+  it = @of(hire)
+  if not @tasks.has(id) or not it.is_finished(id) { return false }
+  if person is some(caller) and not @is_responsible(caller, hire, id) { return false }
+  if @tasks.any((other, task) => task.after.has(id) and it.is_finished(other)) { return false }
+  @onboardings[hire].efforts.retain(effort => not (effort.task == id and effort.is_finish))
+  true
+}
+
+pub fn Model.log(edit self, hire: Person, id: Id, minutes: Int) -> Bool {
+  it = @of(hire)
+  if not it.path().has(id) or not @is_responsible(hire, hire, id) or not it.is_open(id) {
+    return false
+  }
+
+  edit efforts = @onboardings[hire].efforts
+  efforts.retain(effort => not (effort.task == id and effort.day == it.today))
+  efforts.push(Effort { task: id, day: it.today, minutes, is_finish: false })
+  true
+}
+
+pub data Part { hire: Person, task: Id, needed_by: Int? }
+
+// A manager's or a technician's open parts. Those with no deadline come last, by start date.
+pub fn Model.queue(self, person: Person) -> List<Part> {
+  parts = hires.filter(hire => hire != person).flat_map(hire => {
+    it = @of(hire)
+    it.agenda()
+      .filter(id => it.is_open(id) and @is_responsible(person, hire, id))
+      .map(task => Part {
+        hire,
+        task,
+        needed_by: it.deadline(task).map(day => it.terms.start + day),
+      })
+  })
+
+  parts.sorted_by(part => part.needed_by else (999 + @onboardings[part.hire].terms.start))
 }

@@ -13,6 +13,10 @@ const horizon_days = 1_830
 // What a manager or a technician is taken to give each of their tasks, from Monday to Friday.
 const colleague_minutes = 480
 
+// How far apart the dates in two time zones can be. After a move to the west, a hire may already
+// have spent minutes of a day that's this far ahead.
+const max_days_apart = 2
+
 // Tasks are given by their places in the catalog.
 pub data Outlook {
   ready_on: Date?,            // This is none if it's beyond the horizon.
@@ -135,10 +139,13 @@ fn Projection.play(edit self, hire: Hire, today: Date) {
   start = hire.terms.start
   @is_hire_idle = today >= start and @open_own().is_empty()
   var day = today
-  for _ in 0..horizon_days {
+  for played in 0..horizon_days {
     if @is_done() { return }
     if day < start and @open_others().is_empty() { day = start }
-    @play_day(day, if day == today { hire.minutes_free_on(day) } else { hire.minutes_on(day) })
+    @play_day(
+      day,
+      if played <= max_days_apart { hire.minutes_free_on(day) } else { hire.minutes_on(day) },
+    )
     day = day.plus_days(1) else panic("a start date leaves room for the horizon")
   }
 }
@@ -168,14 +175,16 @@ pub fn outlook_for(catalog: Catalog, hire: Hire, today: Date) -> Outlook {
     return Outlook { ready_on: none, finish_dates, held_up_by, waits_for_start: false }
   }
 
-  // Nobody is ready before they start.
+  // Nobody is ready before they start, or before the date on work that they've finished. That can
+  // be tomorrow's, after a move to a time zone further west.
   start = hire.terms.start
+  earliest = if last_finish(catalog, hire) is some(day) and day > start { day } else { start }
   if projection.last_finished is some(last) and finish_dates[last] is some(day) and day >= start {
     chain = projection.chain_to(last)
     waits_for_start = today < start and catalog.entries[chain[0]].task.responsible is :hire
-    return Outlook { ready_on: day, finish_dates, held_up_by: chain, waits_for_start }
+    ready_on = if day > earliest { day } else { earliest }
+    return Outlook { ready_on, finish_dates, held_up_by: chain, waits_for_start }
   }
 
-  ready_on = if last_finish(catalog, hire) is some(day) and day > start { day } else { start }
-  Outlook { ready_on, finish_dates, held_up_by: [], waits_for_start: today < start }
+  Outlook { ready_on: earliest, finish_dates, held_up_by: [], waits_for_start: today < start }
 }

@@ -61,6 +61,21 @@ test "a hire who has finished was ready on the day that they did" {
   expect seen([], hire, march(9)).ready_on == march(1)
 }
 
+test "a move to the west doesn't put the ready date before work that's finished" {
+  var hire = new_hire()
+  finish(edit hire, "a", on: march(3))
+  expect seen([("a", task()), ("b", task())], hire, march(2)).ready_on == march(3)
+}
+
+test "a move to the west doesn't give back the minutes that were spent on a later date" {
+  var hire = new_hire()
+  for day in 1..=3 {
+    finish(edit hire, Name.of("day-{day}") else panic("that's a name"), march(day), 120)
+  }
+
+  expect seen([("a", task())], hire, march(1)).ready_on == march(4)
+}
+
 test "there's no date beyond the horizon, but the task at fault is named" {
   expect seen([("degree", task(100_000)), ("exam", task(1, ["degree"]))], new_hire(minutes: 1))
     == Seen { ready_on: none, held_up_by: ["degree"] }

@@ -1,0 +1,86 @@
+// Draws the model's tasks and terms at random, and turns them into the service's.
+import arrays
+import random
+import time { Date }
+import ./catalog { Group, Task }
+import ./hires { Terms, Week }
+import ./model
+import ./names { Name }
+import ./samples { march, task }
+
+pub fn name_of(text: Str) -> Name { Name.of(text) else panic("that's not a name") }
+
+pub fn date_of(model_day: Int) -> Date {
+  march(1).plus_days(model_day) else panic("that's too far off")
+}
+
+pub fn real_task(plain: model.Task) -> Task {
+  task(
+    plain.minutes,
+    plain.after.map(id => name_of(id.name)),
+    plain.audience.map(group => Group {
+      job: group.job.map(job => name_of(job.name)),
+      site: group.site.map(site => name_of(site.name)),
+      contract: group.contract.map(contract => name_of(contract.name)),
+    }),
+    match plain.responsible {
+      :hire => :hire
+      :manager => :manager
+      :technician => :team("it")
+    },
+    plain.due,
+  )
+}
+
+pub fn real_terms(plain: model.Terms, manager: Str) -> Terms {
+  [mon, tue, wed, thu, fri, sat, sun] = arrays.map(plain.week, shift => shift.minutes)
+  Terms {
+    job: name_of(plain.job.name),
+    site: name_of(plain.site.name),
+    contract: name_of(plain.contract.name),
+    start: date_of(plain.start),
+    manager,
+    week: Week { mon, tue, wed, thu, fri, sat, sun },
+    time_zone: plain.zone.real_name,
+  }
+}
+
+pub fn pick<T: Copy + Owned>(edit rng: random.Rng, choices: [T]) -> T {
+  choices[rng.below(choices.size)]
+}
+
+// The durations lie on each side of a hire's shifts, and of a colleague's eight hours.
+pub fn random_task(edit rng: random.Rng) -> model.Task {
+  responsible = pick<model.Role>(edit rng, [:hire, :hire, :hire, :manager, :technician])
+  minutes = if responsible == :hire {
+    pick<model.Minutes>(edit rng, [1, 30, 30, 60, 61, 90, 120, 121, 250])
+  } else {
+    pick<model.Minutes>(edit rng, [30, 30, 480, 481, 1_000])
+  }
+
+  model.Task {
+    minutes,
+    after: List.filled_by(rng.below(3), _ => pick(edit rng, model.Id.all)),
+    audience: List.filled_by(1 + rng.below(2), _ => model.Group {
+      job: pick<model.Job?>(edit rng, [none, none, some(:nurse), some(:porter)]),
+      site: pick<model.Site?>(edit rng, [none, none, none, some(:york)]),
+      contract: pick<model.Contract?>(edit rng, [none, none, none, some(:temp)]),
+    }),
+    responsible,
+    due: pick<model.Due?>(edit rng, [none, none, none, -1, 2, 4]),
+  }
+}
+
+pub fn random_terms(edit rng: random.Rng) -> model.Terms {
+  var week: [model.Shift; 7] = [:off; 7]
+  for edit shift in week { shift = pick(edit rng, model.Shift.all) }
+  model.Terms {
+    job: pick(edit rng, model.Job.all),
+    site: pick(edit rng, model.Site.all),
+    contract: pick(edit rng, model.Contract.all),
+    start: rng.below(9),
+    manager: pick(edit rng, model.Person.all),
+    week,
+    zone: pick(edit rng, model.Zone.all),
+  }
+}
