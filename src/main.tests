@@ -755,10 +755,12 @@ fn expect_same_plan(plan: Reply, plain: Onboarding) {
 }
 
 fn expect_same_outlook(outlook: Reply, listed_ready_on: Str, plain: Onboarding) {
-  model.Outlook { ready_day, finish_days, .. } = plain.outlook()
+  model.Outlook { ready_day, finish_days, held_up_by, waits_for_start } = plain.outlook()
   expect outlook.text_at("ready_on") == "{date_of(ready_day)}"
   expect listed_ready_on == "{date_of(ready_day)}"
   expect outlook.int_at("tasks_left") == plain.agenda().size
+  expect task_ids(outlook, "held_up_by") == names_of(held_up_by)
+  expect outlook.json_at("waits_for_start") == "{waits_for_start}"
 
   late = plain.agenda().filter(id => {
     plain.task(id).due is some(due) and finish_days[id] > plain.terms.start + due

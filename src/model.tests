@@ -143,24 +143,64 @@ pub fn Onboarding.plan(self) -> List<Slot> {
   plan
 }
 
-pub data Outlook { ready_day: Int, finish_days: Map<Id, Int> }
+// A time when the hire was free to work: the tasks that were open, and any that they finished.
+data Turn { open: List<Id>, finished: Id? }
+
+// What happened as the days were lived through. `finishes` is in order.
+data Diary { turns: List<Turn> = [], finishes: List<Id> = [] }
+
+fn Onboarding.open(self) -> List<Id> { @left().filter(id => @is_open(id)) }
+
+// The chain that ends with the prerequisite of this task that was finished last.
+fn Onboarding.chain_before(self, diary: Diary, id: Id) -> List<Id> {
+  @chain_to(diary, diary.finishes.last_where(done => @task(id).after.has(done)) else return [])
+}
+
+fn Onboarding.chain_to(self, diary: Diary, id: Id) -> List<Id> {
+  if @task(id).responsible != :hire { return @chain_before(diary, id) + [id] }
+
+  end = diary.turns.find_where(turn => turn.finished == id) else panic("the hire finished it")
+  turns = diary.turns[..end + 1]
+  agenda = @agenda()
+  pressing = agenda[..(agenda.find(id) else panic("it was unfinished")) + 1].filter(
+    other => turns.any(turn => turn.finished == other)
+  )
+
+  waited = turns.find_last_where(turn => not pressing.any(other => turn.open.has(other)))
+  last_wait = waited else return turns.filter_map(turn => turn.finished)
+  run = turns[last_wait + 1..]
+  first = pressing.first_where(other => run[0].open.has(other)) else panic("the wait had ended")
+  @chain_before(diary, first) + run.filter_map(turn => turn.finished)
+}
+
+pub data Outlook {
+  ready_day: Int,
+  finish_days: Map<Id, Int>,
+  held_up_by: List<Id>,
+  waits_for_start: Bool,
+}
 
 // Lives through the days. The hire follows each plan, and on a weekday's evening the others give
 // eight hours to each task that was open in the morning.
 pub fn Onboarding.outlook(self) -> Outlook {
-  var it = copy self, given = Map<Id, Int>()
+  var it = copy self, given = Map<Id, Int>(), diary = Diary {}
+  if @today >= @terms.start { diary.turns.push(Turn { open: @open(), finished: none }) }
   while not it.left().is_empty() {
-    for_others = it.left().filter(id => it.task(id).responsible != :hire and it.is_open(id))
+    for_others = it.agenda().filter(id => it.task(id).responsible != :hire and it.is_open(id))
     while not it.plan().is_empty() {
       for Slot { task, minutes, is_part } in it.plan() {
+        diary.turns.push(Turn { open: it.open(), finished: if is_part { none } else { task } })
         it.efforts.push(Effort { task, day: it.today, minutes, is_finish: not is_part })
+        if not is_part { diary.finishes.push(task) }
       }
     }
 
+    if it.spent() < it.available() { diary.turns.push(Turn { open: it.open(), finished: none }) }
     for task in for_others {
       if it.today.floor_mod(7) < 5 { given.get_or_insert(task, 0) += 480 }
       if (given.get(task) else 0) >= it.minutes_left(task) {
         it.efforts.push(Effort { task, day: it.today, minutes: 0, is_finish: true })
+        diary.finishes.push(task)
       }
     }
 
@@ -168,9 +208,18 @@ pub fn Onboarding.outlook(self) -> Outlook {
   }
 
   finishes = it.efforts.filter(effort => effort.is_finish and @path().has(effort.task))
+  finish_days = Map.of(finishes, effort => (effort.task, effort.day))
+  held_up_by = match diary.finishes.last() {
+    some(last) if finish_days[last] >= @terms.start => @chain_to(diary, last)
+    else => []
+  }
+
   Outlook {
-    ready_day: max(@terms.start, finishes.map(effort => effort.day).max() else 0),
-    finish_days: Map.of(finishes, effort => (effort.task, effort.day)),
+    ready_day: max(@terms.start, finish_days.values().max() else 0),
+    finish_days,
+    held_up_by,
+    waits_for_start: @today < @terms.start
+      and held_up_by.first_items(1).all(id => @task(id).responsible == :hire),
   }
 }
 

@@ -30,11 +30,20 @@ pub data Outlook {
 
 // What's known of one task as the days are played.
 data Forecast {
+  rank: Int = 0,  // Its place in the order of urgency.
   minutes_left: Int = 0,
   unmet: Int = 0,  // How many of its prerequisites are unfinished.
   dependents: List<Size> = [],
-  waited_for: Size? = none,
   finished_on: Date? = none,
+
+  // The prerequisite that was finished last, and how many turns the hire had had by then.
+  opened_by: Size? = none,
+  opened_at: Int = 0,
+
+  // For a task of the hire's, the turn in which they finished it, and the one that they finished
+  // before.
+  finished_at: Int = 0,
+  done_after: Size? = none,
 }
 
 type Projection {
@@ -42,17 +51,18 @@ type Projection {
   own: List<Candidate> = [],  // The hire's unfinished tasks, with the most urgent first.
   others: List<Size> = [],    // Everyone else's.
   last_finished: Size? = none,
+  last_by_hire: Size? = none,
 
-  // The hire's next task waits for this one: the last that they did, or whatever ended their wait.
-  hire_waited_for: Size? = none,
-  is_hire_idle: Bool = false,
+  // A turn is a time when the hire is free to work. They take a slot, or find that there's none.
+  turns: Int = 0,
 }
 
 fn Projection.new(catalog: Catalog, hire: Hire) -> Projection {
   var it = Projection { forecasts: List.filled(catalog.entries.size, Forecast {}) }
   steps = agenda.steps_left(catalog, hire)
-  for step in steps {
+  for rank, step in steps {
     candidate = plans.candidate_for(catalog, hire, step)
+    it.forecasts[step.at].rank = rank
     it.forecasts[step.at].minutes_left = candidate.minutes
     if catalog.entries[step.at].task.responsible is :hire {
       it.own.push(candidate)
@@ -93,7 +103,8 @@ fn Projection.work_on(edit self, at: Size, minutes: Int, day: Date) -> Bool {
   @last_finished = at
   for dependent in copy @forecasts[at].dependents {
     @forecasts[dependent].unmet -= 1
-    @forecasts[dependent].waited_for = at
+    @forecasts[dependent].opened_by = at
+    @forecasts[dependent].opened_at = @turns
   }
 
   true
@@ -103,21 +114,20 @@ fn Projection.work_on(edit self, at: Size, minutes: Int, day: Date) -> Bool {
 fn Projection.play_hire(edit self, day: Date, minutes: DayMinutes) {
   var free = minutes
   while free > 0 {
-    open = @open_own()
-    slots = plans.fill(open, free)
+    slots = plans.fill(@open_own(), free)
     if slots.is_empty() {
-      @is_hire_idle = open.is_empty()
+      @turns += 1
       return
     }
 
-    if @is_hire_idle { @hire_waited_for = @forecasts[slots[0].step.at].waited_for }
-    @is_hire_idle = false
     for slot in slots {
       at = slot.step.at
       free -= slot.minutes
+      @turns += 1
       if @work_on(at, slot.minutes, day) {
-        @forecasts[at].waited_for = @hire_waited_for
-        @hire_waited_for = at
+        @forecasts[at].finished_at = @turns
+        @forecasts[at].done_after = @last_by_hire
+        @last_by_hire = at
       }
     }
 
@@ -137,7 +147,9 @@ fn Projection.play_day(edit self, day: Date, hire_minutes: DayMinutes) {
 
 fn Projection.play(edit self, hire: Hire, today: Date) {
   start = hire.terms.start
-  @is_hire_idle = today >= start and @open_own().is_empty()
+
+  // A hire who has started is already waiting for whatever is blocked, even with no minutes today.
+  if today >= start { @turns = 1 }
   var day = today
   for played in 0..horizon_days {
     if @is_done() { return }
@@ -150,11 +162,38 @@ fn Projection.play(edit self, hire: Hire, today: Date) {
   }
 }
 
-fn Projection.chain_to(self, last: Size) -> List<Size> {
-  var chain: List<Size> = [last], at = last
-  while @forecasts[at].waited_for is some(earlier) {
-    chain.push(earlier)
-    at = earlier
+// Goes back from a task of the hire's to their last turn at which neither it nor any more urgent
+// one that they did first was open. Adds what they've finished since to the chain, latest first,
+// and returns the colleague's task that ended that wait. Less urgent work may have filled the wait,
+// but didn't cause it.
+fn Projection.add_run(self, edit chain: List<Size>, last: Size) -> Size? {
+  var first = last, previous = @forecasts[last].done_after
+  while previous is some(at) {
+    (done, oldest) = (@forecasts[at], @forecasts[first])
+    is_more_urgent = done.rank < @forecasts[last].rank
+    if done.finished_at < oldest.opened_at { break }
+    if done.finished_at == oldest.opened_at and not is_more_urgent { break }
+
+    chain.push(at)
+    if is_more_urgent and (done.opened_at, done.rank) < (oldest.opened_at, oldest.rank) {
+      first = at
+    }
+
+    previous = done.done_after
+  }
+
+  if @forecasts[first].opened_at == 0 { none } else { @forecasts[first].opened_by }
+}
+
+fn Projection.chain_to(self, catalog: Catalog, last: Size) -> List<Size> {
+  var chain = List<Size>(), next: Size? = last
+  while next is some(at) {
+    chain.push(at)
+    next = if catalog.entries[at].task.responsible is :hire {
+      @add_run(edit chain, at)
+    } else {
+      @forecasts[at].opened_by
+    }
   }
 
   chain.reversed()
@@ -180,7 +219,7 @@ pub fn outlook_for(catalog: Catalog, hire: Hire, today: Date) -> Outlook {
   start = hire.terms.start
   earliest = if last_finish(catalog, hire) is some(day) and day > start { day } else { start }
   if projection.last_finished is some(last) and finish_dates[last] is some(day) and day >= start {
-    chain = projection.chain_to(last)
+    chain = projection.chain_to(catalog, last)
     waits_for_start = today < start and catalog.entries[chain[0]].task.responsible is :hire
     ready_on = if day > earliest { day } else { earliest }
     return Outlook { ready_on, finish_dates, held_up_by: chain, waits_for_start }

@@ -1,4 +1,7 @@
+import random
 import ./catalog { Task }
+import ./model
+import ./model_inputs { date_of, name_of, random_task, random_terms, real_task, real_terms }
 import ./names { Name }
 import ./samples { catalog_of, finish, march, new_hire, task }
 
@@ -42,6 +45,32 @@ test "a technician doesn't hold up a hire who is busy anyway" {
   ]) == Seen { ready_on: march(4), held_up_by: ["records", "reading"] }
 }
 
+test "a technician holds up a hire who only has less urgent work to fill the time" {
+  tasks: List<(Name, Task)> = [
+    ("laptop", task(1_000, responsible: :team("it"))),
+    ("records", task(60, ["laptop"])),
+    ("sign-off", task(1_000, ["records"], responsible: :manager)),
+  ]
+  expected = Seen { ready_on: march(9), held_up_by: ["laptop", "records", "sign-off"] }
+  expect seen(tasks) == expected
+  expect seen(tasks + [("reading", task(500))]) == expected
+  expect seen(tasks + [("a", task(120)), ("b", task(120)), ("c", task(120))]) == expected
+}
+
+test "a technician holds up a hire whose other task is waiting for a longer day" {
+  var hire = new_hire(minutes: 30)
+  hire.terms.week.fri = 100
+  expect seen(
+    [
+      ("course", task(100, due_day: 0)),
+      ("laptop", task(1_000, responsible: :team("it"))),
+      ("records", task(30, ["laptop"])),
+      ("sign-off", task(1_000, ["records"], responsible: :manager)),
+    ],
+    hire,
+  ) == Seen { ready_on: march(9), held_up_by: ["laptop", "records", "sign-off"] }
+}
+
 test "others prepare before the start, and the hire waits for it" {
   laptop: List<(Name, Task)> = [("laptop", task(60, responsible: :team("it")))]
   hire = new_hire(start: march(15))
@@ -69,9 +98,7 @@ test "a move to the west doesn't put the ready date before work that's finished"
 
 test "a move to the west doesn't give back the minutes that were spent on a later date" {
   var hire = new_hire()
-  for day in 1..=3 {
-    finish(edit hire, Name.of("day-{day}") else panic("that's a name"), march(day), 120)
-  }
+  for day in 1..=3 { finish(edit hire, name_of("day-{day}"), march(day), 120) }
 
   expect seen([("a", task())], hire, march(1)).ready_on == march(4)
 }
@@ -79,4 +106,29 @@ test "a move to the west doesn't give back the minutes that were spent on a late
 test "there's no date beyond the horizon, but the task at fault is named" {
   expect seen([("degree", task(100_000)), ("exam", task(1, ["degree"]))], new_hire(minutes: 1))
     == Seen { ready_on: none, held_up_by: ["degree"] }
+}
+
+// The server's runs against the model are too slow to reach the rarer chains.
+test "a new hire's outlook is the model's, for thousands of catalogs" {
+  set_time_limit(120s)
+  var rng = random.new(u64(each(0..4)))
+  for _ in 0..1_000 {
+    var world = model.Model()
+    for i, id in model.Id.all {
+      drawn = random_task(edit rng)
+      after = drawn.after.map(it => model.Id.all[Int(it) % max(i, 1)]).first_items(i)
+      expect world.describe(id, model.Task { ..drawn, after })
+    }
+
+    _ = world.transfer(:ann, random_terms(edit rng))
+    plain = world.of(:ann)
+    expected = plain.outlook()
+    tasks = model.Id.all.map(id => (name_of(id.name), real_task(plain.task(id))))
+    expect seen(tasks, Hire { terms: real_terms(plain.terms, "max") }, date_of(plain.today))
+      == Seen {
+        ready_on: date_of(expected.ready_day),
+        held_up_by: expected.held_up_by.map(id => name_of(id.name)),
+        waits_for_start: expected.waits_for_start,
+      }
+  }
 }
