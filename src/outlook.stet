@@ -1,7 +1,9 @@
 // When a hire will be ready, and what holds that up. It's found by playing their path forward a day
 // at a time, with the hire following each day's plan.
+part proofs/outlook
+
 import time { Date }
-import ./agenda
+import ./agenda { Step }
 import ./catalog { Catalog }
 import ./hires { DayMinutes, Hire }
 import ./paths
@@ -57,10 +59,32 @@ type Projection {
   turns: Int = 0,
 }
 
-fn Projection.new(catalog: Catalog, hire: Hire) -> Projection {
+fn Projection.new(catalog: Catalog, hire: Hire, steps: [Step]) -> Projection {
+  proved require every step in steps { step.at < catalog.entries.size }
+
+  claim result.is_sound() and result.last_finished is none
+  claim result.forecasts.size == catalog.entries.size
+  claim every at, forecast in result.forecasts {
+    forecast.is_played() == steps.any(step => step.at == at)
+  }
+
+  claim every step in steps {
+    is_linked(result.forecasts, step.at, catalog.entries[step.at].needs)
+  }
+
   var it = Projection { forecasts: List.filled(catalog.entries.size, Forecast {}) }
-  steps = agenda.steps_left(catalog, hire)
   for rank, step in steps {
+    invariant it.forecasts.size == catalog.entries.size
+      and it.last_finished is none
+      and it.last_by_hire is none
+    invariant it.lists_what_is_left()
+    invariant every at, forecast in it.forecasts {
+      forecast.is_fresh()
+        and forecast.unmet == 0
+        and forecast.dependents.is_empty()
+        and forecast.is_played() == (any j in 0..rank { steps[j].at == at })
+    }
+
     candidate = plans.candidate_for(catalog, hire, step)
     it.forecasts[step.at].rank = rank
     it.forecasts[step.at].minutes_left = candidate.minutes
@@ -71,15 +95,42 @@ fn Projection.new(catalog: Catalog, hire: Hire) -> Projection {
     }
   }
 
-  for step in steps {
-    for need in catalog.entries[step.at].needs {
-      if it.forecasts[need].minutes_left == 0 { continue }
-      it.forecasts[need].dependents.push(step.at)
-      it.forecasts[step.at].unmet += 1
+  for done, step in steps {
+    invariant it.forecasts.size == catalog.entries.size
+      and it.last_finished is none
+      and it.last_by_hire is none
+    invariant it.lists_what_is_left() and is_counted(it.forecasts)
+    invariant every at, forecast in it.forecasts {
+      forecast.is_fresh() and forecast.is_played() == steps.any(other => other.at == at)
     }
+
+    invariant every j in 0..done {
+      is_linked(it.forecasts, steps[j].at, catalog.entries[steps[j].at].needs)
+    }
+
+    link(edit it.forecasts, step.at, catalog.entries[step.at].needs)
   }
 
   it
+}
+
+// Has the task at `at` wait for those of its prerequisites that are unfinished.
+fn link(edit forecasts: List<Forecast>, at: Size, needs: [Size]) {
+  proved require at < forecasts.size and is_counted(forecasts)
+  proved require every need in needs { need < forecasts.size }
+  proved require every forecast in forecasts { forecast.is_fresh() }
+
+  claim is_counted(forecasts) and only_links_differ(old forecasts, forecasts)
+  claim is_linked(forecasts, at, needs)
+
+  for done, need in needs {
+    invariant is_counted(forecasts) and only_links_differ(old forecasts, forecasts)
+    invariant is_linked(forecasts, at, needs[..done])
+
+    if forecasts[need].minutes_left == 0 { continue }
+    forecasts[need].dependents.push(at)
+    forecasts[at].unmet += 1
+  }
 }
 
 fn Projection.is_done(self) -> Bool { @own.is_empty() and @others.is_empty() }
@@ -96,12 +147,38 @@ fn Projection.open_others(self) -> List<Size> { @others.filter(at => @forecasts[
 
 // Returns whether that finished the task.
 fn Projection.work_on(edit self, at: Size, minutes: Int, day: Date) -> Bool {
+  require @forecasts[at].minutes_left > 0
+  proved require @forecasts[at].unmet <= 0 and @is_sound() and @has_reached(day)
+
+  claim @is_sound() and @follows(old self, day)
+  claim identical(@own, old @own) and identical(@others, old @others)
+  claim result == (@forecasts[at].finished_on is not none)
+
   @forecasts[at].minutes_left -= min(minutes, @forecasts[at].minutes_left)
   if @forecasts[at].minutes_left > 0 { return false }
 
   @forecasts[at].finished_on = day
   @last_finished = at
-  for dependent in copy @forecasts[at].dependents {
+  spec finished = self
+  for done, dependent in copy @forecasts[at].dependents {
+    invariant identical(self, Projection { ..finished, forecasts: @forecasts })
+    invariant @forecasts.size == finished.forecasts.size
+    invariant every i, forecast in @forecasts {
+      was = finished.forecasts[i]
+      identical(forecast, Forecast {
+        ..was,
+        unmet: forecast.unmet,
+        opened_by: forecast.opened_by,
+        opened_at: forecast.opened_at,
+      })
+        and forecast.unmet == was.unmet - finished.forecasts[at].dependents[..done].count_of(i)
+        and (forecast.opened_by == was.opened_by or forecast.opened_by == at)
+    }
+
+    invariant every i in 0..@forecasts.size {
+      unmet_of(@forecasts, i) == unmet_of(finished.forecasts, i)
+    }
+
     @forecasts[dependent].unmet -= 1
     @forecasts[dependent].opened_by = at
     @forecasts[dependent].opened_at = @turns
@@ -112,8 +189,14 @@ fn Projection.work_on(edit self, at: Size, minutes: Int, day: Date) -> Bool {
 
 // The hire does what's planned, and asks again for as long as that brings more.
 fn Projection.play_hire(edit self, day: Date, minutes: DayMinutes) {
+  proved require @is_sound() and @has_reached(day)
+
+  claim @is_sound() and @follows(old self, day)
+
   var free = minutes
   while free > 0 {
+    invariant @is_sound() and @follows(old self, day)
+
     slots = plans.fill(@open_own(), free)
     if slots.is_empty() {
       @turns += 1
@@ -121,6 +204,11 @@ fn Projection.play_hire(edit self, day: Date, minutes: DayMinutes) {
     }
 
     for slot in slots {
+      invariant @is_sound() and @follows(old self, day)
+      invariant every it in slots {
+        it.step.at < @forecasts.size and @forecasts[it.step.at].unmet <= 0
+      }
+
       at = slot.step.at
       free -= slot.minutes
       @turns += 1
@@ -137,21 +225,37 @@ fn Projection.play_hire(edit self, day: Date, minutes: DayMinutes) {
 
 // Other people work on what was open that morning, and hand it over in the evening.
 fn Projection.play_day(edit self, day: Date, hire_minutes: DayMinutes) {
+  proved require @is_sound() and @has_reached(day)
+
+  claim @is_sound() and @follows(old self, day)
+
   open = @open_others()
   @play_hire(day, hire_minutes)
   if day.weekday() > 5 { return }
 
-  for at in open { _ = @work_on(at, colleague_minutes, day) }
+  for at in open {
+    invariant @is_sound() and @follows(old self, day)
+
+    _ = @work_on(at, colleague_minutes, day)
+  }
+
   @others.retain(at => @forecasts[at].minutes_left > 0)
 }
 
 fn Projection.play(edit self, hire: Hire, today: Date) {
+  proved require @is_sound() and @last_finished is none
+
+  claim @is_sound() and @has_same_tasks(old self) and @finishes_from(today)
+
   start = hire.terms.start
 
   // A hire who has started is already waiting for whatever is blocked, even with no minutes today.
   if today >= start { @turns = 1 }
   var day = today
   for played in 0..horizon_days {
+    invariant @is_sound() and @has_same_tasks(old self) and @finishes_from(today)
+    invariant today <= day and @has_reached(day)
+
     if @is_done() { return }
     if day < start and @open_others().is_empty() { day = start }
     @play_day(
@@ -167,6 +271,12 @@ fn Projection.play(edit self, hire: Hire, today: Date) {
 // and returns the colleague's task that ended that wait. Less urgent work may have filled the wait,
 // but didn't cause it.
 fn Projection.add_run(self, edit chain: List<Size>, last: Size) -> Size? {
+  proved require @is_sound() and is_dated(@forecasts, last)
+  proved require every at in chain { is_dated(@forecasts, at) }
+
+  claim (old chain).is_prefix_of(chain) and every at in chain { is_dated(@forecasts, at) }
+  claim if result is some(at) { is_dated(@forecasts, at) }
+
   var first = last, previous = @forecasts[last].done_after
   while previous is some(at) {
     (done, oldest) = (@forecasts[at], @forecasts[first])
@@ -186,8 +296,16 @@ fn Projection.add_run(self, edit chain: List<Size>, last: Size) -> Size? {
 }
 
 fn Projection.chain_to(self, catalog: Catalog, last: Size) -> List<Size> {
+  proved require @is_sound() and is_dated(@forecasts, last)
+
+  claim result.last() == last and every at in result { is_dated(@forecasts, at) }
+
   var chain = List<Size>(), next: Size? = last
   while next is some(at) {
+    invariant if chain.is_empty() { next == last } else { chain[0] == last }
+    invariant every place in chain { is_dated(@forecasts, place) }
+    invariant if next is some(place) { is_dated(@forecasts, place) }
+
     chain.push(at)
     next = if catalog.entries[at].task.responsible is :hire {
       @add_run(edit chain, at)
@@ -200,28 +318,96 @@ fn Projection.chain_to(self, catalog: Catalog, last: Size) -> List<Size> {
 }
 
 // The day on which the last of the path's finished tasks was finished.
-fn last_finish(catalog: Catalog, hire: Hire) -> Date? {
-  path = paths.path_for(catalog, hire.terms.position())
+fn last_finish(catalog: Catalog, hire: Hire, path: [Size]) -> Date? {
+  claim every at in path {
+    if hire.work.finished.get(catalog.entries[at].id) is some(finish) {
+      result is some(last) and finish.on <= last
+    }
+  }
+
+  claim if result is some(last) {
+    any at in path { hire.work.finished.get(catalog.entries[at].id)?.on == last }
+  }
+
   path.filter_map(at => hire.work.finished.get(catalog.entries[at].id)?.on).max()
 }
 
+// The day on which a task was finished, or else is projected to be.
+spec fn finish_date(catalog: Catalog, hire: Hire, outlook: Outlook, at: Int) -> Date? {
+  entry = try catalog.entries.get(at)
+  if hire.work.finished.get(entry.id) is some(finish) {
+    finish.on
+  } else {
+    try outlook.finish_dates.get(at)
+  }
+}
+
 pub fn outlook_for(catalog: Catalog, hire: Hire, today: Date) -> Outlook {
-  var projection = Projection(catalog, hire)
+  spec route = paths.path_for(catalog, hire.terms.position())
+  claim result.finish_dates.size == catalog.entries.size
+
+  // Nobody is ready before they start, or before each task of their path is finished.
+  claim if result.ready_on is some(ready) {
+    hire.terms.start <= ready and every at in route {
+      finish_date(catalog, hire, result, at) is some(day) and day <= ready
+    }
+  }
+
+  // Nor is the date any later than those make it.
+  claim if result.ready_on is some(ready) {
+    ready == hire.terms.start or any at in route { finish_date(catalog, hire, result, at) == ready }
+  }
+
+  // No task is projected to be finished in the past, or before its unfinished prerequisites.
+  claim every at, projected in result.finish_dates {
+    if projected is some(day) {
+      today <= day and every need in catalog.entries[at].needs {
+        hire.work.finished.has(catalog.entries[need].id)
+          or (result.finish_dates[need] is some(earlier) and earlier <= day)
+      }
+    }
+  }
+
+  // Only the path's unfinished tasks hold the hire up.
+  claim every at in result.held_up_by {
+    route.has(at) and not hire.work.finished.has(catalog.entries[at].id)
+  }
+
+  // If any of them will be finished from the start date on, the chain ends with the last to be.
+  claim every projected in result.finish_dates {
+    if result.ready_on is not none and projected is some(day) and day >= hire.terms.start {
+      result.held_up_by.last() is some(last)
+        and result.finish_dates[last] is some(latest)
+        and day <= latest
+    }
+  }
+
+  path = paths.path_for(catalog, hire.terms.position())
+  var projection = Projection(catalog, hire, agenda.steps_left_of(catalog, path, hire.work))
   projection.play(hire, today)
   finish_dates = projection.forecasts.map(forecast => forecast.finished_on)
+  prove every at, forecast in projection.forecasts {
+    forecast.is_played() == (path.has(at) and not hire.work.finished.has(catalog.entries[at].id))
+  }
+
   if not projection.is_done() {
     held_up_by = projection.open_own().map(open => open.step.at) + projection.open_others()
     return Outlook { ready_on: none, finish_dates, held_up_by, waits_for_start: false }
   }
 
+  prove every at in path {
+    hire.work.finished.has(catalog.entries[at].id) or finish_dates[at] is not none
+  }
+
   // Nobody is ready before they start, or before the date on work that they've finished. That can
   // be tomorrow's, after a move to a time zone further west.
   start = hire.terms.start
-  earliest = if last_finish(catalog, hire) is some(day) and day > start { day } else { start }
+  earliest = if last_finish(catalog, hire, path) is some(day) and day > start { day } else { start }
   if projection.last_finished is some(last) and finish_dates[last] is some(day) and day >= start {
     chain = projection.chain_to(catalog, last)
     waits_for_start = today < start and catalog.entries[chain[0]].task.responsible is :hire
     ready_on = if day > earliest { day } else { earliest }
+    prove path.has(last) and not hire.work.finished.has(catalog.entries[last].id)
     return Outlook { ready_on, finish_dates, held_up_by: chain, waits_for_start }
   }
 
