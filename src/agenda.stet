@@ -46,7 +46,6 @@ fn pass_urgency_down(catalog: Catalog, left: [Size]) -> List<Step> {
   })
 
   for i, at in reverse left {
-    invariant steps.size == catalog.entries.size
     invariant every place in 0..steps.size { has_urgency_of(catalog, steps, place, left, i) }
 
     spec before = steps

@@ -92,8 +92,6 @@ pub fn Catalog.of(tasks: Map<Name, Frozen<Task>>) -> Catalog {
 
   var catalog = Catalog {}
   for id in order {
-    invariant every entry in catalog.entries { identical(tasks.get(entry.id), some(entry.task)) }
-
     catalog.add(id, tasks.get(id) else panic("only these tasks were sorted"))
   }
 

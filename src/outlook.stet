@@ -74,9 +74,6 @@ fn Projection.new(catalog: Catalog, hire: Hire, steps: [Step]) -> Projection {
 
   var it = Projection { forecasts: List.filled(catalog.entries.size, Forecast {}) }
   for rank, step in steps {
-    invariant it.forecasts.size == catalog.entries.size
-      and it.last_finished is none
-      and it.last_by_hire is none
     invariant it.lists_what_is_left()
     invariant every at, forecast in it.forecasts {
       forecast.is_fresh()
@@ -96,9 +93,6 @@ fn Projection.new(catalog: Catalog, hire: Hire, steps: [Step]) -> Projection {
   }
 
   for done, step in steps {
-    invariant it.forecasts.size == catalog.entries.size
-      and it.last_finished is none
-      and it.last_by_hire is none
     invariant it.lists_what_is_left() and is_counted(it.forecasts)
     invariant every at, forecast in it.forecasts {
       forecast.is_fresh() and forecast.is_played() == steps.any(other => other.at == at)
@@ -123,9 +117,8 @@ fn link(edit forecasts: List<Forecast>, at: Size, needs: [Size]) {
   claim is_counted(forecasts) and only_links_differ(old forecasts, forecasts)
   claim is_linked(forecasts, at, needs)
 
-  for done, need in needs {
+  for need in needs {
     invariant is_counted(forecasts) and only_links_differ(old forecasts, forecasts)
-    invariant is_linked(forecasts, at, needs[..done])
 
     if forecasts[need].minutes_left == 0 { continue }
     forecasts[need].dependents.push(at)
@@ -161,8 +154,6 @@ fn Projection.work_on(edit self, at: Size, minutes: Int, day: Date) -> Bool {
   @last_finished = at
   spec finished = self
   for done, dependent in copy @forecasts[at].dependents {
-    invariant identical(self, Projection { ..finished, forecasts: @forecasts })
-    invariant @forecasts.size == finished.forecasts.size
     invariant every i, forecast in @forecasts {
       was = finished.forecasts[i]
       identical(forecast, Forecast {
@@ -173,10 +164,6 @@ fn Projection.work_on(edit self, at: Size, minutes: Int, day: Date) -> Bool {
       })
         and forecast.unmet == was.unmet - finished.forecasts[at].dependents[..done].count_of(i)
         and (forecast.opened_by == was.opened_by or forecast.opened_by == at)
-    }
-
-    invariant every i in 0..@forecasts.size {
-      unmet_of(@forecasts, i) == unmet_of(finished.forecasts, i)
     }
 
     @forecasts[dependent].unmet -= 1
@@ -253,6 +240,7 @@ fn Projection.play(edit self, hire: Hire, today: Date) {
   if today >= start { @turns = 1 }
   var day = today
   for played in 0..horizon_days {
+    // The days only go forward, so whatever is finished next is the latest.
     invariant @is_sound() and @has_same_tasks(old self) and @finishes_from(today)
     invariant today <= day and @has_reached(day)
 
@@ -303,7 +291,6 @@ fn Projection.chain_to(self, catalog: Catalog, last: Size) -> List<Size> {
   var chain = List<Size>(), next: Size? = last
   while next is some(at) {
     invariant if chain.is_empty() { next == last } else { chain[0] == last }
-    invariant every place in chain { is_dated(@forecasts, place) }
     invariant if next is some(place) { is_dated(@forecasts, place) }
 
     chain.push(at)

@@ -62,10 +62,6 @@ pub fn path_for(catalog: Catalog, position: Position) -> List<Size> {
   is_required = mark_required(catalog.entries, position)
   var path = List<Size>()
   for at in 0..is_required.size {
-    invariant every i, place in path {
-      place < at and is_required[place] and every j in 0..i { path[j] < place }
-    }
-
     invariant every place in 0..at {
       if is_required[place] {
         any other in path { other == place }

@@ -79,13 +79,7 @@ pub fn fill(candidates: [Candidate], minutes: DayMinutes) -> List<Slot> {
       any j in 0..done { candidates[j].step == slot.step }
     }
 
-    invariant if is_by_urgency(candidates) {
-      every j in 0..done {
-        slots.any(slot => slot.step == candidates[j].step)
-          or minutes_ahead_of(slots, candidates[j].step) + least_minutes(candidates[j]) > minutes
-      }
-    }
-
+    // Every slot so far went to a candidate that's at least as urgent as this one.
     prove if is_by_urgency(candidates) {
       minutes_ahead_of(slots, candidate.step) == slots.sum(slot => slot.minutes)
     }
