@@ -56,6 +56,7 @@ The brief leaves these open. Each says what the program does until the owner dec
   nor a more urgent task before it was open, and before that for the colleague who ended that wait.
 - There's no `ready_on` if it's more than about five years of work away. `held_up_by` then has the
   tasks that were still under way.
+- A change to a hire's `week` keeps the minutes of the days that it leaves out.
 - Task ids, jobs, sites, contracts and teams are lower-case letters, digits, hyphens and underscores.
 - Personnel can't take away their own access. One of them can be invited again only once another has
   made them an ordinary member. An invitation lasts a week.

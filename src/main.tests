@@ -191,6 +191,20 @@ test "special days are set and cleared by those who can see the hire" {
   })
 }
 
+test "a hire has at most 1,000 special days, which can still be changed" {
+  set_time_limit(120s)
+  with_server(() => {
+    Office { ann, hire, .. } = open_office()
+    for ahead in 0..1_000 {
+      expect ann.client.put("{hire}/days/{date_of(ahead)}", `{"minutes":0}`).status() == 204
+    }
+
+    one_more = ann.client.put("{hire}/days/{date_of(1_000)}", `{"minutes":0}`)
+    expect one_more.text_at("error") == "too_many_days"
+    expect ann.client.put("{hire}/days/{date_of(0)}", `{"minutes":30}`).status() == 204
+  })
+}
+
 fn hospital() -> List<(Name, Task)> {
   [
     ("laptop", task(60, audience: [], responsible: :team("it"))),
@@ -488,6 +502,20 @@ test "the manager sees the ready date, what holds it up and what will be late" {
     _ = at.pat.patch(at.hire, `{"start":"2027-03-22"}`)
     expect at.max.client.get(url).json_at("waits_for_start") == "true"
     expect at.max.client.get("/hires").text_at("hires.0.ready_on") == "2027-03-22"
+  })
+}
+
+test "work beyond the horizon leaves no ready date, and whatever is due after it is late" {
+  with_server(() => {
+    at = open_office([("degree", task(100_000)), ("exam", task(1, ["degree"], due_day: 1_825))])
+
+    // The days that a change leaves out keep their minutes.
+    changed = at.pat.patch(at.hire, `{"week":{"tue":0,"wed":0,"thu":0,"fri":0}}`)
+    expect changed.int_at("week.mon") == 120
+
+    outlook = at.max.client.get("{at.hire}/outlook")
+    expect not outlook.contains("ready_on") and not outlook.contains("projected")
+    expect task_ids(outlook, "held_up_by") == ["degree"] and task_ids(outlook, "late") == ["exam"]
   })
 }
 

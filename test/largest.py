@@ -1,7 +1,8 @@
 #!/usr/bin/env python3
 """Runs the built server on the largest catalog that it allows, and kills it to see what it kept.
 
-PROGRAM is the server, and PORT is a free port. HIRES sets how many hires there are, up to 10,000.
+PROGRAM is the server, and PORT is a free port. HIRES sets how many hires there are
+while the lists are timed. The rest are added last, to reach the limit.
 """
 import http.client
 import json
@@ -10,6 +11,7 @@ import subprocess
 import time
 
 TASKS = 1000
+MAX_HIRES = 10_000
 HIRES = int(os.environ.get("HIRES", 200))
 PASSWORD = "a long password for tests"
 slowest = {}
@@ -72,14 +74,17 @@ def largest_task(number):
     }
 
 
-def fill(pat, manager):
-    hires = [invite(pat, f"hire{n}") for n in range(HIRES)]
-    for hire in hires:
-        terms = {"job": "j" * 64, "site": "s" * 64, "contract": "temp", "start": "2020-01-06"}
-        week = dict.fromkeys(["mon", "tue", "wed", "thu", "fri", "sat", "sun"], 120)
-        body = {"id": hire["id"], "manager": manager["id"], "week": week, **terms}
-        call(pat, "POST /hires", body=body, status=201)
+def add_hire(pat, manager, number, status=201):
+    hire = invite(pat, f"hire{number}")
+    terms = {"job": "j" * 64, "site": "s" * 64, "contract": "temp", "start": "2020-01-06"}
+    week = dict.fromkeys(["mon", "tue", "wed", "thu", "fri", "sat", "sun"], 120)
+    body = {"id": hire["id"], "manager": manager["id"], "week": week, **terms}
+    call(pat, "POST /hires", body=body, status=status)
+    return hire
 
+
+def fill(pat, manager):
+    hires = [add_hire(pat, manager, number) for number in range(HIRES)]
     for number in range(TASKS):
         call(pat, "PUT /tasks/{}", task_id(number), body=largest_task(number), status=201)
     call(pat, "PUT /tasks/{}", "one-too-many", body=largest_task(0), status=409)
@@ -91,7 +96,8 @@ def main():
     try:
         pat = log_in("pat")
         tess = join(invite(pat, "tess", ["it"]))
-        hire = fill(pat, invite(pat, "max"))
+        manager = invite(pat, "max")
+        hire = fill(pat, manager)
         ann, ann_id = join(hire), hire["id"]
 
         assert call(tess, "GET /work?skip=10000&limit=200")["total"] == 100 * HIRES
@@ -109,6 +115,11 @@ def main():
         plan = call(ann, "GET /hires/{}/plan", ann_id)
         assert [slot["task"] for slot in plan["tasks"]] == [task_id(100)]
         assert len(call(ann, "GET /hires/{}/outlook", ann_id)["held_up_by"]) == TASKS - 100
+        call(tess, "DELETE /hires/{}/tasks/{}/done", ann_id, task_id(0), status=204)
+
+        for number in range(HIRES, MAX_HIRES):
+            add_hire(pat, manager, number)
+        add_hire(pat, manager, MAX_HIRES, status=409)
 
         server.terminate()
         assert server.wait(30) == 0, "the server didn't stop cleanly"
