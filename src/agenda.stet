@@ -116,6 +116,16 @@ spec fn chain_from(catalog: Catalog, step: Step) -> Int {
 
 // The earliest deadline comes first, and then whatever has the most work behind it.
 pub fn steps_left(catalog: Catalog, hire: Hire) -> List<Step> {
+  // The claims of `plan_for` take this for all the work that there is.
+  spec path = paths.path_for(catalog, hire.terms.position())
+  claim every step in result {
+    path.has(step.at) and not hire.work.finished.has(catalog.entries[step.at].id)
+  }
+
+  claim every at in path {
+    hire.work.finished.has(catalog.entries[at].id) or result.any(step => step.at == at)
+  }
+
   steps_left_of(catalog, paths.path_for(catalog, hire.terms.position()), hire.work)
 }
 
