@@ -5,59 +5,65 @@ The brief leaves these open. Each says what the program does until the owner dec
 
 1. **Does a prerequisite bind a hire who isn't in its audience?** Yes. It joins their path, since
    skipping it would offer a task before its prerequisite.
-2. **What if a task is longer than any of the hire's days?** It's offered in parts, and the hire logs
-   the time that they spend on it. Otherwise it could never be planned.
+2. **What if a task is longer than any of the hire's days?** It's offered in parts, and the hire
+   logs the time that they spend on it. Otherwise it could never be planned.
 3. **When does finished work "still apply" after a transfer?** Whenever the same task is on the new
    path. Work that has to be redone at each site needs a task for each site.
 4. **How soon do managers and technicians do their parts?** The projection supposes that they start
-   on the first weekday that they can, and give each task eight hours a day, whatever else they have.
-5. **Does an edit of the tasks reach hires who have already begun, or finished?** Yes, at once, until
-   personnel erase their onboarding. What they've finished stays finished.
-6. **How does an invitation reach someone?** By hand, as the service sends no mail. So personnel could
-   use a code themselves, or issue a new one, and act as anyone who isn't personnel.
-7. **Does a new prerequisite of a finished task block the tasks after that one?** No. The finished task
-   stays finished, so those that wait for it are still offered, and can be finished, ahead of the new
-   one. That joins the path, and the hire isn't ready without it, but it doesn't take their urgency.
-   To make them wait, personnel list it among their prerequisites too.
+   on the first weekday that they can, and give each task eight hours a day, whatever else they
+   have.
+5. **Does an edit of the tasks reach hires who have already begun, or finished?** Yes, at once,
+   until personnel erase their onboarding. What they've finished stays finished.
+6. **How does an invitation reach someone?** By hand, as the service sends no mail. So personnel
+   could use a code themselves, or issue a new one, and act as anyone who isn't personnel.
+7. **Does a new prerequisite of a finished task block the tasks after that one?** No. The finished
+   task stays finished, so those that wait for it are still offered, and can be finished, ahead of
+   the new one. That joins the path, and the hire isn't ready without it, but it doesn't take their
+   urgency. To make them wait, personnel list it among their prerequisites too.
 
 ## Rules that must always hold
-1. I'm never offered a task, and nobody can finish one for me, before its prerequisites are finished.
-   Those are the ones that it lists (question 7).
+1. I'm never offered a task, and nobody can finish one for me, before its prerequisites are
+   finished. Those are the ones that it lists (question 7).
 2. My path has every task that I need, and each only once, however many reasons there are for it.
 3. A transfer or a new start date never costs me work that I've finished.
 4. My plan for a day, with what I've already done that day, never takes more minutes than I have.
 5. Only the person who's responsible for a task can finish it.
 6. Only I, my manager and personnel can see my onboarding. A technician sees just their part of it.
 7. No task waits forever on itself, or on a task that doesn't exist.
+8. Only whoever is responsible, or personnel, can take back work that's been finished for me, and
+   nobody can rewrite it.
 
 ## Other rules
 - A task's deadline is the earliest due day of itself and the unfinished tasks that wait for it. The
   earliest comes first, then the task with the longest chain of work behind it, and then by id.
 - A task that doesn't fit in what's left of the day is passed over for a smaller one.
-- Finishing one of the hire's tasks uses up its unlogged minutes that day, and taking it back returns
-  them. A task that has overrun still counts as one minute.
+- Finishing one of the hire's tasks uses up its unlogged minutes that day, and taking it back
+  returns them. A task that has overrun still counts as one minute.
 - A plan is advice. The hire may finish any open task of theirs, even before they start.
-- Managers' and technicians' tasks are open before the start date, and use none of the hire's minutes.
+- Managers' and technicians' tasks are open before the start date, and use none of the hire's
+  minutes.
 - A hire can't be their own manager, or do a team's task for themselves.
-- A technician's part includes the hire's name, site and start date, and the day that it's needed by.
-  If they can't finish it or take it back, the refusal names the tasks that stand in the way.
+- A technician's part includes the hire's name, site and start date, and the day that it's needed
+  by. If they can't finish it or take it back, the refusal names the tasks that stand in the way.
 - A task can't be taken back while a finished task has it as a prerequisite.
 - A task can't be deleted while another has it as a prerequisite. If its id is used again, those who
   finished the old task have finished the new one, and time that was logged counts toward it.
 - Finished work that leaves the path is remembered, and counts again if its task comes back.
 - Nobody is ready before their start date, or before the date on any finished task of their path. A
   finish keeps its date when the hire moves to another time zone.
-- In the projection, a manager's or a technician's task starts today if it's open now, and otherwise no
-  sooner than the day after its prerequisites. It's handed over at the end of a day.
-- The work queue has what's needed soonest first, and then parts with no deadline, by start date. A tie
-  goes to the hire who was invited first, and then by urgency.
+- In the projection, a manager's or a technician's task starts today if it's open now, and otherwise
+  no sooner than the day after its prerequisites. It's handed over at the end of a day.
+- The work queue has what's needed soonest first, and then parts with no deadline, by start date. A
+  tie goes to the hire who was invited first, and then by urgency.
 - `held_up_by` goes back from the last task to be finished. A colleague's task waits for its last
-  prerequisite. A hire's waits for all that they've finished since they last had time, but neither it
-  nor a more urgent task before it was open, and before that for the colleague who ended that wait.
+  prerequisite. A hire's waits for all that they've finished since they last had time, but neither
+  it nor a more urgent task before it was open, and before that for the colleague who ended that
+  wait.
 - There's no `ready_on` if it's more than about five years of work away. `held_up_by` then has the
   tasks that were still under way.
 - A change to a hire's `week` keeps the minutes of the days that it leaves out.
-- Task ids, jobs, sites, contracts and teams are lower-case letters, digits, hyphens and underscores.
+- Task ids, jobs, sites, contracts and teams are lower-case letters, digits, hyphens and
+  underscores.
 - Personnel can't take away their own access. One of them can be invited again only once another has
   made them an ordinary member. An invitation lasts a week.
 - Disabling someone leaves their onboarding, and their hires, as they were. A hire whose manager is

@@ -74,22 +74,55 @@ NOTES.md has the finer rules, and the questions that the brief leaves open.
 
 ## How it's checked
 
+The proofs cover calls that return, and take the store and the standard library at their word. Those
+of paths, plans and ready dates stop at the function that works each out. That a route gives it the
+right hire and date, and writes its answer into the reply, is only tested.
+
 **Proved,** for every catalog and hire:
-- A plan has only unfinished tasks from the hire's path that are theirs to do, each once, and all of
-  their prerequisites are finished. Nor can a task be finished before its prerequisites are.
-- A plan fits in the day's minutes less those already spent, and it's empty before the start date or
-  on a special day of 0 minutes. Working out the day's minutes and those spent is only tested.
-- A path has exactly the tasks meant for the hire's position and their prerequisites, each once.
-  Loading the saved tasks, and that any one group of an audience is enough, are only tested.
-- No change to a hire's terms, by any route, alters the record of their work.
-- The lookups that the routes use give a hire's onboarding only to them, their manager or personnel,
-  and a task to finish only to whoever is responsible. That each route uses them is only tested.
+- **Paths.** A path has exactly the tasks whose audience has the hire's job, site and contract, and
+  their prerequisites, each once and as it was saved.
+- **What's offered.** A plan has only unfinished tasks from the hire's path that are theirs to do,
+  each once, and every prerequisite that they list is finished.
+- **A day's minutes.** A plan fits in the minutes of that weekday or special day, less all that the
+  hire has finished or logged that day. It's empty before the start date. Each task is given all the
+  minutes that it still takes, unless it's longer than any day of the hire's week and is marked as a
+  part. That a part takes the whole rest of the day is only tested.
+- **Urgency.** A task's deadline is the earliest due day of itself and the unfinished work that
+  waits for it. A plan has the earliest first, and then the task with the longest chain of work
+  behind it. An open task is left out only if it doesn't fit beside those that are at least as
+  urgent.
+- **The ready date,** if there is one, is the latest of the start date and the days on which the
+  path's tasks were finished or are projected to be. No task is projected before today, or before
+  its unfinished prerequisites. Which day each one gets, and that there is a date, are only tested.
+- **What holds it up** is only unfinished tasks of the path. If there's a ready date and work is
+  projected for the start date or later, the chain ends with a task that's finished on the last such
+  day. The choice of its other links is only tested.
+- **Privacy.** The lookups that the routes use give an onboarding to the hire, their manager and
+  personnel, and nobody else. Anyone else is refused just as if there were no such hire, unless they
+  name a task of their own team. That each route uses those lookups is only tested.
 
-**Checked on every change** to the data: only personnel change people, tasks and terms; no task waits
-on itself or on a missing task; and a task is finished only by whoever is responsible, after its
-prerequisites.
+**Proved of every route,** and also checked on every change to the data:
+- Only personnel change people, tasks and terms, or add or erase a hire. None of those edits alters
+  the work of a hire who remains.
+- A task is finished only by whoever is responsible, after the prerequisites that it lists. The
+  record names them, has the hire's date, and counts the task's unlogged minutes if it's the hire's
+  own. Finding the date in a time zone is only tested.
+- A finish is never rewritten. Short of erasing the hire, it's removed only by whoever is
+  responsible or by personnel, and only while no finished task has it as a prerequisite.
+- Only the hire changes the time that they've logged. Only they, their manager and personnel set
+  special days.
 
-**Only tested:** the order of urgency, that a plan has all the work that would fit, the ready date
-and what holds it up, the work queue, and what survives a crash. Paths, plans, queues and ready
-dates are also compared with a plain model over random runs. test/largest.py runs the built server on the largest
-catalog that it allows.
+Taking a task back is also proved to touch no other work, and to return just its own minutes.
+
+**Only checked at run time:** no task waits on itself or on a missing task (on every change to the
+tasks), and sorting the tasks loses none (each time that they're loaded).
+
+**Only tested:** that the routes accept valid requests, what will be `late`, the work queue, the
+lists in a transfer's reply, accounts, the limits on sizes, and what survives a crash.
+- Random runs compare the server with a plain model in src/model.tests. It has two hires, and varies
+  contracts, time zones, weeks, special days and the catalog. It checks paths, plans, queues and
+  their order, ready dates, `held_up_by` and `late`.
+- Two scenes are each run with a secret and without it. An outsider's replies mustn't show that
+  someone is a hire, nor a technician's how unrelated parts of an onboarding are going.
+- test/largest.py runs the built server on the largest catalog that it allows, and fills it with
+  hires.
