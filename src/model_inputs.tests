@@ -1,5 +1,4 @@
 // Draws the model's tasks and terms at random, and turns them into the service's.
-import arrays
 import random
 import time { Date }
 import ./catalog { Group, Task }
@@ -33,7 +32,8 @@ pub fn real_task(plain: model.Task) -> Task {
 }
 
 pub fn real_terms(plain: model.Terms, manager: Str) -> Terms {
-  [mon, tue, wed, thu, fri, sat, sun] = arrays.map(plain.week, shift => shift.minutes)
+  [mon, tue, wed, thu, fri, sat, sun] =
+    plain.week.map(shift => shift.minutes) else panic("a week has seven days")
   Terms {
     job: name_of(plain.job.name),
     site: name_of(plain.site.name),
