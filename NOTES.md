@@ -56,9 +56,9 @@ The brief leaves these open. Each says what the program does until the owner dec
 - The work queue has what's needed soonest first, and then parts with no deadline, by start date. A
   tie goes to the hire who was invited first, and then by urgency.
 - `held_up_by` goes back from the last task to be finished. A colleague's task waits for its last
-  prerequisite. A hire's waits for all that they've finished since they last had time, but neither
-  it nor a more urgent task before it was open, and before that for the colleague who ended that
-  wait.
+  prerequisite. A hire's task waits for all that they've finished since their last wait, and before
+  that for the colleague who ended it. They wait when they have time, but neither that task nor a
+  more urgent one that they do first is open. Less urgent work doesn't end a wait.
 - There's no `ready_on` if it's more than about five years of work away. `held_up_by` then has the
   tasks that were still under way.
 - A change to a hire's `week` keeps the minutes of the days that it leaves out.

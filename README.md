@@ -102,8 +102,8 @@ right hire and date, and writes its answer into the reply, is only tested.
   name a task of their own team. That each route uses those lookups is only tested.
 
 **Proved of every route,** and also checked on every change to the data:
-- Only personnel change people, tasks and terms, or add or erase a hire. None of those edits alters
-  the work of a hire who remains.
+- Only personnel change people, tasks and terms, or add or erase a hire. An edit of people or tasks
+  alters nobody's work, and a change to a hire's terms leaves theirs as it was.
 - A task is finished only by whoever is responsible, after the prerequisites that it lists. The
   record names them, has the hire's date, and counts the task's unlogged minutes if it's the hire's
   own. Finding the date in a time zone is only tested.
