@@ -79,6 +79,20 @@ test "personnel give and take away access, but not their own" {
   })
 }
 
+test "someone who is dismissed can't get back in with a code that they kept" {
+  with_server(() => {
+    pat = log_in("pat")
+    quinn = new_colleague(pat, "quinn")
+    _ = pat.patch("/people/{quinn.id}", `{"is_personnel":true}`)
+    invited = quinn.client.post("/people", `{"name":"rae"}`)
+    rae = "/people/{invited.text_at("id")}"
+    expect pat.patch(rae, `{"is_personnel":true}`).status() == 200
+
+    expect pat.patch("/people/{quinn.id}", `{"is_disabled":true}`).status() == 200
+    expect join("rae", invited.text_at("code")).status() == 403
+  })
+}
+
 test "when two of personnel demote each other at once, one of them stays" {
   with_server(() => {
     pat = Colleague { id: log_in("pat").get("/me").text_at("id"), client: log_in("pat") }
