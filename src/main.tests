@@ -93,6 +93,107 @@ test "someone who is dismissed can't get back in with a code that they kept" {
   })
 }
 
+// Pat is always personnel, Quinn is at first, and either may invite Rae.
+type Inviter = pat | quinn
+type Subject = quinn | rae
+
+type AccountStep =
+  | invite(Inviter)
+  | set_personnel(Subject, Bool)
+  | set_disabled(Subject, Bool)
+  | join_with_latest
+  | join_with_earlier
+
+type Account { id: Text, is_personnel: Bool = false, is_disabled: Bool = false }
+
+fn Account.has_say(self) -> Bool { @is_personnel and not @is_disabled }
+
+// What the accounts should be. `pending` is who issued the last of `codes`, until it's used or
+// ended.
+type Accounts {
+  pat: TestClient,
+  quinn_client: TestClient,
+  quinn: Account,
+  rae: Account,
+  codes: List<Text>,
+  pending: Inviter?,
+}
+
+fn Accounts.new(first: Inviter) -> Accounts {
+  pat = log_in("pat")
+  quinn = new_colleague(pat, "quinn")
+  _ = pat.patch("/people/{quinn.id}", `{"is_personnel":true}`)
+  invited = (if first == :pat { pat } else { quinn.client }).post("/people", `{"name":"rae"}`)
+  Accounts {
+    pat,
+    quinn_client: quinn.client,
+    quinn: Account { id: quinn.id, is_personnel: true },
+    rae: Account { id: invited.text_at("id") },
+    codes: [invited.text_at("code")],
+    pending: first,
+  }
+}
+
+fn Accounts.has_say(self, inviter: Inviter) -> Bool { inviter == :pat or @quinn.has_say() }
+
+fn Accounts.set(self, subject: Subject, field: Str, value: Bool) {
+  id = if subject == :quinn { @quinn.id } else { @rae.id }
+  expect @pat.patch("/people/{id}", json.object().put(field, value).finish()).status() == 200
+}
+
+fn Accounts.act(edit self, step: AccountStep) {
+  match step {
+    :invite(inviter) => {
+      client = if inviter == :pat { @pat } else { @quinn_client }
+      reply = client.post("/people/{@rae.id}/invitation", "")
+      is_allowed = @has_say(inviter) and not @rae.is_personnel and not @rae.is_disabled
+      expect (reply.status() == 201) == is_allowed
+      if not is_allowed { return }
+
+      @codes.push(reply.text_at("code"))
+      @pending = inviter
+    }
+    :set_personnel(subject, value) => {
+      @set(subject, "is_personnel", value)
+      if subject == :quinn { @quinn.is_personnel = value } else { @rae.is_personnel = value }
+    }
+    :set_disabled(subject, value) => {
+      @set(subject, "is_disabled", value)
+      if subject == :quinn { @quinn.is_disabled = value } else { @rae.is_disabled = value }
+      if subject == :quinn and not value { @quinn_client = log_in("quinn") }
+      if subject == :rae and value { @pending = none }
+    }
+    :join_with_latest => {
+      is_good = @pending is some(inviter) and @has_say(inviter)
+      expect join("rae", @codes[@codes.size - 1]).status() == if is_good { 204 } else { 403 }
+      if is_good { @pending = none }
+
+      // A refusal sets no password.
+      if @pending is not none {
+        login = anonymous().post("/login", "name=rae&password=secret+words+of+rae", :form)
+        expect login.status() == 401
+      }
+    }
+    :join_with_earlier => if @codes.size > 1 {
+      expect join("rae", @codes[@codes.size - 2]).status() == 403
+    }
+  }
+}
+
+type AccountSteps = List<AccountStep> where it.size <= 12
+
+test "a code works just if it's the latest, and whoever issued it could issue it now" (
+  first: Inviter,
+  steps: AccountSteps,
+) {
+  set_time_limit(120s)
+  with_server(() => {
+    var accounts = Accounts(first)
+    for step in steps { accounts.act(step) }
+    accounts.act(:join_with_latest)
+  })
+}
+
 test "when two of personnel demote each other at once, one of them stays" {
   with_server(() => {
     pat = Colleague { id: log_in("pat").get("/me").text_at("id"), client: log_in("pat") }
