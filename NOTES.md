@@ -32,6 +32,8 @@ The brief leaves these open. Each says what the program does until the owner dec
 7. No task waits forever on itself, or on a task that doesn't exist.
 8. Only whoever is responsible, or personnel, can take back work that's been finished for me, and
    nobody can rewrite it.
+9. My invitation works only while whoever issued it is personnel, and isn't disabled. So nobody who
+   has left can get back in as me with a code that they kept.
 
 ## Other rules
 - A task's deadline is the earliest due day of itself and the unfinished tasks that wait for it. The

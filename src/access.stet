@@ -25,6 +25,15 @@ pub fn Viewer.may_see(self, hire_id: Str, hire: Hire) -> Bool {
   @is_personnel or @id == hire_id or @id == hire.terms.manager
 }
 
+// Whether the person's latest code was issued by someone who is still personnel. Anyone else could
+// use one that they kept to get back in.
+pub fn has_live_invitation(state: State, tx: Tx, id: Str) -> Bool {
+  state.people.get(id)?.invited_by is some(inviter_id)
+    and tx.members.get(inviter_id) is some(inviter)
+    and inviter.role >= personnel_role
+    and not inviter.disabled
+}
+
 // Anyone else's onboarding gets 404, as if there were none.
 pub fn hire(state: State, viewer: Viewer, id: Str) -> Hire {
   claim succeeds

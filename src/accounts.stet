@@ -6,6 +6,7 @@ import server/http { Anyone, NoLimit, Request, Response, SignedIn }
 import server/members
 import server/password_reset
 import server/verbs { Verbs }
+import ./access
 import ./people
 import ./state { database }
 
@@ -30,13 +31,13 @@ data Joining is Json { code: Text, password: account.Password }
 
 // The library limits the rate of this and of `log_in`.
 fn join(_: Anyone<NoLimit>, request: Request, joining: Joining) -> Response {
-  password_reset.finish(
-    request,
-    joining.code,
-    joining.password,
-    database,
-    (_, _) => http.empty(204),
-  )
+  password_reset.finish(request, joining.code, joining.password, database, (draft, member) => {
+    if not access.has_live_invitation(draft.state, draft.tx, member.id) {
+      fail error.forbidden(code: "bad_code")
+    }
+
+    http.empty(204)
+  })
 }
 
 fn log_in(_: Anyone<NoLimit>, request: Request) -> Response {

@@ -61,7 +61,7 @@ fn invite(staff: Staff<Text>, request: Request, new: Invitation) -> Response {
     code = auth.new_token()
     member =
       password_reset.invite_by_hand(edit tx, new.name, code, members.as_staff(staff), database)
-    person = Person { name: member.name, teams: new.teams }
+    person = Person { name: member.name, teams: new.teams, invited_by: tx.user_id }
     state.people.insert(member.id, person)
     tx.mark_response_secret()
     http.json_of(201, reply_for(member, person)).with_token("code", code)
@@ -70,8 +70,11 @@ fn invite(staff: Staff<Text>, request: Request, new: Invitation) -> Response {
 
 // For someone whose code has expired, or who has forgotten their password.
 fn invite_again(staff: Staff<Text>, request: Request, id: Str) -> Response {
-  database.write(request, staff, (_, tx) => {
+  database.write(request, staff, (state, tx) => {
     member = error.found(tx.members.get(id))
+    person = error.found(state.people.get(id))
+    state.people.put(id, Person { ..person, invited_by: tx.user_id })
+
     code = auth.new_token()
     members.set_password(edit tx, id, members.no_password(), members.as_staff(staff), database)
     _ = password_reset.invite_by_hand(edit tx, member.name, code, members.as_staff(staff), database)

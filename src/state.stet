@@ -13,7 +13,11 @@ pub const personnel_role = 1
 pub type Teams = List<Name> where it.size <= 50
 
 // A technician is anyone on a team, and a manager is anyone whom a hire has as theirs.
-pub data Person { name: Text, teams: Teams = [] }
+pub data Person {
+  name: Text,
+  teams: Teams = [],
+  invited_by: Text? = none,  // Who issued their latest code, and so may still know it.
+}
 
 pub type State {
   pub people: store.Table<Text, Person> = store.Table(),       // by account id
