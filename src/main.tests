@@ -620,6 +620,26 @@ test "the manager sees the ready date, what holds it up and what will be late" {
   })
 }
 
+test "a long course doesn't make the outlook put off urgent work that opens during the day" {
+  with_server(() => {
+    at = open_office([
+      ("course", task(240)),
+      ("contract", task(10)),
+      ("photo", task(10, ["contract"])),
+      ("form", task(10, ["photo"], due_day: 0)),
+      ("clearance", task(1_440, ["form"], responsible: :team("it"))),
+    ])
+    outlook = at.max.client.get("{at.hire}/outlook")
+
+    // Ann asks again after each task, and so has all three done on her first day.
+    for id in ["contract", "photo", "form"] {
+      expect at.plan().text_at("tasks.0.task") == id and at.finish(at.ann, id).status() == 204
+    }
+
+    expect outlook.text_at("ready_on") == "2027-03-04" and task_ids(outlook, "late") == []
+  })
+}
+
 test "work beyond the horizon leaves no ready date, and whatever is due after it is late" {
   with_server(() => {
     at = open_office([("degree", task(100_000)), ("exam", task(1, ["degree"], due_day: 1_825))])
