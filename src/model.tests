@@ -180,19 +180,17 @@ pub data Outlook {
   waits_for_start: Bool,
 }
 
-// Lives through the days. The hire follows each plan, and on a weekday's evening the others give
-// eight hours to each task that was open in the morning.
+// Lives through the days. The hire asks for a plan after each task, and on a weekday's evening the
+// others give eight hours to each task that was open in the morning.
 pub fn Onboarding.outlook(self) -> Outlook {
   var it = copy self, given = Map<Id, Int>(), diary = Diary {}
   if @today >= @terms.start { diary.turns.push(Turn { open: @open(), finished: none }) }
   while not it.left().is_empty() {
     for_others = it.agenda().filter(id => it.task(id).responsible != :hire and it.is_open(id))
-    while not it.plan().is_empty() {
-      for Slot { task, minutes, is_part } in it.plan() {
-        diary.turns.push(Turn { open: it.open(), finished: if is_part { none } else { task } })
-        it.efforts.push(Effort { task, day: it.today, minutes, is_finish: not is_part })
-        if not is_part { diary.finishes.push(task) }
-      }
+    while it.plan().first() is some(Slot { task, minutes, is_part }) {
+      diary.turns.push(Turn { open: it.open(), finished: if is_part { none } else { task } })
+      it.efforts.push(Effort { task, day: it.today, minutes, is_finish: not is_part })
+      if not is_part { diary.finishes.push(task) }
     }
 
     if it.spent() < it.available() { diary.turns.push(Turn { open: it.open(), finished: none }) }

@@ -3,6 +3,7 @@ import ./catalog { Task }
 import ./model
 import ./model_inputs { date_of, name_of, random_task, random_terms, real_task, real_terms }
 import ./names { Name }
+import ./progress { Finish }
 import ./samples { catalog_of, finish, march, new_hire, task }
 
 data Seen { ready_on: Date?, held_up_by: List<Name>, waits_for_start: Bool = false }
@@ -108,27 +109,78 @@ test "there's no date beyond the horizon, but the task at fault is named" {
     == Seen { ready_on: none, held_up_by: ["degree"] }
 }
 
+// A hire with nothing done yet, and five tasks.
+fn random_onboarding(edit rng: random.Rng) -> model.Onboarding {
+  var world = model.Model()
+  for i, id in model.Id.all {
+    drawn = random_task(edit rng)
+    after = drawn.after.map(it => model.Id.all[Int(it) % max(i, 1)]).first_items(i)
+    expect world.describe(id, model.Task { ..drawn, after })
+  }
+
+  _ = world.transfer(:ann, random_terms(edit rng))
+  world.of(:ann)
+}
+
+fn real_tasks(plain: model.Onboarding) -> List<(Name, Task)> {
+  model.Id.all.map(id => (name_of(id.name), real_task(plain.task(id))))
+}
+
 // The server's runs against the model are too slow to reach the rarer chains.
 test "a new hire's outlook is the model's, for thousands of catalogs" {
   set_time_limit(120s)
   var rng = random.new(u64(each(0..4)))
   for _ in 0..1_000 {
-    var world = model.Model()
-    for i, id in model.Id.all {
-      drawn = random_task(edit rng)
-      after = drawn.after.map(it => model.Id.all[Int(it) % max(i, 1)]).first_items(i)
-      expect world.describe(id, model.Task { ..drawn, after })
+    plain = random_onboarding(edit rng)
+    expected = plain.outlook()
+    hire = Hire { terms: real_terms(plain.terms, "max") }
+    expect seen(real_tasks(plain), hire, date_of(plain.today)) == Seen {
+      ready_on: date_of(expected.ready_day),
+      held_up_by: expected.held_up_by.map(id => name_of(id.name)),
+      waits_for_start: expected.waits_for_start,
+    }
+  }
+}
+
+// The hire does the first thing in their real plan and asks again, until it's empty.
+fn follow_plan(all: Catalog, edit hire: Hire, day: Date) {
+  while plans.plan_for(all, hire, day).first() is some(slot) {
+    entry = all.entries[slot.step.at]
+    if slot.is_part {
+      hire.work.log(entry, day, DayMinutes(slot.minutes))
+    } else {
+      hire.work.finish(entry, Finish { by: "ann", on: day, hire_minutes: u32(slot.minutes) })
+    }
+  }
+}
+
+// Lives through the days, with colleagues who keep the pace that NOTES.md supposes, and returns the
+// day on which each task was finished.
+fn live_through(all: Catalog, take hire: Hire, today: Date) -> List<Date?> {
+  var day = today, given = Map<Name, Int>()
+  while not agenda.steps_left(all, hire).is_empty() {
+    for_others = agenda.steps_left(all, hire)
+      .map(step => all.entries[step.at])
+      .filter(entry => entry.task.responsible is not :hire and hire.work.is_open(entry))
+    follow_plan(all, edit hire, day)
+    for entry in for_others {
+      if day.weekday() <= 5 { given.get_or_insert(entry.id, 0) += 480 }
+      if (given.get(entry.id) else 0) >= entry.task.minutes { finish(edit hire, entry.id, day) }
     }
 
-    _ = world.transfer(:ann, random_terms(edit rng))
-    plain = world.of(:ann)
-    expected = plain.outlook()
-    tasks = model.Id.all.map(id => (name_of(id.name), real_task(plain.task(id))))
-    expect seen(tasks, Hire { terms: real_terms(plain.terms, "max") }, date_of(plain.today))
-      == Seen {
-        ready_on: date_of(expected.ready_day),
-        held_up_by: expected.held_up_by.map(id => name_of(id.name)),
-        waits_for_start: expected.waits_for_start,
-      }
+    day = day.plus_days(1) else panic("that's too far off")
+  }
+
+  all.entries.map(entry => hire.work.finished.get(entry.id)?.on)
+}
+
+test "a hire who follows their plans finishes each task on the day that was projected" {
+  set_time_limit(120s)
+  var rng = random.new(u64(each(0..4)))
+  for _ in 0..1_000 {
+    plain = random_onboarding(edit rng)
+    (all, today) = (catalog_of(real_tasks(plain)), date_of(plain.today))
+    hire = Hire { terms: real_terms(plain.terms, "max") }
+    expect outlook_for(all, hire, today).finish_dates == live_through(all, hire, today)
   }
 }
