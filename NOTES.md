@@ -53,6 +53,7 @@ The brief leaves these open. Each says what the program does until the owner dec
 - Finished work that leaves the path is remembered, and counts again if its task comes back.
 - Nobody is ready before their start date, or before the date on any finished task of their path. A
   finish keeps its date when the hire moves to another time zone.
+- In the projection, the hire does the first task of their plan, and then asks again.
 - In the projection, a manager's or a technician's task starts today if it's open now, and otherwise
   no sooner than the day after its prerequisites. It's handed over at the end of a day.
 - The work queue has what's needed soonest first, and then parts with no deadline, by start date. A

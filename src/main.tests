@@ -601,7 +601,9 @@ test "the manager sees the ready date, what holds it up and what will be late" {
     at = open_office(hospital())
     url = "{at.hire}/outlook"
     expect at.tess.client.get(url).status() == 404
-    expect at.max.client.get(url).text_at("ready_on") == "2027-03-02"
+
+    // The tour and then the records each leave too little of a day for the handbook.
+    expect at.max.client.get(url).text_at("ready_on") == "2027-03-03"
     expect at.max.client.get(url).int_at("late.size") == 0
 
     // A week later, only the technician's part and what waits for it are left.

@@ -174,7 +174,8 @@ fn Projection.work_on(edit self, at: Size, minutes: Int, day: Date) -> Bool {
   true
 }
 
-// The hire does what's planned, and asks again for as long as that brings more.
+// The hire does the first thing in their plan and then asks again, since it may have opened
+// something more urgent than the rest.
 fn Projection.play_hire(edit self, day: Date, minutes: DayMinutes) {
   proved require @is_sound() and @has_reached(day)
 
@@ -184,26 +185,14 @@ fn Projection.play_hire(edit self, day: Date, minutes: DayMinutes) {
   while free > 0 {
     invariant @is_sound() and @follows(old self, day)
 
-    slots = plans.fill(@open_own(), free)
-    if slots.is_empty() {
-      @turns += 1
-      return
-    }
-
-    for slot in slots {
-      invariant @is_sound() and @follows(old self, day)
-      invariant every it in slots {
-        it.step.at < @forecasts.size and @forecasts[it.step.at].unmet <= 0
-      }
-
-      at = slot.step.at
-      free -= slot.minutes
-      @turns += 1
-      if @work_on(at, slot.minutes, day) {
-        @forecasts[at].finished_at = @turns
-        @forecasts[at].done_after = @last_by_hire
-        @last_by_hire = at
-      }
+    @turns += 1
+    slot = plans.fill(@open_own(), free).first() else return
+    at = slot.step.at
+    free -= slot.minutes
+    if @work_on(at, slot.minutes, day) {
+      @forecasts[at].finished_at = @turns
+      @forecasts[at].done_after = @last_by_hire
+      @last_by_hire = at
     }
 
     @own.retain(candidate => @forecasts[candidate.step.at].minutes_left > 0)
