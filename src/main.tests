@@ -51,6 +51,19 @@ test "an invitation works once, and a new one replaces a forgotten password" {
   })
 }
 
+test "someone who is disabled isn't invited again, and the refusal says why" {
+  with_server(() => {
+    pat = log_in("pat")
+    tess = "/people/{new_colleague(pat, "tess").id}"
+    _ = pat.patch(tess, `{"is_disabled":true}`)
+    refused = pat.post("{tess}/invitation", "")
+    expect refused.status() == 409 and refused.text_at("error") == "disabled"
+
+    _ = pat.patch(tess, `{"is_disabled":false}`)
+    expect pat.post("{tess}/invitation", "").status() == 201
+  })
+}
+
 test "a new password takes the old one, and ends the old sessions" {
   with_server(() => {
     pat = log_in("pat")
