@@ -159,10 +159,17 @@ fn Accounts.act(edit self, step: AccountStep) {
     :invite(inviter) => {
       client = if inviter == :pat { @pat } else { @quinn_client }
       reply = client.post("/people/{@rae.id}/invitation", "")
-      is_allowed = @has_say(inviter) and not @rae.is_personnel and not @rae.is_disabled
-      expect (reply.status() == 201) == is_allowed
-      if not is_allowed { return }
+      if not @has_say(inviter) {
+        expect reply.status() == if @quinn.is_disabled { 401 } else { 403 }
+        return
+      }
 
+      if @rae.is_disabled or @rae.is_personnel {
+        expect reply.text_at("error") == if @rae.is_disabled { "disabled" } else { "outranked" }
+        return
+      }
+
+      expect reply.status() == 201
       @codes.push(reply.text_at("code"))
       @pending = inviter
     }
