@@ -69,7 +69,8 @@ The brief leaves these open. Each says what the program does until the owner dec
   underscores.
 - Personnel can't take away their own access. One of them can be invited again only once another has
   made them an ordinary member. An invitation lasts a week.
-- Disabling someone leaves their onboarding, and their hires, as they were. A hire whose manager is
-  disabled needs a new one before any other term can change.
+- Disabling someone ends their code, and they can't be given another until they're enabled. It
+  leaves their onboarding, and their hires, as they were. A hire whose manager is disabled needs a
+  new one before any other term can change.
 - There can be 1,000 tasks and 10,000 hires. A task has up to 50 prerequisites and 50 groups, and a
   hire up to 1,000 special days.

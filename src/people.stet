@@ -72,6 +72,8 @@ fn invite(staff: Staff<Text>, request: Request, new: Invitation) -> Response {
 fn invite_again(staff: Staff<Text>, request: Request, id: Str) -> Response {
   database.write(request, staff, (state, tx) => {
     member = error.found(tx.members.get(id))
+    if member.disabled { fail error.conflict("enable them first", code: "disabled") }
+
     person = error.found(state.people.get(id))
     state.people.put(id, Person { ..person, invited_by: tx.user_id })
 
