@@ -126,6 +126,9 @@ pub fn steps_left(catalog: Catalog, hire: Hire) -> List<Step> {
     hire.work.finished.has(catalog.entries[at].id) or result.any(step => step.at == at)
   }
 
+  // So a plan has the deadlines and the order that are proved below.
+  claim identical(result, steps_left_of(catalog, path, hire.work))
+
   steps_left_of(catalog, paths.path_for(catalog, hire.terms.position()), hire.work)
 }
 
