@@ -15,11 +15,25 @@ The brief leaves these open. Each says what the program does until the owner dec
 5. **Does an edit of the tasks reach hires who have already begun, or finished?** Yes, at once,
    until personnel erase their onboarding. What they've finished stays finished.
 6. **How does an invitation reach someone?** By hand, as the service sends no mail. So personnel
-   could use a code themselves, or issue a new one, and act as anyone who isn't personnel.
+   could use a code themselves, or issue a new one, and act as anyone, even as one of their own whom
+   they demote first. An account that they took that way is still theirs after they leave, until
+   it's disabled or invited again.
 7. **Does a new prerequisite of a finished task block the tasks after that one?** No. The finished
    task stays finished, so those that wait for it are still offered, and can be finished, ahead of
    the new one. That joins the path, and the hire isn't ready without it, but it doesn't take their
    urgency. To make them wait, personnel list it among their prerequisites too.
+8. **Should `held_up_by` name everything that sets the ready date?** It's one chain. If a laptop and
+   a badge are both projected for the same day, it names only one, and hurrying that one gains
+   nothing. It can also miss a task that matters only through how the days get packed.
+9. **Is a task that reuses a deleted task's id the same task?** Yes. Those who finished the old one
+   have finished the new one, whoever is responsible for it, and logged time counts toward it.
+10. **What if nobody can do a task,** because its team is misspelled or empty, or the manager is
+    disabled? It's accepted, it's in nobody's queue, and the projection still has it start at once.
+    So the ready date slips by a day each day, with no warning.
+11. **May a technician learn which tasks stand in their way?** Yes. If they can't finish their part
+    or take it back, the refusal has those tasks' ids, and so shows whether they're finished.
+12. **Can time that was logged on an earlier day be corrected?** No, not even by personnel. If it
+    was too much, the plan and the projection give that task too little from then on.
 
 ## Rules that must always hold
 1. I'm never offered a task, and nobody can finish one for me, before its prerequisites are
@@ -46,10 +60,9 @@ The brief leaves these open. Each says what the program does until the owner dec
   minutes.
 - A hire can't be their own manager, or do a team's task for themselves.
 - A technician's part includes the hire's name, site and start date, and the day that it's needed
-  by. If they can't finish it or take it back, the refusal names the tasks that stand in the way.
+  by.
 - A task can't be taken back while a finished task has it as a prerequisite.
-- A task can't be deleted while another has it as a prerequisite. If its id is used again, those who
-  finished the old task have finished the new one, and time that was logged counts toward it.
+- A task can't be deleted while another has it as a prerequisite.
 - Finished work that leaves the path is remembered, and counts again if its task comes back.
 - Nobody is ready before their start date, or before the date on any finished task of their path. A
   finish keeps its date when the hire moves to another time zone.

@@ -67,7 +67,8 @@ api $pat GET /hires/$id/outlook                     # held up by the laptop
   days from the start date, and may be negative. `details` is free text.
 - A hire's `week` has the minutes that they can give to onboarding. "Today" is in their `time_zone`,
   such as `Europe/Berlin`, which is UTC by default.
-- Lists take `limit`, and `from` with the last page's `next`. `/work` takes `limit` and `skip`.
+- Lists take `limit`, and `from` with the last page's `next`. `/work` takes `limit`, and a
+  `skip` of up to 10,000.
 - A refusal has an `error` code and a `message`, and any `field` or `tasks` at fault.
 
 NOTES.md has the finer rules, and the questions that the brief leaves open.
@@ -102,8 +103,9 @@ right hire and date, and writes its answer into the reply, is only tested.
   name a task of their own team. That each route uses those lookups is only tested.
 
 **Proved of every route,** and also checked on every change to the data:
-- Only personnel change people, tasks and terms, or add or erase a hire. An edit of people or tasks
-  alters nobody's work, and a change to a hire's terms leaves theirs as it was.
+- Only personnel change teams, tasks and terms, or add or erase a hire. An edit of teams or tasks
+  alters nobody's work, and a change to a hire's terms leaves theirs as it was. Who may make someone
+  personnel, disable them or replace their password is only tested.
 - A task is finished only by whoever is responsible, after the prerequisites that it lists. The
   record names them, has the hire's date, and counts the task's unlogged minutes if it's the hire's
   own. Finding the date in a time zone is only tested.
@@ -112,7 +114,8 @@ right hire and date, and writes its answer into the reply, is only tested.
 - Only the hire changes the time that they've logged. Only they, their manager and personnel set
   special days.
 
-Taking a task back is also proved to touch no other work, and to return just its own minutes.
+The function that takes a task back is also proved to touch no other work, and to return just that
+task's minutes. That the route changes nothing more is only tested.
 
 **Only checked at run time:** no task waits on itself or on a missing task (on every change to the
 tasks), and sorting the tasks loses none (each time that they're loaded).
@@ -122,6 +125,9 @@ lists in a transfer's reply, accounts, the limits on sizes, and what survives a 
 - Random runs compare the server with a plain model in src/model.tests. It has two hires, and varies
   contracts, time zones, weeks, special days and the catalog. It checks paths, plans, queues and
   their order, ready dates, `held_up_by` and `late`.
+- On thousands of catalogs, a hire who follows their real plans has to finish each task on the day
+  that was projected.
+- Random histories of invitations, demotions and disablings check when a code works.
 - Two scenes are each run with a secret and without it. An outsider's replies mustn't show that
   someone is a hire, nor a technician's how unrelated parts of an onboarding are going.
 - test/largest.py runs the built server on the largest catalog that it allows, and fills it with
