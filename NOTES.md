@@ -1,43 +1,11 @@
 # Notes
 
 ## Open questions
-The brief leaves these open. Each says what the program does until the owner decides.
-
-1. **Does a prerequisite bind a hire who isn't in its audience?** Yes. It joins their path, since
-   skipping it would offer a task before its prerequisite.
-2. **What if a task is longer than any of the hire's days?** It's offered in parts, and the hire
-   logs the time that they spend on it. Otherwise it could never be planned.
-3. **When does finished work "still apply" after a transfer?** Whenever the same task is on the new
-   path. Work that has to be redone at each site needs a task for each site.
-4. **How soon do managers and technicians do their parts?** The projection supposes that they start
-   on the first weekday that they can, and give each task eight hours a day, whatever else they
-   have.
-5. **Does an edit of the tasks reach hires who have already begun, or finished?** Yes, at once,
-   until personnel erase their onboarding. What they've finished stays finished.
-6. **How does an invitation reach someone?** By hand, as the service sends no mail. So personnel
-   could use a code themselves, or issue a new one, and act as anyone, even as one of their own whom
-   they demote first. An account that they took that way is still theirs after they leave, until
-   it's disabled or invited again.
-7. **Does a new prerequisite of a finished task block the tasks after that one?** No. The finished
-   task stays finished, so those that wait for it are still offered, and can be finished, ahead of
-   the new one. That joins the path, and the hire isn't ready without it, but it doesn't take their
-   urgency. To make them wait, personnel list it among their prerequisites too.
-8. **Should `held_up_by` name everything that sets the ready date?** It's one chain. If a laptop and
-   a badge are both projected for the same day, it names only one, and hurrying that one gains
-   nothing. It can also miss a task that matters only through how the days get packed.
-9. **Is a task that reuses a deleted task's id the same task?** Yes. Those who finished the old one
-   have finished the new one, whoever is responsible for it, and logged time counts toward it.
-10. **What if nobody can do a task,** because its team is misspelled or empty, or the manager is
-    disabled? It's accepted, it's in nobody's queue, and the projection still has it start at once.
-    So the ready date slips by a day each day, with no warning.
-11. **May a technician learn which tasks stand in their way?** Yes. If they can't finish their part
-    or take it back, the refusal has those tasks' ids, and so shows whether they're finished.
-12. **Can time that was logged on an earlier day be corrected?** No, not even by personnel. If it
-    was too much, the plan and the projection give that task too little from then on.
+None.
 
 ## Rules that must always hold
 1. I'm never offered a task, and nobody can finish one for me, before its prerequisites are
-   finished. Those are the ones that it lists (question 7).
+   finished. Those are the ones that it lists.
 2. My path has every task that I need, and each only once, however many reasons there are for it.
 3. A transfer or a new start date never costs me work that I've finished.
 4. My plan for a day, with what I've already done that day, never takes more minutes than I have.
@@ -48,8 +16,21 @@ The brief leaves these open. Each says what the program does until the owner dec
    nobody can rewrite it.
 9. My invitation works only while whoever issued it is personnel, and isn't disabled. So nobody who
    has left can get back in as me with a code that they kept.
+10. Nobody but personnel can change who is personnel or who is disabled, or give anyone a new code.
+11. A new task never starts out finished or part done for me, unless personnel asked to restore it.
+12. Correcting one day's time changes no other day's minutes, and no finish.
 
 ## Other rules
+- A prerequisite joins the path of a hire who isn't in its audience.
+- A task that's longer than any of the hire's days is offered in parts, and the hire logs the time
+  that they spend on it.
+- After a transfer, finished work still applies whenever the same task is on the new path. Work that
+  has to be redone at each site needs a task for each site.
+- An edit of the tasks reaches every hire at once, even one who has finished, until personnel erase
+  their onboarding. What they've finished stays finished.
+- A new prerequisite of a finished task doesn't block the tasks after that one. It joins the path,
+  and the hire isn't ready without it, but it doesn't take their urgency. To make them wait,
+  personnel list it among their prerequisites too.
 - A task's deadline is the earliest due day of itself and the unfinished tasks that wait for it. The
   earliest comes first, then the task with the longest chain of work behind it, and then by id.
 - A task that doesn't fit in what's left of the day is passed over for a smaller one.
@@ -60,26 +41,49 @@ The brief leaves these open. Each says what the program does until the owner dec
   minutes.
 - A hire can't be their own manager, or do a team's task for themselves.
 - A technician's part includes the hire's name, site and start date, and the day that it's needed
-  by.
+  by. If they can't finish it or take it back, the refusal names the tasks in their way.
 - A task can't be taken back while a finished task has it as a prerequisite.
 - A task can't be deleted while another has it as a prerequisite.
 - Finished work that leaves the path is remembered, and counts again if its task comes back.
+- While any hire has a finish or some logged minutes under a deleted task's id, saving a task under
+  it gets 409 `id_has_work`. `?restore=true` saves it, and that work counts again, whoever is now
+  responsible. On any other id, `restore` makes no difference.
+- A hire can replace the time that they logged on a task for their today or one of the 60 days
+  before it, whenever they could log today's. Any other date gets 400, though someone who may not
+  log the time at all gets their usual refusal, so that they learn nothing of the hire's time zone.
+- A task that nobody can do is accepted, and is projected like any other. `team_is_empty` says that
+  its team has no enabled member, and someone who is invited and hasn't joined counts as one.
+  `nobody_can_do` has the path's unfinished tasks, open or blocked, that are for a disabled manager,
+  or for a team with no enabled member besides the hire.
 - Nobody is ready before their start date, or before the date on any finished task of their path. A
   finish keeps its date when the hire moves to another time zone.
 - In the projection, the hire does the first task of their plan, and then asks again.
-- In the projection, a manager's or a technician's task starts today if it's open now, and otherwise
-  no sooner than the day after its prerequisites. It's handed over at the end of a day.
+- In the projection, a colleague (a manager or a technician) gives each task eight hours on each
+  weekday, whatever else they have. It starts today if it's open now, and otherwise no sooner than
+  the day after its prerequisites. It's handed over at the end of a day.
 - The work queue has what's needed soonest first, and then parts with no deadline, by start date. A
-  tie goes to the hire who was invited first, and then by urgency.
+  tie goes by the hire's id, and then by urgency.
 - `held_up_by` goes back from the last task to be finished. A colleague's task waits for its last
   prerequisite. A hire's task waits for all that they've finished since their last wait, and before
   that for the colleague who ended it. They wait when they have time, but neither that task nor a
   more urgent one that they do first is open. Less urgent work doesn't end a wait.
+- `also_held_up_by` has the path's unfinished tasks outside that chain that tie with it, each once,
+  by projected day and then by id. It's empty if the chain is, or if there's no ready date. Both
+  lists can miss a task that matters only through how the days get packed. A tie is any of these:
+  - A colleague's task that's projected for the same day as the chain's last task.
+  - A colleague's task that's projected for the same day as a colleague's task in the chain, where
+    one task in the chain lists both as prerequisites.
+  - An unfinished prerequisite of a colleague's task in either list, if none of that task's other
+    unfinished prerequisites is projected for a later day.
 - There's no `ready_on` if it's more than about five years of work away. `held_up_by` then has the
   tasks that were still under way.
 - A change to a hire's `week` keeps the minutes of the days that it leaves out.
 - Task ids, jobs, sites, contracts and teams are lower-case letters, digits, hyphens and
   underscores.
+- An invitation is passed on by hand, as the service sends no mail. So personnel could use a
+  code themselves, or issue a new one, and act as anyone, even as one of their own whom they demote
+  first. An account that they took that way is still theirs after they leave, until it's disabled or
+  invited again.
 - Personnel can't take away their own access. One of them can be invited again only once another has
   made them an ordinary member. An invitation lasts a week.
 - Disabling someone ends their code, and they can't be given another until they're enabled. It
