@@ -419,6 +419,17 @@ test "a task can't be finished before its prerequisites, and a repeat changes no
   })
 }
 
+test "a refusal names a prerequisite once, though the task lists it twice" {
+  with_server(() => {
+    at = open_office([("records", task()), ("quiz", task(after: ["records", "records"]))])
+    logged = at.ann.client.put("{at.hire}/tasks/quiz/time", `{"minutes_today":5}`)
+    for early in [at.finish(at.ann, "quiz"), logged] {
+      expect early.status() == 409 and early.text_at("error") == "blocked"
+      expect early.json_at("tasks") == `["records"]`
+    }
+  })
+}
+
 test "a new prerequisite of a finished task is still to do, but doesn't block what follows that" {
   with_server(() => {
     at = open_office([("safety", task()), ("tour", task(after: ["safety"], due_day: 0))])
