@@ -430,6 +430,37 @@ test "a refusal names a prerequisite once, though the task lists it twice" {
   })
 }
 
+// The refusal has to name just the tasks that are `at_fault`, each once.
+fn expect_named(refusal: Reply, code: Str, at_fault: [Name]) {
+  expect refusal.text_at("error") == code
+  named = json.decode<List<Name>>(refusal.json_at("tasks"))
+  expect named.sorted() == Set.of(at_fault).keys().sorted()
+}
+
+test "each kind of refusal names a task once, however the prerequisites are listed" {
+  set_time_limit(120s)
+  listed = List.filled_by(each(1..=4), _ => each<Name>("a", "b"))
+  with_server(() => {
+    expect_named(save_task(log_in("pat"), "quiz", task(after: listed)), "unknown_prerequisite", [
+      listed[0],
+    ])
+
+    at = open_office([("a", task()), ("b", task()), ("quiz", task(after: listed))])
+    expect_named(at.finish(at.ann, "quiz"), "blocked", listed)
+    logged = at.ann.client.put("{at.hire}/tasks/quiz/time", `{"minutes_today":5}`)
+    expect_named(logged, "blocked", listed)
+
+    first = listed[0]
+    expect_named(at.pat.delete("/tasks/{first}"), "still_needed", ["quiz"])
+    expect_named(save_task(at.pat, first, task(after: ["quiz", "quiz"])), "cycle", [first, "quiz"])
+    expect_named(save_task(at.pat, first, task(after: [first, first])), "cycle", [first])
+
+    for id in listed { _ = at.finish(at.ann, id) }
+    _ = at.finish(at.ann, "quiz")
+    expect_named(at.pat.delete("{at.hire}/tasks/{first}/done"), "still_needed", ["quiz"])
+  })
+}
+
 test "a new prerequisite of a finished task is still to do, but doesn't block what follows that" {
   with_server(() => {
     at = open_office([("safety", task()), ("tour", task(after: ["safety"], due_day: 0))])
