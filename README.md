@@ -69,7 +69,7 @@ api $pat GET /hires/$id/outlook                     # held up by the laptop
   such as `Europe/Berlin`, which is UTC by default.
 - Lists take `limit`, and `from` with the last page's `next`. `/work` takes `limit`, and a
   `skip` of up to 10,000.
-- A refusal has an `error` code and a `message`, and any `field` or `tasks` at fault.
+- A refusal has an `error` code and a `message`, and any `field` or `tasks` at fault, each once.
 
 NOTES.md has the finer rules, and the questions that the brief leaves open.
 

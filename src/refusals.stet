@@ -4,8 +4,9 @@ import json { Json }
 import server/http { Request, Response }
 import ./names { Name }
 
+// Names each task once, even if it's given twice, as a task's prerequisites may be.
 pub fn conflict(code: error.Sentence, message: Literal, tasks: [Name]) -> error.Error {
-  error.with_sentence(error.conflict(code: code), message, tasks.map(id => ("task", id)))
+  error.with_sentence(error.conflict(code: code), message, Set.of(tasks).map(id => ("task", id)))
 }
 
 data RefusalReply is Json { error: Text, message: Text, tasks: List<Text> }
