@@ -92,6 +92,15 @@ test "personnel give and take away access, but not their own" {
   })
 }
 
+test "logging out and in again makes nobody personnel" {
+  with_server(() => {
+    expect open_office().ann.client.post("/logout", "").status() == 204
+
+    ann = log_in("ann")
+    expect ann.get("/me").json_at("is_personnel") == "false" and ann.get("/people").status() == 403
+  })
+}
+
 test "someone who is dismissed can't get back in with a code that they kept" {
   with_server(() => {
     pat = log_in("pat")
