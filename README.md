@@ -104,8 +104,7 @@ right hire and date, and writes its answer into the reply, is only tested.
 
 **Proved of every route,** and also checked on every change to the data:
 - Only personnel change teams, tasks and terms, or add or erase a hire. An edit of teams or tasks
-  alters nobody's work, and a change to a hire's terms leaves theirs as it was. Who may make someone
-  personnel, disable them or replace their password is only tested.
+  alters nobody's work, and a change to a hire's terms leaves theirs as it was.
 - A task is finished only by whoever is responsible, after the prerequisites that it lists. The
   record names them, has the hire's date, and counts the task's unlogged minutes if it's the hire's
   own. Finding the date in a time zone is only tested.
@@ -113,6 +112,11 @@ right hire and date, and writes its answer into the reply, is only tested.
   responsible or by personnel, and only while no finished task has it as a prerequisite.
 - Only the hire changes the time that they've logged. Only they, their manager and personnel set
   special days.
+
+**Proved of every route,** though not checked again as it runs: the calls that set someone's role,
+disable or enable them, wipe their password or give them a code are made only in a change by
+personnel. The first of personnel comes from the settings. That signing in gives a caller their own
+role, and that personnel's routes change just whom they name, are only tested.
 
 The function that takes a task back is also proved to touch no other work, and to return just that
 task's minutes. That the route changes nothing more is only tested.

@@ -8,3 +8,6 @@ limits src/main.stet
   may edit ($DATA or data) including $MORE_DATA
   // No change is let off the rules that src/state.stet proves.
   nobody may use saved_state.Tx.skip_proof
+  // The library's other calls could change someone's access, past the claims in src/main.stet.
+  nobody may use members.add_admin_from_env, members.remove_account, members.delete_account
+  nobody may use server/password_reset except password_reset.finish, password_reset.invite_by_hand

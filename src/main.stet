@@ -7,6 +7,7 @@ import server/auth
 import server/config
 import server/http
 import server/members
+import server/password_reset
 import server/saved_state
 import ./accounts
 import ./hire_routes
@@ -17,6 +18,16 @@ import ./refusals
 import ./task_routes
 import ./work_routes
 import ./state { database, Person, personnel_role }
+
+// The rules in state.stet aren't shown most changes to accounts. So each kind has one function,
+// whose callers have to prove that the change is made by personnel. package.stet shuts the
+// library's other ways to make one.
+claim never uses members.set_role except [people.set_personnel]
+claim never uses members.disable except [people.set_disabled]
+claim never uses members.enable except [people.set_disabled]
+claim never uses members.set_password except [people.end_password]
+claim never uses password_reset.invite_by_hand except [people.issue_code]
+claim never uses members.add_admin_from_env_with except [add_first_of_personnel]
 
 fn add_routes(edit router: http.Router<Text>) {
   accounts.add_routes(edit router)

@@ -2,10 +2,12 @@
 // uninvited, so a stranger can't take a colleague's name and be given their work.
 import error
 import json { Json }
+import client/new_token { NewToken }
 import server/auth
 import server/http { Request, Response, Staff }
 import server/members { Member }
 import server/password_reset
+import server/saved_state { Tx }
 import server/verbs { Verbs }
 import ./paging { Wanted }
 import ./state { database, Person, personnel_role, Teams }
@@ -59,8 +61,7 @@ fn invite(staff: Staff<Text>, request: Request, new: Invitation) -> Response {
     }
 
     code = auth.new_token()
-    member =
-      password_reset.invite_by_hand(edit tx, new.name, code, members.as_staff(staff), database)
+    member = issue_code(edit tx, staff, new.name, code)
     person = Person { name: member.name, teams: new.teams, invited_by: tx.user_id }
     state.people.insert(member.id, person)
     tx.mark_response_secret()
@@ -78,8 +79,8 @@ fn invite_again(staff: Staff<Text>, request: Request, id: Str) -> Response {
     state.people.put(id, Person { ..person, invited_by: tx.user_id })
 
     code = auth.new_token()
-    members.set_password(edit tx, id, members.no_password(), members.as_staff(staff), database)
-    _ = password_reset.invite_by_hand(edit tx, member.name, code, members.as_staff(staff), database)
+    end_password(edit tx, staff, id)
+    _ = issue_code(edit tx, staff, member.name, code)
     tx.mark_response_secret()
     http.json_with_token(201, "code", code)
   })
@@ -101,17 +102,38 @@ fn change(staff: Staff<Text>, request: Request, id: Str, changes: Changes) -> Re
       fail error.conflict("you can't take away your own access", code: "own_access")
     }
 
-    if changes.is_personnel is some(is_personnel) {
-      role = if is_personnel { personnel_role } else { 0 }
-      members.set_role(edit tx, id, role, members.allowed_by_app(), database)
-    }
-
-    match changes.is_disabled {
-      some(true) => members.disable(edit tx, id, members.allowed_by_app(), database)
-      some(false) => members.enable(edit tx, id, members.allowed_by_app(), database)
-      none => {}
-    }
-
+    if changes.is_personnel is some(is_personnel) { set_personnel(edit tx, id, is_personnel) }
+    if changes.is_disabled is some(is_disabled) { set_disabled(edit tx, id, is_disabled) }
     http.json_of(200, reply_for(error.found(tx.members.get(id)), person))
   })
+}
+
+// main.stet claims that these four are the only ways to change someone's access.
+fn set_personnel(edit tx: Tx, id: Str, is_personnel: Bool) {
+  proved require tx.role >= personnel_role
+
+  role = if is_personnel { personnel_role } else { 0 }
+  members.set_role(edit tx, id, role, members.allowed_by_app(), database)
+}
+
+fn set_disabled(edit tx: Tx, id: Str, is_disabled: Bool) {
+  proved require tx.role >= personnel_role
+
+  if is_disabled {
+    members.disable(edit tx, id, members.allowed_by_app(), database)
+  } else {
+    members.enable(edit tx, id, members.allowed_by_app(), database)
+  }
+}
+
+fn end_password(edit tx: Tx, staff: Staff<Text>, id: Str) {
+  proved require tx.role >= personnel_role
+
+  members.set_password(edit tx, id, members.no_password(), members.as_staff(staff), database)
+}
+
+fn issue_code(edit tx: Tx, staff: Staff<Text>, name: Str, code: NewToken) -> Member {
+  proved require tx.role >= personnel_role
+
+  password_reset.invite_by_hand(edit tx, name, code, members.as_staff(staff), database)
 }
