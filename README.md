@@ -55,7 +55,7 @@ api $pat GET /hires/$id/outlook                     # held up by the laptop
 | `PUT DELETE /hires/:id/days/:date` | hire, manager, personnel | Set the `minutes` of a holiday or another special day |
 | `GET /hires/:id/path` | hire, manager, personnel | Every task, with its status and why it's required |
 | `GET /hires/:id/plan` | hire, manager, personnel | What to do today. Ask again after finishing a task |
-| `GET /hires/:id/outlook` | hire, manager, personnel | `ready_on`, the chain of tasks that it's `held_up_by`, and what will be `late` |
+| `GET /hires/:id/outlook` | hire, manager, personnel | `ready_on`, the chain of tasks that it's `held_up_by`, those that tie with them in `also_held_up_by`, and what will be `late` |
 | `GET /work` | manager, technician | Their open parts for all hires, with the most urgent first |
 | `PUT /hires/:id/tasks/:task/done` | whoever is responsible | Finish a task |
 | `DELETE /hires/:id/tasks/:task/done` | the same, or personnel | Take that back |
@@ -98,6 +98,9 @@ right hire and date, and writes its answer into the reply, is only tested.
 - **What holds it up** is only unfinished tasks of the path. If there's a ready date and work is
   projected for the start date or later, the chain ends with a task that's finished on the last such
   day. The choice of its other links is only tested.
+- **What ties with it** is only unfinished tasks of the path that aren't in the chain, each once, by
+  day and then by id. If there's a ready date, the two lists have every manager's and technician's
+  task that's projected for the chain's last day. Which other tasks tie is only tested.
 - **Privacy.** The lookups that the routes use give an onboarding to the hire, their manager and
   personnel, and nobody else. Anyone else is refused just as if there were no such hire, unless they
   name a task of their own team. That each route uses those lookups is only tested.
@@ -128,7 +131,7 @@ tasks), and sorting the tasks loses none (each time that they're loaded).
 lists in a transfer's reply, accounts, the limits on sizes, and what survives a crash.
 - Random runs compare the server with a plain model in src/model.tests. It has two hires, and varies
   contracts, time zones, weeks, special days and the catalog. It checks paths, plans, queues and
-  their order, ready dates, `held_up_by` and `late`.
+  their order, ready dates, `held_up_by`, `also_held_up_by` and `late`.
 - On thousands of catalogs, a hire who follows their real plans has to finish each task on the day
   that was projected.
 - Random histories of invitations, demotions and disablings check when a code works.

@@ -727,6 +727,58 @@ test "work beyond the horizon leaves no ready date, and whatever is due after it
   })
 }
 
+// Today is Monday 1 March. Ann started a week ago, and has four hours on each weekday.
+fn second_week(tasks: [(Name, Task)] = []) -> Office {
+  at = open_office(tasks)
+  terms = `{"start":"2027-02-22","week":{"mon":240,"tue":240,"wed":240,"thu":240,"fri":240}}`
+  expect at.pat.patch(at.hire, terms).status() == 200
+  at
+}
+
+fn Office.outlook(self) -> Reply { @max.client.get("{@hire}/outlook") }
+
+// The ready date, the chain and what ties with it.
+fn Office.hold_ups(self) -> (Text, List<Text>, List<Text>) {
+  outlook = @outlook()
+  (
+    outlook.text_at("ready_on"),
+    task_ids(outlook, "held_up_by"),
+    task_ids(outlook, "also_held_up_by"),
+  )
+}
+
+test "the manager hears of the badge that ties with the laptop, until it no longer does" {
+  with_server(() => {
+    at = second_week([
+      ("laptop", task(60, responsible: :team("it"))),
+      ("badge", task(60, responsible: :manager)),
+    ])
+    expect at.hold_ups() == ("2027-03-01", ["laptop"], ["badge"])
+
+    _ = save_task(at.pat, "records", task(60, ["laptop", "badge"]))
+    expect at.hold_ups() == ("2027-03-02", ["laptop", "records"], ["badge"])
+
+    _ = save_task(at.pat, "laptop", task(600, responsible: :team("it")))
+    expect at.hold_ups() == ("2027-03-03", ["laptop", "records"], [])
+  })
+}
+
+test "the manager hears of what a tied task waits for, in the order of their days" {
+  with_server(() => {
+    at = second_week([
+      ("order", task(30, responsible: :manager)),
+      ("photo", task(10)),
+      ("laptop", task(60, ["order"], responsible: :team("it"))),
+      ("badge", task(60, ["photo"], responsible: :manager)),
+      ("records", task(60, ["laptop", "badge"])),
+    ])
+    expect at.hold_ups() == ("2027-03-03", ["order", "laptop", "records"], ["photo", "badge"])
+    expect at.outlook().json_at("also_held_up_by.0")
+      == `{"task":"photo","title":"A task","responsible":"hire","status":"open","projected":"2027-03-01"}`
+    expect at.outlook().text_at("also_held_up_by.1.projected") == "2027-03-02"
+  })
+}
+
 // Each hire and their manager are one customer. Personnel and the technician serve them all.
 fn set_up_customer(name: Str) -> Customer {
   pat = log_in("pat")
@@ -991,11 +1043,13 @@ fn expect_same_plan(plan: Reply, plain: Onboarding) {
 }
 
 fn expect_same_outlook(outlook: Reply, listed_ready_on: Str, plain: Onboarding) {
-  model.Outlook { ready_day, finish_days, held_up_by, waits_for_start } = plain.outlook()
+  model.Outlook { ready_day, finish_days, held_up_by, also_held_up_by, waits_for_start } =
+    plain.outlook()
   expect outlook.text_at("ready_on") == "{date_of(ready_day)}"
   expect listed_ready_on == "{date_of(ready_day)}"
   expect outlook.int_at("tasks_left") == plain.agenda().size
   expect task_ids(outlook, "held_up_by") == names_of(held_up_by)
+  expect task_ids(outlook, "also_held_up_by") == names_of(also_held_up_by)
   expect outlook.json_at("waits_for_start") == "{waits_for_start}"
 
   late = plain.agenda().filter(id => {

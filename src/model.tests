@@ -173,10 +173,30 @@ fn Onboarding.chain_to(self, diary: Diary, id: Id) -> List<Id> {
   @chain_before(diary, first) + run.filter_map(turn => turn.finished)
 }
 
+fn Onboarding.is_colleagues(self, id: Id) -> Bool { @task(id).responsible != :hire }
+
+// Whether an unfinished task is one of the three kinds that tie with the chain.
+fn Onboarding.is_tie(self, chain: [Id], days: Map<Id, Int>, id: Id) -> Bool {
+  last = chain.last() else return false
+  ends_with_it = @is_colleagues(id) and days[id] == days[last]
+  is_beside_a_link = @is_colleagues(id) and chain.any(link => {
+    @is_colleagues(link)
+      and days[link] == days[id]
+      and chain.any(later => @task(later).after.has(link) and @task(later).after.has(id))
+  })
+
+  ends_with_it or is_beside_a_link or @unblocks(id).any(later => {
+    @is_colleagues(later)
+      and (chain.has(later) or @is_tie(chain, days, later))
+      and not @task(later).after.any(other => not @is_finished(other) and days[other] > days[id])
+  })
+}
+
 pub data Outlook {
   ready_day: Int,
   finish_days: Map<Id, Int>,
   held_up_by: List<Id>,
+  also_held_up_by: List<Id>,
   waits_for_start: Bool,
 }
 
@@ -216,6 +236,9 @@ pub fn Onboarding.outlook(self) -> Outlook {
     ready_day: max(@terms.start, finish_days.values().max() else 0),
     finish_days,
     held_up_by,
+    also_held_up_by: @left()
+      .filter(id => not held_up_by.has(id) and @is_tie(held_up_by, finish_days, id))
+      .sorted_by(id => (finish_days[id], id.name)),
     waits_for_start: @today < @terms.start
       and held_up_by.first_items(1).all(id => @task(id).responsible == :hire),
   }

@@ -71,6 +71,23 @@ pub fn random_task(edit rng: random.Rng) -> model.Task {
   }
 }
 
+// A hire with nothing done yet, and five tasks.
+pub fn random_onboarding(edit rng: random.Rng) -> model.Onboarding {
+  var world = model.Model()
+  for i, id in model.Id.all {
+    drawn = random_task(edit rng)
+    after = drawn.after.map(it => model.Id.all[Int(it) % max(i, 1)]).first_items(i)
+    expect world.describe(id, model.Task { ..drawn, after })
+  }
+
+  _ = world.transfer(:ann, random_terms(edit rng))
+  world.of(:ann)
+}
+
+pub fn real_tasks(plain: model.Onboarding) -> List<(Name, Task)> {
+  model.Id.all.map(id => (name_of(id.name), real_task(plain.task(id))))
+}
+
 pub fn random_terms(edit rng: random.Rng) -> model.Terms {
   var week: [model.Shift; 7] = [:off; 7]
   for edit shift in week { shift = pick(edit rng, model.Shift.all) }

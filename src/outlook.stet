@@ -344,7 +344,11 @@ pub fn outlook_for(catalog: Catalog, hire: Hire, today: Date) -> Outlook {
     }
   }
 
-  // Only the path's unfinished tasks hold the hire up.
+  // Only the path's unfinished tasks are projected, or hold the hire up.
+  claim every at, projected in result.finish_dates {
+    projected is none or (route.has(at) and not hire.work.finished.has(catalog.entries[at].id))
+  }
+
   claim every at in result.held_up_by {
     route.has(at) and not hire.work.finished.has(catalog.entries[at].id)
   }

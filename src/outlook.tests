@@ -1,7 +1,6 @@
 import random
 import ./catalog { Task }
-import ./model
-import ./model_inputs { date_of, name_of, random_task, random_terms, real_task, real_terms }
+import ./model_inputs { date_of, name_of, random_onboarding, real_tasks, real_terms }
 import ./names { Name }
 import ./progress { Finish }
 import ./samples { catalog_of, finish, march, new_hire, task }
@@ -107,23 +106,6 @@ test "a move to the west doesn't give back the minutes that were spent on a late
 test "there's no date beyond the horizon, but the task at fault is named" {
   expect seen([("degree", task(100_000)), ("exam", task(1, ["degree"]))], new_hire(minutes: 1))
     == Seen { ready_on: none, held_up_by: ["degree"] }
-}
-
-// A hire with nothing done yet, and five tasks.
-fn random_onboarding(edit rng: random.Rng) -> model.Onboarding {
-  var world = model.Model()
-  for i, id in model.Id.all {
-    drawn = random_task(edit rng)
-    after = drawn.after.map(it => model.Id.all[Int(it) % max(i, 1)]).first_items(i)
-    expect world.describe(id, model.Task { ..drawn, after })
-  }
-
-  _ = world.transfer(:ann, random_terms(edit rng))
-  world.of(:ann)
-}
-
-fn real_tasks(plain: model.Onboarding) -> List<(Name, Task)> {
-  model.Id.all.map(id => (name_of(id.name), real_task(plain.task(id))))
 }
 
 // The server's runs against the model are too slow to reach the rarer chains.

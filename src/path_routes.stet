@@ -13,6 +13,7 @@ import ./paths
 import ./plans { Slot }
 import ./progress { Work }
 import ./state { database, State }
+import ./ties
 
 pub fn add_routes(edit router: http.Router<Text>) {
   router.read("GET /hires/:id/path", show_path)
@@ -170,6 +171,7 @@ data OutlookReply is Json {
   tasks_left: Int,
   waits_for_start: Bool,
   held_up_by: List<ForecastReply>,
+  also_held_up_by: List<ForecastReply>,
   late: List<ForecastReply>,
 }
 
@@ -178,8 +180,8 @@ fn show_outlook(caller: SignedIn<Text>, request: Request, id: Str) -> OutlookRep
   database.read(request, state => {
     hire = access.hire(state, access.viewer_for(caller), id)
     catalog = state.catalog()
-    Outlook { ready_on, finish_dates, held_up_by, waits_for_start } =
-      outlook.outlook_for(catalog, hire, hire.terms.date_at(now))
+    ahead = outlook.outlook_for(catalog, hire, hire.terms.date_at(now))
+    Outlook { ready_on, finish_dates, held_up_by, waits_for_start } = ahead
     left = agenda.steps_left(catalog, hire)
       .map(step => forecast_reply(hire, catalog.entries[step.at], finish_dates[step.at]))
     OutlookReply {
@@ -187,6 +189,8 @@ fn show_outlook(caller: SignedIn<Text>, request: Request, id: Str) -> OutlookRep
       tasks_left: left.size,
       waits_for_start,
       held_up_by: held_up_by.map(at => forecast_reply(hire, catalog.entries[at], finish_dates[at])),
+      also_held_up_by: ties.also_held_up_by(catalog, ahead)
+        .map(at => forecast_reply(hire, catalog.entries[at], finish_dates[at])),
       late: left.filter(forecast => forecast.is_late()),
     }
   })
