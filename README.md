@@ -49,7 +49,7 @@ api $pat GET /hires/$id/outlook                     # held up by the laptop
 | `GET /people`, `POST /people` | personnel | Invite a `name`, with any `teams`. Hand them the reply's `code` |
 | `PATCH /people/:id` | personnel | Set `teams`, `is_personnel` or `is_disabled` |
 | `POST /people/:id/invitation` | personnel | Replace a lost code or password |
-| `GET /tasks`, `GET PUT DELETE /tasks/:id` | personnel | Describe tasks |
+| `GET /tasks`, `GET PUT DELETE /tasks/:id` | personnel | Describe tasks. To reuse a deleted id that has work under it, add `?restore=true` |
 | `POST /hires`, `PATCH DELETE /hires/:id` | personnel | Start, transfer or erase an onboarding. A transfer lists the tasks `added`, `dropped` and `kept` |
 | `GET /hires`, `GET /hires/:id` | hire, manager, personnel | Their terms, and in the list their `ready_on` |
 | `PUT DELETE /hires/:id/days/:date` | hire, manager, personnel | Set the `minutes` of a holiday or another special day |
@@ -101,6 +101,8 @@ right hire and date, and writes its answer into the reply, is only tested.
 - **What ties with it** is only unfinished tasks of the path that aren't in the chain, each once, by
   day and then by id. If there's a ready date, the two lists have every manager's and technician's
   task that's projected for the chain's last day. Which other tasks tie is only tested.
+- **Reused ids.** The check of a new task's id refuses it just if some hire has a finish or logged
+  minutes under it. That the route makes that check, unless asked to restore, is only tested.
 - **Privacy.** The lookups that the routes use give an onboarding to the hire, their manager and
   personnel, and nobody else. Anyone else is refused just as if there were no such hire, unless they
   name a task of their own team. That each route uses those lookups is only tested.

@@ -779,6 +779,65 @@ test "the manager hears of what a tied task waits for, in the order of their day
   })
 }
 
+test "a deleted task's id is refused while it has work, unless personnel restore that" {
+  with_server(() => {
+    at = second_week([("safety", task())])
+    _ = at.finish(at.ann, "safety")
+    expect at.pat.delete("/tasks/safety").status() == 204
+
+    refused = save_task(at.pat, "safety", task())
+    expect refused.status() == 409 and refused.text_at("error") == "id_has_work"
+    expect refused.contains("another id") and refused.contains("?restore=true")
+    expect at.pat.put("/tasks/safety?restore=false", json.encode(task())).status() == 409
+    expect at.pat.get("/tasks/safety").status() == 404
+
+    expect save_task(at.pat, "safety", task(), restore: true).status() == 201
+    expect at.step("safety", "status") == `"finished"`
+
+    _ = at.pat.delete("/tasks/safety")
+    expect at.pat.delete(at.hire).status() == 204
+    expect save_task(at.pat, "safety", task()).status() == 201
+  })
+}
+
+test "logged minutes hold a deleted id, even off the path, but not once they're set back to 0" {
+  minutes = each(0, 1)
+  with_server(() => {
+    at = open_office([("tour", task(30, audience: [Group { site: "leeds" }]))])
+    for logged in [20, minutes] { expect at.log_time(at.ann, "tour", logged) == 204 }
+    _ = at.pat.patch(at.hire, `{"site":"york"}`)
+    _ = at.pat.delete("/tasks/tour")
+    expect save_task(at.pat, "tour", task(30)).status() == if minutes == 0 { 201 } else { 409 }
+
+    _ = save_task(at.pat, "tour", task(30), restore: true)
+    expect at.plan().int_at("tasks.0.minutes") == 30 - minutes
+  })
+}
+
+test "on an id that's new or in use, restoring makes no difference" {
+  restore = each(false, true)
+  with_server(() => {
+    at = open_office()
+    expect save_task(at.pat, "safety", task(), restore).status() == 201
+    _ = at.finish(at.ann, "safety")
+    expect save_task(at.pat, "safety", task(60), restore).status() == 200
+    expect at.step("safety", "status") == `"finished"`
+  })
+}
+
+test "a task that's deleted and saved anew doesn't get a finish that was sent meanwhile" {
+  with_server(() => {
+    at = open_office([("safety", task(30))])
+    statuses = simulate(only: [], () => tasks.map_index(2, i => {
+      if i == 0 { return at.finish(at.ann, "safety").status() }
+      _ = at.pat.delete("/tasks/safety")
+      save_task(at.pat, "safety", task(30, responsible: :manager)).status()
+    }))
+
+    expect statuses == [204, 409] or (statuses[0] is 403 | 404 and statuses[1] == 201)
+  })
+}
+
 // Each hire and their manager are one customer. Personnel and the technician serve them all.
 fn set_up_customer(name: Str) -> Customer {
   pat = log_in("pat")
@@ -901,7 +960,7 @@ type Logged = Int where 0 <= it <= 150
 type DaysAhead = Int where 0 <= it <= 3
 
 type Action =
-  | describe(model.Id, model.Task)
+  | describe(model.Id, model.Task, restore: Bool)
   | delete(model.Id)
   | finish(model.Person, Hire, model.Id)
   | finish_open(Hire)
@@ -933,8 +992,10 @@ fn Pair.url(self, hire: Hire) -> Text { "/hires/{@people[Int(hire.person())].id}
 // Takes a step on the server and in the model, which have to agree on whether it's allowed.
 fn Pair.act(edit self, action: Action) {
   match action {
-    :describe(id, task) =>
-      expect (save_task(@pat, id.name, real_task(task)).status() < 300) == @plain.describe(id, task)
+    :describe(id, task, restore) => {
+      status = save_task(@pat, id.name, real_task(task), restore).status()
+      expect (status < 300) == @plain.describe(id, task, restore)
+    }
     :delete(id) => expect (@pat.delete("/tasks/{id.name}").status() == 204) == @plain.delete(id)
     :finish(person, hire, id) => {
       status = @client(person).put("{@url(hire)}/tasks/{id.name}/done", "").status()
@@ -1100,7 +1161,7 @@ test "the server agrees with a plain model" (first_tasks: [model.Task; 5], actio
     // These wait only for earlier ones, so that the actions have a full catalog to work on.
     for i, id in model.Id.all {
       after = first_tasks[i].after.filter(before => Int(before) < i)
-      both.act(:describe(id, model.Task { ..first_tasks[i], after }))
+      both.act(:describe(id, model.Task { ..first_tasks[i], after }, false))
     }
 
     both.expect_same()
@@ -1116,7 +1177,7 @@ fn random_action(edit rng: random.Rng) -> Action {
   hire = pick(edit rng, Hire.all)
   shift = pick(edit rng, model.Shift.all)
   match rng.below(40) {
-    0..=10 => :describe(id, random_task(edit rng))
+    0..=10 => :describe(id, random_task(edit rng), rng.below(3) == 0)
     11 => :delete(id)
     12..=13 => :finish(person, hire, id)
     14..=17 => :finish_open(hire)

@@ -262,7 +262,12 @@ pub fn Model.of(self, hire: Person) -> Onboarding {
 
 pub fn Model.wait(edit self, hours: Int) { @hour += hours }
 
-pub fn Model.describe(edit self, id: Id, task: Task) -> Bool {
+pub fn Model.describe(edit self, id: Id, task: Task, restore: Bool = false) -> Bool {
+  has_work = @onboardings.any((_, it) => {
+    it.efforts.any(effort => effort.task == id and (effort.is_finish or effort.minutes > 0))
+  })
+
+  if not @tasks.has(id) and has_work and not restore { return false }
   if task.after.any(before => not @tasks.has(before) or waits_for(@tasks, before, id)) {
     return false
   }

@@ -27,8 +27,9 @@ pub fn new_colleague(personnel: TestClient, name: Str, teams: List<Text> = []) -
   Colleague { id: invited.text_at("id"), client: log_in(name) }
 }
 
-pub fn save_task(personnel: TestClient, id: Str, task: Task) -> Reply {
-  personnel.put("/tasks/{id}", json.encode(task))
+pub fn save_task(personnel: TestClient, id: Str, task: Task, restore: Bool = false) -> Reply {
+  query = if restore { "?restore=true" } else { "" }
+  personnel.put("/tasks/{id}{query}", json.encode(task))
 }
 
 // The terms of a nurse in Leeds who starts today, and has two hours on each weekday.

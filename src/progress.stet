@@ -24,6 +24,14 @@ pub fn Work.new() -> Work { Work {} }
 
 pub fn Work.is_finished(self, id: Name) -> Bool { @finished.has(id) }
 
+// Whether a task with this id would be finished or part done. Time that was set back to 0 isn't
+// work.
+pub fn Work.has_begun(self, id: Name) -> Bool {
+  claim result == (@finished.has(id) or @time_logged(id) > 0)
+
+  @is_finished(id) or (@logged.get(id) is some(days) and days.values().sum() > 0)
+}
+
 // Whether the task is still to do, and can be done now.
 pub fn Work.is_open(self, entry: Entry) -> Bool {
   not @is_finished(entry.id) and entry.task.prerequisites.all(id => @is_finished(id))

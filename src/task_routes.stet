@@ -8,7 +8,7 @@ import ./catalog { Catalog, Task }
 import ./names { Name }
 import ./paging { Wanted }
 import ./refusals
-import ./state { database }
+import ./state { database, State }
 
 const max_tasks = 1_000
 
@@ -39,9 +39,31 @@ fn show(_: Staff<Text>, id: Name) -> TaskReply {
   reply_for(id, error.found(database.state().tasks.get(id)))
 }
 
-fn save(staff: Staff<Text>, request: Request, id: Name, task: Task) -> Response {
+// Work is kept by its task's id, and outlasts the task.
+fn check_id_is_unused(state: State, id: Name) {
+  // It's refused just if a new task would start out finished or part done for someone.
+  claim succeeds == every hire_id: Text {
+    if state.hires.row(hire_id) is some(hire) {
+      not hire.work.finished.has(id) and hire.work.time_logged(id) <= 0
+    }
+  }
+
+  for row in state.hires.all() {
+    if row.value().work.has_begun(id) {
+      fail error.conflict(
+        "that id has old work: choose another id, or add ?restore=true to let that work count again",
+        code: "id_has_work",
+      )
+    }
+  }
+}
+
+data Saving is http.Query { restore: Bool = false }
+
+fn save(staff: Staff<Text>, request: Request, id: Name, saving: Saving, task: Task) -> Response {
   database.write(request, staff, (state, _) => {
     is_new = not state.tasks.has(id)
+    if is_new and not saving.restore { check_id_is_unused(state, id) }
     if is_new and state.tasks.size() >= max_tasks {
       fail error.conflict("there can be at most {max_tasks} tasks", code: "too_many_tasks")
     }
