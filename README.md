@@ -49,13 +49,13 @@ api $pat GET /hires/$id/outlook                     # held up by the laptop
 | `GET /people`, `POST /people` | personnel | Invite a `name`, with any `teams`. Hand them the reply's `code` |
 | `PATCH /people/:id` | personnel | Set `teams`, `is_personnel` or `is_disabled` |
 | `POST /people/:id/invitation` | personnel | Replace a lost code or password |
-| `GET /tasks`, `GET PUT DELETE /tasks/:id` | personnel | Describe tasks. To reuse a deleted id that has work under it, add `?restore=true` |
+| `GET /tasks`, `GET PUT DELETE /tasks/:id` | personnel | Describe tasks. A reply says whether the `team_is_empty`. To reuse a deleted id that has work under it, add `?restore=true` |
 | `POST /hires`, `PATCH DELETE /hires/:id` | personnel | Start, transfer or erase an onboarding. A transfer lists the tasks `added`, `dropped` and `kept` |
 | `GET /hires`, `GET /hires/:id` | hire, manager, personnel | Their terms, and in the list their `ready_on` |
 | `PUT DELETE /hires/:id/days/:date` | hire, manager, personnel | Set the `minutes` of a holiday or another special day |
 | `GET /hires/:id/path` | hire, manager, personnel | Every task, with its status and why it's required |
 | `GET /hires/:id/plan` | hire, manager, personnel | What to do today. Ask again after finishing a task |
-| `GET /hires/:id/outlook` | hire, manager, personnel | `ready_on`, the chain of tasks that it's `held_up_by`, those that tie with them in `also_held_up_by`, and what will be `late` |
+| `GET /hires/:id/outlook` | hire, manager, personnel | `ready_on`, the chain of tasks that it's `held_up_by`, those that tie with them in `also_held_up_by`, what will be `late`, and what `nobody_can_do` |
 | `GET /work` | manager, technician | Their open parts for all hires, with the most urgent first |
 | `PUT /hires/:id/tasks/:task/done` | whoever is responsible | Finish a task |
 | `DELETE /hires/:id/tasks/:task/done` | the same, or personnel | Take that back |
@@ -129,11 +129,12 @@ task's minutes. That the route changes nothing more is only tested.
 **Only checked at run time:** no task waits on itself or on a missing task (on every change to the
 tasks), and sorting the tasks loses none (each time that they're loaded).
 
-**Only tested:** that the routes accept valid requests, what will be `late`, the work queue, the
-lists in a transfer's reply, accounts, the limits on sizes, and what survives a crash.
+**Only tested:** that the routes accept valid requests, what will be `late`, which tasks nobody can
+do, the work queue, the lists in a refusal or a transfer's reply, the rest of accounts, the limits on
+sizes, and what survives a crash.
 - Random runs compare the server with a plain model in src/model.tests. It has two hires, and varies
-  contracts, time zones, weeks, special days and the catalog. It checks paths, plans, queues and
-  their order, ready dates, `held_up_by`, `also_held_up_by` and `late`.
+  contracts, time zones, weeks, special days, a team and the catalog. It checks paths, plans, queues
+  and their order, reused ids, empty teams and all of the outlook.
 - On thousands of catalogs, a hire who follows their real plans has to finish each task on the day
   that was projected.
 - Random histories of invitations, demotions and disablings check when a code works.

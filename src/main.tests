@@ -838,6 +838,58 @@ test "a task that's deleted and saved anew doesn't get a finish that was sent me
   })
 }
 
+fn Office.change(self, person: Colleague, changes: Str) {
+  expect @pat.patch("/people/{person.id}", changes).status() == 200
+}
+
+fn Office.expect_undoable(self, ids: Str) {
+  expect @ann.client.get("{@hire}/outlook").json_at("nobody_can_do") == ids
+  expect @pat.get("{@hire}/outlook").text_at("ready_on") == "2027-03-01"
+}
+
+test "a task that nobody can do is accepted and projected, but is flagged" {
+  with_server(() => {
+    at = second_week()
+    saved = save_task(at.pat, "keys", task(30, responsible: :team("facilites")))
+    expect saved.status() == 201 and saved.json_at("team_is_empty") == "true"
+    at.expect_undoable(`["keys"]`)
+
+    at.change(at.ann, `{"teams":["facilites"]}`)
+    expect at.pat.get("/tasks/keys").json_at("team_is_empty") == "false"
+    at.expect_undoable(`["keys"]`)
+
+    at.change(at.tess, `{"teams":["it","facilites"]}`)
+    at.expect_undoable("[]")
+
+    _ = save_task(at.pat, "badge", task(60, responsible: :manager))
+    at.change(at.max, `{"is_disabled":true}`)
+    at.expect_undoable(`["badge"]`)
+  })
+}
+
+test "a team is empty once its members are disabled, and not while one is invited" {
+  with_server(() => {
+    at = open_office([("laptop", task(responsible: :team("it")))])
+    at.change(at.tess, `{"is_disabled":true}`)
+    expect at.pat.get("/tasks/laptop").json_at("team_is_empty") == "true"
+    expect at.outlook().json_at("nobody_can_do") == `["laptop"]`
+
+    expect at.pat.post("/people", `{"name":"tom","teams":["it"]}`).status() == 201
+    expect at.pat.get("/tasks/laptop").json_at("team_is_empty") == "false"
+    expect at.outlook().json_at("nobody_can_do") == "[]"
+  })
+}
+
+test "someone who is put on a team twice is on it until they're taken off" {
+  with_server(() => {
+    at = open_office([("keys", task(responsible: :team("doors")))])
+    for (teams, is_empty) in [(`["doors","doors"]`, false), (`["doors"]`, false), ("[]", true)] {
+      at.change(at.tess, "\{\"teams\":{teams}\}")
+      expect at.pat.get("/tasks/keys").json_at("team_is_empty") == "{is_empty}"
+    }
+  })
+}
+
 // Each hire and their manager are one customer. Personnel and the technician serve them all.
 fn set_up_customer(name: Str) -> Customer {
   pat = log_in("pat")
@@ -969,6 +1021,7 @@ type Action =
   | set_day(model.Person, Hire, DaysAhead, model.Shift?)
   | transfer(Hire, model.Terms)
   | start_again(Hire)
+  | set_technician(model.Person, Bool)
   | wait(Hours)
   | crash
 
@@ -1006,7 +1059,7 @@ fn Pair.act(edit self, action: Action) {
       id = it.agenda().first_where(id => it.is_open(id)) else return
       person =
         model.Person.all.first_where(person => @plain.is_responsible(person, hire.person(), id))
-      @act(:finish(person else panic("every task is someone's"), hire, id))
+      @act(:finish(person else return, hire, id))
     }
     :reopen(person, hire, id) => {
       client = if person is some(caller) { @client(caller) } else { @pat }
@@ -1035,6 +1088,11 @@ fn Pair.act(edit self, action: Action) {
       terms = hiring(@people[Int(hire.person())], @people[Int(model.Person.max)])
       expect @pat.post("/hires", terms).status() == 201
       @plain.start_again(hire.person())
+    }
+    :set_technician(person, is_technician) => {
+      teams = if is_technician { `{"teams":["it"]}` } else { `{"teams":[]}` }
+      expect @pat.patch("/people/{@people[Int(person)].id}", teams).status() == 200
+      @plain.set_technician(person, is_technician)
     }
     :wait(hours) => {
       wait(hours * 1h)
@@ -1139,6 +1197,14 @@ fn Pair.expect_same(self) {
     expect_same_plan(@client(hire.person()).get("{@url(hire)}/plan"), plain)
     outlook = @client(plain.terms.manager).get("{@url(hire)}/outlook")
     expect_same_outlook(outlook, listed.text_at("hires.{i}.ready_on"), plain)
+    expect json.decode<List<Text>>(outlook.json_at("nobody_can_do"))
+      == names_of(@plain.nobody_can_do(hire.person()))
+  }
+
+  described = @pat.get("/tasks")
+  for i in 0..described.int_at("tasks.size") {
+    id = model.Id.from_name(described.text_at("tasks.{i}.id")) else panic("no other is saved")
+    expect described.json_at("tasks.{i}.team_is_empty") == "{@plain.team_is_empty(id)}"
   }
 
   for person in model.Person.all {
@@ -1176,7 +1242,7 @@ fn random_action(edit rng: random.Rng) -> Action {
   (id, person) = (pick(edit rng, model.Id.all), pick(edit rng, model.Person.all))
   hire = pick(edit rng, Hire.all)
   shift = pick(edit rng, model.Shift.all)
-  match rng.below(40) {
+  match rng.below(43) {
     0..=10 => :describe(id, random_task(edit rng), rng.below(3) == 0)
     11 => :delete(id)
     12..=13 => :finish(person, hire, id)
@@ -1188,6 +1254,7 @@ fn random_action(edit rng: random.Rng) -> Action {
     31 => :set_day(person, hire, rng.below(4), none)
     32..=34 => :transfer(hire, random_terms(edit rng))
     35 => :start_again(hire)
+    36..=38 => :set_technician(person, rng.below(3) == 0)
     else => :wait(1 + rng.below(40))
   }
 }

@@ -11,7 +11,7 @@ pub type Minutes = Int where 1 <= it <= 1_000
 pub type Due = Int where -1 <= it <= 4
 pub type Day = Int where 0 <= it <= 8
 
-// Tess and Bo are technicians, so Bo has parts to do for Ann but none for himself.
+// Tess and Bo are technicians at first, so Bo has parts to do for Ann but none for himself.
 pub type Person = ann | bo | max | tess
 pub const hires: List<Person> = [:ann, :bo]
 
@@ -248,6 +248,7 @@ pub fn Onboarding.outlook(self) -> Outlook {
 pub type Model {
   tasks: Map<Id, Task> = Map(),
   onboardings: Map<Person, Onboarding> = Map(),
+  technicians: List<Person> = [:tess, :bo],
   hour: Int = 9,
 }
 
@@ -289,6 +290,20 @@ pub fn Model.transfer(edit self, hire: Person, terms: Terms) -> Bool {
 
 pub fn Model.start_again(edit self, hire: Person) { @onboardings[hire] = Onboarding() }
 
+pub fn Model.set_technician(edit self, person: Person, is_technician: Bool) {
+  @technicians.retain(other => other != person)
+  if is_technician { @technicians.push(person) }
+}
+
+pub fn Model.team_is_empty(self, id: Id) -> Bool {
+  task_in(@tasks, id).responsible == :technician and @technicians.is_empty()
+}
+
+// Nobody in the model is disabled.
+pub fn Model.nobody_can_do(self, hire: Person) -> List<Id> {
+  @of(hire).left().filter(id => not Person.all.any(person => @is_responsible(person, hire, id)))
+}
+
 pub fn Model.may_see(self, person: Person, hire: Person) -> Bool {
   person == hire or person == @onboardings[hire].terms.manager
 }
@@ -304,7 +319,7 @@ pub fn Model.is_responsible(self, person: Person, hire: Person, id: Id) -> Bool 
   match @tasks.get(id)?.responsible {
     some(:hire) => person == hire
     some(:manager) => person == @onboardings[hire].terms.manager
-    some(:technician) => person is :tess | :bo and person != hire
+    some(:technician) => @technicians.has(person) and person != hire
     none => false
   }
 }

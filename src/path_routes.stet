@@ -12,6 +12,7 @@ import ./outlook { Outlook }
 import ./paths
 import ./plans { Slot }
 import ./progress { Work }
+import ./staffing
 import ./state { database, State }
 import ./ties
 
@@ -173,17 +174,19 @@ data OutlookReply is Json {
   held_up_by: List<ForecastReply>,
   also_held_up_by: List<ForecastReply>,
   late: List<ForecastReply>,
+  nobody_can_do: List<Name>,
 }
 
 fn show_outlook(caller: SignedIn<Text>, request: Request, id: Str) -> OutlookReply {
-  now = Clock.now()
+  (now, accounts) = (Clock.now(), database.members())
   database.read(request, state => {
     hire = access.hire(state, access.viewer_for(caller), id)
     catalog = state.catalog()
     ahead = outlook.outlook_for(catalog, hire, hire.terms.date_at(now))
     Outlook { ready_on, finish_dates, held_up_by, waits_for_start } = ahead
-    left = agenda.steps_left(catalog, hire)
-      .map(step => forecast_reply(hire, catalog.entries[step.at], finish_dates[step.at]))
+    steps = agenda.steps_left(catalog, hire)
+    left = steps.map(step => forecast_reply(hire, catalog.entries[step.at], finish_dates[step.at]))
+    unfinished = steps.map(step => catalog.entries[step.at])
     OutlookReply {
       ready_on,
       tasks_left: left.size,
@@ -192,6 +195,7 @@ fn show_outlook(caller: SignedIn<Text>, request: Request, id: Str) -> OutlookRep
       also_held_up_by: ties.also_held_up_by(catalog, ahead)
         .map(at => forecast_reply(hire, catalog.entries[at], finish_dates[at])),
       late: left.filter(forecast => forecast.is_late()),
+      nobody_can_do: staffing.nobody_can_do(state, accounts, id, hire, unfinished),
     }
   })
 }

@@ -19,10 +19,19 @@ pub data Person {
   invited_by: Text? = none,  // Who issued their latest code, and so may still know it.
 }
 
+pub data PersonIndexes { team: store.Index<Name> }
+
+pub PersonIndexes is store.Indexes<Text, Person> {
+  fn add_keys(edit self, _id: Text, person: Person) {
+    for team in person.teams { @team.add(team) }
+  }
+}
+
 pub type State {
-  pub people: store.Table<Text, Person> = store.Table(),       // by account id
+  // People and hires are kept by account id.
+  pub people: store.Table<Text, Person, store.InMemory, PersonIndexes> = store.Table(),
   pub tasks: store.Table<Name, Frozen<Task>> = store.Table(),  // shared with each Catalog
-  pub hires: store.Table<Text, Hire> = store.Table(),          // by account id
+  pub hires: store.Table<Text, Hire> = store.Table(),
 }
 
 pub State is store.Tables

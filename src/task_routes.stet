@@ -8,6 +8,7 @@ import ./catalog { Catalog, Task }
 import ./names { Name }
 import ./paging { Wanted }
 import ./refusals
+import ./staffing { Roster }
 import ./state { database, State }
 
 const max_tasks = 1_000
@@ -21,22 +22,31 @@ pub fn add_routes(edit router: http.Router<Text>) {
   router.write("DELETE /tasks/:id", delete)
 }
 
-data TaskReply is Json { id: Name, task: format.Flat<Task> }
+data TaskReply is Json { id: Name, task: format.Flat<Task>, team_is_empty: Bool }
 
-fn reply_for(id: Name, task: Task) -> TaskReply { TaskReply { id, task: format.Flat(task) } }
+fn reply_for(id: Name, task: Task, edit roster: Roster) -> TaskReply {
+  TaskReply { id, task: format.Flat(task), team_is_empty: roster.team_is_empty(task) }
+}
 
 data TasksReply { tasks: List<TaskReply>, next: Text? }
 TasksReply is Json { writes_null = true }
 
 fn list(_: Staff<Text>, request: Request, wanted: Wanted) -> TasksReply {
+  accounts = database.members()
   database.read(request, state => {
-    page = state.tasks.all().page(wanted.from, wanted.limit, (id, task) => reply_for(id, task))
+    var roster = Roster(state, accounts)
+    page = state.tasks.all()
+      .page(wanted.from, wanted.limit, (id, task) => reply_for(id, task, edit roster))
     TasksReply { tasks: page.items, next: page.next }
   })
 }
 
-fn show(_: Staff<Text>, id: Name) -> TaskReply {
-  reply_for(id, error.found(database.state().tasks.get(id)))
+fn show(_: Staff<Text>, request: Request, id: Name) -> TaskReply {
+  accounts = database.members()
+  database.read(request, state => {
+    var roster = Roster(state, accounts)
+    reply_for(id, error.found(state.tasks.get(id)), edit roster)
+  })
 }
 
 // Work is kept by its task's id, and outlasts the task.
@@ -61,7 +71,7 @@ fn check_id_is_unused(state: State, id: Name) {
 data Saving is http.Query { restore: Bool = false }
 
 fn save(staff: Staff<Text>, request: Request, id: Name, saving: Saving, task: Task) -> Response {
-  database.write(request, staff, (state, _) => {
+  database.write(request, staff, (state, tx) => {
     is_new = not state.tasks.has(id)
     if is_new and not saving.restore { check_id_is_unused(state, id) }
     if is_new and state.tasks.size() >= max_tasks {
@@ -77,7 +87,8 @@ fn save(staff: Staff<Text>, request: Request, id: Name, saving: Saving, task: Ta
       }
     }
 
-    http.json_of(if is_new { 201 } else { 200 }, reply_for(id, task))
+    var roster = Roster(state, tx.members)
+    http.json_of(if is_new { 201 } else { 200 }, reply_for(id, task, edit roster))
   })
 }
 
