@@ -53,7 +53,7 @@ api $pat GET /hires/$id/outlook                     # held up by the laptop
 | `POST /hires`, `PATCH DELETE /hires/:id` | personnel | Start, transfer or erase an onboarding. A transfer lists the tasks `added`, `dropped` and `kept` |
 | `GET /hires`, `GET /hires/:id` | hire, manager, personnel | Their terms, and in the list their `ready_on` |
 | `PUT DELETE /hires/:id/days/:date` | hire, manager, personnel | Set the `minutes` of a holiday or another special day |
-| `GET /hires/:id/path` | hire, manager, personnel | Every task, with its status and why it's required |
+| `GET /hires/:id/path` | hire, manager, personnel | Every task, with its status, why it's required, and its `logged` minutes by date |
 | `GET /hires/:id/plan` | hire, manager, personnel | What to do today. Ask again after finishing a task |
 | `GET /hires/:id/outlook` | hire, manager, personnel | `ready_on`, the chain of tasks that it's `held_up_by`, those that tie with them in `also_held_up_by`, what will be `late`, and what `nobody_can_do` |
 | `GET /work` | manager, technician | Their open parts for all hires, with the most urgent first |

@@ -658,6 +658,20 @@ test "a long task is offered in parts, and logged time counts toward it and the 
   })
 }
 
+test "a step shows the minutes that were logged on each date, without zeros" {
+  with_server(() => {
+    at = open_office([("course", task(150))])
+    expect at.step("course", "logged") == `{}`
+    for minutes in [10, 0, 30] {
+      _ = at.log_time(at.ann, "course", minutes)
+      wait(day)
+    }
+
+    _ = at.finish(at.ann, "course")
+    expect at.step("course", "logged") == `{"2027-03-01":10,"2027-03-03":30}`
+  })
+}
+
 test "time is logged only by the hire, on an open task of their own" {
   with_server(() => {
     at = open_office(hospital())
@@ -1138,6 +1152,8 @@ fn expect_same_path(path: Reply, plain: Onboarding) {
     }
 
     expect path.text_at("steps.{at}.status") == status
+    logged = Map.of(plain.logged(id), ((on, minutes)) => (date_of(on), minutes))
+    expect path.json_at("steps.{at}.logged") == json.encode(logged)
   }
 }
 

@@ -115,6 +115,14 @@ fn Onboarding.minutes_left(self, id: Id) -> Int {
   max(@task(id).minutes - @efforts.filter(it => it.task == id).sum(it => it.minutes), 1)
 }
 
+// The days with some minutes logged for this task, and those minutes.
+pub fn Onboarding.logged(self, id: Id) -> List<(Int, Int)> {
+  @efforts
+    .filter(it => it.task == id and not it.is_finish and it.minutes > 0)
+    .map(it => (it.day, it.minutes))
+    .sorted()
+}
+
 pub fn Onboarding.available(self) -> Int {
   if @today < @terms.start { return 0 }
   (@special_days.get(@today) else @terms.week[@today.floor_mod(7)]).minutes

@@ -6,7 +6,7 @@ import server/verbs { Verbs }
 import ./access
 import ./agenda
 import ./catalog { Catalog, Entry, Group, Responsible }
-import ./hires { Hire }
+import ./hires { DayMinutes, Hire }
 import ./names { Name }
 import ./outlook { Outlook }
 import ./paths
@@ -31,6 +31,7 @@ data StepReply is Json {
   title: Text,
   status: Status,
   finished: FinishReply?,
+  logged: Map<Date, DayMinutes>,
   details: Text,
   minutes: Int,
   responsible: Responsible,
@@ -58,6 +59,7 @@ fn step_reply(state: State, hire: Hire, entry: Entry, take needed_for: List<Name
     status: status_of(hire.work, entry),
     finished: hire.work.finished.get(entry.id)
       .map(it => FinishReply { by: state.name_of(it.by), on: it.on }),
+    logged: hire.work.days_logged(entry.id),
     details: task.details,
     minutes: task.minutes,
     responsible: task.responsible,

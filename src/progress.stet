@@ -61,6 +61,12 @@ pub fn Work.minutes_spent_on(self, day: Date) -> Int {
     + @logged.values().sum(days => days.get(day) else 0)
 }
 
+// The days on which time was logged for a task, earliest first.
+pub fn Work.days_logged(self, id: Name) -> Map<Date, DayMinutes> {
+  days = @logged.get(id) else return Map()
+  Map.of(days.keys().filter(day => days[day] > 0).sorted(), day => (day, days[day]))
+}
+
 // A task that has overrun its duration still takes a minute, so that it's offered until it's
 // finished.
 pub fn Work.minutes_left(self, entry: Entry) -> TaskMinutes {
