@@ -60,6 +60,7 @@ api $pat GET /hires/$id/outlook                     # held up by the laptop
 | `PUT /hires/:id/tasks/:task/done` | whoever is responsible | Finish a task |
 | `DELETE /hires/:id/tasks/:task/done` | the same, or personnel | Take that back |
 | `PUT /hires/:id/tasks/:task/time` | hire | Log `minutes_today` on a task that isn't finished yet |
+| `PUT /hires/:id/tasks/:task/time/:date` | hire | Replace its `minutes` for today or one of the 60 days before |
 
 - A task's `responsible` is `"hire"`, `"manager"` or `{"team": NAME}`. Its `audience` is a list of
   groups, and a hire is in a group if they match each `job`, `site` and `contract` that it gives. So

@@ -904,6 +904,77 @@ test "someone who is put on a team twice is on it until they're taken off" {
   })
 }
 
+fn Office.correct(self, who: TestClient, id: Str, date: Str, minutes: Int) -> Reply {
+  who.put("{@hire}/tasks/{id}/time/{date}", json.object().put("minutes", minutes).finish())
+}
+
+test "a hire puts right the time that they logged on an earlier day" {
+  with_server(() => {
+    at = second_week([("course", task(600))])
+    expect at.correct(at.ann.client, "course", "2027-02-26", 500).status() == 204
+    expect at.plan().int_at("tasks.0.minutes") == 100
+
+    expect at.correct(at.ann.client, "course", "2027-02-26", 50).status() == 204
+    plan = at.plan()
+    expect plan.int_at("tasks.0.minutes") == 240 and plan.json_at("tasks.0.is_part") == "true"
+    expect plan.int_at("minutes_spent") == 0 and at.outlook().text_at("ready_on") == "2027-03-03"
+    expect at.step("course", "logged") == `{"2027-02-26":50}`
+  })
+}
+
+test "time is corrected only by the hire, up to 60 days back, on an open task of their own" {
+  with_server(() => {
+    at = second_week([
+      ("course", task(600)),
+      ("exam", task(after: ["course"])),
+      ("welcome", task(responsible: :manager)),
+    ])
+    ann = at.ann.client
+    for date in ["{date_of(1)}", "{date_of(-61)}", "9999-12-31", "2027-02-30", "friday"] {
+      refused = at.correct(ann, "course", date, 50)
+      expect refused.status() == 400 and refused.text_at("field") == "date"
+    }
+
+    for back in [0, 60] {
+      expect at.correct(ann, "course", "{date_of(-back)}", 50).status() == 204
+    }
+
+    friday = "2027-02-26"
+    for minutes in [-1, 1_441] {
+      expect at.correct(ann, "course", friday, minutes).status() == 400
+    }
+
+    for (other, status) in [(at.max.client, 403), (at.pat, 403), (at.tess.client, 404)] {
+      expect at.correct(other, "course", friday, 50).status() == status
+    }
+
+    expect at.correct(at.max.client, "welcome", friday, 50).text_at("error") == "not_hires_task"
+    expect at.correct(ann, "exam", friday, 50).json_at("tasks") == `["course"]`
+
+    _ = at.finish(at.ann, "course")
+    finished = at.correct(ann, "course", friday, 50)
+    expect finished.status() == 409 and finished.text_at("error") == "finished"
+    expect at.step("course", "logged") == `{"2026-12-31":50,"2027-03-01":50}`
+  })
+}
+
+test "corrections of two days at once are both kept, and a finish counts those before it" {
+  with_server(() => {
+    at = second_week([("course", task(600))])
+    statuses = simulate(only: [], () => tasks.map_index(3, i => {
+      if i == 2 { return at.finish(at.ann, "course").status() }
+      at.correct(at.ann.client, "course", "{date_of(i - 4)}", 100 + i).status()
+    }))
+
+    logged = json.decode<Map<Text, Int>>(at.step("course", "logged"))
+    for i in 0..2 {
+      expect (statuses[i], logged.get("{date_of(i - 4)}")) is (204, some(_)) | (409, none)
+    }
+
+    expect statuses[2] == 204 and at.plan().int_at("minutes_spent") == 600 - logged.values().sum()
+  })
+}
+
 // Each hire and their manager are one customer. Personnel and the technician serve them all.
 fn set_up_customer(name: Str) -> Customer {
   pat = log_in("pat")
@@ -924,6 +995,7 @@ fn set_up_customer(name: Str) -> Customer {
   _ = pat.patch(url, json.object().put("contract", name).finish())
   _ = manager.client.put("{url}/days/2027-03-02", `{"minutes":30}`)
   _ = hire.client.put("{url}/tasks/handbook/time", `{"minutes_today":10}`)
+  _ = hire.client.put("{url}/tasks/handbook/time/2027-02-26", `{"minutes":20}`)
   _ = hire.client.put("{url}/tasks/safety/done", "")
   _ = hire.client.delete("{url}/tasks/safety/done")
   _ = hire.client.put("{url}/tasks/safety/done", "")
@@ -965,6 +1037,10 @@ test "a former manager keeps nothing of their hire" {
   access_test.run(with_server, set_up_customer, left_out.map(route => :untested(route)))
 }
 
+// After a scene, two_worlds tries each of its words in each part of a path, which for this route's
+// three parts is more requests than a test may make. So the scenes send it themselves.
+const sent_in_the_scene: [Str] = ["PUT /hires/:id/tasks/:task/time/:date"]
+
 test "another hire, their manager and another team can't tell that someone is a hire" {
   set_time_limit(5m)
   two_worlds.run(with_server, worlds => {
@@ -976,6 +1052,7 @@ test "another hire, their manager and another team can't tell that someone is a 
       outsiders: [at.ann.client, at.max.client, sid.client, anonymous()],
       () => {
         hired = at.pat.post("/hires", hiring(bo, mel))
+        _ = bo.client.put("/hires/{bo.id}/tasks/handbook/time/2027-02-26", `{"minutes":20}`)
         _ = bo.client.put("/hires/{bo.id}/tasks/safety/done", "")
         hired
       },
@@ -985,13 +1062,17 @@ test "another hire, their manager and another team can't tell that someone is a 
       for id in ["laptop", "welcome", "safety", "york-tour", "no-such-task"] {
         url = "/hires/{bo.id}/tasks/{id}"
         _ = outsider.client.put("{url}/time", `{"minutes_today":5}`)
+        for date in ["2027-03-01", "2027-03-02", "2026-01-01", "friday"] {
+          _ = outsider.client.put("{url}/time/{date}", `{"minutes":5}`)
+        }
+
         _ = outsider.client.put("{url}/done", "")
         _ = outsider.client.delete("{url}/done")
       }
     }
 
     worlds.also_get(["/hires?limit=1", "/work?limit=1"])
-  })
+  }, except: sent_in_the_scene)
 }
 
 test "a technician can't tell how the rest of an onboarding is going" {
@@ -1001,17 +1082,20 @@ test "a technician can't tell how the rest of an onboarding is going" {
     _ = worlds.secretly(owner: at.ann.client, outsiders: [at.tess.client], () => {
       _ = at.ann.client.put("{at.hire}/days/2027-03-02", `{"minutes":0}`)
       _ = at.log_time(at.ann, "handbook", 10)
+      _ = at.correct(at.ann.client, "handbook", "2027-02-26", 20)
       _ = at.finish(at.max, "welcome")
       _ = at.pat.patch(at.hire, `{"contract":"permanent","week":{"mon":60}}`)
+      _ = at.pat.patch(at.hire, `{"time_zone":"Pacific/Honolulu"}`)
       at.finish(at.ann, "safety")
     })
 
     for id in ["welcome", "safety", "handbook", "records", "laptop"] {
       _ = at.log_time(at.tess, id, 5)
+      _ = at.correct(at.tess.client, id, "2027-03-01", 5)
       _ = at.finish(at.tess, id)
       _ = at.tess.client.delete("{at.hire}/tasks/{id}/done")
     }
-  })
+  }, except: sent_in_the_scene)
 }
 
 // This sends thousands of generated requests, and fails if one breaks a rule in state.stet, causes
@@ -1023,6 +1107,7 @@ test "no sequence of requests breaks a rule" (seed: request_search.Seed) {
 type Hire = ann | bo
 type Hours = Int where 1 <= it <= 40
 type Logged = Int where 0 <= it <= 150
+type DaysBack = Int where -1 <= it <= 61
 type DaysAhead = Int where 0 <= it <= 3
 
 type Action =
@@ -1032,6 +1117,7 @@ type Action =
   | finish_open(Hire)
   | reopen(model.Person?, Hire, model.Id)
   | log(Hire, model.Id, Logged)
+  | correct(Hire, model.Id, Logged, DaysBack)
   | set_day(model.Person, Hire, DaysAhead, model.Shift?)
   | transfer(Hire, model.Terms)
   | start_again(Hire)
@@ -1083,7 +1169,13 @@ fn Pair.act(edit self, action: Action) {
     :log(hire, id, minutes) => {
       body = json.object().put("minutes_today", minutes).finish()
       status = @client(hire.person()).put("{@url(hire)}/tasks/{id.name}/time", body).status()
-      expect status < 500 and (status == 204) == @plain.log(hire.person(), id, minutes)
+      expect status < 500 and (status == 204) == @plain.log(hire.person(), id, minutes, 0)
+    }
+    :correct(hire, id, minutes, back) => {
+      url = "{@url(hire)}/tasks/{id.name}/time/{date_of(@plain.of(hire.person()).today - back)}"
+      status =
+        @client(hire.person()).put(url, json.object().put("minutes", minutes).finish()).status()
+      expect status < 500 and (status == 204) == @plain.log(hire.person(), id, minutes, back)
     }
     :set_day(person, hire, ahead, shift) => {
       special = @plain.of(hire.person()).today + ahead
@@ -1258,7 +1350,7 @@ fn random_action(edit rng: random.Rng) -> Action {
   (id, person) = (pick(edit rng, model.Id.all), pick(edit rng, model.Person.all))
   hire = pick(edit rng, Hire.all)
   shift = pick(edit rng, model.Shift.all)
-  match rng.below(43) {
+  match rng.below(48) {
     0..=10 => :describe(id, random_task(edit rng), rng.below(3) == 0)
     11 => :delete(id)
     12..=13 => :finish(person, hire, id)
@@ -1271,6 +1363,10 @@ fn random_action(edit rng: random.Rng) -> Action {
     32..=34 => :transfer(hire, random_terms(edit rng))
     35 => :start_again(hire)
     36..=38 => :set_technician(person, rng.below(3) == 0)
+    39..=43 => {
+      minutes = pick<Logged>(edit rng, [0, 10, 150])
+      :correct(hire, id, minutes, pick<DaysBack>(edit rng, [-1, 0, 1, 1, 2, 60, 61]))
+    }
     else => :wait(1 + rng.below(40))
   }
 }

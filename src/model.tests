@@ -351,15 +351,18 @@ pub fn Model.reopen(edit self, person: Person?, hire: Person, id: Id) -> Bool {
   true
 }
 
-pub fn Model.log(edit self, hire: Person, id: Id, minutes: Int) -> Bool {
+pub fn Model.log(edit self, hire: Person, id: Id, minutes: Int, days_back: Int) -> Bool {
+  if days_back < 0 or days_back > 60 { return false }
+
   it = @of(hire)
   if not it.path().has(id) or not @is_responsible(hire, hire, id) or not it.is_open(id) {
     return false
   }
 
   edit efforts = @onboardings[hire].efforts
-  efforts.retain(effort => not (effort.task == id and effort.day == it.today))
-  efforts.push(Effort { task: id, day: it.today, minutes, is_finish: false })
+  day = it.today - days_back
+  efforts.retain(effort => not (effort.task == id and effort.day == day))
+  efforts.push(Effort { task: id, day, minutes, is_finish: false })
   true
 }
 

@@ -1,6 +1,7 @@
 // The routes by which hires, managers and technicians do their parts.
 import error
 import json { Json }
+import time { Date }
 import server/http { Request, Response, SignedIn }
 import server/verbs { Verbs }
 import ./access
@@ -10,10 +11,13 @@ import ./progress { Blocked, Finish }
 import ./refusals
 import ./state { database }
 
+const max_days_back = 60
+
 pub fn add_routes(edit router: http.Router<Text>) {
   router.write("PUT /hires/:id/tasks/:task/done", finish)
   router.write("DELETE /hires/:id/tasks/:task/done", reopen)
-  router.write("PUT /hires/:id/tasks/:task/time", log_time)
+  router.write("PUT /hires/:id/tasks/:task/time", log_today)
+  router.write("PUT /hires/:id/tasks/:task/time/:date", correct_time)
 }
 
 fn too_early(blocked: Blocked) -> error.Error {
@@ -51,12 +55,43 @@ fn reopen(caller: SignedIn<Text>, request: Request, id: Str, task: Name) -> Resp
 
 data TimeSpent is Json { minutes_today: DayMinutes }
 
-fn log_time(
+fn log_today(
   caller: SignedIn<Text>,
   request: Request,
   id: Str,
   task: Name,
   spent: TimeSpent,
+) -> Response {
+  log_time(caller, request, id, task, none, spent.minutes_today)
+}
+
+data Correction is Json { minutes: DayMinutes }
+
+fn correct_time(
+  caller: SignedIn<Text>,
+  request: Request,
+  id: Str,
+  task: Name,
+  date: Str,
+  correction: Correction,
+) -> Response {
+  day = Date.parse(date) else fail bad_date()
+  log_time(caller, request, id, task, day, correction.minutes)
+}
+
+fn bad_date() -> error.Error {
+  reason = error.bad_request("must be today or one of the {max_days_back} days before it")
+  error.with_field(reason, "date")
+}
+
+// `date` is none for the hire's today.
+fn log_time(
+  caller: SignedIn<Text>,
+  request: Request,
+  id: Str,
+  task: Name,
+  date: Date?,
+  minutes: DayMinutes,
 ) -> Response {
   database.write(request, caller, (state, tx) => {
     var (hire, entry) = access.own_task(state, access.writer_for(tx), id, task)
@@ -64,12 +99,16 @@ fn log_time(
       fail error.conflict("time is logged only for a hire's own tasks", code: "not_hires_task")
     }
 
+    // Only the hire gets this far. To anyone else, this refusal would give away their time zone.
+    today = hire.terms.date_at(tx.now)
+    day = date else today
+    if not (0 <= today.day_number() - day.day_number() <= max_days_back) { fail bad_date() }
+
     if hire.work.is_finished(task) {
       fail error.conflict("it's already finished", code: "finished")
     }
 
-    today = hire.terms.date_at(tx.now)
-    hire.work.log(entry, today, spent.minutes_today) catch blocked { fail too_early(blocked) }
+    hire.work.log(entry, day, minutes) catch blocked { fail too_early(blocked) }
     state.hires.put(id, hire)
     http.empty(204)
   })
