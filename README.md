@@ -116,8 +116,8 @@ right hire and date, and writes its answer into the reply, is only tested.
   own. Finding the date in a time zone is only tested.
 - A finish is never rewritten. Short of erasing the hire, it's removed only by whoever is
   responsible or by personnel, and only while no finished task has it as a prerequisite.
-- Only the hire changes the time that they've logged. Only they, their manager and personnel set
-  special days.
+- Only the hire changes the time that they've logged, and doing so changes no finish. Only they,
+  their manager and personnel set special days.
 
 **Proved of every route,** though not checked again as it runs: the calls that set someone's role,
 disable or enable them, wipe their password or give them a code are made only in a change by
@@ -125,7 +125,8 @@ personnel. The first of personnel comes from the settings. That signing in gives
 role, and that personnel's routes change just whom they name, are only tested.
 
 The function that takes a task back is also proved to touch no other work, and to return just that
-task's minutes. That the route changes nothing more is only tested.
+task's minutes. The one that logs or corrects time is proved to set that task's minutes for that
+date, and no others. That the routes change nothing more, and the limit of 60 days, are only tested.
 
 **Only checked at run time:** no task waits on itself or on a missing task (on every change to the
 tasks), and sorting the tasks loses none (each time that they're loaded).

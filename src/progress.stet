@@ -53,6 +53,10 @@ pub spec fn Work.time_logged(self, id: Name) -> Int {
   if @logged.has(id) { @logged[id].values().sum() } else { 0 }
 }
 
+spec fn Work.time_logged_on(self, id: Name, day: Date) -> Int {
+  if @logged.has(id) { minutes_in(@logged[id], day) } else { 0 }
+}
+
 pub fn Work.minutes_spent_on(self, day: Date) -> Int {
   claim result == @time_used(day)
   claim result >= 0
@@ -88,6 +92,20 @@ pub fn Work.log(edit self, entry: Entry, day: Date, minutes: DayMinutes) {
     every date: Date {
       @time_used(date)
         == (old self).time_used(date) + if date == day { minutes - earlier } else { 0 }
+    }
+  }
+
+  // So a correction leaves each task's minutes on every other day as they were.
+  claim if succeeds {
+    every id: Name {
+      every date: Date {
+        @time_logged_on(id, date)
+          == if id == entry.id and date == day {
+            minutes
+          } else {
+            (old self).time_logged_on(id, date)
+          }
+      }
     }
   }
 

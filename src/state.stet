@@ -159,7 +159,7 @@ pub State is saved_state.Stored {
     )
     proved require kept_reopened_rightly
 
-    // A plan is only as good as the next three, which guard the minutes that it's made to fit.
+    // A plan is only as good as the next four, which guard the minutes that it's made to fit.
     recorded_truly = all_edits(before, after, (_, earlier, later) => {
       later.work.finished.all((task, finish) => {
         earlier.work.is_finished(task)
@@ -182,6 +182,13 @@ pub State is saved_state.Stored {
     kept_logged_by_hire =
       tx.keeps_rule("only the hire changes the time that they've logged", logged_by_hire)
     proved require kept_logged_by_hire
+
+    logged_alone = all_edits(before, after, (_, earlier, later) => {
+      earlier.work.logged == later.work.logged or earlier.work.finished == later.work.finished
+    })
+
+    kept_logged_alone = tx.keeps_rule("a change to logged time changes no finish", logged_alone)
+    proved require kept_logged_alone
 
     days_set_rightly = all_edits(before, after, (id, earlier, later) => {
       is_personnel

@@ -120,6 +120,13 @@ test "only the hire changes the time that they've logged" {
   ) == (user == "ann")
 }
 
+test "a change to logged time changes no finish" {
+  expect not is_allowed("ann", state => {
+    state.change_ann(ann => ann.work.log(unblocked("course"), march(1), 0))
+    state.take_back("tour")
+  })
+}
+
 test "only the hire, their manager and personnel set special days" {
   user = each("pat", "ann", "max", "tess")
   expect is_allowed(user, state => state.change_ann(ann => ann.special_days[march(2)] = 0))
