@@ -4,6 +4,7 @@
 PROGRAM is the server, and PORT is a free port. HIRES sets how many hires there are
 while the lists are timed. The rest are added last, to reach the limit.
 """
+import datetime
 import http.client
 import json
 import os
@@ -91,6 +92,25 @@ def fill(pat, manager):
     return hires[0]
 
 
+def correct_every_day(ann, ann_id, task):
+    """Stops short of the oldest day, which midnight could put out of reach."""
+    today = datetime.datetime.now(datetime.timezone.utc).date()
+    for back in range(60):
+        date = today - datetime.timedelta(back)
+        route = "PUT /hires/{}/tasks/{}/time/{}"
+        call(ann, route, ann_id, task, date, body={"minutes": 1}, status=204)
+
+
+def reuse_last_id(pat, hire):
+    """Only this hire has work under the id, so all of those before them are looked at."""
+    last, task = task_id(TASKS - 1), {**largest_task(TASKS - 1), "prerequisites": []}
+    call(pat, "PUT /tasks/{}", last, body=task)
+    call(join(hire), "PUT /hires/{}/tasks/{}/done", hire["id"], last, status=204)
+    call(pat, "DELETE /tasks/{}", last, status=204)
+    assert call(pat, "PUT /tasks/{}", last, body=task, status=409)["error"] == "id_has_work"
+    call(pat, "PUT /tasks/{}?restore=true", last, body=task, status=201)
+
+
 def main():
     server = start()
     try:
@@ -104,6 +124,7 @@ def main():
         assert len(call(pat, "GET /hires?limit=200")["hires"]) == min(HIRES, 200)
         assert call(pat, "GET /tasks?limit=200")["tasks"]
         assert call(ann, "GET /hires/{}/plan", ann_id)["tasks"] == []
+        assert len(call(ann, "GET /hires/{}/outlook", ann_id)["also_held_up_by"]) == 49
         for number in range(100):
             call(tess, "PUT /hires/{}/tasks/{}/done", ann_id, task_id(number), status=204)
         assert len(call(pat, "PATCH /hires/{}", ann_id, body={"site": "york"})["kept"]) == 100
@@ -116,10 +137,14 @@ def main():
         assert [slot["task"] for slot in plan["tasks"]] == [task_id(100)]
         assert len(call(ann, "GET /hires/{}/outlook", ann_id)["held_up_by"]) == TASKS - 100
         call(tess, "DELETE /hires/{}/tasks/{}/done", ann_id, task_id(0), status=204)
+        correct_every_day(ann, ann_id, task_id(100))
+        steps = call(ann, "GET /hires/{}/path", ann_id)["steps"]
+        assert sum(len(step["logged"]) for step in steps) == 60
 
         for number in range(HIRES, MAX_HIRES):
-            add_hire(pat, manager, number)
+            hire = add_hire(pat, manager, number)
         add_hire(pat, manager, MAX_HIRES, status=409)
+        reuse_last_id(pat, hire)
 
         server.terminate()
         assert server.wait(30) == 0, "the server didn't stop cleanly"
