@@ -72,7 +72,7 @@ api $pat GET /hires/$id/outlook                     # held up by the laptop
   `skip` of up to 10,000.
 - A refusal has an `error` code and a `message`, and any `field` or `tasks` at fault, each once.
 
-NOTES.md has the finer rules, and the questions that the brief leaves open.
+NOTES.md has the finer rules.
 
 ## How it's checked
 
@@ -132,11 +132,12 @@ date, and no others. That the routes change nothing more, and the limit of 60 da
 tasks), and sorting the tasks loses none (each time that they're loaded).
 
 **Only tested:** that the routes accept valid requests, what will be `late`, which tasks nobody can
-do, the work queue, the lists in a refusal or a transfer's reply, the rest of accounts, the limits on
-sizes, and what survives a crash.
+do, the work queue, the lists in a refusal or a transfer's reply, the rest of accounts, the limits
+on sizes, and what survives a crash.
 - Random runs compare the server with a plain model in src/model.tests. It has two hires, and varies
   contracts, time zones, weeks, special days, a team and the catalog. It checks paths, plans, queues
-  and their order, reused ids, empty teams and all of the outlook.
+  and their order, reused ids, corrected time, empty teams and the outlook. Nobody in it is
+  disabled, so only examples check what `nobody_can_do` then.
 - On thousands of catalogs, a hire who follows their real plans has to finish each task on the day
   that was projected.
 - Random histories of invitations, demotions and disablings check when a code works.
