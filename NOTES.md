@@ -1,13 +1,16 @@
 # Notes
 
 ## Open questions
-None.
+- Should a new task under a deleted id inherit that id's restarted clocks? It does, as it's the same
+  id, and a clock isn't work that would hold it. So a moved hire may get a later due date for it.
+- Should a transfer's `kept` be sorted, as `redo` is? It's in the path's order, as it always was.
 
 ## Rules that must always hold
 1. I'm never offered a task, and nobody can finish one for me, before its prerequisites are
    finished. Those are the ones that it lists.
 2. My path has every task that I need, and each only once, however many reasons there are for it.
-3. A transfer or a new start date never costs me work that I've finished.
+3. A transfer or a new start date keeps all of my work that still applies, and erases none. If I'm
+   moved straight back, my finishes and minutes are as they were.
 4. My plan for a day, with what I've already done that day, never takes more minutes than I have.
 5. Only the person who's responsible for a task can finish it.
 6. Only I, my manager and personnel can see my onboarding. A technician sees just their part of it.
@@ -19,20 +22,45 @@ None.
 10. Nobody but personnel can change who is personnel or who is disabled, or give anyone a new code.
 11. A new task never starts out finished or part done for me, unless personnel asked to restore it.
 12. Correcting one day's time changes no other day's minutes, and no finish.
+13. A task that's once per job, site or contract never counts as finished or part done for me
+    through work that I did in another.
+14. A preview changes nothing.
 
 ## Other rules
 - A prerequisite joins the path of a hire who isn't in its audience.
 - A task that's longer than any of the hire's days is offered in parts, and the hire logs the time
   that they spend on it.
-- After a transfer, finished work still applies whenever the same task is on the new path. Work that
-  has to be redone at each site needs a task for each site.
+- A position is a job, site and contract, and a move is a change to any of them. Each finish and
+  each logged minute remembers the hire's position when it was recorded, even a correction of a day
+  before a move. Work from before there were positions takes the one that the hire had at the
+  upgrade.
+- Work applies while the hire matches its position in every field of the task's `once_per`. A task
+  is finished just when it has a finish that applies, and only minutes that apply shorten it.
+- Other work is kept, and applies again if the hire moves back. It still uses up the day on which it
+  was done, and still holds a deleted task's id.
+- Logging or correcting time replaces all of that date's minutes that apply, and no others. `logged`
+  shows only those that apply, added up by date.
+- If several finishes apply, the one recorded last is the task's `finished`. `earlier` goes by the
+  order of recording too, even if a change of time zone gave a later finish an earlier date.
+- A task that has to be redone blocks the unfinished tasks that list it. Finished ones stay
+  finished.
+- A move restarts the clock of each task that it adds to the path, and of each task on the new path
+  whose `once_per` names a field that changed, even if it's finished or has no `due_day` yet.
+  Nothing else restarts one. If the move changes the time zone too, the date is the one in the new
+  zone.
+- A task whose clock was restarted is due on the later of the start date plus its `due_day`, and the
+  date of its last restart plus its `due_day`, with a negative one counted as 0.
+- A transfer's `redo` has the new path's tasks that were finished before it and aren't after it,
+  even those that weren't on the old path. Its `ready_on` is left out if the outlook has none.
+- A preview neither uses up an `idempotency-key` nor looks at one. A `preview` that isn't `true` or
+  `false` gets 400.
 - An edit of the tasks reaches every hire at once, even one who has finished, until personnel erase
-  their onboarding. What they've finished stays finished.
+  their onboarding. What they've finished stays finished, unless a new `once_per` reopens it.
 - A new prerequisite of a finished task doesn't block the tasks after that one. It joins the path,
   and the hire isn't ready without it, but it doesn't take their urgency. To make them wait,
   personnel list it among their prerequisites too.
-- A task's deadline is the earliest due day of itself and the unfinished tasks that wait for it. The
-  earliest comes first, then the task with the longest chain of work behind it, and then by id.
+- A task's deadline is the earliest due date of itself and the unfinished tasks that wait for it.
+  The earliest comes first, then the task with the longest chain of work behind it, and then by id.
 - A task that doesn't fit in what's left of the day is passed over for a smaller one.
 - Finishing one of the hire's tasks uses up its unlogged minutes that day, and taking it back
   returns them. A task that has overrun still counts as one minute.
@@ -42,7 +70,9 @@ None.
 - A hire can't be their own manager, or do a team's task for themselves.
 - A technician's part includes the hire's name, site and start date, and the day that it's needed
   by. If they can't finish it or take it back, the refusal names the tasks in their way.
-- A task can't be taken back while a finished task has it as a prerequisite.
+- Taking a task back removes all of its finishes that apply, and no others. It's refused while a
+  finished task has it as a prerequisite, unless that task's `finished` was recorded in a position
+  where none of them would apply.
 - A task can't be deleted while another has it as a prerequisite.
 - Finished work that leaves the path is remembered, and counts again if its task comes back.
 - While any hire has a finish or some logged minutes under a deleted task's id, saving a task under
