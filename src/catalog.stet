@@ -19,6 +19,13 @@ pub type Responsible = hire | manager | team(Name)
 // What a hire's path is built from.
 pub data Position { job: Name, site: Name, contract: Name }
 
+pub type PositionField = job | site | contract
+
+// The fields of a position that a task has to be done again for.
+pub type OncePer = List<PositionField>
+  where PositionField.all.all(field => it.count(other => other == field) <= 1),
+    "can't name a field twice"
+
 // The hires who match every field that's given. With none given, that's everyone.
 pub data Group is Json { job: Name? = none, site: Name? = none, contract: Name? = none }
 
@@ -42,6 +49,22 @@ pub data Task is Json {
   audience: Audience,
   responsible: Responsible,
   due_day: DueDay?,
+  once_per: OncePer = [],
+}
+
+// Whether work on this task that was done in one position applies in another.
+pub fn Task.carries_over(self, from: Position, to: Position) -> Bool {
+  // It's left behind just if the task is once per something that differs.
+  claim result
+    != ((@once_per.has(:job) and from.job != to.job)
+      or (@once_per.has(:site) and from.site != to.site)
+      or (@once_per.has(:contract) and from.contract != to.contract))
+
+  @once_per.all(field => match field {
+    :job => from.job == to.job
+    :site => from.site == to.site
+    :contract => from.contract == to.contract
+  })
 }
 
 pub fn Task.is_for(self, position: Position) -> Bool {

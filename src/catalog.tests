@@ -22,3 +22,17 @@ test "a hire has to match every field of a group, and any group of an audience" 
   expect not task(audience: [Group { site: "leeds", contract: "permanent" }]).is_for(position)
   expect task(audience: [Group { job: "porter" }, Group { site: "leeds" }]).is_for(position)
 }
+
+test "work carries over unless the task is once per something that differs" {
+  from = Position { job: "nurse", site: "leeds", contract: "temp" }
+  (field, to) = each<(PositionField, Position)>(
+    (:job, Position { ..from, job: "porter" }),
+    (:site, Position { ..from, site: "york" }),
+    (:contract, Position { ..from, contract: "permanent" }),
+  )
+  expect task().carries_over(from, to)
+  expect task(once_per: PositionField.all.filter(other => other != field)).carries_over(from, to)
+  expect not task(once_per: [field]).carries_over(from, to)
+  expect not task(once_per: [:job, :site, :contract]).carries_over(from, to)
+  expect task(once_per: [:job, :site, :contract]).carries_over(to, to)
+}

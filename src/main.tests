@@ -255,6 +255,26 @@ test "personnel describe, change and delete tasks" {
   })
 }
 
+test "a task may be once per job, site or contract, each named once" {
+  with_server(() => {
+    pat = log_in("pat")
+    exits = `{"title":"Fire exits","minutes":60,"audience":[{}],"responsible":"hire"}`
+    expect pat.put("/tasks/exits", exits).json_at("once_per") == "[]"
+
+    for (fields, status) in [
+      (`["site","contract","job"]`, 200),
+      (`["team"]`, 400),
+      (`["site","site"]`, 400),
+      (`["site","job","site"]`, 400),
+    ] {
+      body = exits.replace(`"minutes"`, "\"once_per\":{fields},\"minutes\"")
+      expect pat.put("/tasks/exits", body).status() == status
+    }
+
+    expect pat.get("/tasks/exits").json_at("once_per") == `["site","contract","job"]`
+  })
+}
+
 test "a change that would leave a task waiting forever is refused, and names the tasks" {
   with_server(() => {
     pat = log_in("pat")
@@ -982,7 +1002,7 @@ fn set_up_customer(name: Str) -> Customer {
   technician = new_colleague(pat, "{name}-technician", ["it"])
   for (id, task) in hospital() { _ = save_task(pat, id, task) }
   _ = save_task(pat, name, Task {
-    ..task(audience: [Group { contract: name }], due_day: -1),
+    ..task(audience: [Group { contract: name }], due_day: -1, once_per: [:contract]),
     title: name,
   })
 

@@ -12,8 +12,9 @@ pub fn task(
   audience: catalog.Audience = [Group {}],
   responsible: Responsible = :hire,
   due_day: catalog.DueDay? = none,
+  once_per: catalog.OncePer = [],
 ) -> Task {
-  Task { title: "A task", minutes, prerequisites: after, audience, responsible, due_day }
+  Task { title: "A task", minutes, prerequisites: after, audience, responsible, due_day, once_per }
 }
 
 pub fn catalog_of(tasks: [(Name, Task)]) -> Catalog {
