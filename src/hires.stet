@@ -2,9 +2,10 @@
 import json { Json }
 import time { Date }
 import tzdata
+import server/store
 import ./catalog { DueDay, Position }
 import ./names { Name }
-import ./progress { Work }
+import ./progress { Work, WorkV1 }
 
 pub type DayMinutes = Int where 0 <= it <= 1_440
 
@@ -62,6 +63,19 @@ pub data Hire {
   special_days: Map<Date, DayMinutes> = Map(),  // Holidays and short days, in place of the week's.
   work: Work = Work.new(),
 }
+
+pub Hire is store.Row {
+  version = 2
+
+  fn upgrade(take old: HireV1) -> Hire {
+    work = old.work.done_in(old.terms.position())
+    Hire { terms: old.terms, special_days: old.special_days, work }
+  }
+}
+
+// A hire as they were saved before their work had positions.
+data HireV1 { terms: Terms, special_days: Map<Date, DayMinutes> = Map(), work: WorkV1 = WorkV1 {} }
+pub HireV1 is store.Row
 
 // The minutes that the hire was given for this day. The claims use this, so that they don't share a
 // slip in `minutes_on`.

@@ -995,6 +995,66 @@ test "corrections of two days at once are both kept, and a finish counts those b
   })
 }
 
+// Today is Monday 1 March. Ann is a nurse in Leeds who started 42 days ago, and has four hours on
+// each weekday.
+fn seventh_week(tasks: [(Name, Task)]) -> Office {
+  at = second_week(tasks)
+  _ = at.move(`{"start":"2027-01-18"}`)
+  at
+}
+
+fn Office.move(self, changes: Str) -> Reply {
+  reply = @pat.patch(@hire, changes)
+  expect reply.status() == 200
+  reply
+}
+
+fn Office.spent(self) -> Int { @plan().int_at("minutes_spent") }
+
+test "minutes from another job don't shorten a task that's once per job, but still use up the day" {
+  with_server(() => {
+    at = seventh_week([("course", task(600, once_per: [:job]))])
+    _ = at.correct(at.ann.client, "course", "2027-02-26", 200)
+    _ = at.log_time(at.ann, "course", 40)
+    as_nurse = `{"2027-02-26":200,"2027-03-01":40}`
+    _ = at.move(`{"site":"york"}`)
+    expect at.step("course", "logged") == as_nurse
+
+    _ = at.move(`{"job":"midwife"}`)
+    expect at.step("course", "logged") == `{}` and at.spent() == 40
+    expect at.plan().int_at("tasks.0.minutes") == 200
+      and at.plan().json_at("tasks.0.is_part") == "true"
+    expect at.outlook().text_at("ready_on") == "2027-03-03"
+    expect at.log_time(at.ann, "course", 30) == 204 and at.spent() == 70
+
+    _ = at.move(`{"job":"nurse"}`)
+    expect at.step("course", "logged") == as_nurse and at.spent() == 70
+  })
+}
+
+test "a date's minutes from several positions add up once they apply, and are replaced together" {
+  with_server(() => {
+    at = seventh_week([("course", task(6_000, once_per: [:site]))])
+    for site in ["leeds", "york"] {
+      _ = at.move(json.object().put("site", site).finish())
+      expect at.log_time(at.ann, "course", 1_000) == 204
+    }
+
+    _ = save_task(at.pat, "course", task(6_000))
+    expect at.step("course", "logged") == `{"2027-03-01":2000}`
+    expect at.log_time(at.ann, "course", 30) == 204 and at.spent() == 30
+
+    // The new minutes are York's.
+    _ = save_task(at.pat, "course", task(6_000, once_per: [:site]))
+    expect at.step("course", "logged") == `{"2027-03-01":30}`
+    _ = at.move(`{"site":"leeds"}`)
+    expect at.step("course", "logged") == `{}`
+
+    _ = at.pat.delete("/tasks/course")
+    expect save_task(at.pat, "course", task()).text_at("error") == "id_has_work"
+  })
+}
+
 // Each hire and their manager are one customer. Personnel and the technician serve them all.
 fn set_up_customer(name: Str) -> Customer {
   pat = log_in("pat")
@@ -1002,7 +1062,7 @@ fn set_up_customer(name: Str) -> Customer {
   technician = new_colleague(pat, "{name}-technician", ["it"])
   for (id, task) in hospital() { _ = save_task(pat, id, task) }
   _ = save_task(pat, name, Task {
-    ..task(audience: [Group { contract: name }], due_day: -1, once_per: [:contract]),
+    ..task(audience: [Group { contract: name }], due_day: -1, once_per: [:job, :contract]),
     title: name,
   })
 

@@ -129,7 +129,7 @@ fn follow_plan(all: Catalog, edit hire: Hire, day: Date) {
   while plans.plan_for(all, hire, day).first() is some(slot) {
     entry = all.entries[slot.step.at]
     if slot.is_part {
-      hire.work.log(entry, day, DayMinutes(slot.minutes))
+      hire.work.log(entry, hire.terms.position(), day, DayMinutes(slot.minutes))
     } else {
       hire.work.finish(entry, Finish { by: "ann", on: day, hire_minutes: u32(slot.minutes) })
     }

@@ -6,7 +6,7 @@ import server/verbs { Verbs }
 import ./access
 import ./agenda
 import ./catalog { Catalog, Entry, Group, Responsible }
-import ./hires { DayMinutes, Hire }
+import ./hires { Hire }
 import ./names { Name }
 import ./outlook { Outlook }
 import ./paths
@@ -31,7 +31,7 @@ data StepReply is Json {
   title: Text,
   status: Status,
   finished: FinishReply?,
-  logged: Map<Date, DayMinutes>,
+  logged: Map<Date, Int>,
   details: Text,
   minutes: Int,
   responsible: Responsible,
@@ -52,20 +52,20 @@ fn status_of(work: Work, entry: Entry) -> Status {
 }
 
 fn step_reply(state: State, hire: Hire, entry: Entry, take needed_for: List<Name>) -> StepReply {
-  task = entry.task
+  (task, here) = (entry.task, hire.terms.position())
   StepReply {
     task: entry.id,
     title: task.title,
     status: status_of(hire.work, entry),
     finished: hire.work.finished.get(entry.id)
       .map(it => FinishReply { by: state.name_of(it.by), on: it.on }),
-    logged: hire.work.days_logged(entry.id),
+    logged: hire.work.days_logged(entry, here),
     details: task.details,
     minutes: task.minutes,
     responsible: task.responsible,
     prerequisites: task.prerequisites,
     due: task.due_day.map(day => hire.terms.date_of(day)),
-    audience: task.audience.filter(group => group.includes(hire.terms.position())),
+    audience: task.audience.filter(group => group.includes(here)),
     needed_for,
   }
 }

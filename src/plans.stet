@@ -13,7 +13,7 @@ pub fn candidate_for(catalog: Catalog, hire: Hire, step: Step) -> Candidate {
 
   // A task that's longer than any of the hire's days would never be offered whole.
   may_split = entry.task.minutes > hire.terms.week.longest_day()
-  Candidate { step, minutes: hire.work.minutes_left(entry), may_split }
+  Candidate { step, minutes: hire.work.minutes_left(entry, hire.terms.position()), may_split }
 }
 
 // Some minutes of work on a task. If `is_part`, they aren't enough to finish it.
@@ -132,7 +132,7 @@ spec fn can_do(hire: Hire, entry: Entry) -> Bool {
 }
 
 spec fn time_left(hire: Hire, entry: Entry) -> Int {
-  max(entry.task.minutes - hire.work.time_logged(entry.id), 1)
+  max(entry.task.minutes - hire.work.time_logged(entry, hire.terms.position()), 1)
 }
 
 spec fn is_long(hire: Hire, entry: Entry) -> Bool {

@@ -1,8 +1,9 @@
 // The work that has been done for a hire. It's kept by task, and not by path, so it outlasts any
-// change of the path.
+// change of the path. Each piece remembers the position that it was done in, and applies wherever
+// its task carries it over to. `here` is always the position that the hire is in now.
 import time { Date }
 import server/store
-import ./catalog { Catalog, Entry, TaskMinutes }
+import ./catalog { Catalog, Entry, Position, TaskMinutes }
 import ./hires { DayMinutes }
 import ./names { Name }
 
@@ -12,7 +13,7 @@ pub data Finish { by: Text, on: Date, hire_minutes: u32 }
 pub type Work {
   pub readonly finished: Map<Name, Finish> = Map(),
   // The hire's time before a finish.
-  pub readonly logged: Map<Name, Map<Date, DayMinutes>> = Map(),
+  pub readonly logged: Map<Name, Map<Position, Map<Date, DayMinutes>>> = Map(),
 }
 
 pub Work is store.Row, Equal
@@ -22,14 +23,27 @@ pub data Blocked { by: List<Name> }
 
 pub fn Work.new() -> Work { Work {} }
 
+// Work as it was saved before it had positions.
+pub data WorkV1 {
+  finished: Map<Name, Finish> = Map(),
+  logged: Map<Name, Map<Date, DayMinutes>> = Map(),
+}
+
+pub fn WorkV1.done_in(self, position: Position) -> Work {
+  var work = Work { finished: @finished }
+  for id, days in @logged { work.logged[id] = Map.of_pairs([(position, days)]) }
+  work
+}
+
 pub fn Work.is_finished(self, id: Name) -> Bool { @finished.has(id) }
 
-// Whether a task with this id would be finished or part done. Time that was set back to 0 isn't
-// work.
+// Whether a task with this id could be finished or part done, in any position. Time that was set
+// back to 0 isn't work.
 pub fn Work.has_begun(self, id: Name) -> Bool {
-  claim result == (@finished.has(id) or @time_logged(id) > 0)
+  claim result == (@finished.has(id) or @time_ever_logged(id) > 0)
 
-  @is_finished(id) or (@logged.get(id) is some(days) and days.values().sum() > 0)
+  @is_finished(id)
+    or (@logged.get(id) is some(logs) and logs.values().sum(days => days.values().sum()) > 0)
 }
 
 // Whether the task is still to do, and can be done now.
@@ -37,24 +51,42 @@ pub fn Work.is_open(self, entry: Entry) -> Bool {
   not @is_finished(entry.id) and entry.task.prerequisites.all(id => @is_finished(id))
 }
 
-// The time that the day's finishes took, and all that was logged for it, on any task. The claims
-// use this, so that they don't share a slip in `minutes_spent_on`.
+// The time that the day's finishes took, and all that was logged for it, on any task and in any
+// position. The claims use this, so that they don't share a slip in `minutes_spent_on`.
 pub spec fn Work.time_used(self, day: Date) -> Int {
   @finished.values().filter(finish => finish.on == day).sum(finish => finish.hire_minutes)
-    + @logged.values().sum(days => minutes_in(days, day))
+    + @logged.values().sum(logs => logs.values().sum(days => minutes_in(days, day)))
 }
 
 spec fn minutes_in(days: Map<Date, DayMinutes>, day: Date) -> Int {
   if days.has(day) { days[day] } else { 0 }
 }
 
-// All that was logged for one task, on any day.
-pub spec fn Work.time_logged(self, id: Name) -> Int {
-  if @logged.has(id) { @logged[id].values().sum() } else { 0 }
+// All that was logged under one id, on any day and in any position.
+pub spec fn Work.time_ever_logged(self, id: Name) -> Int {
+  if @logged.has(id) { @logged[id].values().sum(days => days.values().sum()) } else { 0 }
 }
 
-spec fn Work.time_logged_on(self, id: Name, day: Date) -> Int {
-  if @logged.has(id) { minutes_in(@logged[id], day) } else { 0 }
+// All that was logged for one task and applies, on any day.
+pub spec fn Work.time_logged(self, entry: Entry, here: Position) -> Int {
+  logs = @logged.get(entry.id) else return 0
+  logs.entry_list().sum(log => {
+    if entry.task.carries_over(log.key, here) { log.value.values().sum() } else { 0 }
+  })
+}
+
+// The same for one day.
+spec fn Work.time_logged_on(self, entry: Entry, here: Position, day: Date) -> Int {
+  logs = @logged.get(entry.id) else return 0
+  logs.entry_list().sum(log => {
+    if entry.task.carries_over(log.key, here) { minutes_in(log.value, day) } else { 0 }
+  })
+}
+
+// What was logged for one task and day in just this position.
+spec fn Work.time_logged_in(self, id: Name, position: Position, day: Date) -> Int {
+  logs = @logged.get(id) else return 0
+  if logs.has(position) { minutes_in(logs[position], day) } else { 0 }
 }
 
 pub fn Work.minutes_spent_on(self, day: Date) -> Int {
@@ -62,32 +94,42 @@ pub fn Work.minutes_spent_on(self, day: Date) -> Int {
   claim result >= 0
 
   @finished.values().sum(finish => if finish.on == day { Int(finish.hire_minutes) } else { 0 })
-    + @logged.values().sum(days => days.get(day) else 0)
+    + @logged.values().sum(logs => logs.values().sum(days => days.get(day) else 0))
 }
 
-// The days on which time was logged for a task, earliest first.
-pub fn Work.days_logged(self, id: Name) -> Map<Date, DayMinutes> {
-  days = @logged.get(id) else return Map()
-  Map.of(days.keys().filter(day => days[day] > 0).sorted(), day => (day, days[day]))
+// The days with logged time that applies to a task, earliest first.
+pub fn Work.days_logged(self, entry: Entry, here: Position) -> Map<Date, Int> {
+  logs = @logged.get(entry.id) else return Map()
+  var totals = Map<Date, Int>()
+  for position, days in logs {
+    if not entry.task.carries_over(position, here) { continue }
+    for day, minutes in days { totals.get_or_insert(day, 0) += minutes }
+  }
+
+  Map.of(totals.keys().filter(day => totals[day] > 0).sorted(), day => (day, totals[day]))
 }
 
 // A task that has overrun its duration still takes a minute, so that it's offered until it's
 // finished.
-pub fn Work.minutes_left(self, entry: Entry) -> TaskMinutes {
-  claim result == max(entry.task.minutes - @time_logged(entry.id), 1)
+pub fn Work.minutes_left(self, entry: Entry, here: Position) -> TaskMinutes {
+  claim result == max(entry.task.minutes - @time_logged(entry, here), 1)
 
-  days = @logged.get(entry.id) else return entry.task.minutes
-  max(entry.task.minutes - days.values().sum(), 1)
+  logs = @logged.get(entry.id) else return entry.task.minutes
+  spent = logs.map((position, days) => {
+    if entry.task.carries_over(position, here) { days.values().sum() } else { 0 }
+  })
+
+  max(entry.task.minutes - spent.sum(), 1)
 }
 
 // Sets the minutes that the hire spent on an unfinished task that day.
-pub fn Work.log(edit self, entry: Entry, day: Date, minutes: DayMinutes) {
+pub fn Work.log(edit self, entry: Entry, here: Position, day: Date, minutes: DayMinutes) {
   claim fails == any id in entry.task.prerequisites { not @finished.has(id) }
   claim identical(@finished, old @finished)
   claim if fails { identical(self, old self) }
 
-  // They replace what was logged for this task that day, and no other day is touched.
-  spec earlier = if (old @logged).get(entry.id) is some(days) { minutes_in(days, day) } else { 0 }
+  // They replace the minutes that applied to this task that day, and no other day is touched.
+  spec earlier = (old self).time_logged_on(entry, here, day)
   claim if succeeds {
     every date: Date {
       @time_used(date)
@@ -95,22 +137,30 @@ pub fn Work.log(edit self, entry: Entry, day: Date, minutes: DayMinutes) {
     }
   }
 
-  // So a correction leaves each task's minutes on every other day as they were.
+  // So a correction leaves each task's minutes on every other day as they were, and all those that
+  // don't apply.
   claim if succeeds {
     every id: Name {
-      every date: Date {
-        @time_logged_on(id, date)
-          == if id == entry.id and date == day {
-            minutes
-          } else {
-            (old self).time_logged_on(id, date)
-          }
+      every position: Position {
+        every date: Date {
+          @time_logged_in(id, position, date)
+            == if id == entry.id and date == day and entry.task.carries_over(position, here) {
+              if position == here { minutes } else { 0 }
+            } else {
+              (old self).time_logged_in(id, position, date)
+            }
+        }
       }
     }
   }
 
   @check_prerequisites(entry)
-  @logged.get_or_insert(entry.id, Map()).put(day, minutes)
+  edit logs = @logged.get_or_insert(entry.id, Map())
+  for position, edit days in logs {
+    if entry.task.carries_over(position, here) { days.swap_remove(day) }
+  }
+
+  logs.get_or_insert(here, Map()).put(day, minutes)
 }
 
 fn Work.check_prerequisites(self, entry: Entry) {

@@ -75,7 +75,12 @@ fn State.may_finish(self, person: Str, hire_id: Str, task_id: Name) -> Bool {
 fn State.minutes_to_finish(self, hire: Hire, task_id: Name) -> Int {
   task = @tasks.get(task_id) else return 0
   if task.responsible is not :hire { return 0 }
-  max(task.minutes - (hire.work.logged.get(task_id)?.values().sum() else 0), 1)
+  logs = hire.work.logged.get(task_id) else return task.minutes
+  spent = logs.map((position, days) => {
+    if task.carries_over(position, hire.terms.position()) { days.values().sum() } else { 0 }
+  })
+
+  max(task.minutes - spent.sum(), 1)
 }
 
 // Whether any of the finished work has this task as a prerequisite.

@@ -19,7 +19,7 @@ fn is_allowed(user_id: Str, make_edit: fn(edit State)) -> Bool {
   finished: List<Name> = ["safety", "tour", "welcome", "badge", "deleted"]
   for id in finished { finish(edit ann, id) }
   before.tasks.put("course", Frozen.of(task(100)))
-  ann.work.log(unblocked("course"), march(1), 40)
+  ann.work.log(unblocked("course"), ann.terms.position(), march(1), 40)
   before.hires.put("ann", ann)
 
   role = if user_id == "pat" { personnel_role } else { 0 }
@@ -116,13 +116,15 @@ test "only the hire changes the time that they've logged" {
   user = each("pat", "ann", "max", "tess")
   expect is_allowed(
     user,
-    state => state.change_ann(ann => ann.work.log(unblocked("course"), march(1), 0)),
+    state => state.change_ann(
+      ann => ann.work.log(unblocked("course"), ann.terms.position(), march(1), 0)
+    ),
   ) == (user == "ann")
 }
 
 test "a change to logged time changes no finish" {
   expect not is_allowed("ann", state => {
-    state.change_ann(ann => ann.work.log(unblocked("course"), march(1), 0))
+    state.change_ann(ann => ann.work.log(unblocked("course"), ann.terms.position(), march(1), 0))
     state.take_back("tour")
   })
 }

@@ -54,7 +54,7 @@ fn check_id_is_unused(state: State, id: Name) {
   // It's refused just if a new task would start out finished or part done for someone.
   claim succeeds == every hire_id: Text {
     if state.hires.row(hire_id) is some(hire) {
-      not hire.work.finished.has(id) and hire.work.time_logged(id) <= 0
+      not hire.work.finished.has(id) and hire.work.time_ever_logged(id) <= 0
     }
   }
 

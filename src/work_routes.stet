@@ -28,7 +28,7 @@ fn finish(caller: SignedIn<Text>, request: Request, id: Str, task: Name) -> Resp
   database.write(request, caller, (state, tx) => {
     var (hire, entry) = access.own_task(state, access.writer_for(tx), id, task)
     hire_minutes = if entry.task.responsible is :hire {
-      u32(hire.work.minutes_left(entry))
+      u32(hire.work.minutes_left(entry, hire.terms.position()))
     } else {
       0
     }
@@ -108,7 +108,10 @@ fn log_time(
       fail error.conflict("it's already finished", code: "finished")
     }
 
-    hire.work.log(entry, day, minutes) catch blocked { fail too_early(blocked) }
+    hire.work.log(entry, hire.terms.position(), day, minutes) catch blocked {
+      fail too_early(blocked)
+    }
+
     state.hires.put(id, hire)
     http.empty(204)
   })
