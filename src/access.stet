@@ -78,8 +78,8 @@ pub fn open_parts(
   claim every at, entry in catalog.entries {
     result[at]
       == (viewer.id != hire_id
-        and not hire.work.finished.has(entry.id)
-        and entry.task.prerequisites.all(id => hire.work.finished.has(id))
+        and not hire.has_finished(entry)
+        and hire.work.has_prerequisites(catalog, entry, hire.terms.position())
         and match entry.task.responsible {
           :hire => false
           :manager => viewer.id == hire.terms.manager
@@ -87,11 +87,11 @@ pub fn open_parts(
         })
   }
 
-  teams = state.teams_of(viewer.id)
+  (teams, here) = (state.teams_of(viewer.id), hire.terms.position())
   catalog.entries.map(entry => {
     viewer.id != hire_id
       and is_responsible(viewer.id, teams, hire_id, hire.terms.manager, entry.task.responsible)
-      and hire.work.is_open(entry)
+      and hire.work.is_open(catalog, entry, here)
   })
 }
 
@@ -101,12 +101,15 @@ fn Viewer.refusal(self, hire_id: Str, hire: Hire) -> error.Error {
   error.forbidden("someone else is responsible for that task", code: "not_responsible")
 }
 
+// One task of one hire's, and the catalog that it's an entry of.
+pub data HireTask { hire: Hire, catalog: Catalog, entry: Entry }
+
 // Returns a hire and a task of their path, if the viewer is responsible for it.
-pub fn own_task(state: State, viewer: Viewer, hire_id: Str, task_id: Name) -> (Hire, Entry) {
+pub fn own_task(state: State, viewer: Viewer, hire_id: Str, task_id: Name) -> HireTask {
   claim if succeeds {
-    result.1.id == task_id and match result.1.task.responsible {
+    result.entry.id == task_id and match result.entry.task.responsible {
       :hire => viewer.id == hire_id
-      :manager => viewer.id == result.0.terms.manager
+      :manager => viewer.id == result.hire.terms.manager
       :team(team) => viewer.id != hire_id
         and state.people.row(viewer.id) is some(person)
         and person.teams.has(team)
@@ -123,19 +126,21 @@ pub fn own_task(state: State, viewer: Viewer, hire_id: Str, task_id: Name) -> (H
     fail viewer.refusal(hire_id, found)
   }
 
-  (found, entry)
+  HireTask { hire: found, catalog, entry }
 }
 
-// Returns a hire who has finished this task, if the viewer is responsible for it or is personnel.
-pub fn hire_to_reopen(state: State, viewer: Viewer, hire_id: Str, task_id: Name) -> Hire {
+// Returns a hire and a task that's finished for them, if the viewer is responsible for it or is
+// personnel.
+pub fn hire_to_reopen(state: State, viewer: Viewer, hire_id: Str, task_id: Name) -> HireTask {
   found = error.found(state.hires.get(hire_id))
-  task = error.found(state.tasks.get(task_id))
-  if not found.work.is_finished(task_id) { fail error.not_found() }
-  if not viewer.is_personnel and not viewer.is_responsible(state, hire_id, found, task) {
+  catalog = state.catalog()
+  entry = catalog.entries[error.found(catalog.place_of(task_id))]
+  if not found.work.is_finished(entry, found.terms.position()) { fail error.not_found() }
+  if not viewer.is_personnel and not viewer.is_responsible(state, hire_id, found, entry.task) {
     fail viewer.refusal(hire_id, found)
   }
 
-  found
+  HireTask { hire: found, catalog, entry }
 }
 
 fn refusal_of<T>(look_up: fn() -> T fails error.Error) -> error.Error? {

@@ -3,7 +3,6 @@
 import ./catalog { Catalog, DueDay }
 import ./hires { Hire }
 import ./paths
-import ./progress { Work }
 
 // The earliest due day of a task and all that waits for it. `owner` is the task that's due then.
 pub data Deadline { day: DueDay, owner: Size }
@@ -119,32 +118,32 @@ pub fn steps_left(catalog: Catalog, hire: Hire) -> List<Step> {
   // The claims of `plan_for` take this for all the work that there is.
   spec path = paths.path_for(catalog, hire.terms.position())
   claim every step in result {
-    path.has(step.at) and not hire.work.finished.has(catalog.entries[step.at].id)
+    path.has(step.at) and not hire.has_finished(catalog.entries[step.at])
   }
 
   claim every at in path {
-    hire.work.finished.has(catalog.entries[at].id) or result.any(step => step.at == at)
+    hire.has_finished(catalog.entries[at]) or result.any(step => step.at == at)
   }
 
   // So a plan has the deadlines and the order that are proved below.
-  claim identical(result, steps_left_of(catalog, path, hire.work))
+  claim identical(result, steps_left_of(catalog, path, hire))
 
-  steps_left_of(catalog, paths.path_for(catalog, hire.terms.position()), hire.work)
+  steps_left_of(catalog, paths.path_for(catalog, hire.terms.position()), hire)
 }
 
 // The same, for a caller that already has the path.
-pub fn steps_left_of(catalog: Catalog, path: [Size], work: Work) -> List<Step> {
+pub fn steps_left_of(catalog: Catalog, path: [Size], hire: Hire) -> List<Step> {
   proved require every i, at in path {
     at < catalog.entries.size and every j in 0..i { path[j] < at }
   }
 
   // It has just the path's unfinished tasks, each once.
   claim every step in result {
-    path.has(step.at) and not work.finished.has(catalog.entries[step.at].id)
+    path.has(step.at) and not hire.has_finished(catalog.entries[step.at])
   }
 
   claim every at in path {
-    work.finished.has(catalog.entries[at].id) or result.any(step => step.at == at)
+    hire.has_finished(catalog.entries[at]) or result.any(step => step.at == at)
   }
 
   claim result.all_distinct(step => step.at)
@@ -179,7 +178,8 @@ pub fn steps_left_of(catalog: Catalog, path: [Size], work: Work) -> List<Step> {
     }
   }
 
-  left = path.filter(at => not work.is_finished(catalog.entries[at].id))
+  here = hire.terms.position()
+  left = path.filter(at => not hire.work.is_finished(catalog.entries[at], here))
   urgency = pass_urgency_down(catalog, left)
   left
     .map(at => urgency[at])

@@ -123,12 +123,15 @@ fn transfer(staff: Staff<Text>, request: Request, id: Str, patch: http.Patch<Ter
     check_terms(tx, id, hire.terms)
     state.hires.put(id, hire)
 
-    new_path = paths.ids_for(catalog, hire.terms.position())
+    here = hire.terms.position()
+    new_path = paths.ids_for(catalog, here)
     http.json_of(200, TransferReply {
       hire: format.Flat(reply_for(state, id, hire)),
       added: new_path.difference(old_path).keys(),
       dropped: old_path.difference(new_path).keys(),
-      kept: new_path.keys().filter(task => hire.work.is_finished(task)),
+      kept: catalog.entries
+        .filter(entry => new_path.has(entry.id) and hire.work.is_finished(entry, here))
+        .map(entry => entry.id),
     })
   })
 }

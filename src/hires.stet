@@ -3,7 +3,7 @@ import json { Json }
 import time { Date }
 import tzdata
 import server/store
-import ./catalog { DueDay, Position }
+import ./catalog { DueDay, Entry, Position }
 import ./names { Name }
 import ./progress { Work, WorkV1 }
 
@@ -76,6 +76,10 @@ pub Hire is store.Row {
 // A hire as they were saved before their work had positions.
 data HireV1 { terms: Terms, special_days: Map<Date, DayMinutes> = Map(), work: WorkV1 = WorkV1 {} }
 pub HireV1 is store.Row
+
+pub spec fn Hire.has_finished(self, entry: Entry) -> Bool {
+  @work.has_finish(entry, @terms.position())
+}
 
 // The minutes that the hire was given for this day. The claims use this, so that they don't share a
 // slip in `minutes_on`.

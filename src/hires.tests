@@ -1,3 +1,4 @@
+import ./progress { Finish, FinishV1 }
 import ./samples { march, new_hire }
 
 test "a day's minutes come from its weekday, unless it's special or before the start" {
@@ -15,4 +16,20 @@ test "the date is the one in the hire's time zone" {
   expect terms.date_at(evening) == march(1)
   terms.time_zone = "Asia/Tokyo"
   expect terms.date_at(evening) == march(2)
+}
+
+test "work that was saved without a position takes the hire's at the upgrade" {
+  terms = new_hire().terms
+  days: Map<Date, DayMinutes> = Map.of_pairs([(march(1), 40)])
+  work = WorkV1 {
+    finished: Map.of_pairs([("exits", FinishV1 { by: "ann", on: march(2), hire_minutes: 20 })]),
+    logged: Map.of_pairs([("exits", days)]),
+  }
+
+  hire = Hire.upgrade(HireV1 { terms, special_days: days, work })
+  position = Position { job: "nurse", site: "leeds", contract: "temp" }
+  expect hire.terms == terms and hire.special_days == days
+  expect hire.work.finished["exits"]
+    == [Finish { by: "ann", on: march(2), hire_minutes: 20, position }]
+  expect hire.work.logged["exits"] == Map.of_pairs([(position, days)])
 }

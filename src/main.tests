@@ -258,8 +258,8 @@ test "personnel describe, change and delete tasks" {
 test "a task may be once per job, site or contract, each named once" {
   with_server(() => {
     pat = log_in("pat")
-    exits = `{"title":"Fire exits","minutes":60,"audience":[{}],"responsible":"hire"}`
-    expect pat.put("/tasks/exits", exits).json_at("once_per") == "[]"
+    plain = `{"title":"Fire exits","minutes":60,"audience":[{}],"responsible":"hire"}`
+    expect pat.put("/tasks/exits", plain).json_at("once_per") == "[]"
 
     for (fields, status) in [
       (`["site","contract","job"]`, 200),
@@ -267,7 +267,7 @@ test "a task may be once per job, site or contract, each named once" {
       (`["site","site"]`, 400),
       (`["site","job","site"]`, 400),
     ] {
-      body = exits.replace(`"minutes"`, "\"once_per\":{fields},\"minutes\"")
+      body = plain.replace(`"minutes"`, "\"once_per\":{fields},\"minutes\"")
       expect pat.put("/tasks/exits", body).status() == status
     }
 
@@ -1010,6 +1010,56 @@ fn Office.move(self, changes: Str) -> Reply {
 }
 
 fn Office.spent(self) -> Int { @plan().int_at("minutes_spent") }
+
+const exits = task(60, due_day: 2, once_per: [:site])
+const gdpr = task(30, due_day: 10)
+
+fn Office.take_back(self, who: Colleague, id: Str) -> Reply {
+  who.client.delete("{@hire}/tasks/{id}/done")
+}
+
+test "a finish at another site still uses up the day, and outlasts a redo that's taken back" {
+  with_server(() => {
+    at = seventh_week([("exits", exits), ("gdpr", gdpr)])
+    _ = at.max.client.put("{at.hire}/days/2027-03-01", `{"minutes":100}`)
+    _ = at.finish(at.ann, "exits")
+    _ = at.move(`{"site":"york"}`)
+    expect at.spent() == 60 and task_ids(at.plan(), "tasks") == ["gdpr"]
+    expect at.outlook().text_at("ready_on") == "2027-03-02"
+    expect at.take_back(at.ann, "exits").status() == 404
+
+    expect at.finish(at.ann, "exits").status() == 204 and at.spent() == 120
+    expect at.take_back(at.ann, "exits").status() == 204 and at.spent() == 60
+    _ = at.move(`{"site":"leeds"}`)
+    expect at.step("exits", "status") == `"finished"`
+  })
+}
+
+test "a task to redo blocks only unfinished work, and only newer work stops its taking back" {
+  with_server(() => {
+    at = seventh_week([
+      ("exits", exits),
+      ("gdpr", gdpr),
+      ("records", task(after: ["exits"])),
+      ("ward", task(after: ["exits"])),
+      ("quiz", task(after: ["records"])),
+    ])
+    for id in ["exits", "records"] { _ = at.finish(at.ann, id) }
+    _ = at.move(`{"site":"york"}`)
+    expect at.step("records", "status") == `"finished"` and at.step("quiz", "status") == `"open"`
+    early = at.finish(at.ann, "ward")
+    expect early.status() == 409
+    expect_named(early, "blocked", ["exits"])
+
+    expect at.finish(at.ann, "exits").status() == 204
+    expect at.take_back(at.ann, "exits").status() == 204
+
+    for id in ["exits", "ward"] { expect at.finish(at.ann, id).status() == 204 }
+    resting = at.take_back(at.ann, "exits")
+    expect resting.status() == 409
+    expect_named(resting, "still_needed", ["ward"])
+  })
+}
 
 test "minutes from another job don't shorten a task that's once per job, but still use up the day" {
   with_server(() => {

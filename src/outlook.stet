@@ -296,22 +296,25 @@ fn Projection.chain_to(self, catalog: Catalog, last: Size) -> List<Size> {
 // The day on which the last of the path's finished tasks was finished.
 fn last_finish(catalog: Catalog, hire: Hire, path: [Size]) -> Date? {
   claim every at in path {
-    if hire.work.finished.get(catalog.entries[at].id) is some(finish) {
+    if hire.work.finish_of(catalog.entries[at], hire.terms.position()) is some(finish) {
       result is some(last) and finish.on <= last
     }
   }
 
   claim if result is some(last) {
-    any at in path { hire.work.finished.get(catalog.entries[at].id)?.on == last }
+    any at in path {
+      hire.work.finish_of(catalog.entries[at], hire.terms.position())?.on == last
+    }
   }
 
-  path.filter_map(at => hire.work.finished.get(catalog.entries[at].id)?.on).max()
+  here = hire.terms.position()
+  path.filter_map(at => hire.work.finish_of(catalog.entries[at], here)?.on).max()
 }
 
 // The day on which a task was finished, or else is projected to be.
 spec fn finish_date(catalog: Catalog, hire: Hire, outlook: Outlook, at: Int) -> Date? {
   entry = try catalog.entries.get(at)
-  if hire.work.finished.get(entry.id) is some(finish) {
+  if hire.work.finish_of(entry, hire.terms.position()) is some(finish) {
     finish.on
   } else {
     try outlook.finish_dates.get(at)
@@ -338,7 +341,7 @@ pub fn outlook_for(catalog: Catalog, hire: Hire, today: Date) -> Outlook {
   claim every at, projected in result.finish_dates {
     if projected is some(day) {
       today <= day and every need in catalog.entries[at].needs {
-        hire.work.finished.has(catalog.entries[need].id)
+        hire.has_finished(catalog.entries[need])
           or (result.finish_dates[need] is some(earlier) and earlier <= day)
       }
     }
@@ -346,11 +349,11 @@ pub fn outlook_for(catalog: Catalog, hire: Hire, today: Date) -> Outlook {
 
   // Only the path's unfinished tasks are projected, or hold the hire up.
   claim every at, projected in result.finish_dates {
-    projected is none or (route.has(at) and not hire.work.finished.has(catalog.entries[at].id))
+    projected is none or (route.has(at) and not hire.has_finished(catalog.entries[at]))
   }
 
   claim every at in result.held_up_by {
-    route.has(at) and not hire.work.finished.has(catalog.entries[at].id)
+    route.has(at) and not hire.has_finished(catalog.entries[at])
   }
 
   // If any of them will be finished from the start date on, the chain ends with the last to be.
@@ -363,11 +366,11 @@ pub fn outlook_for(catalog: Catalog, hire: Hire, today: Date) -> Outlook {
   }
 
   path = paths.path_for(catalog, hire.terms.position())
-  var projection = Projection(catalog, hire, agenda.steps_left_of(catalog, path, hire.work))
+  var projection = Projection(catalog, hire, agenda.steps_left_of(catalog, path, hire))
   projection.play(hire, today)
   finish_dates = projection.forecasts.map(forecast => forecast.finished_on)
   prove every at, forecast in projection.forecasts {
-    forecast.is_played() == (path.has(at) and not hire.work.finished.has(catalog.entries[at].id))
+    forecast.is_played() == (path.has(at) and not hire.has_finished(catalog.entries[at]))
   }
 
   if not projection.is_done() {
@@ -376,7 +379,7 @@ pub fn outlook_for(catalog: Catalog, hire: Hire, today: Date) -> Outlook {
   }
 
   prove every at in path {
-    hire.work.finished.has(catalog.entries[at].id) or finish_dates[at] is not none
+    hire.has_finished(catalog.entries[at]) or finish_dates[at] is not none
   }
 
   // Nobody is ready before they start, or before the date on work that they've finished. That can
@@ -387,7 +390,7 @@ pub fn outlook_for(catalog: Catalog, hire: Hire, today: Date) -> Outlook {
     chain = projection.chain_to(catalog, last)
     waits_for_start = today < start and catalog.entries[chain[0]].task.responsible is :hire
     ready_on = if day > earliest { day } else { earliest }
-    prove path.has(last) and not hire.work.finished.has(catalog.entries[last].id)
+    prove path.has(last) and not hire.has_finished(catalog.entries[last])
     return Outlook { ready_on, finish_dates, held_up_by: chain, waits_for_start }
   }
 

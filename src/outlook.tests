@@ -129,9 +129,14 @@ fn follow_plan(all: Catalog, edit hire: Hire, day: Date) {
   while plans.plan_for(all, hire, day).first() is some(slot) {
     entry = all.entries[slot.step.at]
     if slot.is_part {
-      hire.work.log(entry, hire.terms.position(), day, DayMinutes(slot.minutes))
+      hire.work.log(all, entry, hire.terms.position(), day, DayMinutes(slot.minutes))
     } else {
-      hire.work.finish(entry, Finish { by: "ann", on: day, hire_minutes: u32(slot.minutes) })
+      hire.work.finish(all, entry, Finish {
+        by: "ann",
+        on: day,
+        hire_minutes: u32(slot.minutes),
+        position: hire.terms.position(),
+      })
     }
   }
 }
@@ -143,7 +148,10 @@ fn live_through(all: Catalog, take hire: Hire, today: Date) -> List<Date?> {
   while not agenda.steps_left(all, hire).is_empty() {
     for_others = agenda.steps_left(all, hire)
       .map(step => all.entries[step.at])
-      .filter(entry => entry.task.responsible is not :hire and hire.work.is_open(entry))
+      .filter(
+        entry => entry.task.responsible is not :hire
+          and hire.work.is_open(all, entry, hire.terms.position())
+      )
     follow_plan(all, edit hire, day)
     for entry in for_others {
       if day.weekday() <= 5 { given.get_or_insert(entry.id, 0) += 480 }
@@ -153,7 +161,7 @@ fn live_through(all: Catalog, take hire: Hire, today: Date) -> List<Date?> {
     day = day.plus_days(1) else panic("that's too far off")
   }
 
-  all.entries.map(entry => hire.work.finished.get(entry.id)?.on)
+  all.entries.map(entry => hire.work.finish_of(entry, hire.terms.position())?.on)
 }
 
 test "a hire who follows their plans finishes each task on the day that was projected" {

@@ -11,7 +11,6 @@ import ./names { Name }
 import ./outlook { Outlook }
 import ./paths
 import ./plans { Slot }
-import ./progress { Work }
 import ./staffing
 import ./state { database, State }
 import ./ties
@@ -41,23 +40,30 @@ data StepReply is Json {
   needed_for: List<Name>,
 }
 
-fn status_of(work: Work, entry: Entry) -> Status {
-  if work.is_finished(entry.id) {
+fn status_of(catalog: Catalog, hire: Hire, entry: Entry) -> Status {
+  here = hire.terms.position()
+  if hire.work.is_finished(entry, here) {
     :finished
-  } else if work.is_open(entry) {
+  } else if hire.work.is_open(catalog, entry, here) {
     :open
   } else {
     :blocked
   }
 }
 
-fn step_reply(state: State, hire: Hire, entry: Entry, take needed_for: List<Name>) -> StepReply {
+fn step_reply(
+  state: State,
+  catalog: Catalog,
+  hire: Hire,
+  entry: Entry,
+  take needed_for: List<Name>,
+) -> StepReply {
   (task, here) = (entry.task, hire.terms.position())
   StepReply {
     task: entry.id,
     title: task.title,
-    status: status_of(hire.work, entry),
-    finished: hire.work.finished.get(entry.id)
+    status: status_of(catalog, hire, entry),
+    finished: hire.work.finish_of(entry, here)
       .map(it => FinishReply { by: state.name_of(it.by), on: it.on }),
     logged: hire.work.days_logged(entry, here),
     details: task.details,
@@ -86,7 +92,7 @@ fn show_path(caller: SignedIn<Text>, request: Request, id: Str) -> PathReply {
 
     for edit ids in needed_for { ids.dedup() }
     PathReply {
-      steps: path.map(at => step_reply(state, hire, catalog.entries[at], needed_for[at])),
+      steps: path.map(at => step_reply(state, catalog, hire, catalog.entries[at], needed_for[at])),
     }
   })
 }
@@ -151,14 +157,15 @@ data ForecastReply is Json {
   projected: Date?,
 }
 
-fn forecast_reply(hire: Hire, entry: Entry, projected: Date?) -> ForecastReply {
+fn forecast_reply(catalog: Catalog, hire: Hire, ahead: Outlook, at: Size) -> ForecastReply {
+  entry = catalog.entries[at]
   ForecastReply {
     task: entry.id,
     title: entry.task.title,
     responsible: entry.task.responsible,
-    status: status_of(hire.work, entry),
+    status: status_of(catalog, hire, entry),
     due: entry.task.due_day.map(day => hire.terms.date_of(day)),
-    projected,
+    projected: ahead.finish_dates[at],
   }
 }
 
@@ -185,17 +192,17 @@ fn show_outlook(caller: SignedIn<Text>, request: Request, id: Str) -> OutlookRep
     hire = access.hire(state, access.viewer_for(caller), id)
     catalog = state.catalog()
     ahead = outlook.outlook_for(catalog, hire, hire.terms.date_at(now))
-    Outlook { ready_on, finish_dates, held_up_by, waits_for_start } = ahead
+    Outlook { ready_on, held_up_by, waits_for_start, .. } = ahead
     steps = agenda.steps_left(catalog, hire)
-    left = steps.map(step => forecast_reply(hire, catalog.entries[step.at], finish_dates[step.at]))
+    left = steps.map(step => forecast_reply(catalog, hire, ahead, step.at))
     unfinished = steps.map(step => catalog.entries[step.at])
     OutlookReply {
       ready_on,
       tasks_left: left.size,
       waits_for_start,
-      held_up_by: held_up_by.map(at => forecast_reply(hire, catalog.entries[at], finish_dates[at])),
+      held_up_by: held_up_by.map(at => forecast_reply(catalog, hire, ahead, at)),
       also_held_up_by: ties.also_held_up_by(catalog, ahead)
-        .map(at => forecast_reply(hire, catalog.entries[at], finish_dates[at])),
+        .map(at => forecast_reply(catalog, hire, ahead, at)),
       late: left.filter(forecast => forecast.is_late()),
       nobody_can_do: staffing.nobody_can_do(state, accounts, id, hire, unfinished),
     }

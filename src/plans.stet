@@ -107,28 +107,29 @@ fn open_candidates(catalog: Catalog, hire: Hire, steps: [Step]) -> List<Candidat
   claim every it in result {
     entry = catalog.entries[it.step.at]
     steps.has(it.step)
-      and can_do(hire, entry)
+      and can_do(catalog, hire, entry)
       and it.minutes == time_left(hire, entry)
       and it.may_split == is_long(hire, entry)
   }
 
   claim every step in steps {
-    if can_do(hire, catalog.entries[step.at]) { result.any(it => it.step == step) }
+    if can_do(catalog, hire, catalog.entries[step.at]) { result.any(it => it.step == step) }
   }
 
+  here = hire.terms.position()
   steps
     .filter(step => {
       entry = catalog.entries[step.at]
-      entry.task.responsible is :hire and hire.work.is_open(entry)
+      entry.task.responsible is :hire and hire.work.is_open(catalog, entry, here)
     })
     .map(step => candidate_for(catalog, hire, step))
 }
 
 // Whether the task is the hire's own and is unfinished, and all of its prerequisites are finished.
-spec fn can_do(hire: Hire, entry: Entry) -> Bool {
+spec fn can_do(catalog: Catalog, hire: Hire, entry: Entry) -> Bool {
   entry.task.responsible is :hire
-    and not hire.work.finished.has(entry.id)
-    and every id in entry.task.prerequisites { hire.work.finished.has(id) }
+    and not hire.has_finished(entry)
+    and hire.work.has_prerequisites(catalog, entry, hire.terms.position())
 }
 
 spec fn time_left(hire: Hire, entry: Entry) -> Int {
@@ -141,7 +142,7 @@ spec fn is_long(hire: Hire, entry: Entry) -> Bool {
 
 pub fn plan_for(catalog: Catalog, hire: Hire, day: Date) -> List<Slot> {
   // The hire is offered only their own tasks, once the prerequisites are finished.
-  claim every slot in result { can_do(hire, catalog.entries[slot.step.at]) }
+  claim every slot in result { can_do(catalog, hire, catalog.entries[slot.step.at]) }
 
   // Each is on their path, and is offered once.
   claim every slot in result {
@@ -173,7 +174,7 @@ pub fn plan_for(catalog: Catalog, hire: Hire, day: Date) -> List<Slot> {
   claim every step in steps {
     entry = catalog.entries[step.at]
     least = if is_long(hire, entry) { 1 } else { time_left(hire, entry) }
-    if can_do(hire, entry) {
+    if can_do(catalog, hire, entry) {
       result.any(slot => slot.step == step)
         or hire.work.time_used(day) + minutes_ahead_of(result, step) + least > hire.time_given(day)
     }

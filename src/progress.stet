@@ -8,10 +8,11 @@ import ./hires { DayMinutes }
 import ./names { Name }
 
 // `hire_minutes` is how much of the hire's day it took, which is 0 if someone else did it.
-pub data Finish { by: Text, on: Date, hire_minutes: u32 }
+pub data Finish { by: Text, on: Date, hire_minutes: u32, position: Position }
 
 pub type Work {
-  pub readonly finished: Map<Name, Finish> = Map(),
+  // Each task's finishes, in the order that they were recorded.
+  pub readonly finished: Map<Name, List<Finish>> = Map(),
   // The hire's time before a finish.
   pub readonly logged: Map<Name, Map<Position, Map<Date, DayMinutes>>> = Map(),
 }
@@ -25,37 +26,78 @@ pub fn Work.new() -> Work { Work {} }
 
 // Work as it was saved before it had positions.
 pub data WorkV1 {
-  finished: Map<Name, Finish> = Map(),
+  finished: Map<Name, FinishV1> = Map(),
   logged: Map<Name, Map<Date, DayMinutes>> = Map(),
 }
 
+pub data FinishV1 { by: Text, on: Date, hire_minutes: u32 }
+
 pub fn WorkV1.done_in(self, position: Position) -> Work {
-  var work = Work { finished: @finished }
+  var work = Work {}
+  for id, it in @finished {
+    work.finished[id] = [Finish { by: it.by, on: it.on, hire_minutes: it.hire_minutes, position }]
+  }
+
   for id, days in @logged { work.logged[id] = Map.of_pairs([(position, days)]) }
   work
 }
 
-pub fn Work.is_finished(self, id: Name) -> Bool { @finished.has(id) }
+// All of a task's finishes, whether or not they apply.
+pub fn Work.finishes_of(self, id: Name) -> [Finish] {
+  finishes = @finished.get(id) else return []
+  finishes
+}
+
+// Whether the task has a finish that applies. The claims use this, so that they don't share a slip
+// in `is_finished`.
+pub spec fn Work.has_finish(self, entry: Entry, here: Position) -> Bool {
+  @finished.get(entry.id) is some(finishes)
+    and any finish in finishes { entry.task.carries_over(finish.position, here) }
+}
+
+pub fn Work.is_finished(self, entry: Entry, here: Position) -> Bool {
+  claim result == @has_finish(entry, here)
+
+  @finishes_of(entry.id).any(finish => entry.task.carries_over(finish.position, here))
+}
+
+// Of the task's finishes that apply, the one that was recorded last.
+pub fn Work.finish_of(self, entry: Entry, here: Position) -> read Finish? {
+  claim (result is not none) == @has_finish(entry, here)
+
+  @finishes_of(entry.id).last_where(finish => entry.task.carries_over(finish.position, here))
+}
 
 // Whether a task with this id could be finished or part done, in any position. Time that was set
 // back to 0 isn't work.
 pub fn Work.has_begun(self, id: Name) -> Bool {
-  claim result == (@finished.has(id) or @time_ever_logged(id) > 0)
+  claim result == (@finishes_of(id).size > 0 or @time_ever_logged(id) > 0)
 
-  @is_finished(id)
+  not @finishes_of(id).is_empty()
     or (@logged.get(id) is some(logs) and logs.values().sum(days => days.values().sum()) > 0)
 }
 
 // Whether the task is still to do, and can be done now.
-pub fn Work.is_open(self, entry: Entry) -> Bool {
-  not @is_finished(entry.id) and entry.task.prerequisites.all(id => @is_finished(id))
+pub fn Work.is_open(self, catalog: Catalog, entry: Entry, here: Position) -> Bool {
+  not @is_finished(entry, here)
+    and entry.needs.all(need => @is_finished(catalog.entries[need], here))
+}
+
+pub spec fn Work.has_prerequisites(self, catalog: Catalog, entry: Entry, here: Position) -> Bool {
+  every need in entry.needs {
+    catalog.entries.get(need) is some(needed) and @has_finish(needed, here)
+  }
 }
 
 // The time that the day's finishes took, and all that was logged for it, on any task and in any
 // position. The claims use this, so that they don't share a slip in `minutes_spent_on`.
 pub spec fn Work.time_used(self, day: Date) -> Int {
-  @finished.values().filter(finish => finish.on == day).sum(finish => finish.hire_minutes)
+  @finished.values().sum(finishes => minutes_taken(finishes, day))
     + @logged.values().sum(logs => logs.values().sum(days => minutes_in(days, day)))
+}
+
+spec fn minutes_taken(finishes: [Finish], day: Date) -> Int {
+  finishes.filter(finish => finish.on == day).sum(finish => finish.hire_minutes)
 }
 
 spec fn minutes_in(days: Map<Date, DayMinutes>, day: Date) -> Int {
@@ -93,7 +135,8 @@ pub fn Work.minutes_spent_on(self, day: Date) -> Int {
   claim result == @time_used(day)
   claim result >= 0
 
-  @finished.values().sum(finish => if finish.on == day { Int(finish.hire_minutes) } else { 0 })
+  @finished.values()
+      .sum(finishes => finishes.sum(it => if it.on == day { Int(it.hire_minutes) } else { 0 }))
     + @logged.values().sum(logs => logs.values().sum(days => days.get(day) else 0))
 }
 
@@ -123,8 +166,15 @@ pub fn Work.minutes_left(self, entry: Entry, here: Position) -> TaskMinutes {
 }
 
 // Sets the minutes that the hire spent on an unfinished task that day.
-pub fn Work.log(edit self, entry: Entry, here: Position, day: Date, minutes: DayMinutes) {
-  claim fails == any id in entry.task.prerequisites { not @finished.has(id) }
+pub fn Work.log(
+  edit self,
+  catalog: Catalog,
+  entry: Entry,
+  here: Position,
+  day: Date,
+  minutes: DayMinutes,
+) {
+  claim succeeds == (old self).has_prerequisites(catalog, entry, here)
   claim identical(@finished, old @finished)
   claim if fails { identical(self, old self) }
 
@@ -154,7 +204,7 @@ pub fn Work.log(edit self, entry: Entry, here: Position, day: Date, minutes: Day
     }
   }
 
-  @check_prerequisites(entry)
+  @check_prerequisites(catalog, entry, here)
   edit logs = @logged.get_or_insert(entry.id, Map())
   for position, edit days in logs {
     if entry.task.carries_over(position, here) { days.swap_remove(day) }
@@ -163,58 +213,84 @@ pub fn Work.log(edit self, entry: Entry, here: Position, day: Date, minutes: Day
   logs.get_or_insert(here, Map()).put(day, minutes)
 }
 
-fn Work.check_prerequisites(self, entry: Entry) {
-  unfinished = entry.task.prerequisites.filter(id => not @is_finished(id))
-  if not unfinished.is_empty() { fail Blocked { by: unfinished } }
+fn Work.check_prerequisites(self, catalog: Catalog, entry: Entry, here: Position) {
+  unfinished = entry.needs.filter(need => not @is_finished(catalog.entries[need], here))
+  if not unfinished.is_empty() {
+    fail Blocked { by: unfinished.map(need => catalog.entries[need].id) }
+  }
 }
 
-// Finishing a task again changes nothing.
-pub fn Work.finish(edit self, entry: Entry, finish: Finish) {
-  claim fails
-    == (not (old @finished).has(entry.id)
-      and any id in entry.task.prerequisites { not (old @finished).has(id) })
-  claim if succeeds { @finished.has(entry.id) } else { identical(self, old self) }
-  claim every id, earlier in old @finished { @finished.get(id) == earlier }
-  claim every id, _ in @finished { id == entry.id or (old @finished).has(id) }
+// The hire is in the finish's position. Finishing a task again changes nothing.
+pub fn Work.finish(edit self, catalog: Catalog, entry: Entry, finish: Finish) {
+  spec was_finished = (old self).has_finish(entry, finish.position)
+  claim succeeds == (was_finished or (old self).has_prerequisites(catalog, entry, finish.position))
+  claim if succeeds { @has_finish(entry, finish.position) }
+  claim if fails or was_finished { identical(self, old self) }
+  claim every other: Name {
+    other == entry.id or @finished.get(other) == (old @finished).get(other)
+  }
+
   claim identical(@logged, old @logged)
 
-  // A new finish is recorded as it's given, and uses up its minutes on its own day alone.
-  claim if succeeds and not (old @finished).has(entry.id) {
-    @finished.get(entry.id) == finish and every date: Date {
+  // A new finish is recorded as it's given, after the task's others, and uses up its minutes on its
+  // own day alone.
+  claim if succeeds and not was_finished {
+    @finishes_of(entry.id) == (old self).finishes_of(entry.id) + [finish] and every date: Date {
       @time_used(date)
         == (old self).time_used(date) + if date == finish.on { finish.hire_minutes } else { 0 }
     }
   }
 
-  if @is_finished(entry.id) { return }
-  @check_prerequisites(entry)
-  @finished[entry.id] = finish
+  if @is_finished(entry, finish.position) { return }
+  @check_prerequisites(catalog, entry, finish.position)
+  @finished.get_or_insert(entry.id, []).push(finish)
+}
+
+// Whether `later` is finished and lists this task, and was finished in a position where the task's
+// finishes that apply would have applied too.
+fn Work.rests_on(self, later: Entry, entry: Entry, here: Position) -> Bool {
+  later.task.prerequisites.has(entry.id)
+    and @finish_of(later, here) is some(finish)
+    and entry.task.carries_over(here, finish.position)
 }
 
 // Takes back a task that was finished by mistake, unless later work rests on it.
-pub fn Work.reopen(edit self, catalog: Catalog, id: Name) {
-  claim fails == any entry in catalog.entries {
-    entry.task.prerequisites.has(id) and (old @finished).has(entry.id)
+pub fn Work.reopen(edit self, catalog: Catalog, entry: Entry, here: Position) {
+  // It's refused just if a finished task that lists it could have relied on what's taken back.
+  spec finishes = (old self).finishes_of(entry.id)
+  spec applying = finishes.filter(it => entry.task.carries_over(it.position, here))
+  claim if (old self).has_finish(entry, here) {
+    fails == any later in catalog.entries {
+      later.task.prerequisites.has(entry.id)
+        and (old self).finish_of(later, here) is some(finish)
+        and any it in applying { entry.task.carries_over(it.position, finish.position) }
+    }
   }
 
-  claim if succeeds { not @finished.has(id) } else { identical(self, old self) }
+  claim if succeeds { not @has_finish(entry, here) } else { identical(self, old self) }
 
   // No other work is lost or changed.
+  claim if succeeds {
+    @finishes_of(entry.id) == finishes.filter(it => not entry.task.carries_over(it.position, here))
+  }
+
   claim every other: Name {
-    other == id or @finished.get(other) == (old @finished).get(other)
+    other == entry.id or @finished.get(other) == (old @finished).get(other)
   }
 
   claim identical(@logged, old @logged)
 
-  // It gives back just the minutes that the finish took, on the day that it took them.
-  claim if succeeds and (old @finished).get(id) is some(finish) {
+  // It gives back just the minutes that those finishes took, on the days that they took them.
+  claim if succeeds {
     every date: Date {
-      @time_used(date)
-        == (old self).time_used(date) - if date == finish.on { finish.hire_minutes } else { 0 }
+      @time_used(date) == (old self).time_used(date) - minutes_taken(applying, date)
     }
   }
 
-  resting = catalog.dependents_of(id).filter(dependent => @is_finished(dependent))
+  resting: List<Name> =
+    catalog.entries.filter_map(later => if @rests_on(later, entry, here) { later.id } else { none })
   if not resting.is_empty() { fail Blocked { by: resting } }
-  @finished.retain((other, _) => other != id)
+  if edit @finished.get(entry.id) is some(recorded) {
+    recorded.retain(it => not entry.task.carries_over(it.position, here))
+  }
 }

@@ -73,7 +73,7 @@ fn list(caller: SignedIn<Text>, request: Request, window: Window) -> QueueReply 
       Terms { site, start, .. } = hire.terms
       position = hire.terms.position()
       path = known_paths.get_or_insert_by(position, () => paths.path_for(catalog, position))
-      for step in agenda.steps_left_of(catalog, path, hire.work) {
+      for step in agenda.steps_left_of(catalog, path, hire) {
         if not is_theirs[step.at] { continue }
         needed_by = step.deadline.map(deadline => hire.terms.date_of(deadline.day))
         parts.push(Part { hire: id, site, start, at: step.at, needed_by })

@@ -32,10 +32,11 @@ pub fn new_hire(start: hires.StartDate = march(1), minutes: hires.DayMinutes = 1
   }
 }
 
-// Marks a task as finished, as if it had had no prerequisites at the time.
+// Marks a task as finished in the hire's position, as if it had had no prerequisites at the time.
 pub fn finish(edit hire: Hire, id: Name, on: Date = march(1), minutes: u32 = 0) {
   hire.work.finish(
-    Entry { id, task: Frozen.of(task()), needs: [] },
-    Finish { by: "someone", on, hire_minutes: minutes },
+    catalog_of([]),
+    Entry { id, task: Frozen.of(task(once_per: [:job, :site, :contract])), needs: [] },
+    Finish { by: "someone", on, hire_minutes: minutes, position: hire.terms.position() },
   )
 }

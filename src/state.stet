@@ -5,7 +5,7 @@ import ./access
 import ./catalog { Catalog, Task }
 import ./hires { Hire }
 import ./names { Name }
-import ./progress { Work }
+import ./progress { Finish }
 
 // The role of personnel staff. Everyone else has role 0.
 pub const personnel_role = 1
@@ -64,11 +64,26 @@ fn State.is_responsible(self, person: Str, hire_id: Str, hire: Hire, task_id: Na
   access.is_responsible(person, @teams_of(person), hire_id, hire.terms.manager, task.responsible)
 }
 
+// The last of a task's finishes that apply to the hire.
+fn State.finish_of(self, hire: Hire, task_id: Name) -> read Finish? {
+  task = try @tasks.get(task_id)
+  here = hire.terms.position()
+  hire.work.finishes_of(task_id).last_where(finish => task.carries_over(finish.position, here))
+}
+
+// Those that don't apply, which taking the task back has to leave.
+fn State.finishes_elsewhere(self, hire: Hire, task_id: Name) -> List<Finish> {
+  task = @tasks.get(task_id) else return []
+  here = hire.terms.position()
+  hire.work.finishes_of(task_id).filter(finish => not task.carries_over(finish.position, here))
+}
+
 fn State.may_finish(self, person: Str, hire_id: Str, task_id: Name) -> Bool {
   hire = @hires.get(hire_id) else return false
   task = @tasks.get(task_id) else return false
   @is_responsible(person, hire_id, hire, task_id)
-    and task.prerequisites.all(id => hire.work.is_finished(id))
+    and @finish_of(hire, task_id) is none
+    and task.prerequisites.all(id => @finish_of(hire, id) is not none)
 }
 
 // Someone else's task takes none of the hire's time.
@@ -83,9 +98,16 @@ fn State.minutes_to_finish(self, hire: Hire, task_id: Name) -> Int {
   max(task.minutes - spent.sum(), 1)
 }
 
-// Whether any of the finished work has this task as a prerequisite.
-fn State.rests_on(self, work: Work, task_id: Name) -> Bool {
-  work.finished.any((id, _) => @tasks.get(id) is some(task) and task.prerequisites.has(task_id))
+// Whether a finished task has this one as a prerequisite, and was finished in a position where this
+// one's finishes that apply would have applied too.
+fn State.rests_on(self, hire: Hire, task_id: Name) -> Bool {
+  task = @tasks.get(task_id) else return false
+  hire.work.finished.any((id, _) => {
+    @tasks.get(id) is some(later)
+      and later.prerequisites.has(task_id)
+      and @finish_of(hire, id) is some(finish)
+      and task.carries_over(hire.terms.position(), finish.position)
+  })
 }
 
 pub State is saved_state.Stored {
@@ -123,8 +145,9 @@ pub State is saved_state.Stored {
 
     finished_rightly = hires.all_changes(before.hires, (id, was, now) => {
       hire = now else return true
-      hire.work.finished.all((task, _) => {
-        was?.work.is_finished(task) == true or before.may_finish(tx.user_id, id, task)
+      hire.work.finished.all((task, finishes) => {
+        finishes.size <= (was?.work.finishes_of(task).size else 0)
+          or before.may_finish(tx.user_id, id, task)
       })
     })
 
@@ -141,20 +164,23 @@ pub State is saved_state.Stored {
     )
     proved require kept_same_work
 
+    // A task's finishes are only added to, or else lose all of those that apply, and no others.
     never_rewritten = all_edits(before, after, (_, earlier, later) => {
-      earlier.work.finished.all(
-        (task, finish) => (later.work.finished.get(task) else finish) == finish
-      )
+      earlier.work.finished.all((task, finishes) => {
+        now = later.work.finishes_of(task)
+        now.first_items(finishes.size) == finishes
+          or now == before.finishes_elsewhere(earlier, task)
+      })
     })
 
     kept_never_rewritten = tx.keeps_rule("a finish is never rewritten", never_rewritten)
     proved require kept_never_rewritten
 
     reopened_rightly = all_edits(before, after, (id, earlier, later) => {
-      earlier.work.finished.all((task, _) => {
-        later.work.is_finished(task)
+      earlier.work.finished.all((task, finishes) => {
+        later.work.finishes_of(task).size >= finishes.size
           or ((is_personnel or before.is_responsible(tx.user_id, id, earlier, task))
-            and not before.rests_on(earlier.work, task))
+            and not before.rests_on(earlier, task))
       })
     })
 
@@ -166,16 +192,19 @@ pub State is saved_state.Stored {
 
     // A plan is only as good as the next four, which guard the minutes that it's made to fit.
     recorded_truly = all_edits(before, after, (_, earlier, later) => {
-      later.work.finished.all((task, finish) => {
-        earlier.work.is_finished(task)
-          or (finish.by == tx.user_id
-            and finish.on == earlier.terms.date_at(tx.now)
-            and Int(finish.hire_minutes) == before.minutes_to_finish(earlier, task))
+      later.work.finished.all((task, finishes) => {
+        had = earlier.work.finishes_of(task).size
+        finish = finishes.get(had) else return true
+        (finishes.size == had + 1
+          and finish.by == tx.user_id
+          and finish.on == earlier.terms.date_at(tx.now)
+          and finish.position == earlier.terms.position()
+          and Int(finish.hire_minutes) == before.minutes_to_finish(earlier, task))
       })
     })
 
     kept_recorded_truly = tx.keeps_rule(
-      "a finish says who did it, when, and how much of the hire's day it took",
+      "a finish says who did it, when, in what position, and how much of the hire's day it took",
       recorded_truly,
     )
     proved require kept_recorded_truly

@@ -1,8 +1,8 @@
 // These tests break each rule in `State.rules` on purpose. The routes never do, so nothing else
 // would notice if a rule were weakened or removed.
 import time
-import ./catalog { Entry }
-import ./progress { Finish }
+import ./catalog { Entry, OncePer, Position }
+import ./progress { Work }
 import ./samples { catalog_of, finish, march, new_hire, task }
 
 // Returns whether the rules let `user_id` make this edit. Pat is personnel, and Ann is the hire.
@@ -15,11 +15,21 @@ fn is_allowed(user_id: Str, make_edit: fn(edit State)) -> Bool {
   before.tasks.put("tour", Frozen.of(task(after: ["safety"])))
   before.tasks.put("welcome", Frozen.of(task(responsible: :manager)))
   before.tasks.put("badge", Frozen.of(task(responsible: :team("it"))))
+  before.tasks.put("exits", Frozen.of(task(once_per: [:site])))
+  before.tasks.put("drill", Frozen.of(task(after: ["exits"])))
+  before.tasks.put("rota", Frozen.of(task(once_per: [:site])))
+  before.tasks.put("shift", Frozen.of(task(after: ["rota"])))
+
+  // Ann was in York before, and has since redone the exits but not the rota.
   var ann = new_hire()
-  finished: List<Name> = ["safety", "tour", "welcome", "badge", "deleted"]
+  ann.terms.site = "york"
+  in_york: List<Name> = ["exits", "drill", "rota"]
+  for id in in_york { finish(edit ann, id) }
+  ann.terms.site = "leeds"
+  finished: List<Name> = ["safety", "tour", "welcome", "badge", "deleted", "exits"]
   for id in finished { finish(edit ann, id) }
   before.tasks.put("course", Frozen.of(task(100)))
-  ann.work.log(unblocked("course"), ann.terms.position(), march(1), 40)
+  ann.log_course(40)
   before.hires.put("ann", ann)
 
   role = if user_id == "pat" { personnel_role } else { 0 }
@@ -33,14 +43,32 @@ fn State.change_ann(edit self, change: fn(edit Hire)) {
   expect @hires.update("ann", hire => change(edit hire))
 }
 
-fn unblocked(id: Name) -> Entry { Entry { id, task: Frozen.of(task()), needs: [] } }
+fn unblocked(id: Name, once_per: OncePer = [:site]) -> Entry {
+  Entry { id, task: Frozen.of(task(once_per: once_per)), needs: [] }
+}
 
-fn State.record(edit self, id: Name, by: Str, hire_minutes: u32, on: time.Date = march(1)) {
-  @change_ann(ann => ann.work.finish(unblocked(id), Finish { by, on, hire_minutes }))
+fn Hire.log_course(edit self, minutes: hires.DayMinutes) {
+  @work.log(catalog_of([]), unblocked("course"), @terms.position(), march(1), minutes)
+}
+
+fn State.record(
+  edit self,
+  id: Name,
+  by: Str,
+  hire_minutes: u32,
+  on: time.Date = march(1),
+  site: Name = "leeds",
+) {
+  @change_ann(ann => {
+    position = Position { ..ann.terms.position(), site }
+    ann.work.finish(catalog_of([]), unblocked(id), Finish { by, on, hire_minutes, position })
+  })
 }
 
 // With no catalog, `reopen` finds nothing that rests on the task, so only the rules can refuse.
-fn State.take_back(edit self, id: Name) { @change_ann(ann => ann.work.reopen(catalog_of([]), id)) }
+fn State.take_back(edit self, id: Name, once_per: OncePer = [:site]) {
+  @change_ann(ann => ann.work.reopen(catalog_of([]), unblocked(id, once_per), ann.terms.position()))
+}
 
 test "only personnel change people, tasks and terms" {
   user = each("pat", "ann")
@@ -92,6 +120,19 @@ test "a finish is never rewritten" {
   })
 }
 
+test "a finish from another site is no prerequisite, and doesn't stop a redo" {
+  expect not is_allowed("ann", state => state.record("shift", "ann", 30))
+  expect is_allowed("ann", state => state.record("rota", "ann", 30))
+  expect not is_allowed("ann", state => state.record("rota", "ann", 30, site: "hull"))
+}
+
+test "a redo is taken back past older work, and leaves the finishes that don't apply" {
+  user = each("pat", "ann")
+  expect is_allowed(user, state => state.take_back("exits"))
+  expect not is_allowed(user, state => state.take_back("exits", once_per: []))
+  expect not is_allowed(user, state => state.take_back("rota", once_per: []))
+}
+
 test "an edit of people or tasks leaves all work as it was" {
   expect not is_allowed("pat", state => {
     state.tasks.remove("tour")
@@ -114,17 +155,12 @@ test "a finish says who did it, when, and how much of the hire's day it took" {
 
 test "only the hire changes the time that they've logged" {
   user = each("pat", "ann", "max", "tess")
-  expect is_allowed(
-    user,
-    state => state.change_ann(
-      ann => ann.work.log(unblocked("course"), ann.terms.position(), march(1), 0)
-    ),
-  ) == (user == "ann")
+  expect is_allowed(user, state => state.change_ann(ann => ann.log_course(0))) == (user == "ann")
 }
 
 test "a change to logged time changes no finish" {
   expect not is_allowed("ann", state => {
-    state.change_ann(ann => ann.work.log(unblocked("course"), ann.terms.position(), march(1), 0))
+    state.change_ann(ann => ann.log_course(0))
     state.take_back("tour")
   })
 }

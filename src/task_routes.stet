@@ -51,10 +51,10 @@ fn show(_: Staff<Text>, request: Request, id: Name) -> TaskReply {
 
 // Work is kept by its task's id, and outlasts the task.
 fn check_id_is_unused(state: State, id: Name) {
-  // It's refused just if a new task would start out finished or part done for someone.
+  // It's refused just if a new task could start out finished or part done for someone.
   claim succeeds == every hire_id: Text {
     if state.hires.row(hire_id) is some(hire) {
-      not hire.work.finished.has(id) and hire.work.time_ever_logged(id) <= 0
+      hire.work.finishes_of(id).is_empty() and hire.work.time_ever_logged(id) <= 0
     }
   }
 

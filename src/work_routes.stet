@@ -4,7 +4,7 @@ import json { Json }
 import time { Date }
 import server/http { Request, Response, SignedIn }
 import server/verbs { Verbs }
-import ./access
+import ./access { HireTask }
 import ./hires { DayMinutes }
 import ./names { Name }
 import ./progress { Blocked, Finish }
@@ -26,15 +26,16 @@ fn too_early(blocked: Blocked) -> error.Error {
 
 fn finish(caller: SignedIn<Text>, request: Request, id: Str, task: Name) -> Response {
   database.write(request, caller, (state, tx) => {
-    var (hire, entry) = access.own_task(state, access.writer_for(tx), id, task)
+    var HireTask { hire, catalog, entry } = access.own_task(state, access.writer_for(tx), id, task)
+    here = hire.terms.position()
     hire_minutes = if entry.task.responsible is :hire {
-      u32(hire.work.minutes_left(entry, hire.terms.position()))
+      u32(hire.work.minutes_left(entry, here))
     } else {
       0
     }
 
-    record = Finish { by: tx.user_id, on: hire.terms.date_at(tx.now), hire_minutes }
-    hire.work.finish(entry, record) catch blocked { fail too_early(blocked) }
+    record = Finish { by: tx.user_id, on: hire.terms.date_at(tx.now), hire_minutes, position: here }
+    hire.work.finish(catalog, entry, record) catch blocked { fail too_early(blocked) }
 
     state.hires.put(id, hire)
     http.empty(204)
@@ -43,8 +44,9 @@ fn finish(caller: SignedIn<Text>, request: Request, id: Str, task: Name) -> Resp
 
 fn reopen(caller: SignedIn<Text>, request: Request, id: Str, task: Name) -> Response {
   database.write(request, caller, (state, tx) => {
-    var hire = access.hire_to_reopen(state, access.writer_for(tx), id, task)
-    hire.work.reopen(state.catalog(), task) catch blocked {
+    var HireTask { hire, catalog, entry } =
+      access.hire_to_reopen(state, access.writer_for(tx), id, task)
+    hire.work.reopen(catalog, entry, hire.terms.position()) catch blocked {
       fail refusals.conflict("still_needed", "these finished tasks rest on it", blocked.by)
     }
 
@@ -94,7 +96,8 @@ fn log_time(
   minutes: DayMinutes,
 ) -> Response {
   database.write(request, caller, (state, tx) => {
-    var (hire, entry) = access.own_task(state, access.writer_for(tx), id, task)
+    var HireTask { hire, catalog, entry } = access.own_task(state, access.writer_for(tx), id, task)
+    here = hire.terms.position()
     if entry.task.responsible is not :hire {
       fail error.conflict("time is logged only for a hire's own tasks", code: "not_hires_task")
     }
@@ -104,13 +107,11 @@ fn log_time(
     day = date else today
     if not (0 <= today.day_number() - day.day_number() <= max_days_back) { fail bad_date() }
 
-    if hire.work.is_finished(task) {
+    if hire.work.is_finished(entry, here) {
       fail error.conflict("it's already finished", code: "finished")
     }
 
-    hire.work.log(entry, hire.terms.position(), day, minutes) catch blocked {
-      fail too_early(blocked)
-    }
+    hire.work.log(catalog, entry, here, day, minutes) catch blocked { fail too_early(blocked) }
 
     state.hires.put(id, hire)
     http.empty(204)
