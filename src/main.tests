@@ -1061,6 +1061,56 @@ test "a task to redo blocks only unfinished work, and only newer work stops its 
   })
 }
 
+// Does some of the work on Friday 5 March, and goes on to Monday 8 March, which is 42 days after
+// Ann's start.
+fn after_friday(tasks: [(Name, Task)], on_friday: fn(Office)) -> Office {
+  at = second_week(tasks)
+  _ = at.move(`{"start":"2027-01-25"}`)
+  wait(4 * day)
+  on_friday(at)
+  wait(3 * day)
+  at
+}
+
+test "an edit of what a task is once per reopens it, or lets the last of its finishes stand" {
+  with_server(() => {
+    tour = task(60, responsible: :manager)
+    at = after_friday([("tour", tour)], it => _ = it.finish(it.max, "tour"))
+    expect at.move(`{"site":"york"}`).json_at("kept") == `["tour"]`
+
+    _ = save_task(at.pat, "tour", Task { ..tour, once_per: [:site] })
+    expect at.step("tour", "status") == `"open"`
+    expect task_ids(at.max.client.get("/work"), "work") == ["tour"]
+    expect at.step("tour", "earlier")
+      == `[{"by":"max","on":"2027-03-05","job":"nurse","site":"leeds","contract":"temp"}]`
+
+    _ = at.finish(at.max, "tour")
+    _ = save_task(at.pat, "tour", tour)
+    expect at.step("tour", "finished") == `{"by":"max","on":"2027-03-08"}`
+    expect at.step("tour", "earlier") == "[]"
+
+    expect at.take_back(at.max, "tour").status() == 204 and at.step("tour", "status") == `"open"`
+    _ = at.move(`{"site":"leeds"}`)
+    expect at.step("tour", "status") == `"open"`
+  })
+}
+
+test "earlier finishes are shown oldest first, and outlast a kill" {
+  with_server(() => {
+    at = seventh_week([("exits", exits)])
+    for site in ["york", "hull", "leeds"] {
+      expect at.finish(at.ann, "exits").status() == 204
+      _ = at.move(json.object().put("site", site).finish())
+    }
+
+    _ = at.move(`{"site":"bath"}`)
+    kill()
+    start([])
+    earlier = json.parse(at.step("exits", "earlier"))
+    expect earlier.root().items().map(it => copy it.at("site").text()) == ["leeds", "york", "hull"]
+  })
+}
+
 test "minutes from another job don't shorten a task that's once per job, but still use up the day" {
   with_server(() => {
     at = seventh_week([("course", task(600, once_per: [:job]))])

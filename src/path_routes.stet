@@ -5,12 +5,13 @@ import server/http { Request, SignedIn }
 import server/verbs { Verbs }
 import ./access
 import ./agenda
-import ./catalog { Catalog, Entry, Group, Responsible }
+import ./catalog { Catalog, Entry, Group, Position, Responsible }
 import ./hires { Hire }
 import ./names { Name }
 import ./outlook { Outlook }
 import ./paths
 import ./plans { Slot }
+import ./progress { Finish }
 import ./staffing
 import ./state { database, State }
 import ./ties
@@ -23,13 +24,16 @@ pub fn add_routes(edit router: http.Router<Text>) {
 
 type Status = finished | open | blocked
 data FinishReply is Json { by: Text, on: Date }
+data EarlierReply is Json { by: Text, on: Date, job: Name, site: Name, contract: Name }
 
-// `audience` and `needed_for` are the reasons that the task is on the path.
+// `audience` and `needed_for` are the reasons that the task is on the path. `earlier` has its
+// finishes that don't apply, oldest first.
 data StepReply is Json {
   task: Name,
   title: Text,
   status: Status,
   finished: FinishReply?,
+  earlier: List<EarlierReply>,
   logged: Map<Date, Int>,
   details: Text,
   minutes: Int,
@@ -51,6 +55,11 @@ fn status_of(catalog: Catalog, hire: Hire, entry: Entry) -> Status {
   }
 }
 
+fn earlier_reply(state: State, finish: Finish) -> EarlierReply {
+  Position { job, site, contract } = finish.position
+  EarlierReply { by: state.name_of(finish.by), on: finish.on, job, site, contract }
+}
+
 fn step_reply(
   state: State,
   catalog: Catalog,
@@ -65,6 +74,9 @@ fn step_reply(
     status: status_of(catalog, hire, entry),
     finished: hire.work.finish_of(entry, here)
       .map(it => FinishReply { by: state.name_of(it.by), on: it.on }),
+    earlier: hire.work.finishes_of(entry.id)
+      .filter(it => not task.carries_over(it.position, here))
+      .map(it => earlier_reply(state, it)),
     logged: hire.work.days_logged(entry, here),
     details: task.details,
     minutes: task.minutes,
