@@ -5,7 +5,7 @@ import server/access_test { Customer }
 import server/request_search
 import server/scenarios { Reply, TestClient, anonymous, day, kill, start, wait }
 import server/two_worlds
-import ./catalog { Group, Task }
+import ./catalog { Group, PositionField, Task }
 import ./model { Model, Onboarding }
 import ./model_inputs { date_of, pick, random_task, random_terms, real_task, real_terms }
 import ./names { Name }
@@ -1300,6 +1300,7 @@ type Action =
   | correct(Hire, model.Id, Logged, DaysBack)
   | set_day(model.Person, Hire, DaysAhead, model.Shift?)
   | transfer(Hire, model.Terms)
+  | move(Hire, PositionField)
   | start_again(Hire)
   | set_technician(model.Person, Bool)
   | wait(Hours)
@@ -1369,6 +1370,16 @@ fn Pair.act(edit self, action: Action) {
         == if @plain.set_day(person, hire.person(), special, shift) { 204 } else { 404 }
     }
     :transfer(hire, terms) => @transfer(hire, terms)
+    :move(hire, field) => {
+      var terms = @plain.of(hire.person()).terms
+      match field {
+        :job => terms.job = model.Job.all[1 - Int(terms.job)]
+        :site => terms.site = model.Site.all[1 - Int(terms.site)]
+        :contract => terms.contract = model.Contract.all[1 - Int(terms.contract)]
+      }
+
+      @transfer(hire, terms)
+    }
     :start_again(hire) => {
       expect @pat.delete(@url(hire)).status() == 204
       terms = hiring(@people[Int(hire.person())], @people[Int(model.Person.max)])
@@ -1426,7 +1437,30 @@ fn expect_same_path(path: Reply, plain: Onboarding) {
     expect path.text_at("steps.{at}.status") == status
     logged = Map.of(plain.logged(id), ((on, minutes)) => (date_of(on), minutes))
     expect path.json_at("steps.{at}.logged") == json.encode(logged)
+
+    shown = json.decode<ShownFinishes>(path.json_at("steps.{at}"))
+    expect shown.finished == plain.finished(id).map(it => shown_finish(it))
+    expect shown.earlier == plain.earlier(id).map(it => ShownFinish {
+      ..shown_finish(it),
+      job: it.terms.job,
+      site: it.terms.site,
+      contract: it.terms.contract,
+    })
   }
+}
+
+data ShownFinishes is json.Json { finished: ShownFinish?, earlier: List<ShownFinish> }
+
+data ShownFinish {
+  by: model.Person?,
+  on: Text,
+  job: model.Job? = none,
+  site: model.Site? = none,
+  contract: model.Contract? = none,
+}
+
+fn shown_finish(effort: model.Effort) -> ShownFinish {
+  ShownFinish { by: effort.by, on: "{date_of(effort.day)}" }
 }
 
 // The date in a field that's left out when there's none.
@@ -1530,11 +1564,11 @@ fn random_action(edit rng: random.Rng) -> Action {
   (id, person) = (pick(edit rng, model.Id.all), pick(edit rng, model.Person.all))
   hire = pick(edit rng, Hire.all)
   shift = pick(edit rng, model.Shift.all)
-  match rng.below(48) {
+  match rng.below(60) {
     0..=10 => :describe(id, random_task(edit rng), rng.below(3) == 0)
     11 => :delete(id)
     12..=13 => :finish(person, hire, id)
-    14..=17 => :finish_open(hire)
+    14..=17 | 50..=54 => :finish_open(hire)
     18..=22 => :reopen(none, hire, id)
     23..=24 => :reopen(person, hire, id)
     25..=28 => :log(hire, id, rng.below(100))
@@ -1547,6 +1581,7 @@ fn random_action(edit rng: random.Rng) -> Action {
       minutes = pick<Logged>(edit rng, [0, 10, 150])
       :correct(hire, id, minutes, pick<DaysBack>(edit rng, [-1, 0, 1, 1, 2, 60, 61]))
     }
+    44..=49 => :move(hire, pick(edit rng, PositionField.all))
     else => :wait(1 + rng.below(40))
   }
 }

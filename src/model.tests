@@ -38,7 +38,16 @@ fn Zone.day_at(self, hour: Int) -> Int {
 pub data Group { job: Job?, site: Site?, contract: Contract? }
 pub type Groups = List<Group> where it.size <= 2
 pub type Ids = List<Id> where it.size <= 2
-pub data Task { minutes: Minutes, after: Ids, audience: Groups, responsible: Role, due: Due? }
+pub data OncePer { job: Bool, site: Bool, contract: Bool }
+
+pub data Task {
+  minutes: Minutes,
+  after: Ids,
+  audience: Groups,
+  responsible: Role,
+  due: Due?,
+  once_per: OncePer,
+}
 
 pub data Terms {
   job: Job = :nurse,
@@ -50,7 +59,8 @@ pub data Terms {
   zone: Zone = :utc,
 }
 
-data Effort { task: Id, day: Int, minutes: Int, is_finish: Bool }
+// `terms` are the hire's when it was recorded. `by` is none in a projection.
+pub data Effort { task: Id, day: Int, minutes: Int, is_finish: Bool, terms: Terms, by: Person? }
 
 // One hire, with the tasks and the date as they are for them.
 pub type Onboarding {
@@ -83,8 +93,29 @@ pub fn Onboarding.path(self) -> List<Id> {
   Id.all.filter(id => meant.any(goal => waits_for(@tasks, goal, id)))
 }
 
-pub fn Onboarding.is_finished(self, id: Id) -> Bool {
-  @efforts.any(it => it.task == id and it.is_finish)
+// Whether the effort would apply to a hire with these terms.
+fn Onboarding.applies(self, effort: Effort, terms: Terms) -> Bool {
+  once_per = @task(effort.task).once_per
+  if once_per.job and effort.terms.job != terms.job { return false }
+  if once_per.site and effort.terms.site != terms.site { return false }
+  not once_per.contract or effort.terms.contract == terms.contract
+}
+
+// The work on this task that applies now, in the order that it was recorded.
+fn Onboarding.work_on(self, id: Id) -> List<Effort> {
+  @efforts.filter(it => it.task == id and @applies(it, @terms))
+}
+
+pub fn Onboarding.finished(self, id: Id) -> Effort? { @work_on(id).last_where(it => it.is_finish) }
+
+pub fn Onboarding.is_finished(self, id: Id) -> Bool { @finished(id) is not none }
+
+pub fn Onboarding.earlier(self, id: Id) -> List<Effort> {
+  @efforts.filter(it => it.task == id and it.is_finish and not @applies(it, @terms))
+}
+
+fn Onboarding.effort(self, task: Id, minutes: Int, is_finish: Bool, by: Person? = none) -> Effort {
+  Effort { task, day: @today, minutes, is_finish, terms: @terms, by }
 }
 
 pub fn Onboarding.is_open(self, id: Id) -> Bool {
@@ -112,14 +143,14 @@ pub fn Onboarding.agenda(self) -> List<Id> {
 }
 
 fn Onboarding.minutes_left(self, id: Id) -> Int {
-  max(@task(id).minutes - @efforts.filter(it => it.task == id).sum(it => it.minutes), 1)
+  max(@task(id).minutes - @work_on(id).sum(it => it.minutes), 1)
 }
 
 // The days with some minutes logged for this task, and those minutes.
 pub fn Onboarding.logged(self, id: Id) -> List<(Int, Int)> {
-  @efforts
-    .filter(it => it.task == id and not it.is_finish and it.minutes > 0)
-    .map(it => (it.day, it.minutes))
+  logs = @work_on(id).filter(it => not it.is_finish and it.minutes > 0)
+  Set.of(logs.map(it => it.day))
+    .map(day => (day, logs.filter(it => it.day == day).sum(it => it.minutes)))
     .sorted()
 }
 
@@ -217,7 +248,7 @@ pub fn Onboarding.outlook(self) -> Outlook {
     for_others = it.agenda().filter(id => it.task(id).responsible != :hire and it.is_open(id))
     while it.plan().first() is some(Slot { task, minutes, is_part }) {
       diary.turns.push(Turn { open: it.open(), finished: if is_part { none } else { task } })
-      it.efforts.push(Effort { task, day: it.today, minutes, is_finish: not is_part })
+      it.efforts.push(it.effort(task, minutes, is_finish: not is_part))
       if not is_part { diary.finishes.push(task) }
     }
 
@@ -225,7 +256,7 @@ pub fn Onboarding.outlook(self) -> Outlook {
     for task in for_others {
       if it.today.floor_mod(7) < 5 { given.get_or_insert(task, 0) += 480 }
       if (given.get(task) else 0) >= it.minutes_left(task) {
-        it.efforts.push(Effort { task, day: it.today, minutes: 0, is_finish: true })
+        it.efforts.push(it.effort(task, 0, is_finish: true))
         diary.finishes.push(task)
       }
     }
@@ -233,7 +264,7 @@ pub fn Onboarding.outlook(self) -> Outlook {
     it.today += 1
   }
 
-  finishes = it.efforts.filter(effort => effort.is_finish and @path().has(effort.task))
+  finishes = @path().filter_map(id => it.finished(id))
   finish_days = Map.of(finishes, effort => (effort.task, effort.day))
   held_up_by = match diary.finishes.last() {
     some(last) if finish_days[last] >= @terms.start => @chain_to(diary, last)
@@ -337,7 +368,7 @@ pub fn Model.finish(edit self, person: Person, hire: Person, id: Id) -> Bool {
   if not it.path().has(id) or not @is_responsible(person, hire, id) { return false }
   if not it.is_open(id) { return it.is_finished(id) }
   minutes = if person == hire { it.minutes_left(id) } else { 0 }
-  @onboardings[hire].efforts.push(Effort { task: id, day: it.today, minutes, is_finish: true })
+  @onboardings[hire].efforts.push(it.effort(id, minutes, is_finish: true, by: person))
   true
 }
 
@@ -346,8 +377,15 @@ pub fn Model.reopen(edit self, person: Person?, hire: Person, id: Id) -> Bool {
   it = @of(hire)
   if not @tasks.has(id) or not it.is_finished(id) { return false }
   if person is some(caller) and not @is_responsible(caller, hire, id) { return false }
-  if @tasks.any((other, task) => task.after.has(id) and it.is_finished(other)) { return false }
-  @onboardings[hire].efforts.retain(effort => not (effort.task == id and effort.is_finish))
+  removed = it.work_on(id).filter(effort => effort.is_finish)
+  for other, task in @tasks {
+    later = it.finished(other) else continue
+    if task.after.has(id) and removed.any(effort => it.applies(effort, later.terms)) {
+      return false
+    }
+  }
+
+  @onboardings[hire].efforts.retain(effort => not removed.has(effort))
   true
 }
 
@@ -361,8 +399,8 @@ pub fn Model.log(edit self, hire: Person, id: Id, minutes: Int, days_back: Int) 
 
   edit efforts = @onboardings[hire].efforts
   day = it.today - days_back
-  efforts.retain(effort => not (effort.task == id and effort.day == day))
-  efforts.push(Effort { task: id, day, minutes, is_finish: false })
+  efforts.retain(effort => not (it.work_on(id).has(effort) and effort.day == day))
+  efforts.push(Effort { ..it.effort(id, minutes, is_finish: false, by: hire), day })
   true
 }
 

@@ -1,7 +1,7 @@
 // Draws the model's tasks and terms at random, and turns them into the service's.
 import random
 import time { Date }
-import ./catalog { Group, Task }
+import ./catalog { Group, PositionField, Task }
 import ./hires { Terms, Week }
 import ./model
 import ./names { Name }
@@ -28,6 +28,11 @@ pub fn real_task(plain: model.Task) -> Task {
       :technician => :team("it")
     },
     plain.due,
+    PositionField.all.filter(field => match field {
+      :job => plain.once_per.job
+      :site => plain.once_per.site
+      :contract => plain.once_per.contract
+    }),
   )
 }
 
@@ -68,6 +73,11 @@ pub fn random_task(edit rng: random.Rng) -> model.Task {
     }),
     responsible,
     due: pick<model.Due?>(edit rng, [none, none, none, -1, 2, 4]),
+    once_per: model.OncePer {
+      job: rng.below(3) == 0,
+      site: rng.below(3) == 0,
+      contract: rng.below(3) == 0,
+    },
   }
 }
 
