@@ -1,11 +1,11 @@
 // What's left of a hire's path, in order of urgency. A task is as urgent as the most urgent work
 // that it unblocks.
-import ./catalog { Catalog, DueDay }
-import ./hires { Hire }
+import ./catalog { Catalog }
+import ./hires { DaysIn, Hire }
 import ./paths
 
 // The earliest due day of a task and all that waits for it. `owner` is the task that's due then.
-pub data Deadline { day: DueDay, owner: Size }
+pub data Deadline { day: DaysIn, owner: Size }
 
 // An unfinished task. `at` is its place in the catalog, and `minutes_behind` is the longest chain
 // of work that waits for it.
@@ -21,7 +21,7 @@ pub spec fn Step.is_as_urgent_as(self, other: Step) -> Bool {
   is_due_by(@deadline?.day, other.deadline?.day)
 }
 
-spec fn is_due_by(day: DueDay?, limit: DueDay?) -> Bool {
+spec fn is_due_by(day: DaysIn?, limit: DaysIn?) -> Bool {
   last = limit else return true
   day is some(due) and due <= last
 }
@@ -31,21 +31,21 @@ spec fn waits_for(catalog: Catalog, later: Int, at: Int) -> Bool {
 }
 
 // Returns a step for every place in the catalog, though only those in `left` mean anything.
-fn pass_urgency_down(catalog: Catalog, left: [Size]) -> List<Step> {
+fn pass_urgency_down(catalog: Catalog, hire: Hire, left: [Size]) -> List<Step> {
   proved require every i, at in left {
     at < catalog.entries.size and every j in 0..i { left[j] < at }
   }
 
   claim result.size == catalog.entries.size
-  claim every at in 0..result.size { has_urgency_of(catalog, result, at, left, 0) }
+  claim every at in 0..result.size { has_urgency_of(catalog, hire, result, at, left, 0) }
 
   var steps = List.filled_by(catalog.entries.size, at => {
-    deadline = catalog.entries[at].task.due_day.map(day => Deadline { day, owner: at })
+    deadline = hire.due_day(catalog.entries[at]).map(day => Deadline { day, owner: at })
     Step { at, deadline, minutes_behind: 0 }
   })
 
   for i, at in reverse left {
-    invariant every place in 0..steps.size { has_urgency_of(catalog, steps, place, left, i) }
+    invariant every place in 0..steps.size { has_urgency_of(catalog, hire, steps, place, left, i) }
 
     spec before = steps
     Step { deadline, minutes_behind, .. } = steps[at]
@@ -74,18 +74,25 @@ fn pass_urgency_down(catalog: Catalog, left: [Size]) -> List<Step> {
 
 // Whether the step at `at` has taken in the urgency of the tasks in `left[from..]` that wait for
 // it.
-spec fn has_urgency_of(catalog: Catalog, steps: [Step], at: Int, left: [Size], from: Int) -> Bool {
+spec fn has_urgency_of(
+  catalog: Catalog,
+  hire: Hire,
+  steps: [Step],
+  at: Int,
+  left: [Size],
+  from: Int,
+) -> Bool {
   step = steps.get(at) else return false
   entry = catalog.entries.get(at) else return false
   step.at == at
     and step.minutes_behind >= 0
-    and is_due_by(step.deadline?.day, entry.task.due_day)
+    and is_due_by(step.deadline?.day, hire.due_day(entry))
     and (every i in max(from, 0)..left.size {
       if waits_for(catalog, left[i], at) {
         steps.get(left[i]) is some(later) and covers(catalog, step, later)
       }
     })
-    and (has_own_deadline(catalog, step) or any i in max(from, 0)..left.size {
+    and (has_own_deadline(catalog, hire, step) or any i in max(from, 0)..left.size {
       waits_for(catalog, left[i], at)
         and steps.get(left[i]) is some(later)
         and step.deadline == later.deadline
@@ -102,9 +109,9 @@ spec fn covers(catalog: Catalog, step: Step, later: Step) -> Bool {
     and step.minutes_behind >= chain_from(catalog, later)
 }
 
-spec fn has_own_deadline(catalog: Catalog, step: Step) -> Bool {
+spec fn has_own_deadline(catalog: Catalog, hire: Hire, step: Step) -> Bool {
   catalog.entries.get(step.at) is some(entry)
-    and step.deadline?.day == entry.task.due_day
+    and step.deadline?.day == hire.due_day(entry)
     and if step.deadline is some(deadline) { deadline.owner == step.at }
 }
 
@@ -150,14 +157,15 @@ pub fn steps_left_of(catalog: Catalog, path: [Size], hire: Hire) -> List<Step> {
 
   // A step is at least as urgent as its own due day, and as whatever waits for it.
   claim every step in result {
-    is_due_by(step.deadline?.day, catalog.entries[step.at].task.due_day) and every later in result {
-      if waits_for(catalog, later.at, step.at) { covers(catalog, step, later) }
-    }
+    is_due_by(step.deadline?.day, hire.due_day(catalog.entries[step.at]))
+      and every later in result {
+        if waits_for(catalog, later.at, step.at) { covers(catalog, step, later) }
+      }
   }
 
   // It's no more urgent than those make it.
   claim every step in result {
-    has_own_deadline(catalog, step) or any later in result {
+    has_own_deadline(catalog, hire, step) or any later in result {
       waits_for(catalog, later.at, step.at) and step.deadline == later.deadline
     }
   }
@@ -180,7 +188,7 @@ pub fn steps_left_of(catalog: Catalog, path: [Size], hire: Hire) -> List<Step> {
 
   here = hire.terms.position()
   left = path.filter(at => not hire.work.is_finished(catalog.entries[at], here))
-  urgency = pass_urgency_down(catalog, left)
+  urgency = pass_urgency_down(catalog, hire, left)
   left
     .map(at => urgency[at])
     .sorted_by(step => (rank(step.deadline), -step.minutes_behind, catalog.entries[step.at].id[..]))

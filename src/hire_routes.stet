@@ -119,8 +119,9 @@ fn transfer(staff: Staff<Text>, request: Request, id: Str, patch: http.Patch<Ter
     var hire = access.hire(state, access.writer_for(tx), id)
     catalog = state.catalog()
     old_path = paths.ids_for(catalog, hire.terms.position())
-    hire.terms = patch.applied_to(hire.terms)
-    check_terms(tx, id, hire.terms)
+    terms = patch.applied_to(hire.terms)
+    check_terms(tx, id, terms)
+    hire.transfer(catalog, terms, tx.now)
     state.hires.put(id, hire)
 
     here = hire.terms.position()

@@ -3,14 +3,19 @@ import json { Json }
 import time { Date }
 import tzdata
 import server/store
-import ./catalog { DueDay, Entry, Position }
+import ./catalog { Catalog, Entry, Position }
 import ./names { Name }
+import ./paths
 import ./progress { Work, WorkV1 }
 
 pub type DayMinutes = Int where 0 <= it <= 1_440
 
 // The range leaves room to count years of onboarding from any start.
 pub type StartDate = Date where 1900 <= it.year <= 2999, "must be in the years 1900 to 2999"
+
+// When a task is due for one hire, in calendar days from their start date. A move may have been on
+// any date, so it can be far more than the task's own `due_day`.
+pub type DaysIn = Int where -365 <= it <= 3_000_000
 
 // The minutes that a hire usually has on each day of the week.
 pub data Week is Json {
@@ -48,8 +53,8 @@ pub fn Terms.position(self) -> Position {
   Position { job: @job, site: @site, contract: @contract }
 }
 
-pub fn Terms.date_of(self, day: DueDay) -> Date {
-  @start.plus_days(day) else panic("a start date leaves room for any due day")
+pub fn Terms.date_of(self, day: DaysIn) -> Date {
+  @start.plus_days(day) else panic("a start date or a move's leaves room for any due day")
 }
 
 // The date where the hire works.
@@ -62,6 +67,7 @@ pub data Hire {
   terms: Terms,
   special_days: Map<Date, DayMinutes> = Map(),  // Holidays and short days, in place of the week's.
   work: Work = Work.new(),
+  restarts: Map<Name, Date> = Map(),  // When a move last restarted each task's clock.
 }
 
 pub Hire is store.Row {
@@ -79,6 +85,55 @@ pub HireV1 is store.Row
 
 pub spec fn Hire.has_finished(self, entry: Entry) -> Bool {
   @work.has_finish(entry, @terms.position())
+}
+
+pub fn Hire.due_day(self, entry: Entry) -> DaysIn? {
+  claim (result is none) == (entry.task.due_day is none)
+
+  // It's the later of two dates if the task's clock was restarted, and otherwise the first.
+  claim if result is some(due) and entry.task.due_day is some(days) {
+    start = @terms.start.day_number()
+    start + due == match @restarts.get(entry.id) {
+      some(restart) => max(start + days, restart.day_number() + max(days, 0))
+      none => start + days
+    }
+  }
+
+  days = try entry.task.due_day
+  restart = @restarts.get(entry.id) else return days
+  max(days, restart.day_number() - @terms.start.day_number() + max(days, 0))
+}
+
+pub fn Hire.due_date(self, entry: Entry) -> Date? {
+  @due_day(entry).map(day => @terms.date_of(day))
+}
+
+// Gives the hire new terms. If that's a move, it restarts the clock of each task that it adds to
+// the path, and of each one there that's once per something that changed.
+pub fn Hire.transfer(edit self, catalog: Catalog, terms: Terms, now: Moment) {
+  claim identical(self, Hire { ..old self, terms, restarts: @restarts })
+
+  // Those clocks restart on the hire's date, and no others do.
+  spec was = (old @terms).position()
+  spec is_now = terms.position()
+  claim if was == is_now { identical(@restarts, old @restarts) }
+  claim every at, entry in catalog.entries {
+    is_added = not paths.path_for(catalog, was).has(at)
+    is_restarted = paths.path_for(catalog, is_now).has(at)
+      and (is_added or not entry.task.carries_over(was, is_now))
+    @restarts.get(entry.id)
+      == if is_restarted { some(terms.date_at(now)) } else { (old @restarts).get(entry.id) }
+  }
+
+  (from, to) = (@terms.position(), terms.position())
+  @terms = terms
+  if from == to { return }
+
+  (old_path, today) = (paths.path_for(catalog, from), terms.date_at(now))
+  for at in paths.path_for(catalog, to) {
+    entry = catalog.entries[at]
+    if not old_path.has(at) or not entry.task.carries_over(from, to) { @restarts[entry.id] = today }
+  }
 }
 
 // The minutes that the hire was given for this day. The claims use this, so that they don't share a

@@ -1111,6 +1111,49 @@ test "earlier finishes are shown oldest first, and outlast a kill" {
   })
 }
 
+test "a new job's tasks are due from the day of the move, unless a new start date is later" {
+  with_server(() => {
+    midwives = [Group { job: "midwife" }]
+    at = after_friday(
+      [
+        ("exits", exits),
+        ("gdpr", gdpr),
+        ("badge", task(60, audience: midwives, responsible: :team("it"), due_day: -3)),
+        ("births", task(60, audience: midwives, due_day: 7)),
+      ],
+      it => _ = it.finish(it.ann, "exits"),
+    )
+    _ = at.move(`{"job":"midwife"}`)
+    expect at.step("badge", "due") == `"2027-03-08"`
+    expect at.tess.client.get("/work").text_at("work.0.needed_by") == "2027-03-08"
+    expect at.step("births", "due") == `"2027-03-15"` and at.step("gdpr", "due") == `"2027-02-04"`
+    expect task_ids(at.outlook(), "late") == ["gdpr"]
+    expect task_ids(at.plan(), "tasks") == ["gdpr", "births"]
+
+    _ = at.move(`{"start":"2027-03-15"}`)
+    expect at.step("badge", "due") == `"2027-03-12"` and at.step("births", "due") == `"2027-03-22"`
+  })
+}
+
+test "a clock restarts on the date in the new time zone, and only for a move that touches it" {
+  with_server(() => {
+    at = seventh_week([("exits", task(once_per: [:site]))])
+    _ = at.move(`{"site":"maui","time_zone":"Pacific/Honolulu"}`)
+    expect not at.ann.client.get("{at.hire}/path").contains(`"due"`)
+
+    wait(7 * day)
+    _ = save_task(at.pat, "exits", exits)
+    _ = save_task(at.pat, "gdpr", gdpr)
+    _ = at.move(`{"site":"maui","job":"midwife","time_zone":"UTC"}`)
+    expect at.step("exits", "due") == `"2027-03-02"` and at.step("gdpr", "due") == `"2027-01-28"`
+
+    for (begins, due) in [("1900-01-01", `"2027-03-02"`), ("2999-12-31", `"3000-01-02"`)] {
+      _ = at.move(json.object().put("start", begins).finish())
+      expect at.step("exits", "due") == due
+    }
+  })
+}
+
 test "minutes from another job don't shorten a task that's once per job, but still use up the day" {
   with_server(() => {
     at = seventh_week([("course", task(600, once_per: [:job]))])
@@ -1162,7 +1205,7 @@ fn set_up_customer(name: Str) -> Customer {
   technician = new_colleague(pat, "{name}-technician", ["it"])
   for (id, task) in hospital() { _ = save_task(pat, id, task) }
   _ = save_task(pat, name, Task {
-    ..task(audience: [Group { contract: name }], due_day: -1, once_per: [:job, :contract]),
+    ..task(600, audience: [Group { contract: name }], due_day: -1, once_per: [:job, :contract]),
     title: name,
   })
 
@@ -1435,6 +1478,7 @@ fn expect_same_path(path: Reply, plain: Onboarding) {
     }
 
     expect path.text_at("steps.{at}.status") == status
+    expect date_at(path, "steps.{at}", "due") == plain.due(id).map(due => "{date_of(due)}")
     logged = Map.of(plain.logged(id), ((on, minutes)) => (date_of(on), minutes))
     expect path.json_at("steps.{at}.logged") == json.encode(logged)
 
@@ -1479,7 +1523,7 @@ fn expect_same_plan(plan: Reply, plain: Onboarding) {
     expect plan.int_at("tasks.{i}.minutes") == slot.minutes
     expect plan.json_at("tasks.{i}.is_part") == "{slot.is_part}"
     expect date_at(plan, "tasks.{i}", "needed_by")
-      == plain.deadline(slot.task).map(due => "{date_of(plain.terms.start + due)}")
+      == plain.deadline(slot.task).map(due => "{date_of(due)}")
   }
 }
 
@@ -1493,12 +1537,11 @@ fn expect_same_outlook(outlook: Reply, listed_ready_on: Str, plain: Onboarding) 
   expect task_ids(outlook, "also_held_up_by") == names_of(also_held_up_by)
   expect outlook.json_at("waits_for_start") == "{waits_for_start}"
 
-  late = plain.agenda().filter(id => {
-    plain.task(id).due is some(due) and finish_days[id] > plain.terms.start + due
-  })
+  late = plain.agenda().filter(id => { plain.due(id) is some(due) and finish_days[id] > due })
 
   expect task_ids(outlook, "late") == names_of(late)
   for i, id in late {
+    expect date_at(outlook, "late.{i}", "due") == plain.due(id).map(due => "{date_of(due)}")
     expect outlook.text_at("late.{i}.projected") == "{date_of(finish_days[id])}"
   }
 }

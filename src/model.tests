@@ -69,6 +69,7 @@ pub type Onboarding {
   pub special_days: Map<Int, Shift> = Map(),
   pub today: Int = 0,
   efforts: List<Effort> = [],
+  pub restarts: Map<Id, Int> = Map(),
 }
 
 pub fn Onboarding.new() -> Onboarding { Onboarding {} }
@@ -128,9 +129,14 @@ fn Onboarding.unblocks(self, id: Id) -> List<Id> {
   @left().filter(other => @task(other).after.has(id))
 }
 
+pub fn Onboarding.due(self, id: Id) -> Int? {
+  days = try @task(id).due
+  restart = @restarts.get(id) else return @terms.start + days
+  max(@terms.start + days, restart + if days < 0 { 0 } else { days })
+}
+
 pub fn Onboarding.deadline(self, id: Id) -> Int? {
-  own: Int? = @task(id).due
-  ([own] + @unblocks(id).map(other => @deadline(other))).filter_map(day => day).min()
+  ([@due(id)] + @unblocks(id).map(other => @deadline(other))).filter_map(day => day).min()
 }
 
 fn Onboarding.behind(self, id: Id) -> Int {
@@ -139,7 +145,7 @@ fn Onboarding.behind(self, id: Id) -> Int {
 
 // The unfinished tasks, with the most urgent first.
 pub fn Onboarding.agenda(self) -> List<Id> {
-  @left().sorted_by(id => (@deadline(id) else 999, -@behind(id), Int(id)))
+  @left().sorted_by(id => (@deadline(id) else 9_999, -@behind(id), Int(id)))
 }
 
 fn Onboarding.minutes_left(self, id: Id) -> Int {
@@ -323,7 +329,19 @@ pub fn Model.delete(edit self, id: Id) -> Bool {
 
 pub fn Model.transfer(edit self, hire: Person, terms: Terms) -> Bool {
   if terms.manager == hire or terms.week.all(shift => shift == :off) { return false }
+  before = @of(hire)
   @onboardings[hire].terms = terms
+  after = @of(hire)
+  for id in after.path() {
+    OncePer { job, site, contract } = after.task(id).once_per
+    if not before.path().has(id)
+        or (job and terms.job != before.terms.job)
+        or (site and terms.site != before.terms.site)
+        or (contract and terms.contract != before.terms.contract) {
+      @onboardings[hire].restarts[id] = after.today
+    }
+  }
+
   true
 }
 
@@ -412,12 +430,8 @@ pub fn Model.queue(self, person: Person) -> List<Part> {
     it = @of(hire)
     it.agenda()
       .filter(id => it.is_open(id) and @is_responsible(person, hire, id))
-      .map(task => Part {
-        hire,
-        task,
-        needed_by: it.deadline(task).map(day => it.terms.start + day),
-      })
+      .map(task => Part { hire, task, needed_by: it.deadline(task) })
   })
 
-  parts.sorted_by(part => part.needed_by else (999 + @onboardings[part.hire].terms.start))
+  parts.sorted_by(part => part.needed_by else (9_999 + @onboardings[part.hire].terms.start))
 }

@@ -2,7 +2,7 @@
 import random
 import time { Date }
 import ./catalog { Group, PositionField, Task }
-import ./hires { Terms, Week }
+import ./hires { Hire, Terms, Week }
 import ./model
 import ./names { Name }
 import ./samples { march, task }
@@ -48,6 +48,12 @@ pub fn real_terms(plain: model.Terms, manager: Str) -> Terms {
     week: Week { mon, tue, wed, thu, fri, sat, sun },
     time_zone: plain.zone.real_name,
   }
+}
+
+// The same hire, if they have nothing done yet.
+pub fn real_hire(plain: model.Onboarding) -> Hire {
+  restarts = plain.restarts.map((id, day) => (name_of(id.name), date_of(day)))
+  Hire { terms: real_terms(plain.terms, "max"), restarts: Map.of_pairs(restarts) }
 }
 
 pub fn pick<T: Copy + Owned>(edit rng: random.Rng, choices: [T]) -> T {

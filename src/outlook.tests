@@ -1,6 +1,6 @@
 import random
 import ./catalog { Task }
-import ./model_inputs { date_of, name_of, random_onboarding, real_tasks, real_terms }
+import ./model_inputs { date_of, name_of, random_onboarding, real_hire, real_tasks }
 import ./names { Name }
 import ./progress { Finish }
 import ./samples { catalog_of, finish, march, new_hire, task }
@@ -115,7 +115,7 @@ test "a new hire's outlook is the model's, for thousands of catalogs" {
   for _ in 0..1_000 {
     plain = random_onboarding(edit rng)
     expected = plain.outlook()
-    hire = Hire { terms: real_terms(plain.terms, "max") }
+    hire = real_hire(plain)
     expect seen(real_tasks(plain), hire, date_of(plain.today)) == Seen {
       ready_on: date_of(expected.ready_day),
       held_up_by: expected.held_up_by.map(id => name_of(id.name)),
@@ -170,7 +170,7 @@ test "a hire who follows their plans finishes each task on the day that was proj
   for _ in 0..1_000 {
     plain = random_onboarding(edit rng)
     (all, today) = (catalog_of(real_tasks(plain)), date_of(plain.today))
-    hire = Hire { terms: real_terms(plain.terms, "max") }
+    hire = real_hire(plain)
     expect outlook_for(all, hire, today).finish_dates == live_through(all, hire, today)
   }
 }

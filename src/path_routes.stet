@@ -82,7 +82,7 @@ fn step_reply(
     minutes: task.minutes,
     responsible: task.responsible,
     prerequisites: task.prerequisites,
-    due: task.due_day.map(day => hire.terms.date_of(day)),
+    due: hire.due_date(entry),
     audience: task.audience.filter(group => group.includes(here)),
     needed_for,
   }
@@ -176,7 +176,7 @@ fn forecast_reply(catalog: Catalog, hire: Hire, ahead: Outlook, at: Size) -> For
     title: entry.task.title,
     responsible: entry.task.responsible,
     status: status_of(catalog, hire, entry),
-    due: entry.task.due_day.map(day => hire.terms.date_of(day)),
+    due: hire.due_date(entry),
     projected: ahead.finish_dates[at],
   }
 }

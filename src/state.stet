@@ -143,6 +143,13 @@ pub State is saved_state.Stored {
     kept_work = tx.keeps_rule("a transfer leaves a hire's work as it was", work_outlasts_terms)
     proved require kept_work
 
+    restarted_by_move = all_edits(before, after, (_, earlier, later) => {
+      earlier.restarts == later.restarts or earlier.terms.position() != later.terms.position()
+    })
+
+    kept_restarted_by_move = tx.keeps_rule("only a move restarts a clock", restarted_by_move)
+    proved require kept_restarted_by_move
+
     finished_rightly = hires.all_changes(before.hires, (id, was, now) => {
       hire = now else return true
       hire.work.finished.all((task, finishes) => {

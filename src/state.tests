@@ -93,6 +93,14 @@ test "a transfer leaves a hire's work as it was" {
   expect not is_allowed("pat", state => state.hires.put("ann", moved))
 }
 
+test "only a move restarts a clock" {
+  site = each<Name>("leeds", "york")
+  expect is_allowed("pat", state => state.change_ann(ann => {
+    ann.terms = hires.Terms { ..ann.terms, site, start: march(2) }
+    ann.restarts["laptop"] = march(1)
+  })) == (site == "york")
+}
+
 test "a task is finished by whoever is responsible, after its prerequisites" {
   user = each("pat", "ann", "max", "tess")
   expect is_allowed(user, state => state.record("laptop", user, 0)) == (user == "tess")

@@ -2,7 +2,7 @@ import random
 import ./catalog { Task }
 import ./hires { Hire }
 import ./model
-import ./model_inputs { date_of, name_of, pick, random_onboarding, real_tasks, real_terms }
+import ./model_inputs { date_of, name_of, pick, random_onboarding, real_hire, real_tasks }
 import ./names { Name }
 import ./samples { catalog_of, finish, march, new_hire, task }
 
@@ -44,7 +44,7 @@ test "what ties is the model's, for thousands of catalogs" {
     var plain = random_onboarding(edit rng)
     for id in model.Id.all { plain.tasks[id].responsible = pick(edit rng, model.Role.all) }
 
-    hire = Hire { terms: real_terms(plain.terms, "max") }
+    hire = real_hire(plain)
     expect tied(real_tasks(plain), hire, date_of(plain.today))
       == plain.outlook().also_held_up_by.map(id => name_of(id.name))
   }
