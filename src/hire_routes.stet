@@ -105,34 +105,39 @@ fn create(staff: Staff<Text>, request: Request, new: NewHire) -> Response {
   })
 }
 
-// `added` and `dropped` are the tasks that joined and left the path, and `kept` is the finished
-// work that's on the new one.
+// `added` and `dropped` are the tasks that joined and left the path. Of those on the new one,
+// `kept` are finished, and `redo` were finished and no longer are.
 data TransferReply is Json {
   hire: format.Flat<HireReply>,
   added: List<Name>,
   dropped: List<Name>,
   kept: List<Name>,
+  redo: List<Name>,
+  ready_on: Date?,
 }
 
 fn transfer(staff: Staff<Text>, request: Request, id: Str, patch: http.Patch<Terms>) -> Response {
   database.write(request, staff, (state, tx) => {
     var hire = access.hire(state, access.writer_for(tx), id)
-    catalog = state.catalog()
-    old_path = paths.ids_for(catalog, hire.terms.position())
+    (catalog, from) = (state.catalog(), hire.terms.position())
     terms = patch.applied_to(hire.terms)
     check_terms(tx, id, terms)
     hire.transfer(catalog, terms, tx.now)
     state.hires.put(id, hire)
 
-    here = hire.terms.position()
-    new_path = paths.ids_for(catalog, here)
+    to = terms.position()
+    (old_path, new_path) = (paths.ids_for(catalog, from), paths.ids_for(catalog, to))
+    steps = catalog.entries.filter(entry => new_path.has(entry.id))
     http.json_of(200, TransferReply {
       hire: format.Flat(reply_for(state, id, hire)),
       added: new_path.difference(old_path).keys(),
       dropped: old_path.difference(new_path).keys(),
-      kept: catalog.entries
-        .filter(entry => new_path.has(entry.id) and hire.work.is_finished(entry, here))
-        .map(entry => entry.id),
+      kept: steps.filter(step => hire.work.is_finished(step, to)).map(step => step.id),
+      redo: steps
+        .filter(step => hire.work.is_finished(step, from) and not hire.work.is_finished(step, to))
+        .map(step => step.id)
+        .sorted(),
+      ready_on: outlook.outlook_for(catalog, hire, terms.date_at(tx.now)).ready_on,
     })
   })
 }

@@ -753,7 +753,7 @@ test "work beyond the horizon leaves no ready date, and whatever is due after it
 
     // The days that a change leaves out keep their minutes.
     changed = at.pat.patch(at.hire, `{"week":{"tue":0,"wed":0,"thu":0,"fri":0}}`)
-    expect changed.int_at("week.mon") == 120
+    expect changed.int_at("week.mon") == 120 and not changed.contains("ready_on")
 
     outlook = at.max.client.get("{at.hire}/outlook")
     expect not outlook.contains("ready_on") and not outlook.contains("projected")
@@ -1154,6 +1154,38 @@ test "a clock restarts on the date in the new time zone, and only for a move tha
   })
 }
 
+test "only a change of what a task is once per has it redone, and its work still holds its id" {
+  with_server(() => {
+    rota = task(30, once_per: [:job, :site])
+    at = seventh_week([("rota", rota)])
+    _ = at.finish(at.ann, "rota")
+    others: List<Text> = [
+      `{"contract":"permanent"}`,
+      json.object().put("manager", at.tess.id).finish(),
+      `{"start":"2027-02-01"}`,
+      `{"week":{"mon":60}}`,
+    ]
+    for changes in others { expect at.move(changes).json_at("redo") == "[]" }
+
+    expect at.move(`{"job":"midwife"}`).json_at("redo") == `["rota"]`
+    expect at.pat.delete("/tasks/rota").status() == 204
+    refused = save_task(at.pat, "rota", rota)
+    expect refused.status() == 409 and refused.text_at("error") == "id_has_work"
+  })
+}
+
+test "what's to be redone is sorted by id, and is only on the new path" {
+  with_server(() => {
+    at = seventh_week([
+      ("walk", exits),
+      ("drill", Task { ..exits, prerequisites: ["walk"] }),
+      ("parking", Task { ..exits, audience: [Group { site: "leeds" }] }),
+    ])
+    for id in ["walk", "drill", "parking"] { expect at.finish(at.ann, id).status() == 204 }
+    expect at.move(`{"site":"york"}`).json_at("redo") == `["drill","walk"]`
+  })
+}
+
 test "minutes from another job don't shorten a task that's once per job, but still use up the day" {
   with_server(() => {
     at = seventh_week([("course", task(600, once_per: [:job]))])
@@ -1448,7 +1480,8 @@ fn Pair.act(edit self, action: Action) {
 fn names_of(ids: [model.Id]) -> List<Text> { ids.map(id => copy id.name) }
 
 fn Pair.transfer(edit self, hire: Hire, terms: model.Terms) {
-  old_path = @plain.of(hire.person()).path()
+  before = @plain.of(hire.person())
+  old_path = before.path()
   reply = @pat.patch(@url(hire), json.encode(real_terms(terms, @people[Int(terms.manager)].id)))
   is_accepted = @plain.transfer(hire.person(), terms)
   expect reply.status() == if is_accepted { 200 } else { 400 }
@@ -1462,6 +1495,10 @@ fn Pair.transfer(edit self, hire: Hire, terms: model.Terms) {
   ] {
     expect json.decode<List<Text>>(reply.json_at(field)).sorted() == names_of(ids)
   }
+
+  redo = it.path().filter(id => before.is_finished(id) and not it.is_finished(id))
+  expect reply.json_at("redo") == json.encode(names_of(redo))
+  expect reply.text_at("ready_on") == "{date_of(it.outlook().ready_day)}"
 }
 
 fn expect_same_path(path: Reply, plain: Onboarding) {
