@@ -16,6 +16,10 @@ pub fn viewer_for(caller: http.SignedIn<Text>) -> Viewer {
   Viewer { id: caller.id, is_personnel: caller.role >= personnel_role }
 }
 
+pub fn viewer_for_staff(staff: http.Staff<Text>) -> Viewer {
+  Viewer { id: staff.id, is_personnel: staff.role >= personnel_role }
+}
+
 // Who a change is for.
 pub fn writer_for(tx: Tx) -> Viewer {
   Viewer { id: tx.user_id, is_personnel: tx.role >= personnel_role }

@@ -5,9 +5,10 @@ import json { Json }
 import time { Date }
 import tzdata
 import server/http { Created, Reply, Request, Response, SignedIn, Staff }
-import server/saved_state { Tx }
+import server/members { Members }
+import server/saved_state
 import server/verbs { Verbs }
-import ./access
+import ./access { Viewer }
 import ./hires { DayMinutes, Hire, Terms }
 import ./names { Name }
 import ./outlook
@@ -74,11 +75,16 @@ fn invalid(field: Str, reason: error.Sentence) -> error.Error {
   error.with_field(error.bad_request(reason), field)
 }
 
-fn is_active(tx: Tx, id: Str) -> Bool { tx.members.get(id) is some(member) and not member.disabled }
+fn is_active(accounts: Members, id: Str) -> Bool {
+  accounts.get(id) is some(member) and not member.disabled
+}
 
-fn check_terms(tx: Tx, id: Str, terms: Terms) {
+fn check_terms(accounts: Members, id: Str, terms: Terms) {
   if terms.manager == id { fail invalid("manager", "can't be the hire") }
-  if not is_active(tx, terms.manager) { fail invalid("manager", "must be someone who has access") }
+  if not is_active(accounts, terms.manager) {
+    fail invalid("manager", "must be someone who has access")
+  }
+
   if terms.week.longest_day() == 0 { fail invalid("week", "must have some minutes") }
   if tzdata.load(terms.time_zone) is none {
     fail invalid("time_zone", "must be a zone's name, such as Europe/Berlin")
@@ -90,8 +96,8 @@ data NewHire is Json { id: Text, terms: format.Flat<Terms> }
 fn create(staff: Staff<Text>, request: Request, new: NewHire) -> Response {
   database.write(request, staff, (state, tx) => {
     hire = Hire { terms: new.terms.value }
-    if not is_active(tx, new.id) { fail invalid("id", "must be someone who has access") }
-    check_terms(tx, new.id, hire.terms)
+    if not is_active(tx.members, new.id) { fail invalid("id", "must be someone who has access") }
+    check_terms(tx.members, new.id, hire.terms)
     if state.hires.has(new.id) {
       fail error.conflict("they're already a hire", code: "already_hired")
     }
@@ -116,29 +122,68 @@ data TransferReply is Json {
   ready_on: Date?,
 }
 
-fn transfer(staff: Staff<Text>, request: Request, id: Str, patch: http.Patch<Terms>) -> Response {
-  database.write(request, staff, (state, tx) => {
-    var hire = access.hire(state, access.writer_for(tx), id)
-    (catalog, from) = (state.catalog(), hire.terms.position())
-    terms = patch.applied_to(hire.terms)
-    check_terms(tx, id, terms)
-    hire.transfer(catalog, terms, tx.now)
-    state.hires.put(id, hire)
+// Returns the hire as a transfer would leave them, and the reply to it.
+fn work_out_transfer(
+  state: State,
+  accounts: Members,
+  viewer: Viewer,
+  id: Str,
+  patch: http.Patch<Terms>,
+  now: Moment,
+) -> (Hire, Response) {
+  var hire = access.hire(state, viewer, id)
+  (catalog, from) = (state.catalog(), hire.terms.position())
+  terms = patch.applied_to(hire.terms)
+  check_terms(accounts, id, terms)
+  hire.transfer(catalog, terms, now)
 
-    to = terms.position()
-    (old_path, new_path) = (paths.ids_for(catalog, from), paths.ids_for(catalog, to))
-    steps = catalog.entries.filter(entry => new_path.has(entry.id))
-    http.json_of(200, TransferReply {
-      hire: format.Flat(reply_for(state, id, hire)),
-      added: new_path.difference(old_path).keys(),
-      dropped: old_path.difference(new_path).keys(),
-      kept: steps.filter(step => hire.work.is_finished(step, to)).map(step => step.id),
-      redo: steps
-        .filter(step => hire.work.is_finished(step, from) and not hire.work.is_finished(step, to))
-        .map(step => step.id)
-        .sorted(),
-      ready_on: outlook.outlook_for(catalog, hire, terms.date_at(tx.now)).ready_on,
-    })
+  to = terms.position()
+  (old_path, new_path) = (paths.ids_for(catalog, from), paths.ids_for(catalog, to))
+  steps = catalog.entries.filter(entry => new_path.has(entry.id))
+  reply = TransferReply {
+    hire: format.Flat(reply_for(state, id, hire)),
+    added: new_path.difference(old_path).keys(),
+    dropped: old_path.difference(new_path).keys(),
+    kept: steps.filter(step => hire.work.is_finished(step, to)).map(step => step.id),
+    redo: steps
+      .filter(step => hire.work.is_finished(step, from) and not hire.work.is_finished(step, to))
+      .map(step => step.id)
+      .sorted(),
+    ready_on: outlook.outlook_for(catalog, hire, terms.date_at(now)).ready_on,
+  }
+
+  (hire, http.json_of(200, reply))
+}
+
+data Transferring is http.Query { preview: Bool = false }
+
+fn transfer(
+  staff: Staff<Text>,
+  request: Request,
+  id: Str,
+  transferring: Transferring,
+  patch: http.Patch<Terms>,
+) -> Response {
+  // A preview changes nothing, as it only reads the store.
+  claim if transferring.preview { saved_state.Database.write never called }
+  claim never uses saved_state.Store except [
+    saved_state.Database.write,
+    saved_state.Database.read,
+    saved_state.Database.members,
+  ]
+
+  if transferring.preview {
+    (now, accounts, viewer) = (Clock.now(), database.members(), access.viewer_for_staff(staff))
+    return database.read(
+      request,
+      state => work_out_transfer(state, accounts, viewer, id, patch, now).1,
+    )
+  }
+
+  database.write(request, staff, (state, tx) => {
+    (hire, reply) = work_out_transfer(state, tx.members, access.writer_for(tx), id, patch, tx.now)
+    state.hires.put(id, hire)
+    reply
   })
 }
 

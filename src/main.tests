@@ -1186,6 +1186,82 @@ test "what's to be redone is sorted by id, and is only on the new path" {
   })
 }
 
+fn Office.preview(self, changes: Str) -> Reply { @pat.patch("{@hire}?preview=true", changes) }
+
+test "a preview says what a move will have redone, and a move back restores the work" {
+  with_server(() => {
+    at = after_friday([("exits", exits), ("gdpr", gdpr)], it => {
+      for id in ["exits", "gdpr"] { _ = it.finish(it.ann, id) }
+    })
+
+    path = at.pat.get("{at.hire}/path").body
+
+    preview = at.preview(`{"site":"york"}`)
+    expect preview.json_at("redo") == `["exits"]` and preview.json_at("kept") == `["gdpr"]`
+    expect preview.text_at("ready_on") == "2027-03-08"
+    expect at.pat.get(at.hire).text_at("site") == "leeds"
+    expect at.pat.get("{at.hire}/path").body == path
+
+    expect at.move(`{"site":"york"}`).body == preview.body
+    expect at.step("exits", "status") == `"open"` and at.step("exits", "due") == `"2027-03-10"`
+    expect task_ids(at.outlook(), "late") == []
+    expect at.step("exits", "earlier")
+      == `[{"by":"ann","on":"2027-03-05","job":"nurse","site":"leeds","contract":"temp"}]`
+
+    back = at.move(`{"site":"leeds"}`)
+    expect back.json_at("kept") == `["exits","gdpr"]` and back.json_at("redo") == "[]"
+    expect at.step("exits", "earlier") == "[]"
+    expect at.step("exits", "finished") == `{"by":"ann","on":"2027-03-05"}`
+  })
+}
+
+test "a preview is refused just as the transfer would be" {
+  with_server(() => {
+    at = seventh_week([("exits", exits)])
+    for (who, url, changes, status) in [
+      (at.pat, at.hire, `{"time_zone":"Mars/Base"}`, 400),
+      (at.pat, at.hire, `{"site":"New York"}`, 400),
+      (at.pat, at.hire, `{"manager":"nobody"}`, 400),
+      (at.pat, "/hires/{at.tess.id}", `{"site":"york"}`, 404),
+      (at.max.client, at.hire, `{"site":"york"}`, 403),
+    ] {
+      (preview, real) = (who.patch("{url}?preview=true", changes), who.patch(url, changes))
+      expect preview.status() == status and real.status() == status and preview.body == real.body
+    }
+  })
+}
+
+test "a preview that's unclear moves nobody, and one with a key leaves that for the real move" {
+  with_server(() => {
+    at = seventh_week([])
+    for query in ["preview", "preview=", "preview=maybe", "preview=true&preview=false"] {
+      expect at.pat.patch("{at.hire}?{query}", `{"site":"york"}`).status() == 400
+    }
+
+    keyed = at.pat.with_header("idempotency-key", "ann-goes-to-york")
+    for (preview, site) in [(true, "leeds"), (false, "york")] {
+      expect keyed.patch("{at.hire}?preview={preview}", `{"site":"york"}`).status() == 200
+      expect at.pat.get(at.hire).text_at("site") == site
+    }
+  })
+}
+
+test "a finish that's sent during a move and a preview counts at just one site" {
+  with_server(() => {
+    at = seventh_week([("exits", exits)])
+    replies = simulate(only: [], () => tasks.map_index(3, i => match i {
+      0 => at.move(`{"site":"york"}`)
+      1 => at.finish(at.ann, "exits")
+      else => at.preview(`{"site":"hull"}`)
+    }))
+
+    expect replies[1].status() == 204 and at.pat.get(at.hire).text_at("site") == "york"
+    was_in_leeds = replies[0].json_at("redo") == `["exits"]`
+    expect (at.step("exits", "status") == `"finished"`) != was_in_leeds
+    expect at.move(`{"site":"leeds"}`).int_at("kept.size") == if was_in_leeds { 1 } else { 0 }
+  })
+}
+
 test "minutes from another job don't shorten a task that's once per job, but still use up the day" {
   with_server(() => {
     at = seventh_week([("course", task(600, once_per: [:job]))])
@@ -1482,7 +1558,12 @@ fn names_of(ids: [model.Id]) -> List<Text> { ids.map(id => copy id.name) }
 fn Pair.transfer(edit self, hire: Hire, terms: model.Terms) {
   before = @plain.of(hire.person())
   old_path = before.path()
-  reply = @pat.patch(@url(hire), json.encode(real_terms(terms, @people[Int(terms.manager)].id)))
+  body = json.encode(real_terms(terms, @people[Int(terms.manager)].id))
+  preview = @pat.patch("{@url(hire)}?preview=true", body)
+  expect_same_path(@pat.get("{@url(hire)}/path"), before)
+
+  reply = @pat.patch(@url(hire), body)
+  expect (preview.status(), preview.body) == (reply.status(), reply.body)
   is_accepted = @plain.transfer(hire.person(), terms)
   expect reply.status() == if is_accepted { 200 } else { 400 }
   if not is_accepted { return }
