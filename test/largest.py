@@ -72,6 +72,7 @@ def largest_task(number):
         "audience": others + [{}],
         "responsible": {"team": "it"} if is_technicians else "hire",
         "due_day": number,
+        "once_per": ["job", "contract"],
     }
 
 
@@ -99,6 +100,21 @@ def correct_every_day(ann, ann_id, task):
         date = today - datetime.timedelta(back)
         route = "PUT /hires/{}/tasks/{}/time/{}"
         call(ann, route, ann_id, task, date, body={"minutes": 1}, status=204)
+
+
+def move_and_return(pat, hire_id, finished):
+    """A new contract restarts every clock, and leaves all of the work behind."""
+    away, before = {"contract": "c" * 64}, call(pat, "GET /hires/{}/path", hire_id)["steps"]
+    preview = call(pat, "PATCH /hires/{}?preview=true", hire_id, body=away)
+    assert len(preview["redo"]) == finished and preview["kept"] == [] and preview["ready_on"]
+    assert call(pat, "PATCH /hires/{}", hire_id, body=away)["redo"] == preview["redo"]
+    steps = call(pat, "GET /hires/{}/path", hire_id)["steps"]
+    assert sum(len(step["earlier"]) for step in steps) == finished
+    assert not any(step["logged"] for step in steps)
+
+    call(pat, "PATCH /hires/{}", hire_id, body={"contract": "temp"})
+    for was, step in zip(before, call(pat, "GET /hires/{}/path", hire_id)["steps"], strict=True):
+        assert step["due"] > was["due"] and {**step, "due": was["due"]} == was
 
 
 def reuse_last_id(pat, hire):
@@ -140,6 +156,7 @@ def main():
         correct_every_day(ann, ann_id, task_id(100))
         steps = call(ann, "GET /hires/{}/path", ann_id)["steps"]
         assert sum(len(step["logged"]) for step in steps) == 60
+        move_and_return(pat, ann_id, finished=99)
 
         for number in range(HIRES, MAX_HIRES):
             hire = add_hire(pat, manager, number)
