@@ -110,6 +110,7 @@ pub data HireTask { hire: Hire, catalog: Catalog, entry: Entry }
 
 // Returns a hire and a task of their path, if the viewer is responsible for it.
 pub fn own_task(state: State, viewer: Viewer, hire_id: Str, task_id: Name) -> HireTask {
+  claim if succeeds { state.is_listed_in(result.catalog, result.entry) }
   claim if succeeds {
     result.entry.id == task_id and match result.entry.task.responsible {
       :hire => viewer.id == hire_id
@@ -136,6 +137,8 @@ pub fn own_task(state: State, viewer: Viewer, hire_id: Str, task_id: Name) -> Hi
 // Returns a hire and a task that's finished for them, if the viewer is responsible for it or is
 // personnel.
 pub fn hire_to_reopen(state: State, viewer: Viewer, hire_id: Str, task_id: Name) -> HireTask {
+  claim if succeeds { state.is_listed_in(result.catalog, result.entry) }
+
   found = error.found(state.hires.get(hire_id))
   catalog = state.catalog()
   entry = catalog.entries[error.found(catalog.place_of(task_id))]

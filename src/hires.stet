@@ -130,7 +130,15 @@ pub fn Hire.transfer(edit self, catalog: Catalog, terms: Terms, now: Moment) {
   if from == to { return }
 
   (old_path, today) = (paths.path_for(catalog, from), terms.date_at(now))
-  for at in paths.path_for(catalog, to) {
+  new_path = paths.path_for(catalog, to)
+  for done, at in new_path {
+    invariant every place, entry in catalog.entries {
+      is_restarted = (any j in 0..done { new_path[j] == place })
+        and (not old_path.has(place) or not entry.task.carries_over(from, to))
+      @restarts.get(entry.id)
+        == if is_restarted { some(today) } else { (old @restarts).get(entry.id) }
+    }
+
     entry = catalog.entries[at]
     if not old_path.has(at) or not entry.task.carries_over(from, to) { @restarts[entry.id] = today }
   }

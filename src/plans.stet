@@ -133,7 +133,7 @@ spec fn can_do(catalog: Catalog, hire: Hire, entry: Entry) -> Bool {
 }
 
 spec fn time_left(hire: Hire, entry: Entry) -> Int {
-  max(entry.task.minutes - hire.work.time_logged(entry, hire.terms.position()), 1)
+  max(entry.task.minutes - hire.work.time_logged(entry.id, entry.task, hire.terms.position()), 1)
 }
 
 spec fn is_long(hire: Hire, entry: Entry) -> Bool {

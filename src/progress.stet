@@ -3,18 +3,21 @@
 // its task carries it over to. `here` is always the position that the hire is in now.
 import time { Date }
 import server/store
-import ./catalog { Catalog, Entry, Position, TaskMinutes }
+import ./catalog { Catalog, Entry, Position, Task, TaskMinutes }
 import ./hires { DayMinutes }
 import ./names { Name }
 
 // `hire_minutes` is how much of the hire's day it took, which is 0 if someone else did it.
 pub data Finish { by: Text, on: Date, hire_minutes: u32, position: Position }
 
+// The time that was logged on one task, in each position.
+pub type Logs = Map<Position, Map<Date, DayMinutes>>
+
 pub type Work {
   // Each task's finishes, in the order that they were recorded.
   pub readonly finished: Map<Name, List<Finish>> = Map(),
   // The hire's time before a finish.
-  pub readonly logged: Map<Name, Map<Position, Map<Date, DayMinutes>>> = Map(),
+  pub readonly logged: Map<Name, Logs> = Map(),
 }
 
 pub Work is store.Row, Equal
@@ -62,7 +65,16 @@ pub fn Work.is_finished(self, entry: Entry, here: Position) -> Bool {
 }
 
 // Of the task's finishes that apply, the one that was recorded last.
+pub spec fn Work.last_finish(self, id: Name, task: Task, here: Position) -> Finish? {
+  claim (result is not none)
+    == (@finished.get(id) is some(finishes)
+      and any finish in finishes { task.carries_over(finish.position, here) })
+
+  @finishes_of(id).last_where(finish => task.carries_over(finish.position, here))
+}
+
 pub fn Work.finish_of(self, entry: Entry, here: Position) -> read Finish? {
+  claim result == @last_finish(entry.id, entry.task, here)
   claim (result is not none) == @has_finish(entry, here)
 
   @finishes_of(entry.id).last_where(finish => entry.task.carries_over(finish.position, here))
@@ -93,15 +105,29 @@ pub spec fn Work.has_prerequisites(self, catalog: Catalog, entry: Entry, here: P
 // position. The claims use this, so that they don't share a slip in `minutes_spent_on`.
 pub spec fn Work.time_used(self, day: Date) -> Int {
   @finished.values().sum(finishes => minutes_taken(finishes, day))
-    + @logged.values().sum(logs => logs.values().sum(days => minutes_in(days, day)))
+    + @logged.values().sum(logs => minutes_anywhere(logs, day))
 }
 
 spec fn minutes_taken(finishes: [Finish], day: Date) -> Int {
-  finishes.filter(finish => finish.on == day).sum(finish => finish.hire_minutes)
+  finishes.sum(finish => if finish.on == day { finish.hire_minutes } else { 0 })
 }
 
 spec fn minutes_in(days: Map<Date, DayMinutes>, day: Date) -> Int {
   if days.has(day) { days[day] } else { 0 }
+}
+
+spec fn minutes_at(logs: Logs, position: Position, day: Date) -> Int {
+  if logs.has(position) { minutes_in(logs[position], day) } else { 0 }
+}
+
+spec fn minutes_anywhere(logs: Logs, day: Date) -> Int {
+  logs.values().sum(days => minutes_in(days, day))
+}
+
+spec fn minutes_applying(logs: Logs, task: Task, here: Position, day: Date) -> Int {
+  logs.entry_list().sum(log => {
+    if task.carries_over(log.key, here) { minutes_in(log.value, day) } else { 0 }
+  })
 }
 
 // All that was logged under one id, on any day and in any position.
@@ -110,25 +136,23 @@ pub spec fn Work.time_ever_logged(self, id: Name) -> Int {
 }
 
 // All that was logged for one task and applies, on any day.
-pub spec fn Work.time_logged(self, entry: Entry, here: Position) -> Int {
-  logs = @logged.get(entry.id) else return 0
+pub spec fn Work.time_logged(self, id: Name, task: Task, here: Position) -> Int {
+  logs = @logged.get(id) else return 0
   logs.entry_list().sum(log => {
-    if entry.task.carries_over(log.key, here) { log.value.values().sum() } else { 0 }
+    if task.carries_over(log.key, here) { log.value.values().sum() } else { 0 }
   })
 }
 
 // The same for one day.
 spec fn Work.time_logged_on(self, entry: Entry, here: Position, day: Date) -> Int {
   logs = @logged.get(entry.id) else return 0
-  logs.entry_list().sum(log => {
-    if entry.task.carries_over(log.key, here) { minutes_in(log.value, day) } else { 0 }
-  })
+  minutes_applying(logs, entry.task, here, day)
 }
 
 // What was logged for one task and day in just this position.
 spec fn Work.time_logged_in(self, id: Name, position: Position, day: Date) -> Int {
   logs = @logged.get(id) else return 0
-  if logs.has(position) { minutes_in(logs[position], day) } else { 0 }
+  minutes_at(logs, position, day)
 }
 
 pub fn Work.minutes_spent_on(self, day: Date) -> Int {
@@ -155,7 +179,7 @@ pub fn Work.days_logged(self, entry: Entry, here: Position) -> Map<Date, Int> {
 // A task that has overrun its duration still takes a minute, so that it's offered until it's
 // finished.
 pub fn Work.minutes_left(self, entry: Entry, here: Position) -> TaskMinutes {
-  claim result == max(entry.task.minutes - @time_logged(entry, here), 1)
+  claim result == max(entry.task.minutes - @time_logged(entry.id, entry.task, here), 1)
 
   logs = @logged.get(entry.id) else return entry.task.minutes
   spent = logs.map((position, days) => {
@@ -205,12 +229,80 @@ pub fn Work.log(
   }
 
   @check_prerequisites(catalog, entry, here)
-  edit logs = @logged.get_or_insert(entry.id, Map())
-  for position, edit days in logs {
-    if entry.task.carries_over(position, here) { days.swap_remove(day) }
+  replace_day(edit @logged.get_or_insert(entry.id, Map()), entry.task, here, day, minutes)
+}
+
+fn replace_day(edit logs: Logs, task: Task, here: Position, day: Date, minutes: DayMinutes) {
+  claim every position: Position {
+    every date: Date {
+      minutes_at(logs, position, date)
+        == if date == day and task.carries_over(position, here) {
+          if position == here { minutes } else { 0 }
+        } else {
+          minutes_at(old logs, position, date)
+        }
+    }
   }
 
+  claim every date: Date {
+    minutes_anywhere(logs, date)
+      == minutes_anywhere(old logs, date)
+        + if date == day { minutes - minutes_applying(old logs, task, here, day) } else { 0 }
+  }
+
+  clear_day(edit logs, task, here, day)
+  prove minutes_at(logs, here, day) == 0
   logs.get_or_insert(here, Map()).put(day, minutes)
+}
+
+// Removes the minutes of that day that apply.
+fn clear_day(edit logs: Logs, task: Task, here: Position, day: Date) {
+  claim every position: Position {
+    every date: Date {
+      minutes_at(logs, position, date)
+        == if date == day and task.carries_over(position, here) {
+          0
+        } else {
+          minutes_at(old logs, position, date)
+        }
+    }
+  }
+
+  claim every date: Date {
+    minutes_anywhere(logs, date)
+      == minutes_anywhere(old logs, date)
+        - if date == day { minutes_applying(old logs, task, here, day) } else { 0 }
+  }
+
+  positions = logs.keys()
+  for done, position in positions {
+    invariant logs.size == positions.size and every i, log in logs.entry_list() {
+      log.key == positions[i] and every date: Date {
+        minutes_in(log.value, date)
+          == if i < done and date == day and task.carries_over(log.key, here) {
+            0
+          } else {
+            minutes_in((old logs).entry_list()[i].value, date)
+          }
+      }
+    }
+
+    invariant every date: Date {
+      minutes_anywhere(logs, date)
+        == minutes_anywhere(old logs, date)
+          - if date == day {
+            (old logs).entry_list()[..done].sum(log => if task.carries_over(log.key, here) {
+              minutes_in(log.value, day)
+            } else {
+              0
+            })
+          } else {
+            0
+          }
+    }
+
+    if task.carries_over(position, here) { logs[position].swap_remove(day) }
+  }
 }
 
 fn Work.check_prerequisites(self, catalog: Catalog, entry: Entry, here: Position) {
@@ -262,7 +354,7 @@ pub fn Work.reopen(edit self, catalog: Catalog, entry: Entry, here: Position) {
   claim if (old self).has_finish(entry, here) {
     fails == any later in catalog.entries {
       later.task.prerequisites.has(entry.id)
-        and (old self).finish_of(later, here) is some(finish)
+        and (old self).last_finish(later.id, later.task, here) is some(finish)
         and any it in applying { entry.task.carries_over(it.position, finish.position) }
     }
   }
@@ -291,6 +383,17 @@ pub fn Work.reopen(edit self, catalog: Catalog, entry: Entry, here: Position) {
     catalog.entries.filter_map(later => if @rests_on(later, entry, here) { later.id } else { none })
   if not resting.is_empty() { fail Blocked { by: resting } }
   if edit @finished.get(entry.id) is some(recorded) {
-    recorded.retain(it => not entry.task.carries_over(it.position, here))
+    remove_applying(edit recorded, entry.task, here)
   }
+}
+
+fn remove_applying(edit finishes: List<Finish>, task: Task, here: Position) {
+  claim finishes == (old finishes).filter(it => not task.carries_over(it.position, here))
+  claim every date: Date {
+    minutes_taken(finishes, date)
+      == minutes_taken(old finishes, date)
+        - minutes_taken((old finishes).filter(it => task.carries_over(it.position, here)), date)
+  }
+
+  finishes.retain(it => not task.carries_over(it.position, here))
 }

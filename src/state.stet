@@ -2,7 +2,7 @@
 import server/saved_state { Tx }
 import server/store
 import ./access
-import ./catalog { Catalog, Task }
+import ./catalog { Catalog, Entry, Task }
 import ./hires { Hire }
 import ./names { Name }
 import ./progress { Finish }
@@ -66,6 +66,12 @@ fn State.is_responsible(self, person: Str, hire_id: Str, hire: Hire, task_id: Na
 
 // The last of a task's finishes that apply to the hire.
 fn State.finish_of(self, hire: Hire, task_id: Name) -> read Finish? {
+  claim if @tasks.row(task_id) is some(task) {
+    result == hire.work.last_finish(task_id, task, hire.terms.position())
+  } else {
+    result is none
+  }
+
   task = try @tasks.get(task_id)
   here = hire.terms.position()
   hire.work.finishes_of(task_id).last_where(finish => task.carries_over(finish.position, here))
@@ -88,6 +94,12 @@ fn State.may_finish(self, person: Str, hire_id: Str, task_id: Name) -> Bool {
 
 // Someone else's task takes none of the hire's time.
 fn State.minutes_to_finish(self, hire: Hire, task_id: Name) -> Int {
+  claim if @tasks.row(task_id) is some(task) and task.responsible is :hire {
+    result == max(task.minutes - hire.work.time_logged(task_id, task, hire.terms.position()), 1)
+  } else {
+    result == 0
+  }
+
   task = @tasks.get(task_id) else return 0
   if task.responsible is not :hire { return 0 }
   logs = hire.work.logged.get(task_id) else return task.minutes
@@ -108,6 +120,44 @@ fn State.rests_on(self, hire: Hire, task_id: Name) -> Bool {
       and @finish_of(hire, id) is some(finish)
       and task.carries_over(hire.terms.position(), finish.position)
   })
+}
+
+// Whether the catalog has just the saved tasks, and this is one of its entries.
+pub spec fn State.is_listed_in(self, catalog: Catalog, entry: Entry) -> Bool {
+  (every other in catalog.entries { identical(@tasks.row(other.id), some(other.task)) })
+    and (every id: Name {
+      if @tasks.row(id) is not none { catalog.place_of(id) is not none }
+    })
+    and catalog.place_of(entry.id) is some(at)
+    and identical(catalog.entries[at], entry)
+}
+
+// The routes go by the catalog, and the rules by the saved tasks. These two show that they agree.
+pub proof fn agrees_on_finishing(state: State, catalog: Catalog, hire: Hire, entry: Entry) {
+  require state.is_listed_in(catalog, entry)
+
+  claim if not hire.has_finished(entry) { state.finish_of(hire, entry.id) is none }
+  claim if hire.work.has_prerequisites(catalog, entry, hire.terms.position()) {
+    every id in entry.task.prerequisites { state.finish_of(hire, id) is not none }
+  }
+
+  prove every k, id in entry.task.prerequisites {
+    catalog.entries[entry.needs[k]].id == id
+      and identical(state.tasks.row(id), some(catalog.entries[entry.needs[k]].task))
+  }
+}
+
+pub proof fn agrees_on_taking_back(state: State, catalog: Catalog, hire: Hire, entry: Entry) {
+  require state.is_listed_in(catalog, entry)
+
+  spec here = hire.terms.position()
+  claim if state.rests_on(hire, entry.id) {
+    any later in catalog.entries {
+      later.task.prerequisites.has(entry.id)
+        and hire.work.last_finish(later.id, later.task, here) is some(finish)
+        and entry.task.carries_over(here, finish.position)
+    }
+  }
 }
 
 pub State is saved_state.Stored {
@@ -201,12 +251,13 @@ pub State is saved_state.Stored {
     recorded_truly = all_edits(before, after, (_, earlier, later) => {
       later.work.finished.all((task, finishes) => {
         had = earlier.work.finishes_of(task).size
-        finish = finishes.get(had) else return true
-        (finishes.size == had + 1
-          and finish.by == tx.user_id
-          and finish.on == earlier.terms.date_at(tx.now)
-          and finish.position == earlier.terms.position()
-          and Int(finish.hire_minutes) == before.minutes_to_finish(earlier, task))
+        finishes.size <= had
+          or (finishes.size == had + 1
+            and finishes.last() is some(finish)
+            and finish.by == tx.user_id
+            and finish.on == earlier.terms.date_at(tx.now)
+            and finish.position == earlier.terms.position()
+            and Int(finish.hire_minutes) == before.minutes_to_finish(earlier, task))
       })
     })
 

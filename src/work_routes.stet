@@ -9,7 +9,7 @@ import ./hires { DayMinutes }
 import ./names { Name }
 import ./progress { Blocked, Finish }
 import ./refusals
-import ./state { database }
+import ./state { agrees_on_finishing, agrees_on_taking_back, database }
 
 const max_days_back = 60
 
@@ -35,6 +35,7 @@ fn finish(caller: SignedIn<Text>, request: Request, id: Str, task: Name) -> Resp
     }
 
     record = Finish { by: tx.user_id, on: hire.terms.date_at(tx.now), hire_minutes, position: here }
+    proof agrees_on_finishing(state, catalog, hire, entry)
     hire.work.finish(catalog, entry, record) catch blocked { fail too_early(blocked) }
 
     state.hires.put(id, hire)
@@ -46,8 +47,17 @@ fn reopen(caller: SignedIn<Text>, request: Request, id: Str, task: Name) -> Resp
   database.write(request, caller, (state, tx) => {
     var HireTask { hire, catalog, entry } =
       access.hire_to_reopen(state, access.writer_for(tx), id, task)
+    proof agrees_on_taking_back(state, catalog, hire, entry)
+    spec found = hire
     hire.work.reopen(catalog, entry, hire.terms.position()) catch blocked {
       fail refusals.conflict("still_needed", "these finished tasks rest on it", blocked.by)
+    }
+
+    prove every later in catalog.entries {
+      if later.task.prerequisites.has(task)
+          and found.work.last_finish(later.id, later.task, found.terms.position()) is some(finish) {
+        not entry.task.carries_over(found.terms.position(), finish.position)
+      }
     }
 
     state.hires.put(id, hire)
