@@ -99,6 +99,11 @@ pub fn Hire.due_day(self, entry: Entry) -> DaysIn? {
     }
   }
 
+  // So no task is already overdue on the day that a move restarts its clock.
+  claim if result is some(due) and @restarts.get(entry.id) is some(restart) {
+    @terms.start.day_number() + due >= restart.day_number()
+  }
+
   days = try entry.task.due_day
   restart = @restarts.get(entry.id) else return days
   max(days, restart.day_number() - @terms.start.day_number() + max(days, 0))

@@ -397,3 +397,35 @@ fn remove_applying(edit finishes: List<Finish>, task: Task, here: Position) {
 
   finishes.retain(it => not task.carries_over(it.position, here))
 }
+
+// Whether the two positions differ in something that the task is once per.
+spec fn is_elsewhere(task: Task, done_in: Position, here: Position) -> Bool {
+  (task.once_per.has(:job) and done_in.job != here.job)
+    or (task.once_per.has(:site) and done_in.site != here.site)
+    or (task.once_per.has(:contract) and done_in.contract != here.contract)
+}
+
+// A task never counts as finished or part done through work in another job, site or contract that
+// it's once per.
+pub proof fn work_elsewhere_never_counts(work: Work, entry: Entry, here: Position) {
+  claim if work.finish_of(entry, here) is some(finish) {
+    not is_elsewhere(entry.task, finish.position, here)
+  }
+
+  claim if work.is_finished(entry, here) {
+    any finish in work.finishes_of(entry.id) { not is_elsewhere(entry.task, finish.position, here) }
+  }
+
+  claim if work.minutes_left(entry, here) != entry.task.minutes {
+    work.logged.get(entry.id) is some(logs)
+      and any position, _ in logs { not is_elsewhere(entry.task, position, here) }
+  }
+}
+
+// A move costs the hire nothing of a task that isn't once per something that changed.
+pub proof fn a_move_keeps_the_rest(work: Work, entry: Entry, from: Position, to: Position) {
+  require not is_elsewhere(entry.task, from, to)
+
+  claim work.is_finished(entry, to) == work.is_finished(entry, from)
+  claim work.minutes_left(entry, to) == work.minutes_left(entry, from)
+}
