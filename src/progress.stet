@@ -287,20 +287,6 @@ fn clear_day(edit logs: Logs, task: Task, here: Position, day: Date) {
       }
     }
 
-    invariant every date: Date {
-      minutes_anywhere(logs, date)
-        == minutes_anywhere(old logs, date)
-          - if date == day {
-            (old logs).entry_list()[..done].sum(log => if task.carries_over(log.key, here) {
-              minutes_in(log.value, day)
-            } else {
-              0
-            })
-          } else {
-            0
-          }
-    }
-
     if task.carries_over(position, here) { logs[position].swap_remove(day) }
   }
 }

@@ -140,11 +140,6 @@ pub proof fn agrees_on_finishing(state: State, catalog: Catalog, hire: Hire, ent
   claim if hire.work.has_prerequisites(catalog, entry, hire.terms.position()) {
     every id in entry.task.prerequisites { state.finish_of(hire, id) is not none }
   }
-
-  prove every k, id in entry.task.prerequisites {
-    catalog.entries[entry.needs[k]].id == id
-      and identical(state.tasks.row(id), some(catalog.entries[entry.needs[k]].task))
-  }
 }
 
 pub proof fn agrees_on_taking_back(state: State, catalog: Catalog, hire: Hire, entry: Entry) {
