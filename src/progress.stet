@@ -337,11 +337,19 @@ pub fn Work.reopen(edit self, catalog: Catalog, entry: Entry, here: Position) {
   // It's refused just if a finished task that lists it could have relied on what's taken back.
   spec finishes = (old self).finishes_of(entry.id)
   spec applying = finishes.filter(it => entry.task.carries_over(it.position, here))
-  claim if (old self).has_finish(entry, here) {
-    fails == any later in catalog.entries {
-      later.task.prerequisites.has(entry.id)
-        and (old self).last_finish(later.id, later.task, here) is some(finish)
-        and any it in applying { entry.task.carries_over(it.position, finish.position) }
+  claim fails == any later in catalog.entries {
+    later.task.prerequisites.has(entry.id)
+      and (old self).last_finish(later.id, later.task, here) is some(finish)
+      and any it in applying { entry.task.carries_over(it.position, finish.position) }
+  }
+
+  // So any finished task that still lists it was done in a position where that work didn't count.
+  claim if succeeds and (old self).has_finish(entry, here) {
+    every later in catalog.entries {
+      if later.task.prerequisites.has(entry.id)
+          and (old self).last_finish(later.id, later.task, here) is some(finish) {
+        not entry.task.carries_over(here, finish.position)
+      }
     }
   }
 
@@ -365,6 +373,7 @@ pub fn Work.reopen(edit self, catalog: Catalog, entry: Entry, here: Position) {
     }
   }
 
+  if not @is_finished(entry, here) { return }
   resting: List<Name> =
     catalog.entries.filter_map(later => if @rests_on(later, entry, here) { later.id } else { none })
   if not resting.is_empty() { fail Blocked { by: resting } }

@@ -48,16 +48,8 @@ fn reopen(caller: SignedIn<Text>, request: Request, id: Str, task: Name) -> Resp
     var HireTask { hire, catalog, entry } =
       access.hire_to_reopen(state, access.writer_for(tx), id, task)
     proof agrees_on_taking_back(state, catalog, hire, entry)
-    spec found = hire
     hire.work.reopen(catalog, entry, hire.terms.position()) catch blocked {
       fail refusals.conflict("still_needed", "these finished tasks rest on it", blocked.by)
-    }
-
-    prove every later in catalog.entries {
-      if later.task.prerequisites.has(task)
-          and found.work.last_finish(later.id, later.task, found.terms.position()) is some(finish) {
-        not entry.task.carries_over(found.terms.position(), finish.position)
-      }
     }
 
     state.hires.put(id, hire)
