@@ -36,7 +36,8 @@ curl -s 127.0.0.1:8080/join --json '{"code": "'$(echo "$invitation" | field code
 ann=$(log_in ann 'another long password')
 api $ann GET /hires/$id/plan                        # on a weekday, the safety video
 api $ann PUT /hires/$id/tasks/safety/done
-api $pat PATCH /hires/$id '{"site": "york"}'        # which a transfer keeps
+api $pat PATCH "/hires/$id?preview=true" '{"site": "york"}'
+api $pat PATCH /hires/$id '{"site": "york"}'        # which keeps the video, as the preview said
 api $pat GET /hires/$id/outlook                     # held up by the laptop
 ```
 
@@ -50,10 +51,10 @@ api $pat GET /hires/$id/outlook                     # held up by the laptop
 | `PATCH /people/:id` | personnel | Set `teams`, `is_personnel` or `is_disabled` |
 | `POST /people/:id/invitation` | personnel | Replace a lost code or password |
 | `GET /tasks`, `GET PUT DELETE /tasks/:id` | personnel | Describe tasks. A reply says whether the `team_is_empty`. To reuse a deleted id that has work under it, add `?restore=true` |
-| `POST /hires`, `PATCH DELETE /hires/:id` | personnel | Start, transfer or erase an onboarding. A transfer lists the tasks `added`, `dropped` and `kept` |
+| `POST /hires`, `PATCH DELETE /hires/:id` | personnel | Start, transfer or erase an onboarding. A transfer lists the tasks `added`, `dropped`, `kept` and to `redo`, and gives `ready_on`. With `?preview=true`, it saves nothing |
 | `GET /hires`, `GET /hires/:id` | hire, manager, personnel | Their terms, and in the list their `ready_on` |
 | `PUT DELETE /hires/:id/days/:date` | hire, manager, personnel | Set the `minutes` of a holiday or another special day |
-| `GET /hires/:id/path` | hire, manager, personnel | Every task, with its status, why it's required, and its `logged` minutes by date |
+| `GET /hires/:id/path` | hire, manager, personnel | Every task, with its status, why it's required, its `logged` minutes by date, and its `earlier` finishes that don't apply |
 | `GET /hires/:id/plan` | hire, manager, personnel | What to do today. Ask again after finishing a task |
 | `GET /hires/:id/outlook` | hire, manager, personnel | `ready_on`, the chain of tasks that it's `held_up_by`, those that tie with them in `also_held_up_by`, what will be `late`, and what `nobody_can_do` |
 | `GET /work` | manager, technician | Their open parts for all hires, with the most urgent first |
@@ -66,6 +67,10 @@ api $pat GET /hires/$id/outlook                     # held up by the laptop
   groups, and a hire is in a group if they match each `job`, `site` and `contract` that it gives. So
   `[{}]` is everyone, and `[]` is a task that's only ever a prerequisite. `due_day` counts calendar
   days from the start date, and may be negative. `details` is free text.
+- A task's `once_per` may list `job`, `site` and `contract`. Work on it then applies only while the
+  hire has the same ones as when it was recorded. A move that adds a task to the path, or changes
+  something that it's once per, restarts its clock: its `due_day` counts from that day, if that
+  gives a later date.
 - A hire's `week` has the minutes that they can give to onboarding. "Today" is in their `time_zone`,
   such as `Europe/Berlin`, which is UTC by default.
 - Lists take `limit`, and `from` with the last page's `next`. `/work` takes `limit`, and a
@@ -73,6 +78,9 @@ api $pat GET /hires/$id/outlook                     # held up by the laptop
 - A refusal has an `error` code and a `message`, and any `field` or `tasks` at fault, each once.
 
 NOTES.md has the finer rules.
+
+Data from before `once_per` is upgraded as it's opened. Going back to an older build then takes a
+backup.
 
 ## How it's checked
 
@@ -83,13 +91,19 @@ right hire and date, and writes its answer into the reply, is only tested.
 **Proved,** for every catalog and hire:
 - **Paths.** A path has exactly the tasks whose audience has the hire's job, site and contract, and
   their prerequisites, each once and as it was saved.
+- **What applies.** A task is finished just if it has a finish from a position that matches the
+  hire's in each field of its `once_per`, and only such minutes shorten it. That's what "finished"
+  means below. A move changes neither for a task that isn't once per something that changed.
+- **Due dates.** The function that transfers a hire restarts the clocks of just the tasks that it
+  adds to the path, and those on the new path that are once per something that changed. A task is
+  due on the later of its two dates, and so never before its clock's last restart.
 - **What's offered.** A plan has only unfinished tasks from the hire's path that are theirs to do,
   each once, and every prerequisite that they list is finished.
 - **A day's minutes.** A plan fits in the minutes of that weekday or special day, less all that the
-  hire has finished or logged that day. It's empty before the start date. Each task is given all the
-  minutes that it still takes, unless it's longer than any day of the hire's week and is marked as a
-  part. That a part takes the whole rest of the day is only tested.
-- **Urgency.** A task's deadline is the earliest due day of itself and the unfinished work that
+  hire has finished or logged that day, in any position. It's empty before the start date. Each task
+  is given all the minutes that it still takes, unless it's longer than any day of the hire's week
+  and is marked as a part. That a part takes the whole rest of the day is only tested.
+- **Urgency.** A task's deadline is the earliest due date of itself and the unfinished work that
   waits for it. A plan has the earliest first, and then the task with the longest chain of work
   behind it. An open task is left out only if it doesn't fit beside those that are at least as
   urgent.
@@ -103,19 +117,25 @@ right hire and date, and writes its answer into the reply, is only tested.
   day and then by id. If there's a ready date, the two lists have every manager's and technician's
   task that's projected for the chain's last day. Which other tasks tie is only tested.
 - **Reused ids.** The check of a new task's id refuses it just if some hire has a finish or logged
-  minutes under it. That the route makes that check, unless asked to restore, is only tested.
+  minutes under it, in any position. That the route makes that check, unless asked to restore, is
+  only tested.
+- **Previews.** A preview only reads the store. That its reply is the real transfer's is only
+  tested.
 - **Privacy.** The lookups that the routes use give an onboarding to the hire, their manager and
   personnel, and nobody else. Anyone else is refused just as if there were no such hire, unless they
   name a task of their own team. That each route uses those lookups is only tested.
 
 **Proved of every route,** and also checked on every change to the data:
 - Only personnel change teams, tasks and terms, or add or erase a hire. An edit of teams or tasks
-  alters nobody's work, and a change to a hire's terms leaves theirs as it was.
+  alters nobody's work, and a change to a hire's terms leaves theirs as it was. So a move back finds
+  it all again. Only a move restarts a clock.
 - A task is finished only by whoever is responsible, after the prerequisites that it lists. The
-  record names them, has the hire's date, and counts the task's unlogged minutes if it's the hire's
-  own. Finding the date in a time zone is only tested.
+  record names them, has the hire's date and position, and counts the task's unlogged minutes if
+  it's the hire's own. Finding the date in a time zone is only tested.
 - A finish is never rewritten. Short of erasing the hire, it's removed only by whoever is
-  responsible or by personnel, and only while no finished task has it as a prerequisite.
+  responsible or by personnel, along with all of the task's finishes that apply and no others. No
+  finished task may have it as a prerequisite, unless that one was finished in a position where they
+  wouldn't apply.
 - Only the hire changes the time that they've logged, and doing so changes no finish. Only they,
   their manager and personnel set special days.
 
@@ -124,20 +144,21 @@ disable or enable them, wipe their password or give them a code are made only in
 personnel. The first of personnel comes from the settings. That signing in gives a caller their own
 role, and that personnel's routes change just whom they name, are only tested.
 
-The function that takes a task back is also proved to touch no other work, and to return just that
-task's minutes. The one that logs or corrects time is proved to set that task's minutes for that
-date, and no others. That the routes change nothing more, and the limit of 60 days, are only tested.
+The function that takes a task back is also proved to touch no other work, and to return just those
+finishes' minutes. The one that logs or corrects time is proved to replace that task's minutes that
+apply on that date, and no others, and to record them in the position that it's given. That the
+routes change nothing more, and the limit of 60 days, are only tested.
 
 **Only checked at run time:** no task waits on itself or on a missing task (on every change to the
 tasks), and sorting the tasks loses none (each time that they're loaded).
 
 **Only tested:** that the routes accept valid requests, what will be `late`, which tasks nobody can
-do, the work queue, the lists in a refusal or a transfer's reply, the rest of accounts, the limits
-on sizes, and what survives a crash.
+do, the work queue, the lists in a refusal or a transfer's reply, a step's `earlier` and `logged`,
+the upgrade of older data, the rest of accounts, the limits on sizes, and what survives a crash.
 - Random runs compare the server with a plain model in src/model.tests. It has two hires, and varies
-  contracts, time zones, weeks, special days, a team and the catalog. It checks paths, plans, queues
-  and their order, reused ids, corrected time, empty teams and the outlook. Nobody in it is
-  disabled, so only examples check what `nobody_can_do` then.
+  positions, time zones, weeks, special days, a team and the catalog. It checks paths, plans, queues
+  and their order, redone work, due dates, previews, reused ids, corrected time, empty teams and the
+  outlook. Nobody in it is disabled, so only examples check what `nobody_can_do` then.
 - On thousands of catalogs, a hire who follows their real plans has to finish each task on the day
   that was projected.
 - Random histories of invitations, demotions and disablings check when a code works.
