@@ -1,9 +1,10 @@
 # Notes
 
 ## Open questions
-- Should a new task under a deleted id inherit that id's restarted clocks? It does, as it's the same
-  id, and a clock isn't work that would hold it. So a moved hire may get a later due date for it.
-- Should a transfer's `kept` be sorted, as `redo` is? It's in the path's order, as it always was.
+- Should a rename be refused if `to` is in nobody's terms or audience, but is where some hire's old
+  work was done? The ticket would allow it, but it gets 409 `name_in_use`. Two sites would share a
+  name, so either work at the old one would count at the other (rule 13), or a move back wouldn't
+  find it (rule 3). To free the name, personnel first rename the old one, as `york` to `york-old`.
 
 ## Rules that must always hold
 1. I'm never offered a task, and nobody can finish one for me, before its prerequisites are
@@ -25,6 +26,8 @@
 13. A task that's once per job, site or contract never counts as finished or part done for me
     through work that I did in another.
 14. A preview changes nothing.
+15. Straight after a rename, no hire's terms and no task's audience has the old name in that field.
+16. A refused rename changes nothing.
 
 ## Other rules
 - A prerequisite joins the path of a hire who isn't in its audience.
@@ -54,6 +57,13 @@
   even those that weren't on the old path. Its `ready_on` is left out if the outlook has none.
 - A preview neither uses up an `idempotency-key` nor looks at one. A `preview` that isn't `true` or
   `false` gets 400.
+- A transfer's `kept` is in the path's order.
+- A new task under a deleted id inherits that id's restarted clocks.
+- A rename isn't a move. It restarts no clock, and all work applies just where it did before.
+- To a rename, a name is in use if it's in a hire's terms, a task's audience, or the position of a
+  finish or of some logged minutes, even a deleted task's. Work that was taken back or set back to 0
+  doesn't count. So a `from` that only old work has is renamed, with no `hires` and no `tasks`.
+- After a rename, the old name is free. Whoever is given it is in another job, site or contract.
 - An edit of the tasks reaches every hire at once, even one who has finished, until personnel erase
   their onboarding. What they've finished stays finished, unless a new `once_per` reopens it.
 - A new prerequisite of a finished task doesn't block the tasks after that one. It joins the path,
