@@ -16,7 +16,7 @@ pub type DueDay = Int where -365 <= it <= 1_825
 
 pub type Responsible = hire | manager | team(Name)
 
-// What a hire's path is built from.
+// What a hire's path is built from. These are keys, and glossary.stet has their names.
 pub data Position { job: Name, site: Name, contract: Name }
 
 pub type PositionField = job | site | contract

@@ -42,7 +42,7 @@ fn reply_for(state: State, id: Str, hire: Hire) -> HireReply {
   HireReply {
     id,
     name: state.name_of(id),
-    terms: format.Flat(hire.terms),
+    terms: format.Flat(state.glossary().shown_terms(hire.terms)),
     special_days: hire.special_days,
   }
 }
@@ -95,7 +95,7 @@ data NewHire is Json { id: Text, terms: format.Flat<Terms> }
 
 fn create(staff: Staff<Text>, request: Request, new: NewHire) -> Response {
   database.write(request, staff, (state, tx) => {
-    hire = Hire { terms: new.terms.value }
+    hire = Hire { terms: state.glossary().saved_terms(new.terms.value) }
     if not is_active(tx.members, new.id) { fail invalid("id", "must be someone who has access") }
     check_terms(tx.members, new.id, hire.terms)
     if state.hires.has(new.id) {
@@ -133,7 +133,8 @@ fn work_out_transfer(
 ) -> (Hire, Response) {
   var hire = access.hire(state, viewer, id)
   (catalog, from) = (state.catalog(), hire.terms.position())
-  terms = patch.applied_to(hire.terms)
+  glossary = state.glossary()
+  terms = glossary.saved_terms(patch.applied_to(glossary.shown_terms(hire.terms)))
   check_terms(accounts, id, terms)
   hire.transfer(catalog, terms, now)
 

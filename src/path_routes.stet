@@ -6,6 +6,7 @@ import server/verbs { Verbs }
 import ./access
 import ./agenda
 import ./catalog { Catalog, Entry, Group, Position, Responsible }
+import ./glossary { Glossary }
 import ./hires { Hire }
 import ./names { Name }
 import ./outlook { Outlook }
@@ -55,13 +56,20 @@ fn status_of(catalog: Catalog, hire: Hire, entry: Entry) -> Status {
   }
 }
 
-fn earlier_reply(state: State, finish: Finish) -> EarlierReply {
+fn earlier_reply(state: State, glossary: Glossary, finish: Finish) -> EarlierReply {
   Position { job, site, contract } = finish.position
-  EarlierReply { by: state.name_of(finish.by), on: finish.on, job, site, contract }
+  EarlierReply {
+    by: state.name_of(finish.by),
+    on: finish.on,
+    job: glossary.job.name_of(job),
+    site: glossary.site.name_of(site),
+    contract: glossary.contract.name_of(contract),
+  }
 }
 
 fn step_reply(
   state: State,
+  glossary: Glossary,
   catalog: Catalog,
   hire: Hire,
   entry: Entry,
@@ -76,14 +84,16 @@ fn step_reply(
       .map(it => FinishReply { by: state.name_of(it.by), on: it.on }),
     earlier: hire.work.finishes_of(entry.id)
       .filter(it => not task.carries_over(it.position, here))
-      .map(it => earlier_reply(state, it)),
+      .map(it => earlier_reply(state, glossary, it)),
     logged: hire.work.days_logged(entry, here),
     details: task.details,
     minutes: task.minutes,
     responsible: task.responsible,
     prerequisites: task.prerequisites,
     due: hire.due_date(entry),
-    audience: task.audience.filter(group => group.includes(here)),
+    audience: task.audience
+      .filter(group => group.includes(here))
+      .map(group => glossary.shown_group(group)),
     needed_for,
   }
 }
@@ -93,7 +103,7 @@ data PathReply is Json { steps: List<StepReply> }
 fn show_path(caller: SignedIn<Text>, request: Request, id: Str) -> PathReply {
   database.read(request, state => {
     hire = access.hire(state, access.viewer_for(caller), id)
-    catalog = state.catalog()
+    (catalog, glossary) = (state.catalog(), state.glossary())
     path = paths.path_for(catalog, hire.terms.position())
 
     var needed_for = List.filled(catalog.entries.size, List<Name>())
@@ -104,7 +114,9 @@ fn show_path(caller: SignedIn<Text>, request: Request, id: Str) -> PathReply {
 
     for edit ids in needed_for { ids.dedup() }
     PathReply {
-      steps: path.map(at => step_reply(state, catalog, hire, catalog.entries[at], needed_for[at])),
+      steps: path.map(
+        at => step_reply(state, glossary, catalog, hire, catalog.entries[at], needed_for[at])
+      ),
     }
   })
 }

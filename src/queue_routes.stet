@@ -48,7 +48,7 @@ fn reply_for(state: State, catalog: Catalog, part: Part) -> PartReply {
   PartReply {
     hire: part.hire,
     name: state.name_of(part.hire),
-    site: part.site,
+    site: state.labels_of(:site).name_of(part.site),
     start: part.start,
     task: entry.id,
     title: entry.task.title,

@@ -2,7 +2,8 @@
 import server/saved_state { Tx }
 import server/store
 import ./access
-import ./catalog { Catalog, Entry, Task }
+import ./catalog { Catalog, Entry, PositionField, Task }
+import ./glossary { Glossary, Labels }
 import ./hires { Hire }
 import ./names { Name }
 import ./progress { Finish }
@@ -32,6 +33,8 @@ pub type State {
   pub people: store.Table<Text, Person, store.InMemory, PersonIndexes> = store.Table(),
   pub tasks: store.Table<Name, Frozen<Task>> = store.Table(),  // shared with each Catalog
   pub hires: store.Table<Text, Hire> = store.Table(),
+  // What the keys in tasks and hires are called, for each field that has had a rename.
+  pub labels: store.Table<Text, Frozen<Labels>> = store.Table(),
 }
 
 pub State is store.Tables
@@ -43,6 +46,14 @@ pub fn State.name_of(self, id: Str) -> Text {
 }
 
 pub fn State.teams_of(self, id: Str) -> List<Name> { @people.get(id)?.teams else [] }
+
+pub fn State.labels_of(self, field: PositionField) -> Frozen<Labels> {
+  @labels.get(field.name) else Frozen.of(Labels())
+}
+
+pub fn State.glossary(self) -> Glossary {
+  Glossary { job: @labels_of(:job), site: @labels_of(:site), contract: @labels_of(:contract) }
+}
 
 pub fn State.catalog(self) -> Catalog {
   // It has every saved task as it was saved, and no others.
@@ -160,7 +171,7 @@ pub State is saved_state.Stored {
 
   fn rules(before: State, after: State, edit tx: Tx) {
     // A new table won't compile until it's listed here.
-    State { people, tasks, hires } = after
+    State { people, tasks, hires, labels } = after
     is_personnel = tx.role >= personnel_role
 
     same_people = people.all_changes(before.people, (_, _, _) => false)
@@ -175,6 +186,15 @@ pub State is saved_state.Stored {
       "no task waits on itself or a missing task",
       same_tasks or after.has_sound_catalog(),
     )
+
+    same_labels = labels.all_changes(before.labels, (_, _, _) => false)
+    kept_labels = tx.keeps_rule("only personnel rename", is_personnel or same_labels)
+    proved require kept_labels
+
+    renamed_alone =
+      same_labels or (same_tasks and hires.all_changes(before.hires, (_, _, _) => false))
+    kept_renamed_alone = tx.keeps_rule("a rename edits no task and no hire", renamed_alone)
+    proved require kept_renamed_alone
 
     same_terms = hires.all_changes(before.hires, (_, was, hire) => was?.terms == hire?.terms)
     kept_terms =

@@ -87,6 +87,26 @@ test "no task waits on itself or a missing task" {
   ]))))
 }
 
+fn State.rename_leeds(edit self) {
+  var sites = Labels()
+  sites.swap("leeds", "hull")
+  @labels.put("site", Frozen.of(sites))
+}
+
+test "only personnel rename, and a rename edits no task and no hire" {
+  user = each("pat", "ann")
+  expect is_allowed(user, state => state.rename_leeds()) == (user == "pat")
+  expect not is_allowed(user, state => {
+    state.rename_leeds()
+    state.tasks.remove("records")
+  })
+
+  expect not is_allowed(user, state => {
+    state.rename_leeds()
+    state.change_ann(ann => ann.terms.site = "hull")
+  })
+}
+
 test "a transfer leaves a hire's work as it was" {
   var moved = new_hire()
   moved.terms.site = "york"

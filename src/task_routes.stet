@@ -24,8 +24,9 @@ pub fn add_routes(edit router: http.Router<Text>) {
 
 data TaskReply is Json { id: Name, task: format.Flat<Task>, team_is_empty: Bool }
 
-fn reply_for(id: Name, task: Task, edit roster: Roster) -> TaskReply {
-  TaskReply { id, task: format.Flat(task), team_is_empty: roster.team_is_empty(task) }
+fn reply_for(state: State, id: Name, task: Task, edit roster: Roster) -> TaskReply {
+  shown = state.glossary().shown_task(task)
+  TaskReply { id, task: format.Flat(shown), team_is_empty: roster.team_is_empty(task) }
 }
 
 data TasksReply { tasks: List<TaskReply>, next: Text? }
@@ -36,7 +37,7 @@ fn list(_: Staff<Text>, request: Request, wanted: Wanted) -> TasksReply {
   database.read(request, state => {
     var roster = Roster(state, accounts)
     page = state.tasks.all()
-      .page(wanted.from, wanted.limit, (id, task) => reply_for(id, task, edit roster))
+      .page(wanted.from, wanted.limit, (id, task) => reply_for(state, id, task, edit roster))
     TasksReply { tasks: page.items, next: page.next }
   })
 }
@@ -45,7 +46,7 @@ fn show(_: Staff<Text>, request: Request, id: Name) -> TaskReply {
   accounts = database.members()
   database.read(request, state => {
     var roster = Roster(state, accounts)
-    reply_for(id, error.found(state.tasks.get(id)), edit roster)
+    reply_for(state, id, error.found(state.tasks.get(id)), edit roster)
   })
 }
 
@@ -78,7 +79,8 @@ fn save(staff: Staff<Text>, request: Request, id: Name, saving: Saving, task: Ta
       fail error.conflict("there can be at most {max_tasks} tasks", code: "too_many_tasks")
     }
 
-    state.tasks.put(id, Frozen.of(task))
+    saved = state.glossary().saved_task(task)
+    state.tasks.put(id, Frozen.of(saved))
     _ = Catalog.of(state.tasks.all().to_map()) catch flaw {
       fail match flaw {
         :unknown_prerequisite(_, missing) =>
@@ -88,7 +90,7 @@ fn save(staff: Staff<Text>, request: Request, id: Name, saving: Saving, task: Ta
     }
 
     var roster = Roster(state, tx.members)
-    http.json_of(if is_new { 201 } else { 200 }, reply_for(id, task, edit roster))
+    http.json_of(if is_new { 201 } else { 200 }, reply_for(state, id, saved, edit roster))
   })
 }
 
