@@ -21,6 +21,14 @@ pub data Position { job: Name, site: Name, contract: Name }
 
 pub type PositionField = job | site | contract
 
+pub fn Position.key(self, field: PositionField) -> Str {
+  match field {
+    :job => @job
+    :site => @site
+    :contract => @contract
+  }
+}
+
 // The fields of a position that a task has to be done again for.
 pub type OncePer = List<PositionField>
   where PositionField.all.all(field => it.count(other => other == field) <= 1),
@@ -76,6 +84,15 @@ pub fn Task.is_for(self, position: Position) -> Bool {
   }
 
   @audience.any(group => group.includes(position))
+}
+
+// Whether a group of the audience asks for this job, site or contract.
+pub fn Task.mentions(self, field: PositionField, key: Name) -> Bool {
+  @audience.any(group => match field {
+    :job => group.job == key
+    :site => group.site == key
+    :contract => group.contract == key
+  })
 }
 
 // `needs` has the place in the catalog of each of the task's prerequisites.

@@ -3,7 +3,7 @@ import json { Json }
 import time { Date }
 import tzdata
 import server/store
-import ./catalog { Catalog, Entry, Position }
+import ./catalog { Catalog, Entry, Position, PositionField }
 import ./names { Name }
 import ./paths
 import ./progress { Work, WorkV1 }
@@ -85,6 +85,11 @@ pub HireV1 is store.Row
 
 pub spec fn Hire.has_finished(self, entry: Entry) -> Bool {
   @work.has_finish(entry, @terms.position())
+}
+
+// Whether the hire is in this job, site or contract, or has work from it.
+pub fn Hire.mentions(self, field: PositionField, key: Name) -> Bool {
+  @terms.position().key(field) == key or @work.mentions(field, key)
 }
 
 pub fn Hire.due_day(self, entry: Entry) -> DaysIn? {

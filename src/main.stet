@@ -15,6 +15,7 @@ import ./path_routes
 import ./people
 import ./queue_routes
 import ./refusals
+import ./rename_routes
 import ./task_routes
 import ./work_routes
 import ./state { database, Person, personnel_role }
@@ -34,6 +35,7 @@ fn add_routes(edit router: http.Router<Text>) {
   people.add_routes(edit router)
   task_routes.add_routes(edit router)
   hire_routes.add_routes(edit router)
+  rename_routes.add_routes(edit router)
   path_routes.add_routes(edit router)
   work_routes.add_routes(edit router)
   queue_routes.add_routes(edit router)

@@ -3,7 +3,7 @@
 // its task carries it over to. `here` is always the position that the hire is in now.
 import time { Date }
 import server/store
-import ./catalog { Catalog, Entry, Position, Task, TaskMinutes }
+import ./catalog { Catalog, Entry, Position, PositionField, Task, TaskMinutes }
 import ./hires { DayMinutes }
 import ./names { Name }
 
@@ -87,6 +87,14 @@ pub fn Work.has_begun(self, id: Name) -> Bool {
 
   not @finishes_of(id).is_empty()
     or (@logged.get(id) is some(logs) and logs.values().sum(days => days.values().sum()) > 0)
+}
+
+// Whether any task has a finish or some logged minutes from this job, site or contract.
+pub fn Work.mentions(self, field: PositionField, key: Name) -> Bool {
+  @finished.any((_, finishes) => finishes.any(finish => finish.position.key(field) == key))
+    or @logged.any((_, logs) => logs.any((position, days) => {
+      position.key(field) == key and days.any((_, minutes) => minutes > 0)
+    }))
 }
 
 // Whether the task is still to do, and can be done now.
