@@ -6,8 +6,11 @@ import server/request_search
 import server/scenarios { Reply, TestClient, anonymous, day, kill, start, wait }
 import server/two_worlds
 import ./catalog { Group, PositionField, Task }
+import ./hires
 import ./model { Model, Onboarding }
-import ./model_inputs { date_of, pick, random_task, random_terms, real_task, real_terms }
+import ./model_inputs {
+  date_of, pick, random_rename, random_task, random_terms, real_task, real_terms,
+}
 import ./names { Name }
 import ./office { Colleague, join, log_in, new_colleague, Office, hiring, open_office, save_task }
 import ./samples { task }
@@ -1559,6 +1562,10 @@ fn set_up_customer(name: Str) -> Customer {
   _ = hire.client.delete("{url}/tasks/safety/done")
   _ = hire.client.put("{url}/tasks/safety/done", "")
   _ = pat.post("/renames", renaming("contract", name, "{name}-renamed"))
+  for (field, usual) in [("job", "nurse"), ("site", "leeds")] {
+    _ = pat.post("/renames", renaming(field, usual, "renamed"))
+    _ = pat.post("/renames", renaming(field, "renamed", usual))
+  }
 
   // These end a person's sessions, so they're shown on someone who isn't needed.
   spare = new_colleague(pat, "{name}-spare")
@@ -1681,6 +1688,7 @@ type Action =
   | set_day(model.Person, Hire, DaysAhead, model.Shift?)
   | transfer(Hire, model.Terms)
   | move(Hire, PositionField)
+  | rename(model.Rename)
   | start_again(Hire)
   | set_technician(model.Person, Bool)
   | wait(Hours)
@@ -1753,13 +1761,14 @@ fn Pair.act(edit self, action: Action) {
     :move(hire, field) => {
       var terms = @plain.of(hire.person()).terms
       match field {
-        :job => terms.job = model.Job.all[1 - Int(terms.job)]
-        :site => terms.site = model.Site.all[1 - Int(terms.site)]
-        :contract => terms.contract = model.Contract.all[1 - Int(terms.contract)]
+        :job => terms.job = if terms.job == :nurse { :porter } else { :nurse }
+        :site => terms.site = if terms.site == :leeds { :york } else { :leeds }
+        :contract => terms.contract = if terms.contract == :temp { :permanent } else { :temp }
       }
 
       @transfer(hire, terms)
     }
+    :rename(rename) => @rename(rename)
     :start_again(hire) => {
       expect @pat.delete(@url(hire)).status() == 204
       terms = hiring(@people[Int(hire.person())], @people[Int(model.Person.max)])
@@ -1809,6 +1818,25 @@ fn Pair.transfer(edit self, hire: Hire, terms: model.Terms) {
   redo = it.path().filter(id => before.is_finished(id) and not it.is_finished(id))
   expect reply.json_at("redo") == json.encode(names_of(redo))
   expect reply.text_at("ready_on") == "{date_of(it.outlook().ready_day)}"
+}
+
+fn Pair.rename(edit self, rename: model.Rename) {
+  reply = @pat.post("/renames", match rename {
+    :job(from, to) => renaming("job", from.name, to.name)
+    :site(from, to) => renaming("site", from.name, to.name)
+    :contract(from, to) => renaming("contract", from.name, to.name)
+  })
+
+  before = copy @plain
+  is_accepted = @plain.rename(rename)
+  expect reply.status() < 500 and (reply.status() == 200) == is_accepted
+  if not is_accepted { return }
+
+  expect reply.int_at("hires")
+    == model.hires.count(hire => @plain.of(hire).terms != before.of(hire).terms)
+  changed =
+    model.Id.all.filter(id => @plain.of(:ann).tasks.get(id) != before.of(:ann).tasks.get(id))
+  expect reply.json_at("tasks") == json.encode(names_of(changed))
 }
 
 fn expect_same_path(path: Reply, plain: Onboarding) {
@@ -1905,6 +1933,8 @@ fn Pair.expect_same(self) {
   listed = @pat.get("/hires")
   for i, hire in Hire.all {
     plain = @plain.of(hire.person())
+    terms = real_terms(plain.terms, @people[Int(plain.terms.manager)].id)
+    expect json.decode<hires.Terms>(listed.json_at("hires.{i}")) == terms
     expect_same_path(@client(hire.person()).get("{@url(hire)}/path"), plain)
     expect_same_plan(@client(hire.person()).get("{@url(hire)}/plan"), plain)
     outlook = @client(plain.terms.manager).get("{@url(hire)}/outlook")
@@ -1917,6 +1947,7 @@ fn Pair.expect_same(self) {
   for i in 0..described.int_at("tasks.size") {
     id = model.Id.from_name(described.text_at("tasks.{i}.id")) else panic("no other is saved")
     expect described.json_at("tasks.{i}.team_is_empty") == "{@plain.team_is_empty(id)}"
+    expect json.decode<Task>(described.json_at("tasks.{i}")) == real_task(@plain.of(:ann).task(id))
   }
 
   for person in model.Person.all {
@@ -1984,6 +2015,30 @@ test "the server agrees with the model over long, busy runs" {
     var both = Pair()
     for _ in 0..200 {
       both.act(random_action(edit rng))
+      both.expect_same()
+    }
+  })
+}
+
+// These runs are short, since old work soon holds every name.
+test "the server agrees with the model as names change" {
+  set_time_limit(5m)
+  var rng = random.new(u64(each(0..12)))
+  with_server(() => {
+    var both = Pair()
+    for id in model.Id.all {
+      both.act(:describe(id, model.Task { ..random_task(edit rng), after: [] }, false))
+    }
+
+    for _ in 0..30 {
+      hire = pick(edit rng, Hire.all)
+      both.act(match rng.below(4) {
+        0 => :finish_open(hire)
+        1 => :transfer(hire, both.plain.of(pick(edit rng, model.hires)).terms)
+        else => random_action(edit rng)
+      })
+
+      both.act(:rename(random_rename(edit rng)))
       both.expect_same()
     }
   })

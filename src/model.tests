@@ -3,9 +3,9 @@
 
 // With so few of each thing, generated steps often meet.
 pub type Id = a | b | c | d | e
-pub type Job = nurse | porter
-pub type Site = leeds | york
-pub type Contract = temp | permanent
+pub type Job = nurse | porter | clerk
+pub type Site = leeds | york | hull
+pub type Contract = temp | permanent | agency
 pub type Role = hire | manager | technician
 pub type Minutes = Int where 1 <= it <= 1_000
 pub type Due = Int where -1 <= it <= 4
@@ -342,6 +342,57 @@ pub fn Model.transfer(edit self, hire: Person, terms: Terms) -> Bool {
     }
   }
 
+  true
+}
+
+// Each case has the old name and the new one.
+pub type Rename = job(Job, Job) | site(Site, Site) | contract(Contract, Contract)
+
+fn Rename.reversed(self) -> Rename {
+  match self {
+    :job(from, to) => :job(to, from)
+    :site(from, to) => :site(to, from)
+    :contract(from, to) => :contract(to, from)
+  }
+}
+
+fn Terms.rename(edit self, rename: Rename) {
+  match rename {
+    :job(from, to) => if @job == from { @job = to }
+    :site(from, to) => if @site == from { @site = to }
+    :contract(from, to) => if @contract == from { @contract = to }
+  }
+}
+
+fn Group.rename(edit self, rename: Rename) {
+  match rename {
+    :job(from, to) => if @job == from { @job = to }
+    :site(from, to) => if @site == from { @site = to }
+    :contract(from, to) => if @contract == from { @contract = to }
+  }
+}
+
+// Rewrites every mention of the old name.
+fn Model.renamed(self, rename: Rename) -> Model {
+  var it = copy self
+  for _, edit task in it.tasks {
+    for edit group in task.audience { group.rename(rename) }
+  }
+
+  for _, edit onboarding in it.onboardings {
+    onboarding.terms.rename(rename)
+    for edit effort in onboarding.efforts {
+      if effort.is_finish or effort.minutes > 0 { effort.terms.rename(rename) }
+    }
+  }
+
+  it
+}
+
+// A name is in use if rewriting it would change something.
+pub fn Model.rename(edit self, rename: Rename) -> Bool {
+  if @renamed(rename) == self or @renamed(rename.reversed()) != self { return false }
+  self = @renamed(rename)
   true
 }
 

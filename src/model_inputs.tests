@@ -104,16 +104,26 @@ pub fn real_tasks(plain: model.Onboarding) -> List<(Name, Task)> {
   model.Id.all.map(id => (name_of(id.name), real_task(plain.task(id))))
 }
 
+// The third name of each field is left for a rename.
 pub fn random_terms(edit rng: random.Rng) -> model.Terms {
   var week: [model.Shift; 7] = [:off; 7]
   for edit shift in week { shift = pick(edit rng, model.Shift.all) }
   model.Terms {
-    job: pick(edit rng, model.Job.all),
-    site: pick(edit rng, model.Site.all),
-    contract: pick(edit rng, model.Contract.all),
+    job: pick(edit rng, model.Job.all[..2]),
+    site: pick(edit rng, model.Site.all[..2]),
+    contract: pick(edit rng, model.Contract.all[..2]),
     start: rng.below(9),
     manager: pick(edit rng, model.Person.all),
     week,
     zone: pick(edit rng, model.Zone.all),
+  }
+}
+
+pub fn random_rename(edit rng: random.Rng) -> model.Rename {
+  (from, to) = (rng.below(3), rng.below(3))
+  match pick(edit rng, PositionField.all) {
+    :job => :job(model.Job.all[from], model.Job.all[to])
+    :site => :site(model.Site.all[from], model.Site.all[to])
+    :contract => :contract(model.Contract.all[from], model.Contract.all[to])
   }
 }
