@@ -8,7 +8,10 @@ import ./hires { Hire }
 import ./names { Name }
 import ./state { database, State }
 
-pub fn add_routes(edit router: http.Router<Text>) { router.write("POST /renames", rename) }
+pub fn add_routes(edit router: http.Router<Text>) {
+  // This reads all of every hire's work, which at its largest comes near the usual CPU limit.
+  router.with(http.Options { cpu: 10s }, group => group.write("POST /renames", rename))
+}
 
 data Renaming is Json { field: PositionField, from: Name, to: Name }
 

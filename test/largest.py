@@ -127,6 +127,16 @@ def reuse_last_id(pat, hire):
     call(pat, "PUT /tasks/{}?restore=true", last, body=task, status=201)
 
 
+def rename_job(pat, hire_id):
+    """Every hire and every task has this job, and all of the work is once per job."""
+    before = call(pat, "GET /hires/{}/path", hire_id)
+    reply = call(pat, "POST /renames", body={"field": "job", "from": "j" * 64, "to": "k" * 64})
+    assert reply == {"hires": MAX_HIRES, "tasks": [task_id(n) for n in range(TASKS)]}
+    assert call(pat, "GET /hires/{}", hire_id)["job"] == "k" * 64
+    assert call(pat, "GET /tasks/{}", task_id(0))["audience"][0]["job"] == "k" * 64
+    assert call(pat, "GET /hires/{}/path", hire_id) == before
+
+
 def main():
     server = start()
     try:
@@ -162,6 +172,7 @@ def main():
             hire = add_hire(pat, manager, number)
         add_hire(pat, manager, MAX_HIRES, status=409)
         reuse_last_id(pat, hire)
+        rename_job(pat, ann_id)
 
         server.terminate()
         assert server.wait(30) == 0, "the server didn't stop cleanly"
