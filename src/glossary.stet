@@ -8,17 +8,30 @@ import ./names { Name }
 
 // Pairs each key of one field with one name. A key that isn't listed is its own name.
 pub type Labels { names: Map<Name, Name> = Map(), keys: Map<Name, Name> = Map() }
+  claim every key, name in @names { @keys.get(name) == key and @keys.has(key) }
+  claim every name, key in @keys { @names.get(key) == name and @names.has(name) }
 
 pub Labels is store.Row, Equal
 
 pub fn Labels.new() -> Labels { Labels {} }
 
 pub fn Labels.name_of(self, key: Name) -> Name { @names.get(key) else key }
-pub fn Labels.key_of(self, name: Name) -> Name { @keys.get(name) else name }
+
+pub fn Labels.key_of(self, name: Name) -> Name {
+  // That key has the name, and no other does.
+  claim every key: Name { (@name_of(key) == name) == (key == result) }
+
+  @keys.get(name) else name
+}
 
 // Gives each name the other's key. If nothing is saved under the key of `to`, that renames `from`,
 // and leaves it with an unused key for whatever is given that name next.
 pub fn Labels.swap(edit self, from: Name, to: Name) {
+  claim every key: Name {
+    was = (old self).name_of(key)
+    @name_of(key) == if was == from { to } else if was == to { from } else { was }
+  }
+
   (renamed, unused) = (@key_of(from), @key_of(to))
   @names[renamed] = to
   @keys[to] = renamed
@@ -29,6 +42,9 @@ pub fn Labels.swap(edit self, from: Name, to: Name) {
 pub data Glossary { job: Frozen<Labels>, site: Frozen<Labels>, contract: Frozen<Labels> }
 
 pub fn Glossary.shown_terms(self, saved: Terms) -> Terms {
+  // So saving a hire's terms as they're shown never moves them.
+  claim @saved_terms(result) == saved
+
   Terms {
     ..saved,
     job: @job.name_of(saved.job),

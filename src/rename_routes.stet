@@ -3,7 +3,7 @@ import error
 import json { Json }
 import server/http { Request, Response, Staff }
 import server/verbs { Verbs }
-import ./catalog { PositionField }
+import ./catalog { Group, Position, PositionField }
 import ./hires { Hire }
 import ./names { Name }
 import ./state { database, State }
@@ -26,6 +26,26 @@ fn rename(staff: Staff<Text>, request: Request, renaming: Renaming) -> Response 
 }
 
 fn change_name(edit state: State, field: PositionField, from: Name, to: Name) -> RenameReply {
+  claim succeeds == (has_name(old state, field, from) and not has_name(old state, field, to))
+  claim if fails { identical(state, old state) }
+  claim identical(state, State { ..old state, labels: state.labels })
+
+  // Nothing has the old name any more.
+  claim if succeeds { not has_name(state, field, from) }
+
+  // What had it in this field has the new one, and all else that's in use keeps its own.
+  claim if succeeds {
+    every other: PositionField {
+      every key: Name {
+        was = (old state).labels_of(other).name_of(key)
+        if has_key(old state, other, key) {
+          state.labels_of(other).name_of(key)
+            == if other == field and was == from { to } else { was }
+        }
+      }
+    }
+  }
+
   if to == from {
     fail error.with_field(error.bad_request("must differ from the old name"), "to")
   }
@@ -51,11 +71,63 @@ fn change_name(edit state: State, field: PositionField, from: Name, to: Name) ->
 // Old work holds a name too. If another site took it, that work would either count there, or be
 // lost to a hire who moved back.
 fn is_in_use(state: State, field: PositionField, key: Name) -> Bool {
-  state.tasks.all().values().any(task => task.mentions(field, key))
-    or not hires_where(state, hire => hire.mentions(field, key)).is_empty()
+  claim result == has_key(state, field, key)
+
+  if state.tasks.all().values().any(task => task.mentions(field, key)) { return true }
+  ids = hires_where(state, hire => hire.mentions(field, key))
+  prove if ids.first() is some(id) {
+    state.hires.row(id) is some(hire) and hire_has(hire, field, key)
+  }
+
+  not ids.is_empty()
 }
 
 // A hire may have a great deal of work, which `read` doesn't copy.
-fn hires_where(state: State, matches: fn(Hire) -> Bool) -> List<Text> {
+fn hires_where(state: State, matches: pure fn(Hire) -> Bool) -> List<Text> {
+  claim every id in result { state.hires.row(id) is some(hire) and matches(hire) }
+  claim every id: Text {
+    if state.hires.row(id) is some(hire) and matches(hire) { result.has(id) }
+  }
+
   state.hires.all().keys().filter(id => state.hires.read(id, matches) == true)
+}
+
+spec fn has_name(state: State, field: PositionField, name: Name) -> Bool {
+  has_key(state, field, state.labels.row(field.name).map(labels => labels.key_of(name)) else name)
+}
+
+// Whether it's in an audience, a hire's terms or their work. The claims use this, so that they
+// don't share a slip in `is_in_use`.
+spec fn has_key(state: State, field: PositionField, key: Name) -> Bool {
+  (any id: Name {
+    state.tasks.row(id) is some(task)
+      and any group in task.audience { group_has(group, field, key) }
+  })
+    or any id: Text {
+      state.hires.row(id) is some(hire) and hire_has(hire, field, key)
+    }
+}
+
+spec fn hire_has(hire: Hire, field: PositionField, key: Name) -> Bool {
+  position_has(hire.terms.position(), field, key)
+    or (any _, finishes in hire.work.finished {
+      any finish in finishes { position_has(finish.position, field, key) }
+    })
+    or any _, logs in hire.work.logged {
+      any position, days in logs {
+        position_has(position, field, key) and any _, minutes in days { minutes > 0 }
+      }
+    }
+}
+
+spec fn group_has(group: Group, field: PositionField, key: Name) -> Bool {
+  (field == :job and group.job == key)
+    or (field == :site and group.site == key)
+    or (field == :contract and group.contract == key)
+}
+
+spec fn position_has(position: Position, field: PositionField, key: Name) -> Bool {
+  (field == :job and position.job == key)
+    or (field == :site and position.site == key)
+    or (field == :contract and position.contract == key)
 }
