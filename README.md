@@ -52,6 +52,7 @@ api $pat GET /hires/$id/outlook                     # held up by the laptop
 | `POST /people/:id/invitation` | personnel | Replace a lost code or password |
 | `GET /tasks`, `GET PUT DELETE /tasks/:id` | personnel | Describe tasks. A reply says whether the `team_is_empty`. To reuse a deleted id that has work under it, add `?restore=true` |
 | `POST /hires`, `PATCH DELETE /hires/:id` | personnel | Start, transfer or erase an onboarding. A transfer lists the tasks `added`, `dropped`, `kept` and to `redo`, and gives `ready_on`. With `?preview=true`, it saves nothing |
+| `POST /renames` | personnel | Rename a job, site or contract everywhere, given its `field`, `from` and `to`. The reply counts the `hires` whose terms changed, and lists the `tasks` whose audience did |
 | `GET /hires`, `GET /hires/:id` | hire, manager, personnel | Their terms, and in the list their `ready_on` |
 | `PUT DELETE /hires/:id/days/:date` | hire, manager, personnel | Set the `minutes` of a holiday or another special day |
 | `GET /hires/:id/path` | hire, manager, personnel | Every task, with its status, why it's required, its `logged` minutes by date, and its `earlier` finishes that don't apply |
@@ -71,6 +72,8 @@ api $pat GET /hires/$id/outlook                     # held up by the laptop
   hire has the same ones as when it was recorded. A move that adds a task to the path, or changes
   something that it's once per, restarts its clock: its `due_day` counts from that day, if that
   gives a later date.
+- A rename isn't a move, so nothing has to be redone. It gets 404 if no terms, audience or recorded
+  work has `from` in that field, and 409 `name_in_use` if any has `to`.
 - A hire's `week` has the minutes that they can give to onboarding. "Today" is in their `time_zone`,
   such as `Europe/Berlin`, which is UTC by default.
 - Lists take `limit`, and `from` with the last page's `next`. `/work` takes `limit`, and a
@@ -80,7 +83,7 @@ api $pat GET /hires/$id/outlook                     # held up by the laptop
 NOTES.md has the finer rules.
 
 Data from before `once_per` is upgraded as it's opened. Going back to an older build then takes a
-backup.
+backup. So does going back to a build without renames, once one has been made.
 
 ## How it's checked
 
@@ -121,6 +124,11 @@ right hire and date, and writes its answer into the reply, is only tested.
   only tested.
 - **Previews.** A preview only reads the store. That its reply is the real transfer's is only
   tested.
+- **Renames.** The function that renames succeeds just if some terms, audience or work has the old
+  name in that field, and none has the new one. If it refuses, it changes nothing. Otherwise all
+  that had the old name has the new one, and every other name in use stays. No two jobs, sites or
+  contracts ever share a name. They're saved by key, and that every route turns names into keys and
+  back is only tested, as are the reply's `hires` and `tasks`, and which refusal is given.
 - **Privacy.** The lookups that the routes use give an onboarding to the hire, their manager and
   personnel, and nobody else. Anyone else is refused just as if there were no such hire, unless they
   name a task of their own team. That each route uses those lookups is only tested.
@@ -129,6 +137,7 @@ right hire and date, and writes its answer into the reply, is only tested.
 - Only personnel change teams, tasks and terms, or add or erase a hire. An edit of teams or tasks
   alters nobody's work, and a change to a hire's terms leaves theirs as it was. So a move back finds
   it all again. Only a move restarts a clock.
+- Only personnel rename. A rename edits no saved task or hire, so it touches no work and no clock.
 - A task is finished only by whoever is responsible, after the prerequisites that it lists. The
   record names them, has the hire's date and position, and counts the task's unlogged minutes if
   it's the hire's own. Finding the date in a time zone is only tested.
@@ -157,12 +166,12 @@ do, the work queue, the lists in a refusal or a transfer's reply, a step's `earl
 the upgrade of older data, the rest of accounts, the limits on sizes, and what survives a crash.
 - Random runs compare the server with a plain model in src/model.tests. It has two hires, and varies
   positions, time zones, weeks, special days, a team and the catalog. It checks paths, plans, queues
-  and their order, redone work, due dates, previews, reused ids, corrected time, empty teams and the
-  outlook. Nobody in it is disabled, so only examples check what `nobody_can_do` then.
+  and their order, redone work, due dates, previews, renames, reused ids, corrected time, empty
+  teams and the outlook. Nobody in it is disabled, so only examples check what `nobody_can_do` then.
 - On thousands of catalogs, a hire who follows their real plans has to finish each task on the day
   that was projected.
 - Random histories of invitations, demotions and disablings check when a code works.
 - Two scenes are each run with a secret and without it. An outsider's replies mustn't show that
   someone is a hire, nor a technician's how unrelated parts of an onboarding are going.
-- test/largest.py runs the built server on the largest catalog that it allows, and fills it with
-  hires.
+- test/largest.py runs the built server on the largest catalog that it allows, fills it with hires,
+  and renames a job that they all have.
