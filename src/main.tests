@@ -1511,7 +1511,9 @@ test "a rename can be undone, or else leaves the old name to another site" {
 
 test "of two renames to one name at once, one is refused, and a finish meanwhile is kept" {
   with_server(() => {
-    (at, bob) = two_sites(_ => {})
+    at = open_office([("exits", exits)])
+    bob = new_colleague(at.pat, "bob")
+    _ = at.pat.post("/hires", hiring(bob, at.max).replace("leeds", "york"))
     replies = simulate(only: [], () => tasks.map_index(3, i => match i {
       0 => at.rename("site", "leeds", "hull")
       1 => at.rename("site", "york", "hull")
