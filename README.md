@@ -87,19 +87,25 @@ backup. So does going back to a build without renames, once one has been made.
 
 ## How it's checked
 
-The proofs cover calls that return, and take the store and the standard library at their word. Those
-of paths, plans and ready dates stop at the function that works each out. That a route gives it the
-right hire and date, and writes its answer into the reply, is only tested.
+A hire's position is their job, site and contract. The proofs cover calls that return, and take the
+store and the standard library at their word. They rely on three things that are only tested:
+- Finding a hire's date in their time zone.
+- Turning the names in a request into the keys that positions and audiences are saved under, and
+  turning those back for the reply.
+- That a route calls the proved function with the right caller, hire and date, and puts its answer
+  in the reply. The rules that are proved of every route don't rely on this.
 
 **Proved,** for every catalog and hire:
 - **Paths.** A path has exactly the tasks whose audience has the hire's job, site and contract, and
   their prerequisites, each once and as it was saved.
-- **What applies.** A task is finished just if it has a finish from a position that matches the
-  hire's in each field of its `once_per`, and only such minutes shorten it. That's what "finished"
-  means below. A move changes neither for a task that isn't once per something that changed.
-- **Due dates.** The function that transfers a hire restarts the clocks of just the tasks that it
-  adds to the path, and those on the new path that are once per something that changed. A task is
-  due on the later of its two dates, and so never before its clock's last restart.
+- **What applies.** Work applies if it was done in a position that matches the hire's in each field
+  of the task's `once_per`. A task is finished just if it has a finish that applies, and only logged
+  minutes that apply shorten it. So a move keeps a task's progress, unless the task is once per
+  something that changed.
+- **Due dates.** A transfer restarts the clocks of just the tasks that it adds to the path, and
+  those on the new path that are once per something that changed. A task's `due_day` counts from the
+  start date or from its last restart, whichever gives the later date. It's never due before that
+  restart.
 - **What's offered.** A plan has only unfinished tasks from the hire's path that are theirs to do,
   each once, and every prerequisite that they list is finished.
 - **A day's minutes.** A plan fits in the minutes of that weekday or special day, less all that the
@@ -120,31 +126,32 @@ right hire and date, and writes its answer into the reply, is only tested.
   day and then by id. If there's a ready date, the two lists have every manager's and technician's
   task that's projected for the chain's last day. Which other tasks tie is only tested.
 - **Reused ids.** The check of a new task's id refuses it just if some hire has a finish or logged
-  minutes under it, in any position. That the route makes that check, unless asked to restore, is
-  only tested.
-- **Previews.** A preview only reads the store. That its reply is the real transfer's is only
-  tested.
-- **Renames.** The function that renames succeeds just if some terms, audience or work has the old
-  name in that field, and none has the new one. If it refuses, it changes nothing. Otherwise all
-  that had the old name has the new one, and every other name in use stays. No two jobs, sites or
-  contracts ever share a name. They're saved by key, and that every route turns names into keys and
-  back is only tested, as are the reply's `hires` and `tasks`, and which refusal is given.
-- **Privacy.** The lookups that the routes use give an onboarding to the hire, their manager and
-  personnel, and nobody else. Anyone else is refused just as if there were no such hire, unless they
-  name a task of their own team. That each route uses those lookups is only tested.
+  minutes under it, in any position. `?restore=true` skips that check.
+- **Previews.** A request that's read as a preview saves nothing. Reading `?preview=true` is only
+  tested, and a request that misspells `preview` is a real transfer. That a preview's reply is the
+  real transfer's is only tested too.
+- **Renames.** A rename succeeds just if some terms, audience or work has the old name in that
+  field, and none has the new one. If it's refused, nothing changes. Otherwise all that had the old
+  name has the new one, and every other name in use stays. No two sites ever share a name, nor do
+  two jobs or two contracts, though a site and a job may. The reply's `hires` and `tasks`, and which
+  refusal is given, are only tested.
+- **Privacy.** Looking up a hire by id gives their onboarding to them, their manager and personnel,
+  and nobody else. Anyone else is refused just as if there were no such hire, unless they name a
+  task of their own team. What `GET /hires` and `GET /work` show to each caller is only tested.
 
 **Proved of every route,** and also checked on every change to the data:
-- Only personnel change teams, tasks and terms, or add or erase a hire. An edit of teams or tasks
-  alters nobody's work, and a change to a hire's terms leaves theirs as it was. So a move back finds
-  it all again. Only a move restarts a clock.
+- Only personnel change teams, tasks and terms, or add or erase a hire.
+- An edit of teams, tasks or terms alters no recorded work, so a move back finds it all again. An
+  edit of a task's `once_per` can still change which of that work applies.
+- Only a move restarts a clock.
 - Only personnel rename. A rename edits no saved task or hire, so it touches no work and no clock.
 - A task is finished only by whoever is responsible, after the prerequisites that it lists. The
   record names them, has the hire's date and position, and counts the task's unlogged minutes if
-  it's the hire's own. Finding the date in a time zone is only tested.
-- A finish is never rewritten. Short of erasing the hire, it's removed only by whoever is
-  responsible or by personnel, along with all of the task's finishes that apply and no others. No
-  finished task may have it as a prerequisite, unless that one was finished in a position where they
-  wouldn't apply.
+  it's the hire's own.
+- A finish is never rewritten. Short of erasing the hire, it goes only if whoever is responsible, or
+  personnel, takes the task back. That removes all of the task's finishes that apply, and no others.
+- A task can't be taken back while a finished task lists it as a prerequisite, unless that later
+  task was finished in a position where the work being taken back wouldn't apply.
 - Only the hire changes the time that they've logged, and doing so changes no finish. Only they,
   their manager and personnel set special days.
 
@@ -153,9 +160,9 @@ disable or enable them, wipe their password or give them a code are made only in
 personnel. The first of personnel comes from the settings. That signing in gives a caller their own
 role, and that personnel's routes change just whom they name, are only tested.
 
-The function that takes a task back is also proved to touch no other work, and to return just those
-finishes' minutes. The one that logs or corrects time is proved to replace that task's minutes that
-apply on that date, and no others, and to record them in the position that it's given. That the
+**Proved of the functions that change work:** taking a task back touches no other work, and gives
+back just the minutes that its removed finishes took. Logging or correcting time replaces that
+task's minutes that apply on that date, and no others, and records the position with them. That the
 routes change nothing more, and the limit of 60 days, are only tested.
 
 **Only checked at run time:** no task waits on itself or on a missing task (on every change to the
@@ -174,4 +181,4 @@ the upgrade of older data, the rest of accounts, the limits on sizes, and what s
 - Two scenes are each run with a secret and without it. An outsider's replies mustn't show that
   someone is a hire, nor a technician's how unrelated parts of an onboarding are going.
 - test/largest.py runs the built server on the largest catalog that it allows, fills it with hires,
-  and renames a job that they all have.
+  and renames a job that they all have. Only two of those hires have any work.
