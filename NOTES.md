@@ -1,10 +1,7 @@
 # Notes
 
 ## Open questions
-- Should a rename be refused if `to` is in nobody's terms or audience, but is where some hire's old
-  work was done? The ticket would allow it, but it gets 409 `name_in_use`. Two sites would share a
-  name, so either work at the old one would count at the other (rule 13), or a move back wouldn't
-  find it (rule 3). To free the name, personnel first rename the old one, as `york` to `york-old`.
+None.
 
 ## Rules that must always hold
 1. I'm never offered a task, and nobody can finish one for me, before its prerequisites are
@@ -62,7 +59,8 @@
 - A rename isn't a move. It restarts no clock, and all work applies just where it did before.
 - To a rename, a name is in use if it's in a hire's terms, a task's audience, or the position of a
   finish or of some logged minutes, even a deleted task's. Work that was taken back or set back to 0
-  doesn't count. So a `from` that only old work has is renamed, with no `hires` and no `tasks`.
+  doesn't count. So a `from` that only old work has is renamed, with no `hires` and no `tasks`. A
+  `to` that only old work has gets 409 `name_in_use`, until personnel rename that one too.
 - After a rename, the old name is free. Whoever is given it is in another job, site or contract.
 - An edit of the tasks reaches every hire at once, even one who has finished, until personnel erase
   their onboarding. What they've finished stays finished, unless a new `once_per` reopens it.
