@@ -1249,6 +1249,48 @@ test "a preview that's unclear moves nobody, and one with a key leaves that for 
   })
 }
 
+fn expect_bad_field(refusal: Reply, field: Str) {
+  expect refusal.status() == 400 and refusal.text_at("field") == field
+}
+
+test "a misspelled preview is refused, and moves nobody" {
+  with_server(() => {
+    at = seventh_week([("exits", exits)])
+    for (query, field) in [
+      ("previw=true", "previw"),
+      ("Preview=true", "Preview"),
+      ("preview=true&dry_run=true", "dry_run"),
+    ] {
+      expect_bad_field(at.pat.patch("{at.hire}?{query}", `{"site":"york"}`), field)
+    }
+
+    expect at.pat.get(at.hire).text_at("site") == "leeds"
+    expect at.step("exits", "due") == `"2027-01-20"`
+
+    for (preview, site) in [(true, "leeds"), (false, "york")] {
+      expect at.pat.patch("{at.hire}?preview={preview}", `{"site":"york"}`).status() == 200
+      expect at.pat.get(at.hire).text_at("site") == site
+    }
+  })
+}
+
+test "a route that has no preview refuses one, and a read ignores what it doesn't know" {
+  with_server(() => {
+    at = seventh_week([("exits", exits)])
+    for refusal in [
+      at.pat.delete("{at.hire}?preview=true"),
+      at.pat.delete("/tasks/exits?preview=true"),
+      at.pat.post("/renames?preview=true", renaming("site", "leeds", "hull")),
+      at.ann.client.put("{at.hire}/tasks/exits/done?preview=true", ""),
+    ] {
+      expect_bad_field(refusal, "preview")
+    }
+
+    expect at.pat.get(at.hire).text_at("site") == "leeds" and at.step("exits", "status") == `"open"`
+    expect at.pat.get("/hires?site=paris").text_at("hires.0.name") == "ann"
+  })
+}
+
 test "a finish that's sent during a move and a preview counts at just one site" {
   with_server(() => {
     at = seventh_week([("exits", exits)])
