@@ -1291,6 +1291,83 @@ test "a route that has no preview refuses one, and a read ignores what it doesn'
   })
 }
 
+// A request that works as it stands, and the query parameter that its route takes, if any.
+data Write { by: TestClient, method: Text, url: Text, body: Text = "", takes: Text? = none }
+
+fn Write.send(self, query: Str) -> Reply { @by.call(@method, "{@url}?{query}", @body) }
+
+// One for each route that writes, in an order in which they all work.
+fn Office.every_write(self) -> List<Write> {
+  (pat, ann, step) = (@pat, @ann.client, "{@hire}/tasks/exits")
+  code = pat.post("/people", `{"name":"uma"}`).text_at("code")
+  joining = json.object().put("code", code).put("password", "secret words of uma").finish()
+  passwords = `{"old_password":"secret words of max","new_password":"some other words"}`
+  [
+    Write { by: anonymous(), method: "POST", url: "/join", body: joining },
+    Write {
+      by: anonymous(),
+      method: "POST",
+      url: "/login",
+      body: `{"name":"uma","password":"secret words of uma"}`,
+    },
+    Write { by: @max.client, method: "POST", url: "/me/password", body: passwords },
+    Write { by: log_in("tess"), method: "POST", url: "/logout" },
+    Write { by: pat, method: "POST", url: "/people", body: `{"name":"vic"}` },
+    Write { by: pat, method: "PATCH", url: "/people/{@max.id}", body: `{"teams":["it"]}` },
+    Write { by: pat, method: "POST", url: "/people/{@max.id}/invitation" },
+    Write { by: pat, method: "PUT", url: "/tasks/gdpr", body: json.encode(gdpr), takes: "restore" },
+    Write { by: pat, method: "DELETE", url: "/tasks/gdpr" },
+    Write { by: pat, method: "POST", url: "/hires", body: hiring(@tess, @max) },
+    Write { by: pat, method: "PATCH", url: @hire, body: `{"site":"york"}`, takes: "preview" },
+    Write { by: pat, method: "POST", url: "/renames", body: renaming("site", "york", "hull") },
+    Write { by: ann, method: "PUT", url: "{@hire}/days/2027-03-02", body: `{"minutes":0}` },
+    Write { by: ann, method: "DELETE", url: "{@hire}/days/2027-03-02" },
+    Write { by: ann, method: "PUT", url: "{step}/time", body: `{"minutes_today":5}` },
+    Write { by: ann, method: "PUT", url: "{step}/time/2027-02-26", body: `{"minutes":5}` },
+    Write { by: ann, method: "PUT", url: "{step}/done" },
+    Write { by: ann, method: "DELETE", url: "{step}/done" },
+    Write { by: pat, method: "DELETE", url: "/hires/{@tess.id}" },
+  ]
+}
+
+// Names of query parameters, as they're sent and as they're meant.
+const parameters: List<(Text, Text)> = [
+  ("preview", "preview"),
+  ("restore", "restore"),
+  ("%70review", "preview"),
+  ("RESTORE", "RESTORE"),
+  ("preview+", "preview "),
+  ("preview[]", "preview[]"),
+  ("?preview", "?preview"),
+  ("pr%C3%A9view", "préview"),
+  ("%zz", "%zz"),
+  ("limit", "limit"),
+]
+
+test "every write refuses the first parameter that it doesn't take, and no preview changes anything" {
+  set_time_limit(120s)
+  var rng = random.new(u64(each(0..4)))
+  with_server(() => {
+    at = seventh_week([("exits", exits)])
+    for write in at.every_write() {
+      before = at.all_shown() + at.pat.get("/people").body
+      for first in parameters {
+        sent = [first] + List.filled_by(rng.below(3), _ => pick(edit rng, parameters))
+        (_, stray) = sent.first_where(((_, meant)) => meant != write.takes) else continue
+        pairs = sent.map(((name, _)) => name + pick<Text>(edit rng, ["=true", "=false", "=", ""]))
+        expect_bad_field(write.send(pairs.join("&")), stray)
+      }
+
+      for query in ["preview=true", "&%70review=%74rue&"] {
+        expect write.send(query).status() == if write.takes == "preview" { 200 } else { 400 }
+      }
+
+      expect at.all_shown() + at.pat.get("/people").body == before
+      expect write.send("").status() < 300
+    }
+  })
+}
+
 test "a finish that's sent during a move and a preview counts at just one site" {
   with_server(() => {
     at = seventh_week([("exits", exits)])
