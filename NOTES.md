@@ -22,7 +22,7 @@ None.
 12. Correcting one day's time changes no other day's minutes, and no finish.
 13. A task that's once per job, site or contract never counts as finished or part done for me
     through work that I did in another.
-14. A preview changes nothing.
+14. A request that's sent with `?preview=true` never changes anything, on any route.
 15. Straight after a rename, no hire's terms and no task's audience has the old name in that field.
 16. A refused rename changes nothing.
 
@@ -54,6 +54,8 @@ None.
   even those that weren't on the old path. Its `ready_on` is left out if the outlook has none.
 - A preview neither uses up an `idempotency-key` nor looks at one. A `preview` that isn't `true` or
   `false` gets 400.
+- A write's unknown query parameter is refused as `unknown_name`, like one in a body. That comes
+  before the caller is checked, but a request that matches no route still gets its 404 or 405.
 - A transfer's `kept` is in the path's order.
 - A new task under a deleted id inherits that id's restarted clocks.
 - A rename isn't a move. It restarts no clock, and all work applies just where it did before.

@@ -78,6 +78,9 @@ api $pat GET /hires/$id/outlook                     # held up by the laptop
   such as `Europe/Berlin`, which is UTC by default.
 - Lists take `limit`, and `from` with the last page's `next`. `/work` takes `limit`, and a
   `skip` of up to 10,000.
+- Only a transfer takes `preview`, and only saving a task takes `restore`. A `POST`, `PUT`, `PATCH`
+  or `DELETE` with any other query parameter gets 400, with the first one as the `field`, and
+  changes nothing. A `GET` ignores those that it doesn't know.
 - A refusal has an `error` code and a `message`, and any `field` or `tasks` at fault, each once.
 
 NOTES.md has the finer rules.
@@ -127,9 +130,10 @@ store and the standard library at their word. They rely on three things that are
   task that's projected for the chain's last day. Which other tasks tie is only tested.
 - **Reused ids.** The check of a new task's id refuses it just if some hire has a finish or logged
   minutes under it, in any position. `?restore=true` skips that check.
-- **Previews.** A request that's read as a preview saves nothing. Reading `?preview=true` is only
-  tested, and a request that misspells `preview` is a real transfer. That a preview's reply is the
-  real transfer's is only tested too.
+- **Previews.** A transfer that's read as a preview saves nothing. No route runs until a check of
+  the query has passed, and that check refuses `preview` on every other write. Finding a request's
+  route and query, reading `?preview=true` and refusing other parameters are only tested. So is that
+  a preview's reply is the real transfer's.
 - **Renames.** A rename succeeds just if some terms, audience or work has the old name in that
   field, and none has the new one. If it's refused, nothing changes. Otherwise all that had the old
   name has the new one, and every other name in use stays. No two sites ever share a name, nor do
@@ -177,6 +181,7 @@ the upgrade of older data, the rest of accounts, the limits on sizes, and what s
   teams and the outlook. Nobody in it is disabled, so only examples check what `nobody_can_do` then.
 - On thousands of catalogs, a hire who follows their real plans has to finish each task on the day
   that was projected.
+- Every route that writes is sent drawn query parameters, and has to refuse those it doesn't take.
 - Random histories of invitations, demotions and disablings check when a code works.
 - Two scenes are each run with a secret and without it. An outsider's replies mustn't show that
   someone is a hire, nor a technician's how unrelated parts of an onboarding are going.

@@ -13,6 +13,7 @@ import ./accounts
 import ./hire_routes
 import ./path_routes
 import ./people
+import ./queries
 import ./queue_routes
 import ./refusals
 import ./rename_routes
@@ -77,6 +78,7 @@ fn main() {
         refusals.render,
         add_routes,
         store: database.upkeep(),
+        order: queries.Checked {},
       )
     })
   }

@@ -1,0 +1,45 @@
+// What the query of a write may hold. The library would ignore a parameter that a route doesn't
+// read, and so carry out a request that was meant as a preview.
+import error
+import url
+import server/http
+
+// The parameter that a write takes, if any.
+table parameter_of(method: Str, route: Str) -> Str? {
+  "PATCH" | "/hires/:id" => "preview"
+  "PUT"   | "/tasks/:id" => "restore"
+  _       | _            => none
+}
+
+fn check(method: Str, route: Str, query: Str) {
+  // The only write that gets through with a `preview` is a transfer, which knows what to do with
+  // it.
+  claim if succeeds and url.parse_query(query).any(parameter => parameter.name == "preview") {
+    method is "GET" | "HEAD" or (method == "PATCH" and route == "/hires/:id")
+  }
+
+  if method is "GET" | "HEAD" { return }
+
+  for parameter in url.parse_query(query) {
+    if parameter_of(method, route) != parameter.name {
+      reason = error.bad_request("isn't a query parameter of this route", code: "unknown_name")
+      fail error.with_field(reason, parameter.name)
+    }
+  }
+}
+
+// The library's usual order of refusals, with that check once the route is known. It doesn't depend
+// on the caller or the data, so it gives nothing away.
+pub data Checked {}
+
+pub Checked is http.Order<Text> {
+  fn answer(self, edit arrived: http.Arrived<Text>, steps: http.OrderSteps<Text>) -> http.Response {
+    claim before http.Arrived.run(_, _, found) { check(method: found.method) returned _ }
+
+    arrived.require_path()
+    route = arrived.require_route()
+    (_, query) = arrived.request().target().cut('?')
+    check(route.method, arrived.pattern(route), query else "")
+    arrived.run(steps, route)
+  }
+}
