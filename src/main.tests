@@ -816,6 +816,62 @@ test "the manager hears of what a tied task waits for, in the order of their day
   })
 }
 
+// Today is Monday 1 March. Ann started 42 days ago and has two hours on each weekday. Her records
+// need the laptop.
+fn needing_a_laptop() -> Office {
+  at = open_office([
+    ("laptop", task(60, responsible: :team("it"))),
+    ("records", task(60, ["laptop"])),
+  ])
+  _ = at.move(`{"start":"2027-01-18"}`)
+  at
+}
+
+fn Office.take_off(self, date: Str) {
+  expect @ann.client.put("{@hire}/days/{date}", `{"minutes":0}`).status() == 204
+}
+
+// Each link of the chain, and its projected day.
+fn Office.chain(self) -> List<Text> {
+  outlook = @outlook()
+  List.filled_by(outlook.int_at("held_up_by.size"), i => {
+    "{outlook.text_at("held_up_by.{i}.task")} {outlook.text_at("held_up_by.{i}.projected")}"
+  })
+}
+
+test "colleagues who finish while a hire is on leave don't hold them up" {
+  with_server(() => {
+    at = needing_a_laptop()
+    _ = save_task(at.pat, "badge", task(60, responsible: :manager))
+    _ = save_task(at.pat, "records", task(60, ["laptop", "badge"]))
+    for ahead in 0..5 { at.take_off("{date_of(ahead)}") }
+    expect at.hold_ups() == ("2027-03-08", ["records"], [])
+    expect at.outlook().json_at("waits_for_start") == "false"
+  })
+}
+
+test "a hire with no minutes today waits only for a laptop that's still not ready tomorrow" {
+  with_server(() => {
+    at = needing_a_laptop()
+    expect at.chain() == ["laptop 2027-03-01", "records 2027-03-02"]
+
+    at.take_off("2027-03-01")
+    expect at.chain() == ["records 2027-03-02"]
+
+    _ = save_task(at.pat, "laptop", task(960, responsible: :team("it")))
+    expect at.chain() == ["laptop 2027-03-02", "records 2027-03-03"]
+  })
+}
+
+test "a hire who has spent all of today's minutes isn't waiting today" {
+  with_server(() => {
+    at = needing_a_laptop()
+    _ = save_task(at.pat, "video", task(120))
+    expect at.finish(at.ann, "video").status() == 204
+    expect at.chain() == ["records 2027-03-02"]
+  })
+}
+
 test "a deleted task's id is refused while it has work, unless personnel restore that" {
   with_server(() => {
     at = second_week([("safety", task())])
