@@ -249,7 +249,6 @@ pub data Outlook {
 // others give eight hours to each task that was open in the morning.
 pub fn Onboarding.outlook(self) -> Outlook {
   var it = copy self, given = Map<Id, Int>(), diary = Diary {}
-  if @today >= @terms.start { diary.turns.push(Turn { open: @open(), finished: none }) }
   while not it.left().is_empty() {
     for_others = it.agenda().filter(id => it.task(id).responsible != :hire and it.is_open(id))
     while it.plan().first() is some(Slot { task, minutes, is_part }) {

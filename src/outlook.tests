@@ -1,6 +1,6 @@
 import random
 import ./catalog { Task }
-import ./model_inputs { date_of, name_of, random_onboarding, real_hire, real_tasks }
+import ./model_inputs { date_of, name_of, pick, random_onboarding, real_hire, real_tasks }
 import ./names { Name }
 import ./progress { Finish }
 import ./samples { catalog_of, finish, march, new_hire, task }
@@ -122,6 +122,31 @@ test "a new hire's outlook is the model's, for thousands of catalogs" {
       waits_for_start: expected.waits_for_start,
     }
   }
+}
+
+// This doesn't use the model, which could share a mistake.
+test "a hire is said to wait for a colleague only if they have time before that task is done" {
+  set_time_limit(120s)
+  var rng = random.new(u64(each(0..4))), waits = 0
+  for _ in 0..1_000 {
+    plain = random_onboarding(edit rng)
+    (all, today) = (catalog_of(real_tasks(plain)), plain.terms.start + rng.below(9) - 2)
+    var hire = real_hire(plain)
+    for ahead in 0..rng.below(4) { hire.special_days[date_of(today + ahead)] = 0 }
+    finish(edit hire, "earlier", date_of(today), pick<u32>(edit rng, [0, 0, 30, 120]))
+
+    Outlook { held_up_by, finish_dates, .. } = outlook_for(all, hire, date_of(today))
+    is_hires = held_up_by.map(at => all.entries[at].task.responsible is :hire)
+    for i in 1..held_up_by.size {
+      if is_hires[i - 1] or not is_hires[i] { continue }
+      handed_over = finish_dates[held_up_by[i - 1]] else panic("each link is projected")
+      days = handed_over.day_number() - date_of(today).day_number() + 1
+      expect List.filled_by(days, ahead => hire.minutes_free_on(date_of(today + ahead))).sum() > 0
+      waits += 1
+    }
+  }
+
+  expect waits >= 50
 }
 
 // The hire does the first thing in their real plan and asks again, until it's empty.
