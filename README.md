@@ -180,7 +180,8 @@ the upgrade of older data, the rest of accounts, the limits on sizes, and what s
   and their order, redone work, due dates, previews, renames, reused ids, corrected time, empty
   teams and the outlook. Nobody in it is disabled, so only examples check what `nobody_can_do` then.
 - On thousands of catalogs, a hire who follows their real plans has to finish each task on the day
-  that was projected.
+  that was projected. On thousands more, a hire is said to wait for a colleague only if they have
+  some time before that task is done.
 - Every route that writes is sent drawn query parameters, and has to refuse those it doesn't take.
 - Random histories of invitations, demotions and disablings check when a code works.
 - Two scenes are each run with a secret and without it. An outsider's replies mustn't show that

@@ -224,9 +224,6 @@ fn Projection.play(edit self, hire: Hire, today: Date) {
   claim @is_sound() and @has_same_tasks(old self) and @finishes_from(today)
 
   start = hire.terms.start
-
-  // A hire who has started is already waiting for whatever is blocked, even with no minutes today.
-  if today >= start { @turns = 1 }
   var day = today
   for played in 0..horizon_days {
     // The days only go forward, so whatever is finished next is the latest.
