@@ -78,6 +78,32 @@ test "a new password takes the old one, and ends the old sessions" {
   })
 }
 
+test "a bad password's refusal says what's wrong with it, and names no tasks" {
+  with_server(() => {
+    pat = log_in("pat")
+    ann = new_colleague(pat, "ann").client
+    code = pat.post("/people", `{"name":"uma"}`).text_at("code")
+    for (password, advice) in [
+      (copy "kitten7", "at least 8 characters"),
+      ("x".repeat(5_000), "at most 4096 bytes"),
+      (copy "password", "too common"),
+    ] {
+      joining = json.object().put("code", code).put("password", password).finish()
+      change =
+        json.object().put("old_password", "secret words of ann").put("new_password", password)
+      for refusal in [
+        anonymous().post("/join", joining),
+        ann.post("/me/password", change.finish()),
+      ] {
+        expect refusal.status() == 400 and refusal.text_at("error") == "bad_password"
+        expect refusal.text_at("message").contains(advice) and not refusal.contains(`"tasks"`)
+      }
+    }
+
+    expect join("uma", code).status() == 204
+  })
+}
+
 test "personnel give and take away access, but not their own" {
   with_server(() => {
     pat = log_in("pat")
