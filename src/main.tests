@@ -1450,6 +1450,40 @@ test "every write refuses the first parameter that it doesn't take, and no previ
   })
 }
 
+// The same write with each field of its body in turn set to something that may be refused.
+fn Write.spoiled(self) -> List<Write> {
+  if @body.is_empty() { return [] }
+  fields = json.decode<Map<Text, json.Tree>>(@body)
+  odd = [`""`, `"kitten7"`, `"password"`, json.quote("x".repeat(5_000)), "-1", "null", `["gdpr"]`]
+  fields.keys().flat_map(field => odd.map(value => {
+    var changed = copy fields
+    changed[field] = json.decode<json.Tree>(value)
+    Write { ..self, body: json.encode(changed) }
+  }))
+}
+
+data Refusal is json.Json { message: Text, tasks: List<Text>? }
+
+test "whichever write is refused, its message has no blank, and its `tasks` are tasks" {
+  set_time_limit(120s)
+  with_server(() => {
+    at = seventh_week([("exits", exits)])
+    for write in at.every_write() {
+      others = [anonymous(), at.tess.client].map(by => Write { ..write, by })
+      for attempt in write.spoiled() + [write, write] + others {
+        reply = attempt.send("")
+        if reply.status() < 400 { continue }
+
+        refusal = json.decode<Refusal>(reply.body)
+        expect not refusal.message.has('{')
+        if refusal.tasks is some(ids) {
+          expect not ids.is_empty() and ids.all(id => id is "exits" | "gdpr")
+        }
+      }
+    }
+  })
+}
+
 test "a finish that's sent during a move and a preview counts at just one site" {
   with_server(() => {
     at = seventh_week([("exits", exits)])
