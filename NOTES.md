@@ -25,6 +25,7 @@ None.
 14. A request that's sent with `?preview=true` never changes anything, on any route.
 15. Straight after a rename, no hire's terms and no task's audience has the old name in that field.
 16. A refused rename changes nothing.
+17. A refusal's `tasks` has only ids of tasks, and its message has no blank that's left unfilled.
 
 ## Other rules
 - A prerequisite joins the path of a hire who isn't in its audience.
@@ -83,6 +84,7 @@ None.
 - Taking a task back removes all of its finishes that apply, and no others. It's refused while a
   finished task has it as a prerequisite, unless that task's `finished` was recorded in a position
   where none of them would apply.
+- The `tasks` of an `unknown_prerequisite` has the id that was listed, though no task has it yet.
 - A task can't be deleted while another has it as a prerequisite.
 - Finished work that leaves the path is remembered, and counts again if its task comes back.
 - While any hire has a finish or some logged minutes under a deleted task's id, saving a task under
@@ -124,6 +126,8 @@ None.
   code themselves, or issue a new one, and act as anyone, even as one of their own whom they demote
   first. An account that they took that way is still theirs after they leave, until it's disabled or
   invited again.
+- A password needs at least 8 characters and at most 4,096 bytes, and can't be a common one. Any
+  other gets 400 `bad_password`, with a message that says which.
 - Personnel can't take away their own access. One of them can be invited again only once another has
   made them an ordinary member. An invitation lasts a week.
 - Disabling someone ends their code, and they can't be given another until they're enabled. It

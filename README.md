@@ -183,6 +183,7 @@ the upgrade of older data, the rest of accounts, the limits on sizes, and what s
   that was projected. On thousands more, a hire is said to wait for a colleague only if they have
   some time before that task is done.
 - Every route that writes is sent drawn query parameters, and has to refuse those it doesn't take.
+  Each is also sent odd bodies, and no refusal may have a blank, or anything but tasks in `tasks`.
 - Random histories of invitations, demotions and disablings check when a code works.
 - Two scenes are each run with a secret and without it. An outsider's replies mustn't show that
   someone is a hire, nor a technician's how unrelated parts of an onboarding are going.

@@ -13,7 +13,12 @@ data RefusalReply is Json { error: Text, message: Text, tasks: List<Text> }
 
 // Makes the response for every failure.
 pub fn render(request: Request, failure: error.Error) -> Response {
-  (message, tasks) = failure.sentence() else return http.coded_errors(request, failure)
-  reply = RefusalReply { error: failure.client_code(), message, tasks: tasks.map(((_, id)) => id) }
+  (message, values) = failure.sentence() else return http.coded_errors(request, failure)
+
+  // Some of the library's errors have a sentence too, whose values are for its blanks.
+  tasks = values.filter(((name, _)) => name == "task").map(((_, id)) => id)
+  if tasks.is_empty() { return http.coded_errors(request, failure) }
+
+  reply = RefusalReply { error: failure.client_code(), message, tasks }
   http.json(failure.status, json.encode(reply))
 }
