@@ -189,3 +189,5 @@ the upgrade of older data, the rest of accounts, the limits on sizes, and what s
   someone is a hire, nor a technician's how unrelated parts of an onboarding are going.
 - test/largest.py runs the built server on the largest catalog that it allows, fills it with hires,
   and renames a job that they all have. Only two of those hires have any work.
+- Checking a new task's id may not copy a hire's work. It was timed once, by hand, on 10,000 hires
+  with 990 finishes each.

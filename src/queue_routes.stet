@@ -66,19 +66,21 @@ fn list(caller: SignedIn<Text>, request: Request, window: Window) -> QueueReply 
     var parts = List<Part>(), total = 0
     var known_paths = Map<Position, List<Size>>()  // Most hires share a position with others.
     for row in state.hires.all() {
-      (id, hire) = (row.key(), row.value())
-      is_theirs = access.open_parts(state, viewer, catalog, id, hire)
-      if not is_theirs.has(true) { continue }
+      id = row.key()
+      row.read(hire => {
+        is_theirs = access.open_parts(state, viewer, catalog, id, hire)
+        if not is_theirs.has(true) { return }
 
-      Terms { site, start, .. } = hire.terms
-      position = hire.terms.position()
-      path = known_paths.get_or_insert_by(position, () => paths.path_for(catalog, position))
-      for step in agenda.steps_left_of(catalog, path, hire) {
-        if not is_theirs[step.at] { continue }
-        needed_by = step.deadline.map(deadline => hire.terms.date_of(deadline.day))
-        parts.push(Part { hire: id, site, start, at: step.at, needed_by })
-        total += 1
-      }
+        Terms { site, start, .. } = hire.terms
+        position = hire.terms.position()
+        path = known_paths.get_or_insert_by(position, () => paths.path_for(catalog, position))
+        for step in agenda.steps_left_of(catalog, path, hire) {
+          if not is_theirs[step.at] { continue }
+          needed_by = step.deadline.map(deadline => hire.terms.date_of(deadline.day))
+          parts.push(Part { hire: id, site, start, at: step.at, needed_by })
+          total += 1
+        }
+      })
 
       if parts.size > 2 * wanted { keep_most_urgent(edit parts, wanted) }
     }

@@ -59,8 +59,9 @@ fn check_id_is_unused(state: State, id: Name) {
     }
   }
 
+  // A hire may have a great deal of work, which `read` doesn't copy.
   for row in state.hires.all() {
-    if row.value().work.has_begun(id) {
+    if row.read(hire => hire.work.has_begun(id)) {
       fail error.conflict(
         "that id has old work: choose another id, or add ?restore=true to let that work count again",
         code: "id_has_work",
