@@ -1373,6 +1373,24 @@ test "a route that has no preview refuses one, and a read ignores what it doesn'
   })
 }
 
+test "a word that only looks like true or false neither moves a hire nor restores work" {
+  with_server(() => {
+    at = seventh_week([("exits", exits)])
+    for word in ["0", "off", "no", "1", "on", "yes", "TRUE"] {
+      expect_bad_field(at.pat.patch("{at.hire}?preview={word}", `{"site":"york"}`), "preview")
+    }
+
+    expect at.pat.get(at.hire).text_at("site") == "leeds"
+
+    _ = at.finish(at.ann, "exits")
+    _ = at.pat.delete("/tasks/exits")
+    expect_bad_field(at.pat.put("/tasks/exits?restore=1", json.encode(exits)), "restore")
+    expect at.pat.get("/tasks/exits").status() == 404
+    expect save_task(at.pat, "exits", exits, restore: true).status() == 201
+    expect at.step("exits", "status") == `"finished"`
+  })
+}
+
 // A request that works as it stands, and the query parameter that its route takes, if any.
 data Write { by: TestClient, method: Text, url: Text, body: Text = "", takes: Text? = none }
 
