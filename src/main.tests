@@ -1468,6 +1468,34 @@ test "every write refuses the first parameter that it doesn't take, and no previ
   })
 }
 
+test "every parameter of a write has to be exactly true or false" {
+  set_time_limit(120s)
+  var rng = random.new(u64(each(0..2)))
+  words: List<Text> = ["true", "false", "yes", "no", "on", "off", "t", "f", "1", "0", "null", ""]
+  with_server(() => {
+    at = seventh_week([("exits", exits)])
+    for write in at.every_write() {
+      if write.takes is some(name) {
+        before = at.all_shown()
+        for word in words {
+          mixed = word.char_list()
+            .map(c => if rng.below(2) == 0 { "{c}".upper_ascii() } else { "{c}" })
+            .join("")
+          for value in [copy word, word.upper_ascii(), mixed, "+{word}", "{word}%00", "{word}e"] {
+            if value is "true" | "false" { continue }
+            expect_bad_field(write.send("{name}={value}"), name)
+          }
+        }
+
+        expect_bad_field(write.send("{name}=false&{name}=true"), name)
+        expect at.all_shown() == before
+      }
+
+      expect write.send(if write.takes is some(name) { "{name}=false" } else { "" }).status() < 300
+    }
+  })
+}
+
 // The same write with each field of its body in turn set to something that may be refused.
 fn Write.spoiled(self) -> List<Write> {
   if @body.is_empty() { return [] }
