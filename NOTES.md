@@ -53,8 +53,7 @@ None.
   date of its last restart plus its `due_day`, with a negative one counted as 0.
 - A transfer's `redo` has the new path's tasks that were finished before it and aren't after it,
   even those that weren't on the old path. Its `ready_on` is left out if the outlook has none.
-- A preview neither uses up an `idempotency-key` nor looks at one. A `preview` that isn't `true` or
-  `false` gets 400.
+- A preview neither uses up an `idempotency-key` nor looks at one.
 - A write's unknown query parameter is refused as `unknown_name`, like one in a body. That comes
   before the caller is checked, but a request that matches no route still gets its 404 or 405.
 - A transfer's `kept` is in the path's order.

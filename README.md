@@ -78,9 +78,10 @@ api $pat GET /hires/$id/outlook                     # held up by the laptop
   such as `Europe/Berlin`, which is UTC by default.
 - Lists take `limit`, and `from` with the last page's `next`. `/work` takes `limit`, and a
   `skip` of up to 10,000.
-- Only a transfer takes `preview`, and only saving a task takes `restore`. A `POST`, `PUT`, `PATCH`
-  or `DELETE` with any other query parameter gets 400, with the first one as the `field`, and
-  changes nothing. A `GET` ignores those that it doesn't know.
+- Only a transfer takes `preview`, and only saving a task takes `restore`. Each has to be exactly
+  `true` or `false`. A `POST`, `PUT`, `PATCH` or `DELETE` with any other query parameter or value
+  gets 400, and changes nothing. The `field` names that parameter, or the first of several that it
+  doesn't take. A `GET` ignores parameters that it doesn't know.
 - A refusal has an `error` code and a `message`, and any `field` or `tasks` at fault, each once.
 
 NOTES.md has the finer rules.
@@ -182,8 +183,9 @@ the upgrade of older data, the rest of accounts, the limits on sizes, and what s
 - On thousands of catalogs, a hire who follows their real plans has to finish each task on the day
   that was projected. On thousands more, a hire is said to wait for a colleague only if they have
   some time before that task is done.
-- Every route that writes is sent drawn query parameters, and has to refuse those it doesn't take.
-  Each is also sent odd bodies, and no refusal may have a blank, or anything but tasks in `tasks`.
+- Every route that writes is sent drawn query parameters and values, and has to refuse those that it
+  doesn't take. Each is also sent odd bodies, and no refusal may have a blank in its message, or
+  anything but tasks in `tasks`.
 - Random histories of invitations, demotions and disablings check when a code works.
 - Two scenes are each run with a secret and without it. An outsider's replies mustn't show that
   someone is a hire, nor a technician's how unrelated parts of an onboarding are going.

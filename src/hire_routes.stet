@@ -14,6 +14,7 @@ import ./names { Name }
 import ./outlook
 import ./paging { Wanted }
 import ./paths
+import ./queries { Flag }
 import ./state { database, State }
 
 const max_hires = 10_000
@@ -156,7 +157,7 @@ fn work_out_transfer(
   (hire, http.json_of(200, reply))
 }
 
-data Transferring is http.Query { preview: Bool = false }
+data Transferring is http.Query { preview: Flag = Flag {} }
 
 fn transfer(
   staff: Staff<Text>,
@@ -166,14 +167,14 @@ fn transfer(
   patch: http.Patch<Terms>,
 ) -> Response {
   // A preview changes nothing, as it only reads the store.
-  claim if transferring.preview { saved_state.Database.write never called }
+  claim if transferring.preview.is_on { saved_state.Database.write never called }
   claim never uses saved_state.Store except [
     saved_state.Database.write,
     saved_state.Database.read,
     saved_state.Database.members,
   ]
 
-  if transferring.preview {
+  if transferring.preview.is_on {
     (now, accounts, viewer) = (Clock.now(), database.members(), access.viewer_for_staff(staff))
     return database.read(
       request,

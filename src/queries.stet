@@ -4,6 +4,19 @@ import error
 import url
 import server/http
 
+// A parameter that's exactly true or false. A Bool would also take words such as "0" and "off".
+pub data Flag { is_on: Bool = false }
+
+pub Flag is Shown, FromText {
+  misfit = "has to be true or false"
+
+  fn text(self) -> Text { "{@is_on}" }
+
+  fn read(text: Str) -> Flag? {
+    if text is "true" | "false" { Flag { is_on: text == "true" } } else { none }
+  }
+}
+
 // The parameter that a write takes, if any.
 table parameter_of(method: Str, route: Str) -> Str? {
   "PATCH" | "/hires/:id" => "preview"

@@ -7,6 +7,7 @@ import server/verbs { Verbs }
 import ./catalog { Catalog, Task }
 import ./names { Name }
 import ./paging { Wanted }
+import ./queries { Flag }
 import ./refusals
 import ./staffing { Roster }
 import ./state { database, State }
@@ -70,12 +71,12 @@ fn check_id_is_unused(state: State, id: Name) {
   }
 }
 
-data Saving is http.Query { restore: Bool = false }
+data Saving is http.Query { restore: Flag = Flag {} }
 
 fn save(staff: Staff<Text>, request: Request, id: Name, saving: Saving, task: Task) -> Response {
   database.write(request, staff, (state, tx) => {
     is_new = not state.tasks.has(id)
-    if is_new and not saving.restore { check_id_is_unused(state, id) }
+    if is_new and not saving.restore.is_on { check_id_is_unused(state, id) }
     if is_new and state.tasks.size() >= max_tasks {
       fail error.conflict("there can be at most {max_tasks} tasks", code: "too_many_tasks")
     }
