@@ -25,8 +25,7 @@ table parameter_of(method: Str, route: Str) -> Str? {
 }
 
 fn check(method: Str, route: Str, query: Str) {
-  // The only write that gets through with a `preview` is a transfer, which knows what to do with
-  // it.
+  // The only write that gets through with a `preview` is a transfer.
   claim if succeeds and url.parse_query(query).any(parameter => parameter.name == "preview") {
     method is "GET" | "HEAD" or (method == "PATCH" and route == "/hires/:id")
   }
