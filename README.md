@@ -131,10 +131,10 @@ store and the standard library at their word. They rely on three things that are
   task that's projected for the chain's last day. Which other tasks tie is only tested.
 - **Reused ids.** The check of a new task's id refuses it just if some hire has a finish or logged
   minutes under it, in any position. `?restore=true` skips that check.
-- **Previews.** A transfer that's read as a preview saves nothing. No route runs until a check of
-  the query has passed, and that check refuses `preview` on every other write. Finding a request's
-  route and query, reading `?preview=true` and refusing other parameters are only tested. So is that
-  a preview's reply is the real transfer's.
+- **Previews.** A transfer that's read as a preview saves nothing, and the check of a request's
+  query refuses `preview` on every other write. That every request goes through that check with its
+  own route and query is only tested. So are reading `?preview=true`, refusing other parameters, and
+  that a preview's reply is the real transfer's.
 - **Renames.** A rename succeeds just if some terms, audience or work has the old name in that
   field, and none has the new one. If it's refused, nothing changes. Otherwise all that had the old
   name has the new one, and every other name in use stays. No two sites ever share a name, nor do
