@@ -12,8 +12,11 @@ import ./model_inputs {
   date_of, pick, random_rename, random_task, random_terms, real_task, real_terms,
 }
 import ./names { Name }
-import ./office { Colleague, join, log_in, new_colleague, Office, hiring, open_office, save_task }
-import ./samples { task }
+import ./office {
+  Colleague, expect_bad_field, expect_named, hiring, join, log_in, new_colleague, Office,
+  open_office, renaming, save_task, task_ids,
+}
+import ./samples { exits, gdpr, hospital, task }
 
 with scenarios
 
@@ -398,30 +401,6 @@ test "a hire has at most 1,000 special days, which can still be changed" {
   })
 }
 
-fn hospital() -> List<(Name, Task)> {
-  [
-    ("laptop", task(60, audience: [], responsible: :team("it"))),
-    ("welcome", task(30, responsible: :manager)),
-    ("safety", task(45, audience: [Group { job: "nurse" }, Group { site: "leeds" }])),
-    ("handbook", task(60)),
-    ("leeds-tour", task(30, ["safety"], [Group { site: "leeds" }], due_day: 1)),
-    ("york-tour", task(30, audience: [Group { site: "york" }])),
-    ("records", task(90, ["laptop", "safety"], [Group { job: "nurse" }], due_day: 4)),
-  ]
-}
-
-// The ids of the tasks in one of a reply's lists.
-fn task_ids(reply: Reply, list: Str) -> List<Text> {
-  List.filled_by(reply.int_at("{list}.size"), i => reply.text_at("{list}.{i}.task"))
-}
-
-// One field, as JSON, of a task on the hire's path.
-fn Office.step(self, id: Str, field: Str) -> Text {
-  path = @ann.client.get("{@hire}/path")
-  at = task_ids(path, "steps").find(id) else panic("the task isn't on the path")
-  path.json_at("steps.{at}.{field}")
-}
-
 test "a path says why each task is on it, and when it's due" {
   with_server(() => {
     at = open_office(hospital())
@@ -434,10 +413,6 @@ test "a path says why each task is on it, and when it's due" {
     expect at.step("records", "due") == `"2027-03-05"`
     expect at.tess.client.get("{at.hire}/path").status() == 404
   })
-}
-
-fn Office.finish(self, who: Colleague, id: Str) -> Reply {
-  who.client.put("{@hire}/tasks/{id}/done", "")
 }
 
 test "only whoever is responsible finishes a task" {
@@ -486,13 +461,6 @@ test "a refusal names a prerequisite once, though the task lists it twice" {
       expect early.json_at("tasks") == `["records"]`
     }
   })
-}
-
-// The refusal has to name just the tasks that are `at_fault`, each once.
-fn expect_named(refusal: Reply, code: Str, at_fault: [Name]) {
-  expect refusal.text_at("error") == code
-  named = json.decode<List<Name>>(refusal.json_at("tasks"))
-  expect named.sorted() == Set.of(at_fault).keys().sorted()
 }
 
 test "each kind of refusal names a task once, however the prerequisites are listed" {
@@ -648,8 +616,6 @@ test "managers and technicians see their open parts, with the most urgent first"
   })
 }
 
-fn Office.plan(self) -> Reply { @ann.client.get("{@hire}/plan") }
-
 test "a hire gets a day's worth of tasks, and first those that unblock urgent work" {
   with_server(() => {
     at = open_office(hospital())
@@ -679,11 +645,6 @@ test "a transfer doesn't give back the minutes that were spent on a dropped task
     _ = at.pat.patch(at.hire, `{"site":"york"}`)
     expect at.plan().int_at("minutes_spent") == 75 and task_ids(at.plan(), "tasks") == ["york-tour"]
   })
-}
-
-fn Office.log_time(self, who: Colleague, id: Str, minutes: Int) -> Int {
-  body = json.object().put("minutes_today", minutes).finish()
-  who.client.put("{@hire}/tasks/{id}/time", body).status()
 }
 
 test "a long task is offered in parts, and logged time counts toward it and the day" {
@@ -798,18 +759,6 @@ fn second_week(tasks: [(Name, Task)] = []) -> Office {
   at
 }
 
-fn Office.outlook(self) -> Reply { @max.client.get("{@hire}/outlook") }
-
-// The ready date, the chain and what ties with it.
-fn Office.hold_ups(self) -> (Text, List<Text>, List<Text>) {
-  outlook = @outlook()
-  (
-    outlook.text_at("ready_on"),
-    task_ids(outlook, "held_up_by"),
-    task_ids(outlook, "also_held_up_by"),
-  )
-}
-
 test "the manager hears of the badge that ties with the laptop, until it no longer does" {
   with_server(() => {
     at = second_week([
@@ -851,18 +800,6 @@ fn needing_a_laptop() -> Office {
   ])
   _ = at.move(`{"start":"2027-01-18"}`)
   at
-}
-
-fn Office.take_off(self, date: Str) {
-  expect @ann.client.put("{@hire}/days/{date}", `{"minutes":0}`).status() == 204
-}
-
-// Each link of the chain, and its projected day.
-fn Office.chain(self) -> List<Text> {
-  outlook = @outlook()
-  List.filled_by(outlook.int_at("held_up_by.size"), i => {
-    "{outlook.text_at("held_up_by.{i}.task")} {outlook.text_at("held_up_by.{i}.projected")}"
-  })
 }
 
 test "colleagues who finish while a hire is on leave don't hold them up" {
@@ -957,13 +894,9 @@ test "a task that's deleted and saved anew doesn't get a finish that was sent me
   })
 }
 
-fn Office.change(self, person: Colleague, changes: Str) {
-  expect @pat.patch("/people/{person.id}", changes).status() == 200
-}
-
-fn Office.expect_undoable(self, ids: Str) {
-  expect @ann.client.get("{@hire}/outlook").json_at("nobody_can_do") == ids
-  expect @pat.get("{@hire}/outlook").text_at("ready_on") == "2027-03-01"
+fn expect_undoable(at: Office, ids: Str) {
+  expect at.ann.client.get("{at.hire}/outlook").json_at("nobody_can_do") == ids
+  expect at.pat.get("{at.hire}/outlook").text_at("ready_on") == "2027-03-01"
 }
 
 test "a task that nobody can do is accepted and projected, but is flagged" {
@@ -971,18 +904,18 @@ test "a task that nobody can do is accepted and projected, but is flagged" {
     at = second_week()
     saved = save_task(at.pat, "keys", task(30, responsible: :team("facilites")))
     expect saved.status() == 201 and saved.json_at("team_is_empty") == "true"
-    at.expect_undoable(`["keys"]`)
+    expect_undoable(at, `["keys"]`)
 
     at.change(at.ann, `{"teams":["facilites"]}`)
     expect at.pat.get("/tasks/keys").json_at("team_is_empty") == "false"
-    at.expect_undoable(`["keys"]`)
+    expect_undoable(at, `["keys"]`)
 
     at.change(at.tess, `{"teams":["it","facilites"]}`)
-    at.expect_undoable("[]")
+    expect_undoable(at, "[]")
 
     _ = save_task(at.pat, "badge", task(60, responsible: :manager))
     at.change(at.max, `{"is_disabled":true}`)
-    at.expect_undoable(`["badge"]`)
+    expect_undoable(at, `["badge"]`)
   })
 }
 
@@ -1007,10 +940,6 @@ test "someone who is put on a team twice is on it until they're taken off" {
       expect at.pat.get("/tasks/keys").json_at("team_is_empty") == "{is_empty}"
     }
   })
-}
-
-fn Office.correct(self, who: TestClient, id: Str, date: Str, minutes: Int) -> Reply {
-  who.put("{@hire}/tasks/{id}/time/{date}", json.object().put("minutes", minutes).finish())
 }
 
 test "a hire puts right the time that they logged on an earlier day" {
@@ -1086,21 +1015,6 @@ fn seventh_week(tasks: [(Name, Task)]) -> Office {
   at = second_week(tasks)
   _ = at.move(`{"start":"2027-01-18"}`)
   at
-}
-
-fn Office.move(self, changes: Str) -> Reply {
-  reply = @pat.patch(@hire, changes)
-  expect reply.status() == 200
-  reply
-}
-
-fn Office.spent(self) -> Int { @plan().int_at("minutes_spent") }
-
-const exits = task(60, due_day: 2, once_per: [:site])
-const gdpr = task(30, due_day: 10)
-
-fn Office.take_back(self, who: Colleague, id: Str) -> Reply {
-  who.client.delete("{@hire}/tasks/{id}/done")
 }
 
 test "a finish at another site still uses up the day, and outlasts a redo that's taken back" {
@@ -1271,8 +1185,6 @@ test "what's to be redone is sorted by id, and is only on the new path" {
   })
 }
 
-fn Office.preview(self, changes: Str) -> Reply { @pat.patch("{@hire}?preview=true", changes) }
-
 test "a preview says what a move will have redone, and a move back restores the work" {
   with_server(() => {
     at = after_friday([("exits", exits), ("gdpr", gdpr)], it => {
@@ -1329,10 +1241,6 @@ test "a preview that's unclear moves nobody, and one with a key leaves that for 
       expect at.pat.get(at.hire).text_at("site") == site
     }
   })
-}
-
-fn expect_bad_field(refusal: Reply, field: Str) {
-  expect refusal.status() == 400 and refusal.text_at("field") == field
 }
 
 test "a misspelled preview is refused, and moves nobody" {
@@ -1397,8 +1305,8 @@ data Write { by: TestClient, method: Text, url: Text, body: Text = "", takes: Te
 fn Write.send(self, query: Str) -> Reply { @by.call(@method, "{@url}?{query}", @body) }
 
 // One for each route that writes, in an order in which they all work.
-fn Office.every_write(self) -> List<Write> {
-  (pat, ann, step) = (@pat, @ann.client, "{@hire}/tasks/exits")
+fn every_write(at: Office) -> List<Write> {
+  (pat, ann, step) = (at.pat, at.ann.client, "{at.hire}/tasks/exits")
   code = pat.post("/people", `{"name":"uma"}`).text_at("code")
   joining = json.object().put("code", code).put("password", "secret words of uma").finish()
   passwords = `{"old_password":"secret words of max","new_password":"some other words"}`
@@ -1410,23 +1318,23 @@ fn Office.every_write(self) -> List<Write> {
       url: "/login",
       body: `{"name":"uma","password":"secret words of uma"}`,
     },
-    Write { by: @max.client, method: "POST", url: "/me/password", body: passwords },
+    Write { by: at.max.client, method: "POST", url: "/me/password", body: passwords },
     Write { by: log_in("tess"), method: "POST", url: "/logout" },
     Write { by: pat, method: "POST", url: "/people", body: `{"name":"vic"}` },
-    Write { by: pat, method: "PATCH", url: "/people/{@max.id}", body: `{"teams":["it"]}` },
-    Write { by: pat, method: "POST", url: "/people/{@max.id}/invitation" },
+    Write { by: pat, method: "PATCH", url: "/people/{at.max.id}", body: `{"teams":["it"]}` },
+    Write { by: pat, method: "POST", url: "/people/{at.max.id}/invitation" },
     Write { by: pat, method: "PUT", url: "/tasks/gdpr", body: json.encode(gdpr), takes: "restore" },
     Write { by: pat, method: "DELETE", url: "/tasks/gdpr" },
-    Write { by: pat, method: "POST", url: "/hires", body: hiring(@tess, @max) },
-    Write { by: pat, method: "PATCH", url: @hire, body: `{"site":"york"}`, takes: "preview" },
+    Write { by: pat, method: "POST", url: "/hires", body: hiring(at.tess, at.max) },
+    Write { by: pat, method: "PATCH", url: at.hire, body: `{"site":"york"}`, takes: "preview" },
     Write { by: pat, method: "POST", url: "/renames", body: renaming("site", "york", "hull") },
-    Write { by: ann, method: "PUT", url: "{@hire}/days/2027-03-02", body: `{"minutes":0}` },
-    Write { by: ann, method: "DELETE", url: "{@hire}/days/2027-03-02" },
+    Write { by: ann, method: "PUT", url: "{at.hire}/days/2027-03-02", body: `{"minutes":0}` },
+    Write { by: ann, method: "DELETE", url: "{at.hire}/days/2027-03-02" },
     Write { by: ann, method: "PUT", url: "{step}/time", body: `{"minutes_today":5}` },
     Write { by: ann, method: "PUT", url: "{step}/time/2027-02-26", body: `{"minutes":5}` },
     Write { by: ann, method: "PUT", url: "{step}/done" },
     Write { by: ann, method: "DELETE", url: "{step}/done" },
-    Write { by: pat, method: "DELETE", url: "/hires/{@tess.id}" },
+    Write { by: pat, method: "DELETE", url: "/hires/{at.tess.id}" },
   ]
 }
 
@@ -1449,7 +1357,7 @@ test "every write refuses the first parameter that it doesn't take, and no previ
   var rng = random.new(u64(each(0..4)))
   with_server(() => {
     at = seventh_week([("exits", exits)])
-    for write in at.every_write() {
+    for write in every_write(at) {
       before = at.all_shown() + at.pat.get("/people").body
       for first in parameters {
         sent = [first] + List.filled_by(rng.below(3), _ => pick(edit rng, parameters))
@@ -1474,7 +1382,7 @@ test "every parameter of a write has to be exactly true or false" {
   words: List<Text> = ["true", "false", "yes", "no", "on", "off", "t", "f", "1", "0", "null", ""]
   with_server(() => {
     at = seventh_week([("exits", exits)])
-    for write in at.every_write() {
+    for write in every_write(at) {
       if write.takes is some(name) {
         before = at.all_shown()
         for word in words {
@@ -1514,7 +1422,7 @@ test "whichever write is refused, its message has no blank, and its `tasks` are 
   set_time_limit(120s)
   with_server(() => {
     at = seventh_week([("exits", exits)])
-    for write in at.every_write() {
+    for write in every_write(at) {
       others = [anonymous(), at.tess.client].map(by => Write { ..write, by })
       for attempt in write.spoiled() + [write, write] + others {
         reply = attempt.send("")
@@ -1590,14 +1498,6 @@ test "a date's minutes from several positions add up once they apply, and are re
   })
 }
 
-fn renaming(field: Str, from: Str, to: Str) -> Text {
-  json.object().put("field", field).put("from", from).put("to", to).finish()
-}
-
-fn Office.rename(self, field: Str, from: Str, to: Str) -> Reply {
-  @pat.post("/renames", renaming(field, from, to))
-}
-
 // Today is Monday 8 March. Ann is a nurse in Leeds and Bob is a porter in York. Both are permanent,
 // and started 42 days ago. Returns Ann's office, and Bob.
 fn two_sites(on_friday: fn(Office)) -> (Office, Colleague) {
@@ -1622,12 +1522,6 @@ fn two_sites(on_friday: fn(Office)) -> (Office, Colleague) {
     .replace("2027-03-01", "2027-01-25")
   expect at.pat.post("/hires", terms).status() == 201
   (at, bob)
-}
-
-// Every reply that shows a job, site or contract, or depends on Ann's.
-fn Office.all_shown(self) -> Text {
-  urls: List<Text> = ["/hires", "/tasks", @hire, "{@hire}/path", "{@hire}/plan", "{@hire}/outlook"]
-  urls.map(url => @pat.get(url).body).join("\n") + @tess.client.get("/work").body
 }
 
 test "a rename changes the name wherever it's shown, and restarts no clock" {

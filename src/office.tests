@@ -51,3 +51,103 @@ pub fn open_office(tasks: [(Name, Task)] = []) -> Office {
   expect pat.post("/hires", hiring(ann, max)).status() == 201
   Office { pat, ann, max, tess: new_colleague(pat, "tess", ["it"]), hire: "/hires/{ann.id}" }
 }
+
+// What people do to Ann's onboarding.
+
+pub fn Office.finish(self, who: Colleague, id: Str) -> Reply {
+  who.client.put("{@hire}/tasks/{id}/done", "")
+}
+
+pub fn Office.take_back(self, who: Colleague, id: Str) -> Reply {
+  who.client.delete("{@hire}/tasks/{id}/done")
+}
+
+pub fn Office.log_time(self, who: Colleague, id: Str, minutes: Int) -> Int {
+  body = json.object().put("minutes_today", minutes).finish()
+  who.client.put("{@hire}/tasks/{id}/time", body).status()
+}
+
+pub fn Office.correct(self, who: TestClient, id: Str, date: Str, minutes: Int) -> Reply {
+  who.put("{@hire}/tasks/{id}/time/{date}", json.object().put("minutes", minutes).finish())
+}
+
+pub fn Office.take_off(self, date: Str) {
+  expect @ann.client.put("{@hire}/days/{date}", `{"minutes":0}`).status() == 204
+}
+
+pub fn Office.move(self, changes: Str) -> Reply {
+  reply = @pat.patch(@hire, changes)
+  expect reply.status() == 200
+  reply
+}
+
+pub fn Office.preview(self, changes: Str) -> Reply { @pat.patch("{@hire}?preview=true", changes) }
+
+pub fn renaming(field: Str, from: Str, to: Str) -> Text {
+  json.object().put("field", field).put("from", from).put("to", to).finish()
+}
+
+pub fn Office.rename(self, field: Str, from: Str, to: Str) -> Reply {
+  @pat.post("/renames", renaming(field, from, to))
+}
+
+pub fn Office.change(self, person: Colleague, changes: Str) {
+  expect @pat.patch("/people/{person.id}", changes).status() == 200
+}
+
+// What they see of it.
+
+// One field, as JSON, of a task on the hire's path.
+pub fn Office.step(self, id: Str, field: Str) -> Text {
+  path = @ann.client.get("{@hire}/path")
+  at = task_ids(path, "steps").find(id) else panic("the task isn't on the path")
+  path.json_at("steps.{at}.{field}")
+}
+
+pub fn Office.plan(self) -> Reply { @ann.client.get("{@hire}/plan") }
+
+pub fn Office.spent(self) -> Int { @plan().int_at("minutes_spent") }
+
+pub fn Office.outlook(self) -> Reply { @max.client.get("{@hire}/outlook") }
+
+// The ready date, the chain and what ties with it.
+pub fn Office.hold_ups(self) -> (Text, List<Text>, List<Text>) {
+  outlook = @outlook()
+  (
+    outlook.text_at("ready_on"),
+    task_ids(outlook, "held_up_by"),
+    task_ids(outlook, "also_held_up_by"),
+  )
+}
+
+// Each link of the chain, and its projected day.
+pub fn Office.chain(self) -> List<Text> {
+  outlook = @outlook()
+  List.filled_by(outlook.int_at("held_up_by.size"), i => {
+    "{outlook.text_at("held_up_by.{i}.task")} {outlook.text_at("held_up_by.{i}.projected")}"
+  })
+}
+
+// Every reply that shows a job, site or contract, or depends on Ann's.
+pub fn Office.all_shown(self) -> Text {
+  urls: List<Text> = ["/hires", "/tasks", @hire, "{@hire}/path", "{@hire}/plan", "{@hire}/outlook"]
+  urls.map(url => @pat.get(url).body).join("\n") + @tess.client.get("/work").body
+}
+
+// Reading replies.
+
+// The ids of the tasks in one of a reply's lists.
+pub fn task_ids(reply: Reply, list: Str) -> List<Text> {
+  List.filled_by(reply.int_at("{list}.size"), i => reply.text_at("{list}.{i}.task"))
+}
+
+// The refusal has to name just the tasks that are `at_fault`, each once.
+pub fn expect_named(refusal: Reply, code: Str, at_fault: [Name]) {
+  expect refusal.text_at("error") == code
+  named = json.decode<List<Name>>(refusal.json_at("tasks"))
+  expect named.sorted() == Set.of(at_fault).keys().sorted()
+}
+
+pub fn expect_bad_field(refusal: Reply, field: Str) {
+  expect refusal.status() == 400 and refusal.text_at("field") == field
+}

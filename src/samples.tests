@@ -40,3 +40,18 @@ pub fn finish(edit hire: Hire, id: Name, on: Date = march(1), minutes: u32 = 0) 
     Finish { by: "someone", on, hire_minutes: minutes, position: hire.terms.position() },
   )
 }
+
+pub fn hospital() -> List<(Name, Task)> {
+  [
+    ("laptop", task(60, audience: [], responsible: :team("it"))),
+    ("welcome", task(30, responsible: :manager)),
+    ("safety", task(45, audience: [Group { job: "nurse" }, Group { site: "leeds" }])),
+    ("handbook", task(60)),
+    ("leeds-tour", task(30, ["safety"], [Group { site: "leeds" }], due_day: 1)),
+    ("york-tour", task(30, audience: [Group { site: "york" }])),
+    ("records", task(90, ["laptop", "safety"], [Group { job: "nurse" }], due_day: 4)),
+  ]
+}
+
+pub const exits = task(60, due_day: 2, once_per: [:site])
+pub const gdpr = task(30, due_day: 10)
