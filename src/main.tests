@@ -84,7 +84,7 @@ test "a new password takes the old one, and ends the old sessions" {
 test "a bad password's refusal says what's wrong with it, and names no tasks" {
   with_server(() => {
     pat = log_in("pat")
-    ann = new_colleague(pat, "ann").client
+    ann = new_colleague(pat, "ann")
     code = pat.post("/people", `{"name":"uma"}`).text_at("code")
     for (password, advice) in [
       (copy "kitten7", "at least 8 characters"),
@@ -110,23 +110,22 @@ test "a bad password's refusal says what's wrong with it, and names no tasks" {
 test "personnel give and take away access, but not their own" {
   with_server(() => {
     pat = log_in("pat")
-    pat_id = pat.get("/me").text_at("id")
     quinn = new_colleague(pat, "quinn")
-    expect quinn.client.patch("/people/{quinn.id}", `{"is_personnel":true}`).status() == 403
-    expect pat.patch("/people/{pat_id}", `{"is_personnel":false}`).status() == 409
-    expect pat.patch("/people/{pat_id}", `{"is_disabled":true}`).status() == 409
+    expect quinn.patch("/people/{quinn.id}", `{"is_personnel":true}`).status() == 403
+    expect pat.patch("/people/{pat.id}", `{"is_personnel":false}`).status() == 409
+    expect pat.patch("/people/{pat.id}", `{"is_disabled":true}`).status() == 409
 
     expect pat.patch("/people/{quinn.id}", `{"is_personnel":true}`).status() == 200
-    expect quinn.client.patch("/people/{pat_id}", `{"is_disabled":true}`).status() == 200
+    expect quinn.patch("/people/{pat.id}", `{"is_disabled":true}`).status() == 200
     expect pat.get("/me").status() == 401
-    expect quinn.client.patch("/people/{pat_id}", `{"is_disabled":false}`).status() == 200
+    expect quinn.patch("/people/{pat.id}", `{"is_disabled":false}`).status() == 200
     expect log_in("pat").get("/people").status() == 200
   })
 }
 
 test "logging out and in again makes nobody personnel" {
   with_server(() => {
-    expect open_office().ann.client.post("/logout", "").status() == 204
+    expect open_office().ann.post("/logout", "").status() == 204
 
     ann = log_in("ann")
     expect ann.get("/me").json_at("is_personnel") == "false" and ann.get("/people").status() == 403
@@ -138,7 +137,7 @@ test "someone who is dismissed can't get back in with a code that they kept" {
     pat = log_in("pat")
     quinn = new_colleague(pat, "quinn")
     _ = pat.patch("/people/{quinn.id}", `{"is_personnel":true}`)
-    invited = quinn.client.post("/people", `{"name":"rae"}`)
+    invited = quinn.post("/people", `{"name":"rae"}`)
     rae = "/people/{invited.text_at("id")}"
     expect pat.patch(rae, `{"is_personnel":true}`).status() == 200
 
@@ -165,8 +164,8 @@ fn Account.has_say(self) -> Bool { @is_personnel and not @is_disabled }
 // What the accounts should be. `pending` is who issued the last of `codes`, until it's used or
 // ended.
 type Accounts {
-  pat: TestClient,
-  quinn_client: TestClient,
+  pat: Colleague,
+  quinn_session: Colleague,
   quinn: Account,
   rae: Account,
   codes: List<Text>,
@@ -177,10 +176,10 @@ fn Accounts.new(first: Inviter) -> Accounts {
   pat = log_in("pat")
   quinn = new_colleague(pat, "quinn")
   _ = pat.patch("/people/{quinn.id}", `{"is_personnel":true}`)
-  invited = (if first == :pat { pat } else { quinn.client }).post("/people", `{"name":"rae"}`)
+  invited = (if first == :pat { pat } else { quinn }).post("/people", `{"name":"rae"}`)
   Accounts {
     pat,
-    quinn_client: quinn.client,
+    quinn_session: quinn,
     quinn: Account { id: quinn.id, is_personnel: true },
     rae: Account { id: invited.text_at("id") },
     codes: [invited.text_at("code")],
@@ -198,8 +197,8 @@ fn Accounts.set(self, subject: Subject, field: Str, value: Bool) {
 fn Accounts.act(edit self, step: AccountStep) {
   match step {
     :invite(inviter) => {
-      client = if inviter == :pat { @pat } else { @quinn_client }
-      reply = client.post("/people/{@rae.id}/invitation", "")
+      who = if inviter == :pat { @pat } else { @quinn_session }
+      reply = who.post("/people/{@rae.id}/invitation", "")
       if not @has_say(inviter) {
         expect reply.status() == if @quinn.is_disabled { 401 } else { 403 }
         return
@@ -221,7 +220,7 @@ fn Accounts.act(edit self, step: AccountStep) {
     :set_disabled(subject, value) => {
       @set(subject, "is_disabled", value)
       if subject == :quinn { @quinn.is_disabled = value } else { @rae.is_disabled = value }
-      if subject == :quinn and not value { @quinn_client = log_in("quinn") }
+      if subject == :quinn and not value { @quinn_session = log_in("quinn") }
       if subject == :rae and value { @pending = none }
     }
     :join_with_latest => {
@@ -257,14 +256,14 @@ test "a code works just if it's the latest, and whoever issued it could issue it
 
 test "when two of personnel demote each other at once, one of them stays" {
   with_server(() => {
-    pat = Colleague { id: log_in("pat").get("/me").text_at("id"), client: log_in("pat") }
-    both = [pat, new_colleague(pat.client, "quinn")]
-    _ = pat.client.patch("/people/{both[1].id}", `{"is_personnel":true}`)
+    pat = log_in("pat")
+    both = [pat, new_colleague(pat, "quinn")]
+    _ = pat.patch("/people/{both[1].id}", `{"is_personnel":true}`)
     _ = simulate(only: [], () => tasks.map_index(2, i => {
-      both[i].client.patch("/people/{both[1 - i].id}", `{"is_personnel":false}`).status()
+      both[i].patch("/people/{both[1 - i].id}", `{"is_personnel":false}`).status()
     }))
 
-    expect both.count(person => person.client.get("/people").status() == 200) == 1
+    expect both.count(person => person.get("/people").status() == 200) == 1
   })
 }
 
@@ -277,7 +276,7 @@ test "personnel describe, change and delete tasks" {
     expect pat.put("/tasks/laptop", laptop.replace("60", "90")).status() == 200
     expect pat.put("/tasks/laptop", laptop.replace("60", "0")).status() == 400
     expect pat.put("/tasks/laptop", laptop.replace("dev", "Dev")).status() == 400
-    expect new_colleague(pat, "ann").client.put("/tasks/laptop", laptop).status() == 403
+    expect new_colleague(pat, "ann").put("/tasks/laptop", laptop).status() == 403
 
     shown = pat.get("/tasks/laptop")
     expect shown.int_at("minutes") == 90 and shown.text_at("responsible.team") == "it"
@@ -341,16 +340,16 @@ test "two edits at once can't make a cycle between them" {
 test "a hire is shown to themselves, their manager and personnel, until they're removed" {
   with_server(() => {
     Office { pat, ann, max, tess, hire } = open_office()
-    for client in [pat, ann.client, max.client] {
-      expect client.get(hire).text_at("site") == "leeds"
-      expect client.get("/hires").text_at("hires.0.name") == "ann"
+    for who in [pat, ann, max] {
+      expect who.get(hire).text_at("site") == "leeds"
+      expect who.get("/hires").text_at("hires.0.name") == "ann"
     }
 
-    expect tess.client.get(hire).status() == 404
-    expect tess.client.get("/hires").int_at("hires.size") == 0
-    expect max.client.delete(hire).status() == 403
+    expect tess.get(hire).status() == 404
+    expect tess.get("/hires").int_at("hires.size") == 0
+    expect max.delete(hire).status() == 403
     expect pat.delete(hire).status() == 204
-    expect ann.client.get(hire).status() == 404
+    expect ann.get(hire).status() == 404
   })
 }
 
@@ -379,11 +378,11 @@ test "a hire needs a manager, some minutes, a real time zone and a sensible star
 test "special days are set and cleared by those who can see the hire" {
   with_server(() => {
     Office { ann, max, tess, hire, .. } = open_office()
-    expect tess.client.put("{hire}/days/2027-03-02", `{"minutes":0}`).status() == 404
-    expect max.client.put("{hire}/days/2027-03-02", `{"minutes":0}`).status() == 204
-    expect ann.client.put("{hire}/days/2027-03-03", `{"minutes":45}`).status() == 204
-    expect max.client.delete("{hire}/days/2027-03-02").status() == 204
-    expect ann.client.get(hire).json_at("special_days") == `{"2027-03-03":45}`
+    expect tess.put("{hire}/days/2027-03-02", `{"minutes":0}`).status() == 404
+    expect max.put("{hire}/days/2027-03-02", `{"minutes":0}`).status() == 204
+    expect ann.put("{hire}/days/2027-03-03", `{"minutes":45}`).status() == 204
+    expect max.delete("{hire}/days/2027-03-02").status() == 204
+    expect ann.get(hire).json_at("special_days") == `{"2027-03-03":45}`
   })
 }
 
@@ -392,26 +391,26 @@ test "a hire has at most 1,000 special days, which can still be changed" {
   with_server(() => {
     Office { ann, hire, .. } = open_office()
     for ahead in 0..1_000 {
-      expect ann.client.put("{hire}/days/{date_of(ahead)}", `{"minutes":0}`).status() == 204
+      expect ann.put("{hire}/days/{date_of(ahead)}", `{"minutes":0}`).status() == 204
     }
 
-    one_more = ann.client.put("{hire}/days/{date_of(1_000)}", `{"minutes":0}`)
+    one_more = ann.put("{hire}/days/{date_of(1_000)}", `{"minutes":0}`)
     expect one_more.text_at("error") == "too_many_days"
-    expect ann.client.put("{hire}/days/{date_of(0)}", `{"minutes":30}`).status() == 204
+    expect ann.put("{hire}/days/{date_of(0)}", `{"minutes":30}`).status() == 204
   })
 }
 
 test "a path says why each task is on it, and when it's due" {
   with_server(() => {
     at = open_office(hospital())
-    expect task_ids(at.max.client.get("{at.hire}/path"), "steps").sorted()
+    expect task_ids(at.max.get("{at.hire}/path"), "steps").sorted()
       == ["handbook", "laptop", "leeds-tour", "records", "safety", "welcome"]
     expect at.step("safety", "audience") == `[{"job":"nurse"},{"site":"leeds"}]`
     expect at.step("safety", "needed_for") == `["leeds-tour","records"]`
     expect at.step("laptop", "audience") == "[]"
       and at.step("laptop", "needed_for") == `["records"]`
     expect at.step("records", "due") == `"2027-03-05"`
-    expect at.tess.client.get("{at.hire}/path").status() == 404
+    expect at.tess.get("{at.hire}/path").status() == 404
   })
 }
 
@@ -455,7 +454,7 @@ test "a task can't be finished before its prerequisites, and a repeat changes no
 test "a refusal names a prerequisite once, though the task lists it twice" {
   with_server(() => {
     at = open_office([("records", task()), ("quiz", task(after: ["records", "records"]))])
-    logged = at.ann.client.put("{at.hire}/tasks/quiz/time", `{"minutes_today":5}`)
+    logged = at.ann.put("{at.hire}/tasks/quiz/time", `{"minutes_today":5}`)
     for early in [at.finish(at.ann, "quiz"), logged] {
       expect early.status() == 409 and early.text_at("error") == "blocked"
       expect early.json_at("tasks") == `["records"]`
@@ -473,7 +472,7 @@ test "each kind of refusal names a task once, however the prerequisites are list
 
     at = open_office([("a", task()), ("b", task()), ("quiz", task(after: listed))])
     expect_named(at.finish(at.ann, "quiz"), "blocked", listed)
-    logged = at.ann.client.put("{at.hire}/tasks/quiz/time", `{"minutes_today":5}`)
+    logged = at.ann.put("{at.hire}/tasks/quiz/time", `{"minutes_today":5}`)
     expect_named(logged, "blocked", listed)
 
     first = listed[0]
@@ -498,7 +497,7 @@ test "a new prerequisite of a finished task is still to do, but doesn't block wh
     expect task_ids(at.plan(), "tasks") == ["tour"] and at.finish(at.ann, "tour").status() == 204
 
     // Ann isn't ready without it.
-    outlook = at.max.client.get("{at.hire}/outlook")
+    outlook = at.max.get("{at.hire}/outlook")
     expect outlook.text_at("ready_on") == "2027-03-03"
       and task_ids(outlook, "held_up_by") == ["badge"]
 
@@ -515,12 +514,12 @@ test "a task that was finished by mistake is reopened, unless finished work rest
   with_server(() => {
     at = open_office(hospital())
     for id in ["safety", "leeds-tour"] { _ = at.finish(at.ann, id) }
-    resting = at.ann.client.delete("{at.hire}/tasks/safety/done")
+    resting = at.ann.delete("{at.hire}/tasks/safety/done")
     expect resting.status() == 409 and resting.json_at("tasks") == `["leeds-tour"]`
 
-    expect at.max.client.delete("{at.hire}/tasks/leeds-tour/done").status() == 403
+    expect at.max.delete("{at.hire}/tasks/leeds-tour/done").status() == 403
     expect at.pat.delete("{at.hire}/tasks/leeds-tour/done").status() == 204
-    expect at.ann.client.delete("{at.hire}/tasks/safety/done").status() == 204
+    expect at.ann.delete("{at.hire}/tasks/safety/done").status() == 204
     expect at.step("leeds-tour", "status") == `"blocked"`
   })
 }
@@ -545,7 +544,7 @@ test "a transfer rebuilds the path, and keeps the finished work that still appli
   with_server(() => {
     at = open_office(hospital())
     for id in ["safety", "leeds-tour", "handbook"] { _ = at.finish(at.ann, id) }
-    expect at.max.client.patch(at.hire, `{"site":"york"}`).status() == 403
+    expect at.max.patch(at.hire, `{"site":"york"}`).status() == 403
 
     moved = at.pat.patch(at.hire, `{"site":"york"}`)
     expect moved.text_at("site") == "york" and moved.text_at("job") == "nurse"
@@ -569,8 +568,7 @@ test "a new start date moves the due dates, and a new manager takes over from th
 
     expect at.pat.patch(at.hire, json.object().put("manager", at.ann.id).finish()).status() == 400
     expect at.pat.patch(at.hire, json.object().put("manager", at.tess.id).finish()).status() == 200
-    expect at.max.client.get(at.hire).status() == 404
-      and at.finish(at.max, "welcome").status() == 404
+    expect at.max.get(at.hire).status() == 404 and at.finish(at.max, "welcome").status() == 404
     expect at.finish(at.tess, "welcome").status() == 204
   })
 }
@@ -598,21 +596,21 @@ test "managers and technicians see their open parts, with the most urgent first"
     at = open_office(hospital() + [("desk", desk)])
     bo = new_colleague(at.pat, "bo")
     _ = at.pat.post("/hires", hiring(bo, at.tess).replace("2027-03-01", "2027-02-22"))
-    expect task_ids(at.max.client.get("/work"), "work") == ["welcome"]
-    expect at.ann.client.get("/work").int_at("total") == 0
+    expect task_ids(at.max.get("/work"), "work") == ["welcome"]
+    expect at.ann.get("/work").int_at("total") == 0
 
-    queue = at.tess.client.get("/work")
+    queue = at.tess.get("/work")
     expect task_ids(queue, "work") == ["laptop", "laptop", "welcome"]
     expect queue.text_at("work.0.name") == "bo"
       and queue.text_at("work.0.needed_by") == "2027-02-26"
     expect queue.text_at("work.1.name") == "ann"
       and queue.text_at("work.1.needed_by") == "2027-03-05"
-    second = at.tess.client.get("/work?skip=1&limit=1")
+    second = at.tess.get("/work?skip=1&limit=1")
     expect second.json_at("work") == "[{queue.json_at("work.1")}]" and second.int_at("total") == 3
 
     _ = at.finish(at.tess, "laptop")
     _ = at.finish(at.max, "welcome")
-    expect task_ids(at.tess.client.get("/work"), "work") == ["laptop", "welcome", "desk"]
+    expect task_ids(at.tess.get("/work"), "work") == ["laptop", "welcome", "desk"]
   })
 }
 
@@ -633,7 +631,7 @@ test "a hire gets a day's worth of tasks, and first those that unblock urgent wo
 
     wait(day)
     expect task_ids(at.plan(), "tasks") == ["leeds-tour", "records"]
-    _ = at.max.client.put("{at.hire}/days/2027-03-02", `{"minutes":100}`)
+    _ = at.max.put("{at.hire}/days/2027-03-02", `{"minutes":100}`)
     expect task_ids(at.plan(), "tasks") == ["leeds-tour", "handbook"]
   })
 }
@@ -654,7 +652,10 @@ test "a long task is offered in parts, and logged time counts toward it and the 
       and at.plan().json_at("tasks.0.is_part") == "true"
 
     // The second number corrects the first.
-    for minutes in [10, 100] { expect at.log_time(at.ann, "course", minutes) == 204 }
+    for minutes in [10, 100] {
+      expect at.log_time(at.ann, "course", minutes).status() == 204
+    }
+
     expect at.plan().int_at("tasks.0.minutes") == 20
 
     wait(day)
@@ -664,7 +665,8 @@ test "a long task is offered in parts, and logged time counts toward it and the 
     expect at.plan().int_at("tasks.0.minutes") == 1
 
     _ = at.finish(at.ann, "course")
-    expect at.plan().int_at("minutes_spent") == 71 and at.log_time(at.ann, "course", 5) == 409
+    expect at.plan().int_at("minutes_spent") == 71
+      and at.log_time(at.ann, "course", 5).status() == 409
   })
 }
 
@@ -685,8 +687,10 @@ test "a step shows the minutes that were logged on each date, without zeros" {
 test "time is logged only by the hire, on an open task of their own" {
   with_server(() => {
     at = open_office(hospital())
-    expect at.log_time(at.ann, "records", 5) == 409 and at.log_time(at.ann, "welcome", 5) == 403
-    expect at.log_time(at.max, "safety", 5) == 403 and at.log_time(at.max, "welcome", 5) == 409
+    expect at.log_time(at.ann, "records", 5).status() == 409
+      and at.log_time(at.ann, "welcome", 5).status() == 403
+    expect at.log_time(at.max, "safety", 5).status() == 403
+      and at.log_time(at.max, "welcome", 5).status() == 409
     expect at.plan().int_at("minutes_spent") == 0
   })
 }
@@ -695,25 +699,25 @@ test "the manager sees the ready date, what holds it up and what will be late" {
   with_server(() => {
     at = open_office(hospital())
     url = "{at.hire}/outlook"
-    expect at.tess.client.get(url).status() == 404
+    expect at.tess.get(url).status() == 404
 
     // The tour and then the records each leave too little of a day for the handbook.
-    expect at.max.client.get(url).text_at("ready_on") == "2027-03-03"
-    expect at.max.client.get(url).int_at("late.size") == 0
+    expect at.max.get(url).text_at("ready_on") == "2027-03-03"
+    expect at.max.get(url).int_at("late.size") == 0
 
     // A week later, only the technician's part and what waits for it are left.
     for id in ["safety", "leeds-tour", "handbook"] { _ = at.finish(at.ann, id) }
     _ = at.finish(at.max, "welcome")
     wait(7 * day)
-    stuck = at.max.client.get(url)
+    stuck = at.max.get(url)
     expect stuck.text_at("ready_on") == "2027-03-09" and stuck.int_at("tasks_left") == 2
     expect task_ids(stuck, "held_up_by") == ["laptop", "records"]
     expect stuck.text_at("held_up_by.0.responsible.team") == "it"
     expect task_ids(stuck, "late") == ["records"]
 
     _ = at.pat.patch(at.hire, `{"start":"2027-03-22"}`)
-    expect at.max.client.get(url).json_at("waits_for_start") == "true"
-    expect at.max.client.get("/hires").text_at("hires.0.ready_on") == "2027-03-22"
+    expect at.max.get(url).json_at("waits_for_start") == "true"
+    expect at.max.get("/hires").text_at("hires.0.ready_on") == "2027-03-22"
   })
 }
 
@@ -726,7 +730,7 @@ test "a long course doesn't make the outlook put off urgent work that opens duri
       ("form", task(10, ["photo"], due_day: 0)),
       ("clearance", task(1_440, ["form"], responsible: :team("it"))),
     ])
-    outlook = at.max.client.get("{at.hire}/outlook")
+    outlook = at.max.get("{at.hire}/outlook")
 
     // Ann asks again after each task, and so has all three done on her first day.
     for id in ["contract", "photo", "form"] {
@@ -745,7 +749,7 @@ test "work beyond the horizon leaves no ready date, and whatever is due after it
     changed = at.pat.patch(at.hire, `{"week":{"tue":0,"wed":0,"thu":0,"fri":0}}`)
     expect changed.int_at("week.mon") == 120 and not changed.contains("ready_on")
 
-    outlook = at.max.client.get("{at.hire}/outlook")
+    outlook = at.max.get("{at.hire}/outlook")
     expect not outlook.contains("ready_on") and not outlook.contains("projected")
     expect task_ids(outlook, "held_up_by") == ["degree"] and task_ids(outlook, "late") == ["exam"]
   })
@@ -807,7 +811,10 @@ test "colleagues who finish while a hire is on leave don't hold them up" {
     at = needing_a_laptop()
     _ = save_task(at.pat, "badge", task(60, responsible: :manager))
     _ = save_task(at.pat, "records", task(60, ["laptop", "badge"]))
-    for ahead in 0..5 { at.take_off("{date_of(ahead)}") }
+    for ahead in 0..5 {
+      expect at.set_day(at.ann, "{date_of(ahead)}", 0).status() == 204
+    }
+
     expect at.hold_ups() == ("2027-03-08", ["records"], [])
     expect at.outlook().json_at("waits_for_start") == "false"
   })
@@ -818,7 +825,7 @@ test "a hire with no minutes today waits only for a laptop that's still not read
     at = needing_a_laptop()
     expect at.chain() == ["laptop 2027-03-01", "records 2027-03-02"]
 
-    at.take_off("2027-03-01")
+    expect at.set_day(at.ann, "2027-03-01", 0).status() == 204
     expect at.chain() == ["records 2027-03-02"]
 
     _ = save_task(at.pat, "laptop", task(960, responsible: :team("it")))
@@ -860,7 +867,7 @@ test "logged minutes hold a deleted id, even off the path, but not once they're 
   minutes = each(0, 1)
   with_server(() => {
     at = open_office([("tour", task(30, audience: [Group { site: "leeds" }]))])
-    for logged in [20, minutes] { expect at.log_time(at.ann, "tour", logged) == 204 }
+    for logged in [20, minutes] { expect at.log_time(at.ann, "tour", logged).status() == 204 }
     _ = at.pat.patch(at.hire, `{"site":"york"}`)
     _ = at.pat.delete("/tasks/tour")
     expect save_task(at.pat, "tour", task(30)).status() == if minutes == 0 { 201 } else { 409 }
@@ -895,7 +902,7 @@ test "a task that's deleted and saved anew doesn't get a finish that was sent me
 }
 
 fn expect_undoable(at: Office, ids: Str) {
-  expect at.ann.client.get("{at.hire}/outlook").json_at("nobody_can_do") == ids
+  expect at.ann.get("{at.hire}/outlook").json_at("nobody_can_do") == ids
   expect at.pat.get("{at.hire}/outlook").text_at("ready_on") == "2027-03-01"
 }
 
@@ -906,15 +913,15 @@ test "a task that nobody can do is accepted and projected, but is flagged" {
     expect saved.status() == 201 and saved.json_at("team_is_empty") == "true"
     expect_undoable(at, `["keys"]`)
 
-    at.change(at.ann, `{"teams":["facilites"]}`)
+    _ = at.change_person(at.ann, `{"teams":["facilites"]}`)
     expect at.pat.get("/tasks/keys").json_at("team_is_empty") == "false"
     expect_undoable(at, `["keys"]`)
 
-    at.change(at.tess, `{"teams":["it","facilites"]}`)
+    _ = at.change_person(at.tess, `{"teams":["it","facilites"]}`)
     expect_undoable(at, "[]")
 
     _ = save_task(at.pat, "badge", task(60, responsible: :manager))
-    at.change(at.max, `{"is_disabled":true}`)
+    _ = at.change_person(at.max, `{"is_disabled":true}`)
     expect_undoable(at, `["badge"]`)
   })
 }
@@ -922,7 +929,7 @@ test "a task that nobody can do is accepted and projected, but is flagged" {
 test "a team is empty once its members are disabled, and not while one is invited" {
   with_server(() => {
     at = open_office([("laptop", task(responsible: :team("it")))])
-    at.change(at.tess, `{"is_disabled":true}`)
+    _ = at.change_person(at.tess, `{"is_disabled":true}`)
     expect at.pat.get("/tasks/laptop").json_at("team_is_empty") == "true"
     expect at.outlook().json_at("nobody_can_do") == `["laptop"]`
 
@@ -936,7 +943,7 @@ test "someone who is put on a team twice is on it until they're taken off" {
   with_server(() => {
     at = open_office([("keys", task(responsible: :team("doors")))])
     for (teams, is_empty) in [(`["doors","doors"]`, false), (`["doors"]`, false), ("[]", true)] {
-      at.change(at.tess, "\{\"teams\":{teams}\}")
+      _ = at.change_person(at.tess, "\{\"teams\":{teams}\}")
       expect at.pat.get("/tasks/keys").json_at("team_is_empty") == "{is_empty}"
     }
   })
@@ -945,10 +952,10 @@ test "someone who is put on a team twice is on it until they're taken off" {
 test "a hire puts right the time that they logged on an earlier day" {
   with_server(() => {
     at = second_week([("course", task(600))])
-    expect at.correct(at.ann.client, "course", "2027-02-26", 500).status() == 204
+    expect at.correct(at.ann, "course", "2027-02-26", 500).status() == 204
     expect at.plan().int_at("tasks.0.minutes") == 100
 
-    expect at.correct(at.ann.client, "course", "2027-02-26", 50).status() == 204
+    expect at.correct(at.ann, "course", "2027-02-26", 50).status() == 204
     plan = at.plan()
     expect plan.int_at("tasks.0.minutes") == 240 and plan.json_at("tasks.0.is_part") == "true"
     expect plan.int_at("minutes_spent") == 0 and at.outlook().text_at("ready_on") == "2027-03-03"
@@ -963,7 +970,7 @@ test "time is corrected only by the hire, up to 60 days back, on an open task of
       ("exam", task(after: ["course"])),
       ("welcome", task(responsible: :manager)),
     ])
-    ann = at.ann.client
+    ann = at.ann
     for date in ["{date_of(1)}", "{date_of(-61)}", "9999-12-31", "2027-02-30", "friday"] {
       refused = at.correct(ann, "course", date, 50)
       expect refused.status() == 400 and refused.text_at("field") == "date"
@@ -978,11 +985,11 @@ test "time is corrected only by the hire, up to 60 days back, on an open task of
       expect at.correct(ann, "course", friday, minutes).status() == 400
     }
 
-    for (other, status) in [(at.max.client, 403), (at.pat, 403), (at.tess.client, 404)] {
+    for (other, status) in [(at.max, 403), (at.pat, 403), (at.tess, 404)] {
       expect at.correct(other, "course", friday, 50).status() == status
     }
 
-    expect at.correct(at.max.client, "welcome", friday, 50).text_at("error") == "not_hires_task"
+    expect at.correct(at.max, "welcome", friday, 50).text_at("error") == "not_hires_task"
     expect at.correct(ann, "exam", friday, 50).json_at("tasks") == `["course"]`
 
     _ = at.finish(at.ann, "course")
@@ -997,7 +1004,7 @@ test "corrections of two days at once are both kept, and a finish counts those b
     at = second_week([("course", task(600))])
     statuses = simulate(only: [], () => tasks.map_index(3, i => {
       if i == 2 { return at.finish(at.ann, "course").status() }
-      at.correct(at.ann.client, "course", "{date_of(i - 4)}", 100 + i).status()
+      at.correct(at.ann, "course", "{date_of(i - 4)}", 100 + i).status()
     }))
 
     logged = json.decode<Map<Text, Int>>(at.step("course", "logged"))
@@ -1020,7 +1027,7 @@ fn seventh_week(tasks: [(Name, Task)]) -> Office {
 test "a finish at another site still uses up the day, and outlasts a redo that's taken back" {
   with_server(() => {
     at = seventh_week([("exits", exits), ("gdpr", gdpr)])
-    _ = at.max.client.put("{at.hire}/days/2027-03-01", `{"minutes":100}`)
+    _ = at.max.put("{at.hire}/days/2027-03-01", `{"minutes":100}`)
     _ = at.finish(at.ann, "exits")
     _ = at.move(`{"site":"york"}`)
     expect at.spent() == 60 and task_ids(at.plan(), "tasks") == ["gdpr"]
@@ -1079,7 +1086,7 @@ test "an edit of what a task is once per reopens it, or lets the last of its fin
 
     _ = save_task(at.pat, "tour", Task { ..tour, once_per: [:site] })
     expect at.step("tour", "status") == `"open"`
-    expect task_ids(at.max.client.get("/work"), "work") == ["tour"]
+    expect task_ids(at.max.get("/work"), "work") == ["tour"]
     expect at.step("tour", "earlier")
       == `[{"by":"max","on":"2027-03-05","job":"nurse","site":"leeds","contract":"temp"}]`
 
@@ -1124,7 +1131,7 @@ test "a new job's tasks are due from the day of the move, unless a new start dat
     )
     _ = at.move(`{"job":"midwife"}`)
     expect at.step("badge", "due") == `"2027-03-08"`
-    expect at.tess.client.get("/work").text_at("work.0.needed_by") == "2027-03-08"
+    expect at.tess.get("/work").text_at("work.0.needed_by") == "2027-03-08"
     expect at.step("births", "due") == `"2027-03-15"` and at.step("gdpr", "due") == `"2027-02-04"`
     expect task_ids(at.outlook(), "late") == ["gdpr"]
     expect task_ids(at.plan(), "tasks") == ["gdpr", "births"]
@@ -1138,7 +1145,7 @@ test "a clock restarts on the date in the new time zone, and only for a move tha
   with_server(() => {
     at = seventh_week([("exits", task(once_per: [:site]))])
     _ = at.move(`{"site":"maui","time_zone":"Pacific/Honolulu"}`)
-    expect not at.ann.client.get("{at.hire}/path").contains(`"due"`)
+    expect not at.ann.get("{at.hire}/path").contains(`"due"`)
 
     wait(7 * day)
     _ = save_task(at.pat, "exits", exits)
@@ -1220,7 +1227,7 @@ test "a preview is refused just as the transfer would be" {
       (at.pat, at.hire, `{"site":"New York"}`, 400),
       (at.pat, at.hire, `{"manager":"nobody"}`, 400),
       (at.pat, "/hires/{at.tess.id}", `{"site":"york"}`, 404),
-      (at.max.client, at.hire, `{"site":"york"}`, 403),
+      (at.max, at.hire, `{"site":"york"}`, 403),
     ] {
       (preview, real) = (who.patch("{url}?preview=true", changes), who.patch(url, changes))
       expect preview.status() == status and real.status() == status and preview.body == real.body
@@ -1235,7 +1242,7 @@ test "a preview that's unclear moves nobody, and one with a key leaves that for 
       expect at.pat.patch("{at.hire}?{query}", `{"site":"york"}`).status() == 400
     }
 
-    keyed = at.pat.with_header("idempotency-key", "ann-goes-to-york")
+    keyed = at.pat.client.with_header("idempotency-key", "ann-goes-to-york")
     for (preview, site) in [(true, "leeds"), (false, "york")] {
       expect keyed.patch("{at.hire}?preview={preview}", `{"site":"york"}`).status() == 200
       expect at.pat.get(at.hire).text_at("site") == site
@@ -1271,7 +1278,7 @@ test "a route that has no preview refuses one, and a read ignores what it doesn'
       at.pat.delete("{at.hire}?preview=true"),
       at.pat.delete("/tasks/exits?preview=true"),
       at.pat.post("/renames?preview=true", renaming("site", "leeds", "hull")),
-      at.ann.client.put("{at.hire}/tasks/exits/done?preview=true", ""),
+      at.ann.put("{at.hire}/tasks/exits/done?preview=true", ""),
     ] {
       expect_bad_field(refusal, "preview")
     }
@@ -1306,7 +1313,7 @@ fn Write.send(self, query: Str) -> Reply { @by.call(@method, "{@url}?{query}", @
 
 // One for each route that writes, in an order in which they all work.
 fn every_write(at: Office) -> List<Write> {
-  (pat, ann, step) = (at.pat, at.ann.client, "{at.hire}/tasks/exits")
+  (pat, ann, step) = (at.pat.client, at.ann.client, "{at.hire}/tasks/exits")
   code = pat.post("/people", `{"name":"uma"}`).text_at("code")
   joining = json.object().put("code", code).put("password", "secret words of uma").finish()
   passwords = `{"old_password":"secret words of max","new_password":"some other words"}`
@@ -1319,7 +1326,7 @@ fn every_write(at: Office) -> List<Write> {
       body: `{"name":"uma","password":"secret words of uma"}`,
     },
     Write { by: at.max.client, method: "POST", url: "/me/password", body: passwords },
-    Write { by: log_in("tess"), method: "POST", url: "/logout" },
+    Write { by: log_in("tess").client, method: "POST", url: "/logout" },
     Write { by: pat, method: "POST", url: "/people", body: `{"name":"vic"}` },
     Write { by: pat, method: "PATCH", url: "/people/{at.max.id}", body: `{"teams":["it"]}` },
     Write { by: pat, method: "POST", url: "/people/{at.max.id}/invitation" },
@@ -1457,7 +1464,7 @@ test "a finish that's sent during a move and a preview counts at just one site" 
 test "minutes from another job don't shorten a task that's once per job, but still use up the day" {
   with_server(() => {
     at = seventh_week([("course", task(600, once_per: [:job]))])
-    _ = at.correct(at.ann.client, "course", "2027-02-26", 200)
+    _ = at.correct(at.ann, "course", "2027-02-26", 200)
     _ = at.log_time(at.ann, "course", 40)
     as_nurse = `{"2027-02-26":200,"2027-03-01":40}`
     _ = at.move(`{"site":"york"}`)
@@ -1468,7 +1475,7 @@ test "minutes from another job don't shorten a task that's once per job, but sti
     expect at.plan().int_at("tasks.0.minutes") == 200
       and at.plan().json_at("tasks.0.is_part") == "true"
     expect at.outlook().text_at("ready_on") == "2027-03-03"
-    expect at.log_time(at.ann, "course", 30) == 204 and at.spent() == 70
+    expect at.log_time(at.ann, "course", 30).status() == 204 and at.spent() == 70
 
     _ = at.move(`{"job":"nurse"}`)
     expect at.step("course", "logged") == as_nurse and at.spent() == 70
@@ -1480,12 +1487,12 @@ test "a date's minutes from several positions add up once they apply, and are re
     at = seventh_week([("course", task(6_000, once_per: [:site]))])
     for site in ["leeds", "york"] {
       _ = at.move(json.object().put("site", site).finish())
-      expect at.log_time(at.ann, "course", 1_000) == 204
+      expect at.log_time(at.ann, "course", 1_000).status() == 204
     }
 
     _ = save_task(at.pat, "course", task(6_000))
     expect at.step("course", "logged") == `{"2027-03-01":2000}`
-    expect at.log_time(at.ann, "course", 30) == 204 and at.spent() == 30
+    expect at.log_time(at.ann, "course", 30).status() == 204 and at.spent() == 30
 
     // The new minutes are York's.
     _ = save_task(at.pat, "course", task(6_000, once_per: [:site]))
@@ -1534,7 +1541,7 @@ test "a rename changes the name wherever it's shown, and restarts no clock" {
 
     expect at.pat.get(at.hire).text_at("site") == "leeds-general"
     expect at.pat.get("/hires/{bob.id}").text_at("site") == "york"
-    queue = at.tess.client.get("/work")
+    queue = at.tess.get("/work")
     expect queue.text_at("work.0.site") == "leeds-general"
       and queue.text_at("work.1.site") == "york"
     expect at.pat.get("/tasks/badge").json_at("audience")
@@ -1569,7 +1576,7 @@ test "logged minutes outlast a rename of the job that they're for" {
   with_server(() => {
     (at, _) = two_sites(it => {
       _ = save_task(it.pat, "course", task(600, once_per: [:job]))
-      expect it.log_time(it.ann, "course", 200) == 204
+      expect it.log_time(it.ann, "course", 200).status() == 204
     })
 
     expect at.rename("job", "nurse", "staff-nurse").body == `{"hires":1,"tasks":["badge"]}`
@@ -1594,7 +1601,7 @@ test "a rename leaves the same word in another field, a task's id and text, and 
 test "a rename reaches a hire who is disabled, or whose manager is" {
   with_server(() => {
     (at, bob) = two_sites(_ => {})
-    for person in [at.max, bob] { at.change(person, `{"is_disabled":true}`) }
+    for person in [at.max, bob] { _ = at.change_person(person, `{"is_disabled":true}`) }
     expect at.rename("contract", "permanent", "staff").body == `{"hires":2,"tasks":[]}`
     for hire in [at.ann, bob] {
       expect at.pat.get("/hires/{hire.id}").text_at("contract") == "staff"
@@ -1608,7 +1615,7 @@ test "a rename's refusals come in order, and change nothing" {
     _ = save_task(at.pat, "ferry", task(audience: [Group { site: "hull" }]))
     before = at.all_shown()
     for field in ["site", "team"] {
-      expect at.max.client.post("/renames", renaming(field, "leeds", "bath")).status() == 403
+      expect at.max.post("/renames", renaming(field, "leeds", "bath")).status() == 403
     }
 
     for (field, from, to, status) in [
@@ -1657,7 +1664,7 @@ test "a name that only old work has can't be taken, until that's renamed" {
 test "work that was taken back, or set back to 0, holds no name" {
   with_server(() => {
     at = seventh_week([("exits", exits)])
-    for minutes in [20, 0] { expect at.log_time(at.ann, "exits", minutes) == 204 }
+    for minutes in [20, 0] { expect at.log_time(at.ann, "exits", minutes).status() == 204 }
     _ = at.finish(at.ann, "exits")
     expect at.take_back(at.ann, "exits").status() == 204
     _ = at.move(`{"site":"york"}`)
@@ -1732,12 +1739,12 @@ fn set_up_customer(name: Str) -> Customer {
 
   url = "/hires/{hire.id}"
   _ = pat.patch(url, json.object().put("contract", name).finish())
-  _ = manager.client.put("{url}/days/2027-03-02", `{"minutes":30}`)
-  _ = hire.client.put("{url}/tasks/handbook/time", `{"minutes_today":10}`)
-  _ = hire.client.put("{url}/tasks/handbook/time/2027-02-26", `{"minutes":20}`)
-  _ = hire.client.put("{url}/tasks/safety/done", "")
-  _ = hire.client.delete("{url}/tasks/safety/done")
-  _ = hire.client.put("{url}/tasks/safety/done", "")
+  _ = manager.put("{url}/days/2027-03-02", `{"minutes":30}`)
+  _ = hire.put("{url}/tasks/handbook/time", `{"minutes_today":10}`)
+  _ = hire.put("{url}/tasks/handbook/time/2027-02-26", `{"minutes":20}`)
+  _ = hire.put("{url}/tasks/safety/done", "")
+  _ = hire.delete("{url}/tasks/safety/done")
+  _ = hire.put("{url}/tasks/safety/done", "")
   _ = pat.post("/renames", renaming("contract", name, "{name}-renamed"))
   for (field, usual) in [("job", "nurse"), ("site", "leeds")] {
     _ = pat.post("/renames", renaming(field, usual, "renamed"))
@@ -1747,7 +1754,7 @@ fn set_up_customer(name: Str) -> Customer {
   // These end a person's sessions, so they're shown on someone who isn't needed.
   spare = new_colleague(pat, "{name}-spare")
   password = "secret words of {name}-spare"
-  _ = spare.client.post(
+  _ = spare.post(
     "/me/password",
     json.object().put("old_password", password).put("new_password", "{password}!").finish(),
   )
@@ -1760,9 +1767,9 @@ fn set_up_customer(name: Str) -> Customer {
   handover = json.object().put("manager", manager.id).finish()
   Customer {
     people: [manager.client, hire.client],
-    staff: [pat, technician.client],
+    staff: [pat.client, technician.client],
     staff_only: ["/people/*", "/tasks/*", "POST /hires", "PATCH DELETE /hires/:id", "/renames"],
-    leavers: [(former.client, pat.new_request("PATCH", "/hires/{second.id}", handover))],
+    leavers: [(former.client, pat.client.new_request("PATCH", "/hires/{second.id}", handover))],
   }
 }
 
@@ -1796,8 +1803,8 @@ test "another hire, their manager and another team can't tell that someone is a 
       outsiders: [at.ann.client, at.max.client, sid.client, anonymous()],
       () => {
         hired = at.pat.post("/hires", hiring(bo, mel))
-        _ = bo.client.put("/hires/{bo.id}/tasks/handbook/time/2027-02-26", `{"minutes":20}`)
-        _ = bo.client.put("/hires/{bo.id}/tasks/safety/done", "")
+        _ = bo.put("/hires/{bo.id}/tasks/handbook/time/2027-02-26", `{"minutes":20}`)
+        _ = bo.put("/hires/{bo.id}/tasks/safety/done", "")
         hired
       },
     )
@@ -1805,13 +1812,13 @@ test "another hire, their manager and another team can't tell that someone is a 
     for outsider in [at.ann, at.max, sid] {
       for id in ["laptop", "welcome", "safety", "york-tour", "no-such-task"] {
         url = "/hires/{bo.id}/tasks/{id}"
-        _ = outsider.client.put("{url}/time", `{"minutes_today":5}`)
+        _ = outsider.put("{url}/time", `{"minutes_today":5}`)
         for date in ["2027-03-01", "2027-03-02", "2026-01-01", "friday"] {
-          _ = outsider.client.put("{url}/time/{date}", `{"minutes":5}`)
+          _ = outsider.put("{url}/time/{date}", `{"minutes":5}`)
         }
 
-        _ = outsider.client.put("{url}/done", "")
-        _ = outsider.client.delete("{url}/done")
+        _ = outsider.put("{url}/done", "")
+        _ = outsider.delete("{url}/done")
       }
     }
 
@@ -1824,9 +1831,9 @@ test "a technician can't tell how the rest of an onboarding is going" {
   two_worlds.run(with_server, worlds => {
     at = open_office(hospital())
     _ = worlds.secretly(owner: at.ann.client, outsiders: [at.tess.client], () => {
-      _ = at.ann.client.put("{at.hire}/days/2027-03-02", `{"minutes":0}`)
+      _ = at.ann.put("{at.hire}/days/2027-03-02", `{"minutes":0}`)
       _ = at.log_time(at.ann, "handbook", 10)
-      _ = at.correct(at.ann.client, "handbook", "2027-02-26", 20)
+      _ = at.correct(at.ann, "handbook", "2027-02-26", 20)
       _ = at.finish(at.max, "welcome")
       _ = at.pat.patch(at.hire, `{"contract":"permanent","week":{"mon":60}}`)
       _ = at.pat.patch(at.hire, `{"time_zone":"Pacific/Honolulu"}`)
@@ -1835,9 +1842,9 @@ test "a technician can't tell how the rest of an onboarding is going" {
 
     for id in ["welcome", "safety", "handbook", "records", "laptop"] {
       _ = at.log_time(at.tess, id, 5)
-      _ = at.correct(at.tess.client, id, "2027-03-01", 5)
+      _ = at.correct(at.tess, id, "2027-03-01", 5)
       _ = at.finish(at.tess, id)
-      _ = at.tess.client.delete("{at.hire}/tasks/{id}/done")
+      _ = at.tess.delete("{at.hire}/tasks/{id}/done")
     }
   }, except: sent_in_the_scene)
 }
@@ -1876,7 +1883,7 @@ type Actions = List<Action> where it.size <= 16
 fn Hire.person(self) -> model.Person { model.hires[Int(self)] }
 
 // The server and the model, side by side. `people` is in the order of `model.Person`.
-type Pair { pat: TestClient, people: List<Colleague>, plain: Model }
+type Pair { pat: Colleague, people: List<Colleague>, plain: Model }
 
 fn Pair.new() -> Pair {
   Office { pat, ann, max, tess, .. } = open_office()
@@ -1885,8 +1892,8 @@ fn Pair.new() -> Pair {
   Pair { pat, people: [ann, bo, max, tess], plain: Model() }
 }
 
-fn Pair.client(self, person: model.Person) -> TestClient { @people[Int(person)].client }
-fn Pair.url(self, hire: Hire) -> Text { "/hires/{@people[Int(hire.person())].id}" }
+fn Pair.colleague(self, person: model.Person) -> Colleague { @people[Int(person)] }
+fn Pair.url(self, hire: Hire) -> Text { "/hires/{@colleague(hire.person()).id}" }
 
 // Takes a step on the server and in the model, which have to agree on whether it's allowed.
 fn Pair.act(edit self, action: Action) {
@@ -1897,7 +1904,7 @@ fn Pair.act(edit self, action: Action) {
     }
     :delete(id) => expect (@pat.delete("/tasks/{id.name}").status() == 204) == @plain.delete(id)
     :finish(person, hire, id) => {
-      status = @client(person).put("{@url(hire)}/tasks/{id.name}/done", "").status()
+      status = @colleague(person).put("{@url(hire)}/tasks/{id.name}/done", "").status()
       expect status < 500 and (status == 204) == @plain.finish(person, hire.person(), id)
     }
     :finish_open(hire) => {
@@ -1908,27 +1915,27 @@ fn Pair.act(edit self, action: Action) {
       @act(:finish(person else return, hire, id))
     }
     :reopen(person, hire, id) => {
-      client = if person is some(caller) { @client(caller) } else { @pat }
-      status = client.delete("{@url(hire)}/tasks/{id.name}/done").status()
+      who = if person is some(caller) { @colleague(caller) } else { @pat }
+      status = who.delete("{@url(hire)}/tasks/{id.name}/done").status()
       expect status < 500 and (status == 204) == @plain.reopen(person, hire.person(), id)
     }
     :log(hire, id, minutes) => {
       body = json.object().put("minutes_today", minutes).finish()
-      status = @client(hire.person()).put("{@url(hire)}/tasks/{id.name}/time", body).status()
+      status = @colleague(hire.person()).put("{@url(hire)}/tasks/{id.name}/time", body).status()
       expect status < 500 and (status == 204) == @plain.log(hire.person(), id, minutes, 0)
     }
     :correct(hire, id, minutes, back) => {
       url = "{@url(hire)}/tasks/{id.name}/time/{date_of(@plain.of(hire.person()).today - back)}"
       status =
-        @client(hire.person()).put(url, json.object().put("minutes", minutes).finish()).status()
+        @colleague(hire.person()).put(url, json.object().put("minutes", minutes).finish()).status()
       expect status < 500 and (status == 204) == @plain.log(hire.person(), id, minutes, back)
     }
     :set_day(person, hire, ahead, shift) => {
       special = @plain.of(hire.person()).today + ahead
       url = "{@url(hire)}/days/{date_of(special)}"
       reply = match shift {
-        some(it) => @client(person).put(url, json.object().put("minutes", it.minutes).finish())
-        none => @client(person).delete(url)
+        some(it) => @colleague(person).put(url, json.object().put("minutes", it.minutes).finish())
+        none => @colleague(person).delete(url)
       }
 
       expect reply.status()
@@ -1948,13 +1955,13 @@ fn Pair.act(edit self, action: Action) {
     :rename(rename) => @rename(rename)
     :start_again(hire) => {
       expect @pat.delete(@url(hire)).status() == 204
-      terms = hiring(@people[Int(hire.person())], @people[Int(model.Person.max)])
+      terms = hiring(@colleague(hire.person()), @colleague(:max))
       expect @pat.post("/hires", terms).status() == 201
       @plain.start_again(hire.person())
     }
     :set_technician(person, is_technician) => {
       teams = if is_technician { `{"teams":["it"]}` } else { `{"teams":[]}` }
-      expect @pat.patch("/people/{@people[Int(person)].id}", teams).status() == 200
+      expect @pat.patch("/people/{@colleague(person).id}", teams).status() == 200
       @plain.set_technician(person, is_technician)
     }
     :wait(hours) => {
@@ -1973,7 +1980,7 @@ fn names_of(ids: [model.Id]) -> List<Text> { ids.map(id => copy id.name) }
 fn Pair.transfer(edit self, hire: Hire, terms: model.Terms) {
   before = @plain.of(hire.person())
   old_path = before.path()
-  body = json.encode(real_terms(terms, @people[Int(terms.manager)].id))
+  body = json.encode(real_terms(terms, @colleague(terms.manager).id))
   preview = @pat.patch("{@url(hire)}?preview=true", body)
   expect_same_path(@pat.get("{@url(hire)}/path"), before)
 
@@ -2110,11 +2117,11 @@ fn Pair.expect_same(self) {
   listed = @pat.get("/hires")
   for i, hire in Hire.all {
     plain = @plain.of(hire.person())
-    terms = real_terms(plain.terms, @people[Int(plain.terms.manager)].id)
+    terms = real_terms(plain.terms, @colleague(plain.terms.manager).id)
     expect json.decode<hires.Terms>(listed.json_at("hires.{i}")) == terms
-    expect_same_path(@client(hire.person()).get("{@url(hire)}/path"), plain)
-    expect_same_plan(@client(hire.person()).get("{@url(hire)}/plan"), plain)
-    outlook = @client(plain.terms.manager).get("{@url(hire)}/outlook")
+    expect_same_path(@colleague(hire.person()).get("{@url(hire)}/path"), plain)
+    expect_same_plan(@colleague(hire.person()).get("{@url(hire)}/plan"), plain)
+    outlook = @colleague(plain.terms.manager).get("{@url(hire)}/outlook")
     expect_same_outlook(outlook, listed.text_at("hires.{i}.ready_on"), plain)
     expect json.decode<List<Text>>(outlook.json_at("nobody_can_do"))
       == names_of(@plain.nobody_can_do(hire.person()))
@@ -2129,11 +2136,11 @@ fn Pair.expect_same(self) {
 
   for person in model.Person.all {
     parts = @plain.queue(person)
-    expect_same_queue(@client(person).get("/work"), parts)
+    expect_same_queue(@colleague(person).get("/work"), parts)
     if parts.size < 2 { continue }
 
     // A short page makes the server drop parts as it goes.
-    second = @client(person).get("/work?skip=1&limit=1")
+    second = @colleague(person).get("/work?skip=1&limit=1")
     expect_same_queue(second, parts[1..2])
     expect second.int_at("total") == parts.size
   }

@@ -8,9 +8,18 @@ import ./names { Name }
 // Pat is the first of personnel.
 pub const server_settings: List<Text> = ["ADMIN_NAME=pat", "ADMIN_PASSWORD=secret words of pat"]
 
-pub fn log_in(name: Str) -> TestClient {
-  as_user(name)
-    .with_login(anonymous().post("/login", "name={name}&password=secret+words+of+{name}", :form))
+// Someone who has joined and logged in, and the requests that they can send.
+pub data Colleague { id: Text, client: TestClient }
+
+pub fn Colleague.get(self, url: Str) -> Reply { @client.get(url) }
+pub fn Colleague.post(self, url: Str, body: Str) -> Reply { @client.post(url, body) }
+pub fn Colleague.put(self, url: Str, body: Str) -> Reply { @client.put(url, body) }
+pub fn Colleague.patch(self, url: Str, body: Str) -> Reply { @client.patch(url, body) }
+pub fn Colleague.delete(self, url: Str) -> Reply { @client.delete(url) }
+
+pub fn log_in(name: Str) -> Colleague {
+  reply = anonymous().post("/login", "name={name}&password=secret+words+of+{name}", :form)
+  Colleague { id: reply.text_at("id"), client: as_user(name).with_login(reply) }
 }
 
 pub fn join(name: Str, code: Str) -> Reply {
@@ -18,16 +27,13 @@ pub fn join(name: Str, code: Str) -> Reply {
   anonymous().post("/join", body)
 }
 
-// Someone who has joined and logged in.
-pub data Colleague { id: Text, client: TestClient }
-
-pub fn new_colleague(personnel: TestClient, name: Str, teams: List<Text> = []) -> Colleague {
+pub fn new_colleague(personnel: Colleague, name: Str, teams: List<Text> = []) -> Colleague {
   invited = personnel.post("/people", json.object().put("name", name).put("teams", teams).finish())
   expect join(name, invited.text_at("code")).status() == 204
-  Colleague { id: invited.text_at("id"), client: log_in(name) }
+  log_in(name)
 }
 
-pub fn save_task(personnel: TestClient, id: Str, task: Task, restore: Bool = false) -> Reply {
+pub fn save_task(personnel: Colleague, id: Str, task: Task, restore: Bool = false) -> Reply {
   query = if restore { "?restore=true" } else { "" }
   personnel.put("/tasks/{id}{query}", json.encode(task))
 }
@@ -42,7 +48,7 @@ pub fn hiring(hire: Colleague, manager: Colleague) -> Text {
 
 // Pat is personnel, Ann is the hire, Max is her manager and Tess is on the team "it". `hire` is the
 // path of Ann's onboarding.
-pub data Office { pat: TestClient, ann: Colleague, max: Colleague, tess: Colleague, hire: Text }
+pub data Office { pat: Colleague, ann: Colleague, max: Colleague, tess: Colleague, hire: Text }
 
 pub fn open_office(tasks: [(Name, Task)] = []) -> Office {
   pat = log_in("pat")
@@ -52,28 +58,29 @@ pub fn open_office(tasks: [(Name, Task)] = []) -> Office {
   Office { pat, ann, max, tess: new_colleague(pat, "tess", ["it"]), hire: "/hires/{ann.id}" }
 }
 
-// What people do to Ann's onboarding.
+// What people do to Ann's onboarding. Each takes who does it, and returns the reply.
 
 pub fn Office.finish(self, who: Colleague, id: Str) -> Reply {
-  who.client.put("{@hire}/tasks/{id}/done", "")
+  who.put("{@hire}/tasks/{id}/done", "")
 }
 
 pub fn Office.take_back(self, who: Colleague, id: Str) -> Reply {
-  who.client.delete("{@hire}/tasks/{id}/done")
+  who.delete("{@hire}/tasks/{id}/done")
 }
 
-pub fn Office.log_time(self, who: Colleague, id: Str, minutes: Int) -> Int {
-  body = json.object().put("minutes_today", minutes).finish()
-  who.client.put("{@hire}/tasks/{id}/time", body).status()
+pub fn Office.log_time(self, who: Colleague, id: Str, minutes: Int) -> Reply {
+  who.put("{@hire}/tasks/{id}/time", json.object().put("minutes_today", minutes).finish())
 }
 
-pub fn Office.correct(self, who: TestClient, id: Str, date: Str, minutes: Int) -> Reply {
+pub fn Office.correct(self, who: Colleague, id: Str, date: Str, minutes: Int) -> Reply {
   who.put("{@hire}/tasks/{id}/time/{date}", json.object().put("minutes", minutes).finish())
 }
 
-pub fn Office.take_off(self, date: Str) {
-  expect @ann.client.put("{@hire}/days/{date}", `{"minutes":0}`).status() == 204
+pub fn Office.set_day(self, who: Colleague, date: Str, minutes: Int) -> Reply {
+  who.put("{@hire}/days/{date}", json.object().put("minutes", minutes).finish())
 }
+
+// What Pat does. Each returns the reply too, and `move` and `change_person` have to succeed.
 
 pub fn Office.move(self, changes: Str) -> Reply {
   reply = @pat.patch(@hire, changes)
@@ -91,24 +98,26 @@ pub fn Office.rename(self, field: Str, from: Str, to: Str) -> Reply {
   @pat.post("/renames", renaming(field, from, to))
 }
 
-pub fn Office.change(self, person: Colleague, changes: Str) {
-  expect @pat.patch("/people/{person.id}", changes).status() == 200
+pub fn Office.change_person(self, person: Colleague, changes: Str) -> Reply {
+  reply = @pat.patch("/people/{person.id}", changes)
+  expect reply.status() == 200
+  reply
 }
 
-// What they see of it.
+// What they see of Ann's onboarding.
 
 // One field, as JSON, of a task on the hire's path.
 pub fn Office.step(self, id: Str, field: Str) -> Text {
-  path = @ann.client.get("{@hire}/path")
+  path = @ann.get("{@hire}/path")
   at = task_ids(path, "steps").find(id) else panic("the task isn't on the path")
   path.json_at("steps.{at}.{field}")
 }
 
-pub fn Office.plan(self) -> Reply { @ann.client.get("{@hire}/plan") }
+pub fn Office.plan(self) -> Reply { @ann.get("{@hire}/plan") }
 
 pub fn Office.spent(self) -> Int { @plan().int_at("minutes_spent") }
 
-pub fn Office.outlook(self) -> Reply { @max.client.get("{@hire}/outlook") }
+pub fn Office.outlook(self) -> Reply { @max.get("{@hire}/outlook") }
 
 // The ready date, the chain and what ties with it.
 pub fn Office.hold_ups(self) -> (Text, List<Text>, List<Text>) {
@@ -131,7 +140,7 @@ pub fn Office.chain(self) -> List<Text> {
 // Every reply that shows a job, site or contract, or depends on Ann's.
 pub fn Office.all_shown(self) -> Text {
   urls: List<Text> = ["/hires", "/tasks", @hire, "{@hire}/path", "{@hire}/plan", "{@hire}/outlook"]
-  urls.map(url => @pat.get(url).body).join("\n") + @tess.client.get("/work").body
+  urls.map(url => @pat.get(url).body).join("\n") + @tess.get("/work").body
 }
 
 // Reading replies.
