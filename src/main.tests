@@ -377,26 +377,26 @@ test "a hire needs a manager, some minutes, a real time zone and a sensible star
 
 test "special days are set and cleared by those who can see the hire" {
   with_server(() => {
-    Office { ann, max, tess, hire, .. } = open_office()
-    expect tess.put("{hire}/days/2027-03-02", `{"minutes":0}`).status() == 404
-    expect max.put("{hire}/days/2027-03-02", `{"minutes":0}`).status() == 204
-    expect ann.put("{hire}/days/2027-03-03", `{"minutes":45}`).status() == 204
-    expect max.delete("{hire}/days/2027-03-02").status() == 204
-    expect ann.get(hire).json_at("special_days") == `{"2027-03-03":45}`
+    at = open_office()
+    expect at.set_day(at.tess, "2027-03-02", 0).status() == 404
+    expect at.set_day(at.max, "2027-03-02", 0).status() == 204
+    expect at.set_day(at.ann, "2027-03-03", 45).status() == 204
+    expect at.max.delete("{at.hire}/days/2027-03-02").status() == 204
+    expect at.ann.get(at.hire).json_at("special_days") == `{"2027-03-03":45}`
   })
 }
 
 test "a hire has at most 1,000 special days, which can still be changed" {
   set_time_limit(120s)
   with_server(() => {
-    Office { ann, hire, .. } = open_office()
+    at = open_office()
     for ahead in 0..1_000 {
-      expect ann.put("{hire}/days/{date_of(ahead)}", `{"minutes":0}`).status() == 204
+      expect at.set_day(at.ann, "{date_of(ahead)}", 0).status() == 204
     }
 
-    one_more = ann.put("{hire}/days/{date_of(1_000)}", `{"minutes":0}`)
+    one_more = at.set_day(at.ann, "{date_of(1_000)}", 0)
     expect one_more.text_at("error") == "too_many_days"
-    expect ann.put("{hire}/days/{date_of(0)}", `{"minutes":30}`).status() == 204
+    expect at.set_day(at.ann, "{date_of(0)}", 30).status() == 204
   })
 }
 
@@ -418,10 +418,10 @@ test "only whoever is responsible finishes a task" {
   with_server(() => {
     at = open_office(hospital())
     stranger = new_colleague(at.pat, "sid", ["facilities"])
-    _ = at.pat.patch("/people/{at.ann.id}", `{"teams":["it"]}`)
+    _ = at.change_person(at.ann, `{"teams":["it"]}`)
 
     for (id, responsible) in [("laptop", at.tess), ("welcome", at.max), ("safety", at.ann)] {
-      expect at.pat.put("{at.hire}/tasks/{id}/done", "").status() == 403
+      expect at.finish(at.pat, id).status() == 403
       for (other, status) in [(at.ann, 403), (at.max, 403), (at.tess, 404), (stranger, 404)] {
         if other.id != responsible.id { expect at.finish(other, id).status() == status }
       }
@@ -454,7 +454,7 @@ test "a task can't be finished before its prerequisites, and a repeat changes no
 test "a refusal names a prerequisite once, though the task lists it twice" {
   with_server(() => {
     at = open_office([("records", task()), ("quiz", task(after: ["records", "records"]))])
-    logged = at.ann.put("{at.hire}/tasks/quiz/time", `{"minutes_today":5}`)
+    logged = at.log_time(at.ann, "quiz", 5)
     for early in [at.finish(at.ann, "quiz"), logged] {
       expect early.status() == 409 and early.text_at("error") == "blocked"
       expect early.json_at("tasks") == `["records"]`
@@ -472,7 +472,7 @@ test "each kind of refusal names a task once, however the prerequisites are list
 
     at = open_office([("a", task()), ("b", task()), ("quiz", task(after: listed))])
     expect_named(at.finish(at.ann, "quiz"), "blocked", listed)
-    logged = at.ann.put("{at.hire}/tasks/quiz/time", `{"minutes_today":5}`)
+    logged = at.log_time(at.ann, "quiz", 5)
     expect_named(logged, "blocked", listed)
 
     first = listed[0]
@@ -482,7 +482,7 @@ test "each kind of refusal names a task once, however the prerequisites are list
 
     for id in listed { _ = at.finish(at.ann, id) }
     _ = at.finish(at.ann, "quiz")
-    expect_named(at.pat.delete("{at.hire}/tasks/{first}/done"), "still_needed", ["quiz"])
+    expect_named(at.take_back(at.pat, first), "still_needed", ["quiz"])
   })
 }
 
@@ -497,14 +497,12 @@ test "a new prerequisite of a finished task is still to do, but doesn't block wh
     expect task_ids(at.plan(), "tasks") == ["tour"] and at.finish(at.ann, "tour").status() == 204
 
     // Ann isn't ready without it.
-    outlook = at.max.get("{at.hire}/outlook")
+    outlook = at.outlook()
     expect outlook.text_at("ready_on") == "2027-03-03"
       and task_ids(outlook, "held_up_by") == ["badge"]
 
     // Once the finished work is taken back, the new prerequisite binds it.
-    for id in ["tour", "safety"] {
-      expect at.pat.delete("{at.hire}/tasks/{id}/done").status() == 204
-    }
+    for id in ["tour", "safety"] { expect at.take_back(at.pat, id).status() == 204 }
 
     expect at.finish(at.ann, "safety").json_at("tasks") == `["badge"]`
   })
@@ -514,12 +512,12 @@ test "a task that was finished by mistake is reopened, unless finished work rest
   with_server(() => {
     at = open_office(hospital())
     for id in ["safety", "leeds-tour"] { _ = at.finish(at.ann, id) }
-    resting = at.ann.delete("{at.hire}/tasks/safety/done")
+    resting = at.take_back(at.ann, "safety")
     expect resting.status() == 409 and resting.json_at("tasks") == `["leeds-tour"]`
 
-    expect at.max.delete("{at.hire}/tasks/leeds-tour/done").status() == 403
-    expect at.pat.delete("{at.hire}/tasks/leeds-tour/done").status() == 204
-    expect at.ann.delete("{at.hire}/tasks/safety/done").status() == 204
+    expect at.take_back(at.max, "leeds-tour").status() == 403
+    expect at.take_back(at.pat, "leeds-tour").status() == 204
+    expect at.take_back(at.ann, "safety").status() == 204
     expect at.step("leeds-tour", "status") == `"blocked"`
   })
 }
@@ -532,7 +530,7 @@ test "a task isn't finished while its prerequisite is being reopened" {
       if i == 0 {
         at.finish(at.ann, "leeds-tour").status()
       } else {
-        at.pat.delete("{at.hire}/tasks/safety/done").status()
+        at.take_back(at.pat, "safety").status()
       }
     }))
 
@@ -546,7 +544,7 @@ test "a transfer rebuilds the path, and keeps the finished work that still appli
     for id in ["safety", "leeds-tour", "handbook"] { _ = at.finish(at.ann, id) }
     expect at.max.patch(at.hire, `{"site":"york"}`).status() == 403
 
-    moved = at.pat.patch(at.hire, `{"site":"york"}`)
+    moved = at.move(`{"site":"york"}`)
     expect moved.text_at("site") == "york" and moved.text_at("job") == "nurse"
     expect moved.json_at("added") == `["york-tour"]`
       and moved.json_at("dropped") == `["leeds-tour"]`
@@ -555,7 +553,7 @@ test "a transfer rebuilds the path, and keeps the finished work that still appli
       and at.step("york-tour", "status") == `"open"`
 
     // Work that left the path counts again if its task comes back.
-    _ = at.pat.patch(at.hire, `{"site":"leeds"}`)
+    _ = at.move(`{"site":"leeds"}`)
     expect at.step("leeds-tour", "status") == `"finished"`
   })
 }
@@ -563,11 +561,11 @@ test "a transfer rebuilds the path, and keeps the finished work that still appli
 test "a new start date moves the due dates, and a new manager takes over from the old" {
   with_server(() => {
     at = open_office(hospital())
-    _ = at.pat.patch(at.hire, `{"start":"2027-03-15"}`)
+    _ = at.move(`{"start":"2027-03-15"}`)
     expect at.step("records", "due") == `"2027-03-19"`
 
     expect at.pat.patch(at.hire, json.object().put("manager", at.ann.id).finish()).status() == 400
-    expect at.pat.patch(at.hire, json.object().put("manager", at.tess.id).finish()).status() == 200
+    _ = at.move(json.object().put("manager", at.tess.id).finish())
     expect at.max.get(at.hire).status() == 404 and at.finish(at.max, "welcome").status() == 404
     expect at.finish(at.tess, "welcome").status() == 204
   })
@@ -626,12 +624,11 @@ test "a hire gets a day's worth of tasks, and first those that unblock urgent wo
     // The technician's hour isn't the hire's.
     _ = at.finish(at.tess, "laptop")
     _ = at.finish(at.ann, "safety")
-    expect at.plan().int_at("minutes_spent") == 45
-      and task_ids(at.plan(), "tasks") == ["leeds-tour"]
+    expect at.spent() == 45 and task_ids(at.plan(), "tasks") == ["leeds-tour"]
 
     wait(day)
     expect task_ids(at.plan(), "tasks") == ["leeds-tour", "records"]
-    _ = at.max.put("{at.hire}/days/2027-03-02", `{"minutes":100}`)
+    _ = at.set_day(at.max, "2027-03-02", 100)
     expect task_ids(at.plan(), "tasks") == ["leeds-tour", "handbook"]
   })
 }
@@ -640,8 +637,8 @@ test "a transfer doesn't give back the minutes that were spent on a dropped task
   with_server(() => {
     at = open_office(hospital())
     for id in ["safety", "leeds-tour"] { _ = at.finish(at.ann, id) }
-    _ = at.pat.patch(at.hire, `{"site":"york"}`)
-    expect at.plan().int_at("minutes_spent") == 75 and task_ids(at.plan(), "tasks") == ["york-tour"]
+    _ = at.move(`{"site":"york"}`)
+    expect at.spent() == 75 and task_ids(at.plan(), "tasks") == ["york-tour"]
   })
 }
 
@@ -665,8 +662,7 @@ test "a long task is offered in parts, and logged time counts toward it and the 
     expect at.plan().int_at("tasks.0.minutes") == 1
 
     _ = at.finish(at.ann, "course")
-    expect at.plan().int_at("minutes_spent") == 71
-      and at.log_time(at.ann, "course", 5).status() == 409
+    expect at.spent() == 71 and at.log_time(at.ann, "course", 5).status() == 409
   })
 }
 
@@ -691,32 +687,31 @@ test "time is logged only by the hire, on an open task of their own" {
       and at.log_time(at.ann, "welcome", 5).status() == 403
     expect at.log_time(at.max, "safety", 5).status() == 403
       and at.log_time(at.max, "welcome", 5).status() == 409
-    expect at.plan().int_at("minutes_spent") == 0
+    expect at.spent() == 0
   })
 }
 
 test "the manager sees the ready date, what holds it up and what will be late" {
   with_server(() => {
     at = open_office(hospital())
-    url = "{at.hire}/outlook"
-    expect at.tess.get(url).status() == 404
+    expect at.tess.get("{at.hire}/outlook").status() == 404
 
     // The tour and then the records each leave too little of a day for the handbook.
-    expect at.max.get(url).text_at("ready_on") == "2027-03-03"
-    expect at.max.get(url).int_at("late.size") == 0
+    expect at.outlook().text_at("ready_on") == "2027-03-03"
+    expect at.outlook().int_at("late.size") == 0
 
     // A week later, only the technician's part and what waits for it are left.
     for id in ["safety", "leeds-tour", "handbook"] { _ = at.finish(at.ann, id) }
     _ = at.finish(at.max, "welcome")
     wait(7 * day)
-    stuck = at.max.get(url)
+    stuck = at.outlook()
     expect stuck.text_at("ready_on") == "2027-03-09" and stuck.int_at("tasks_left") == 2
     expect task_ids(stuck, "held_up_by") == ["laptop", "records"]
     expect stuck.text_at("held_up_by.0.responsible.team") == "it"
     expect task_ids(stuck, "late") == ["records"]
 
-    _ = at.pat.patch(at.hire, `{"start":"2027-03-22"}`)
-    expect at.max.get(url).json_at("waits_for_start") == "true"
+    _ = at.move(`{"start":"2027-03-22"}`)
+    expect at.outlook().json_at("waits_for_start") == "true"
     expect at.max.get("/hires").text_at("hires.0.ready_on") == "2027-03-22"
   })
 }
@@ -730,7 +725,7 @@ test "a long course doesn't make the outlook put off urgent work that opens duri
       ("form", task(10, ["photo"], due_day: 0)),
       ("clearance", task(1_440, ["form"], responsible: :team("it"))),
     ])
-    outlook = at.max.get("{at.hire}/outlook")
+    outlook = at.outlook()
 
     // Ann asks again after each task, and so has all three done on her first day.
     for id in ["contract", "photo", "form"] {
@@ -746,10 +741,10 @@ test "work beyond the horizon leaves no ready date, and whatever is due after it
     at = open_office([("degree", task(100_000)), ("exam", task(1, ["degree"], due_day: 1_825))])
 
     // The days that a change leaves out keep their minutes.
-    changed = at.pat.patch(at.hire, `{"week":{"tue":0,"wed":0,"thu":0,"fri":0}}`)
+    changed = at.move(`{"week":{"tue":0,"wed":0,"thu":0,"fri":0}}`)
     expect changed.int_at("week.mon") == 120 and not changed.contains("ready_on")
 
-    outlook = at.max.get("{at.hire}/outlook")
+    outlook = at.outlook()
     expect not outlook.contains("ready_on") and not outlook.contains("projected")
     expect task_ids(outlook, "held_up_by") == ["degree"] and task_ids(outlook, "late") == ["exam"]
   })
@@ -868,7 +863,7 @@ test "logged minutes hold a deleted id, even off the path, but not once they're 
   with_server(() => {
     at = open_office([("tour", task(30, audience: [Group { site: "leeds" }]))])
     for logged in [20, minutes] { expect at.log_time(at.ann, "tour", logged).status() == 204 }
-    _ = at.pat.patch(at.hire, `{"site":"york"}`)
+    _ = at.move(`{"site":"york"}`)
     _ = at.pat.delete("/tasks/tour")
     expect save_task(at.pat, "tour", task(30)).status() == if minutes == 0 { 201 } else { 409 }
 
@@ -1012,7 +1007,7 @@ test "corrections of two days at once are both kept, and a finish counts those b
       expect (statuses[i], logged.get("{date_of(i - 4)}")) is (204, some(_)) | (409, none)
     }
 
-    expect statuses[2] == 204 and at.plan().int_at("minutes_spent") == 600 - logged.values().sum()
+    expect statuses[2] == 204 and at.spent() == 600 - logged.values().sum()
   })
 }
 
@@ -1027,7 +1022,7 @@ fn seventh_week(tasks: [(Name, Task)]) -> Office {
 test "a finish at another site still uses up the day, and outlasts a redo that's taken back" {
   with_server(() => {
     at = seventh_week([("exits", exits), ("gdpr", gdpr)])
-    _ = at.max.put("{at.hire}/days/2027-03-01", `{"minutes":100}`)
+    _ = at.set_day(at.max, "2027-03-01", 100)
     _ = at.finish(at.ann, "exits")
     _ = at.move(`{"site":"york"}`)
     expect at.spent() == 60 and task_ids(at.plan(), "tasks") == ["gdpr"]
@@ -1831,12 +1826,12 @@ test "a technician can't tell how the rest of an onboarding is going" {
   two_worlds.run(with_server, worlds => {
     at = open_office(hospital())
     _ = worlds.secretly(owner: at.ann.client, outsiders: [at.tess.client], () => {
-      _ = at.ann.put("{at.hire}/days/2027-03-02", `{"minutes":0}`)
+      _ = at.set_day(at.ann, "2027-03-02", 0)
       _ = at.log_time(at.ann, "handbook", 10)
       _ = at.correct(at.ann, "handbook", "2027-02-26", 20)
       _ = at.finish(at.max, "welcome")
-      _ = at.pat.patch(at.hire, `{"contract":"permanent","week":{"mon":60}}`)
-      _ = at.pat.patch(at.hire, `{"time_zone":"Pacific/Honolulu"}`)
+      _ = at.move(`{"contract":"permanent","week":{"mon":60}}`)
+      _ = at.move(`{"time_zone":"Pacific/Honolulu"}`)
       at.finish(at.ann, "safety")
     })
 
@@ -1844,7 +1839,7 @@ test "a technician can't tell how the rest of an onboarding is going" {
       _ = at.log_time(at.tess, id, 5)
       _ = at.correct(at.tess, id, "2027-03-01", 5)
       _ = at.finish(at.tess, id)
-      _ = at.tess.delete("{at.hire}/tasks/{id}/done")
+      _ = at.take_back(at.tess, id)
     }
   }, except: sent_in_the_scene)
 }
