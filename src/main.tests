@@ -13,8 +13,8 @@ import ./model_inputs {
 }
 import ./names { Name }
 import ./office {
-  Colleague, expect_bad_field, expect_named, hiring, join, log_in, new_colleague, Office,
-  open_office, renaming, save_task, task_ids,
+  Colleague, expect_bad_field, expect_named, hiring, join, log_in, new_colleague, Office, Offer,
+  on_friday, open_office, renaming, save_task, second_week, seventh_week, sixth_week, task_ids,
 }
 import ./samples { exits, gdpr, hospital, task }
 
@@ -593,7 +593,7 @@ test "managers and technicians see their open parts, with the most urgent first"
     desk = task(after: ["welcome"], responsible: :team("it"))
     at = open_office(hospital() + [("desk", desk)])
     bo = new_colleague(at.pat, "bo")
-    _ = at.pat.post("/hires", hiring(bo, at.tess).replace("2027-03-01", "2027-02-22"))
+    _ = at.pat.post("/hires", hiring(bo, at.tess, Offer { start: "2027-02-22" }))
     expect task_ids(at.max.get("/work"), "work") == ["welcome"]
     expect at.ann.get("/work").int_at("total") == 0
 
@@ -750,20 +750,12 @@ test "work beyond the horizon leaves no ready date, and whatever is due after it
   })
 }
 
-// Today is Monday 1 March. Ann started a week ago, and has four hours on each weekday.
-fn second_week(tasks: [(Name, Task)] = []) -> Office {
-  at = open_office(tasks)
-  terms = `{"start":"2027-02-22","week":{"mon":240,"tue":240,"wed":240,"thu":240,"fri":240}}`
-  expect at.pat.patch(at.hire, terms).status() == 200
-  at
-}
-
 test "the manager hears of the badge that ties with the laptop, until it no longer does" {
   with_server(() => {
-    at = second_week([
-      ("laptop", task(60, responsible: :team("it"))),
-      ("badge", task(60, responsible: :manager)),
-    ])
+    at = open_office(
+      [("laptop", task(60, responsible: :team("it"))), ("badge", task(60, responsible: :manager))],
+      second_week,
+    )
     expect at.hold_ups() == ("2027-03-01", ["laptop"], ["badge"])
 
     _ = save_task(at.pat, "records", task(60, ["laptop", "badge"]))
@@ -776,13 +768,16 @@ test "the manager hears of the badge that ties with the laptop, until it no long
 
 test "the manager hears of what a tied task waits for, in the order of their days" {
   with_server(() => {
-    at = second_week([
-      ("order", task(30, responsible: :manager)),
-      ("photo", task(10)),
-      ("laptop", task(60, ["order"], responsible: :team("it"))),
-      ("badge", task(60, ["photo"], responsible: :manager)),
-      ("records", task(60, ["laptop", "badge"])),
-    ])
+    at = open_office(
+      [
+        ("order", task(30, responsible: :manager)),
+        ("photo", task(10)),
+        ("laptop", task(60, ["order"], responsible: :team("it"))),
+        ("badge", task(60, ["photo"], responsible: :manager)),
+        ("records", task(60, ["laptop", "badge"])),
+      ],
+      second_week,
+    )
     expect at.hold_ups() == ("2027-03-03", ["order", "laptop", "records"], ["photo", "badge"])
     expect at.outlook().json_at("also_held_up_by.0")
       == `{"task":"photo","title":"A task","responsible":"hire","status":"open","projected":"2027-03-01"}`
@@ -790,15 +785,12 @@ test "the manager hears of what a tied task waits for, in the order of their day
   })
 }
 
-// Today is Monday 1 March. Ann started 42 days ago and has two hours on each weekday. Her records
-// need the laptop.
+// Ann started 42 days ago and has two hours on each weekday. Her records need the laptop.
 fn needing_a_laptop() -> Office {
-  at = open_office([
-    ("laptop", task(60, responsible: :team("it"))),
-    ("records", task(60, ["laptop"])),
-  ])
-  _ = at.move(`{"start":"2027-01-18"}`)
-  at
+  open_office(
+    [("laptop", task(60, responsible: :team("it"))), ("records", task(60, ["laptop"]))],
+    Offer { start: "2027-01-18", minutes: 120 },
+  )
 }
 
 test "colleagues who finish while a hire is on leave don't hold them up" {
@@ -839,7 +831,7 @@ test "a hire who has spent all of today's minutes isn't waiting today" {
 
 test "a deleted task's id is refused while it has work, unless personnel restore that" {
   with_server(() => {
-    at = second_week([("safety", task())])
+    at = open_office([("safety", task())], second_week)
     _ = at.finish(at.ann, "safety")
     expect at.pat.delete("/tasks/safety").status() == 204
 
@@ -903,7 +895,7 @@ fn expect_undoable(at: Office, ids: Str) {
 
 test "a task that nobody can do is accepted and projected, but is flagged" {
   with_server(() => {
-    at = second_week()
+    at = open_office(offer: second_week)
     saved = save_task(at.pat, "keys", task(30, responsible: :team("facilites")))
     expect saved.status() == 201 and saved.json_at("team_is_empty") == "true"
     expect_undoable(at, `["keys"]`)
@@ -946,7 +938,7 @@ test "someone who is put on a team twice is on it until they're taken off" {
 
 test "a hire puts right the time that they logged on an earlier day" {
   with_server(() => {
-    at = second_week([("course", task(600))])
+    at = open_office([("course", task(600))], second_week)
     expect at.correct(at.ann, "course", "2027-02-26", 500).status() == 204
     expect at.plan().int_at("tasks.0.minutes") == 100
 
@@ -960,11 +952,14 @@ test "a hire puts right the time that they logged on an earlier day" {
 
 test "time is corrected only by the hire, up to 60 days back, on an open task of their own" {
   with_server(() => {
-    at = second_week([
-      ("course", task(600)),
-      ("exam", task(after: ["course"])),
-      ("welcome", task(responsible: :manager)),
-    ])
+    at = open_office(
+      [
+        ("course", task(600)),
+        ("exam", task(after: ["course"])),
+        ("welcome", task(responsible: :manager)),
+      ],
+      second_week,
+    )
     ann = at.ann
     for date in ["{date_of(1)}", "{date_of(-61)}", "9999-12-31", "2027-02-30", "friday"] {
       refused = at.correct(ann, "course", date, 50)
@@ -996,7 +991,7 @@ test "time is corrected only by the hire, up to 60 days back, on an open task of
 
 test "corrections of two days at once are both kept, and a finish counts those before it" {
   with_server(() => {
-    at = second_week([("course", task(600))])
+    at = open_office([("course", task(600))], second_week)
     statuses = simulate(only: [], () => tasks.map_index(3, i => {
       if i == 2 { return at.finish(at.ann, "course").status() }
       at.correct(at.ann, "course", "{date_of(i - 4)}", 100 + i).status()
@@ -1011,17 +1006,9 @@ test "corrections of two days at once are both kept, and a finish counts those b
   })
 }
 
-// Today is Monday 1 March. Ann is a nurse in Leeds who started 42 days ago, and has four hours on
-// each weekday.
-fn seventh_week(tasks: [(Name, Task)]) -> Office {
-  at = second_week(tasks)
-  _ = at.move(`{"start":"2027-01-18"}`)
-  at
-}
-
 test "a finish at another site still uses up the day, and outlasts a redo that's taken back" {
   with_server(() => {
-    at = seventh_week([("exits", exits), ("gdpr", gdpr)])
+    at = open_office([("exits", exits), ("gdpr", gdpr)], seventh_week)
     _ = at.set_day(at.max, "2027-03-01", 100)
     _ = at.finish(at.ann, "exits")
     _ = at.move(`{"site":"york"}`)
@@ -1038,13 +1025,16 @@ test "a finish at another site still uses up the day, and outlasts a redo that's
 
 test "a task to redo blocks only unfinished work, and only newer work stops its taking back" {
   with_server(() => {
-    at = seventh_week([
-      ("exits", exits),
-      ("gdpr", gdpr),
-      ("records", task(after: ["exits"])),
-      ("ward", task(after: ["exits"])),
-      ("quiz", task(after: ["records"])),
-    ])
+    at = open_office(
+      [
+        ("exits", exits),
+        ("gdpr", gdpr),
+        ("records", task(after: ["exits"])),
+        ("ward", task(after: ["exits"])),
+        ("quiz", task(after: ["records"])),
+      ],
+      seventh_week,
+    )
     for id in ["exits", "records"] { _ = at.finish(at.ann, id) }
     _ = at.move(`{"site":"york"}`)
     expect at.step("records", "status") == `"finished"` and at.step("quiz", "status") == `"open"`
@@ -1062,21 +1052,11 @@ test "a task to redo blocks only unfinished work, and only newer work stops its 
   })
 }
 
-// Does some of the work on Friday 5 March, and goes on to Monday 8 March, which is 42 days after
-// Ann's start.
-fn after_friday(tasks: [(Name, Task)], on_friday: fn(Office)) -> Office {
-  at = second_week(tasks)
-  _ = at.move(`{"start":"2027-01-25"}`)
-  wait(4 * day)
-  on_friday(at)
-  wait(3 * day)
-  at
-}
-
 test "an edit of what a task is once per reopens it, or lets the last of its finishes stand" {
   with_server(() => {
     tour = task(60, responsible: :manager)
-    at = after_friday([("tour", tour)], it => _ = it.finish(it.max, "tour"))
+    at = open_office([("tour", tour)], sixth_week)
+    on_friday(() => _ = at.finish(at.max, "tour"))
     expect at.move(`{"site":"york"}`).json_at("kept") == `["tour"]`
 
     _ = save_task(at.pat, "tour", Task { ..tour, once_per: [:site] })
@@ -1098,7 +1078,7 @@ test "an edit of what a task is once per reopens it, or lets the last of its fin
 
 test "earlier finishes are shown oldest first, and outlast a kill" {
   with_server(() => {
-    at = seventh_week([("exits", exits)])
+    at = open_office([("exits", exits)], seventh_week)
     for site in ["york", "hull", "leeds"] {
       expect at.finish(at.ann, "exits").status() == 204
       _ = at.move(json.object().put("site", site).finish())
@@ -1115,15 +1095,16 @@ test "earlier finishes are shown oldest first, and outlast a kill" {
 test "a new job's tasks are due from the day of the move, unless a new start date is later" {
   with_server(() => {
     midwives = [Group { job: "midwife" }]
-    at = after_friday(
+    at = open_office(
       [
         ("exits", exits),
         ("gdpr", gdpr),
         ("badge", task(60, audience: midwives, responsible: :team("it"), due_day: -3)),
         ("births", task(60, audience: midwives, due_day: 7)),
       ],
-      it => _ = it.finish(it.ann, "exits"),
+      sixth_week,
     )
+    on_friday(() => _ = at.finish(at.ann, "exits"))
     _ = at.move(`{"job":"midwife"}`)
     expect at.step("badge", "due") == `"2027-03-08"`
     expect at.tess.get("/work").text_at("work.0.needed_by") == "2027-03-08"
@@ -1138,7 +1119,7 @@ test "a new job's tasks are due from the day of the move, unless a new start dat
 
 test "a clock restarts on the date in the new time zone, and only for a move that touches it" {
   with_server(() => {
-    at = seventh_week([("exits", task(once_per: [:site]))])
+    at = open_office([("exits", task(once_per: [:site]))], seventh_week)
     _ = at.move(`{"site":"maui","time_zone":"Pacific/Honolulu"}`)
     expect not at.ann.get("{at.hire}/path").contains(`"due"`)
 
@@ -1158,7 +1139,7 @@ test "a clock restarts on the date in the new time zone, and only for a move tha
 test "only a change of what a task is once per has it redone, and its work still holds its id" {
   with_server(() => {
     rota = task(30, once_per: [:job, :site])
-    at = seventh_week([("rota", rota)])
+    at = open_office([("rota", rota)], seventh_week)
     _ = at.finish(at.ann, "rota")
     others: List<Text> = [
       `{"contract":"permanent"}`,
@@ -1177,11 +1158,14 @@ test "only a change of what a task is once per has it redone, and its work still
 
 test "what's to be redone is sorted by id, and is only on the new path" {
   with_server(() => {
-    at = seventh_week([
-      ("walk", exits),
-      ("drill", Task { ..exits, prerequisites: ["walk"] }),
-      ("parking", Task { ..exits, audience: [Group { site: "leeds" }] }),
-    ])
+    at = open_office(
+      [
+        ("walk", exits),
+        ("drill", Task { ..exits, prerequisites: ["walk"] }),
+        ("parking", Task { ..exits, audience: [Group { site: "leeds" }] }),
+      ],
+      seventh_week,
+    )
     for id in ["walk", "drill", "parking"] { expect at.finish(at.ann, id).status() == 204 }
     expect at.move(`{"site":"york"}`).json_at("redo") == `["drill","walk"]`
   })
@@ -1189,8 +1173,9 @@ test "what's to be redone is sorted by id, and is only on the new path" {
 
 test "a preview says what a move will have redone, and a move back restores the work" {
   with_server(() => {
-    at = after_friday([("exits", exits), ("gdpr", gdpr)], it => {
-      for id in ["exits", "gdpr"] { _ = it.finish(it.ann, id) }
+    at = open_office([("exits", exits), ("gdpr", gdpr)], sixth_week)
+    on_friday(() => {
+      for id in ["exits", "gdpr"] { _ = at.finish(at.ann, id) }
     })
 
     path = at.pat.get("{at.hire}/path").body
@@ -1216,7 +1201,7 @@ test "a preview says what a move will have redone, and a move back restores the 
 
 test "a preview is refused just as the transfer would be" {
   with_server(() => {
-    at = seventh_week([("exits", exits)])
+    at = open_office([("exits", exits)], seventh_week)
     for (who, url, changes, status) in [
       (at.pat, at.hire, `{"time_zone":"Mars/Base"}`, 400),
       (at.pat, at.hire, `{"site":"New York"}`, 400),
@@ -1232,7 +1217,7 @@ test "a preview is refused just as the transfer would be" {
 
 test "a preview that's unclear moves nobody, and one with a key leaves that for the real move" {
   with_server(() => {
-    at = seventh_week([])
+    at = open_office(offer: seventh_week)
     for query in ["preview", "preview=", "preview=maybe", "preview=true&preview=false"] {
       expect at.pat.patch("{at.hire}?{query}", `{"site":"york"}`).status() == 400
     }
@@ -1247,7 +1232,7 @@ test "a preview that's unclear moves nobody, and one with a key leaves that for 
 
 test "a misspelled preview is refused, and moves nobody" {
   with_server(() => {
-    at = seventh_week([("exits", exits)])
+    at = open_office([("exits", exits)], seventh_week)
     for (query, field) in [
       ("previw=true", "previw"),
       ("Preview=true", "Preview"),
@@ -1268,7 +1253,7 @@ test "a misspelled preview is refused, and moves nobody" {
 
 test "a route that has no preview refuses one, and a read ignores what it doesn't know" {
   with_server(() => {
-    at = seventh_week([("exits", exits)])
+    at = open_office([("exits", exits)], seventh_week)
     for refusal in [
       at.pat.delete("{at.hire}?preview=true"),
       at.pat.delete("/tasks/exits?preview=true"),
@@ -1285,7 +1270,7 @@ test "a route that has no preview refuses one, and a read ignores what it doesn'
 
 test "a word that only looks like true or false neither moves a hire nor restores work" {
   with_server(() => {
-    at = seventh_week([("exits", exits)])
+    at = open_office([("exits", exits)], seventh_week)
     for word in ["0", "off", "no", "1", "on", "yes", "TRUE"] {
       expect_bad_field(at.pat.patch("{at.hire}?preview={word}", `{"site":"york"}`), "preview")
     }
@@ -1358,7 +1343,7 @@ test "every write refuses the first parameter that it doesn't take, and no previ
   set_time_limit(120s)
   var rng = random.new(u64(each(0..4)))
   with_server(() => {
-    at = seventh_week([("exits", exits)])
+    at = open_office([("exits", exits)], seventh_week)
     for write in every_write(at) {
       before = at.all_shown() + at.pat.get("/people").body
       for first in parameters {
@@ -1383,7 +1368,7 @@ test "every parameter of a write has to be exactly true or false" {
   var rng = random.new(u64(each(0..2)))
   words: List<Text> = ["true", "false", "yes", "no", "on", "off", "t", "f", "1", "0", "null", ""]
   with_server(() => {
-    at = seventh_week([("exits", exits)])
+    at = open_office([("exits", exits)], seventh_week)
     for write in every_write(at) {
       if write.takes is some(name) {
         before = at.all_shown()
@@ -1423,7 +1408,7 @@ data Refusal is json.Json { message: Text, tasks: List<Text>? }
 test "whichever write is refused, its message has no blank, and its `tasks` are tasks" {
   set_time_limit(120s)
   with_server(() => {
-    at = seventh_week([("exits", exits)])
+    at = open_office([("exits", exits)], seventh_week)
     for write in every_write(at) {
       others = [anonymous(), at.tess.client].map(by => Write { ..write, by })
       for attempt in write.spoiled() + [write, write] + others {
@@ -1442,7 +1427,7 @@ test "whichever write is refused, its message has no blank, and its `tasks` are 
 
 test "a finish that's sent during a move and a preview counts at just one site" {
   with_server(() => {
-    at = seventh_week([("exits", exits)])
+    at = open_office([("exits", exits)], seventh_week)
     replies = simulate(only: [], () => tasks.map_index(3, i => match i {
       0 => at.move(`{"site":"york"}`)
       1 => at.finish(at.ann, "exits")
@@ -1458,7 +1443,7 @@ test "a finish that's sent during a move and a preview counts at just one site" 
 
 test "minutes from another job don't shorten a task that's once per job, but still use up the day" {
   with_server(() => {
-    at = seventh_week([("course", task(600, once_per: [:job]))])
+    at = open_office([("course", task(600, once_per: [:job]))], seventh_week)
     _ = at.correct(at.ann, "course", "2027-02-26", 200)
     _ = at.log_time(at.ann, "course", 40)
     as_nurse = `{"2027-02-26":200,"2027-03-01":40}`
@@ -1479,7 +1464,7 @@ test "minutes from another job don't shorten a task that's once per job, but sti
 
 test "a date's minutes from several positions add up once they apply, and are replaced together" {
   with_server(() => {
-    at = seventh_week([("course", task(6_000, once_per: [:site]))])
+    at = open_office([("course", task(6_000, once_per: [:site]))], seventh_week)
     for site in ["leeds", "york"] {
       _ = at.move(json.object().put("site", site).finish())
       expect at.log_time(at.ann, "course", 1_000).status() == 204
@@ -1500,35 +1485,28 @@ test "a date's minutes from several positions add up once they apply, and are re
   })
 }
 
-// Today is Monday 8 March. Ann is a nurse in Leeds and Bob is a porter in York. Both are permanent,
-// and started 42 days ago. Returns Ann's office, and Bob.
-fn two_sites(on_friday: fn(Office)) -> (Office, Colleague) {
+// Ann is a nurse in Leeds, and Bob is a porter in York. Returns Ann's office, and Bob.
+fn two_sites() -> (Office, Colleague) {
+  anns = Offer { contract: "permanent", start: "2027-01-25", minutes: 240 }
+  bobs = Offer { ..anns, job: "porter", site: "york", minutes: 120 }
   badged: catalog.Audience = [Group { job: "nurse", site: "leeds" }, Group { site: "york" }]
-  at = after_friday(
+  at = open_office(
     [
       ("exits", exits),
       ("parking", task(audience: [Group { site: "leeds" }], due_day: 3)),
       ("badge", task(audience: badged, responsible: :team("it"))),
     ],
-    it => {
-      _ = it.move(`{"contract":"permanent"}`)
-      on_friday(it)
-    },
+    anns,
   )
 
   bob = new_colleague(at.pat, "bob")
-  terms = hiring(bob, at.max)
-    .replace("nurse", "porter")
-    .replace("leeds", "york")
-    .replace(`"temp"`, `"permanent"`)
-    .replace("2027-03-01", "2027-01-25")
-  expect at.pat.post("/hires", terms).status() == 201
+  expect at.pat.post("/hires", hiring(bob, at.max, bobs)).status() == 201
   (at, bob)
 }
 
 test "a rename changes the name wherever it's shown, and restarts no clock" {
   with_server(() => {
-    (at, bob) = two_sites(_ => {})
+    (at, bob) = two_sites()
     before = at.all_shown()
     reply = at.rename("site", "leeds", "leeds-general")
     expect reply.status() == 200 and reply.body == `{"hires":1,"tasks":["badge","parking"]}`
@@ -1554,7 +1532,8 @@ test "a rename changes the name wherever it's shown, and restarts no clock" {
 
 test "a finish outlasts a rename and a kill, and takes the new name" {
   with_server(() => {
-    (at, _) = two_sites(it => _ = it.finish(it.ann, "exits"))
+    (at, _) = two_sites()
+    on_friday(() => _ = at.finish(at.ann, "exits"))
     expect at.rename("site", "leeds", "leeds-general").status() == 200
     kill()
     start([])
@@ -1569,10 +1548,9 @@ test "a finish outlasts a rename and a kill, and takes the new name" {
 
 test "logged minutes outlast a rename of the job that they're for" {
   with_server(() => {
-    (at, _) = two_sites(it => {
-      _ = save_task(it.pat, "course", task(600, once_per: [:job]))
-      expect it.log_time(it.ann, "course", 200).status() == 204
-    })
+    (at, _) = two_sites()
+    _ = save_task(at.pat, "course", task(600, once_per: [:job]))
+    on_friday(() => expect at.log_time(at.ann, "course", 200).status() == 204)
 
     expect at.rename("job", "nurse", "staff-nurse").body == `{"hires":1,"tasks":["badge"]}`
     expect at.step("course", "logged") == `{"2027-03-05":200}`
@@ -1581,7 +1559,7 @@ test "logged minutes outlast a rename of the job that they're for" {
 
 test "a rename leaves the same word in another field, a task's id and text, and a team" {
   with_server(() => {
-    (at, bob) = two_sites(_ => {})
+    (at, bob) = two_sites()
     _ = at.pat.patch("/hires/{bob.id}", `{"contract":"york"}`)
     york = Task { ..task(responsible: :team("york")), title: "york", details: "york" }
     saved = save_task(at.pat, "york", york)
@@ -1595,7 +1573,7 @@ test "a rename leaves the same word in another field, a task's id and text, and 
 
 test "a rename reaches a hire who is disabled, or whose manager is" {
   with_server(() => {
-    (at, bob) = two_sites(_ => {})
+    (at, bob) = two_sites()
     for person in [at.max, bob] { _ = at.change_person(person, `{"is_disabled":true}`) }
     expect at.rename("contract", "permanent", "staff").body == `{"hires":2,"tasks":[]}`
     for hire in [at.ann, bob] {
@@ -1606,7 +1584,7 @@ test "a rename reaches a hire who is disabled, or whose manager is" {
 
 test "a rename's refusals come in order, and change nothing" {
   with_server(() => {
-    (at, _) = two_sites(_ => {})
+    (at, _) = two_sites()
     _ = save_task(at.pat, "ferry", task(audience: [Group { site: "hull" }]))
     before = at.all_shown()
     for field in ["site", "team"] {
@@ -1635,7 +1613,7 @@ test "a rename's refusals come in order, and change nothing" {
 test "a name that only old work has can't be taken, until that's renamed" {
   is_finish = each(true, false)
   with_server(() => {
-    at = seventh_week([("exits", exits)])
+    at = open_office([("exits", exits)], seventh_week)
     if is_finish { _ = at.finish(at.ann, "exits") } else { _ = at.log_time(at.ann, "exits", 20) }
     _ = at.move(`{"site":"york"}`)
     _ = at.pat.delete("/tasks/exits")
@@ -1658,7 +1636,7 @@ test "a name that only old work has can't be taken, until that's renamed" {
 
 test "work that was taken back, or set back to 0, holds no name" {
   with_server(() => {
-    at = seventh_week([("exits", exits)])
+    at = open_office([("exits", exits)], seventh_week)
     for minutes in [20, 0] { expect at.log_time(at.ann, "exits", minutes).status() == 204 }
     _ = at.finish(at.ann, "exits")
     expect at.take_back(at.ann, "exits").status() == 204
@@ -1670,7 +1648,8 @@ test "work that was taken back, or set back to 0, holds no name" {
 
 test "a rename can be undone, or else leaves the old name to another site" {
   with_server(() => {
-    (at, _) = two_sites(it => _ = it.finish(it.ann, "exits"))
+    (at, _) = two_sites()
+    on_friday(() => _ = at.finish(at.ann, "exits"))
     before = at.all_shown()
     _ = at.rename("site", "leeds", "hull")
     expect at.rename("site", "leeds", "hull").status() == 404
@@ -1690,7 +1669,7 @@ test "of two renames to one name at once, one is refused, and a finish meanwhile
   with_server(() => {
     at = open_office([("exits", exits)])
     bob = new_colleague(at.pat, "bob")
-    _ = at.pat.post("/hires", hiring(bob, at.max).replace("leeds", "york"))
+    _ = at.pat.post("/hires", hiring(bob, at.max, Offer { site: "york" }))
     replies = simulate(only: [], () => tasks.map_index(3, i => match i {
       0 => at.rename("site", "leeds", "hull")
       1 => at.rename("site", "york", "hull")
@@ -1706,7 +1685,8 @@ test "of two renames to one name at once, one is refused, and a finish meanwhile
 
 test "whatever fails during a rename, it's made everywhere or nowhere" {
   with_server(() => {
-    (at, _) = two_sites(it => _ = it.finish(it.ann, "exits"))
+    (at, _) = two_sites()
+    on_friday(() => _ = at.finish(at.ann, "exits"))
     before = at.all_shown()
     reply = simulate(() => at.rename("site", "leeds", "hull"))
     after = at.all_shown()

@@ -1,7 +1,7 @@
 // Helpers for the tests that run the real server on a simulated network, disk and clock. Each of
 // those begins on Monday 2027-03-01, just after 09:00 UTC.
 import json
-import server/scenarios { Reply, TestClient, anonymous, as_user }
+import server/scenarios { Reply, TestClient, anonymous, as_user, day, wait }
 import ./catalog { Task }
 import ./names { Name }
 
@@ -38,11 +38,26 @@ pub fn save_task(personnel: Colleague, id: Str, task: Task, restore: Bool = fals
   personnel.put("/tasks/{id}{query}", json.encode(task))
 }
 
-// The terms of a nurse in Leeds who starts today, and has two hours on each weekday.
-pub fn hiring(hire: Colleague, manager: Colleague) -> Text {
+// The terms that someone is hired on. `minutes` is what they have on each weekday.
+pub data Offer {
+  job: Text = "nurse",
+  site: Text = "leeds",
+  contract: Text = "temp",
+  start: Text = "2027-03-01",
+  minutes: Int = 120,
+}
+
+pub const second_week = Offer { start: "2027-02-22", minutes: 240 }
+pub const sixth_week = Offer { start: "2027-01-25", minutes: 240 }
+pub const seventh_week = Offer { start: "2027-01-18", minutes: 240 }
+
+// The body of a request that starts an onboarding.
+pub fn hiring(hire: Colleague, manager: Colleague, offer: Offer = Offer {}) -> Text {
+  Offer { job, site, contract, start, minutes } = offer
   """
-    \{"id":"{hire.id}","manager":"{manager.id}","job":"nurse","site":"leeds","contract":"temp",
-    "start":"2027-03-01","week":\{"mon":120,"tue":120,"wed":120,"thu":120,"fri":120\}\}
+    \{"id":"{hire.id}","manager":"{manager.id}","start":"{start}",
+    "job":"{job}","site":"{site}","contract":"{contract}",
+    "week":\{"mon":{minutes},"tue":{minutes},"wed":{minutes},"thu":{minutes},"fri":{minutes}\}\}
     """
 }
 
@@ -50,12 +65,19 @@ pub fn hiring(hire: Colleague, manager: Colleague) -> Text {
 // path of Ann's onboarding.
 pub data Office { pat: Colleague, ann: Colleague, max: Colleague, tess: Colleague, hire: Text }
 
-pub fn open_office(tasks: [(Name, Task)] = []) -> Office {
+pub fn open_office(tasks: [(Name, Task)] = [], offer: Offer = Offer {}) -> Office {
   pat = log_in("pat")
   (ann, max) = (new_colleague(pat, "ann"), new_colleague(pat, "max"))
   for (id, task) in tasks { expect save_task(pat, id, task).status() == 201 }
-  expect pat.post("/hires", hiring(ann, max)).status() == 201
+  expect pat.post("/hires", hiring(ann, max, offer)).status() == 201
   Office { pat, ann, max, tess: new_colleague(pat, "tess", ["it"]), hire: "/hires/{ann.id}" }
+}
+
+// Waits until Friday 5 March to do some work, and then until Monday 8 March.
+pub fn on_friday(work: fn()) {
+  wait(4 * day)
+  work()
+  wait(3 * day)
 }
 
 // What people do to Ann's onboarding. Each takes who does it, and returns the reply.
