@@ -13,14 +13,14 @@ import ./model_inputs {
 }
 import ./names { Name }
 import ./office {
-  Colleague, expect_bad_field, expect_named, hiring, join, log_in, new_colleague, Office, Offer,
+  Colleague, expect_bad_field, expect_named, hiring, log_in, new_colleague, Offer, Office,
   on_friday, open_office, renaming, save_task, second_week, seventh_week, sixth_week, task_ids,
 }
 import ./samples { exits, gdpr, hospital, task }
 
 with scenarios
 
-fn with_server(scene: fn()) { scenarios.run(main, settings: office.server_settings, scene) }
+pub fn with_server(scene: fn()) { scenarios.run(main, settings: office.server_settings, scene) }
 
 test "the first of personnel comes from the settings" {
   with_server(() => {
@@ -32,385 +32,6 @@ test "the first of personnel comes from the settings" {
 
     expect pat.post("/logout", "").status() == 204
     expect pat.get("/me").status() == 401
-  })
-}
-
-test "an invitation works once, and a new one replaces a forgotten password" {
-  with_server(() => {
-    pat = log_in("pat")
-    invited = pat.post("/people", `{"name":"tess","teams":["it"]}`)
-    expect invited.status() == 201 and invited.json_at("has_joined") == "false"
-    expect pat.post("/people", `{"name":"Tess"}`).status() == 409
-    expect pat.post("/people", `{"name":"tom","teams":["I T"]}`).status() == 400
-
-    expect join("tess", "a guess").status() == 403
-    expect join("tess", invited.text_at("code")).status() == 204
-    expect join("tess", invited.text_at("code")).status() == 403
-    tess = log_in("tess")
-    expect tess.get("/me").json_at("teams") == `["it"]`
-    expect pat.get("/people").int_at("people.size") == 2
-
-    again = pat.post("/people/{invited.text_at("id")}/invitation", "")
-    expect tess.get("/me").status() == 401
-    expect join("tess", again.text_at("code")).status() == 204
-    expect log_in("tess").get("/me").text_at("id") == invited.text_at("id")
-  })
-}
-
-test "someone who is disabled isn't invited again, and the refusal says why" {
-  with_server(() => {
-    pat = log_in("pat")
-    tess = "/people/{new_colleague(pat, "tess").id}"
-    _ = pat.patch(tess, `{"is_disabled":true}`)
-    refused = pat.post("{tess}/invitation", "")
-    expect refused.status() == 409 and refused.text_at("error") == "disabled"
-
-    _ = pat.patch(tess, `{"is_disabled":false}`)
-    expect pat.post("{tess}/invitation", "").status() == 201
-  })
-}
-
-test "a new password takes the old one, and ends the old sessions" {
-  with_server(() => {
-    pat = log_in("pat")
-    change = `{"old_password":"secret words of pat","new_password":"some other words"}`
-    expect pat.post("/me/password", change.replace("of pat", "of bo")).status() == 403
-    renewed = pat.post("/me/password", change)
-    expect pat.get("/me").status() == 401
-    expect anonymous().with_login(renewed).get("/me").status() == 200
-  })
-}
-
-test "a bad password's refusal says what's wrong with it, and names no tasks" {
-  with_server(() => {
-    pat = log_in("pat")
-    ann = new_colleague(pat, "ann")
-    code = pat.post("/people", `{"name":"uma"}`).text_at("code")
-    for (password, advice) in [
-      (copy "kitten7", "at least 8 characters"),
-      ("x".repeat(5_000), "at most 4096 bytes"),
-      (copy "password", "too common"),
-    ] {
-      joining = json.object().put("code", code).put("password", password).finish()
-      change =
-        json.object().put("old_password", "secret words of ann").put("new_password", password)
-      for refusal in [
-        anonymous().post("/join", joining),
-        ann.post("/me/password", change.finish()),
-      ] {
-        expect refusal.status() == 400 and refusal.text_at("error") == "bad_password"
-        expect refusal.text_at("message").contains(advice) and not refusal.contains(`"tasks"`)
-      }
-    }
-
-    expect join("uma", code).status() == 204
-  })
-}
-
-test "personnel give and take away access, but not their own" {
-  with_server(() => {
-    pat = log_in("pat")
-    quinn = new_colleague(pat, "quinn")
-    expect quinn.patch("/people/{quinn.id}", `{"is_personnel":true}`).status() == 403
-    expect pat.patch("/people/{pat.id}", `{"is_personnel":false}`).status() == 409
-    expect pat.patch("/people/{pat.id}", `{"is_disabled":true}`).status() == 409
-
-    expect pat.patch("/people/{quinn.id}", `{"is_personnel":true}`).status() == 200
-    expect quinn.patch("/people/{pat.id}", `{"is_disabled":true}`).status() == 200
-    expect pat.get("/me").status() == 401
-    expect quinn.patch("/people/{pat.id}", `{"is_disabled":false}`).status() == 200
-    expect log_in("pat").get("/people").status() == 200
-  })
-}
-
-test "logging out and in again makes nobody personnel" {
-  with_server(() => {
-    expect open_office().ann.post("/logout", "").status() == 204
-
-    ann = log_in("ann")
-    expect ann.get("/me").json_at("is_personnel") == "false" and ann.get("/people").status() == 403
-  })
-}
-
-test "someone who is dismissed can't get back in with a code that they kept" {
-  with_server(() => {
-    pat = log_in("pat")
-    quinn = new_colleague(pat, "quinn")
-    _ = pat.patch("/people/{quinn.id}", `{"is_personnel":true}`)
-    invited = quinn.post("/people", `{"name":"rae"}`)
-    rae = "/people/{invited.text_at("id")}"
-    expect pat.patch(rae, `{"is_personnel":true}`).status() == 200
-
-    expect pat.patch("/people/{quinn.id}", `{"is_disabled":true}`).status() == 200
-    expect join("rae", invited.text_at("code")).status() == 403
-  })
-}
-
-// Pat is always personnel, Quinn is at first, and either may invite Rae.
-type Inviter = pat | quinn
-type Subject = quinn | rae
-
-type AccountStep =
-  | invite(Inviter)
-  | set_personnel(Subject, Bool)
-  | set_disabled(Subject, Bool)
-  | join_with_latest
-  | join_with_earlier
-
-type Account { id: Text, is_personnel: Bool = false, is_disabled: Bool = false }
-
-fn Account.has_say(self) -> Bool { @is_personnel and not @is_disabled }
-
-// What the accounts should be. `pending` is who issued the last of `codes`, until it's used or
-// ended.
-type Accounts {
-  pat: Colleague,
-  quinn_session: Colleague,
-  quinn: Account,
-  rae: Account,
-  codes: List<Text>,
-  pending: Inviter?,
-}
-
-fn Accounts.new(first: Inviter) -> Accounts {
-  pat = log_in("pat")
-  quinn = new_colleague(pat, "quinn")
-  _ = pat.patch("/people/{quinn.id}", `{"is_personnel":true}`)
-  invited = (if first == :pat { pat } else { quinn }).post("/people", `{"name":"rae"}`)
-  Accounts {
-    pat,
-    quinn_session: quinn,
-    quinn: Account { id: quinn.id, is_personnel: true },
-    rae: Account { id: invited.text_at("id") },
-    codes: [invited.text_at("code")],
-    pending: first,
-  }
-}
-
-fn Accounts.has_say(self, inviter: Inviter) -> Bool { inviter == :pat or @quinn.has_say() }
-
-fn Accounts.set(self, subject: Subject, field: Str, value: Bool) {
-  id = if subject == :quinn { @quinn.id } else { @rae.id }
-  expect @pat.patch("/people/{id}", json.object().put(field, value).finish()).status() == 200
-}
-
-fn Accounts.act(edit self, step: AccountStep) {
-  match step {
-    :invite(inviter) => {
-      who = if inviter == :pat { @pat } else { @quinn_session }
-      reply = who.post("/people/{@rae.id}/invitation", "")
-      if not @has_say(inviter) {
-        expect reply.status() == if @quinn.is_disabled { 401 } else { 403 }
-        return
-      }
-
-      if @rae.is_disabled or @rae.is_personnel {
-        expect reply.text_at("error") == if @rae.is_disabled { "disabled" } else { "outranked" }
-        return
-      }
-
-      expect reply.status() == 201
-      @codes.push(reply.text_at("code"))
-      @pending = inviter
-    }
-    :set_personnel(subject, value) => {
-      @set(subject, "is_personnel", value)
-      if subject == :quinn { @quinn.is_personnel = value } else { @rae.is_personnel = value }
-    }
-    :set_disabled(subject, value) => {
-      @set(subject, "is_disabled", value)
-      if subject == :quinn { @quinn.is_disabled = value } else { @rae.is_disabled = value }
-      if subject == :quinn and not value { @quinn_session = log_in("quinn") }
-      if subject == :rae and value { @pending = none }
-    }
-    :join_with_latest => {
-      is_good = @pending is some(inviter) and @has_say(inviter)
-      expect join("rae", @codes[@codes.size - 1]).status() == if is_good { 204 } else { 403 }
-      if is_good { @pending = none }
-
-      // A refusal sets no password.
-      if @pending is not none {
-        login = anonymous().post("/login", "name=rae&password=secret+words+of+rae", :form)
-        expect login.status() == 401
-      }
-    }
-    :join_with_earlier => if @codes.size > 1 {
-      expect join("rae", @codes[@codes.size - 2]).status() == 403
-    }
-  }
-}
-
-type AccountSteps = List<AccountStep> where it.size <= 12
-
-test "a code works just if it's the latest, and whoever issued it could issue it now" (
-  first: Inviter,
-  steps: AccountSteps,
-) {
-  set_time_limit(120s)
-  with_server(() => {
-    var accounts = Accounts(first)
-    for step in steps { accounts.act(step) }
-    accounts.act(:join_with_latest)
-  })
-}
-
-test "when two of personnel demote each other at once, one of them stays" {
-  with_server(() => {
-    pat = log_in("pat")
-    both = [pat, new_colleague(pat, "quinn")]
-    _ = pat.patch("/people/{both[1].id}", `{"is_personnel":true}`)
-    _ = simulate(only: [], () => tasks.map_index(2, i => {
-      both[i].patch("/people/{both[1 - i].id}", `{"is_personnel":false}`).status()
-    }))
-
-    expect both.count(person => person.get("/people").status() == 200) == 1
-  })
-}
-
-test "personnel describe, change and delete tasks" {
-  with_server(() => {
-    pat = log_in("pat")
-    laptop =
-      `{"title":"Laptop","minutes":60,"audience":[{"job":"dev"}],"responsible":{"team":"it"}}`
-    expect pat.put("/tasks/laptop", laptop).status() == 201
-    expect pat.put("/tasks/laptop", laptop.replace("60", "90")).status() == 200
-    expect pat.put("/tasks/laptop", laptop.replace("60", "0")).status() == 400
-    expect pat.put("/tasks/laptop", laptop.replace("dev", "Dev")).status() == 400
-    expect new_colleague(pat, "ann").put("/tasks/laptop", laptop).status() == 403
-
-    shown = pat.get("/tasks/laptop")
-    expect shown.int_at("minutes") == 90 and shown.text_at("responsible.team") == "it"
-    expect pat.get("/tasks").text_at("tasks.0.id") == "laptop"
-    expect pat.delete("/tasks/laptop").status() == 204
-    expect pat.get("/tasks/laptop").status() == 404
-  })
-}
-
-test "a task may be once per job, site or contract, each named once" {
-  with_server(() => {
-    pat = log_in("pat")
-    plain = `{"title":"Fire exits","minutes":60,"audience":[{}],"responsible":"hire"}`
-    expect pat.put("/tasks/exits", plain).json_at("once_per") == "[]"
-
-    for (fields, status) in [
-      (`["site","contract","job"]`, 200),
-      (`["team"]`, 400),
-      (`["site","site"]`, 400),
-      (`["site","job","site"]`, 400),
-    ] {
-      body = plain.replace(`"minutes"`, "\"once_per\":{fields},\"minutes\"")
-      expect pat.put("/tasks/exits", body).status() == status
-    }
-
-    expect pat.get("/tasks/exits").json_at("once_per") == `["site","contract","job"]`
-  })
-}
-
-test "a change that would leave a task waiting forever is refused, and names the tasks" {
-  with_server(() => {
-    pat = log_in("pat")
-    missing = save_task(pat, "b", task(after: ["a"]))
-    expect missing.text_at("error") == "unknown_prerequisite"
-      and missing.json_at("tasks") == `["a"]`
-
-    _ = save_task(pat, "a", task())
-    expect save_task(pat, "b", task(after: ["a"])).status() == 201
-    cycle = save_task(pat, "a", task(after: ["b"]))
-    expect cycle.status() == 409 and cycle.text_at("error") == "cycle"
-    expect cycle.int_at("tasks.size") == 2 and pat.get("/tasks/a").json_at("prerequisites") == "[]"
-
-    needed = pat.delete("/tasks/a")
-    expect needed.status() == 409 and needed.json_at("tasks") == `["b"]`
-  })
-}
-
-test "two edits at once can't make a cycle between them" {
-  with_server(() => {
-    pat = log_in("pat")
-    ids: List<Name> = ["a", "b"]
-    for id in ids { _ = save_task(pat, id, task()) }
-    statuses = simulate(only: [], () => tasks.map_index(2, i => {
-      save_task(pat, ids[i], task(after: [ids[1 - i]])).status()
-    }))
-
-    expect statuses.sorted() == [200, 409]
-  })
-}
-
-test "a hire is shown to themselves, their manager and personnel, until they're removed" {
-  with_server(() => {
-    Office { pat, ann, max, tess, hire } = open_office()
-    for who in [pat, ann, max] {
-      expect who.get(hire).text_at("site") == "leeds"
-      expect who.get("/hires").text_at("hires.0.name") == "ann"
-    }
-
-    expect tess.get(hire).status() == 404
-    expect tess.get("/hires").int_at("hires.size") == 0
-    expect max.delete(hire).status() == 403
-    expect pat.delete(hire).status() == 204
-    expect ann.get(hire).status() == 404
-  })
-}
-
-test "a hire needs a manager, some minutes, a real time zone and a sensible start" {
-  with_server(() => {
-    Office { pat, ann, max, tess, .. } = open_office()
-    expect pat.post("/hires", hiring(ann, max)).status() == 409
-
-    good = hiring(tess, max)
-    for (field, bad) in [
-      ("id", good.replace(tess.id, "nobody")),
-      ("manager", good.replace(max.id, "nobody")),
-      ("manager", hiring(tess, tess)),
-      ("week", good.replace(":120", ":0")),
-      ("start", good.replace("2027-03-01", "9999-12-31")),
-      ("time_zone", good.replace(`"job"`, `"time_zone":"Mars/Olympus","job"`)),
-    ] {
-      refused = pat.post("/hires", bad)
-      expect refused.status() == 400 and refused.text_at("field") == field
-    }
-
-    expect pat.post("/hires", good).status() == 201
-  })
-}
-
-test "special days are set and cleared by those who can see the hire" {
-  with_server(() => {
-    at = open_office()
-    expect at.set_day(at.tess, "2027-03-02", 0).status() == 404
-    expect at.set_day(at.max, "2027-03-02", 0).status() == 204
-    expect at.set_day(at.ann, "2027-03-03", 45).status() == 204
-    expect at.max.delete("{at.hire}/days/2027-03-02").status() == 204
-    expect at.ann.get(at.hire).json_at("special_days") == `{"2027-03-03":45}`
-  })
-}
-
-test "a hire has at most 1,000 special days, which can still be changed" {
-  set_time_limit(120s)
-  with_server(() => {
-    at = open_office()
-    for ahead in 0..1_000 {
-      expect at.set_day(at.ann, "{date_of(ahead)}", 0).status() == 204
-    }
-
-    one_more = at.set_day(at.ann, "{date_of(1_000)}", 0)
-    expect one_more.text_at("error") == "too_many_days"
-    expect at.set_day(at.ann, "{date_of(0)}", 30).status() == 204
-  })
-}
-
-test "a path says why each task is on it, and when it's due" {
-  with_server(() => {
-    at = open_office(hospital())
-    expect task_ids(at.max.get("{at.hire}/path"), "steps").sorted()
-      == ["handbook", "laptop", "leeds-tour", "records", "safety", "welcome"]
-    expect at.step("safety", "audience") == `[{"job":"nurse"},{"site":"leeds"}]`
-    expect at.step("safety", "needed_for") == `["leeds-tour","records"]`
-    expect at.step("laptop", "audience") == "[]"
-      and at.step("laptop", "needed_for") == `["records"]`
-    expect at.step("records", "due") == `"2027-03-05"`
-    expect at.tess.get("{at.hire}/path").status() == 404
   })
 }
 
@@ -826,65 +447,6 @@ test "a hire who has spent all of today's minutes isn't waiting today" {
     _ = save_task(at.pat, "video", task(120))
     expect at.finish(at.ann, "video").status() == 204
     expect at.chain() == ["records 2027-03-02"]
-  })
-}
-
-test "a deleted task's id is refused while it has work, unless personnel restore that" {
-  with_server(() => {
-    at = open_office([("safety", task())], second_week)
-    _ = at.finish(at.ann, "safety")
-    expect at.pat.delete("/tasks/safety").status() == 204
-
-    refused = save_task(at.pat, "safety", task())
-    expect refused.status() == 409 and refused.text_at("error") == "id_has_work"
-    expect refused.contains("another id") and refused.contains("?restore=true")
-    expect at.pat.put("/tasks/safety?restore=false", json.encode(task())).status() == 409
-    expect at.pat.get("/tasks/safety").status() == 404
-
-    expect save_task(at.pat, "safety", task(), restore: true).status() == 201
-    expect at.step("safety", "status") == `"finished"`
-
-    _ = at.pat.delete("/tasks/safety")
-    expect at.pat.delete(at.hire).status() == 204
-    expect save_task(at.pat, "safety", task()).status() == 201
-  })
-}
-
-test "logged minutes hold a deleted id, even off the path, but not once they're set back to 0" {
-  minutes = each(0, 1)
-  with_server(() => {
-    at = open_office([("tour", task(30, audience: [Group { site: "leeds" }]))])
-    for logged in [20, minutes] { expect at.log_time(at.ann, "tour", logged).status() == 204 }
-    _ = at.move(`{"site":"york"}`)
-    _ = at.pat.delete("/tasks/tour")
-    expect save_task(at.pat, "tour", task(30)).status() == if minutes == 0 { 201 } else { 409 }
-
-    _ = save_task(at.pat, "tour", task(30), restore: true)
-    expect at.plan().int_at("tasks.0.minutes") == 30 - minutes
-  })
-}
-
-test "on an id that's new or in use, restoring makes no difference" {
-  restore = each(false, true)
-  with_server(() => {
-    at = open_office()
-    expect save_task(at.pat, "safety", task(), restore).status() == 201
-    _ = at.finish(at.ann, "safety")
-    expect save_task(at.pat, "safety", task(60), restore).status() == 200
-    expect at.step("safety", "status") == `"finished"`
-  })
-}
-
-test "a task that's deleted and saved anew doesn't get a finish that was sent meanwhile" {
-  with_server(() => {
-    at = open_office([("safety", task(30))])
-    statuses = simulate(only: [], () => tasks.map_index(2, i => {
-      if i == 0 { return at.finish(at.ann, "safety").status() }
-      _ = at.pat.delete("/tasks/safety")
-      save_task(at.pat, "safety", task(30, responsible: :manager)).status()
-    }))
-
-    expect statuses == [204, 409] or (statuses[0] is 403 | 404 and statuses[1] == 201)
   })
 }
 
