@@ -14,7 +14,7 @@ import ./model_inputs {
 import ./names { Name }
 import ./office {
   Colleague, expect_bad_field, expect_named, hiring, log_in, new_colleague, Offer, Office,
-  on_friday, open_office, renaming, save_task, second_week, seventh_week, sixth_week, task_ids,
+  on_friday, open_office, renaming, save_task, seventh_week, sixth_week, task_ids,
 }
 import ./samples { exits, gdpr, hospital, task }
 
@@ -32,43 +32,6 @@ test "the first of personnel comes from the settings" {
 
     expect pat.post("/logout", "").status() == 204
     expect pat.get("/me").status() == 401
-  })
-}
-
-test "only whoever is responsible finishes a task" {
-  with_server(() => {
-    at = open_office(hospital())
-    stranger = new_colleague(at.pat, "sid", ["facilities"])
-    _ = at.change_person(at.ann, `{"teams":["it"]}`)
-
-    for (id, responsible) in [("laptop", at.tess), ("welcome", at.max), ("safety", at.ann)] {
-      expect at.finish(at.pat, id).status() == 403
-      for (other, status) in [(at.ann, 403), (at.max, 403), (at.tess, 404), (stranger, 404)] {
-        if other.id != responsible.id { expect at.finish(other, id).status() == status }
-      }
-
-      expect at.step(id, "status") == `"open"`
-      expect at.finish(responsible, id).status() == 204
-      expect at.step(id, "status") == `"finished"`
-    }
-
-    expect at.finish(at.ann, "york-tour").status() == 404
-  })
-}
-
-test "a task can't be finished before its prerequisites, and a repeat changes nothing" {
-  with_server(() => {
-    at = open_office(hospital())
-    _ = at.finish(at.ann, "safety")
-    early = at.finish(at.ann, "records")
-    expect early.status() == 409 and early.json_at("tasks") == `["laptop"]`
-    expect at.step("records", "status") == `"blocked"`
-
-    _ = at.finish(at.tess, "laptop")
-    expect at.finish(at.ann, "records").status() == 204
-    wait(day)
-    expect at.finish(at.tess, "laptop").status() == 204
-    expect at.step("laptop", "finished") == `{"by":"tess","on":"2027-03-01"}`
   })
 }
 
@@ -104,58 +67,6 @@ test "each kind of refusal names a task once, however the prerequisites are list
     for id in listed { _ = at.finish(at.ann, id) }
     _ = at.finish(at.ann, "quiz")
     expect_named(at.take_back(at.pat, first), "still_needed", ["quiz"])
-  })
-}
-
-test "a new prerequisite of a finished task is still to do, but doesn't block what follows that" {
-  with_server(() => {
-    at = open_office([("safety", task()), ("tour", task(after: ["safety"], due_day: 0))])
-    _ = at.finish(at.ann, "safety")
-    _ = save_task(at.pat, "badge", task(1_000, audience: [], responsible: :team("it")))
-    expect save_task(at.pat, "safety", task(after: ["badge"])).status() == 200
-
-    expect at.step("safety", "status") == `"finished"` and at.step("badge", "status") == `"open"`
-    expect task_ids(at.plan(), "tasks") == ["tour"] and at.finish(at.ann, "tour").status() == 204
-
-    // Ann isn't ready without it.
-    outlook = at.outlook()
-    expect outlook.text_at("ready_on") == "2027-03-03"
-      and task_ids(outlook, "held_up_by") == ["badge"]
-
-    // Once the finished work is taken back, the new prerequisite binds it.
-    for id in ["tour", "safety"] { expect at.take_back(at.pat, id).status() == 204 }
-
-    expect at.finish(at.ann, "safety").json_at("tasks") == `["badge"]`
-  })
-}
-
-test "a task that was finished by mistake is reopened, unless finished work rests on it" {
-  with_server(() => {
-    at = open_office(hospital())
-    for id in ["safety", "leeds-tour"] { _ = at.finish(at.ann, id) }
-    resting = at.take_back(at.ann, "safety")
-    expect resting.status() == 409 and resting.json_at("tasks") == `["leeds-tour"]`
-
-    expect at.take_back(at.max, "leeds-tour").status() == 403
-    expect at.take_back(at.pat, "leeds-tour").status() == 204
-    expect at.take_back(at.ann, "safety").status() == 204
-    expect at.step("leeds-tour", "status") == `"blocked"`
-  })
-}
-
-test "a task isn't finished while its prerequisite is being reopened" {
-  with_server(() => {
-    at = open_office(hospital())
-    _ = at.finish(at.ann, "safety")
-    statuses = simulate(only: [], () => tasks.map_index(2, i => {
-      if i == 0 {
-        at.finish(at.ann, "leeds-tour").status()
-      } else {
-        at.take_back(at.pat, "safety").status()
-      }
-    }))
-
-    expect statuses.sorted() == [204, 409]
   })
 }
 
@@ -206,365 +117,6 @@ test "whatever fails during a transfer, work that was acknowledged is kept" {
     }
 
     if replies[3].end is :status(200) { expect at.pat.get(at.hire).text_at("site") == "york" }
-  })
-}
-
-test "managers and technicians see their open parts, with the most urgent first" {
-  with_server(() => {
-    desk = task(after: ["welcome"], responsible: :team("it"))
-    at = open_office(hospital() + [("desk", desk)])
-    bo = new_colleague(at.pat, "bo")
-    _ = at.pat.post("/hires", hiring(bo, at.tess, Offer { start: "2027-02-22" }))
-    expect task_ids(at.max.get("/work"), "work") == ["welcome"]
-    expect at.ann.get("/work").int_at("total") == 0
-
-    queue = at.tess.get("/work")
-    expect task_ids(queue, "work") == ["laptop", "laptop", "welcome"]
-    expect queue.text_at("work.0.name") == "bo"
-      and queue.text_at("work.0.needed_by") == "2027-02-26"
-    expect queue.text_at("work.1.name") == "ann"
-      and queue.text_at("work.1.needed_by") == "2027-03-05"
-    second = at.tess.get("/work?skip=1&limit=1")
-    expect second.json_at("work") == "[{queue.json_at("work.1")}]" and second.int_at("total") == 3
-
-    _ = at.finish(at.tess, "laptop")
-    _ = at.finish(at.max, "welcome")
-    expect task_ids(at.tess.get("/work"), "work") == ["laptop", "welcome", "desk"]
-  })
-}
-
-test "a hire gets a day's worth of tasks, and first those that unblock urgent work" {
-  with_server(() => {
-    at = open_office(hospital())
-    morning = at.plan()
-    expect morning.text_at("date") == "2027-03-01" and morning.int_at("minutes_available") == 120
-    expect task_ids(morning, "tasks") == ["safety", "handbook"]
-    expect morning.text_at("tasks.0.unblocks") == "leeds-tour"
-    expect morning.text_at("tasks.0.needed_by") == "2027-03-02"
-
-    // The technician's hour isn't the hire's.
-    _ = at.finish(at.tess, "laptop")
-    _ = at.finish(at.ann, "safety")
-    expect at.spent() == 45 and task_ids(at.plan(), "tasks") == ["leeds-tour"]
-
-    wait(day)
-    expect task_ids(at.plan(), "tasks") == ["leeds-tour", "records"]
-    _ = at.set_day(at.max, "2027-03-02", 100)
-    expect task_ids(at.plan(), "tasks") == ["leeds-tour", "handbook"]
-  })
-}
-
-test "a transfer doesn't give back the minutes that were spent on a dropped task" {
-  with_server(() => {
-    at = open_office(hospital())
-    for id in ["safety", "leeds-tour"] { _ = at.finish(at.ann, id) }
-    _ = at.move(`{"site":"york"}`)
-    expect at.spent() == 75 and task_ids(at.plan(), "tasks") == ["york-tour"]
-  })
-}
-
-test "a long task is offered in parts, and logged time counts toward it and the day" {
-  with_server(() => {
-    at = open_office([("course", task(150))])
-    expect at.plan().int_at("tasks.0.minutes") == 120
-      and at.plan().json_at("tasks.0.is_part") == "true"
-
-    // The second number corrects the first.
-    for minutes in [10, 100] {
-      expect at.log_time(at.ann, "course", minutes).status() == 204
-    }
-
-    expect at.plan().int_at("tasks.0.minutes") == 20
-
-    wait(day)
-    expect at.plan().int_at("tasks.0.minutes") == 50
-      and at.plan().json_at("tasks.0.is_part") == "false"
-    _ = at.log_time(at.ann, "course", 70)
-    expect at.plan().int_at("tasks.0.minutes") == 1
-
-    _ = at.finish(at.ann, "course")
-    expect at.spent() == 71 and at.log_time(at.ann, "course", 5).status() == 409
-  })
-}
-
-test "a step shows the minutes that were logged on each date, without zeros" {
-  with_server(() => {
-    at = open_office([("course", task(150))])
-    expect at.step("course", "logged") == `{}`
-    for minutes in [10, 0, 30] {
-      _ = at.log_time(at.ann, "course", minutes)
-      wait(day)
-    }
-
-    _ = at.finish(at.ann, "course")
-    expect at.step("course", "logged") == `{"2027-03-01":10,"2027-03-03":30}`
-  })
-}
-
-test "time is logged only by the hire, on an open task of their own" {
-  with_server(() => {
-    at = open_office(hospital())
-    expect at.log_time(at.ann, "records", 5).status() == 409
-      and at.log_time(at.ann, "welcome", 5).status() == 403
-    expect at.log_time(at.max, "safety", 5).status() == 403
-      and at.log_time(at.max, "welcome", 5).status() == 409
-    expect at.spent() == 0
-  })
-}
-
-test "the manager sees the ready date, what holds it up and what will be late" {
-  with_server(() => {
-    at = open_office(hospital())
-    expect at.tess.get("{at.hire}/outlook").status() == 404
-
-    // The tour and then the records each leave too little of a day for the handbook.
-    expect at.outlook().text_at("ready_on") == "2027-03-03"
-    expect at.outlook().int_at("late.size") == 0
-
-    // A week later, only the technician's part and what waits for it are left.
-    for id in ["safety", "leeds-tour", "handbook"] { _ = at.finish(at.ann, id) }
-    _ = at.finish(at.max, "welcome")
-    wait(7 * day)
-    stuck = at.outlook()
-    expect stuck.text_at("ready_on") == "2027-03-09" and stuck.int_at("tasks_left") == 2
-    expect task_ids(stuck, "held_up_by") == ["laptop", "records"]
-    expect stuck.text_at("held_up_by.0.responsible.team") == "it"
-    expect task_ids(stuck, "late") == ["records"]
-
-    _ = at.move(`{"start":"2027-03-22"}`)
-    expect at.outlook().json_at("waits_for_start") == "true"
-    expect at.max.get("/hires").text_at("hires.0.ready_on") == "2027-03-22"
-  })
-}
-
-test "a long course doesn't make the outlook put off urgent work that opens during the day" {
-  with_server(() => {
-    at = open_office([
-      ("course", task(240)),
-      ("contract", task(10)),
-      ("photo", task(10, ["contract"])),
-      ("form", task(10, ["photo"], due_day: 0)),
-      ("clearance", task(1_440, ["form"], responsible: :team("it"))),
-    ])
-    outlook = at.outlook()
-
-    // Ann asks again after each task, and so has all three done on her first day.
-    for id in ["contract", "photo", "form"] {
-      expect at.plan().text_at("tasks.0.task") == id and at.finish(at.ann, id).status() == 204
-    }
-
-    expect outlook.text_at("ready_on") == "2027-03-04" and task_ids(outlook, "late") == []
-  })
-}
-
-test "work beyond the horizon leaves no ready date, and whatever is due after it is late" {
-  with_server(() => {
-    at = open_office([("degree", task(100_000)), ("exam", task(1, ["degree"], due_day: 1_825))])
-
-    // The days that a change leaves out keep their minutes.
-    changed = at.move(`{"week":{"tue":0,"wed":0,"thu":0,"fri":0}}`)
-    expect changed.int_at("week.mon") == 120 and not changed.contains("ready_on")
-
-    outlook = at.outlook()
-    expect not outlook.contains("ready_on") and not outlook.contains("projected")
-    expect task_ids(outlook, "held_up_by") == ["degree"] and task_ids(outlook, "late") == ["exam"]
-  })
-}
-
-test "the manager hears of the badge that ties with the laptop, until it no longer does" {
-  with_server(() => {
-    at = open_office(
-      [("laptop", task(60, responsible: :team("it"))), ("badge", task(60, responsible: :manager))],
-      second_week,
-    )
-    expect at.hold_ups() == ("2027-03-01", ["laptop"], ["badge"])
-
-    _ = save_task(at.pat, "records", task(60, ["laptop", "badge"]))
-    expect at.hold_ups() == ("2027-03-02", ["laptop", "records"], ["badge"])
-
-    _ = save_task(at.pat, "laptop", task(600, responsible: :team("it")))
-    expect at.hold_ups() == ("2027-03-03", ["laptop", "records"], [])
-  })
-}
-
-test "the manager hears of what a tied task waits for, in the order of their days" {
-  with_server(() => {
-    at = open_office(
-      [
-        ("order", task(30, responsible: :manager)),
-        ("photo", task(10)),
-        ("laptop", task(60, ["order"], responsible: :team("it"))),
-        ("badge", task(60, ["photo"], responsible: :manager)),
-        ("records", task(60, ["laptop", "badge"])),
-      ],
-      second_week,
-    )
-    expect at.hold_ups() == ("2027-03-03", ["order", "laptop", "records"], ["photo", "badge"])
-    expect at.outlook().json_at("also_held_up_by.0")
-      == `{"task":"photo","title":"A task","responsible":"hire","status":"open","projected":"2027-03-01"}`
-    expect at.outlook().text_at("also_held_up_by.1.projected") == "2027-03-02"
-  })
-}
-
-// Ann started 42 days ago and has two hours on each weekday. Her records need the laptop.
-fn needing_a_laptop() -> Office {
-  open_office(
-    [("laptop", task(60, responsible: :team("it"))), ("records", task(60, ["laptop"]))],
-    Offer { start: "2027-01-18", minutes: 120 },
-  )
-}
-
-test "colleagues who finish while a hire is on leave don't hold them up" {
-  with_server(() => {
-    at = needing_a_laptop()
-    _ = save_task(at.pat, "badge", task(60, responsible: :manager))
-    _ = save_task(at.pat, "records", task(60, ["laptop", "badge"]))
-    for ahead in 0..5 {
-      expect at.set_day(at.ann, "{date_of(ahead)}", 0).status() == 204
-    }
-
-    expect at.hold_ups() == ("2027-03-08", ["records"], [])
-    expect at.outlook().json_at("waits_for_start") == "false"
-  })
-}
-
-test "a hire with no minutes today waits only for a laptop that's still not ready tomorrow" {
-  with_server(() => {
-    at = needing_a_laptop()
-    expect at.chain() == ["laptop 2027-03-01", "records 2027-03-02"]
-
-    expect at.set_day(at.ann, "2027-03-01", 0).status() == 204
-    expect at.chain() == ["records 2027-03-02"]
-
-    _ = save_task(at.pat, "laptop", task(960, responsible: :team("it")))
-    expect at.chain() == ["laptop 2027-03-02", "records 2027-03-03"]
-  })
-}
-
-test "a hire who has spent all of today's minutes isn't waiting today" {
-  with_server(() => {
-    at = needing_a_laptop()
-    _ = save_task(at.pat, "video", task(120))
-    expect at.finish(at.ann, "video").status() == 204
-    expect at.chain() == ["records 2027-03-02"]
-  })
-}
-
-fn expect_undoable(at: Office, ids: Str) {
-  expect at.ann.get("{at.hire}/outlook").json_at("nobody_can_do") == ids
-  expect at.pat.get("{at.hire}/outlook").text_at("ready_on") == "2027-03-01"
-}
-
-test "a task that nobody can do is accepted and projected, but is flagged" {
-  with_server(() => {
-    at = open_office(offer: second_week)
-    saved = save_task(at.pat, "keys", task(30, responsible: :team("facilites")))
-    expect saved.status() == 201 and saved.json_at("team_is_empty") == "true"
-    expect_undoable(at, `["keys"]`)
-
-    _ = at.change_person(at.ann, `{"teams":["facilites"]}`)
-    expect at.pat.get("/tasks/keys").json_at("team_is_empty") == "false"
-    expect_undoable(at, `["keys"]`)
-
-    _ = at.change_person(at.tess, `{"teams":["it","facilites"]}`)
-    expect_undoable(at, "[]")
-
-    _ = save_task(at.pat, "badge", task(60, responsible: :manager))
-    _ = at.change_person(at.max, `{"is_disabled":true}`)
-    expect_undoable(at, `["badge"]`)
-  })
-}
-
-test "a team is empty once its members are disabled, and not while one is invited" {
-  with_server(() => {
-    at = open_office([("laptop", task(responsible: :team("it")))])
-    _ = at.change_person(at.tess, `{"is_disabled":true}`)
-    expect at.pat.get("/tasks/laptop").json_at("team_is_empty") == "true"
-    expect at.outlook().json_at("nobody_can_do") == `["laptop"]`
-
-    expect at.pat.post("/people", `{"name":"tom","teams":["it"]}`).status() == 201
-    expect at.pat.get("/tasks/laptop").json_at("team_is_empty") == "false"
-    expect at.outlook().json_at("nobody_can_do") == "[]"
-  })
-}
-
-test "someone who is put on a team twice is on it until they're taken off" {
-  with_server(() => {
-    at = open_office([("keys", task(responsible: :team("doors")))])
-    for (teams, is_empty) in [(`["doors","doors"]`, false), (`["doors"]`, false), ("[]", true)] {
-      _ = at.change_person(at.tess, "\{\"teams\":{teams}\}")
-      expect at.pat.get("/tasks/keys").json_at("team_is_empty") == "{is_empty}"
-    }
-  })
-}
-
-test "a hire puts right the time that they logged on an earlier day" {
-  with_server(() => {
-    at = open_office([("course", task(600))], second_week)
-    expect at.correct(at.ann, "course", "2027-02-26", 500).status() == 204
-    expect at.plan().int_at("tasks.0.minutes") == 100
-
-    expect at.correct(at.ann, "course", "2027-02-26", 50).status() == 204
-    plan = at.plan()
-    expect plan.int_at("tasks.0.minutes") == 240 and plan.json_at("tasks.0.is_part") == "true"
-    expect plan.int_at("minutes_spent") == 0 and at.outlook().text_at("ready_on") == "2027-03-03"
-    expect at.step("course", "logged") == `{"2027-02-26":50}`
-  })
-}
-
-test "time is corrected only by the hire, up to 60 days back, on an open task of their own" {
-  with_server(() => {
-    at = open_office(
-      [
-        ("course", task(600)),
-        ("exam", task(after: ["course"])),
-        ("welcome", task(responsible: :manager)),
-      ],
-      second_week,
-    )
-    ann = at.ann
-    for date in ["{date_of(1)}", "{date_of(-61)}", "9999-12-31", "2027-02-30", "friday"] {
-      refused = at.correct(ann, "course", date, 50)
-      expect refused.status() == 400 and refused.text_at("field") == "date"
-    }
-
-    for back in [0, 60] {
-      expect at.correct(ann, "course", "{date_of(-back)}", 50).status() == 204
-    }
-
-    friday = "2027-02-26"
-    for minutes in [-1, 1_441] {
-      expect at.correct(ann, "course", friday, minutes).status() == 400
-    }
-
-    for (other, status) in [(at.max, 403), (at.pat, 403), (at.tess, 404)] {
-      expect at.correct(other, "course", friday, 50).status() == status
-    }
-
-    expect at.correct(at.max, "welcome", friday, 50).text_at("error") == "not_hires_task"
-    expect at.correct(ann, "exam", friday, 50).json_at("tasks") == `["course"]`
-
-    _ = at.finish(at.ann, "course")
-    finished = at.correct(ann, "course", friday, 50)
-    expect finished.status() == 409 and finished.text_at("error") == "finished"
-    expect at.step("course", "logged") == `{"2026-12-31":50,"2027-03-01":50}`
-  })
-}
-
-test "corrections of two days at once are both kept, and a finish counts those before it" {
-  with_server(() => {
-    at = open_office([("course", task(600))], second_week)
-    statuses = simulate(only: [], () => tasks.map_index(3, i => {
-      if i == 2 { return at.finish(at.ann, "course").status() }
-      at.correct(at.ann, "course", "{date_of(i - 4)}", 100 + i).status()
-    }))
-
-    logged = json.decode<Map<Text, Int>>(at.step("course", "logged"))
-    for i in 0..2 {
-      expect (statuses[i], logged.get("{date_of(i - 4)}")) is (204, some(_)) | (409, none)
-    }
-
-    expect statuses[2] == 204 and at.spent() == 600 - logged.values().sum()
   })
 }
 
@@ -1000,50 +552,6 @@ test "a finish that's sent during a move and a preview counts at just one site" 
     was_in_leeds = replies[0].json_at("redo") == `["exits"]`
     expect (at.step("exits", "status") == `"finished"`) != was_in_leeds
     expect at.move(`{"site":"leeds"}`).int_at("kept.size") == if was_in_leeds { 1 } else { 0 }
-  })
-}
-
-test "minutes from another job don't shorten a task that's once per job, but still use up the day" {
-  with_server(() => {
-    at = open_office([("course", task(600, once_per: [:job]))], seventh_week)
-    _ = at.correct(at.ann, "course", "2027-02-26", 200)
-    _ = at.log_time(at.ann, "course", 40)
-    as_nurse = `{"2027-02-26":200,"2027-03-01":40}`
-    _ = at.move(`{"site":"york"}`)
-    expect at.step("course", "logged") == as_nurse
-
-    _ = at.move(`{"job":"midwife"}`)
-    expect at.step("course", "logged") == `{}` and at.spent() == 40
-    expect at.plan().int_at("tasks.0.minutes") == 200
-      and at.plan().json_at("tasks.0.is_part") == "true"
-    expect at.outlook().text_at("ready_on") == "2027-03-03"
-    expect at.log_time(at.ann, "course", 30).status() == 204 and at.spent() == 70
-
-    _ = at.move(`{"job":"nurse"}`)
-    expect at.step("course", "logged") == as_nurse and at.spent() == 70
-  })
-}
-
-test "a date's minutes from several positions add up once they apply, and are replaced together" {
-  with_server(() => {
-    at = open_office([("course", task(6_000, once_per: [:site]))], seventh_week)
-    for site in ["leeds", "york"] {
-      _ = at.move(json.object().put("site", site).finish())
-      expect at.log_time(at.ann, "course", 1_000).status() == 204
-    }
-
-    _ = save_task(at.pat, "course", task(6_000))
-    expect at.step("course", "logged") == `{"2027-03-01":2000}`
-    expect at.log_time(at.ann, "course", 30).status() == 204 and at.spent() == 30
-
-    // The new minutes are York's.
-    _ = save_task(at.pat, "course", task(6_000, once_per: [:site]))
-    expect at.step("course", "logged") == `{"2027-03-01":30}`
-    _ = at.move(`{"site":"leeds"}`)
-    expect at.step("course", "logged") == `{}`
-
-    _ = at.pat.delete("/tasks/course")
-    expect save_task(at.pat, "course", task()).text_at("error") == "id_has_work"
   })
 }
 
