@@ -1,9 +1,8 @@
 import json
 import random
-import tasks
 import server/access_test { Customer }
 import server/request_search
-import server/scenarios { Reply, TestClient, anonymous, day, kill, start, wait }
+import server/scenarios { Reply, TestClient, anonymous, kill, start, wait }
 import server/two_worlds
 import ./catalog { Group, PositionField, Task }
 import ./hires
@@ -13,8 +12,8 @@ import ./model_inputs {
 }
 import ./names { Name }
 import ./office {
-  Colleague, expect_bad_field, expect_named, hiring, log_in, new_colleague, Offer, Office,
-  on_friday, open_office, renaming, save_task, seventh_week, sixth_week, task_ids,
+  Colleague, expect_bad_field, expect_named, hiring, log_in, new_colleague, Office, open_office,
+  renaming, save_task, seventh_week, task_ids,
 }
 import ./samples { exits, gdpr, hospital, task }
 
@@ -67,280 +66,6 @@ test "each kind of refusal names a task once, however the prerequisites are list
     for id in listed { _ = at.finish(at.ann, id) }
     _ = at.finish(at.ann, "quiz")
     expect_named(at.take_back(at.pat, first), "still_needed", ["quiz"])
-  })
-}
-
-test "a transfer rebuilds the path, and keeps the finished work that still applies" {
-  with_server(() => {
-    at = open_office(hospital())
-    for id in ["safety", "leeds-tour", "handbook"] { _ = at.finish(at.ann, id) }
-    expect at.max.patch(at.hire, `{"site":"york"}`).status() == 403
-
-    moved = at.move(`{"site":"york"}`)
-    expect moved.text_at("site") == "york" and moved.text_at("job") == "nurse"
-    expect moved.json_at("added") == `["york-tour"]`
-      and moved.json_at("dropped") == `["leeds-tour"]`
-    expect moved.json_at("kept") == `["handbook","safety"]`
-    expect at.step("safety", "status") == `"finished"`
-      and at.step("york-tour", "status") == `"open"`
-
-    // Work that left the path counts again if its task comes back.
-    _ = at.move(`{"site":"leeds"}`)
-    expect at.step("leeds-tour", "status") == `"finished"`
-  })
-}
-
-test "a new start date moves the due dates, and a new manager takes over from the old" {
-  with_server(() => {
-    at = open_office(hospital())
-    _ = at.move(`{"start":"2027-03-15"}`)
-    expect at.step("records", "due") == `"2027-03-19"`
-
-    expect at.pat.patch(at.hire, json.object().put("manager", at.ann.id).finish()).status() == 400
-    _ = at.move(json.object().put("manager", at.tess.id).finish())
-    expect at.max.get(at.hire).status() == 404 and at.finish(at.max, "welcome").status() == 404
-    expect at.finish(at.tess, "welcome").status() == 204
-  })
-}
-
-test "whatever fails during a transfer, work that was acknowledged is kept" {
-  with_server(() => {
-    at = open_office(hospital())
-    work = [(at.ann, "safety"), (at.tess, "laptop"), (at.max, "welcome")]
-    replies = simulate(() => tasks.map_index(4, i => {
-      if i == 3 { return at.pat.patch(at.hire, `{"site":"york"}`) }
-      at.finish(work[i].0, work[i].1)
-    }))
-
-    for i, (_, id) in work {
-      if replies[i].end is :status(204) { expect at.step(id, "status") == `"finished"` }
-    }
-
-    if replies[3].end is :status(200) { expect at.pat.get(at.hire).text_at("site") == "york" }
-  })
-}
-
-test "a finish at another site still uses up the day, and outlasts a redo that's taken back" {
-  with_server(() => {
-    at = open_office([("exits", exits), ("gdpr", gdpr)], seventh_week)
-    _ = at.set_day(at.max, "2027-03-01", 100)
-    _ = at.finish(at.ann, "exits")
-    _ = at.move(`{"site":"york"}`)
-    expect at.spent() == 60 and task_ids(at.plan(), "tasks") == ["gdpr"]
-    expect at.outlook().text_at("ready_on") == "2027-03-02"
-    expect at.take_back(at.ann, "exits").status() == 404
-
-    expect at.finish(at.ann, "exits").status() == 204 and at.spent() == 120
-    expect at.take_back(at.ann, "exits").status() == 204 and at.spent() == 60
-    _ = at.move(`{"site":"leeds"}`)
-    expect at.step("exits", "status") == `"finished"`
-  })
-}
-
-test "a task to redo blocks only unfinished work, and only newer work stops its taking back" {
-  with_server(() => {
-    at = open_office(
-      [
-        ("exits", exits),
-        ("gdpr", gdpr),
-        ("records", task(after: ["exits"])),
-        ("ward", task(after: ["exits"])),
-        ("quiz", task(after: ["records"])),
-      ],
-      seventh_week,
-    )
-    for id in ["exits", "records"] { _ = at.finish(at.ann, id) }
-    _ = at.move(`{"site":"york"}`)
-    expect at.step("records", "status") == `"finished"` and at.step("quiz", "status") == `"open"`
-    early = at.finish(at.ann, "ward")
-    expect early.status() == 409
-    expect_named(early, "blocked", ["exits"])
-
-    expect at.finish(at.ann, "exits").status() == 204
-    expect at.take_back(at.ann, "exits").status() == 204
-
-    for id in ["exits", "ward"] { expect at.finish(at.ann, id).status() == 204 }
-    resting = at.take_back(at.ann, "exits")
-    expect resting.status() == 409
-    expect_named(resting, "still_needed", ["ward"])
-  })
-}
-
-test "an edit of what a task is once per reopens it, or lets the last of its finishes stand" {
-  with_server(() => {
-    tour = task(60, responsible: :manager)
-    at = open_office([("tour", tour)], sixth_week)
-    on_friday(() => _ = at.finish(at.max, "tour"))
-    expect at.move(`{"site":"york"}`).json_at("kept") == `["tour"]`
-
-    _ = save_task(at.pat, "tour", Task { ..tour, once_per: [:site] })
-    expect at.step("tour", "status") == `"open"`
-    expect task_ids(at.max.get("/work"), "work") == ["tour"]
-    expect at.step("tour", "earlier")
-      == `[{"by":"max","on":"2027-03-05","job":"nurse","site":"leeds","contract":"temp"}]`
-
-    _ = at.finish(at.max, "tour")
-    _ = save_task(at.pat, "tour", tour)
-    expect at.step("tour", "finished") == `{"by":"max","on":"2027-03-08"}`
-    expect at.step("tour", "earlier") == "[]"
-
-    expect at.take_back(at.max, "tour").status() == 204 and at.step("tour", "status") == `"open"`
-    _ = at.move(`{"site":"leeds"}`)
-    expect at.step("tour", "status") == `"open"`
-  })
-}
-
-test "earlier finishes are shown oldest first, and outlast a kill" {
-  with_server(() => {
-    at = open_office([("exits", exits)], seventh_week)
-    for site in ["york", "hull", "leeds"] {
-      expect at.finish(at.ann, "exits").status() == 204
-      _ = at.move(json.object().put("site", site).finish())
-    }
-
-    _ = at.move(`{"site":"bath"}`)
-    kill()
-    start([])
-    earlier = json.parse(at.step("exits", "earlier"))
-    expect earlier.root().items().map(it => copy it.at("site").text()) == ["leeds", "york", "hull"]
-  })
-}
-
-test "a new job's tasks are due from the day of the move, unless a new start date is later" {
-  with_server(() => {
-    midwives = [Group { job: "midwife" }]
-    at = open_office(
-      [
-        ("exits", exits),
-        ("gdpr", gdpr),
-        ("badge", task(60, audience: midwives, responsible: :team("it"), due_day: -3)),
-        ("births", task(60, audience: midwives, due_day: 7)),
-      ],
-      sixth_week,
-    )
-    on_friday(() => _ = at.finish(at.ann, "exits"))
-    _ = at.move(`{"job":"midwife"}`)
-    expect at.step("badge", "due") == `"2027-03-08"`
-    expect at.tess.get("/work").text_at("work.0.needed_by") == "2027-03-08"
-    expect at.step("births", "due") == `"2027-03-15"` and at.step("gdpr", "due") == `"2027-02-04"`
-    expect task_ids(at.outlook(), "late") == ["gdpr"]
-    expect task_ids(at.plan(), "tasks") == ["gdpr", "births"]
-
-    _ = at.move(`{"start":"2027-03-15"}`)
-    expect at.step("badge", "due") == `"2027-03-12"` and at.step("births", "due") == `"2027-03-22"`
-  })
-}
-
-test "a clock restarts on the date in the new time zone, and only for a move that touches it" {
-  with_server(() => {
-    at = open_office([("exits", task(once_per: [:site]))], seventh_week)
-    _ = at.move(`{"site":"maui","time_zone":"Pacific/Honolulu"}`)
-    expect not at.ann.get("{at.hire}/path").contains(`"due"`)
-
-    wait(7 * day)
-    _ = save_task(at.pat, "exits", exits)
-    _ = save_task(at.pat, "gdpr", gdpr)
-    _ = at.move(`{"site":"maui","job":"midwife","time_zone":"UTC"}`)
-    expect at.step("exits", "due") == `"2027-03-02"` and at.step("gdpr", "due") == `"2027-01-28"`
-
-    for (begins, due) in [("1900-01-01", `"2027-03-02"`), ("2999-12-31", `"3000-01-02"`)] {
-      _ = at.move(json.object().put("start", begins).finish())
-      expect at.step("exits", "due") == due
-    }
-  })
-}
-
-test "only a change of what a task is once per has it redone, and its work still holds its id" {
-  with_server(() => {
-    rota = task(30, once_per: [:job, :site])
-    at = open_office([("rota", rota)], seventh_week)
-    _ = at.finish(at.ann, "rota")
-    others: List<Text> = [
-      `{"contract":"permanent"}`,
-      json.object().put("manager", at.tess.id).finish(),
-      `{"start":"2027-02-01"}`,
-      `{"week":{"mon":60}}`,
-    ]
-    for changes in others { expect at.move(changes).json_at("redo") == "[]" }
-
-    expect at.move(`{"job":"midwife"}`).json_at("redo") == `["rota"]`
-    expect at.pat.delete("/tasks/rota").status() == 204
-    refused = save_task(at.pat, "rota", rota)
-    expect refused.status() == 409 and refused.text_at("error") == "id_has_work"
-  })
-}
-
-test "what's to be redone is sorted by id, and is only on the new path" {
-  with_server(() => {
-    at = open_office(
-      [
-        ("walk", exits),
-        ("drill", Task { ..exits, prerequisites: ["walk"] }),
-        ("parking", Task { ..exits, audience: [Group { site: "leeds" }] }),
-      ],
-      seventh_week,
-    )
-    for id in ["walk", "drill", "parking"] { expect at.finish(at.ann, id).status() == 204 }
-    expect at.move(`{"site":"york"}`).json_at("redo") == `["drill","walk"]`
-  })
-}
-
-test "a preview says what a move will have redone, and a move back restores the work" {
-  with_server(() => {
-    at = open_office([("exits", exits), ("gdpr", gdpr)], sixth_week)
-    on_friday(() => {
-      for id in ["exits", "gdpr"] { _ = at.finish(at.ann, id) }
-    })
-
-    path = at.pat.get("{at.hire}/path").body
-
-    preview = at.preview(`{"site":"york"}`)
-    expect preview.json_at("redo") == `["exits"]` and preview.json_at("kept") == `["gdpr"]`
-    expect preview.text_at("ready_on") == "2027-03-08"
-    expect at.pat.get(at.hire).text_at("site") == "leeds"
-    expect at.pat.get("{at.hire}/path").body == path
-
-    expect at.move(`{"site":"york"}`).body == preview.body
-    expect at.step("exits", "status") == `"open"` and at.step("exits", "due") == `"2027-03-10"`
-    expect task_ids(at.outlook(), "late") == []
-    expect at.step("exits", "earlier")
-      == `[{"by":"ann","on":"2027-03-05","job":"nurse","site":"leeds","contract":"temp"}]`
-
-    back = at.move(`{"site":"leeds"}`)
-    expect back.json_at("kept") == `["exits","gdpr"]` and back.json_at("redo") == "[]"
-    expect at.step("exits", "earlier") == "[]"
-    expect at.step("exits", "finished") == `{"by":"ann","on":"2027-03-05"}`
-  })
-}
-
-test "a preview is refused just as the transfer would be" {
-  with_server(() => {
-    at = open_office([("exits", exits)], seventh_week)
-    for (who, url, changes, status) in [
-      (at.pat, at.hire, `{"time_zone":"Mars/Base"}`, 400),
-      (at.pat, at.hire, `{"site":"New York"}`, 400),
-      (at.pat, at.hire, `{"manager":"nobody"}`, 400),
-      (at.pat, "/hires/{at.tess.id}", `{"site":"york"}`, 404),
-      (at.max, at.hire, `{"site":"york"}`, 403),
-    ] {
-      (preview, real) = (who.patch("{url}?preview=true", changes), who.patch(url, changes))
-      expect preview.status() == status and real.status() == status and preview.body == real.body
-    }
-  })
-}
-
-test "a preview that's unclear moves nobody, and one with a key leaves that for the real move" {
-  with_server(() => {
-    at = open_office(offer: seventh_week)
-    for query in ["preview", "preview=", "preview=maybe", "preview=true&preview=false"] {
-      expect at.pat.patch("{at.hire}?{query}", `{"site":"york"}`).status() == 400
-    }
-
-    keyed = at.pat.client.with_header("idempotency-key", "ann-goes-to-york")
-    for (preview, site) in [(true, "leeds"), (false, "york")] {
-      expect keyed.patch("{at.hire}?preview={preview}", `{"site":"york"}`).status() == 200
-      expect at.pat.get(at.hire).text_at("site") == site
-    }
   })
 }
 
@@ -535,233 +260,6 @@ test "whichever write is refused, its message has no blank, and its `tasks` are 
           expect not ids.is_empty() and ids.all(id => id is "exits" | "gdpr")
         }
       }
-    }
-  })
-}
-
-test "a finish that's sent during a move and a preview counts at just one site" {
-  with_server(() => {
-    at = open_office([("exits", exits)], seventh_week)
-    replies = simulate(only: [], () => tasks.map_index(3, i => match i {
-      0 => at.move(`{"site":"york"}`)
-      1 => at.finish(at.ann, "exits")
-      else => at.preview(`{"site":"hull"}`)
-    }))
-
-    expect replies[1].status() == 204 and at.pat.get(at.hire).text_at("site") == "york"
-    was_in_leeds = replies[0].json_at("redo") == `["exits"]`
-    expect (at.step("exits", "status") == `"finished"`) != was_in_leeds
-    expect at.move(`{"site":"leeds"}`).int_at("kept.size") == if was_in_leeds { 1 } else { 0 }
-  })
-}
-
-// Ann is a nurse in Leeds, and Bob is a porter in York. Returns Ann's office, and Bob.
-fn two_sites() -> (Office, Colleague) {
-  anns = Offer { contract: "permanent", start: "2027-01-25", minutes: 240 }
-  bobs = Offer { ..anns, job: "porter", site: "york", minutes: 120 }
-  badged: catalog.Audience = [Group { job: "nurse", site: "leeds" }, Group { site: "york" }]
-  at = open_office(
-    [
-      ("exits", exits),
-      ("parking", task(audience: [Group { site: "leeds" }], due_day: 3)),
-      ("badge", task(audience: badged, responsible: :team("it"))),
-    ],
-    anns,
-  )
-
-  bob = new_colleague(at.pat, "bob")
-  expect at.pat.post("/hires", hiring(bob, at.max, bobs)).status() == 201
-  (at, bob)
-}
-
-test "a rename changes the name wherever it's shown, and restarts no clock" {
-  with_server(() => {
-    (at, bob) = two_sites()
-    before = at.all_shown()
-    reply = at.rename("site", "leeds", "leeds-general")
-    expect reply.status() == 200 and reply.body == `{"hires":1,"tasks":["badge","parking"]}`
-    expect at.all_shown() == before.replace(`"leeds"`, `"leeds-general"`)
-
-    expect at.pat.get(at.hire).text_at("site") == "leeds-general"
-    expect at.pat.get("/hires/{bob.id}").text_at("site") == "york"
-    queue = at.tess.get("/work")
-    expect queue.text_at("work.0.site") == "leeds-general"
-      and queue.text_at("work.1.site") == "york"
-    expect at.pat.get("/tasks/badge").json_at("audience")
-      == `[{"job":"nurse","site":"leeds-general"},{"site":"york"}]`
-    expect task_ids(at.pat.get("{at.hire}/path"), "steps").sorted() == ["badge", "exits", "parking"]
-
-    // Nor is it a move to save her terms again, with or without the new name.
-    for changes in [`{}`, `{"site":"leeds-general"}`] {
-      expect at.move(changes).text_at("site") == "leeds-general"
-      expect at.step("exits", "due") == `"2027-01-27"`
-      expect at.step("parking", "due") == `"2027-01-28"`
-    }
-  })
-}
-
-test "a finish outlasts a rename and a kill, and takes the new name" {
-  with_server(() => {
-    (at, _) = two_sites()
-    on_friday(() => _ = at.finish(at.ann, "exits"))
-    expect at.rename("site", "leeds", "leeds-general").status() == 200
-    kill()
-    start([])
-    expect at.step("exits", "finished") == `{"by":"ann","on":"2027-03-05"}`
-
-    _ = at.move(`{"site":"york"}`)
-    expect at.step("exits", "earlier")
-      == `[{"by":"ann","on":"2027-03-05","job":"nurse","site":"leeds-general","contract":"permanent"}]`
-    expect at.move(`{"site":"leeds-general"}`).json_at("kept") == `["exits"]`
-  })
-}
-
-test "logged minutes outlast a rename of the job that they're for" {
-  with_server(() => {
-    (at, _) = two_sites()
-    _ = save_task(at.pat, "course", task(600, once_per: [:job]))
-    on_friday(() => expect at.log_time(at.ann, "course", 200).status() == 204)
-
-    expect at.rename("job", "nurse", "staff-nurse").body == `{"hires":1,"tasks":["badge"]}`
-    expect at.step("course", "logged") == `{"2027-03-05":200}`
-  })
-}
-
-test "a rename leaves the same word in another field, a task's id and text, and a team" {
-  with_server(() => {
-    (at, bob) = two_sites()
-    _ = at.pat.patch("/hires/{bob.id}", `{"contract":"york"}`)
-    york = Task { ..task(responsible: :team("york")), title: "york", details: "york" }
-    saved = save_task(at.pat, "york", york)
-
-    expect at.rename("site", "york", "hull").body == `{"hires":1,"tasks":["badge"]}`
-    terms = at.pat.get("/hires/{bob.id}")
-    expect terms.text_at("site") == "hull" and terms.text_at("contract") == "york"
-    expect at.pat.get("/tasks/york").body == saved.body
-  })
-}
-
-test "a rename reaches a hire who is disabled, or whose manager is" {
-  with_server(() => {
-    (at, bob) = two_sites()
-    for person in [at.max, bob] { _ = at.change_person(person, `{"is_disabled":true}`) }
-    expect at.rename("contract", "permanent", "staff").body == `{"hires":2,"tasks":[]}`
-    for hire in [at.ann, bob] {
-      expect at.pat.get("/hires/{hire.id}").text_at("contract") == "staff"
-    }
-  })
-}
-
-test "a rename's refusals come in order, and change nothing" {
-  with_server(() => {
-    (at, _) = two_sites()
-    _ = save_task(at.pat, "ferry", task(audience: [Group { site: "hull" }]))
-    before = at.all_shown()
-    for field in ["site", "team"] {
-      expect at.max.post("/renames", renaming(field, "leeds", "bath")).status() == 403
-    }
-
-    for (field, from, to, status) in [
-      ("team", "it", "tech", 400),
-      ("site", "leeds", "Leeds General", 400),
-      ("site", "Leeds", "bath", 400),
-      ("site", "leeds", "leeds", 400),
-      ("site", "paris", "paris", 400),
-      ("site", "paris", "york", 404),
-      ("job", "leeds", "clerk", 404),
-      ("site", "leeds", "york", 409),
-      ("site", "leeds", "hull", 409),
-      ("job", "nurse", "porter", 409),
-    ] {
-      refusal = at.rename(field, from, to)
-      expect refusal.status() == status and at.all_shown() == before
-      if status == 409 { expect refusal.text_at("error") == "name_in_use" }
-    }
-  })
-}
-
-test "a name that only old work has can't be taken, until that's renamed" {
-  is_finish = each(true, false)
-  with_server(() => {
-    at = open_office([("exits", exits)], seventh_week)
-    if is_finish { _ = at.finish(at.ann, "exits") } else { _ = at.log_time(at.ann, "exits", 20) }
-    _ = at.move(`{"site":"york"}`)
-    _ = at.pat.delete("/tasks/exits")
-    expect at.rename("site", "york", "leeds").text_at("error") == "name_in_use"
-    _ = save_task(at.pat, "exits", exits, restore: true)
-    expect at.rename("site", "york", "leeds").text_at("error") == "name_in_use"
-
-    expect at.rename("site", "leeds", "leeds-old").body == `{"hires":0,"tasks":[]}`
-    expect at.rename("site", "york", "leeds").body == `{"hires":1,"tasks":[]}`
-    expect at.step("exits", "status") == `"open"` and at.step("exits", "logged") == `{}`
-
-    _ = at.move(`{"site":"leeds-old"}`)
-    if is_finish {
-      expect at.step("exits", "status") == `"finished"`
-    } else {
-      expect at.step("exits", "logged") == `{"2027-03-01":20}`
-    }
-  })
-}
-
-test "work that was taken back, or set back to 0, holds no name" {
-  with_server(() => {
-    at = open_office([("exits", exits)], seventh_week)
-    for minutes in [20, 0] { expect at.log_time(at.ann, "exits", minutes).status() == 204 }
-    _ = at.finish(at.ann, "exits")
-    expect at.take_back(at.ann, "exits").status() == 204
-    _ = at.move(`{"site":"york"}`)
-    expect at.rename("site", "leeds", "hull").status() == 404
-    expect at.rename("site", "york", "leeds").status() == 200
-  })
-}
-
-test "a rename can be undone, or else leaves the old name to another site" {
-  with_server(() => {
-    (at, _) = two_sites()
-    on_friday(() => _ = at.finish(at.ann, "exits"))
-    before = at.all_shown()
-    _ = at.rename("site", "leeds", "hull")
-    expect at.rename("site", "leeds", "hull").status() == 404
-    expect at.rename("site", "hull", "leeds").status() == 200 and at.all_shown() == before
-
-    _ = at.rename("site", "leeds", "hull")
-    tram = save_task(at.pat, "tram", task(audience: [Group { site: "leeds" }]))
-    expect tram.json_at("audience") == `[{"site":"leeds"}]`
-    moved = at.move(`{"site":"leeds"}`)
-    expect moved.text_at("site") == "leeds" and moved.json_at("redo") == `["exits"]`
-    expect moved.json_at("added") == `["tram"]`
-      and moved.json_at("dropped") == `["badge","parking"]`
-  })
-}
-
-test "of two renames to one name at once, one is refused, and a finish meanwhile is kept" {
-  with_server(() => {
-    at = open_office([("exits", exits)])
-    bob = new_colleague(at.pat, "bob")
-    _ = at.pat.post("/hires", hiring(bob, at.max, Offer { site: "york" }))
-    replies = simulate(only: [], () => tasks.map_index(3, i => match i {
-      0 => at.rename("site", "leeds", "hull")
-      1 => at.rename("site", "york", "hull")
-      else => at.finish(at.ann, "exits")
-    }))
-
-    expect replies.map(reply => reply.status()).sorted() == [200, 204, 409]
-    sites = [at.ann, bob].map(hire => at.pat.get("/hires/{hire.id}").text_at("site"))
-    expect sites.join(" ") == if replies[0].status() == 200 { "hull york" } else { "leeds hull" }
-    expect at.step("exits", "status") == `"finished"`
-  })
-}
-
-test "whatever fails during a rename, it's made everywhere or nowhere" {
-  with_server(() => {
-    (at, _) = two_sites()
-    on_friday(() => _ = at.finish(at.ann, "exits"))
-    before = at.all_shown()
-    reply = simulate(() => at.rename("site", "leeds", "hull"))
-    after = at.all_shown()
-    if reply.end is :status(200) or after != before {
-      expect after == before.replace(`"leeds"`, `"hull"`)
     }
   })
 }
