@@ -50,6 +50,7 @@ pub data Offer {
 pub const second_week = Offer { start: "2027-02-22", minutes: 240 }
 pub const sixth_week = Offer { start: "2027-01-25", minutes: 240 }
 pub const seventh_week = Offer { start: "2027-01-18", minutes: 240 }
+pub const permanent_nurse = Offer { contract: "permanent", start: "2027-01-18", minutes: 120 }
 
 // The body of a request that starts an onboarding.
 pub fn hiring(hire: Colleague, manager: Colleague, offer: Offer = Offer {}) -> Text {

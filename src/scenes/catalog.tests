@@ -5,7 +5,7 @@ import server/scenarios
 import ../catalog { Group }
 import ../main { with_server }
 import ../names { Name }
-import ../office { log_in, new_colleague, open_office, save_task, second_week }
+import ../office { expect_bad_field, log_in, new_colleague, open_office, save_task, second_week }
 import ../samples { task }
 
 with scenarios
@@ -26,6 +26,35 @@ test "personnel describe, change and delete tasks" {
     expect pat.get("/tasks").text_at("tasks.0.id") == "laptop"
     expect pat.delete("/tasks/laptop").status() == 204
     expect pat.get("/tasks/laptop").status() == 404
+  })
+}
+
+// The body of a plain task, with one field set to this JSON.
+fn task_with(field: Str, value: Str) -> Text {
+  var fields = json.decode<Map<Text, json.Tree>>(json.encode(task(60)))
+  fields[field] = json.decode<json.Tree>(value)
+  json.encode(fields)
+}
+
+fn list_of(count: Size, item: Str) -> Text { "[{List.filled(count, copy item).join(",")}]" }
+
+test "each field of a task is accepted at its limit, and refused just past it" {
+  with_server(() => {
+    pat = log_in("pat")
+    _ = save_task(pat, "a", task(60))
+    limits: List<(Text, Text, Text)> = [
+      ("title", json.quote("é".repeat(200)), json.quote("é".repeat(201))),
+      ("details", json.quote("é".repeat(2_000)), json.quote("é".repeat(2_001))),
+      ("minutes", "100000", "100001"),
+      ("due_day", "-365", "-366"),
+      ("due_day", "1825", "1826"),
+      ("prerequisites", list_of(50, `"a"`), list_of(51, `"a"`)),
+      ("audience", list_of(50, `{}`), list_of(51, `{}`)),
+    ]
+    for i, (field, most, too_much) in limits {
+      expect pat.put("/tasks/b", task_with(field, most)).status() == if i == 0 { 201 } else { 200 }
+      expect_bad_field(pat.put("/tasks/b", task_with(field, too_much)), field)
+    }
   })
 }
 

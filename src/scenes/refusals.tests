@@ -6,8 +6,8 @@ import ../main { with_server }
 import ../model_inputs { pick }
 import ../names { Name }
 import ../office {
-  expect_bad_field, expect_named, hiring, log_in, Office, open_office, renaming, save_task,
-  seventh_week,
+  expect_bad_field, expect_named, hiring, log_in, Office, open_office, permanent_nurse, renaming,
+  save_task, seventh_week,
 }
 import ../samples { exits, gdpr, task }
 
@@ -83,6 +83,24 @@ test "a route that has no preview refuses one, and a read ignores what it doesn'
 
     expect at.pat.get(at.hire).text_at("site") == "leeds" and at.step("exits", "status") == `"open"`
     expect at.pat.get("/hires?site=paris").text_at("hires.0.name") == "ann"
+  })
+}
+
+test "a stray parameter is refused after the route is found, and before the caller is checked" {
+  with_server(() => {
+    at = open_office([("exits", task(60))], permanent_nurse)
+    for (client, without_query) in [(at.ann.client, 403), (anonymous(), 401)] {
+      for id in ["exits", "nothing"] {
+        refusal = client.delete("/tasks/{id}?preview=true")
+        expect_bad_field(refusal, "preview")
+        expect refusal.text_at("error") == "unknown_name"
+      }
+
+      expect client.delete("/tasks/exits").status() == without_query
+    }
+
+    expect at.pat.post("/nothing?preview=true", "").status() == 404
+    expect at.pat.post("/tasks/exits?preview=true", "").status() == 405
   })
 }
 

@@ -4,7 +4,10 @@ import tasks
 import server/scenarios { day, wait }
 import ../catalog { Group }
 import ../main { with_server }
-import ../office { on_friday, open_office, save_task, seventh_week, sixth_week, task_ids }
+import ../office {
+  expect_bad_field, on_friday, open_office, permanent_nurse, save_task, seventh_week, sixth_week,
+  task_ids,
+}
 import ../samples { exits, gdpr, hospital, task }
 
 with scenarios
@@ -26,6 +29,42 @@ test "a transfer rebuilds the path, and keeps the finished work that still appli
     // Work that left the path counts again if its task comes back.
     _ = at.move(`{"site":"leeds"}`)
     expect at.step("leeds-tour", "status") == `"finished"`
+  })
+}
+
+test "a transfer's lists have prerequisites first" {
+  with_server(() => {
+    (york, leeds) = ([Group { site: "york" }], [Group { site: "leeds" }])
+    at = open_office(
+      [
+        ("walk", task(60)),
+        ("drill", task(60, ["walk"])),
+        ("tram", task(60, audience: york)),
+        ("pass", task(60, ["tram"], york)),
+        ("permit", task(60, audience: leeds)),
+        ("parking", task(60, ["permit"], leeds)),
+      ],
+      permanent_nurse,
+    )
+    for id in ["walk", "drill"] { _ = at.finish(at.ann, id) }
+
+    moved = at.move(`{"site":"york"}`)
+    expect moved.json_at("added") == `["tram","pass"]`
+    expect moved.json_at("dropped") == `["permit","parking"]`
+    expect moved.json_at("kept") == `["walk","drill"]` and moved.json_at("redo") == "[]"
+  })
+}
+
+test "a hire whose manager is disabled can be moved only with a new one" {
+  with_server(() => {
+    at = open_office(offer: permanent_nurse)
+    _ = at.change_person(at.max, `{"is_disabled":true}`)
+    expect_bad_field(at.pat.patch(at.hire, `{"site":"york"}`), "manager")
+    expect_bad_field(at.preview(`{"site":"york"}`), "manager")
+    expect at.pat.get(at.hire).text_at("site") == "leeds"
+
+    _ = at.move(json.object().put("site", "york").put("manager", at.tess.id).finish())
+    expect at.pat.get(at.hire).text_at("site") == "york"
   })
 }
 
@@ -100,6 +139,19 @@ test "a clock restarts on the date in the new time zone, and only for a move tha
       _ = at.move(json.object().put("start", begins).finish())
       expect at.step("exits", "due") == due
     }
+  })
+}
+
+test "a new task under a deleted id inherits its restarted clock" {
+  with_server(() => {
+    at = open_office([("exits", exits)], permanent_nurse)
+    _ = at.move(`{"site":"york"}`)
+    expect at.pat.delete("/tasks/exits").status() == 204
+    for id in ["exits", "tour"] {
+      expect save_task(at.pat, id, task(60, due_day: 5)).status() == 201
+    }
+
+    expect at.step("exits", "due") == `"2027-03-06"` and at.step("tour", "due") == `"2027-01-23"`
   })
 }
 
