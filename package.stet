@@ -11,3 +11,5 @@ limits src/main.stet
   // The library's other calls could change someone's access, past the claims in src/main.stet.
   nobody may use members.add_admin_from_env, members.remove_account, members.delete_account
   nobody may use server/password_reset except password_reset.finish, password_reset.invite_by_hand
+  // A reply gets its names from a Glossary, and in no other way.
+  only src/glossary may use src/glossary.Labels.name_of

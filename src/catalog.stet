@@ -1,7 +1,6 @@
 // The onboarding tasks that personnel describe, and the order that their prerequisites put them in.
 import graph
-import json { Json }
-import ./names { Name }
+import ./names { Name, SavedKey }
 
 pub type Title = Text
   where not it.is_blank() and it.char_count() <= 200, "must be 1 to 200 characters"
@@ -16,12 +15,12 @@ pub type DueDay = Int where -365 <= it <= 1_825
 
 pub type Responsible = hire | manager | team(Name)
 
-// What a hire's path is built from. These are keys, and glossary.stet has their names.
-pub data Position { job: Name, site: Name, contract: Name }
+// What a hire's path is built from.
+pub data Position { job: SavedKey, site: SavedKey, contract: SavedKey }
 
 pub type PositionField = job | site | contract
 
-pub fn Position.key(self, field: PositionField) -> Str {
+pub fn Position.key(self, field: PositionField) -> read SavedKey {
   match field {
     :job => @job
     :site => @site
@@ -35,7 +34,7 @@ pub type OncePer = List<PositionField>
     "can't name a field twice"
 
 // The hires who match every field that's given. With none given, that's everyone.
-pub data Group is Json { job: Name? = none, site: Name? = none, contract: Name? = none }
+pub data Group { job: SavedKey? = none, site: SavedKey? = none, contract: SavedKey? = none }
 
 pub fn Group.includes(self, position: Position) -> Bool {
   // A hire is left out just if the group asks for something that they aren't.
@@ -49,7 +48,7 @@ pub fn Group.includes(self, position: Position) -> Bool {
     and (@contract is none or @contract == position.contract)
 }
 
-pub data Task is Json {
+pub data Task {
   title: Title,
   details: Details = "",
   minutes: TaskMinutes,
@@ -87,7 +86,7 @@ pub fn Task.is_for(self, position: Position) -> Bool {
 }
 
 // Whether a group of the audience asks for this job, site or contract.
-pub fn Task.mentions(self, field: PositionField, key: Name) -> Bool {
+pub fn Task.mentions(self, field: PositionField, key: SavedKey) -> Bool {
   @audience.any(group => match field {
     :job => group.job == key
     :site => group.site == key

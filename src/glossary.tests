@@ -19,17 +19,27 @@ fn renaming(from: Name, to: Name) -> Frozen<Labels> {
 }
 
 test "each field of terms and audiences has its own names" {
-  glossary = Glossary {
+  glossary = Glossary(
     job: renaming("york", "clerk"),
     site: renaming("york", "hull"),
     contract: renaming("york", "staff"),
-  }
+  )
 
   terms = Terms { ..new_hire().terms, job: "york", site: "york", contract: "york" }
-  shown = Terms { ..terms, job: "clerk", site: "hull", contract: "staff" }
+  Terms { start, manager, week, .. } = terms
+  shown = ShownTerms { job: "clerk", site: "hull", contract: "staff", start, manager, week }
   expect glossary.shown_terms(terms) == shown and glossary.saved_terms(shown) == terms
+  expect glossary.shown_position(terms.position())
+    == ShownPosition { job: "clerk", site: "hull", contract: "staff" }
 
   saved = task(audience: [Group { job: "york", site: "york", contract: "york" }, Group {}])
-  described = task(audience: [Group { job: "clerk", site: "hull", contract: "staff" }, Group {}])
+  described = ShownTask {
+    title: saved.title,
+    minutes: saved.minutes,
+    audience: [ShownGroup { job: "clerk", site: "hull", contract: "staff" }, ShownGroup {}],
+    responsible: :hire,
+    due_day: none,
+  }
+
   expect glossary.shown_task(saved) == described and glossary.saved_task(described) == saved
 }

@@ -9,6 +9,7 @@ import server/members { Members }
 import server/saved_state
 import server/verbs { Verbs }
 import ./access { Viewer }
+import ./glossary { ShownTerms }
 import ./hires { DayMinutes, Hire, Terms }
 import ./names { Name }
 import ./outlook
@@ -35,7 +36,7 @@ pub fn add_routes(edit router: http.Router<Text>) {
 data HireReply is Json {
   id: Text,
   name: Text,
-  terms: format.Flat<Terms>,
+  terms: format.Flat<ShownTerms>,
   special_days: Map<Date, DayMinutes>,
 }
 
@@ -92,7 +93,7 @@ fn check_terms(accounts: Members, id: Str, terms: Terms) {
   }
 }
 
-data NewHire is Json { id: Text, terms: format.Flat<Terms> }
+data NewHire is Json { id: Text, terms: format.Flat<ShownTerms> }
 
 fn create(staff: Staff<Text>, request: Request, new: NewHire) -> Response {
   database.write(request, staff, (state, tx) => {
@@ -129,7 +130,7 @@ fn work_out_transfer(
   accounts: Members,
   viewer: Viewer,
   id: Str,
-  patch: http.Patch<Terms>,
+  patch: http.Patch<ShownTerms>,
   now: Moment,
 ) -> (Hire, Response) {
   var hire = access.hire(state, viewer, id)
@@ -164,7 +165,7 @@ fn transfer(
   request: Request,
   id: Str,
   transferring: Transferring,
-  patch: http.Patch<Terms>,
+  patch: http.Patch<ShownTerms>,
 ) -> Response {
   // A preview changes nothing, as it only reads the store.
   claim if transferring.preview.is_on { saved_state.Database.write never called }

@@ -4,7 +4,7 @@ import time { Date }
 import tzdata
 import server/store
 import ./catalog { Catalog, Entry, Position, PositionField }
-import ./names { Name }
+import ./names { Name, SavedKey }
 import ./paths
 import ./progress { Work, WorkV1 }
 
@@ -37,10 +37,10 @@ pub fn Week.longest_day(self) -> DayMinutes {
 }
 
 // All that personnel set, and that a transfer may change.
-pub data Terms is Json {
-  job: Name,
-  site: Name,
-  contract: Name,
+pub data Terms {
+  job: SavedKey,
+  site: SavedKey,
+  contract: SavedKey,
   start: StartDate,
   manager: Text,  // an account id
   week: Week,
@@ -88,7 +88,7 @@ pub spec fn Hire.has_finished(self, entry: Entry) -> Bool {
 }
 
 // Whether the hire is in this job, site or contract, or has work from it.
-pub fn Hire.mentions(self, field: PositionField, key: Name) -> Bool {
+pub fn Hire.mentions(self, field: PositionField, key: SavedKey) -> Bool {
   @terms.position().key(field) == key or @work.mentions(field, key)
 }
 

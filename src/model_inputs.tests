@@ -4,7 +4,7 @@ import time { Date }
 import ./catalog { Group, PositionField, Task }
 import ./hires { Hire, Terms, Week }
 import ./model
-import ./names { Name }
+import ./names { Name, SavedKey }
 import ./samples { march, task }
 
 pub fn name_of(text: Str) -> Name { Name.of(text) else panic("that's not a name") }
@@ -18,9 +18,9 @@ pub fn real_task(plain: model.Task) -> Task {
     plain.minutes,
     plain.after.map(id => name_of(id.name)),
     plain.audience.map(group => Group {
-      job: group.job.map(job => name_of(job.name)),
-      site: group.site.map(site => name_of(site.name)),
-      contract: group.contract.map(contract => name_of(contract.name)),
+      job: group.job.map(job => SavedKey(job.name)),
+      site: group.site.map(site => SavedKey(site.name)),
+      contract: group.contract.map(contract => SavedKey(contract.name)),
     }),
     match plain.responsible {
       :hire => :hire
@@ -40,9 +40,9 @@ pub fn real_terms(plain: model.Terms, manager: Str) -> Terms {
   [mon, tue, wed, thu, fri, sat, sun] =
     plain.week.map(shift => shift.minutes) else panic("a week has seven days")
   Terms {
-    job: name_of(plain.job.name),
-    site: name_of(plain.site.name),
-    contract: name_of(plain.contract.name),
+    job: SavedKey(plain.job.name),
+    site: SavedKey(plain.site.name),
+    contract: SavedKey(plain.contract.name),
     start: date_of(plain.start),
     manager,
     week: Week { mon, tue, wed, thu, fri, sat, sun },

@@ -1,6 +1,7 @@
 // Helpers for the tests that run the real server on a simulated network, disk and clock. Each of
 // those begins on Monday 2027-03-01, just after 09:00 UTC.
-import json
+import format
+import json { Json }
 import server/scenarios { Reply, TestClient, anonymous, as_user, day, wait }
 import ./catalog { Task }
 import ./names { Name }
@@ -33,9 +34,15 @@ pub fn new_colleague(personnel: Colleague, name: Str, teams: List<Text> = []) ->
   log_in(name)
 }
 
+// A sample task in JSON, with each key taken for a name. It doesn't go through the glossary, so
+// that it can't share a slip there.
+pub data TaskBody is Json { task: format.Flat<Task> }
+
+pub fn task_body(task: Task) -> Text { json.encode(TaskBody { task: format.Flat(task) }) }
+
 pub fn save_task(personnel: Colleague, id: Str, task: Task, restore: Bool = false) -> Reply {
   query = if restore { "?restore=true" } else { "" }
-  personnel.put("/tasks/{id}{query}", json.encode(task))
+  personnel.put("/tasks/{id}{query}", task_body(task))
 }
 
 // The terms that someone is hired on. `minutes` is what they have on each weekday.

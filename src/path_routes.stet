@@ -1,12 +1,13 @@
 // The routes that show what a hire has ahead of them.
+import format
 import json { Json }
 import time { Date }
 import server/http { Request, SignedIn }
 import server/verbs { Verbs }
 import ./access
 import ./agenda
-import ./catalog { Catalog, Entry, Group, Position, Responsible }
-import ./glossary { Glossary }
+import ./catalog { Catalog, Entry, Responsible }
+import ./glossary { Glossary, ShownGroup, ShownPosition }
 import ./hires { Hire }
 import ./names { Name }
 import ./outlook { Outlook }
@@ -25,7 +26,7 @@ pub fn add_routes(edit router: http.Router<Text>) {
 
 type Status = finished | open | blocked
 data FinishReply is Json { by: Text, on: Date }
-data EarlierReply is Json { by: Text, on: Date, job: Name, site: Name, contract: Name }
+data EarlierReply is Json { by: Text, on: Date, position: format.Flat<ShownPosition> }
 
 // `audience` and `needed_for` are the reasons that the task is on the path. `earlier` has its
 // finishes that don't apply, oldest first.
@@ -41,7 +42,7 @@ data StepReply is Json {
   responsible: Responsible,
   prerequisites: List<Name>,
   due: Date?,
-  audience: List<Group>,
+  audience: List<ShownGroup>,
   needed_for: List<Name>,
 }
 
@@ -57,14 +58,8 @@ fn status_of(catalog: Catalog, hire: Hire, entry: Entry) -> Status {
 }
 
 fn earlier_reply(state: State, glossary: Glossary, finish: Finish) -> EarlierReply {
-  Position { job, site, contract } = finish.position
-  EarlierReply {
-    by: state.name_of(finish.by),
-    on: finish.on,
-    job: glossary.job.name_of(job),
-    site: glossary.site.name_of(site),
-    contract: glossary.contract.name_of(contract),
-  }
+  position = format.Flat(glossary.shown_position(finish.position))
+  EarlierReply { by: state.name_of(finish.by), on: finish.on, position }
 }
 
 fn step_reply(

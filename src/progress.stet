@@ -5,7 +5,7 @@ import time { Date }
 import server/store
 import ./catalog { Catalog, Entry, Position, PositionField, Task, TaskMinutes }
 import ./hires { DayMinutes }
-import ./names { Name }
+import ./names { Name, SavedKey }
 
 // `hire_minutes` is how much of the hire's day it took, which is 0 if someone else did it.
 pub data Finish { by: Text, on: Date, hire_minutes: u32, position: Position }
@@ -90,7 +90,7 @@ pub fn Work.has_begun(self, id: Name) -> Bool {
 }
 
 // Whether any task has a finish or some logged minutes from this job, site or contract.
-pub fn Work.mentions(self, field: PositionField, key: Name) -> Bool {
+pub fn Work.mentions(self, field: PositionField, key: SavedKey) -> Bool {
   @finished.any((_, finishes) => finishes.any(finish => finish.position.key(field) == key))
     or @logged.any((_, logs) => logs.any((position, days) => {
       position.key(field) == key and days.any((_, minutes) => minutes > 0)

@@ -6,7 +6,7 @@ import server/verbs { Verbs }
 import ./access
 import ./agenda
 import ./catalog { Catalog, Position }
-import ./hires { Terms }
+import ./glossary { Glossary }
 import ./names { Name }
 import ./paging { PageSize }
 import ./paths
@@ -35,7 +35,7 @@ data QueueReply is Json { work: List<PartReply>, total: Int }
 type Skip = Int where 0 <= it <= 10_000
 data Window is http.Query { skip: Skip = 0, limit: PageSize = 50 }
 
-data Part { hire: Text, site: Name, start: Date, at: Size, needed_by: Date? }
+data Part { hire: Text, start: Date, at: Size, needed_by: Date? }
 
 // Keeps the parts that are needed soonest. Those with no deadline follow, by the hire's start.
 fn keep_most_urgent(edit parts: List<Part>, count: Size) {
@@ -43,12 +43,14 @@ fn keep_most_urgent(edit parts: List<Part>, count: Size) {
   parts.truncate(count)
 }
 
-fn reply_for(state: State, catalog: Catalog, part: Part) -> PartReply {
+fn reply_for(state: State, glossary: Glossary, catalog: Catalog, part: Part) -> PartReply {
   entry = catalog.entries[part.at]
+  terms = state.hires.read(part.hire, hire => glossary.shown_terms(hire.terms))
+    else panic("a part is found and shown in one read")
   PartReply {
     hire: part.hire,
     name: state.name_of(part.hire),
-    site: state.labels_of(:site).name_of(part.site),
+    site: terms.site,
     start: part.start,
     task: entry.id,
     title: entry.task.title,
@@ -61,7 +63,7 @@ fn reply_for(state: State, catalog: Catalog, part: Part) -> PartReply {
 fn list(caller: SignedIn<Text>, request: Request, window: Window) -> QueueReply {
   database.read(request, state => {
     viewer = access.viewer_for(caller)
-    catalog = state.catalog()
+    (catalog, glossary) = (state.catalog(), state.glossary())
     wanted = window.skip + window.limit
     var parts = List<Part>(), total = 0
     var known_paths = Map<Position, List<Size>>()  // Most hires share a position with others.
@@ -77,13 +79,12 @@ fn list(caller: SignedIn<Text>, request: Request, window: Window) -> QueueReply 
         is_theirs = access.open_parts(state, viewer, catalog, id, hire)
         if not is_theirs.has(true) { return }
 
-        Terms { site, start, .. } = hire.terms
         position = hire.terms.position()
         path = known_paths.get_or_insert_by(position, () => paths.path_for(catalog, position))
         for step in agenda.steps_left_of(catalog, path, hire) {
           if not is_theirs[step.at] { continue }
           needed_by = step.deadline.map(deadline => hire.terms.date_of(deadline.day))
-          parts.push(Part { hire: id, site, start, at: step.at, needed_by })
+          parts.push(Part { hire: id, start: hire.terms.start, at: step.at, needed_by })
           total += 1
         }
       })
@@ -93,6 +94,6 @@ fn list(caller: SignedIn<Text>, request: Request, window: Window) -> QueueReply 
 
     keep_most_urgent(edit parts, wanted)
     shown = parts[min(window.skip, parts.size)..]
-    QueueReply { work: shown.map(part => reply_for(state, catalog, part)), total }
+    QueueReply { work: shown.map(part => reply_for(state, glossary, catalog, part)), total }
   })
 }

@@ -5,7 +5,7 @@ import server/http { Request, Response, Staff }
 import server/verbs { Verbs }
 import ./catalog { Group, Position, PositionField }
 import ./hires { Hire }
-import ./names { Name }
+import ./names { Name, SavedKey }
 import ./state { database, State }
 
 pub fn add_routes(edit router: http.Router<Text>) {
@@ -36,7 +36,7 @@ fn change_name(edit state: State, field: PositionField, from: Name, to: Name) ->
   // What had it in this field has the new one, and all else that's in use keeps its own.
   claim if succeeds {
     every other: PositionField {
-      every key: Name {
+      every key: SavedKey {
         was = (old state).labels_of(other).name_of(key)
         if has_key(old state, other, key) {
           state.labels_of(other).name_of(key)
@@ -70,7 +70,7 @@ fn change_name(edit state: State, field: PositionField, from: Name, to: Name) ->
 
 // Old work holds a name too. If another site took it, that work would either count there, or be
 // lost to a hire who moved back.
-fn is_in_use(state: State, field: PositionField, key: Name) -> Bool {
+fn is_in_use(state: State, field: PositionField, key: SavedKey) -> Bool {
   claim result == has_key(state, field, key)
 
   if state.tasks.all().values().any(task => task.mentions(field, key)) { return true }
@@ -93,12 +93,13 @@ fn hires_where(state: State, matches: pure fn(Hire) -> Bool) -> List<Text> {
 }
 
 spec fn has_name(state: State, field: PositionField, name: Name) -> Bool {
-  has_key(state, field, state.labels.row(field.name).map(labels => labels.key_of(name)) else name)
+  key = state.labels.row(field.name).map(labels => labels.key_of(name)) else SavedKey(name)
+  has_key(state, field, key)
 }
 
 // Whether it's in an audience, a hire's terms or their work. The claims use this, so that they
 // don't share a slip in `is_in_use`.
-spec fn has_key(state: State, field: PositionField, key: Name) -> Bool {
+spec fn has_key(state: State, field: PositionField, key: SavedKey) -> Bool {
   (any id: Name {
     state.tasks.row(id) is some(task)
       and any group in task.audience { group_has(group, field, key) }
@@ -108,7 +109,7 @@ spec fn has_key(state: State, field: PositionField, key: Name) -> Bool {
     }
 }
 
-spec fn hire_has(hire: Hire, field: PositionField, key: Name) -> Bool {
+spec fn hire_has(hire: Hire, field: PositionField, key: SavedKey) -> Bool {
   position_has(hire.terms.position(), field, key)
     or (any _, finishes in hire.work.finished {
       any finish in finishes { position_has(finish.position, field, key) }
@@ -120,13 +121,13 @@ spec fn hire_has(hire: Hire, field: PositionField, key: Name) -> Bool {
     }
 }
 
-spec fn group_has(group: Group, field: PositionField, key: Name) -> Bool {
+spec fn group_has(group: Group, field: PositionField, key: SavedKey) -> Bool {
   (field == :job and group.job == key)
     or (field == :site and group.site == key)
     or (field == :contract and group.contract == key)
 }
 
-spec fn position_has(position: Position, field: PositionField, key: Name) -> Bool {
+spec fn position_has(position: Position, field: PositionField, key: SavedKey) -> Bool {
   (field == :job and position.job == key)
     or (field == :site and position.site == key)
     or (field == :contract and position.contract == key)

@@ -52,7 +52,7 @@ pub fn State.labels_of(self, field: PositionField) -> Frozen<Labels> {
 }
 
 pub fn State.glossary(self) -> Glossary {
-  Glossary { job: @labels_of(:job), site: @labels_of(:site), contract: @labels_of(:contract) }
+  Glossary(job: @labels_of(:job), site: @labels_of(:site), contract: @labels_of(:contract))
 }
 
 pub fn State.catalog(self) -> Catalog {

@@ -2,6 +2,7 @@
 // would notice if a rule were weakened or removed.
 import time
 import ./catalog { Entry, OncePer, Position }
+import ./names { SavedKey }
 import ./progress { Work }
 import ./samples { catalog_of, finish, march, new_hire, task }
 
@@ -57,7 +58,7 @@ fn State.record(
   by: Str,
   hire_minutes: u32,
   on: time.Date = march(1),
-  site: Name = "leeds",
+  site: SavedKey = "leeds",
 ) {
   @change_ann(ann => {
     position = Position { ..ann.terms.position(), site }
@@ -114,7 +115,7 @@ test "a transfer leaves a hire's work as it was" {
 }
 
 test "only a move restarts a clock" {
-  site = each<Name>("leeds", "york")
+  site = each<SavedKey>("leeds", "york")
   expect is_allowed("pat", state => state.change_ann(ann => {
     ann.terms = hires.Terms { ..ann.terms, site, start: march(2) }
     ann.restarts["laptop"] = march(1)

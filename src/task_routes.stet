@@ -5,6 +5,7 @@ import json { Json }
 import server/http { Request, Response, Staff }
 import server/verbs { Verbs }
 import ./catalog { Catalog, Task }
+import ./glossary { ShownTask }
 import ./names { Name }
 import ./paging { Wanted }
 import ./queries { Flag }
@@ -23,7 +24,7 @@ pub fn add_routes(edit router: http.Router<Text>) {
   router.write("DELETE /tasks/:id", delete)
 }
 
-data TaskReply is Json { id: Name, task: format.Flat<Task>, team_is_empty: Bool }
+data TaskReply is Json { id: Name, task: format.Flat<ShownTask>, team_is_empty: Bool }
 
 fn reply_for(state: State, id: Name, task: Task, edit roster: Roster) -> TaskReply {
   shown = state.glossary().shown_task(task)
@@ -73,7 +74,13 @@ fn check_id_is_unused(state: State, id: Name) {
 
 data Saving is http.Query { restore: Flag = Flag {} }
 
-fn save(staff: Staff<Text>, request: Request, id: Name, saving: Saving, task: Task) -> Response {
+fn save(
+  staff: Staff<Text>,
+  request: Request,
+  id: Name,
+  saving: Saving,
+  task: ShownTask,
+) -> Response {
   database.write(request, staff, (state, tx) => {
     is_new = not state.tasks.has(id)
     if is_new and not saving.restore.is_on { check_id_is_unused(state, id) }

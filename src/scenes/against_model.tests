@@ -1,8 +1,9 @@
 // Takes the same steps on the server and in src/model.tests, and compares them after each.
+import format
 import json
 import random
 import server/scenarios { Reply, kill, start, wait }
-import ../catalog { PositionField, Task }
+import ../catalog { PositionField }
 import ../hires
 import ../main { with_server }
 import ../model { Model, Onboarding }
@@ -10,7 +11,7 @@ import ../model_inputs {
   date_of, pick, random_rename, random_task, random_terms, real_task, real_terms,
 }
 import ../office {
-  Colleague, hiring, new_colleague, Office, open_office, renaming, save_task, task_ids,
+  Colleague, hiring, new_colleague, Office, open_office, renaming, save_task, task_ids, TaskBody,
 }
 
 with scenarios
@@ -138,10 +139,14 @@ fn Pair.act(edit self, action: Action) {
 
 fn names_of(ids: [model.Id]) -> List<Text> { ids.map(id => copy id.name) }
 
+// As with a TaskBody, each key is taken for a name.
+data TermsBody is json.Json { terms: format.Flat<hires.Terms> }
+
 fn Pair.transfer(edit self, hire: Newcomer, terms: model.Terms) {
   before = @plain.of(hire.person())
   old_path = before.path()
-  body = json.encode(real_terms(terms, @colleague(terms.manager).id))
+  sent = real_terms(terms, @colleague(terms.manager).id)
+  body = json.encode(TermsBody { terms: format.Flat(sent) })
   preview = @pat.patch("{@url(hire)}?preview=true", body)
   expect_same_path(@pat.get("{@url(hire)}/path"), before)
 
@@ -279,7 +284,7 @@ fn Pair.expect_same(self) {
   for i, hire in Newcomer.all {
     plain = @plain.of(hire.person())
     terms = real_terms(plain.terms, @colleague(plain.terms.manager).id)
-    expect json.decode<hires.Terms>(listed.json_at("hires.{i}")) == terms
+    expect json.decode<TermsBody>(listed.json_at("hires.{i}")).terms.value == terms
     expect_same_path(@colleague(hire.person()).get("{@url(hire)}/path"), plain)
     expect_same_plan(@colleague(hire.person()).get("{@url(hire)}/plan"), plain)
     outlook = @colleague(plain.terms.manager).get("{@url(hire)}/outlook")
@@ -292,7 +297,8 @@ fn Pair.expect_same(self) {
   for i in 0..described.int_at("tasks.size") {
     id = model.Id.from_name(described.text_at("tasks.{i}.id")) else panic("no other is saved")
     expect described.json_at("tasks.{i}.team_is_empty") == "{@plain.team_is_empty(id)}"
-    expect json.decode<Task>(described.json_at("tasks.{i}")) == real_task(@plain.of(:ann).task(id))
+    expect json.decode<TaskBody>(described.json_at("tasks.{i}")).task.value
+      == real_task(@plain.of(:ann).task(id))
   }
 
   for person in model.Person.all {

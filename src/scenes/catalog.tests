@@ -5,7 +5,9 @@ import server/scenarios
 import ../catalog { Group }
 import ../main { with_server }
 import ../names { Name }
-import ../office { expect_bad_field, log_in, new_colleague, open_office, save_task, second_week }
+import ../office {
+  expect_bad_field, log_in, new_colleague, open_office, save_task, second_week, task_body,
+}
 import ../samples { task }
 
 with scenarios
@@ -31,7 +33,7 @@ test "personnel describe, change and delete tasks" {
 
 // The body of a plain task, with one field set to this JSON.
 fn task_with(field: Str, value: Str) -> Text {
-  var fields = json.decode<Map<Text, json.Tree>>(json.encode(task(60)))
+  var fields = json.decode<Map<Text, json.Tree>>(task_body(task(60)))
   fields[field] = json.decode<json.Tree>(value)
   json.encode(fields)
 }
@@ -118,7 +120,7 @@ test "a deleted task's id is refused while it has work, unless personnel restore
     refused = save_task(at.pat, "safety", task())
     expect refused.status() == 409 and refused.text_at("error") == "id_has_work"
     expect refused.contains("another id") and refused.contains("?restore=true")
-    expect at.pat.put("/tasks/safety?restore=false", json.encode(task())).status() == 409
+    expect at.pat.put("/tasks/safety?restore=false", task_body(task())).status() == 409
     expect at.pat.get("/tasks/safety").status() == 404
 
     expect save_task(at.pat, "safety", task(), restore: true).status() == 201

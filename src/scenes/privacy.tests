@@ -6,6 +6,7 @@ import server/scenarios { anonymous }
 import server/two_worlds
 import ../catalog { Group, Task }
 import ../main { with_server }
+import ../names { SavedKey }
 import ../office { hiring, log_in, new_colleague, open_office, renaming, save_task }
 import ../samples { hospital, task }
 
@@ -17,8 +18,9 @@ fn set_up_customer(name: Str) -> Customer {
   (hire, manager) = (new_colleague(pat, name), new_colleague(pat, "{name}-manager"))
   technician = new_colleague(pat, "{name}-technician", ["it"])
   for (id, task) in hospital() { _ = save_task(pat, id, task) }
+  theirs = Group { contract: SavedKey(name) }
   _ = save_task(pat, name, Task {
-    ..task(600, audience: [Group { contract: name }], due_day: -1, once_per: [:job, :contract]),
+    ..task(600, audience: [theirs], due_day: -1, once_per: [:job, :contract]),
     title: name,
   })
 

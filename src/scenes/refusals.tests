@@ -7,7 +7,7 @@ import ../model_inputs { pick }
 import ../names { Name }
 import ../office {
   expect_bad_field, expect_named, hiring, log_in, Office, open_office, permanent_nurse, renaming,
-  save_task, seventh_week,
+  save_task, seventh_week, task_body,
 }
 import ../samples { exits, gdpr, task }
 
@@ -115,7 +115,7 @@ test "a word that only looks like true or false neither moves a hire nor restore
 
     _ = at.finish(at.ann, "exits")
     _ = at.pat.delete("/tasks/exits")
-    expect_bad_field(at.pat.put("/tasks/exits?restore=1", json.encode(exits)), "restore")
+    expect_bad_field(at.pat.put("/tasks/exits?restore=1", task_body(exits)), "restore")
     expect at.pat.get("/tasks/exits").status() == 404
     expect save_task(at.pat, "exits", exits, restore: true).status() == 201
     expect at.step("exits", "status") == `"finished"`
@@ -146,7 +146,7 @@ fn every_write(at: Office) -> List<Write> {
     Write { by: pat, method: "POST", url: "/people", body: `{"name":"vic"}` },
     Write { by: pat, method: "PATCH", url: "/people/{at.max.id}", body: `{"teams":["it"]}` },
     Write { by: pat, method: "POST", url: "/people/{at.max.id}/invitation" },
-    Write { by: pat, method: "PUT", url: "/tasks/gdpr", body: json.encode(gdpr), takes: "restore" },
+    Write { by: pat, method: "PUT", url: "/tasks/gdpr", body: task_body(gdpr), takes: "restore" },
     Write { by: pat, method: "DELETE", url: "/tasks/gdpr" },
     Write { by: pat, method: "POST", url: "/hires", body: hiring(at.tess, at.max) },
     Write { by: pat, method: "PATCH", url: at.hire, body: `{"site":"york"}`, takes: "preview" },
