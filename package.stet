@@ -6,7 +6,7 @@ limits src/main.stet
   may read $BACKUP_SENT
   // `including` lets an operator link a subfolder to another disk, which they name in MORE_DATA.
   may edit ($DATA or data) including $MORE_DATA
-  // No change is let off the rules that src/state.stet proves.
+  // No change is let off the rules in src/rules.stet.
   nobody may use saved_state.Tx.skip_proof
   // The library's other calls could change someone's access, past the claims in src/main.stet.
   nobody may use members.add_admin_from_env, members.remove_account, members.delete_account

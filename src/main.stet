@@ -21,7 +21,7 @@ import ./task_routes
 import ./work_routes
 import ./state { database, Person, personnel_role }
 
-// The rules in state.stet aren't shown most changes to accounts. So each kind has one function,
+// The rules in rules.stet aren't shown most changes to accounts. So each kind has one function,
 // whose callers have to prove that the change is made by personnel. package.stet shuts the
 // library's other ways to make one.
 claim never uses members.set_role except [people.set_personnel]
