@@ -6,7 +6,7 @@ import server/store
 import ./catalog { Catalog, Entry, Position, PositionField }
 import ./names { Name, SavedKey }
 import ./paths
-import ./progress { Work, WorkV1 }
+import ./progress { HireV1, Work }
 
 pub type DayMinutes = Int where 0 <= it <= 1_440
 
@@ -78,10 +78,6 @@ pub Hire is store.Row {
     Hire { terms: old.terms, special_days: old.special_days, work }
   }
 }
-
-// A hire as they were saved before their work had positions.
-data HireV1 { terms: Terms, special_days: Map<Date, DayMinutes> = Map(), work: WorkV1 = WorkV1 {} }
-pub HireV1 is store.Row
 
 pub spec fn Hire.has_finished(self, entry: Entry) -> Bool {
   @work.has_finish(entry, @terms.position())

@@ -1,4 +1,4 @@
-import ./progress { Finish, FinishV1 }
+import ./progress { Finish, FinishV1, WorkV1 }
 import ./samples { march, new_hire }
 
 test "a day's minutes come from its weekday, unless it's special or before the start" {
