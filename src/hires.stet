@@ -152,7 +152,7 @@ pub fn Hire.transfer(edit self, catalog: Catalog, terms: Terms, now: Moment) {
 
 // The minutes that the hire was given for this day. The claims use this, so that they don't share a
 // slip in `minutes_on`.
-pub spec fn Hire.time_given(self, day: Date) -> Int {
+pub spec fn Hire.time_given_on(self, day: Date) -> Int {
   if day.day_number() < @terms.start.day_number() { return 0 }
   if @special_days.has(day) { return @special_days[day] }
 
@@ -170,7 +170,7 @@ pub spec fn Hire.time_given(self, day: Date) -> Int {
 
 // The minutes that the hire has for onboarding on this day.
 pub fn Hire.minutes_on(self, day: Date) -> DayMinutes {
-  claim result == @time_given(day)
+  claim result == @time_given_on(day)
 
   if day < @terms.start { return 0 }
   @special_days.get(day) else @terms.week.days()[day.weekday() - 1]
@@ -178,7 +178,7 @@ pub fn Hire.minutes_on(self, day: Date) -> DayMinutes {
 
 // A hire may do more than was planned, and then has nothing left.
 pub fn Hire.minutes_free_on(self, day: Date) -> DayMinutes {
-  claim result == max(@time_given(day) - @work.time_used(day), 0)
+  claim result == max(@time_given_on(day) - @work.time_used_on(day), 0)
 
   max(@minutes_on(day) - @work.minutes_spent_on(day), 0)
 }

@@ -291,7 +291,7 @@ fn Projection.chain_to(self, catalog: Catalog, last: Size) -> List<Size> {
 }
 
 // The day on which the last of the path's finished tasks was finished.
-fn last_finish(catalog: Catalog, hire: Hire, path: [Size]) -> Date? {
+fn latest_finish_date(catalog: Catalog, hire: Hire, path: [Size]) -> Date? {
   claim every at in path {
     if hire.work.finish_of(catalog.entries[at], hire.terms.position()) is some(finish) {
       result is some(last) and finish.on <= last
@@ -382,7 +382,12 @@ pub fn outlook_for(catalog: Catalog, hire: Hire, today: Date) -> Outlook {
   // Nobody is ready before they start, or before the date on work that they've finished. That can
   // be tomorrow's, after a move to a time zone further west.
   start = hire.terms.start
-  earliest = if last_finish(catalog, hire, path) is some(day) and day > start { day } else { start }
+  earliest = if latest_finish_date(catalog, hire, path) is some(day) and day > start {
+    day
+  } else {
+    start
+  }
+
   if projection.last_finished is some(last) and finish_dates[last] is some(day) and day >= start {
     chain = projection.chain_to(catalog, last)
     waits_for_start = today < start and catalog.entries[chain[0]].task.responsible is :hire

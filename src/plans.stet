@@ -32,11 +32,11 @@ spec fn keeps_urgency(slots: [Slot]) -> Bool {
 }
 
 // The minutes that a plan gives to work that's at least as urgent as this step.
-spec fn minutes_ahead_of(slots: [Slot], step: Step) -> Int {
+spec fn time_ahead_of(slots: [Slot], step: Step) -> Int {
   slots.sum(slot => if slot.step.is_as_urgent_as(step) { slot.minutes } else { 0 })
 }
 
-spec fn least_minutes(candidate: Candidate) -> Int {
+spec fn time_needed(candidate: Candidate) -> Int {
   if candidate.may_split { 1 } else { candidate.minutes }
 }
 
@@ -68,7 +68,7 @@ pub fn fill(candidates: [Candidate], minutes: DayMinutes) -> List<Slot> {
   claim if is_by_urgency(candidates) {
     keeps_urgency(result) and every candidate in candidates {
       result.any(slot => slot.step == candidate.step)
-        or minutes_ahead_of(result, candidate.step) + least_minutes(candidate) > minutes
+        or time_ahead_of(result, candidate.step) + time_needed(candidate) > minutes
     }
   }
 
@@ -81,7 +81,7 @@ pub fn fill(candidates: [Candidate], minutes: DayMinutes) -> List<Slot> {
 
     // Every slot so far went to a candidate that's at least as urgent as this one.
     prove if is_by_urgency(candidates) {
-      minutes_ahead_of(slots, candidate.step) == slots.sum(slot => slot.minutes)
+      time_ahead_of(slots, candidate.step) == slots.sum(slot => slot.minutes)
     }
 
     is_part = candidate.minutes > free
@@ -133,7 +133,11 @@ spec fn can_do(catalog: Catalog, hire: Hire, entry: Entry) -> Bool {
 }
 
 spec fn time_left(hire: Hire, entry: Entry) -> Int {
-  max(entry.task.minutes - hire.work.time_logged(entry.id, entry.task, hire.terms.position()), 1)
+  max(
+    entry.task.minutes
+      - hire.work.time_logged_applying(entry.id, entry.task, hire.terms.position()),
+    1,
+  )
 }
 
 spec fn is_long(hire: Hire, entry: Entry) -> Bool {
@@ -153,7 +157,7 @@ pub fn plan_for(catalog: Catalog, hire: Hire, day: Date) -> List<Slot> {
 
   // The plan fits in what's left of the day.
   claim result.is_empty()
-    or hire.work.time_used(day) + result.sum(slot => slot.minutes) <= hire.time_given(day)
+    or hire.work.time_used_on(day) + result.sum(slot => slot.minutes) <= hire.time_given_on(day)
 
   // It doesn't do that by understating a task. Only one that's longer than any day comes in parts.
   claim every slot in result {
@@ -176,7 +180,8 @@ pub fn plan_for(catalog: Catalog, hire: Hire, day: Date) -> List<Slot> {
     least = if is_long(hire, entry) { 1 } else { time_left(hire, entry) }
     if can_do(catalog, hire, entry) {
       result.any(slot => slot.step == step)
-        or hire.work.time_used(day) + minutes_ahead_of(result, step) + least > hire.time_given(day)
+        or hire.work.time_used_on(day) + time_ahead_of(result, step) + least
+          > hire.time_given_on(day)
     }
   }
 

@@ -23,7 +23,7 @@ pub fn Work.new() -> Work { Work {} }
 // Whether a task with this id could be finished or part done, in any position. Time that was set
 // back to 0 isn't work.
 pub fn Work.has_begun(self, id: Name) -> Bool {
-  claim result == (@finishes_of(id).size > 0 or @time_ever_logged(id) > 0)
+  claim result == (@finishes_of(id).size > 0 or @time_logged_anywhere(id) > 0)
 
   not @finishes_of(id).is_empty()
     or (@logged.get(id) is some(logs) and logs.values().sum(days => days.values().sum()) > 0)
@@ -38,7 +38,7 @@ pub fn Work.mentions(self, field: PositionField, key: SavedKey) -> Bool {
 }
 
 pub fn Work.minutes_spent_on(self, day: Date) -> Int {
-  claim result == @time_used(day)
+  claim result == @time_used_on(day)
   claim result >= 0
 
   @finished.values()

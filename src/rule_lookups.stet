@@ -16,7 +16,7 @@ fn State.is_responsible(self, person: Str, hire_id: Str, hire: Hire, task_id: Na
 // The last of a task's finishes that apply to the hire.
 fn State.finish_of(self, hire: Hire, task_id: Name) -> read Finish? {
   claim if @tasks.row(task_id) is some(task) {
-    result == hire.work.last_finish(task_id, task, hire.terms.position())
+    result == hire.work.last_applying_finish(task_id, task, hire.terms.position())
   } else {
     result is none
   }
@@ -44,7 +44,8 @@ fn State.may_finish(self, person: Str, hire_id: Str, task_id: Name) -> Bool {
 // Someone else's task takes none of the hire's time.
 fn State.minutes_to_finish(self, hire: Hire, task_id: Name) -> Int {
   claim if @tasks.row(task_id) is some(task) and task.responsible is :hire {
-    result == max(task.minutes - hire.work.time_logged(task_id, task, hire.terms.position()), 1)
+    result
+      == max(task.minutes - hire.work.time_logged_applying(task_id, task, hire.terms.position()), 1)
   } else {
     result == 0
   }

@@ -57,7 +57,7 @@ fn check_id_is_unused(state: State, id: Name) {
   // It's refused just if a new task could start out finished or part done for someone.
   claim succeeds == every hire_id: Text {
     if state.hires.row(hire_id) is some(hire) {
-      hire.work.finishes_of(id).is_empty() and hire.work.time_ever_logged(id) <= 0
+      hire.work.finishes_of(id).is_empty() and hire.work.time_logged_anywhere(id) <= 0
     }
   }
 

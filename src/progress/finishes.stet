@@ -17,7 +17,7 @@ pub fn Work.is_finished(self, entry: Entry, here: Position) -> Bool {
 }
 
 pub fn Work.finish_of(self, entry: Entry, here: Position) -> read Finish? {
-  claim result == @last_finish(entry.id, entry.task, here)
+  claim result == @last_applying_finish(entry.id, entry.task, here)
   claim (result is not none) == @has_finish(entry, here)
 
   @finishes_of(entry.id).last_where(finish => entry.task.carries_over(finish.position, here))
@@ -55,8 +55,8 @@ pub fn Work.finish(edit self, catalog: Catalog, entry: Entry, finish: Finish) {
   // own day alone.
   claim if succeeds and not was_finished {
     @finishes_of(entry.id) == (old self).finishes_of(entry.id) + [finish] and every date: Date {
-      @time_used(date)
-        == (old self).time_used(date) + if date == finish.on { finish.hire_minutes } else { 0 }
+      @time_used_on(date)
+        == (old self).time_used_on(date) + if date == finish.on { finish.hire_minutes } else { 0 }
     }
   }
 
@@ -80,7 +80,7 @@ pub fn Work.reopen(edit self, catalog: Catalog, entry: Entry, here: Position) {
   spec applying = finishes.filter(it => entry.task.carries_over(it.position, here))
   claim fails == any later in catalog.entries {
     later.task.prerequisites.has(entry.id)
-      and (old self).last_finish(later.id, later.task, here) is some(finish)
+      and (old self).last_applying_finish(later.id, later.task, here) is some(finish)
       and any it in applying { entry.task.carries_over(it.position, finish.position) }
   }
 
@@ -88,7 +88,7 @@ pub fn Work.reopen(edit self, catalog: Catalog, entry: Entry, here: Position) {
   claim if succeeds and (old self).has_finish(entry, here) {
     every later in catalog.entries {
       if later.task.prerequisites.has(entry.id)
-          and (old self).last_finish(later.id, later.task, here) is some(finish) {
+          and (old self).last_applying_finish(later.id, later.task, here) is some(finish) {
         not entry.task.carries_over(here, finish.position)
       }
     }
@@ -110,7 +110,7 @@ pub fn Work.reopen(edit self, catalog: Catalog, entry: Entry, here: Position) {
   // It gives back just the minutes that those finishes took, on the days that they took them.
   claim if succeeds {
     every date: Date {
-      @time_used(date) == (old self).time_used(date) - minutes_taken(applying, date)
+      @time_used_on(date) == (old self).time_used_on(date) - time_of_finishes_on(applying, date)
     }
   }
 
@@ -126,9 +126,11 @@ pub fn Work.reopen(edit self, catalog: Catalog, entry: Entry, here: Position) {
 fn remove_applying(edit finishes: List<Finish>, task: Task, here: Position) {
   claim finishes == (old finishes).filter(it => not task.carries_over(it.position, here))
   claim every date: Date {
-    minutes_taken(finishes, date)
-      == minutes_taken(old finishes, date)
-        - minutes_taken((old finishes).filter(it => task.carries_over(it.position, here)), date)
+    time_of_finishes_on(finishes, date)
+      == time_of_finishes_on(old finishes, date) - time_of_finishes_on(
+        (old finishes).filter(it => task.carries_over(it.position, here)),
+        date,
+      )
   }
 
   finishes.retain(it => not task.carries_over(it.position, here))

@@ -19,7 +19,7 @@ pub fn Work.days_logged(self, entry: Entry, here: Position) -> Map<Date, Int> {
 // A task that has overrun its duration still takes a minute, so that it's offered until it's
 // finished.
 pub fn Work.minutes_left(self, entry: Entry, here: Position) -> TaskMinutes {
-  claim result == max(entry.task.minutes - @time_logged(entry.id, entry.task, here), 1)
+  claim result == max(entry.task.minutes - @time_logged_applying(entry.id, entry.task, here), 1)
 
   logs = @logged.get(entry.id) else return entry.task.minutes
   spent = logs.map((position, days) => {
@@ -43,11 +43,11 @@ pub fn Work.log(
   claim if fails { identical(self, old self) }
 
   // They replace the minutes that applied to this task that day, and no other day is touched.
-  spec earlier = (old self).time_logged_on(entry, here, day)
+  spec earlier = (old self).time_logged_applying_on(entry, here, day)
   claim if succeeds {
     every date: Date {
-      @time_used(date)
-        == (old self).time_used(date) + if date == day { minutes - earlier } else { 0 }
+      @time_used_on(date)
+        == (old self).time_used_on(date) + if date == day { minutes - earlier } else { 0 }
     }
   }
 
@@ -57,11 +57,11 @@ pub fn Work.log(
     every id: Name {
       every position: Position {
         every date: Date {
-          @time_logged_in(id, position, date)
+          @time_logged_in_position_on(id, position, date)
             == if id == entry.id and date == day and entry.task.carries_over(position, here) {
               if position == here { minutes } else { 0 }
             } else {
-              (old self).time_logged_in(id, position, date)
+              (old self).time_logged_in_position_on(id, position, date)
             }
         }
       }
@@ -75,23 +75,23 @@ pub fn Work.log(
 fn replace_day(edit logs: Logs, task: Task, here: Position, day: Date, minutes: DayMinutes) {
   claim every position: Position {
     every date: Date {
-      minutes_at(logs, position, date)
+      time_in_position_on(logs, position, date)
         == if date == day and task.carries_over(position, here) {
           if position == here { minutes } else { 0 }
         } else {
-          minutes_at(old logs, position, date)
+          time_in_position_on(old logs, position, date)
         }
     }
   }
 
   claim every date: Date {
-    minutes_anywhere(logs, date)
-      == minutes_anywhere(old logs, date)
-        + if date == day { minutes - minutes_applying(old logs, task, here, day) } else { 0 }
+    time_anywhere_on(logs, date)
+      == time_anywhere_on(old logs, date)
+        + if date == day { minutes - time_applying_on(old logs, task, here, day) } else { 0 }
   }
 
   clear_day(edit logs, task, here, day)
-  prove minutes_at(logs, here, day) == 0
+  prove time_in_position_on(logs, here, day) == 0
   logs.get_or_insert(here, Map()).put(day, minutes)
 }
 
@@ -99,30 +99,30 @@ fn replace_day(edit logs: Logs, task: Task, here: Position, day: Date, minutes: 
 fn clear_day(edit logs: Logs, task: Task, here: Position, day: Date) {
   claim every position: Position {
     every date: Date {
-      minutes_at(logs, position, date)
+      time_in_position_on(logs, position, date)
         == if date == day and task.carries_over(position, here) {
           0
         } else {
-          minutes_at(old logs, position, date)
+          time_in_position_on(old logs, position, date)
         }
     }
   }
 
   claim every date: Date {
-    minutes_anywhere(logs, date)
-      == minutes_anywhere(old logs, date)
-        - if date == day { minutes_applying(old logs, task, here, day) } else { 0 }
+    time_anywhere_on(logs, date)
+      == time_anywhere_on(old logs, date)
+        - if date == day { time_applying_on(old logs, task, here, day) } else { 0 }
   }
 
   positions = logs.keys()
   for done, position in positions {
     invariant logs.size == positions.size and every i, log in logs.entry_list() {
       log.key == positions[i] and every date: Date {
-        minutes_in(log.value, date)
+        time_on(log.value, date)
           == if i < done and date == day and task.carries_over(log.key, here) {
             0
           } else {
-            minutes_in((old logs).entry_list()[i].value, date)
+            time_on((old logs).entry_list()[i].value, date)
           }
       }
     }

@@ -1,16 +1,16 @@
 // The terms in which the claims speak of work. They restate the code on purpose, so that the claims
-// don't share a slip in it, and they never run.
+// don't share a slip in it, and they never run. Those that count minutes begin with `time_`, where
+// code that runs has `minutes_`. A name that ends with `_on` is about one day.
 part of progress
 
-// Whether the task has a finish that applies. The claims use this, so that they don't share a slip
-// in `is_finished`.
+// Whether the task has a finish that applies.
 pub spec fn Work.has_finish(self, entry: Entry, here: Position) -> Bool {
   @finished.get(entry.id) is some(finishes)
     and any finish in finishes { entry.task.carries_over(finish.position, here) }
 }
 
 // Of the task's finishes that apply, the one that was recorded last.
-pub spec fn Work.last_finish(self, id: Name, task: Task, here: Position) -> Finish? {
+pub spec fn Work.last_applying_finish(self, id: Name, task: Task, here: Position) -> Finish? {
   claim (result is not none)
     == (@finished.get(id) is some(finishes)
       and any finish in finishes { task.carries_over(finish.position, here) })
@@ -25,23 +25,23 @@ pub spec fn Work.has_prerequisites(self, catalog: Catalog, entry: Entry, here: P
 }
 
 // The time that the day's finishes took, and all that was logged for it, on any task and in any
-// position. The claims use this, so that they don't share a slip in `minutes_spent_on`.
-pub spec fn Work.time_used(self, day: Date) -> Int {
-  @finished.values().sum(finishes => minutes_taken(finishes, day))
-    + @logged.values().sum(logs => minutes_anywhere(logs, day))
+// position.
+pub spec fn Work.time_used_on(self, day: Date) -> Int {
+  @finished.values().sum(finishes => time_of_finishes_on(finishes, day))
+    + @logged.values().sum(logs => time_anywhere_on(logs, day))
 }
 
-spec fn minutes_taken(finishes: [Finish], day: Date) -> Int {
+spec fn time_of_finishes_on(finishes: [Finish], day: Date) -> Int {
   finishes.sum(finish => if finish.on == day { finish.hire_minutes } else { 0 })
 }
 
 // All that was logged under one id, on any day and in any position.
-pub spec fn Work.time_ever_logged(self, id: Name) -> Int {
+pub spec fn Work.time_logged_anywhere(self, id: Name) -> Int {
   if @logged.has(id) { @logged[id].values().sum(days => days.values().sum()) } else { 0 }
 }
 
 // All that was logged for one task and applies, on any day.
-pub spec fn Work.time_logged(self, id: Name, task: Task, here: Position) -> Int {
+pub spec fn Work.time_logged_applying(self, id: Name, task: Task, here: Position) -> Int {
   logs = @logged.get(id) else return 0
   logs.entry_list().sum(log => {
     if task.carries_over(log.key, here) { log.value.values().sum() } else { 0 }
@@ -49,32 +49,33 @@ pub spec fn Work.time_logged(self, id: Name, task: Task, here: Position) -> Int 
 }
 
 // The same for one day.
-spec fn Work.time_logged_on(self, entry: Entry, here: Position, day: Date) -> Int {
+spec fn Work.time_logged_applying_on(self, entry: Entry, here: Position, day: Date) -> Int {
   logs = @logged.get(entry.id) else return 0
-  minutes_applying(logs, entry.task, here, day)
+  time_applying_on(logs, entry.task, here, day)
 }
 
 // What was logged for one task and day in just this position.
-spec fn Work.time_logged_in(self, id: Name, position: Position, day: Date) -> Int {
+spec fn Work.time_logged_in_position_on(self, id: Name, position: Position, day: Date) -> Int {
   logs = @logged.get(id) else return 0
-  minutes_at(logs, position, day)
+  time_in_position_on(logs, position, day)
 }
 
-spec fn minutes_anywhere(logs: Logs, day: Date) -> Int {
-  logs.values().sum(days => minutes_in(days, day))
+// These four count one day of one task's logs.
+spec fn time_anywhere_on(logs: Logs, day: Date) -> Int {
+  logs.values().sum(days => time_on(days, day))
 }
 
-spec fn minutes_applying(logs: Logs, task: Task, here: Position, day: Date) -> Int {
+spec fn time_applying_on(logs: Logs, task: Task, here: Position, day: Date) -> Int {
   logs.entry_list().sum(log => {
-    if task.carries_over(log.key, here) { minutes_in(log.value, day) } else { 0 }
+    if task.carries_over(log.key, here) { time_on(log.value, day) } else { 0 }
   })
 }
 
-spec fn minutes_at(logs: Logs, position: Position, day: Date) -> Int {
-  if logs.has(position) { minutes_in(logs[position], day) } else { 0 }
+spec fn time_in_position_on(logs: Logs, position: Position, day: Date) -> Int {
+  if logs.has(position) { time_on(logs[position], day) } else { 0 }
 }
 
-spec fn minutes_in(days: Map<Date, DayMinutes>, day: Date) -> Int {
+spec fn time_on(days: Map<Date, DayMinutes>, day: Date) -> Int {
   if days.has(day) { days[day] } else { 0 }
 }
 

@@ -27,7 +27,7 @@ pub proof fn agrees_on_taking_back(state: State, catalog: Catalog, hire: Hire, e
   claim if state.rests_on(hire, entry.id) {
     any later in catalog.entries {
       later.task.prerequisites.has(entry.id)
-        and hire.work.last_finish(later.id, later.task, here) is some(finish)
+        and hire.work.last_applying_finish(later.id, later.task, here) is some(finish)
         and entry.task.carries_over(here, finish.position)
     }
   }
