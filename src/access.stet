@@ -6,7 +6,6 @@ import server/saved_state { Tx }
 import ./catalog { Catalog, Entry, Responsible, Task }
 import ./hires { Hire }
 import ./names { Name }
-import ./paths
 import ./state { personnel_role, State }
 
 // Who is asking. The fields are private, so that handlers can't test them.
@@ -124,7 +123,7 @@ pub fn own_task(state: State, viewer: Viewer, hire_id: Str, task_id: Name) -> Hi
   found = error.found(state.hires.get(hire_id))
   catalog = state.catalog()
   at = error.found(catalog.place_of(task_id))
-  if not paths.path_for(catalog, found.terms.position()).has(at) { fail error.not_found() }
+  if not found.path_in(catalog).has(at) { fail error.not_found() }
 
   entry = catalog.entries[at]
   if not viewer.is_responsible(state, hire_id, found, entry.task) {

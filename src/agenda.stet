@@ -32,9 +32,7 @@ spec fn waits_for(catalog: Catalog, later: Int, at: Int) -> Bool {
 
 // Returns a step for every place in the catalog, though only those in `left` mean anything.
 fn pass_urgency_down(catalog: Catalog, hire: Hire, left: [Size]) -> List<Step> {
-  proved require every i, at in left {
-    at < catalog.entries.size and every j in 0..i { left[j] < at }
-  }
+  proved require paths.is_in_catalog_order(catalog, left)
 
   claim result.size == catalog.entries.size
   claim every at in 0..result.size { has_urgency_of(catalog, hire, result, at, left, 0) }
@@ -123,7 +121,7 @@ spec fn chain_from(catalog: Catalog, step: Step) -> Int {
 // The earliest deadline comes first, and then whatever has the most work behind it.
 pub fn steps_left(catalog: Catalog, hire: Hire) -> List<Step> {
   // The claims of `plan_for` take this for all the work that there is.
-  spec path = paths.path_for(catalog, hire.terms.position())
+  spec path = hire.path_in(catalog)
   claim every step in result {
     path.has(step.at) and not hire.has_finished(catalog.entries[step.at])
   }
@@ -135,14 +133,12 @@ pub fn steps_left(catalog: Catalog, hire: Hire) -> List<Step> {
   // So a plan has the deadlines and the order that are proved below.
   claim identical(result, steps_left_of(catalog, path, hire))
 
-  steps_left_of(catalog, paths.path_for(catalog, hire.terms.position()), hire)
+  steps_left_of(catalog, hire.path_in(catalog), hire)
 }
 
 // The same, for a caller that already has the path.
 pub fn steps_left_of(catalog: Catalog, path: [Size], hire: Hire) -> List<Step> {
-  proved require every i, at in path {
-    at < catalog.entries.size and every j in 0..i { path[j] < at }
-  }
+  proved require paths.is_in_catalog_order(catalog, path)
 
   // It has just the path's unfinished tasks, each once.
   claim every step in result {

@@ -148,6 +148,8 @@ fn Catalog.add(edit self, id: Name, task: Frozen<Task>) {
 
 pub fn Catalog.place_of(self, id: Name) -> Size? { @places.get(id) }
 
+pub fn Catalog.ids_at(self, places: [Size]) -> List<Name> { places.map(at => @entries[at].id) }
+
 // The tasks that have this one as a prerequisite.
 pub fn Catalog.dependents_of(self, id: Name) -> List<Name> {
   @entries.filter_map(entry => if entry.task.prerequisites.has(id) { entry.id } else { none })

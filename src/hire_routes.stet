@@ -141,17 +141,16 @@ fn work_out_transfer(
   hire.transfer(catalog, terms, now)
 
   to = terms.position()
-  (old_path, new_path) = (paths.ids_for(catalog, from), paths.ids_for(catalog, to))
-  steps = catalog.entries.filter(entry => new_path.has(entry.id))
+  (old_path, new_path) = (paths.path_for(catalog, from), paths.path_for(catalog, to))
+  kept = new_path.filter(at => hire.work.is_finished(catalog.entries[at], to))
+  redo =
+    paths.difference(new_path, kept).filter(at => hire.work.is_finished(catalog.entries[at], from))
   reply = TransferReply {
     hire: format.Flat(reply_for(state, id, hire)),
-    added: new_path.difference(old_path).keys(),
-    dropped: old_path.difference(new_path).keys(),
-    kept: steps.filter(step => hire.work.is_finished(step, to)).map(step => step.id),
-    redo: steps
-      .filter(step => hire.work.is_finished(step, from) and not hire.work.is_finished(step, to))
-      .map(step => step.id)
-      .sorted(),
+    added: catalog.ids_at(paths.difference(new_path, old_path)),
+    dropped: catalog.ids_at(paths.difference(old_path, new_path)),
+    kept: catalog.ids_at(kept),
+    redo: catalog.ids_at(redo).sorted(),
     ready_on: outlook.outlook_for(catalog, hire, terms.date_at(now)).ready_on,
   }
 

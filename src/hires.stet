@@ -79,6 +79,13 @@ pub Hire is store.Row {
   }
 }
 
+pub fn Hire.path_in(self, catalog: Catalog) -> List<Size> {
+  // Other claims are stated in terms of this function, and so wouldn't notice a slip in it.
+  claim identical(result, paths.path_for(catalog, @terms.position()))
+
+  paths.path_for(catalog, @terms.position())
+}
+
 pub spec fn Hire.has_finished(self, entry: Entry) -> Bool {
   @work.has_finish(entry, @terms.position())
 }

@@ -6,7 +6,6 @@ import time { Date }
 import ./agenda { Step }
 import ./catalog { Catalog }
 import ./hires { DayMinutes, Hire }
-import ./paths
 import ./plans { Candidate }
 
 // How far ahead a projection looks, which is about five years.
@@ -46,6 +45,13 @@ data Forecast {
   // before.
   finished_at: Int = 0,
   done_after: Size? = none,
+}
+
+// The prerequisite that kept the hire waiting for this task. A hire waits only when they have time,
+// so a colleague who hands over before the hire's first turn has held nobody up.
+fn Forecast.waited_for(self) -> Size? {
+  had_time_before = @opened_at > 0
+  if had_time_before { @opened_by } else { none }
 }
 
 type Projection {
@@ -266,7 +272,7 @@ fn Projection.add_run(self, edit chain: List<Size>, last: Size) -> Size? {
     previous = done.done_after
   }
 
-  if @forecasts[first].opened_at == 0 { none } else { @forecasts[first].opened_by }
+  @forecasts[first].waited_for()
 }
 
 fn Projection.chain_to(self, catalog: Catalog, last: Size) -> List<Size> {
@@ -319,19 +325,19 @@ spec fn finish_date(catalog: Catalog, hire: Hire, outlook: Outlook, at: Int) -> 
 }
 
 pub fn outlook_for(catalog: Catalog, hire: Hire, today: Date) -> Outlook {
-  spec route = paths.path_for(catalog, hire.terms.position())
   claim result.finish_dates.size == catalog.entries.size
 
   // Nobody is ready before they start, or before each task of their path is finished.
   claim if result.ready_on is some(ready) {
-    hire.terms.start <= ready and every at in route {
+    hire.terms.start <= ready and every at in hire.path_in(catalog) {
       finish_date(catalog, hire, result, at) is some(day) and day <= ready
     }
   }
 
   // Nor is the date any later than those make it.
   claim if result.ready_on is some(ready) {
-    ready == hire.terms.start or any at in route { finish_date(catalog, hire, result, at) == ready }
+    ready == hire.terms.start
+      or any at in hire.path_in(catalog) { finish_date(catalog, hire, result, at) == ready }
   }
 
   // No task is projected to be finished in the past, or before its unfinished prerequisites.
@@ -346,11 +352,12 @@ pub fn outlook_for(catalog: Catalog, hire: Hire, today: Date) -> Outlook {
 
   // Only the path's unfinished tasks are projected, or hold the hire up.
   claim every at, projected in result.finish_dates {
-    projected is none or (route.has(at) and not hire.has_finished(catalog.entries[at]))
+    projected is none
+      or (hire.path_in(catalog).has(at) and not hire.has_finished(catalog.entries[at]))
   }
 
   claim every at in result.held_up_by {
-    route.has(at) and not hire.has_finished(catalog.entries[at])
+    hire.path_in(catalog).has(at) and not hire.has_finished(catalog.entries[at])
   }
 
   // If any of them will be finished from the start date on, the chain ends with the last to be.
@@ -362,7 +369,7 @@ pub fn outlook_for(catalog: Catalog, hire: Hire, today: Date) -> Outlook {
     }
   }
 
-  path = paths.path_for(catalog, hire.terms.position())
+  path = hire.path_in(catalog)
   var projection = Projection(catalog, hire, agenda.steps_left_of(catalog, path, hire))
   projection.play(hire, today)
   finish_dates = projection.forecasts.map(forecast => forecast.finished_on)

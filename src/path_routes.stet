@@ -11,7 +11,6 @@ import ./glossary { Glossary, ShownGroup, ShownPosition }
 import ./hires { Hire }
 import ./names { Name }
 import ./outlook { Outlook }
-import ./paths
 import ./plans { Slot }
 import ./progress { Finish }
 import ./staffing
@@ -99,7 +98,7 @@ fn show_path(caller: SignedIn<Text>, request: Request, id: Str) -> PathReply {
   database.read(request, state => {
     hire = access.hire(state, access.viewer_for(caller), id)
     (catalog, glossary) = (state.catalog(), state.glossary())
-    path = paths.path_for(catalog, hire.terms.position())
+    path = hire.path_in(catalog)
 
     var needed_for = List.filled(catalog.entries.size, List<Name>())
     for at in path {

@@ -1,7 +1,15 @@
 // A hire's path: the tasks that their position calls for, and all that those need first. It's never
-// saved, so it can't be out of date after a transfer or an edit of the catalog.
+// saved, so it can't be out of date after a transfer or an edit of the catalog. A path is
+// always a list of places in the catalog, in rising order.
 import ./catalog { Catalog, Entry, Position }
-import ./names { Name }
+
+// Whether the places are in the catalog and in rising order, as a path's are. So each is there
+// once, and after any of its prerequisites.
+pub spec fn is_in_catalog_order(catalog: Catalog, places: [Size]) -> Bool {
+  every i, at in places {
+    at < catalog.entries.size and every j in 0..i { places[j] < at }
+  }
+}
 
 // Returns whether each entry of the catalog is on the path.
 fn mark_required(entries: [Entry], position: Position) -> List<Bool> {
@@ -41,11 +49,8 @@ spec fn is_needed(entries: [Entry], is_required: [Bool], at: Int, from: Int) -> 
   }
 }
 
-// Returns the places in the catalog of the path's tasks, each after its prerequisites.
 pub fn path_for(catalog: Catalog, position: Position) -> List<Size> {
-  claim every i, at in result {
-    at < catalog.entries.size and every j in 0..i { result[j] < at }
-  }
+  claim is_in_catalog_order(catalog, result)
 
   // A task is on the path just if it's meant for this position, or one that's on it needs it.
   claim every at, entry in catalog.entries {
@@ -74,6 +79,8 @@ pub fn path_for(catalog: Catalog, position: Position) -> List<Size> {
   path
 }
 
-pub fn ids_for(catalog: Catalog, position: Position) -> Set<Name> {
-  Set.of(path_for(catalog, position).map(at => catalog.entries[at].id))
+// The places that are on `path` and not on `other`, in order.
+pub fn difference(path: [Size], other: [Size]) -> List<Size> {
+  on_other = Set.of(other)
+  path.filter(at => not on_other.has(at))
 }

@@ -3,7 +3,6 @@ import time { Date }
 import ./agenda { Step }
 import ./catalog { Catalog, Entry, TaskMinutes }
 import ./hires { DayMinutes, Hire }
-import ./paths
 
 // An open task, and the minutes that it still takes.
 pub data Candidate { step: Step, minutes: TaskMinutes, may_split: Bool }
@@ -149,9 +148,7 @@ pub fn plan_for(catalog: Catalog, hire: Hire, day: Date) -> List<Slot> {
   claim every slot in result { can_do(catalog, hire, catalog.entries[slot.step.at]) }
 
   // Each is on their path, and is offered once.
-  claim every slot in result {
-    paths.path_for(catalog, hire.terms.position()).has(slot.step.at)
-  }
+  claim every slot in result { hire.path_in(catalog).has(slot.step.at) }
 
   claim result.all_distinct(slot => slot.step.at)
 

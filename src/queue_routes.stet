@@ -68,11 +68,7 @@ fn list(caller: SignedIn<Text>, request: Request, window: Window) -> QueueReply 
     var parts = List<Part>(), total = 0
     var known_paths = Map<Position, List<Size>>()  // Most hires share a position with others.
     for row in state.hires.all() {
-      invariant every _, path in known_paths {
-        every i, at in path {
-          at < catalog.entries.size and every j in 0..i { path[j] < at }
-        }
-      }
+      invariant every _, path in known_paths { paths.is_in_catalog_order(catalog, path) }
 
       id = row.key()
       row.read(hire => {

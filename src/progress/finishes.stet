@@ -34,9 +34,7 @@ pub data Blocked { by: List<Name> }
 
 fn Work.check_prerequisites(self, catalog: Catalog, entry: Entry, here: Position) {
   unfinished = entry.needs.filter(need => not @is_finished(catalog.entries[need], here))
-  if not unfinished.is_empty() {
-    fail Blocked { by: unfinished.map(need => catalog.entries[need].id) }
-  }
+  if not unfinished.is_empty() { fail Blocked { by: catalog.ids_at(unfinished) } }
 }
 
 // The hire is in the finish's position. Finishing a task again changes nothing.
