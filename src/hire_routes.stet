@@ -16,6 +16,8 @@ import ./outlook
 import ./paging { Wanted }
 import ./paths
 import ./queries { Flag }
+import ./refusals
+import ./staffing { standing_of }
 import ./state { database, State }
 
 const max_hires = 10_000
@@ -73,23 +75,15 @@ fn show(caller: SignedIn<Text>, id: Str) -> HireReply {
   reply_for(state, id, access.hire(state, access.viewer_for(caller), id))
 }
 
-fn invalid(field: Str, reason: error.Sentence) -> error.Error {
-  error.with_field(error.bad_request(reason), field)
-}
-
-fn is_active(accounts: Members, id: Str) -> Bool {
-  accounts.get(id) is some(member) and not member.disabled
-}
-
 fn check_terms(accounts: Members, id: Str, terms: Terms) {
-  if terms.manager == id { fail invalid("manager", "can't be the hire") }
-  if not is_active(accounts, terms.manager) {
-    fail invalid("manager", "must be someone who has access")
+  if terms.manager == id { fail refusals.bad_field("manager", "can't be the hire") }
+  if standing_of(accounts, terms.manager) != :enabled {
+    fail refusals.bad_field("manager", "must be someone who has access")
   }
 
-  if terms.week.longest_day() == 0 { fail invalid("week", "must have some minutes") }
+  if terms.week.longest_day() == 0 { fail refusals.bad_field("week", "must have some minutes") }
   if tzdata.load(terms.time_zone) is none {
-    fail invalid("time_zone", "must be a zone's name, such as Europe/Berlin")
+    fail refusals.bad_field("time_zone", "must be a zone's name, such as Europe/Berlin")
   }
 }
 
@@ -98,7 +92,10 @@ data NewHire is Json { id: Text, terms: format.Flat<ShownTerms> }
 fn create(staff: Staff<Text>, request: Request, new: NewHire) -> Response {
   database.write(request, staff, (state, tx) => {
     hire = Hire { terms: state.glossary().saved_terms(new.terms.value) }
-    if not is_active(tx.members, new.id) { fail invalid("id", "must be someone who has access") }
+    if standing_of(tx.members, new.id) != :enabled {
+      fail refusals.bad_field("id", "must be someone who has access")
+    }
+
     check_terms(tx.members, new.id, hire.terms)
     if state.hires.has(new.id) {
       fail error.conflict("they're already a hire", code: "already_hired")

@@ -1,8 +1,8 @@
 // What the query of a write may hold. The library would ignore a parameter that a route doesn't
 // read, and so carry out a request that was meant as a preview.
-import error
 import url
 import server/http
+import ./refusals
 
 // A parameter that's exactly true or false. A Bool would also take words such as "0" and "off".
 pub data Flag { is_on: Bool = false }
@@ -34,8 +34,11 @@ fn check(method: Str, route: Str, query: Str) {
 
   for parameter in url.parse_query(query) {
     if parameter_of(method, route) != parameter.name {
-      reason = error.bad_request("isn't a query parameter of this route", code: "unknown_name")
-      fail error.with_field(reason, parameter.name)
+      fail refusals.bad_field(
+        parameter.name,
+        "isn't a query parameter of this route",
+        code: "unknown_name",
+      )
     }
   }
 }

@@ -1,8 +1,17 @@
-// Refusals that name the tasks at fault.
+// Refusals that name the field or the tasks at fault.
 import error
 import json { Json }
 import server/http { Request, Response }
 import ./names { Name }
+
+// A 400 for a field of the body, or a parameter of the path or the query.
+pub fn bad_field(
+  field: Str,
+  take reason: error.Sentence,
+  code: error.Sentence = "",
+) -> error.Error {
+  error.with_field(error.bad_request(reason, code), field)
+}
 
 // Names each task once, even if it's given twice, as a task's prerequisites may be.
 pub fn conflict(code: error.Sentence, message: Literal, tasks: [Name]) -> error.Error {

@@ -6,6 +6,7 @@ import server/verbs { Verbs }
 import ./catalog { Group, Position, PositionField }
 import ./hires { Hire }
 import ./names { Name, SavedKey }
+import ./refusals
 import ./state { database, State }
 
 pub fn add_routes(edit router: http.Router<Text>) {
@@ -47,7 +48,7 @@ fn change_name(edit state: State, field: PositionField, from: Name, to: Name) ->
   }
 
   if to == from {
-    fail error.with_field(error.bad_request("must differ from the old name"), "to")
+    fail refusals.bad_field("to", "must differ from the old name")
   }
 
   var labels = state.labels_of(field).value

@@ -5,6 +5,15 @@ import ./hires { Hire }
 import ./names { Name }
 import ./state { State }
 
+pub type Standing = enabled | disabled | unknown
+
+// A read takes the accounts just before the rest of the data, so someone who was invited in between
+// is `unknown`. That's why this module asks who is disabled, and not who is enabled.
+pub fn standing_of(accounts: Members, id: Str) -> Standing {
+  member = accounts.get(id) else return :unknown
+  if member.disabled { :disabled } else { :enabled }
+}
+
 // Looks up each team once for a reply, as many tasks share a team, and many of its members may have
 // been disabled over the years.
 pub type Roster {
@@ -27,7 +36,7 @@ pub fn Roster.team_is_empty(edit self, task: Task) -> Bool {
 
 fn Roster.has_member(self, team: Name) -> Bool {
   for row in @state.people.all_with_key(it => it.team, team) {
-    if row.key() != @besides and not is_disabled(@accounts, row.key()) { return true }
+    if row.key() != @besides and standing_of(@accounts, row.key()) != :disabled { return true }
   }
 
   false
@@ -42,7 +51,7 @@ pub fn nobody_can_do(
   entries: [Entry],
 ) -> List<Name> {
   var roster = Roster(state, accounts, besides: hire_id)
-  lacks_manager = is_disabled(accounts, hire.terms.manager)
+  lacks_manager = standing_of(accounts, hire.terms.manager) == :disabled
   entries
     .filter(entry => {
       if entry.task.responsible is :manager {
@@ -54,5 +63,3 @@ pub fn nobody_can_do(
     .map(entry => entry.id)
     .sorted()
 }
-
-fn is_disabled(accounts: Members, id: Str) -> Bool { accounts.get(id)?.disabled == true }

@@ -84,8 +84,7 @@ fn correct_time(
 }
 
 fn bad_date() -> error.Error {
-  reason = error.bad_request("must be today or one of the {max_days_back} days before it")
-  error.with_field(reason, "date")
+  refusals.bad_field("date", "must be today or one of the {max_days_back} days before it")
 }
 
 // `date` is none for the hire's today.
