@@ -108,7 +108,7 @@ fn Viewer.refusal(self, hire_id: Str, hire: Hire) -> error.Error {
 pub data HireTask { hire: Hire, catalog: Catalog, entry: Entry }
 
 // Returns a hire and a task of their path, if the viewer is responsible for it.
-pub fn own_task(state: State, viewer: Viewer, hire_id: Str, task_id: Name) -> HireTask {
+pub fn task_to_do(state: State, viewer: Viewer, hire_id: Str, task_id: Name) -> HireTask {
   claim if succeeds { state.is_listed_in(result.catalog, result.entry) }
   claim if succeeds {
     result.entry.id == task_id and match result.entry.task.responsible {
@@ -135,7 +135,7 @@ pub fn own_task(state: State, viewer: Viewer, hire_id: Str, task_id: Name) -> Hi
 
 // Returns a hire and a task that's finished for them, if the viewer is responsible for it or is
 // personnel.
-pub fn hire_to_reopen(state: State, viewer: Viewer, hire_id: Str, task_id: Name) -> HireTask {
+pub fn task_to_reopen(state: State, viewer: Viewer, hire_id: Str, task_id: Name) -> HireTask {
   claim if succeeds { state.is_listed_in(result.catalog, result.entry) }
 
   found = error.found(state.hires.get(hire_id))
@@ -167,16 +167,21 @@ pub fn hides_hire(edit state: State, viewer: Viewer, id: Str, task_id: Name) -> 
     return proof_only(true)
   }
 
-  with_hire = refusals(state, viewer, id, task_id)
+  with_hire = refusal_by_each_lookup(state, viewer, id, task_id)
   state.hires.remove(id)
-  without = refusals(state, viewer, id, task_id)
+  without = refusal_by_each_lookup(state, viewer, id, task_id)
   proof_only(identical(with_hire, without))
 }
 
-fn refusals(state: State, viewer: Viewer, id: Str, task_id: Name) -> [error.Error?; 3] {
+fn refusal_by_each_lookup(
+  state: State,
+  viewer: Viewer,
+  id: Str,
+  task_id: Name,
+) -> [error.Error?; 3] {
   [
     refusal_of(() => hire(state, viewer, id)),
-    refusal_of(() => own_task(state, viewer, id, task_id)),
-    refusal_of(() => hire_to_reopen(state, viewer, id, task_id)),
+    refusal_of(() => task_to_do(state, viewer, id, task_id)),
+    refusal_of(() => task_to_reopen(state, viewer, id, task_id)),
   ]
 }

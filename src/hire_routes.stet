@@ -15,7 +15,7 @@ import ./names { Name }
 import ./outlook
 import ./paging { Wanted }
 import ./paths
-import ./queries { Flag }
+import ./queries { Transferring }
 import ./refusals
 import ./staffing { standing_of }
 import ./state { database, State }
@@ -153,8 +153,6 @@ fn work_out_transfer(
 
   (hire, http.json_of(200, reply))
 }
-
-data Transferring is http.Query { preview: Flag = Flag {} }
 
 fn transfer(
   staff: Staff<Text>,

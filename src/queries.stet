@@ -17,7 +17,13 @@ pub Flag is Shown, FromText {
   }
 }
 
-// The parameter that a write takes, if any.
+// The queries of `PATCH /hires/:id` and `PUT /tasks/:id`. Their fields have to be just the ones
+// that `parameter_of` lists: one that it leaves out is refused, and one that only it has is
+// ignored.
+pub data Transferring is http.Query { preview: Flag = Flag {} }
+pub data Saving is http.Query { restore: Flag = Flag {} }
+
+// The parameter that a write takes, if any. Change it together with the records above.
 table parameter_of(method: Str, route: Str) -> Str? {
   "PATCH" | "/hires/:id" => "preview"
   "PUT"   | "/tasks/:id" => "restore"

@@ -8,7 +8,7 @@ import ./catalog { Catalog, Task }
 import ./glossary { ShownTask }
 import ./names { Name }
 import ./paging { Wanted }
-import ./queries { Flag }
+import ./queries { Saving }
 import ./refusals
 import ./staffing { Roster }
 import ./state { database, State }
@@ -71,8 +71,6 @@ fn check_id_is_unused(state: State, id: Name) {
     }
   }
 }
-
-data Saving is http.Query { restore: Flag = Flag {} }
 
 fn save(
   staff: Staff<Text>,

@@ -26,7 +26,8 @@ fn too_early(blocked: Blocked) -> error.Error {
 
 fn finish(caller: SignedIn<Text>, request: Request, id: Str, task: Name) -> Response {
   database.write(request, caller, (state, tx) => {
-    var HireTask { hire, catalog, entry } = access.own_task(state, access.writer_for(tx), id, task)
+    var HireTask { hire, catalog, entry } =
+      access.task_to_do(state, access.writer_for(tx), id, task)
     here = hire.terms.position()
     hire_minutes = if entry.task.responsible is :hire {
       u32(hire.work.minutes_left(entry, here))
@@ -46,7 +47,7 @@ fn finish(caller: SignedIn<Text>, request: Request, id: Str, task: Name) -> Resp
 fn reopen(caller: SignedIn<Text>, request: Request, id: Str, task: Name) -> Response {
   database.write(request, caller, (state, tx) => {
     var HireTask { hire, catalog, entry } =
-      access.hire_to_reopen(state, access.writer_for(tx), id, task)
+      access.task_to_reopen(state, access.writer_for(tx), id, task)
     proof agrees_on_taking_back(state, catalog, hire, entry)
     hire.work.reopen(catalog, entry, hire.terms.position()) catch blocked {
       fail refusals.conflict("still_needed", "these finished tasks rest on it", blocked.by)
@@ -97,7 +98,8 @@ fn log_time(
   minutes: DayMinutes,
 ) -> Response {
   database.write(request, caller, (state, tx) => {
-    var HireTask { hire, catalog, entry } = access.own_task(state, access.writer_for(tx), id, task)
+    var HireTask { hire, catalog, entry } =
+      access.task_to_do(state, access.writer_for(tx), id, task)
     here = hire.terms.position()
     if entry.task.responsible is not :hire {
       fail error.conflict("time is logged only for a hire's own tasks", code: "not_hires_task")
