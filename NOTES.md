@@ -28,8 +28,8 @@ None.
 17. A refusal's `tasks` has only ids of tasks, and its message has no blank that's left unfilled.
 
 ## Other rules
-These add to the ones in README.md. A position is a job, site and contract, and a move is a change
-to any of them. A colleague is a manager or a technician.
+These add to the ones in README.md. A position is a job, site and contract, and a colleague is a
+manager or a technician.
 
 ### Tasks
 - A prerequisite joins the path of a hire who isn't in its audience. A task can't be deleted while

@@ -1,16 +1,25 @@
 # First Weeks at Work
 
-An HTTP service for onboarding new hires. Personnel describe tasks. Each hire gets a path of them
-from their job, site and contract, and a plan for each day. Managers and technicians do their own
-parts, and the manager sees when the hire will be ready and what holds that up.
+This is an HTTP service for onboarding new hires. Personnel describe the tasks that newcomers have
+to get through. Each hire gets a path of those tasks from their job, site and contract, and a plan
+for each day. Managers and technicians do their own parts, and the manager sees when the hire will
+be ready and what holds that up. If the hire is transferred, they keep the work that still applies.
 
 ## Running it
 
     stet build
     ADMIN_NAME=pat ADMIN_PASSWORD='a long password' tmp/main
 
-It listens on 127.0.0.1:8080 (`HOST`, `PORT`) and keeps its data in data/ (`DATA`). The two `ADMIN_`
-settings add the first of personnel, who invites everyone else. Try it from another shell:
+The server listens on 127.0.0.1:8080 and keeps its data in data/. Set `HOST`, `PORT` or `DATA` to
+change those.
+
+The two `ADMIN_` settings add the first of personnel, who invites everyone else. On a later start,
+the same `ADMIN_NAME` changes nothing, so a new `ADMIN_PASSWORD` doesn't reset their password. A new
+`ADMIN_NAME` adds another of personnel with that password, and the earlier ones stay.
+
+## Onboarding someone
+
+Run this in another shell. Pat describes three tasks and hires Ann, who joins and asks for her plan.
 
 ```sh
 api() { curl -s -X "$2" "127.0.0.1:8080$3" -H "Authorization: Bearer $1" ${4:+--json "$4"}; echo; }
@@ -29,22 +38,44 @@ invitation=$(api $pat POST /people '{"name": "ann"}')
 id=$(echo "$invitation" | field id)
 api $pat POST /hires '{"id": "'$id'", "manager": "'$(api $pat GET /me | field id)'",
   "job": "nurse", "site": "leeds", "contract": "permanent", "start": "'$(date -u +%F)'",
-  "week": {"mon": 120, "tue": 120, "wed": 120, "thu": 120, "fri": 120}}'
+  "week": {"mon": 120, "tue": 120, "wed": 120, "thu": 120, "fri": 120, "sat": 120, "sun": 120}}'
 
 curl -s 127.0.0.1:8080/join --json '{"code": "'$(echo "$invitation" | field code)'",
   "password": "another long password"}'
 ann=$(log_in ann 'another long password')
-api $ann GET /hires/$id/plan                        # on a weekday, the safety video
+api $ann GET /hires/$id/plan
+```
+
+The plan offers just the safety video, since the records have to wait for that and for the laptop.
+The replies here are shortened, and are from Thursday 7 January 2027.
+
+```json
+{"date": "2027-01-07", "minutes_available": 120,
+ "tasks": [{"task": "safety", "minutes": 45, "needed_by": "2027-01-11", "unblocks": "records"}]}
+```
+
+Ann watches the video. Pat then moves her to York, which keeps that work, and asks for the outlook.
+
+```sh
 api $ann PUT /hires/$id/tasks/safety/done
-api $pat PATCH "/hires/$id?preview=true" '{"site": "york"}'
-api $pat PATCH /hires/$id '{"site": "york"}'        # which keeps the video, as the preview said
-api $pat GET /hires/$id/outlook                     # held up by the laptop
+api $pat PATCH /hires/$id '{"site": "york"}'
+api $pat GET /hires/$id/outlook
+```
+
+She can be ready tomorrow if the laptop comes today, but nobody is on the team `it` yet.
+
+```json
+{"ready_on": "2027-01-08",
+ "held_up_by": [{"task": "laptop", "status": "open", "projected": "2027-01-07"},
+                {"task": "records", "status": "blocked", "projected": "2027-01-08"}],
+ "nobody_can_do": ["laptop"]}
 ```
 
 ## Routes
 
 | Route | Who | What |
 |-|-|-|
+| `GET /healthz` | anyone | Answers 200 while the server is up |
 | `POST /login`, `POST /join` | anyone | Log in with `name` and `password`, or accept an invitation with `code` and `password` |
 | `GET /me`, `POST /logout`, `POST /me/password` | signed in | The last takes `old_password` and `new_password` |
 | `GET /people`, `POST /people` | personnel | Invite a `name`, with any `teams`. Hand them the reply's `code` |
@@ -69,9 +100,9 @@ api $pat GET /hires/$id/outlook                     # held up by the laptop
   `[{}]` is everyone, and `[]` is a task that's only ever a prerequisite. `due_day` counts calendar
   days from the start date, and may be negative. `details` is free text.
 - A task's `once_per` may list `job`, `site` and `contract`. Work on it then applies only while the
-  hire has the same ones as when it was recorded. A move that adds a task to the path, or changes
-  something that it's once per, restarts its clock: its `due_day` counts from that day, if that
-  gives a later date.
+  hire has the same ones as when it was recorded. A move is a change to any of the three. One that
+  adds a task to the path, or changes something that it's once per, restarts its clock: its
+  `due_day` counts from that day, if that gives a later date.
 - A rename isn't a move, so nothing has to be redone. It gets 404 if no terms, audience or recorded
   work has `from` in that field, and 409 `name_in_use` if any has `to`.
 - A hire's `week` has the minutes that they can give to onboarding. "Today" is in their `time_zone`,
@@ -91,105 +122,43 @@ backup. So does going back to a build without renames, once one has been made.
 
 ## How it's checked
 
-A hire's position is their job, site and contract. The proofs cover calls that return, and take the
-store and the standard library at their word. They rely on three things that are only tested:
-- Finding a hire's date in their time zone.
-- Turning the names in a request into the keys that positions and audiences are saved under, and
-  turning those back for the reply.
-- That a route calls the proved function with the right caller, hire and date, and puts its answer
-  in the reply. The rules that are proved of every route don't rely on this.
+`stet prove --thorough` checks the proofs, and `stet test --thorough --scripts` runs the tests. The
+proofs cover calls that return, and take the store and the standard library at their word.
 
-**Proved,** for every catalog and hire:
-- **Paths.** A path has exactly the tasks whose audience has the hire's job, site and contract, and
-  their prerequisites, each once and as it was saved.
-- **What applies.** Work applies if it was done in a position that matches the hire's in each field
-  of the task's `once_per`. A task is finished just if it has a finish that applies, and only logged
-  minutes that apply shorten it. So a move keeps a task's progress, unless the task is once per
-  something that changed.
-- **Due dates.** A transfer restarts the clocks of just the tasks that it adds to the path, and
-  those on the new path that are once per something that changed. A task's `due_day` counts from the
-  start date or from its last restart, whichever gives the later date. It's never due before that
-  restart.
-- **What's offered.** A plan has only unfinished tasks from the hire's path that are theirs to do,
-  each once, and every prerequisite that they list is finished.
-- **A day's minutes.** A plan fits in the minutes of that weekday or special day, less all that the
-  hire has finished or logged that day, in any position. It's empty before the start date. Each task
-  is given all the minutes that it still takes, unless it's longer than any day of the hire's week
-  and is marked as a part. That a part takes the whole rest of the day is only tested.
-- **Urgency.** A task's deadline is the earliest due date of itself and the unfinished work that
-  waits for it. A plan has the earliest first, and then the task with the longest chain of work
-  behind it. An open task is left out only if it doesn't fit beside those that are at least as
-  urgent.
-- **The ready date,** if there is one, is the latest of the start date and the days on which the
-  path's tasks were finished or are projected to be. No task is projected before today, or before
-  its unfinished prerequisites. Which day each one gets, and that there is a date, are only tested.
-- **What holds it up** is only unfinished tasks of the path. If there's a ready date and work is
-  projected for the start date or later, the chain ends with a task that's finished on the last such
-  day. The choice of its other links is only tested.
-- **What ties with it** is only unfinished tasks of the path that aren't in the chain, each once, by
-  day and then by id. If there's a ready date, the two lists have every manager's and technician's
-  task that's projected for the chain's last day. Which other tasks tie is only tested.
-- **Reused ids.** The check of a new task's id refuses it just if some hire has a finish or logged
-  minutes under it, in any position. `?restore=true` skips that check.
-- **Previews.** A transfer that's read as a preview saves nothing, and the check of a request's
-  query refuses `preview` on every other write. That every request goes through that check with its
-  own route and query is only tested. So are reading `?preview=true`, refusing other parameters, and
-  that a preview's reply is the real transfer's.
-- **Renames.** A rename succeeds just if some terms, audience or work has the old name in that
-  field, and none has the new one. If it's refused, nothing changes. Otherwise all that had the old
-  name has the new one, and every other name in use stays. No two sites ever share a name, nor do
-  two jobs or two contracts, though a site and a job may. The reply's `hires` and `tasks`, and which
-  refusal is given, are only tested.
-- **Privacy.** Looking up a hire by id gives their onboarding to them, their manager and personnel,
-  and nobody else. Anyone else is refused just as if there were no such hire, unless they name a
-  task of their own team. What `GET /hires` and `GET /work` show to each caller is only tested.
+### Proved
+These hold of the functions that work out the answers, for every catalog and hire:
+- A path has exactly the tasks that are meant for the hire, and their prerequisites, each once.
+- A plan offers only the hire's own unfinished tasks whose listed prerequisites are finished. It has
+  the most urgent first, fits in what's left of the day, and leaves such a task out only for lack of
+  room.
+- A move keeps a task's progress unless the task is once per something that changed, and then that
+  work doesn't count. Clocks restart and due dates fall as described above.
+- A ready date, if there is one, is the latest of the start date and the days on which the path's
+  tasks were finished or are projected to be. Only unfinished tasks of the path hold it up.
+- A rename succeeds just if the old name is in use and the new one isn't. It changes that name
+  everywhere, and no other that's in use. A transfer that's read as a preview saves nothing.
+- Unless it's restored, a new task's id is refused if any hire has work under it.
+- Looking up a hire by id shows their onboarding only to them, their manager and personnel.
 
-**Proved of every route,** and also checked on every change to the data:
-- Only personnel change teams, tasks and terms, or add or erase a hire.
-- An edit of teams, tasks or terms alters no recorded work, so a move back finds it all again. An
-  edit of a task's `once_per` can still change which of that work applies.
-- Only a move restarts a clock.
-- Only personnel rename. A rename edits no saved task or hire, so it touches no work and no clock.
-- A task is finished only by whoever is responsible, after the prerequisites that it lists. The
-  record names them, has the hire's date and position, and counts the task's unlogged minutes if
-  it's the hire's own.
-- A finish is never rewritten. Short of erasing the hire, it goes only if whoever is responsible, or
-  personnel, takes the task back. That removes all of the task's finishes that apply, and no others.
-- A task can't be taken back while a finished task lists it as a prerequisite, unless that later
-  task was finished in a position where the work being taken back wouldn't apply.
-- Only the hire changes the time that they've logged, and doing so changes no finish. Only they,
-  their manager and personnel set special days.
+These hold of every route:
+- Only personnel change teams, tasks, terms and names, and none of those edits alters recorded work.
+  Only they set someone's role, disable them or give them a code, once the settings have added the
+  first of personnel.
+- A task is finished only by whoever is responsible, after its listed prerequisites. A finish is
+  never rewritten, and only whoever is responsible, or personnel, can remove it.
+- Only the hire changes their logged time. Only they, their manager and personnel set special days.
 
-**Proved of every route,** though not checked again as it runs: the calls that set someone's role,
-disable or enable them, wipe their password or give them a code are made only in a change by
-personnel. The first of personnel comes from the settings. That signing in gives a caller their own
-role, and that personnel's routes change just whom they name, are only tested.
+### Checked as it runs
+Each change to the tasks is refused if one of them would wait on itself or on a missing task. The
+server also checks that sorting the tasks loses none, each time that it loads them.
 
-**Proved of the functions that change work:** taking a task back touches no other work, and gives
-back just the minutes that its removed finishes took. Logging or correcting time replaces that
-task's minutes that apply on that date, and no others, and records the position with them. That the
-routes change nothing more, and the limit of 60 days, are only tested.
+### Only tested
+- Tests check that each route accepts a valid request, gives the proved functions the right caller,
+  hire, date and names, and replies with their answers. They also check the reading of queries.
+- They check which day each task is projected for, the choice of tasks in `held_up_by` and
+  `also_held_up_by`, `late`, `nobody_can_do`, the work queue, and the lists in other replies.
+- They check signing in, invitations, what `GET /hires` and `GET /work` show to each caller, the
+  limits on sizes, the upgrade of older data, and what survives a crash.
 
-**Only checked at run time:** no task waits on itself or on a missing task (on every change to the
-tasks), and sorting the tasks loses none (each time that they're loaded).
-
-**Only tested:** that the routes accept valid requests, what will be `late`, which tasks nobody can
-do, the work queue, the lists in a refusal or a transfer's reply, a step's `earlier` and `logged`,
-the upgrade of older data, the rest of accounts, the limits on sizes, and what survives a crash.
-- Random runs compare the server with a plain model in src/model.tests. It has two hires, and varies
-  positions, time zones, weeks, special days, a team and the catalog. It checks paths, plans, queues
-  and their order, redone work, due dates, previews, renames, reused ids, corrected time, empty
-  teams and the outlook. Nobody in it is disabled, so only examples check what `nobody_can_do` then.
-- On thousands of catalogs, a hire who follows their real plans has to finish each task on the day
-  that was projected. On thousands more, a hire is said to wait for a colleague only if they have
-  some time before that task is done.
-- Every route that writes is sent drawn query parameters and values, and has to refuse those that it
-  doesn't take. Each is also sent odd bodies, and no refusal may have a blank in its message, or
-  anything but tasks in `tasks`.
-- Random histories of invitations, demotions and disablings check when a code works.
-- Two scenes are each run with a secret and without it. An outsider's replies mustn't show that
-  someone is a hire, nor a technician's how unrelated parts of an onboarding are going.
-- test/largest.py runs the built server on the largest catalog that it allows, fills it with hires,
-  and renames a job that they all have. Only two of those hires have any work.
-- Checking a new task's id may not copy a hire's work. It was timed once, by hand, on 10,000 hires
-  with 990 finishes each.
+Besides examples, random runs compare the server with a plain model in src/model.tests, and
+test/largest.py runs the built server with the most tasks and hires that it allows.
